@@ -1,0 +1,46 @@
+// Finds the strokes for something that a person has typed.
+import unicode
+import ./alphabet
+import ./geometry { Point }
+import ./pen { Stroke }
+
+const short_letters = "acegımnopqrsuvwxyz"
+const top_of_short_letters = 32.0
+
+pub data Glyph { text: Text, strokes: List<Stroke>, width: F64 }
+
+// The glyph for one letter or sign, with at most one accent. It's none if the alphabet lacks it.
+pub fn find(grapheme: Str) -> Glyph? {
+  var symbols = List<Char>()
+  for symbol in unicode.nfd(grapheme).chars {
+    if not unicode.is_default_ignorable(symbol) { symbols.push(symbol) }
+  }
+
+  match symbols {
+    [symbol] => plain(symbol)
+    [symbol, mark] if unicode.is_letter(symbol) => accented(symbol, mark)
+    else => none
+  }
+}
+
+fn plain(symbol: Char) -> Glyph? {
+  strokes = pen.strokes(try alphabet.letter(symbol))
+  width = try strokes.map(stroke => stroke.track.right_edge()).max()
+  Glyph { text: "{symbol}", strokes, width }
+}
+
+fn accented(symbol: Char, mark: Char) -> Glyph? {
+  base = try plain(if symbol == 'i' { 'ı' } else { symbol })
+  accent = pen.strokes(try alphabet.accent(mark))
+
+  // A narrow letter is given room, so that its accent doesn't run into a neighbour.
+  width = max(base.width, 2.0 * (try accent.map(stroke => stroke.track.right_edge()).max()))
+  top = if short_letters.contains(base.text) { top_of_short_letters } else { -2.0 }
+  strokes = moved(base.strokes, Point((width - base.width) / 2.0, 0.0))
+    + moved(accent, Point(width / 2.0, top))
+  Glyph { text: unicode.nfc("{symbol}{mark}"), strokes, width }
+}
+
+fn moved(strokes: [Stroke], offset: Point) -> List<Stroke> {
+  strokes.map(stroke => Stroke { name: stroke.name, track: stroke.track.moved(offset) })
+}

@@ -1,0 +1,81 @@
+// A hollow is the piece of a stroke that one mushroom fills. Its drips all land in the middle, and
+// the puddle creeps out from there both ways.
+import math { pi }
+import ./drips
+import ./geometry { Point, ratio }
+import ./glyph { Glyph }
+import ./outline { Outline, Rib }
+import ./pen { Stroke }
+import ./scatter { scatter, wobble }
+
+// The width of a stroke, in millimetres. Any thicker, and the eye of the e would begin to close.
+pub const thinnest = 8
+pub const thickest = 20
+pub type Thickness = Int where thinnest <= it <= thickest
+
+const usual_length = 40.0
+const length_for_each_drip = 8.0
+const longest_delay_ms = 700.0
+const ribs_each_way = 4
+
+// A dot looks lighter than a line of the same width, so it's made wider.
+const dot_scale = 1.3
+
+// It's piece number `part`, from 0, of the `parts` that its stroke is cut into. Its mushroom begins
+// to ripen `delay` milliseconds after its letter does.
+pub data Hollow { stroke: Stroke, part: Int, parts: Int, from: F64, to: F64, delay: Size }
+
+// The pieces are cut unevenly, so that a family has large and small members.
+pub fn carve(glyph: Glyph) -> List<Hollow> {
+  var hollows = List<Hollow>()
+  for stroke in glyph.strokes {
+    length = stroke.track.length()
+    parts = (length / usual_length).round().to_int_clamped(1, 99)
+    var from = 0.0
+    for part in 0..parts {
+      seed = glyph.text.bytes.sum(byte => Int(byte)) * 100 + hollows.size
+      cut = (F64(part + 1) + 0.22 * wobble(seed, 0)) / F64(parts)
+      to = if part + 1 == parts { length } else { length * cut }
+      delay = (scatter(seed, 1) * longest_delay_ms).to_int_clamped(0)
+      hollows.push(Hollow { stroke, part, parts, from, to, delay })
+      from = to
+    }
+  }
+
+  hollows
+}
+
+pub fn Hollow.length(self) -> F64 { @to - @from }
+
+pub fn Hollow.drip_count(self) -> Size {
+  (@length() / length_for_each_drip).round().to_int_clamped(3, 6)
+}
+
+pub fn Hollow.landing(self) -> Point { @stroke.track.at((@from + @to) / 2.0) }
+
+// How far the puddle has got when its mushroom is this old, from 0 to 1.
+pub fn Hollow.fullness(self, age: Int) -> F64 {
+  ratio(drips.flow_ms(@drip_count(), age), @drip_count() * drips.flowing_ms)
+}
+
+// The puddle begins as a bead, sends a narrow tongue each way, and then swells to the full width.
+pub fn Hollow.ribs(self, thickness: Thickness, fullness: F64) -> List<Rib> {
+  brim = F64(thickness) / 2.0 * (if @length() == 0.0 { dot_scale } else { 1.0 })
+  radius = brim * (1.0 - (1.0 - fullness).powi(3)).sqrt()
+  reach = @length() / 2.0 * fullness
+  taper = min(0.6, reach * 0.06) * (1.0 - fullness.powi(5))
+
+  List.filled_by(2 * ribs_each_way + 1, i => {
+    out = ratio(i - ribs_each_way, ribs_each_way)
+    distance = (@from + @to) / 2.0 + out * reach
+    Rib {
+      at: @stroke.track.at(distance),
+      heading: @stroke.track.heading(distance),
+      radius: radius * (1.0 - taper * (out * pi / 2.0).sin().powi(2)),
+    }
+  })
+}
+
+pub fn Hollow.puddle(self, thickness: Thickness, fullness: F64) -> Outline {
+  outline.ribbon(@ribs(thickness, fullness))
+}

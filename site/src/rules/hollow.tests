@@ -1,0 +1,24 @@
+fn hollows(text: Str) -> List<Hollow> { carve(glyph.find(text) else panic("no such glyph")) }
+
+test "a full stop needs one mushroom, and a capital M a family" {
+  expect hollows(".").size == 1
+  expect hollows("M").size == 10
+}
+
+test "the hollows of a stroke run from end to end, with no gap" {
+  pieces = hollows(each("S", "O", "U"))
+  expect pieces[0].from == 0.0
+  for i in 1..pieces.size { expect pieces[i].from == pieces[i - 1].to }
+  expect pieces.last()?.to == pieces[0].stroke.track.length()
+}
+
+test "a puddle grows from nothing, round the place where its drips land" {
+  for piece in hollows(each("S", "M", ".")) {
+    expect piece.puddle(14, 0.0).area() < 0.001
+    for step in 1..=20 {
+      fullness = ratio(step, 20)
+      expect piece.ribs(14, fullness)[4].at == piece.landing()
+      expect piece.puddle(14, fullness).area() > piece.puddle(14, ratio(step - 1, 20)).area()
+    }
+  }
+}

@@ -29,13 +29,13 @@ pub table letter(symbol: Char) -> Str? {
   'X'                => "falling diagonal: 0,0 66,100; rising diagonal: 0,100 66,0"
   'Y'                => "left arm: 0,0 34,56; right arm: 68,0 34,56; stem: 34,56 34,100"
   'Z'                => "top bar: 2,0 60,0; diagonal: 60,0 0,100; bottom bar: 0,100 62,100"
-  'a'                => "bowl: 58,66 |28,32 >0,66 |28,100 >58,66; stem: 58,32 58,100"
-  'b'                => "stem: 0,-4 0,100; bowl: 0,66 |30,32 >58,66 |30,100 >0,66"
+  'a'                => "bowl: 58,55 54,41/43,32/29,32 >0,66 |29,100 43,100/54,91/58,77; stem: 58,32 58,100"
+  'b'                => "stem: 0,-4 0,100; bowl: 0,55 4,41/15,32/29,32 >58,66 |29,100 15,100/4,91/0,77"
   'c'                => "curve: 50,40 45,35/39,32/31,32 >0,66 |31,100 39,100/45,97/50,92"
-  'd'                => "bowl: 58,66 |28,32 >0,66 |28,100 >58,66; stem: 58,-4 58,100"
+  'd'                => "bowl: 58,55 54,41/43,32/29,32 >0,66 |29,100 43,100/54,91/58,77; stem: 58,-4 58,100"
   'e'                => "crossbar: 0,66 57,66; curve: 57,66 |29,32 >0,66 |31,100 39,100/46,98/51,94"
   'f'                => "stem: 42,-3 39,-4/37,-4/35,-4 >14,18 14,100; crossbar: 0,36 38,36"
-  'g'                => "bowl: 58,63 |28,32 >0,63 |28,94 >58,63; tail: 58,32 58,99 |29,128 20,128/12,126/6,121"
+  'g'                => "bowl: 58,53 54,40/43,32/29,32 >0,63 |29,94 43,94/54,86/58,73; tail: 58,32 58,99 |29,128 20,128/12,126/6,121"
   'h'                => "stem: 0,-4 0,100; arch: 0,63 |28,32 >52,58 52,100"
   'i'                => "stem: 0,34 0,100; dot: 0,2"
   'ı'                => "stem: 0,34 0,100"
@@ -45,8 +45,8 @@ pub table letter(symbol: Char) -> Str? {
   'm'                => "stem: 0,32 0,100; first arch: 0,60 |23,32 >43,55 43,100; second arch: 43,60 |66,32 >86,55 86,100"
   'n'                => "stem: 0,32 0,100; arch: 0,63 |28,32 >52,58 52,100"
   'o'                => "ring: 30,32 >0,66 |30,100 >60,66 |30,32"
-  'p'                => "stem: 0,32 0,128; bowl: 0,66 |30,32 >58,66 |30,100 >0,66"
-  'q'                => "bowl: 58,66 |28,32 >0,66 |28,100 >58,66; stem: 58,32 58,128"
+  'p'                => "stem: 0,32 0,128; bowl: 0,55 4,41/15,32/29,32 >58,66 |29,100 15,100/4,91/0,77"
+  'q'                => "bowl: 58,55 54,41/43,32/29,32 >0,66 |29,100 43,100/54,91/58,77; stem: 58,32 58,128"
   'r'                => "stem: 0,32 0,100; shoulder: 0,66 |29,32 32,32/34,32/37,33"
   's'                => "spine: 44,38 39,34/32,32/24,32 >1,49 1,71/47,60/47,83 |23,100 14,100/6,98/0,93"
   't'                => "stem: 13,8 13,81 |31,100 34,100/37,100/40,98; crossbar: 0,34 39,34"

@@ -60,8 +60,7 @@ pub fn Hollow.fullness(self, age: Int) -> F64 {
 
 // The puddle begins as a bead, sends a narrow tongue each way, and then swells to the full width.
 pub fn Hollow.ribs(self, thickness: Thickness, fullness: F64) -> List<Rib> {
-  brim = F64(thickness) / 2.0 * (if @length() == 0.0 { dot_scale } else { 1.0 })
-  radius = brim * (1.0 - (1.0 - fullness).powi(3)).sqrt()
+  radius = F64(thickness) / 2.0 * @swell(fullness)
   reach = @length() / 2.0 * fullness
   taper = min(0.6, reach * 0.06) * (1.0 - fullness.powi(5))
 
@@ -74,6 +73,12 @@ pub fn Hollow.ribs(self, thickness: Thickness, fullness: F64) -> List<Rib> {
       radius: radius * (1.0 - taper * (out * pi / 2.0).sin().powi(2)),
     }
   })
+}
+
+// A dot has nowhere to creep, so it has to widen evenly or its last drip would be empty.
+fn Hollow.swell(self, fullness: F64) -> F64 {
+  if @length() == 0.0 { return dot_scale * fullness.sqrt() }
+  (1.0 - (1.0 - fullness).powi(3)).sqrt()
 }
 
 pub fn Hollow.puddle(self, thickness: Thickness, fullness: F64) -> Outline {

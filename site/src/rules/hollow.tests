@@ -1,19 +1,19 @@
-fn hollows(text: Str) -> List<Hollow> { carve(glyph.find(text) else panic("no such glyph")) }
+import ./specimens { hollows_of }
 
 test "a full stop needs one mushroom, and a capital M a family" {
-  expect hollows(".").size == 1
-  expect hollows("M").size == 10
+  expect hollows_of(".").size == 1
+  expect hollows_of("M").size == 10
 }
 
 test "the hollows of a stroke run from end to end, with no gap" {
-  pieces = hollows(each("S", "O", "U"))
+  pieces = hollows_of(each("S", "O", "U"))
   expect pieces[0].from == 0.0
   for i in 1..pieces.size { expect pieces[i].from == pieces[i - 1].to }
   expect pieces.last()?.to == pieces[0].stroke.track.length()
 }
 
 test "a puddle grows from nothing, round the place where its drips land" {
-  for piece in hollows(each("S", "M", ".")) {
+  for piece in hollows_of(each("S", "M", ".")) {
     expect piece.puddle(14, 0.0).area() < 0.001
     for step in 1..=20 {
       fullness = ratio(step, 20)

@@ -1,0 +1,67 @@
+// The enamel under one letter, as a grid of cells that are wet or dry. A cell is half a millimetre
+// square and the hollows are 4 mm deep, so a cell holds exactly one microlitre.
+import ./geometry { Point }
+import ./outline { Outline }
+
+const cells_per_mm = 2.0
+pub const microlitres_per_square_mm = cells_per_mm * cells_per_mm
+
+// The grid has room for the widest and the tallest glyph, at the thickest.
+const corner = Point(-16.0, -56.0)
+const columns = 280
+const rows = 400
+
+// A cell is tested a little off its centre, where no straight edge of a stroke can fall exactly.
+const test_point = 0.47
+
+pub type Enamel { cells: List<Bool> }
+
+pub fn Enamel.new() -> Enamel {
+  claim result.wet_cells() == 0
+
+  Enamel { cells: List.filled(columns * rows, false) }
+}
+
+pub fn Enamel.wet_cells(self) -> Int { @cells.count(is_wet => is_wet) }
+
+// Wets all that's inside the outline, and returns the ink that it took. Enamel that's wet already
+// takes none, so a place where two strokes cross is paid for once.
+pub fn Enamel.flood(edit self, outline: Outline) -> Size {
+  claim @wet_cells() == old @wet_cells() + result
+
+  var ink: Size = 0
+  for (from, to) in runs_inside(outline) {
+    for cell in from..to {
+      if not @cells[cell] {
+        @cells[cell] = true
+        ink += 1
+      }
+    }
+  }
+
+  ink
+}
+
+// Reading the cells in order, the outline's crossings lead into it and out of it by turns.
+fn runs_inside(outline: Outline) -> List<(Int, Int)> {
+  corners = outline.polygon().map(point => on_grid(point))
+  var crossings = List<Int>()
+  for i, a in corners {
+    b = corners[(i + 1) % corners.size]
+    for row in next_whole(min(a.y, b.y), rows)..next_whole(max(a.y, b.y), rows) {
+      x = a.x + (b.x - a.x) * (F64(row) - a.y) / (b.y - a.y)
+      crossings.push(row * columns + next_whole(x, columns))
+    }
+  }
+
+  crossings.sort()
+  List.filled_by(crossings.size / 2, i => (crossings[2 * i], crossings[2 * i + 1]))
+}
+
+fn on_grid(point: Point) -> Point {
+  (point - corner) * cells_per_mm - Point(test_point, test_point)
+}
+
+fn next_whole(position: F64, limit: Size) -> Int {
+  position.ceil().to_int(0, limit) else panic("a glyph is larger than the enamel")
+}

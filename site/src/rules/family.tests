@@ -1,0 +1,41 @@
+import ./specimens { hollows_of, symbols }
+
+fn ink(text: Str, thickness: Thickness) -> F64 {
+  F64(measure(hollows_of(text), thickness).sum(cap => cap.sum()))
+}
+
+test "the ink matches areas that were worked out by hand" {
+  // A full stop is a circle 26 mm across, which is 530.9 mm².
+  expect ink(".", 20).is_near(4.0 * 530.9, 12.0)
+
+  // A dash is 32 by 10, with a half circle at each end.
+  expect ink("-", 10).is_near(4.0 * (320.0 + 78.5), 8.0)
+
+  // A plus is two bars of 56 by 11, less the square where they cross.
+  expect ink("+", 11).is_near(4.0 * (2.0 * (616.0 + 95.0) - 121.0), 12.0)
+}
+
+test "every drip carries ink, and every cap swells with each step of thickness" {
+  set_time_limit(2m)
+  var faults = List<Text>()
+  for symbol in symbols() {
+    hollows = hollows_of(symbol)
+    var thinner = List.filled(hollows.size, 0)
+    for thickness in hollow.thinnest..=hollow.thickest {
+      for member, cap in measure(hollows, thickness) {
+        expect cap.size == hollows[member].drip_count()
+        if cap.has(0) or cap.sum() <= thinner[member] {
+          faults.push("{symbol} {member} at {thickness} mm: {cap} after {thinner[member]}")
+        }
+
+        thinner[member] = cap.sum()
+      }
+    }
+  }
+
+  expect faults.join("; ") == ""
+}
+
+test "the widest and tallest letters fit on the enamel" {
+  expect ink(each("Ŵ", "Ï", "Ñ", "ǰ", "ÿ", "Ž"), hollow.thickest) > 0.0
+}

@@ -1,0 +1,54 @@
+// The order in which the patches ripen. A patch is one word, and is known by its place in the
+// phrase.
+
+pub type Order { pub readonly patches: List<Int> }
+  // Every patch ripens, and only once.
+  claim every patch in 0..@patches.size { @patches.count(other => other == patch) == 1 }
+
+pub fn as_written(patch_count: Size) -> Order {
+  claim result.patches.size == patch_count
+
+  var patches = List<Int>()
+  for patch in 0..patch_count { patches.push(patch) }
+  Order { patches }
+}
+
+// It's none if a patch is left out or repeated.
+pub fn checked(patches: [Int]) -> Order? {
+  for patch in 0..patches.size {
+    if patches.count(other => other == patch) != 1 { return none }
+  }
+
+  Order { patches }
+}
+
+// Gives the patch that has one turn another, and keeps the rest in their order.
+pub fn Order.move(edit self, from: Size, to: Size) {
+  require from < @patches.size and to < @patches.size
+  claim @patches.size == old @patches.size and @patches[to] == (old @patches)[from]
+
+  patch = @patches.remove(from)
+  @patches.insert(to, patch)
+}
+
+// A patch's caps begin to open at `start`, and its last ink has run at `end`.
+pub data Turn { patch: Int, start: Int, end: Int }
+
+// `durations` has how long each patch takes to melt, in the order that they're written.
+pub fn Order.turns(self, durations: [Size], first_start: Int) -> List<Turn> {
+  claim result.map(turn => turn.patch) == @patches
+  claim every turn in result { turn.end - turn.start == durations[turn.patch] }
+
+  // No patch starts before those ahead of it can be read.
+  claim every later in 0..result.size {
+    every earlier in 0..later { result[earlier].end <= result[later].start }
+  }
+
+  var turns = List<Turn>(), start = first_start
+  for patch in @patches {
+    turns.push(Turn { patch, start, end: start + durations[patch] })
+    start += durations[patch]
+  }
+
+  turns
+}

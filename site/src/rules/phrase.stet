@@ -1,0 +1,41 @@
+// Turns what a person has typed into words that can be grown.
+import unicode
+import ./glyph { Glyph }
+
+// In characters. A longer phrase would make the mushrooms too small to enjoy.
+pub const longest = 60
+
+pub data Word { text: Text = "", glyphs: List<Glyph> = [] }
+
+// `missing` has each character that was left out because the alphabet lacks it.
+pub data Phrase { words: List<Word> = [], missing: List<Text> = [] }
+
+pub fn parse(typed: Str) -> Phrase {
+  var phrase = Phrase {}
+  for spelling in unicode.words(unicode.first_graphemes(typed, longest)) {
+    var word = Word {}
+    for grapheme in unicode.graphemes(spelling) {
+      if glyph.find(grapheme) is some(found) {
+        word.text.add(found.text)
+        word.glyphs.push(found)
+      } else if not phrase.missing.has(grapheme) {
+        phrase.missing.push(grapheme)
+      }
+    }
+
+    if not word.glyphs.is_empty() { phrase.words.push(word) }
+  }
+
+  phrase
+}
+
+// Whether the two have the same words in the same places, apart from one at most.
+pub fn Phrase.is_respelling_of(self, other: Phrase) -> Bool {
+  if @words.size != other.words.size { return false }
+  var changes = 0
+  for i, word in @words {
+    if word.text != other.words[i].text { changes += 1 }
+  }
+
+  changes <= 1
+}

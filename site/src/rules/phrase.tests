@@ -1,0 +1,22 @@
+fn words(typed: Str) -> List<Text> { parse(typed).words.map(word => word.text) }
+
+test "any run of spaces parts two words" {
+  expect words("  Zoë's \t café.\u{a0}Oh ") == ["Zoë's", "café.", "Oh"]
+  expect words(each("", "   ")).is_empty()
+}
+
+test "what can't be grown is left out, and listed once" {
+  expect words("a🍄b 🍄 ж") == ["ab"]
+  expect parse("a🍄b 🍄 ж").missing == ["🍄", "ж"]
+}
+
+test "only the first 60 characters are grown" { expect words("é".repeat(61)) == ["é".repeat(60)] }
+
+test "a respelling changes one word at most" {
+  expect parse("a b c").is_respelling_of(parse("a  bee c"))
+  expect not parse("a b c").is_respelling_of(parse(each("a bee sea", "a b")))
+}
+
+test "no text gives an empty word" (typed: Text) {
+  expect parse(typed).words.all(word => word.glyphs.size > 0)
+}

@@ -59,10 +59,13 @@ pub fn Hollow.fullness(self, age: Int) -> F64 {
 }
 
 // The puddle begins as a bead, sends a narrow tongue each way, and then swells to the full width.
+// Its area is always in proportion to its fullness.
 pub fn Hollow.ribs(self, thickness: Thickness, fullness: F64) -> List<Rib> {
-  radius = F64(thickness) / 2.0 * @swell(fullness)
-  reach = @length() / 2.0 * fullness
-  taper = min(0.6, reach * 0.06) * (1.0 - fullness.powi(5))
+  width = F64(thickness) * (if @length() == 0.0 { dot_scale } else { 1.0 })
+  full_area = width * @length() + pi * width * width / 4.0
+  reach = @length() / 2.0 * (1.0 - (1.0 - fullness).pow(1.7))
+  taper = min(0.65 * (1.0 - fullness), 0.06 * reach)
+  radius = radius_for(full_area * fullness, reach, taper)
 
   List.filled_by(2 * ribs_each_way + 1, i => {
     out = ratio(i - ribs_each_way, ribs_each_way)
@@ -75,10 +78,12 @@ pub fn Hollow.ribs(self, thickness: Thickness, fullness: F64) -> List<Rib> {
   })
 }
 
-// A dot has nowhere to creep, so it has to widen evenly or its last drip would be empty.
-fn Hollow.swell(self, fullness: F64) -> F64 {
-  if @length() == 0.0 { return dot_scale * fullness.sqrt() }
-  (1.0 - (1.0 - fullness).powi(3)).sqrt()
+// The radius in the middle that gives a puddle this area. Its two ends make a circle and the rest
+// is a band, so this is the root of a quadratic.
+fn radius_for(area: F64, reach: F64, taper: F64) -> F64 {
+  ends = pi * (1.0 - taper).powi(2)
+  band = 4.0 * reach * (1.0 - taper / 2.0)
+  ((band * band + 4.0 * ends * area).sqrt() - band) / (2.0 * ends)
 }
 
 pub fn Hollow.puddle(self, thickness: Thickness, fullness: F64) -> Outline {

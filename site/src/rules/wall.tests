@@ -1,0 +1,60 @@
+import ./enamel { Enamel }
+import ./specimens { symbols }
+
+test "a full stop is timed as worked out by hand" {
+  wall = grow(Design("."))
+  mushroom = wall.letters[0].mushrooms[0]
+  expect mushroom.start == 1200 + mushroom.hollow.delay
+
+  // It opens, lets three drips fall, and bows.
+  expect wall.duration() == mushroom.start + 1100 + 3 * 540 + 1100
+}
+
+test "the ink starts in the caps, and ends in the puddles" {
+  wall = grow(Design(each("Make no small plans.", "")))
+  expect wall.ledger(0) == Ledger { in_caps: wall.measure() }
+  expect wall.ledger(wall.duration()) == Ledger { in_puddles: wall.measure() }
+}
+
+test "when a turn ends, its patch has melted and the later ones haven't begun" {
+  wall = grow(Design("one, two three", patches: [2, 0, 1]))
+  (turn, melted) = each((0, "three"), (1, "one,three"), (2, "one,twothree"))
+  time = wall.turns[turn].end
+  done = wall.letters.filter(letter => letter.mushrooms.all(it => it.in_cap(time) == 0))
+  begun = wall.letters.filter(letter => letter.mushrooms.any(it => it.start < time))
+  expect done.map(letter => letter.glyph.text).join("") == melted
+  expect begun == done
+}
+
+fn black_cells(wall: Wall, time: Int) -> Int {
+  var enamel = Enamel()
+  for mushroom in wall.letters[0].mushrooms {
+    _ = enamel.flood(mushroom.hollow.puddle(wall.thickness, mushroom.fullness(time)))
+  }
+
+  enamel.wet_cells()
+}
+
+// A drip is counted as flowing evenly, while its puddle spreads a little unevenly. So the two can
+// differ slightly in the middle of a drip.
+test "the black on the wall is the ink in the ledger, all through every letter's melt" {
+  set_time_limit(2m)
+  var faults = List<Text>()
+  for symbol in symbols() {
+    var design = Design(symbol)
+    for thickness in [8, 15, 20] {
+      design.thickness = thickness
+      wall = grow(design)
+      for time in 2000..wall.duration() by 130 {
+        difference = black_cells(wall, time) - wall.ledger(time).in_puddles
+        if difference.abs() * 100 > wall.measure() * 3 {
+          faults.push("{symbol} at {thickness} mm and {time} ms is out by {difference} µL")
+        }
+      }
+
+      expect black_cells(wall, wall.duration()) == wall.measure()
+    }
+  }
+
+  expect faults.join("; ") == ""
+}

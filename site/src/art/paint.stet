@@ -1,0 +1,19 @@
+// Every colour on the wall. The page and the saved poster both paint from this table.
+
+pub table Paint | fill: Literal | stroke: Literal | stroke_width: F64 {
+  grout         | "#fbf3df"     | "none"          | 0.0
+  pistachio     | "#b7d69f"     | "#a5c88c"       | 1.0
+  pink          | "#f5b8bf"     | "#eba5ae"       | 1.0
+  butter        | "#f6dd8b"     | "#eace74"       | 1.0
+  pale_glaze    | "#ffffff24"   | "none"          | 0.0
+  glaze_glint   | "none"        | "#ffffff8c"     | 1.8
+  border        | "#5f9468"     | "none"          | 0.0
+  border_rose   | "#f2a3af"     | "none"          | 0.0
+  border_cream  | "#fbeab4"     | "none"          | 0.0
+  ledge         | "#6fa274"     | "#588a5f"       | 1.0
+  shadow        | "#5a463226"   | "none"          | 0.0
+}
+
+pub data Mark { paint: Paint, path: Text }
+
+pub fn Mark.new(paint: Paint, take path: Text) -> Mark { Mark { paint, path } }

@@ -46,3 +46,21 @@ h1 {
 .phrase input { height: 2.9rem; font: 1.3rem var(--font-heading) }
 
 #wall { display: block; width: 100% }
+
+.transport {
+  display: flex;
+  flex-wrap: wrap;
+  align-items: center;
+  gap: 0.6rem 1rem;
+  margin-top: 0.9rem;
+}
+
+.transport button { width: 6.5rem }
+.transport input { flex: 1 1 11rem; width: auto }
+
+.figures { display: flex; gap: 1rem; margin: 0 }
+.figures dt { font-size: 0.75rem; color: var(--muted-foreground) }
+.figures dd { margin: 0; font-weight: 600; font-variant-numeric: tabular-nums; white-space: nowrap }
+
+/* The widths are fixed, so that the slider doesn't move under the pointer as the figures change. */
+.totals div { width: 6.4rem }

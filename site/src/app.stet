@@ -1,5 +1,6 @@
 import ./phrase_form { PhraseForm }
 import ./picture { Picture }
+import ./transport { Transport }
 
 view Page() {
   <main class="light">
@@ -7,6 +8,9 @@ view Page() {
       <h1>"The Ink Cap Alphabet"</h1>
       <PhraseForm/>
     </header>
-    <div class="stage"><Picture/></div>
+    <div class="stage">
+      <Picture/>
+      <Transport/>
+    </div>
   </main>
 }

@@ -5,7 +5,7 @@ import ./studio
 pub view PhraseForm() {
   missing = studio.chosen.phrase.missing
 
-  <form class="phrase">
+  <form class="phrase" on.submit={studio.play_from_start()}>
     <label>
       "Your phrase"
       <input
@@ -14,6 +14,7 @@ pub view PhraseForm() {
         maxlength={phrase.longest}
         placeholder="Type something to grow"
         autocomplete="off"
+        enterkeyhint="go"
         aria-describedby="crop"
       />
     </label>

@@ -1,6 +1,10 @@
 // Draws the wall.
 import ./art/paint { Mark }
+import ./art/path
+import ./art/scene { Layer }
 import ./art/tiles
+import ./rules/hollow { Thickness }
+import ./rules/wall { Letter, Mushroom, bowing_ms }
 import ./studio
 
 pub view Picture() {
@@ -15,7 +19,45 @@ pub view Picture() {
     stroke-linejoin="round"
   >
     <Marks marks={tiles.marks(wall)}/>
+    for layer in Layer.all { <WallLayer layer={layer}/> }
   </svg>
+}
+
+// Each letter and mushroom is given a time that stands still while it does. So only those that are
+// melting are drawn again at each frame.
+view WallLayer(layer: Layer) {
+  wall = studio.grown
+
+  <g class="layer {layer.name}" opacity={layer.opacity}>
+    for i, letter in wall.letters key i {
+      <Family layer={layer} letter={letter} thickness={wall.thickness} time={@letter_times[i]}/>
+    }
+  </g>
+}
+
+live letter_times = studio.grown.letters.map(letter => {
+  studio.time.clamp(letter.start(), letter.melted_at() + bowing_ms)
+})
+
+view Family(layer: Layer, letter: Letter, thickness: Thickness, time: Int) {
+  <g transform="translate({path.pair(letter.origin)})">
+    for i, mushroom in letter.mushrooms key i {
+      <Member
+        layer={layer}
+        mushroom={mushroom}
+        thickness={thickness}
+        time={time.clamp(mushroom.start, mushroom.bowed_at())}
+      />
+    }
+  </g>
+}
+
+view Member(layer: Layer, mushroom: Mushroom, thickness: Thickness, time: Int) {
+  figure = scene.figure(layer, mushroom, thickness, time)
+
+  <g transform="translate({path.pair(figure.at)}) scale({figure.scale.to_fixed(3)})">
+    <Marks marks={figure.marks}/>
+  </g>
 }
 
 pub view Marks(marks: [Mark]) {

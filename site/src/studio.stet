@@ -2,7 +2,45 @@
 import ./rules/design { Design }
 import ./rules/wall { grow }
 
-pub var chosen = Design("Make no small plans.", patches: [0, 3, 2, 1])
-pub live grown = grow(@chosen)
+// A hidden tab gets no frames, and shouldn't skip ahead when it's shown again.
+const longest_frame_ms = 250
 
-pub fn write(text: Str) { @chosen.write(text) }
+pub var chosen = Design("Make no small plans.", patches: [0, 3, 2, 1])
+pub var time = 0
+pub var is_playing = not Window.matches_media("(prefers-reduced-motion: reduce)")
+
+pub live grown = grow(@chosen)
+pub live is_over = @time >= @grown.duration()
+
+task melt {
+  run while @is_playing
+
+  var last_frame = (await Window.next_frame()).to_int_clamped()
+  while not @is_over {
+    frame = (await Window.next_frame()).to_int_clamped()
+    @time = min(@time + min(frame - last_frame, longest_frame_ms), @grown.duration())
+    last_frame = frame
+  }
+
+  @is_playing = false
+}
+
+pub fn play_from_start() {
+  @time = 0
+  @is_playing = not @is_over
+}
+
+pub fn play_or_pause() {
+  if @is_over { play_from_start() } else { @is_playing = not @is_playing }
+}
+
+pub fn scrub_to(moment: Int) {
+  @is_playing = false
+  @time = moment.clamp(0, @grown.duration())
+}
+
+// New words come up as a fresh crowd, which waits to be told to melt.
+pub fn write(text: Str) {
+  @chosen.write(text)
+  scrub_to(0)
+}

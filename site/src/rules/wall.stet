@@ -78,6 +78,11 @@ pub fn Mushroom.fullness(self, time: Int) -> F64 { @hollow.fullness(time - @star
 
 pub fn Mushroom.melted_at(self) -> Int { @start + drips.falls_at(@drips.size) }
 
+// It's still before it starts, and again once its stalk has bowed.
+pub fn Mushroom.bowed_at(self) -> Int { @melted_at() + bowing_ms }
+
+pub fn Letter.start(self) -> Int { @mushrooms.map(it => it.start).min() else 0 }
+
 pub fn Letter.melted_at(self) -> Int { @mushrooms.map(it => it.melted_at()).max() else 0 }
 
 pub fn Wall.mushrooms(self) -> List<Mushroom> { @letters.flat_map(letter => letter.mushrooms) }

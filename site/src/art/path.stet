@@ -4,6 +4,8 @@ import ../rules/outline { Outline }
 
 pub fn pair(point: Point) -> Text { "{point.x.to_fixed(1)} {point.y.to_fixed(1)}" }
 
+pub fn pairs(points: [Point]) -> Text { points.map(pair).join(" ") }
+
 pub fn of(outline: Outline) -> Text {
   curves = outline.curves.map(curve => "{pair(curve.control)} {pair(curve.to)}")
   "M{pair(outline.curves[0].from)}Q{curves.join(" ")}Z"

@@ -5,6 +5,7 @@ import ../rules/hollow { Thickness }
 import ../rules/wall { Mushroom }
 import ./paint { Mark, Paint }
 import ./pools
+import ./pose
 
 // From back to front. A layer is drawn for every mushroom before the next begins. That's what joins
 // the puddles up: the gloss hides all of the shine but a crescent, which runs on from one to the
@@ -15,6 +16,7 @@ pub table Layer | opacity: F64 {
   puddles       | 1.0
   shine         | 1.0
   gloss         | 1.0
+  caps          | 1.0
 }
 
 // The marks are scaled, and then moved to `at` in their letter.
@@ -27,7 +29,13 @@ pub fn figure(layer: Layer, mushroom: Mushroom, thickness: Thickness, time: Int)
     :puddles => shifted(:ink, pools.puddle(mushroom, thickness, time), 0.0)
     :shine => shifted(:shine, pools.shine(mushroom, thickness, time), -1.0)
     :gloss => shifted(:gloss, pools.shine(mushroom, thickness, time), 0.0)
+    :caps => cap(mushroom, time)
   }
+}
+
+fn cap(mushroom: Mushroom, time: Int) -> Figure {
+  posed = pose.of(mushroom, time)
+  Figure { marks: posed.cap.marks(), at: posed.top, scale: posed.scale }
 }
 
 // The light comes from the top left, so a positive shift is away from it.

@@ -8,6 +8,7 @@ import ./glyph { Glyph }
 import ./hollow { Hollow, Thickness }
 import ./layout { Placed }
 import ./order { Turn }
+import ./stance { Crowd, Stance }
 
 // The crowd stands still for a moment first, so that it can be seen.
 const stillness_ms = 1200
@@ -17,7 +18,7 @@ pub const bowing_ms = 1100
 const spreading_ms = 170
 
 // It begins to ripen at `start`.
-pub data Mushroom { hollow: Hollow, drips: List<Size>, start: Int }
+pub data Mushroom { hollow: Hollow, stance: Stance, drips: List<Size>, start: Int }
 
 pub data Letter { glyph: Glyph, patch: Int, origin: Point, mushrooms: List<Mushroom> }
 
@@ -34,11 +35,11 @@ pub data Ledger { in_caps: Int = 0, in_puddles: Int = 0 }
 
 pub fn grow(design: Design) -> Wall {
   arranged = layout.arrange(design.phrase.words, design.format)
-  var letters = List<Letter>()
+  var letters = List<Letter>(), crowd = Crowd()
   var durations = List.filled(design.phrase.words.size, Size(0))
   for placed in arranged.letters {
     place_in_word = letters.count(earlier => earlier.patch == placed.patch)
-    letter = grow_letter(placed, design.thickness, place_in_word * spreading_ms)
+    letter = grow_letter(placed, design.thickness, place_in_word * spreading_ms, edit crowd)
     durations[placed.patch] = max(durations[placed.patch], letter.melted_at())
     letters.push(letter)
   }
@@ -54,12 +55,14 @@ pub fn grow(design: Design) -> Wall {
   Wall { width, height, line_tops, thickness: design.thickness, letters, turns }
 }
 
-fn grow_letter(placed: Placed, thickness: Thickness, start: Int) -> Letter {
+fn grow_letter(placed: Placed, thickness: Thickness, start: Int, edit crowd: Crowd) -> Letter {
   hollows = hollow.carve(placed.glyph)
   caps = family.measure(hollows, thickness)
-  mushrooms = List.filled_by(hollows.size, i => {
-    Mushroom { hollow: hollows[i], drips: caps[i], start: start + hollows[i].delay }
-  })
+  var mushrooms = List<Mushroom>()
+  for i, piece in hollows {
+    stance = crowd.join(placed, piece)
+    mushrooms.push(Mushroom { hollow: piece, stance, drips: caps[i], start: start + piece.delay })
+  }
 
   Letter { glyph: placed.glyph, patch: placed.patch, origin: placed.origin, mushrooms }
 }

@@ -1,0 +1,62 @@
+// Where a mushroom stands. Drips fall straight down, so one lip of its cap has to hang over the
+// middle of its hollow. Which lip, and how high, is free. That's used to spread the crowd out, and
+// so to hide the shapes of the letters.
+import ./geometry { Point, mix }
+import ./hollow { Hollow }
+import ./layout { Placed }
+import ./scatter { scatter, wobble }
+
+const shortest_fall = 20.0
+const longest_fall = 80.0
+const highest_lip = -34.0
+const tries = 16
+
+// From a usual cap's right lip to its middle. The real size isn't used, so that the mushrooms
+// stay where they are when the lettering is thickened.
+const lip_to_middle = Point(-12.0, -20.0)
+
+// `side` is 1 if the right lip drips, and -1 if the left does. `lean` is in radians.
+pub data Stance { root: Point, side: F64, lip_y: F64, lean: F64, seed: Int }
+
+// The middles of the caps that have been placed so far, on the wall.
+pub type Crowd { middles: List<Point> }
+
+pub fn Crowd.new() -> Crowd { Crowd { middles: [] } }
+
+// Tries several stances, and takes the one that has the most room.
+pub fn Crowd.join(edit self, letter: Placed, hollow: Hollow) -> Stance {
+  stances = List.filled_by(tries, attempt => propose(letter, hollow, @middles.size, attempt))
+  best = stances.max_by(it => @room_at(middle(letter, hollow, it))) else panic("there are tries")
+  @middles.push(middle(letter, hollow, best))
+  best
+}
+
+fn propose(letter: Placed, hollow: Hollow, seed: Int, attempt: Int) -> Stance {
+  landing = hollow.landing()
+  side = if attempt % 2 == 0 { 1.0 } else { -1.0 }
+
+  // A button stays close to its dot.
+  headroom = if hollow.length() == 0.0 { 0.0 } else { landing.y - highest_lip }
+  fall = mix(shortest_fall, headroom.clamp(shortest_fall, longest_fall), scatter(seed, attempt))
+
+  // A family fans out from one clump under the middle of its letter.
+  clump = letter.glyph.width / 2.0
+  outward = landing.x + side * lip_to_middle.x - clump
+  root = Point(clump + outward * 0.42 + 4.0 * wobble(seed, tries), layout.ledge_y)
+  Stance { root, side, lip_y: landing.y - fall, lean: outward * 0.003, seed }
+}
+
+fn middle(letter: Placed, hollow: Hollow, stance: Stance) -> Point {
+  lip = letter.origin + Point(hollow.landing().x, stance.lip_y)
+  lip + Point(stance.side * lip_to_middle.x, lip_to_middle.y)
+}
+
+// The distance to the nearest cap. Caps are taller than they're wide, so height counts for less.
+fn Crowd.room_at(self, point: Point) -> F64 {
+  var room = F64.infinity()
+  for other in @middles {
+    room = min(room, Point(other.x - point.x, (other.y - point.y) * 0.6).length())
+  }
+
+  room
+}

@@ -1,5 +1,5 @@
 import test_tabs { BrowserTab, css }
-import ./visits { amounts, area_inside, drawn, open_with, scrub, scrub_to_end }
+import ./visits { amounts, area_inside, drawn, open_with, scrub }
 
 with test_tabs
 
@@ -16,4 +16,25 @@ test "a cap is drawn as large as the ink that it still holds" {
     scrub(tab, ms)
     expect cap_area(tab).is_near(F64(amounts(tab, ".totals dd")[0]) * 1.35 / 4.0, 3.0)
   }
+}
+
+test "whenever a puddle is growing, a drip hangs from the cap into the middle of it" {
+  tab = open_with(".")
+  var earlier = 0, times_grown = 0, was_touching = false
+  for ms in 2000..5000 by 50 {
+    scrub(tab, ms)
+
+    // The dot's middle is at 0,98, and the bead's is level with the thread's seventh point.
+    lip = drawn(tab, ".drips g g", "transform")
+    is_touching = lip[0] == 0.0 and (lip[1] + drawn(tab, ".drips path")[13]).is_near(98.0, 0.15)
+    in_puddle = amounts(tab, ".totals dd")[1]
+    if in_puddle != earlier {
+      expect is_touching or was_touching
+      times_grown += 1
+    }
+
+    (earlier, was_touching) = (in_puddle, is_touching)
+  }
+
+  expect times_grown >= 16 and not was_touching
 }

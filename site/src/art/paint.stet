@@ -22,6 +22,8 @@ pub table Paint | fill: Literal | stroke: Literal | stroke_width: F64 {
   blush         | "#8d7f9666"   | "none"          | 0.0
   scales        | "#fffefa"     | "#b39d7c"       | 0.75
   crown         | "#d9b988"     | "#ad8f62"       | 0.6
+  stalk         | "#fdf8ea"     | "#b3a284"       | 0.8
+  moss          | "#487c4c"     | "none"          | 0.0
 }
 
 pub data Mark { paint: Paint, path: Text }

@@ -6,6 +6,8 @@ import ../rules/wall { Mushroom }
 import ./paint { Mark, Paint }
 import ./pools
 import ./pose
+import ./stalk
+import ./thread
 
 // From back to front. A layer is drawn for every mushroom before the next begins. That's what joins
 // the puddles up: the gloss hides all of the shine but a crescent, which runs on from one to the
@@ -13,7 +15,9 @@ import ./pose
 pub table Layer | opacity: F64 {
   hollow_edges  | 0.42
   hollows       | 0.15
+  stalks        | 1.0
   puddles       | 1.0
+  drips         | 1.0
   shine         | 1.0
   gloss         | 1.0
   caps          | 1.0
@@ -26,11 +30,19 @@ pub fn figure(layer: Layer, mushroom: Mushroom, thickness: Thickness, time: Int)
   match layer {
     :hollow_edges => shifted(:hollow_edge, pools.damp(mushroom, thickness, time), 1.2)
     :hollows => shifted(:hollow, pools.damp(mushroom, thickness, time), -0.5)
+    :stalks => Figure { marks: stalk.marks(mushroom, time) }
     :puddles => shifted(:ink, pools.puddle(mushroom, thickness, time), 0.0)
+    :drips => drip(mushroom, time)
     :shine => shifted(:shine, pools.shine(mushroom, thickness, time), -1.0)
     :gloss => shifted(:gloss, pools.shine(mushroom, thickness, time), 0.0)
     :caps => cap(mushroom, time)
   }
+}
+
+fn drip(mushroom: Mushroom, time: Int) -> Figure {
+  lip = pose.of(mushroom, time).lip
+  gap = mushroom.hollow.landing().y - lip.y
+  Figure { marks: [Mark(:ink, thread.of(mushroom, gap, time))], at: lip }
 }
 
 fn cap(mushroom: Mushroom, time: Int) -> Figure {

@@ -8,6 +8,7 @@ import ./path
 
 const rim_row = 7
 const fringe_steps = 10
+const shadow_offset = Point(3.0, 3.5)
 
 // The half width and the depth of each row, when the cap is closed, open and curled.
 const profiles = [
@@ -27,6 +28,7 @@ pub fn Cap.outline(self) -> Outline {
 
 pub fn Cap.marks(self) -> List<Mark> {
   [
+    Mark(:shadow, path.of(@outline().moved(shadow_offset))),
     Mark(:cap, path.of(@outline())),
     Mark(:cap_shade, path.of(@shade())),
     Mark(:blush, path.of(@stain(3.6))),

@@ -17,12 +17,12 @@ pub table Paint | fill: Literal | stroke: Literal | stroke_width: F64 {
   ink           | "#0c0a11"     | "none"          | 0.0
   shine         | "#d5d8ee"     | "none"          | 0.0
   gloss         | "#15131e"     | "none"          | 0.0
-  cap           | "#fffefa"     | "#9c8a72"       | 0.9
+  cap           | "#fffefa"     | "#7f6c55"       | 0.9
   cap_shade     | "#a8957a30"   | "none"          | 0.0
   blush         | "#8d7f9666"   | "none"          | 0.0
   scales        | "#fffefa"     | "#b39d7c"       | 0.75
   crown         | "#d9b988"     | "#ad8f62"       | 0.6
-  stalk         | "#fdf8ea"     | "#b3a284"       | 0.8
+  stalk         | "#fdf8ea"     | "#9a8869"       | 0.8
   moss          | "#487c4c"     | "none"          | 0.0
 }
 

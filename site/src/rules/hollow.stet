@@ -64,7 +64,7 @@ pub fn Hollow.ribs(self, thickness: Thickness, fullness: F64) -> List<Rib> {
   width = F64(thickness) * (if @length() == 0.0 { dot_scale } else { 1.0 })
   full_area = width * @length() + pi * width * width / 4.0
   reach = @length() / 2.0 * (1.0 - (1.0 - fullness).pow(1.7))
-  taper = min(0.65 * (1.0 - fullness), 0.06 * reach)
+  taper = min(0.65 * (1.0 - fullness), 0.03 * reach)
   radius = radius_for(full_area * fullness, reach, taper)
 
   List.filled_by(2 * ribs_each_way + 1, i => {

@@ -40,6 +40,11 @@ pub fn ribbon(ribs: [Rib]) -> Outline {
 
 fn Rib.edge(self, half_turns: F64) -> Point { @at + @heading.turned(half_turns * pi) * @radius }
 
+pub fn Outline.moved(self, by: Point) -> Outline {
+  curves = @curves.map(it => Curve { from: it.from + by, control: it.control + by, to: it.to + by })
+  Outline { curves }
+}
+
 pub fn Outline.polygon(self) -> List<Point> {
   var corners = List<Point>()
   for curve in @curves {

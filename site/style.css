@@ -31,6 +31,7 @@ main {
   }
 
   main > header { grid-area: header }
+  .desk { grid-area: side }
   .stage { grid-area: stage; align-self: start }
 }
 
@@ -46,6 +47,17 @@ h1 {
 .phrase input { height: 2.9rem; font: 1.3rem var(--font-heading) }
 
 #wall { display: block; width: 100% }
+#wall .layer { cursor: pointer }
+#wall :is(.tracing, .shadow, .moss) { pointer-events: none }
+
+@media (hover: hover) {
+  #wall .caps g g:hover .cap { stroke: var(--berry); stroke-width: 2 }
+}
+
+.frame button { border: 1px solid var(--rule); background: var(--paper); opacity: 1 }
+.frame button:is(:disabled, [aria-disabled="true"]) { color: #c4b99f; opacity: 1 }
+
+.desk { display: grid; align-content: start; gap: 1rem }
 
 .transport {
   display: flex;
@@ -64,3 +76,25 @@ h1 {
 
 /* The widths are fixed, so that the slider doesn't move under the pointer as the figures change. */
 .totals div { width: 6.4rem }
+
+/* The card keeps its height, so that touching a cap doesn't move the controls below it. */
+.specimen {
+  display: grid;
+  grid-template: minmax(10.25rem, auto) auto / 6.5rem minmax(0, 1fr);
+  gap: 0.4rem 0.8rem;
+  padding: 0.7rem 0.7rem 0.4rem;
+  border: 1px solid var(--rule);
+  border-radius: var(--radius);
+  background: #fffdf7;
+}
+
+.specimen > svg { width: 100%; height: 100%; border-radius: 6px; background: #cbe2b7 }
+.specimen h2 { margin: 0 0 0.15rem; font: italic 700 1.1rem/1.15 var(--font-heading) }
+.specimen footer { grid-column: 1 / -1; display: flex }
+.specimen .end { margin-inline-start: auto }
+
+.invitation { grid-column: 1 / -1; align-self: center; padding: 0 1rem; text-align: center }
+.invitation h2 { margin-bottom: 0.4rem; font-size: 1.4rem }
+
+.measures { flex-direction: column; gap: 0; margin: 0.45rem 0 }
+.measures div { display: flex; align-items: baseline; justify-content: space-between }

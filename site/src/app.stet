@@ -1,9 +1,11 @@
 import ./phrase_form { PhraseForm }
 import ./picture { Picture }
+import ./specimen { Specimen }
+import ./studio
 import ./transport { Transport }
 
 view Page() {
-  <main class="light">
+  <main class="light" on.keydown.escape={studio.touch(none)}>
     <header>
       <h1>"The Ink Cap Alphabet"</h1>
       <PhraseForm/>
@@ -12,5 +14,6 @@ view Page() {
       <Picture/>
       <Transport/>
     </div>
+    <div class="desk"><Specimen/></div>
   </main>
 }

@@ -1,13 +1,19 @@
 // Draws the wall.
+import extra/zoomable { Zoomable }
 import ./art/paint { Mark }
 import ./art/path
 import ./art/scene { Layer }
 import ./art/tiles
 import ./rules/hollow { Thickness }
+import ./rules/pick { Pick }
 import ./rules/wall { Letter, Mushroom, bowing_ms }
 import ./studio
 
 pub view Picture() {
+  <Zoomable class="frame" label="The wall"><Drawing/></Zoomable>
+}
+
+view Drawing() {
   wall = studio.grown
 
   <svg
@@ -20,7 +26,19 @@ pub view Picture() {
   >
     <Marks marks={tiles.marks(wall)}/>
     for layer in Layer.all { <WallLayer layer={layer}/> }
+    <Tracing/>
   </svg>
+}
+
+view Tracing() {
+  pick = studio.picked else return
+  letter = studio.grown.letters[pick.letter]
+
+  <g class="tracing" transform="translate({path.pair(letter.origin)})">
+    <Marks
+      marks={scene.tracing(letter.mushrooms[pick.member], studio.grown.thickness, studio.time)}
+    />
+  </g>
 }
 
 // Each letter and mushroom is given a time that stands still while it does. So only those that are
@@ -30,7 +48,13 @@ view WallLayer(layer: Layer) {
 
   <g class="layer {layer.name}" opacity={layer.opacity}>
     for i, letter in wall.letters key i {
-      <Family layer={layer} letter={letter} thickness={wall.thickness} time={@letter_times[i]}/>
+      <Family
+        layer={layer}
+        letter={letter}
+        thickness={wall.thickness}
+        time={@letter_times[i]}
+        on.touch={studio.touch(Pick { letter: i, member: value })}
+      />
     }
   </g>
 }
@@ -39,23 +63,24 @@ live letter_times = studio.grown.letters.map(letter => {
   studio.time.clamp(letter.start(), letter.melted_at() + bowing_ms)
 })
 
-view Family(layer: Layer, letter: Letter, thickness: Thickness, time: Int) {
+view Family(layer: Layer, letter: Letter, thickness: Thickness, time: Int, on.touch: Int) {
   <g transform="translate({path.pair(letter.origin)})">
     for i, mushroom in letter.mushrooms key i {
       <Member
         layer={layer}
         mushroom={mushroom}
         thickness={thickness}
-        time={time.clamp(mushroom.start, mushroom.bowed_at())}
+        time={mushroom.own_time(time)}
+        on.click={on.touch(i)}
       />
     }
   </g>
 }
 
-view Member(layer: Layer, mushroom: Mushroom, thickness: Thickness, time: Int) {
+pub view Member(layer: Layer, mushroom: Mushroom, thickness: Thickness, time: Int, ...g) {
   figure = scene.figure(layer, mushroom, thickness, time)
 
-  <g transform="translate({path.pair(figure.at)}) scale({figure.scale.to_fixed(3)})">
+  <g transform="translate({path.pair(figure.at)}) scale({figure.scale.to_fixed(3)})" ...>
     <Marks marks={figure.marks}/>
   </g>
 }

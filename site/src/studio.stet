@@ -1,11 +1,13 @@
 // The page's state, and the only functions that change it.
 import ./rules/design { Design }
+import ./rules/pick { Pick }
 import ./rules/wall { grow }
 
 // A hidden tab gets no frames, and shouldn't skip ahead when it's shown again.
 const longest_frame_ms = 250
 
 pub var chosen = Design("Make no small plans.", patches: [0, 3, 2, 1])
+pub var picked: Pick? = none
 pub var time = 0
 pub var is_playing = not Window.matches_media("(prefers-reduced-motion: reduce)")
 
@@ -42,5 +44,10 @@ pub fn scrub_to(moment: Int) {
 // New words come up as a fresh crowd, which waits to be told to melt.
 pub fn write(text: Str) {
   @chosen.write(text)
+  @picked = none
   scrub_to(0)
 }
+
+pub fn touch(mushroom: Pick?) { @picked = mushroom }
+
+pub fn pick_along(step: Int) { @picked = pick.along(@grown, @picked, step) }

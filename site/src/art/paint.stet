@@ -24,6 +24,8 @@ pub table Paint | fill: Literal | stroke: Literal | stroke_width: F64 {
   crown         | "#d9b988"     | "#ad8f62"       | 0.6
   stalk         | "#fdf8ea"     | "#9a8869"       | 0.8
   moss          | "#487c4c"     | "none"          | 0.0
+  promise       | "#e0246640"   | "#e02466"       | 1.6
+  pointer       | "none"        | "#e02466"       | 1.6
 }
 
 pub data Mark { paint: Paint, path: Text }

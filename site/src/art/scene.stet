@@ -8,6 +8,7 @@ import ./pools
 import ./pose
 import ./stalk
 import ./thread
+import ./path
 
 // From back to front. A layer is drawn for every mushroom before the next begins. That's what joins
 // the puddles up: the gloss hides all of the shine but a crescent, which runs on from one to the
@@ -53,4 +54,18 @@ fn cap(mushroom: Mushroom, time: Int) -> Figure {
 // The light comes from the top left, so a positive shift is away from it.
 fn shifted(paint: Paint, take path: Text, shift: F64) -> Figure {
   Figure { marks: [Mark(paint, path)], at: Point(shift, shift) }
+}
+
+// Picks out one mushroom: a ring round its cap, the line that its drips fall down, and its hollow.
+pub fn tracing(mushroom: Mushroom, thickness: Thickness, time: Int) -> List<Mark> {
+  posed = pose.of(mushroom, time)
+  ring = posed.cap.outline().scaled(posed.scale).moved(posed.top)
+  landing = mushroom.hollow.landing()
+  [
+    Mark(:promise, path.of(mushroom.hollow.puddle(thickness, 1.0))),
+    Mark(
+      :pointer,
+      path.of(ring) + "M{path.pairs([posed.lip, landing])}" + path.circle(landing, 1.2),
+    ),
+  ]
 }

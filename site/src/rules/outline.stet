@@ -45,6 +45,11 @@ pub fn Outline.moved(self, by: Point) -> Outline {
   Outline { curves }
 }
 
+pub fn Outline.scaled(self, by: F64) -> Outline {
+  curves = @curves.map(it => Curve { from: it.from * by, control: it.control * by, to: it.to * by })
+  Outline { curves }
+}
+
 pub fn Outline.polygon(self) -> List<Point> {
   var corners = List<Point>()
   for curve in @curves {

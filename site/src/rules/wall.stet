@@ -77,12 +77,16 @@ pub fn Mushroom.in_puddle(self, time: Int) -> Int {
   drips.in_puddle(@drips, time - @start)
 }
 
+pub fn Mushroom.drips_landed(self, time: Int) -> Int { drips.landed(@drips.size, time - @start) }
+
 pub fn Mushroom.fullness(self, time: Int) -> F64 { @hollow.fullness(time - @start) }
 
 pub fn Mushroom.melted_at(self) -> Int { @start + drips.falls_at(@drips.size) }
 
-// It's still before it starts, and again once its stalk has bowed.
 pub fn Mushroom.bowed_at(self) -> Int { @melted_at() + bowing_ms }
+
+// A time that stands still while the mushroom does: before it starts, and once it has bowed.
+pub fn Mushroom.own_time(self, time: Int) -> Int { time.clamp(@start, @bowed_at()) }
 
 pub fn Letter.start(self) -> Int { @mushrooms.map(it => it.start).min() else 0 }
 

@@ -1,0 +1,95 @@
+// The card that describes the mushroom that was touched.
+import icons { Icon }
+import ./art/paint { Mark }
+import ./art/path
+import ./art/scene { Layer }
+import ./picture { Marks, Member }
+import ./rules/hollow { Hollow }
+import ./rules/wall { Letter, Mushroom }
+import ./studio
+import ./transport { microlitres }
+
+pub view Specimen() {
+  <section class="specimen" aria-label="The mushroom that you touched">
+    if studio.picked is some(pick) {
+      letter = studio.grown.letters[pick.letter]
+      mushroom = letter.mushrooms[pick.member]
+      time = mushroom.own_time(studio.time)
+      <Portrait letter={letter} mushroom={mushroom} time={time}/>
+      <div>
+        <h2 aria-live="polite">"The {mushroom.hollow.stroke.name} of “{letter.glyph.text}”"</h2>
+        <p class="hint">{kinship(mushroom.hollow, letter.mushrooms.size)}</p>
+        <Measures mushroom={mushroom} time={time}/>
+      </div>
+    } else {
+      <div class="invitation">
+        <h2>"Touch any cap"</h2>
+        <p class="hint">
+          "See its measure of ink and the stroke it will become. Or touch a puddle, to trace it back to its drips."
+        </p>
+      </div>
+    }
+    <Stepper/>
+  </section>
+}
+
+fn kinship(hollow: Hollow, family_size: Int) -> Text {
+  if family_size == 1 { return "All of it, from one mushroom" }
+  share = if hollow.parts == 1 { "All of it" } else { "Part {hollow.part + 1} of {hollow.parts}" }
+  "{share}, in a family of {family_size}"
+}
+
+// The mushroom alone, in front of a faint copy of its letter.
+view Portrait(letter: Letter, mushroom: Mushroom, time: Int) {
+  thickness = studio.grown.thickness
+  whole = letter.mushrooms.map(it => path.of(it.hollow.puddle(thickness, 1.0))).join("")
+
+  <svg
+    viewBox="{letter.glyph.width / 2.0 - 85.0} -100 170 260"
+    aria-hidden="true"
+    stroke-linecap="round"
+    stroke-linejoin="round"
+  >
+    <Marks marks={[Mark(:shadow, whole)]}/>
+    for layer in [Layer.stalks, :puddles, :drips, :shine, :gloss, :caps] {
+      <Member layer={layer} mushroom={mushroom} thickness={thickness} time={time}/>
+    }
+    <Marks marks={scene.tracing(mushroom, thickness, time)}/>
+  </svg>
+}
+
+view Measures(mushroom: Mushroom, time: Int) {
+  <dl class="figures measures">
+    <div><dt>"Its measure"</dt><dd>{microlitres(mushroom.measure())}</dd></div>
+    <div><dt>"In the cap"</dt><dd>{microlitres(mushroom.in_cap(time))}</dd></div>
+    <div><dt>"In its puddle"</dt><dd>{microlitres(mushroom.in_puddle(time))}</dd></div>
+  </dl>
+  <p class="hint landed">"{mushroom.drips_landed(time)} of {mushroom.drips.size} drips landed"</p>
+}
+
+// This reaches every mushroom without a pointer.
+view Stepper() {
+  is_bare = studio.grown.letters.is_empty()
+
+  <footer>
+    <button
+      class="ghost small"
+      aria-label="Previous cap"
+      disabled={is_bare}
+      on.click={studio.pick_along(-1)}
+    >
+      <Icon name={icons.chevron_left}/>"Previous"
+    </button>
+    <button
+      class="ghost small"
+      aria-label="Next cap"
+      disabled={is_bare}
+      on.click={studio.pick_along(1)}
+    >
+      "Next"<Icon name={icons.chevron_right}/>
+    </button>
+    if studio.picked is not none {
+      <button class="ghost small end" on.click={studio.touch(none)}>"Let go"</button>
+    }
+  </footer>
+}

@@ -1,0 +1,73 @@
+import test_tabs { BrowserTab, css }
+import ./visits { amounts, drawn, open_with, scrub, scrub_to_end }
+
+with test_tabs
+
+// Letters and members are counted from 1 here.
+fn part(layer: Str, letter: Int, member: Int) -> Text {
+  "#wall .{layer} > g:nth-child({letter}) > g:nth-child({member})"
+}
+
+// Asking for its size moves the test to Chromium, where a click has to really hit its target.
+fn touch(tab: BrowserTab, selector: Str) {
+  expect tab.bounding_box(css(selector)).width > 10.0
+  tab.click(css(selector))
+}
+
+fn heading(tab: BrowserTab) -> List<Text> { tab.texts(css(".specimen h2, .specimen h2 + p")) }
+
+test "touching a cap names its stroke, and outlines what it will become" {
+  tab = open_with(".H")
+  touch(tab, part("caps", 2, 8))
+  expect heading(tab) == ["The crossbar of “H”", "Part 2 of 2, in a family of 8"]
+  promised = drawn(tab, "#wall .promise")
+  expect drawn(tab, "#wall .tracing", "transform")
+    == drawn(tab, ".puddles > g:nth-child(2)", "transform")
+  scrub_to_end(tab)
+  expect drawn(tab, "{part("puddles", 2, 8)} path") == promised
+}
+
+test "touching finished ink traces it to its drips" {
+  tab = open_with("H.")
+  scrub_to_end(tab)
+  touch(tab, part("gloss", 2, 1))
+  expect heading(tab) == ["The dot of “.”", "All of it, from one mushroom"]
+  expect tab.texts(css(".landed")) == ["3 of 3 drips landed"]
+}
+
+test "the cards of all the mushrooms add up to the wall's totals" {
+  tab = open_with("M.")
+  scrub(tab, 3600)
+  var in_caps = 0, in_puddles = 0
+  for _ in 0..11 {
+    tab.click("Next cap")
+    [measure, in_cap, in_puddle] = amounts(tab, ".measures dd") else panic("three amounts")
+    expect in_puddle == measure - in_cap
+    in_caps += in_cap
+    in_puddles += in_puddle
+  }
+
+  expect in_puddles > 0 and amounts(tab, ".totals dd") == [in_caps, in_puddles]
+}
+
+test "the buttons go round the wall either way" {
+  tab = open_with("L.")
+  tab.click("Previous cap")
+  expect heading(tab)[0] == "The dot of “.”"
+  expect tab.texts(css(".landed")) == ["0 of 3 drips landed"]
+  tab.click("Next cap")
+  expect heading(tab) == ["The stem of “L”", "Part 1 of 3, in a family of 4"]
+}
+
+test "a mushroom is let go on request, or when the phrase changes under it" {
+  tab = open_with("Mm")
+  tab.click("Previous cap")
+  expect tab.count(css("#wall .promise")) == 1
+  match each(0..3) {
+    0 => tab.click("Let go")
+    1 => tab.press("escape")
+    else => tab.type("Your phrase", "")
+  }
+
+  expect heading(tab)[0] == "Touch any cap" and tab.count(css("#wall .promise")) == 0
+}

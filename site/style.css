@@ -33,6 +33,9 @@ main {
   main > header { grid-area: header }
   .desk { grid-area: side }
   .stage { grid-area: stage; align-self: start }
+
+  /* The wall is kept short enough to leave room for what's below it. */
+  .frame { max-width: calc(max(100dvh - 12.5rem, 22rem) / var(--height-ratio)); margin: 0 auto }
 }
 
 h1 {
@@ -98,3 +101,15 @@ h1 {
 
 .measures { flex-direction: column; gap: 0; margin: 0.45rem 0 }
 .measures div { display: flex; align-items: baseline; justify-content: space-between }
+
+.lettering { display: grid; gap: 0.6rem }
+
+.setting {
+  display: grid;
+  grid-template-columns: 4.5rem minmax(0, 1fr) 3rem;
+  align-items: center;
+  gap: 0.5rem;
+}
+
+.setting output { text-align: end; font-weight: 600; font-variant-numeric: tabular-nums }
+.setting .segmented { justify-self: start }

@@ -1,3 +1,4 @@
+import ./lettering { Lettering }
 import ./phrase_form { PhraseForm }
 import ./picture { Picture }
 import ./specimen { Specimen }
@@ -14,6 +15,9 @@ view Page() {
       <Picture/>
       <Transport/>
     </div>
-    <div class="desk"><Specimen/></div>
+    <div class="desk">
+      <Specimen/>
+      <Lettering/>
+    </div>
   </main>
 }

@@ -10,7 +10,9 @@ import ./rules/wall { Letter, Mushroom, bowing_ms }
 import ./studio
 
 pub view Picture() {
-  <Zoomable class="frame" label="The wall"><Drawing/></Zoomable>
+  <div class="frame" style.--height-ratio={studio.chosen.format.height_ratio}>
+    <Zoomable label="The wall"><Drawing/></Zoomable>
+  </div>
 }
 
 view Drawing() {

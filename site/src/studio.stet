@@ -1,18 +1,27 @@
 // The page's state, and the only functions that change it.
 import ./rules/design { Design }
+import ./rules/hollow { Thickness }
+import ./rules/layout { Format }
 import ./rules/pick { Pick }
 import ./rules/wall { grow }
 
 // A hidden tab gets no frames, and shouldn't skip ahead when it's shown again.
 const longest_frame_ms = 250
+const widest_phone = 600
 
-pub var chosen = Design("Make no small plans.", patches: [0, 3, 2, 1])
+pub var chosen = first_design()
 pub var picked: Pick? = none
 pub var time = 0
 pub var is_playing = not Window.matches_media("(prefers-reduced-motion: reduce)")
 
 pub live grown = grow(@chosen)
 pub live is_over = @time >= @grown.duration()
+
+fn first_design() -> Design {
+  var first = Design("Make no small plans.", patches: [0, 3, 2, 1])
+  if Window.size().0 <= widest_phone { first.format = :tall }
+  first
+}
 
 task melt {
   run while @is_playing
@@ -47,6 +56,10 @@ pub fn write(text: Str) {
   @picked = none
   scrub_to(0)
 }
+
+pub fn thicken(thickness: Thickness) { @chosen.thickness = thickness }
+
+pub fn reshape(format: Format) { @chosen.format = format }
 
 pub fn touch(mushroom: Pick?) { @picked = mushroom }
 

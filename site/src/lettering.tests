@@ -1,0 +1,47 @@
+import test_tabs { css, open_blank_tab }
+import ./visits { amounts, drawn, open_with, scrub }
+
+with test_tabs
+
+test "thicker lettering swells the cap that's being looked at" {
+  tab = open_with(".")
+  tab.click("Next cap")
+  tab.type("Thickness", "10")
+  thin_scale = drawn(tab, ".caps g g", "transform")[2]
+
+  // The dots are 13 and 26 mm across and 4 mm deep, which is 531 and 2,124 µL.
+  expect (amounts(tab, ".measures dd")[0] - 531).abs() <= 8
+  tab.type("Thickness", "20")
+  expect (amounts(tab, ".measures dd")[0] - 2124).abs() <= 8
+  expect drawn(tab, ".caps g g", "transform")[2].is_near(2.0 * thin_scale, 0.02)
+  expect tab.is_visible("20 mm")
+}
+
+test "changing the thickness or the wall keeps the moment of the melt" {
+  tab = open_with("Oh my")
+  scrub(tab, 4000)
+  tab.type("Thickness", "9")
+  totals = amounts(tab, ".totals dd")
+  tab.click("Tall")
+  [_, _, width, height] = drawn(tab, "#wall", "viewBox") else panic("four numbers")
+  expect height == width * 1.25
+  expect tab.value("Scrub through the melt") == "80" and amounts(tab, ".totals dd") == totals
+}
+
+test "the whole wall and its scrubber fit a laptop's screen, in either shape" {
+  tab = open_with("Make no small plans.")
+  tab.resize(1280, 680)
+  tab.click(each("Wide", "Tall"))
+  transport = tab.bounding_box(css(".transport"))
+  expect transport.y + transport.height <= 680.0
+}
+
+test "a phone starts with a tall wall, and nothing overflows it" {
+  tab = open_blank_tab()
+  tab.resize(360, 740)
+  tab.visit("/")
+  expect tab.attribute("Tall", "aria-pressed") == "true"
+  tab.paste("Your phrase", "W".repeat(40))
+  tab.click("Next cap")
+  expect not tab.overflows_horizontally(css("html"))
+}

@@ -23,7 +23,15 @@ main {
   padding: 1rem 0.75rem 2rem;
 }
 
-@media (min-width: 56rem) {
+@media (width < 56rem) {
+  /* The card comes before the order of ripening, to be near the caps that are touched. */
+  .stage, .desk { display: contents }
+  .ripening, .specimen ~ * { order: 1 }
+  main :is(.transport, .ripening) { margin: 0 }
+  main section.ripening { grid-template-columns: minmax(0, 1fr) }
+}
+
+@media (width >= 56rem) {
   main {
     grid-template: "header stage" auto "side stage" 1fr / 20rem minmax(0, 1fr);
     gap: 1rem 2rem;
@@ -31,11 +39,11 @@ main {
   }
 
   main > header { grid-area: header }
-  .desk { grid-area: side }
+  .desk { grid-area: side; display: grid; align-content: start; gap: 1rem }
   .stage { grid-area: stage; align-self: start }
 
   /* The wall is kept short enough to leave room for what's below it. */
-  .frame { max-width: calc(max(100dvh - 12.5rem, 22rem) / var(--height-ratio)); margin: 0 auto }
+  .frame { max-width: calc(max(100dvh - 11.5rem, 22rem) / var(--height-ratio)); margin: 0 auto }
 }
 
 h1 {
@@ -60,7 +68,6 @@ h1 {
 .frame button { border: 1px solid var(--rule); background: var(--paper); opacity: 1 }
 .frame button:is(:disabled, [aria-disabled="true"]) { color: #c4b99f; opacity: 1 }
 
-.desk { display: grid; align-content: start; gap: 1rem }
 
 .transport {
   display: flex;
@@ -113,3 +120,57 @@ h1 {
 
 .setting output { text-align: end; font-weight: 600; font-variant-numeric: tabular-nums }
 .setting .segmented { justify-self: start }
+
+.ripening { margin: 0.8rem 0 0 }
+
+section.ripening {
+  display: grid;
+  grid-template-columns: 6.5rem minmax(0, 1fr);
+  align-items: center;
+  gap: 0.5rem 1rem;
+}
+
+.ripening h2 { margin: 0; font: 600 0.875rem/1.2 var(--font-sans) }
+.ripening h2 small { display: block; font-size: 0.75rem; font-weight: 400 }
+
+.ripening .patches, .readings {
+  display: flex;
+  flex-wrap: wrap;
+  gap: 0.3rem 0.45rem;
+  margin: 0;
+  padding: 0;
+  list-style: none;
+}
+
+.ripening .patches > li {
+  max-width: 100%;
+  padding: 0.1rem 0.75rem 0.1rem 0.2rem;
+  gap: 0.1rem;
+  border: 0;
+  border-radius: 6px;
+  background: #b7d69f;
+  box-shadow: inset 1px 1px 0 #fff9, inset -1px -2px 0 #0002;
+}
+
+.ripening .patches > li:has(.glaze-1) { background: #f5b8bf }
+.ripening .patches > li:has(.glaze-2) { background: #f6dd8b }
+
+.word { font: 700 1.1rem var(--font-heading); overflow-wrap: anywhere }
+
+.readings li { display: flex; align-items: baseline; gap: 0.45rem; color: var(--muted-foreground) }
+.readings li + li::before { content: "→" / "" }
+
+.readings button {
+  flex: 0 1 auto;
+  min-width: 0;
+  font: italic 1.1rem/1.3 var(--font-heading);
+  text-align: start;
+  white-space: normal;
+  overflow-wrap: anywhere;
+}
+
+.readings button:is(:hover, [aria-current]) {
+  color: var(--ink);
+  text-decoration: underline 2px var(--berry);
+  text-underline-offset: 0.25em;
+}

@@ -1,6 +1,7 @@
 import ./lettering { Lettering }
 import ./phrase_form { PhraseForm }
 import ./picture { Picture }
+import ./ripening { Ripening }
 import ./specimen { Specimen }
 import ./studio
 import ./transport { Transport }
@@ -14,6 +15,7 @@ view Page() {
     <div class="stage">
       <Picture/>
       <Transport/>
+      <Ripening/>
     </div>
     <div class="desk">
       <Specimen/>

@@ -1,4 +1,4 @@
-import test_tabs { css, open_blank_tab }
+import test_tabs { css, open_blank_tab, open_tab }
 import ./visits { amounts, drawn, open_with, scrub }
 
 with test_tabs
@@ -29,7 +29,7 @@ test "changing the thickness or the wall keeps the moment of the melt" {
 }
 
 test "the whole wall and its scrubber fit a laptop's screen, in either shape" {
-  tab = open_with("Make no small plans.")
+  tab = open_tab("/")
   tab.resize(1280, 680)
   tab.click(each("Wide", "Tall"))
   transport = tab.bounding_box(css(".transport"))

@@ -57,6 +57,11 @@ pub fn write(text: Str) {
   scrub_to(0)
 }
 
+pub fn move_patch(from: Size, to: Size) {
+  @chosen.move_patch(from, to)
+  scrub_to(0)
+}
+
 pub fn thicken(thickness: Thickness) { @chosen.thickness = thickness }
 
 pub fn reshape(format: Format) { @chosen.format = format }

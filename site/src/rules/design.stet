@@ -34,3 +34,8 @@ pub fn Design.write(edit self, text: Str) {
 }
 
 pub fn Design.move_patch(edit self, from: Size, to: Size) { @order.move(from, to) }
+
+// What the wall says once this many patches have melted.
+pub fn Design.reading_after(self, turns: Size) -> Text {
+  @order.patches[..turns].sorted().map(patch => @phrase.words[patch].text).join(" ")
+}

@@ -174,3 +174,6 @@ section.ripening {
   text-decoration: underline 2px var(--berry);
   text-underline-offset: 0.25em;
 }
+
+.keeping { display: flex; gap: 0.5rem }
+.keeping button { flex: 1 1 auto; min-height: 2.5rem }

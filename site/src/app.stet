@@ -1,3 +1,5 @@
+import widgets/toasts
+import ./keeping { Keeping }
 import ./lettering { Lettering }
 import ./phrase_form { PhraseForm }
 import ./picture { Picture }
@@ -20,6 +22,8 @@ view Page() {
     <div class="desk">
       <Specimen/>
       <Lettering/>
+      <Keeping/>
     </div>
+    <toasts.ToastList/>
   </main>
 }

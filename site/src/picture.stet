@@ -80,10 +80,10 @@ view Family(layer: Layer, letter: Letter, thickness: Thickness, time: Int, on.to
 }
 
 pub view Member(layer: Layer, mushroom: Mushroom, thickness: Thickness, time: Int, ...g) {
-  figure = scene.figure(layer, mushroom, thickness, time)
+  place = scene.place(layer, mushroom, time)
 
-  <g transform="translate({path.pair(figure.at)}) scale({figure.scale.to_fixed(3)})" ...>
-    <Marks marks={figure.marks}/>
+  <g transform="translate({path.pair(place.at)}) scale({place.scale.to_fixed(3)})" ...>
+    <Marks marks={scene.marks(layer, mushroom, thickness, time)}/>
   </g>
 }
 

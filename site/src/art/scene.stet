@@ -3,7 +3,7 @@
 import ../rules/geometry { Point }
 import ../rules/hollow { Thickness }
 import ../rules/wall { Mushroom }
-import ./paint { Mark, Paint }
+import ./paint { Mark }
 import ./pools
 import ./pose
 import ./stalk
@@ -24,36 +24,35 @@ pub table Layer | opacity: F64 {
   caps          | 1.0
 }
 
-// The marks are scaled, and then moved to `at` in their letter.
-pub data Figure { marks: List<Mark>, at: Point = Point(0.0, 0.0), scale: F64 = 1.0 }
+// A layer's marks are scaled, and then moved to `at` in their letter.
+pub data Place { at: Point = Point(0.0, 0.0), scale: F64 = 1.0 }
 
-pub fn figure(layer: Layer, mushroom: Mushroom, thickness: Thickness, time: Int) -> Figure {
+pub fn marks(layer: Layer, mushroom: Mushroom, thickness: Thickness, time: Int) -> List<Mark> {
   match layer {
-    :hollow_edges => shifted(:hollow_edge, pools.damp(mushroom, thickness, time), 1.2)
-    :hollows => shifted(:hollow, pools.damp(mushroom, thickness, time), -0.5)
-    :stalks => Figure { marks: stalk.marks(mushroom, time) }
-    :puddles => shifted(:ink, pools.puddle(mushroom, thickness, time), 0.0)
-    :drips => drip(mushroom, time)
-    :shine => shifted(:shine, pools.shine(mushroom, thickness, time), -1.0)
-    :gloss => shifted(:gloss, pools.shine(mushroom, thickness, time), 0.0)
-    :caps => cap(mushroom, time)
+    :hollow_edges => [Mark(:hollow_edge, pools.damp(mushroom, thickness, time))]
+    :hollows => [Mark(:hollow, pools.damp(mushroom, thickness, time))]
+    :stalks => stalk.marks(mushroom, time)
+    :puddles => [Mark(:ink, pools.puddle(mushroom, thickness, time))]
+    :drips => [Mark(:ink, thread.of(mushroom, time))]
+    :shine => [Mark(:shine, pools.shine(mushroom, thickness, time))]
+    :gloss => [Mark(:gloss, pools.shine(mushroom, thickness, time))]
+    :caps => pose.of(mushroom, time).cap.marks()
   }
 }
 
-fn drip(mushroom: Mushroom, time: Int) -> Figure {
-  lip = pose.of(mushroom, time).lip
-  gap = mushroom.hollow.landing().y - lip.y
-  Figure { marks: [Mark(:ink, thread.of(mushroom, gap, time))], at: lip }
-}
-
-fn cap(mushroom: Mushroom, time: Int) -> Figure {
-  posed = pose.of(mushroom, time)
-  Figure { marks: posed.cap.marks(), at: posed.top, scale: posed.scale }
-}
-
-// The light comes from the top left, so a positive shift is away from it.
-fn shifted(paint: Paint, take path: Text, shift: F64) -> Figure {
-  Figure { marks: [Mark(paint, path)], at: Point(shift, shift) }
+// The small shifts light the wall from the top left.
+pub fn place(layer: Layer, mushroom: Mushroom, time: Int) -> Place {
+  match layer {
+    :hollow_edges => Place { at: Point(1.2, 1.2) }
+    :hollows => Place { at: Point(-0.5, -0.5) }
+    :shine => Place { at: Point(-1.0, -1.0) }
+    :stalks | :puddles | :gloss => Place {}
+    :drips => Place { at: pose.of(mushroom, time).lip }
+    :caps => {
+      posed = pose.of(mushroom, time)
+      Place { at: posed.top, scale: posed.scale }
+    }
+  }
 }
 
 // Picks out one mushroom: a ring round its cap, the line that its drips fall down, and its hollow.

@@ -3,11 +3,12 @@ import ../rules/drips { falling_ms, flowing_ms }
 import ../rules/geometry { Point, ratio }
 import ../rules/wall { Mushroom }
 import ./path
+import ./pose
 
 const bead_radius = 3.0
 
-// `gap` is the distance from the lip down to the hollow.
-pub fn of(mushroom: Mushroom, gap: F64, time: Int) -> Text {
+pub fn of(mushroom: Mushroom, time: Int) -> Text {
+  gap = mushroom.hollow.landing().y - pose.of(mushroom, time).lip.y
   match drips.phase(mushroom.drips.size, time - mushroom.start) {
     :dry | :spent => shape(0.0, 0.0)
     :falling(_, ms) => shape(gap * ratio(ms, falling_ms).powi(2), ratio(ms, falling_ms).sqrt())

@@ -1,0 +1,105 @@
+// Writes the melt as an SVG file that plays by itself, over and over, with no script. Each shape is
+// written as it ends up, so a program that can't animate shows the finished lettering.
+import unicode
+import ../rules/geometry { ratio }
+import ../rules/hollow { Thickness }
+import ../rules/wall { Mushroom, Wall }
+import ./keyframes
+import ./paint { Mark }
+import ./path
+import ./scene { Layer }
+import ./tiles
+
+// The finished lettering stays this long before the melt starts again.
+const rest_ms = 4000
+
+data Key { time: Int, value: Text }
+
+pub fn write(wall: Wall, title: Str) -> Text {
+  var svg =
+    "<svg xmlns='http://www.w3.org/2000/svg' viewBox='0 0 {wall.width} {wall.height}'>\n<title>"
+  svg.add_html_escaped(title)
+
+  // The inner svg cuts off the tiles that overhang the wall, in a window of any shape.
+  svg.add("""
+    </title>
+    <g><animate id='melt' attributeName='opacity' values='1;1' begin='0s;melt.end' dur='{wall.duration() + rest_ms}ms'/></g>
+    <svg width='{wall.width}' height='{wall.height}' stroke-linecap='round' stroke-linejoin='round'>
+
+    """)
+  for mark in tiles.marks(wall) { svg.add(shape(mark, "")) }
+  for layer in Layer.all { svg.add(whole_layer(layer, wall)) }
+  svg + "</svg>\n</svg>\n"
+}
+
+// Such as "ink-caps-make-no-small-plans.svg".
+pub fn file_name(title: Str) -> Text {
+  var letters = "ink caps "
+  for symbol in unicode.nfd(title).lower_ascii().chars {
+    if symbol is 'a'..='z' | '0'..='9' | ' ' { letters.push_char(symbol) }
+  }
+
+  "{unicode.words(letters).join("-")}.svg"
+}
+
+fn whole_layer(layer: Layer, wall: Wall) -> Text {
+  var svg = "<g id='{layer.name}' opacity='{layer.opacity}'>\n"
+  for letter in wall.letters {
+    members = letter.mushrooms.map(mushroom => member(layer, mushroom, wall.thickness))
+    svg.add("<g transform='translate({path.pair(letter.origin)})'>\n{members.join("")}</g>\n")
+  }
+
+  svg + "</g>\n"
+}
+
+fn member(layer: Layer, mushroom: Mushroom, thickness: Thickness) -> Text {
+  times = keyframes.shape_ages(layer, mushroom.drips.size).map(age => mushroom.start + age)
+  frames = times.map(time => scene.marks(layer, mushroom, thickness, time))
+  var shapes = ""
+  for i, mark in frames[frames.size - 1] {
+    keys = List.filled_by(times.size, at => Key { time: times[at], value: frames[at][i].path })
+    shapes.add(shape(mark, morph(keys)))
+  }
+
+  var places = List<Key>(), scales = List<Key>()
+  for time in [0] + keyframes.place_ages(mushroom.drips.size).map(age => mushroom.start + age) {
+    place = scene.place(layer, mushroom, time)
+    places.push(Key { time, value: path.pair(place.at) })
+    scales.push(Key { time, value: place.scale.to_fixed(3) })
+  }
+
+  transformed("translate", places, transformed("scale", scales, shapes))
+}
+
+fn shape(mark: Mark, animation: Str) -> Text {
+  paint = mark.paint
+  "<path fill='{paint.fill}' stroke='{paint.stroke}' stroke-width='{paint.stroke_width}'"
+    + " d='{mark.path}'>{animation}</path>\n"
+}
+
+// A shape is held by a `set` until its time comes, since that costs the browser nothing.
+fn morph(keys: [Key]) -> Text {
+  if is_still(keys) { return "" }
+  "<set attributeName='d' begin='melt.begin' dur='{keys[0].time + 1}ms' to='{keys[0].value}'/>"
+    + "<animate attributeName='d' {timing(keys)}/>"
+}
+
+fn transformed(kind: Str, keys: [Key], content: Str) -> Text {
+  animation = if is_still(keys) {
+    ""
+  } else {
+    "<animateTransform attributeName='transform' type='{kind}' {timing(keys)}/>\n"
+  }
+
+  "<g transform='{kind}({keys[keys.size - 1].value})'>{animation}{content}</g>"
+}
+
+fn is_still(keys: [Key]) -> Bool { keys.all(key => key.value == keys[0].value) }
+
+fn timing(keys: [Key]) -> Text {
+  start = keys[0].time
+  length = keys[keys.size - 1].time - start
+  times = keys.map(key => ratio(key.time - start, length).to_fixed(4)).join(";")
+  values = keys.map(key => key.value).join(";")
+  "begin='melt.begin+{start}ms' dur='{length}ms' keyTimes='{times}' values='{values}'"
+}

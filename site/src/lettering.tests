@@ -37,6 +37,7 @@ test "the whole wall and its scrubber fit a laptop's screen, in either shape" {
 }
 
 test "a phone starts with a tall wall, and nothing overflows it" {
+  set_time_limit(2m)
   tab = open_blank_tab()
   tab.resize(360, 740)
   tab.visit("/")

@@ -80,9 +80,7 @@ view Family(layer: Layer, letter: Letter, thickness: Thickness, time: Int, on.to
 }
 
 pub view Member(layer: Layer, mushroom: Mushroom, thickness: Thickness, time: Int, ...g) {
-  place = scene.place(layer, mushroom, time)
-
-  <g transform="translate({path.pair(place.at)}) scale({place.scale.to_fixed(3)})" ...>
+  <g transform={scene.place(layer, mushroom, time).transform()} ...>
     <Marks marks={scene.marks(layer, mushroom, thickness, time)}/>
   </g>
 }

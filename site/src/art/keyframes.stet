@@ -1,12 +1,21 @@
-// The ages at which a mushroom is drawn for the poster. The browser moves its shapes and their
+// The times at which a mushroom is drawn for the poster. The browser moves its shapes and their
 // places in straight lines between these.
 import ../rules/drips
-import ../rules/wall { bowing_ms }
+import ../rules/wall { Mushroom, bowing_ms }
 import ./pools
 import ./pose
 import ./scene { Layer }
 
-pub fn shape_ages(layer: Layer, drip_count: Int) -> List<Int> {
+pub fn for_shapes(layer: Layer, mushroom: Mushroom) -> List<Int> {
+  shape_ages(layer, mushroom.drips.size).map(age => mushroom.start + age)
+}
+
+pub fn for_places(mushroom: Mushroom) -> List<Int> {
+  ages = evenly(0, drips.opening_ms, 2) + flow_ages(mushroom.drips.size)
+  ages.map(age => mushroom.start + age)
+}
+
+fn shape_ages(layer: Layer, drip_count: Int) -> List<Int> {
   match layer {
     :hollow_edges | :hollows => evenly(0, pools.dampening_ms, 4)
     :stalks => [0, drips.opening_ms]
@@ -16,10 +25,6 @@ pub fn shape_ages(layer: Layer, drip_count: Int) -> List<Int> {
     :drips => thread_ages(drip_count)
     :caps => [0, drips.opening_ms, pose.curled_ms]
   }
-}
-
-pub fn place_ages(drip_count: Int) -> List<Int> {
-  evenly(0, drips.opening_ms, 2) + flow_ages(drip_count)
 }
 
 // A new puddle and a vanishing cap change their widths fastest, so the first and last drips get

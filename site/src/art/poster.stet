@@ -3,7 +3,7 @@
 import unicode
 import ../rules/geometry { ratio }
 import ../rules/hollow { Thickness }
-import ../rules/wall { Mushroom, Wall }
+import ../rules/wall { Letter, Mushroom, Wall }
 import ./keyframes
 import ./paint { Mark }
 import ./path
@@ -20,16 +20,17 @@ pub fn write(wall: Wall, title: Str) -> Text {
     "<svg xmlns='http://www.w3.org/2000/svg' viewBox='0 0 {wall.width} {wall.height}'>\n<title>"
   svg.add_html_escaped(title)
 
-  // The inner svg cuts off the tiles that overhang the wall, in a window of any shape.
+  // The clip cuts off the tiles that overhang the wall, in a window of any shape.
   svg.add("""
     </title>
     <g><animate id='melt' attributeName='opacity' values='1;1' begin='0s;melt.end' dur='{wall.duration() + rest_ms}ms'/></g>
-    <svg width='{wall.width}' height='{wall.height}' stroke-linecap='round' stroke-linejoin='round'>
+    <clipPath id='edge'><rect width='{wall.width}' height='{wall.height}'/></clipPath>
+    <g clip-path='url(#edge)' stroke-linecap='round' stroke-linejoin='round'>
 
     """)
   for mark in tiles.marks(wall) { svg.add(shape(mark, "")) }
   for layer in Layer.all { svg.add(whole_layer(layer, wall)) }
-  svg + "</svg>\n</svg>\n"
+  svg + "</g>\n</svg>\n"
 }
 
 // Such as "ink-caps-make-no-small-plans.svg".
@@ -43,17 +44,32 @@ pub fn file_name(title: Str) -> Text {
 }
 
 fn whole_layer(layer: Layer, wall: Wall) -> Text {
-  var svg = "<g id='{layer.name}' opacity='{layer.opacity}'>\n"
-  for letter in wall.letters {
-    members = letter.mushrooms.map(mushroom => member(layer, mushroom, wall.thickness))
-    svg.add("<g transform='translate({path.pair(letter.origin)})'>\n{members.join("")}</g>\n")
-  }
-
-  svg + "</g>\n"
+  families = wall.letters.map(letter => family(layer, letter, wall.thickness))
+  "<g id='{layer.name}' opacity='{layer.opacity}'>\n{families.join("")}</g>\n"
 }
 
-fn member(layer: Layer, mushroom: Mushroom, thickness: Thickness) -> Text {
-  times = keyframes.shape_ages(layer, mushroom.drips.size).map(age => mushroom.start + age)
+// A browser redraws every shape whose animation is running, even one that holds it still. So until
+// a letter begins to ripen, its moving shapes are hidden and a still copy stands in for them.
+fn family(layer: Layer, letter: Letter, thickness: Thickness) -> Text {
+  start = letter.start()
+  until_ripe = "attributeName='display' begin='melt.begin' dur='{start}ms'"
+  members = letter.mushrooms.map(mushroom => member(layer, mushroom, thickness, start))
+  var svg = "<g><set {until_ripe} to='none'/>\n{members.join("")}</g>"
+  if layer is :stalks | :caps {
+    copies = letter.mushrooms.map(mushroom => unripe(layer, mushroom, thickness))
+    svg.add("<g display='none'><set {until_ripe} to='inline'/>\n{copies.join("")}</g>")
+  }
+
+  "<g transform='translate({path.pair(letter.origin)})'>{svg}</g>\n"
+}
+
+fn unripe(layer: Layer, mushroom: Mushroom, thickness: Thickness) -> Text {
+  shapes = scene.marks(layer, mushroom, thickness, 0).map(mark => shape(mark, ""))
+  "<g transform='{scene.place(layer, mushroom, 0).transform()}'>{shapes.join("")}</g>"
+}
+
+fn member(layer: Layer, mushroom: Mushroom, thickness: Thickness, shown_at: Int) -> Text {
+  times = [shown_at - 1] + keyframes.for_shapes(layer, mushroom)
   frames = times.map(time => scene.marks(layer, mushroom, thickness, time))
   var shapes = ""
   for i, mark in frames[frames.size - 1] {
@@ -62,7 +78,7 @@ fn member(layer: Layer, mushroom: Mushroom, thickness: Thickness) -> Text {
   }
 
   var places = List<Key>(), scales = List<Key>()
-  for time in [0] + keyframes.place_ages(mushroom.drips.size).map(age => mushroom.start + age) {
+  for time in [shown_at - 1] + keyframes.for_places(mushroom) {
     place = scene.place(layer, mushroom, time)
     places.push(Key { time, value: path.pair(place.at) })
     scales.push(Key { time, value: place.scale.to_fixed(3) })
@@ -77,11 +93,8 @@ fn shape(mark: Mark, animation: Str) -> Text {
     + " d='{mark.path}'>{animation}</path>\n"
 }
 
-// A shape is held by a `set` until its time comes, since that costs the browser nothing.
 fn morph(keys: [Key]) -> Text {
-  if is_still(keys) { return "" }
-  "<set attributeName='d' begin='melt.begin' dur='{keys[0].time + 1}ms' to='{keys[0].value}'/>"
-    + "<animate attributeName='d' {timing(keys)}/>"
+  if is_still(keys) { "" } else { "<animate attributeName='d' {timing(keys)}/>" }
 }
 
 fn transformed(kind: Str, keys: [Key], content: Str) -> Text {

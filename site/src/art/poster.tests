@@ -55,3 +55,12 @@ test "a file is named after its phrase" {
   expect file_name("Zoë & I / 2027!") == "ink-caps-zoe-i-2027.svg"
   expect file_name("…") == "ink-caps.svg"
 }
+
+test "a still crowd stands in until its letter ripens, and the loop rests on the lettering" {
+  grown = wall.grow(Design("M ."))
+  svg = write(grown, "")
+  until_ripe = "begin='melt.begin' dur='{grown.letters[1].mushrooms[0].start}ms'"
+  expect after(svg, "id='caps'").contains("{until_ripe} to='none'")
+  expect after(svg, "id='caps'").contains("{until_ripe} to='inline'")
+  expect attribute(svg, "dur") == "{grown.duration() + 4000}ms"
+}

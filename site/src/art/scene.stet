@@ -27,6 +27,8 @@ pub table Layer | opacity: F64 {
 // A layer's marks are scaled, and then moved to `at` in their letter.
 pub data Place { at: Point = Point(0.0, 0.0), scale: F64 = 1.0 }
 
+pub fn Place.transform(self) -> Text { "translate({path.pair(@at)}) scale({@scale.to_fixed(3)})" }
+
 pub fn marks(layer: Layer, mushroom: Mushroom, thickness: Thickness, time: Int) -> List<Mark> {
   match layer {
     :hollow_edges => [Mark(:hollow_edge, pools.damp(mushroom, thickness, time))]

@@ -47,14 +47,18 @@ main {
 }
 
 h1 {
-  margin: 0 0 0.75rem;
+  margin: 0;
   font: italic 700 1.95rem/1.1 var(--font-heading);
   letter-spacing: -0.02em;
 }
 
 .hint { margin: 0; font-size: 0.82rem; color: var(--muted-foreground) }
 
-.phrase { display: grid; gap: 0.4rem }
+.tagline { margin: 0.4rem 0 1.1rem; font: 1.05rem/1.3 var(--font-heading); color: #5d5443 }
+
+.phrase { display: grid; grid-template-columns: minmax(0, 1fr) auto; align-items: baseline; gap: 0.4rem }
+.phrase label { grid-column: 1 / -1 }
+.phrase button { font-size: 0.82rem }
 .phrase input { height: 2.9rem; font: 1.3rem var(--font-heading) }
 
 #wall { display: block; width: 100% }

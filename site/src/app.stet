@@ -12,6 +12,9 @@ view Page() {
   <main class="light" on.keydown.escape={studio.touch(none)}>
     <header>
       <h1>"The Ink Cap Alphabet"</h1>
+      <p class="tagline">
+        "Each mushroom holds just the ink for its share of your words. Let them melt."
+      </p>
       <PhraseForm/>
     </header>
     <div class="stage">

@@ -1,4 +1,5 @@
 import test_tabs { css, open_tab }
+import ./visits { open_with }
 
 with test_tabs
 
@@ -13,4 +14,13 @@ test "the page says what a phrase has grown" {
   tab.type("Your phrase", typed)
   expect tab.texts(css("#crop")) == [said]
   expect tab.count(css("#wall .pistachio, #wall .pink, #wall .butter")) == 3
+}
+
+test "another sample starts afresh, at the thickness that was chosen" {
+  tab = open_with("Hi")
+  tab.type("Thickness", "9")
+  tab.click("Next cap")
+  tab.click("Try another")
+  expect tab.value("Your phrase") == "Make no small plans." and tab.is_visible("Make plans.")
+  expect tab.is_visible("9 mm") and tab.is_visible("Pause") and tab.is_visible("Touch any cap")
 }

@@ -28,5 +28,6 @@ pub view PhraseForm() {
         "{mushrooms} in {studio.grown.turns.size.with_noun("patch", "patches")}"
       }
     </p>
+    <button type="button" class="link" on.click={studio.try_another()}>"Try another"</button>
   </form>
 }

@@ -3,6 +3,7 @@ import ./rules/design { Design }
 import ./rules/hollow { Thickness }
 import ./rules/layout { Format }
 import ./rules/pick { Pick }
+import ./rules/samples
 import ./rules/wall { grow }
 
 // A hidden tab gets no frames, and shouldn't skip ahead when it's shown again.
@@ -12,16 +13,18 @@ const widest_phone = 600
 pub var chosen = first_design()
 pub var picked: Pick? = none
 pub var time = 0
-pub var is_playing = not Window.matches_media("(prefers-reduced-motion: reduce)")
+pub var is_playing = is_motion_welcome()
 
 pub live grown = grow(@chosen)
 pub live is_over = @time >= @grown.duration()
 
 fn first_design() -> Design {
-  var first = Design("Make no small plans.", patches: [0, 3, 2, 1])
+  var first = samples.after("")
   if Window.size().0 <= widest_phone { first.format = :tall }
   first
 }
+
+fn is_motion_welcome() -> Bool { not Window.matches_media("(prefers-reduced-motion: reduce)") }
 
 task melt {
   run while @is_playing
@@ -55,6 +58,16 @@ pub fn write(text: Str) {
   @chosen.write(text)
   @picked = none
   scrub_to(0)
+}
+
+pub fn try_another() {
+  var sample = samples.after(@chosen.text)
+  sample.thickness = @chosen.thickness
+  sample.format = @chosen.format
+  @chosen = sample
+  @picked = none
+  @time = 0
+  @is_playing = is_motion_welcome()
 }
 
 pub fn move_patch(from: Size, to: Size) {

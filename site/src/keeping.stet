@@ -1,7 +1,9 @@
 // Taking the melt away with you.
+import browser
 import icons { Icon }
 import widgets/toasts
 import ./art/poster
+import ./link
 import ./studio
 
 pub view Keeping() {
@@ -11,7 +13,21 @@ pub view Keeping() {
     <button disabled={is_bare} on.click={save_poster()}>
       <Icon name={icons.download}/>"Save the poster"
     </button>
+    <button disabled={is_bare} on.click={copy_link()}>
+      <Icon name={icons.link}/>"Copy a link"
+    </button>
   </div>
+}
+
+action copy_link() {
+  skip if running
+
+  link.put_in_address(studio.chosen)
+  if await Clipboard.write(window.location.href) {
+    toasts.show("The link is copied. It opens this very melt.")
+  } else {
+    toasts.show("This browser wouldn't copy it, but the link is in the address bar.", kind: :error)
+  }
 }
 
 fn save_poster() {

@@ -1,5 +1,5 @@
 // The page's state, and the only functions that change it.
-import ./rules/design { Design }
+import ./link
 import ./rules/hollow { Thickness }
 import ./rules/layout { Format }
 import ./rules/pick { Pick }
@@ -8,9 +8,8 @@ import ./rules/wall { grow }
 
 // A hidden tab gets no frames, and shouldn't skip ahead when it's shown again.
 const longest_frame_ms = 250
-const widest_phone = 600
 
-pub var chosen = first_design()
+pub var chosen = link.design_in_address()
 pub var picked: Pick? = none
 pub var time = 0
 pub var is_playing = is_motion_welcome()
@@ -18,13 +17,15 @@ pub var is_playing = is_motion_welcome()
 pub live grown = grow(@chosen)
 pub live is_over = @time >= @grown.duration()
 
-fn first_design() -> Design {
-  var first = samples.after("")
-  if Window.size().0 <= widest_phone { first.format = :tall }
-  first
-}
-
 fn is_motion_welcome() -> Bool { not Window.matches_media("(prefers-reduced-motion: reduce)") }
+
+// It waits for a pause, since browsers limit how often an address may change.
+task keep_address {
+  restart on @chosen
+
+  await sleep(400ms)
+  link.put_in_address(@chosen)
+}
 
 task melt {
   run while @is_playing

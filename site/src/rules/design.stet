@@ -1,4 +1,5 @@
 // All that a person has chosen. The whole wall follows from it.
+import unicode
 import ./hollow { Thickness }
 import ./layout { Format }
 import ./order { Order }
@@ -27,9 +28,9 @@ pub fn Design.new(text: Str, patches: [Int] = []) -> Design {
 
 // Mending a word keeps the order that was chosen, and any larger change starts it afresh.
 pub fn Design.write(edit self, text: Str) {
-  written = phrase.parse(text)
+  @text = unicode.first_graphemes(text, phrase.longest)
+  written = phrase.parse(@text)
   if not written.is_respelling_of(@phrase) { @order = order.as_written(written.words.size) }
-  @text = text
   @phrase = written
 }
 

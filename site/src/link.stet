@@ -1,0 +1,37 @@
+// Keeps a design in the page's address, so that it outlasts a reload and can be sent to a friend.
+import router
+import ./rules/design { Design }
+import ./rules/hollow { Thickness }
+import ./rules/layout { Format }
+import ./rules/samples
+
+const widest_phone = 600
+
+pub fn put_in_address(design: Design) {
+  order = design.order.patches.map(patch => "{patch}").join("-")
+  router.replace(
+    "?say={design.text}&order={order}&thickness={design.thickness}&wall={design.format.name}"
+  )
+}
+
+// An address may have been edited by hand, so each part that makes no sense is ignored.
+pub fn design_in_address() -> Design {
+  order = router.query("order") else ""
+  patches = order.split('-').list().filter_map(patch => patch.to_int())
+  var design = match router.query("say") {
+    some(text) => Design(text, patches: patches)
+    none => samples.after("")
+  }
+
+  design.thickness = thickness_in_address() else design.thickness
+  design.format = Format.from_name(router.query("wall") else "") else format_for_screen()
+  design
+}
+
+fn thickness_in_address() -> Thickness? {
+  Thickness.of(try (try router.query("thickness")).to_int())
+}
+
+fn format_for_screen() -> Format {
+  if Window.size().0 <= widest_phone { :tall } else { :wide }
+}

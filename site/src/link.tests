@@ -1,0 +1,33 @@
+import test_tabs { css, open_tab, wait }
+
+with test_tabs
+
+test "a design outlasts a reload" {
+  tab = open_tab("/?say=you+and+I&order=2-0-1")
+  tab.paste("Your phrase", "&é#+?")
+  tab.type("Thickness", "12")
+  tab.click("Tall")
+  wait(1s)
+  tab.reload()
+  expect tab.value("Your phrase") == "you and I&é#+?"
+  expect tab.texts(css(".patches .word")) == ["I&é#+?", "you", "and"]
+  expect tab.is_visible("12 mm") and tab.attribute("Tall", "aria-pressed") == "true"
+}
+
+test "a link that's copied just after a change has that change" {
+  tab = open_tab("/?say=Hi")
+  tab.type("Thickness", "12")
+  tab.click("Copy a link")
+  link = tab.copied() else ""
+  expect link.starts_with("http") and link.ends_with("/?say=Hi&order=0&thickness=12&wall=wide")
+}
+
+test "the parts of an address that make no sense are ignored" {
+  tab = open_tab("/?say=a+b&order=1-1&thickness=99&wall=round")
+  expect tab.texts(css(".patches .word")) == ["a", "b"]
+  expect tab.is_visible("16 mm") and tab.attribute("Wide", "aria-pressed") == "true"
+}
+
+test "a phrase that's too long is cut short in the field too" {
+  expect open_tab("/?say={".".repeat(70)}").value("Your phrase") == ".".repeat(60)
+}

@@ -24,3 +24,10 @@ test "another sample starts afresh, at the thickness that was chosen" {
   expect tab.value("Your phrase") == "Make no small plans." and tab.is_visible("Make plans.")
   expect tab.is_visible("9 mm") and tab.is_visible("Pause") and tab.is_visible("Touch any cap")
 }
+
+test "no run of clicks and keys breaks the page" {
+  set_time_limit(3m)
+  tab = open_tab("/?say=Oh+no.")
+  tab.set_frame_rate(4)
+  tab.run_random_steps(60)
+}

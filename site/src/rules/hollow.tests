@@ -1,4 +1,4 @@
-import ./specimens { hollows_of }
+import ./specimens { hollows_of, symbols }
 
 test "a full stop needs one mushroom, and a capital M a family" {
   expect hollows_of(".").size == 1
@@ -21,4 +21,22 @@ test "a puddle grows from nothing, round the place where its drips land" {
       expect piece.puddle(14, fullness).area() > piece.puddle(14, ratio(step - 1, 20)).area()
     }
   }
+}
+
+test "a full puddle's edge is within a third of a millimetre of a true stroke" {
+  thickness: Thickness = each(8, 20)
+  var faults = List<Text>()
+  for symbol in symbols() {
+    for piece in hollows_of(symbol) {
+      radius = F64(thickness) * (if piece.length() == 0.0 { 0.65 } else { 0.5 })
+      middle =
+        List.filled_by(101, i => piece.stroke.track.at(piece.from + piece.length() * ratio(i, 100)))
+      for corner in piece.puddle(thickness, 1.0).polygon() {
+        distance = middle.map(point => (point - corner).length()).min() else 0.0
+        if not distance.is_near(radius, 0.33) { faults.push("{symbol} {distance.to_fixed(2)}") }
+      }
+    }
+  }
+
+  expect faults.join("; ") == ""
 }

@@ -26,7 +26,7 @@ main {
 @media (width < 56rem) {
   /* The card comes before the order of ripening, to be near the caps that are touched. */
   .stage, .desk { display: contents }
-  .ripening, .specimen ~ * { order: 1 }
+  .ripening, .keeping { order: 1 }
   main :is(.transport, .ripening) { margin: 0 }
   main section.ripening { grid-template-columns: minmax(0, 1fr) }
 }
@@ -39,6 +39,7 @@ main {
   }
 
   main > header { grid-area: header }
+  .tag { display: none }
   .desk { grid-area: side; display: grid; align-content: start; gap: 1rem }
   .stage { grid-area: stage; align-self: start }
 
@@ -61,12 +62,28 @@ h1 {
 .phrase button { font-size: 0.82rem }
 .phrase input { height: 2.9rem; font: 1.3rem var(--font-heading) }
 
-#wall { display: block; width: 100% }
+#wall { display: block; width: 100%; -webkit-tap-highlight-color: transparent }
 #wall .layer { cursor: pointer }
 #wall :is(.tracing, .shadow, .moss) { pointer-events: none }
 
 @media (hover: hover) {
   #wall .caps g g:hover .cap { stroke: var(--berry); stroke-width: 2 }
+}
+
+.frame { position: relative }
+
+.tag {
+  position: absolute;
+  bottom: 0.5rem;
+  left: 0.5rem;
+  margin: 0;
+  padding: 0.3rem 0.6rem;
+  border-radius: var(--radius);
+  background: var(--berry);
+  color: white;
+  font-size: 0.82rem;
+  font-weight: 600;
+  pointer-events: none;
 }
 
 .frame button { border: 1px solid var(--rule); background: var(--paper); opacity: 1 }
@@ -123,7 +140,7 @@ h1 {
 }
 
 .setting output { text-align: end; font-weight: 600; font-variant-numeric: tabular-nums }
-.setting .segmented { justify-self: start }
+.setting .segmented { justify-self: start; background: #efe6cf }
 
 .ripening { margin: 0.8rem 0 0 }
 
@@ -180,4 +197,6 @@ section.ripening {
 }
 
 .keeping { display: flex; gap: 0.5rem }
-.keeping button { flex: 1 1 auto; min-height: 2.5rem }
+.keeping button { flex: 1 1 auto; min-height: 2.5rem; background: #efe6cf }
+.keeping button:first-child { background: #3f7550; color: white }
+.keeping button:enabled:hover { filter: brightness(0.94) }

@@ -44,5 +44,6 @@ test "a phone starts with a tall wall, and nothing overflows it" {
   expect tab.attribute("Tall", "aria-pressed") == "true"
   tab.paste("Your phrase", "W".repeat(40))
   tab.click("Next cap")
+  expect tab.texts(css(".tag")) == ["{tab.texts(css(".measures dd"))[0]} for the left leg"]
   expect not tab.overflows_horizontally(css("html"))
 }

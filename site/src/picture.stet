@@ -1,5 +1,6 @@
 // Draws the wall.
 import extra/zoomable { Zoomable }
+import extra/zoomable/zoom { Zoom }
 import ./art/paint { Mark }
 import ./art/path
 import ./art/scene { Layer }
@@ -8,11 +9,32 @@ import ./rules/hollow { Thickness }
 import ./rules/pick { Pick }
 import ./rules/wall { Letter, Mushroom, bowing_ms }
 import ./studio
+import ./transport { microlitres }
 
 pub view Picture() {
+  var closeness = Zoom()
+
+  // A new phrase is shown whole.
+  task zoom_out {
+    restart on studio.chosen.text
+
+    @closeness = Zoom()
+  }
+
   <div class="frame" style.--height-ratio={studio.chosen.format.height_ratio}>
-    <Zoomable label="The wall"><Drawing/></Zoomable>
+    <Zoomable label="The wall" zoom={edit @closeness}><Drawing/></Zoomable>
+    <Tag/>
   </div>
+}
+
+// On a phone the mushroom's card may be off the screen, so its measure is repeated on the wall.
+view Tag() {
+  pick = studio.picked else return
+  mushroom = studio.grown.letters[pick.letter].mushrooms[pick.member]
+
+  <p class="tag" aria-hidden="true">
+    "{microlitres(mushroom.measure())} for the {mushroom.hollow.stroke.name}"
+  </p>
 }
 
 view Drawing() {
@@ -48,7 +70,7 @@ view Tracing() {
 view WallLayer(layer: Layer) {
   wall = studio.grown
 
-  <g class="layer {layer.name}" opacity={layer.opacity}>
+  <g class="layer {layer.name}">
     for i, letter in wall.letters key i {
       <Family
         layer={layer}

@@ -1,4 +1,4 @@
-import test_tabs { BrowserTab, css }
+import test_tabs { BrowserTab, becomes_true, css }
 import ./visits { amounts, area_inside, drawn, open_with, scrub }
 
 with test_tabs
@@ -37,4 +37,13 @@ test "whenever a puddle is growing, a drip hangs from the cap into the middle of
   }
 
   expect times_grown >= 16 and not was_touching
+}
+
+test "the wall can be zoomed, and a new phrase is shown whole" {
+  tab = open_with("a")
+  whole = tab.bounding_box(css("#wall")).width
+  tab.click("Zoom in")
+  expect becomes_true(2s, () => tab.bounding_box(css("#wall")).width > 1.5 * whole)
+  tab.type("Your phrase", "b")
+  expect becomes_true(2s, () => tab.bounding_box(css("#wall")).width.is_near(whole, 1.0))
 }

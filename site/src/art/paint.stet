@@ -1,4 +1,6 @@
 // Every colour on the wall. The page and the saved poster both paint from this table.
+// What's see-through has its alpha here, since a group with an opacity makes Chromium blur the
+// whole wall when it's zoomed.
 
 pub table Paint | fill: Literal | stroke: Literal | stroke_width: F64 {
   grout         | "#fbf3df"     | "none"          | 0.0
@@ -12,8 +14,8 @@ pub table Paint | fill: Literal | stroke: Literal | stroke_width: F64 {
   border_cream  | "#fbeab4"     | "none"          | 0.0
   ledge         | "#6fa274"     | "#588a5f"       | 1.0
   shadow        | "#5a463226"   | "none"          | 0.0
-  hollow        | "#4a3a28"     | "none"          | 0.0
-  hollow_edge   | "#ffffff"     | "none"          | 0.0
+  hollow        | "#4a3a2824"   | "none"          | 0.0
+  hollow_edge   | "#ffffff66"   | "none"          | 0.0
   ink           | "#0c0a11"     | "none"          | 0.0
   shine         | "#d5d8ee"     | "none"          | 0.0
   gloss         | "#15131e"     | "none"          | 0.0

@@ -45,7 +45,7 @@ pub fn file_name(title: Str) -> Text {
 
 fn whole_layer(layer: Layer, wall: Wall) -> Text {
   families = wall.letters.map(letter => family(layer, letter, wall.thickness))
-  "<g id='{layer.name}' opacity='{layer.opacity}'>\n{families.join("")}</g>\n"
+  "<g id='{layer.name}'>\n{families.join("")}</g>\n"
 }
 
 // A browser redraws every shape whose animation is running, even one that holds it still. So until

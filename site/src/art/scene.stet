@@ -13,16 +13,7 @@ import ./path
 // From back to front. A layer is drawn for every mushroom before the next begins. That's what joins
 // the puddles up: the gloss hides all of the shine but a crescent, which runs on from one to the
 // next.
-pub table Layer | opacity: F64 {
-  hollow_edges  | 0.42
-  hollows       | 0.15
-  stalks        | 1.0
-  puddles       | 1.0
-  drips         | 1.0
-  shine         | 1.0
-  gloss         | 1.0
-  caps          | 1.0
-}
+pub type Layer = hollow_edges | hollows | stalks | puddles | drips | shine | gloss | caps
 
 // A layer's marks are scaled, and then moved to `at` in their letter.
 pub data Place { at: Point = Point(0.0, 0.0), scale: F64 = 1.0 }

@@ -11,7 +11,7 @@ const headroom = 78.0
 
 // The gaps don't depend on the thickness, so nothing moves when the lettering is thickened.
 const letter_gap = 29.0
-const word_gap = 68.0
+const word_gap = 76.0
 const side_margin = 84.0
 const top_margin = 52.0
 const narrowest_wall = 480.0

@@ -12,7 +12,7 @@ fn lines(text: Str, format: Format) -> List<Text> {
 
 test "a phrase is wrapped between its words, to suit the wall" {
   expect lines("Make no small plans.", :wide) == ["Makeno", "smallplans."]
-  expect lines("Make no small plans.", :tall) == ["Makeno", "small", "plans."]
+  expect lines("Make no small plans.", :tall) == ["Make", "nosmall", "plans."]
   expect lines("Deliquescence", each(Format.all)) == ["Deliquescence"]
 }
 

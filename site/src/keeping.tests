@@ -16,6 +16,8 @@ test "the poster has the lettering that's on the page, wherever the scrubber is"
   puddle =
     tab.attribute(css(".puddles > g:last-child > g:last-child path"), "d") else panic("a path")
   expect first.text().contains(" d='{puddle}'")
+  place = tab.attribute(css(".puddles > g:last-child"), "transform") else panic("a letter")
+  expect first.text().contains("<g transform='{place}'>")
 }
 
 test "a bare wall has no poster" { expect open_with("").is_disabled("Save the poster") }

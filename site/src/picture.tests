@@ -1,5 +1,5 @@
 import test_tabs { BrowserTab, becomes_true, css }
-import ./visits { amounts, area_inside, drawn, open_with, scrub }
+import ./visits { amounts, area_inside, drawn, open_with, scrub, scrub_to_end }
 
 with test_tabs
 
@@ -46,4 +46,12 @@ test "the wall can be zoomed, and a new phrase is shown whole" {
   expect becomes_true(2s, () => tab.bounding_box(css("#wall")).width > 1.5 * whole)
   tab.type("Your phrase", "b")
   expect becomes_true(2s, () => tab.bounding_box(css("#wall")).width.is_near(whole, 1.0))
+}
+
+test "at the end the cap has gone, and the stalk has bowed below the lettering" {
+  tab = open_with(".")
+  scrub_to_end(tab)
+  expect cap_area(tab) == 0.0
+  stalk = drawn(tab, ".stalks .stalk")
+  for y in 1..stalk.size by 2 { expect stalk[y] > 108.0 }
 }

@@ -101,8 +101,9 @@ view Family(layer: Layer, letter: Letter, thickness: Thickness, time: Int, on.to
   </g>
 }
 
+// A mushroom takes no focus. The keyboard reaches it by the buttons on its card.
 pub view Member(layer: Layer, mushroom: Mushroom, thickness: Thickness, time: Int, ...g) {
-  <g transform={scene.place(layer, mushroom, time).transform()} ...>
+  <g role="presentation" transform={scene.place(layer, mushroom, time).transform()} ...>
     <Marks marks={scene.marks(layer, mushroom, thickness, time)}/>
   </g>
 }

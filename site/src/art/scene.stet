@@ -4,11 +4,11 @@ import ../rules/geometry { Point }
 import ../rules/hollow { Thickness }
 import ../rules/wall { Mushroom }
 import ./paint { Mark }
+import ./path
 import ./pools
 import ./pose
 import ./stalk
 import ./thread
-import ./path
 
 // From back to front. A layer is drawn for every mushroom before the next begins. That's what joins
 // the puddles up: the gloss hides all of the shine but a crescent, which runs on from one to the

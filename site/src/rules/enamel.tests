@@ -1,3 +1,4 @@
+import unicode
 import ./hollow { Thickness }
 import ./specimens { hollows_of, symbols }
 
@@ -21,7 +22,16 @@ const open_cells = 12
 
 data Anatomy { pieces: Int = 0, open_holes: Int = 0, pinholes: Int = 0 }
 
-fn expected_anatomy(symbol: Str) -> Anatomy {
+// An accent stands clear of its letter, has no hole of its own, and replaces the dot of an i.
+fn expected_anatomy(text: Str) -> Anatomy {
+  var parts = List<Char>()
+  for part in unicode.nfd(text).chars { parts.push(part) }
+  [letter, mark] = parts else return plain_anatomy(text)
+  plain = plain_anatomy(if letter == 'i' { "ı" } else { "{letter}" })
+  Anatomy { ..plain, pieces: plain.pieces + (if mark == '\u{308}' { 2 } else { 1 }) }
+}
+
+fn plain_anatomy(symbol: Str) -> Anatomy {
   open_holes = if "B8&".contains(symbol) {
     2
   } else if "ADOPQRabdegopq0469#♥❤".contains(symbol) {

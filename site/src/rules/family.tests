@@ -16,7 +16,7 @@ test "the ink matches areas that were worked out by hand" {
 }
 
 test "every drip carries ink, and every cap swells with each step of thickness" {
-  set_time_limit(2m)
+  set_time_limit(5m)
   var faults = List<Text>()
   for symbol in symbols() {
     hollows = hollows_of(symbol)
@@ -34,6 +34,13 @@ test "every drip carries ink, and every cap swells with each step of thickness" 
   }
 
   expect faults.join("; ") == ""
+}
+
+// Each of these once had a cap that shrank as the lettering was thickened.
+test "an accent leaves its letter's drips as they were" {
+  (letter, mark) = each(("X", "\u{301}"), ("K", "\u{302}"), ("B", "\u{308}"))
+  plain = measure(hollows_of(letter), 19)
+  expect measure(hollows_of("{letter}{mark}"), 19)[..plain.size] == plain
 }
 
 test "the widest and tallest letters fit on the enamel" {

@@ -7,7 +7,8 @@ import ./pen { Stroke }
 const short_letters = "acegımnopqrsuvwxyz"
 const top_of_short_letters = 32.0
 
-pub data Glyph { text: Text, strokes: List<Stroke>, width: F64 }
+// `base` is the symbol without its accent.
+pub data Glyph { text: Text, base: Text, strokes: List<Stroke>, width: F64 }
 
 // The glyph for one letter or sign, with at most one accent. It's none if the alphabet lacks it.
 pub fn find(grapheme: Str) -> Glyph? {
@@ -26,7 +27,7 @@ pub fn find(grapheme: Str) -> Glyph? {
 fn plain(symbol: Char) -> Glyph? {
   strokes = pen.strokes(try alphabet.letter(symbol))
   width = try strokes.map(stroke => stroke.track.right_edge()).max()
-  Glyph { text: "{symbol}", strokes, width }
+  Glyph { text: "{symbol}", base: "{symbol}", strokes, width }
 }
 
 fn accented(symbol: Char, mark: Char) -> Glyph? {
@@ -38,7 +39,7 @@ fn accented(symbol: Char, mark: Char) -> Glyph? {
   top = if short_letters.contains(base.text) { top_of_short_letters } else { -2.0 }
   strokes = moved(base.strokes, Point((width - base.width) / 2.0, 0.0))
     + moved(accent, Point(width / 2.0, top))
-  Glyph { text: unicode.nfc("{symbol}{mark}"), strokes, width }
+  Glyph { text: unicode.nfc("{symbol}{mark}"), base: base.text, strokes, width }
 }
 
 fn moved(strokes: [Stroke], offset: Point) -> List<Stroke> {

@@ -25,7 +25,9 @@ const dot_scale = 1.3
 // to ripen `delay` milliseconds after its letter does.
 pub data Hollow { stroke: Stroke, part: Int, parts: Int, from: F64, to: F64, delay: Size }
 
-// The pieces are cut unevenly, so that a family has large and small members.
+// The pieces are cut unevenly, so that a family has large and small members. An accent doesn't
+// change how its letter is cut, since some cuts and delays make a cap shrink as the lettering is
+// thickened: its neighbours take more of a crossing than it gains.
 pub fn carve(glyph: Glyph) -> List<Hollow> {
   var hollows = List<Hollow>()
   for stroke in glyph.strokes {
@@ -33,7 +35,7 @@ pub fn carve(glyph: Glyph) -> List<Hollow> {
     parts = (length / usual_length).round().to_int_clamped(1, 99)
     var from = 0.0
     for part in 0..parts {
-      seed = glyph.text.bytes.sum(byte => Int(byte)) * 100 + hollows.size
+      seed = glyph.base.bytes.sum(byte => Int(byte)) * 100 + hollows.size
       cut = (F64(part + 1) + 0.22 * wobble(seed, 0)) / F64(parts)
       to = if part + 1 == parts { length } else { length * cut }
       delay = (scatter(seed, 1) * longest_delay_ms).to_int_clamped(0)

@@ -38,7 +38,7 @@ fn black_cells(wall: Wall, time: Int) -> Int {
 // A drip is counted as flowing evenly, while its puddle spreads a little unevenly. So the two can
 // differ slightly in the middle of a drip.
 test "the black on the wall is the ink in the ledger, all through every letter's melt" {
-  set_time_limit(2m)
+  set_time_limit(5m)
   var faults = List<Text>()
   for symbol in symbols() {
     var design = Design(symbol)

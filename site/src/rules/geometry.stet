@@ -41,6 +41,8 @@ pub fn Track.new(take points: List<Point>) -> Track {
 
 pub fn Track.length(self) -> F64 { @distances[@distances.size - 1] }
 
+pub fn Track.left_edge(self) -> F64 { @points.map(point => point.x).min() else 0.0 }
+
 pub fn Track.right_edge(self) -> F64 { @points.map(point => point.x).max() else 0.0 }
 
 pub fn Track.moved(self, offset: Point) -> Track { Track(@points.map(point => point + offset)) }

@@ -35,7 +35,8 @@ fn accented(symbol: Char, mark: Char) -> Glyph? {
   accent = pen.strokes(try alphabet.accent(mark))
 
   // A narrow letter is given room, so that its accent doesn't run into a neighbour.
-  width = max(base.width, 2.0 * (try accent.map(stroke => stroke.track.right_edge()).max()))
+  reach = try accent.map(it => max(-it.track.left_edge(), it.track.right_edge())).max()
+  width = max(base.width, 2.0 * reach)
   top = if short_letters.contains(base.text) { top_of_short_letters } else { -2.0 }
   strokes = moved(base.strokes, Point((width - base.width) / 2.0, 0.0))
     + moved(accent, Point(width / 2.0, top))

@@ -1,4 +1,5 @@
-import ./specimens { hollows_of, symbols }
+import ./layout
+import ./specimens { glyph_of, hollows_of, symbols }
 
 test "a full stop needs one mushroom, and a capital M a family" {
   expect hollows_of(".").size == 1
@@ -24,6 +25,7 @@ test "a puddle grows from nothing, round the place where its drips land" {
 }
 
 test "a full puddle's edge is within a third of a millimetre of a true stroke" {
+  set_time_limit(2m)
   thickness: Thickness = each(8, 20)
   var faults = List<Text>()
   for symbol in symbols() {
@@ -39,4 +41,21 @@ test "a full puddle's edge is within a third of a millimetre of a true stroke" {
   }
 
   expect faults.join("; ") == ""
+}
+
+// Each letter's ink is measured alone, so ink that ran into a neighbour would be paid for twice.
+// The layout's tests find more than 26 mm between one letter's width and the next.
+test "a letter's ink keeps clear of the letters beside it, and of the ledges" {
+  set_time_limit(2m)
+  (ledge_above, ledge_below) = (layout.ledge_y - layout.line_height, layout.ledge_y)
+  var faults = List<Text>()
+  for symbol in symbols() {
+    right = glyph_of(symbol).width + 13.0
+    corners = hollows_of(symbol).flat_map(piece => piece.puddle(thickest, 1.0).polygon())
+    if not corners.all(it => -13.0 <= it.x <= right and ledge_above + 20.0 < it.y < ledge_below) {
+      faults.push(symbol)
+    }
+  }
+
+  expect faults.join(" ") == ""
 }

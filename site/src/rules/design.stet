@@ -17,6 +17,11 @@ pub type Design {
 
 // The words ripen as they're written unless `patches` is an order for just these words.
 pub fn Design.new(text: Str, patches: [Int] = []) -> Design {
+  spec word_count = result.phrase.words.size
+  spec is_an_order = patches.size == word_count
+    and every patch in 0..word_count { patches.count(other => other == patch) == 1 }
+  claim result.order.patches == (if is_an_order { patches } else { range_list(0, word_count) })
+
   var design = Design {}
   design.write(text)
   if patches.size == design.phrase.words.size and order.checked(patches) is some(chosen) {
@@ -28,13 +33,26 @@ pub fn Design.new(text: Str, patches: [Int] = []) -> Design {
 
 // Mending a word keeps the order that was chosen, and any larger change starts it afresh.
 pub fn Design.write(edit self, text: Str) {
+  claim if @phrase.is_respelling_of(old @phrase) {
+    @order.patches == old @order.patches
+  } else {
+    @order.patches == range_list(0, @phrase.words.size)
+  }
+
   @text = unicode.first_graphemes(text, phrase.longest)
   written = phrase.parse(@text)
   if not written.is_respelling_of(@phrase) { @order = order.as_written(written.words.size) }
   @phrase = written
 }
 
-pub fn Design.move_patch(edit self, from: Size, to: Size) { @order.move(from, to) }
+pub fn Design.move_patch(edit self, from: Size, to: Size) {
+  require from < @order.patches.size and to < @order.patches.size
+  claim @order.patches.size == old @order.patches.size
+  claim @order.patches[to] == (old @order.patches)[from]
+  claim order.without(@order.patches, to) == order.without(old @order.patches, from)
+
+  @order.move(from, to)
+}
 
 // What the wall says once this many patches have melted.
 pub fn Design.reading_after(self, turns: Size) -> Text {

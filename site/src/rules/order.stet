@@ -6,7 +6,7 @@ pub type Order { pub readonly patches: List<Int> }
   claim every patch in 0..@patches.size { @patches.count(other => other == patch) == 1 }
 
 pub fn as_written(patch_count: Size) -> Order {
-  claim result.patches.size == patch_count
+  claim result.patches == range_list(0, patch_count)
 
   var patches = List<Int>()
   for patch in 0..patch_count { patches.push(patch) }
@@ -15,6 +15,10 @@ pub fn as_written(patch_count: Size) -> Order {
 
 // It's none if a patch is left out or repeated.
 pub fn checked(patches: [Int]) -> Order? {
+  claim (result is not none)
+    == every patch in 0..patches.size { patches.count(other => other == patch) == 1 }
+  claim if result is some(order) { order.patches == patches }
+
   for patch in 0..patches.size {
     if patches.count(other => other == patch) != 1 { return none }
   }
@@ -26,9 +30,16 @@ pub fn checked(patches: [Int]) -> Order? {
 pub fn Order.move(edit self, from: Size, to: Size) {
   require from < @patches.size and to < @patches.size
   claim @patches.size == old @patches.size and @patches[to] == (old @patches)[from]
+  claim without(@patches, to) == without(old @patches, from)
 
   patch = @patches.remove(from)
   @patches.insert(to, patch)
+}
+
+pub spec fn without(patches: [Int], turn: Int) -> [Int] {
+  require 0 <= turn < patches.size
+
+  patches[..turn] + patches[turn + 1..]
 }
 
 // A patch's caps begin to open at `start`, and its last ink has run at `end`.
@@ -43,6 +54,13 @@ pub fn Order.turns(self, durations: [Size], first_start: Int) -> List<Turn> {
   claim every later in 0..result.size {
     every earlier in 0..later { result[earlier].end <= result[later].start }
   }
+
+  // The turns follow one another from `first_start`, with no pause.
+  claim every i, turn in result {
+    turn.start == (if i == 0 { first_start } else { result[i - 1].end })
+  }
+
+  claim every turn in result { turn.start >= first_start }
 
   var turns = List<Turn>(), start = first_start
   for patch in @patches {

@@ -10,16 +10,19 @@ pub const microlitres_per_square_mm = cells_per_mm * cells_per_mm
 const corner = Point(-16.0, -56.0)
 const columns = 280
 const rows = 400
+pub const cell_count = columns * rows
 
 // A cell is tested a little off its centre, where no straight edge of a stroke can fall exactly.
 const test_point = 0.47
 
-pub type Enamel { cells: List<Bool> }
+pub type Enamel { pub readonly cells: List<Bool> }
+  claim @cells.size == cell_count
 
 pub fn Enamel.new() -> Enamel {
   claim result.wet_cells() == 0
+  claim every is_wet in result.cells { not is_wet }
 
-  Enamel { cells: List.filled(columns * rows, false) }
+  Enamel { cells: List.filled(cell_count, false) }
 }
 
 pub fn Enamel.wet_cells(self) -> Int { @cells.count(is_wet => is_wet) }
@@ -28,6 +31,11 @@ pub fn Enamel.wet_cells(self) -> Int { @cells.count(is_wet => is_wet) }
 // takes none, so a place where two strokes cross is paid for once.
 pub fn Enamel.flood(edit self, outline: Outline) -> Size {
   claim @wet_cells() == old @wet_cells() + result
+  claim every cell in 0..cell_count {
+    @cells[cell] == ((old @cells)[cell] or covers(outline, cell))
+  }
+
+  claim result == newly_wet(old @cells, @cells)
 
   var ink: Size = 0
   for (from, to) in runs_inside(outline) {
@@ -40,6 +48,22 @@ pub fn Enamel.flood(edit self, outline: Outline) -> Size {
   }
 
   ink
+}
+
+// The claims rely on `runs_inside` to find the cells that an outline covers. That's only tested.
+pub spec fn covers(outline: Outline, cell: Int) -> Bool {
+  opaque
+  if runs_inside(outline) returns runs { is_in_a_run(runs, cell) }
+}
+
+spec fn is_in_a_run(runs: [(Int, Int)], cell: Int) -> Bool {
+  any run in runs { run.0 <= cell < run.1 }
+}
+
+pub spec fn newly_wet(before: [Bool], after: [Bool]) -> Int {
+  require before.size == cell_count and after.size == cell_count
+
+  range_list(0, cell_count).count(cell => after[cell] and not before[cell])
 }
 
 // Reading the cells in order, the outline's crossings lead into it and out of it by turns.

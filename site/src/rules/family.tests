@@ -1,3 +1,4 @@
+import ./pen
 import ./specimens { hollows_of, symbols }
 
 fn ink(text: Str, thickness: Thickness) -> F64 {
@@ -13,6 +14,29 @@ test "the ink matches areas that were worked out by hand" {
 
   // A plus is two bars of 56 by 11, less the square where they cross.
   expect ink("+", 11).is_near(4.0 * (2.0 * (616.0 + 95.0) - 121.0), 12.0)
+}
+
+fn whole_stroke(recipe: Str, delay: Size) -> Hollow {
+  stroke = pen.strokes(recipe)[0]
+  Hollow { stroke, part: 0, parts: 1, from: 0.0, to: stroke.track.length(), delay }
+}
+
+test "the mushroom that gets to a crossing first pays for it" {
+  (bar_delay, stem_delay, first) = each((0, 5000, 0), (5000, 0, 1))
+
+  // They slant, since a level edge would take a whole row of cells at once.
+  bar = whole_stroke("bar: 0,50 32,74", bar_delay)
+  stem = whole_stroke("stem: 28,46 4,78", stem_delay)
+  caps = measure([bar, stem], 10)
+
+  // Each is 40 by 10 with round ends, which is 1,914 µL in five drips. The crossing is 400 µL.
+  expect caps[first].size == 5 and caps[first].all(drip => (drip - 383).abs() <= 12)
+  expect caps[first].sum() - caps[1 - first].sum() == 400
+}
+
+test "when two drips land together on the same place, only one pays" {
+  dot = whole_stroke("dot: 0,50", 300)
+  expect measure([dot, dot], 10) == measure([dot], 10) + [[0, 0, 0]]
 }
 
 test "every drip carries ink, and every cap swells with each step of thickness" {

@@ -50,6 +50,9 @@ pub fn carve(glyph: Glyph) -> List<Hollow> {
 pub fn Hollow.length(self) -> F64 { @to - @from }
 
 pub fn Hollow.drip_count(self) -> Size {
+  claim never panics
+  claim result > 0
+
   (@length() / length_for_each_drip).round().to_int_clamped(3, 6)
 }
 
@@ -90,4 +93,9 @@ fn radius_for(area: F64, reach: F64, taper: F64) -> F64 {
 
 pub fn Hollow.puddle(self, thickness: Thickness, fullness: F64) -> Outline {
   outline.ribbon(@ribs(thickness, fullness))
+}
+
+// The puddle that's drawn once this drip has run in.
+pub fn Hollow.puddle_after(self, thickness: Thickness, drip: Int) -> Outline {
+  @puddle(thickness, @fullness(drips.falls_at(drip + 1)))
 }

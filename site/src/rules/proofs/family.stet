@@ -1,0 +1,69 @@
+// Why pouring the drips one by one gives each its share.
+part of family
+
+spec fn is_order_of_landing(hollows: [Hollow], pours: [Pour]) -> Bool {
+  (every pour in pours { is_a_drip(hollows, pour) })
+    and (every pour: Pour {
+      if is_a_drip(hollows, pour) { pours.has(pour) }
+    })
+    and every later in 0..pours.size {
+      every earlier in 0..later { lands_before(hollows, pours[earlier], pours[later]) }
+    }
+}
+
+// The list has every drip before this one, by member and then by drip.
+spec fn lists_up_to(hollows: [Hollow], pours: [Pour], member: Int, drip: Int) -> Bool {
+  (every pour in pours {
+    is_a_drip(hollows, pour) and is_listed_before(pour, member, drip)
+  })
+    and (every pour: Pour {
+      if is_a_drip(hollows, pour) and is_listed_before(pour, member, drip) { pours.has(pour) }
+    })
+    and every later in 0..pours.size {
+      every earlier in 0..later {
+        is_listed_before(pours[earlier], pours[later].member, pours[later].drip)
+      }
+    }
+}
+
+spec fn is_listed_before(pour: Pour, member: Int, drip: Int) -> Bool {
+  pour.member < member or (pour.member == member and pour.drip < drip)
+}
+
+spec fn is_reached_by(hollows: [Hollow], thickness: Thickness, pours: [Pour], cell: Int) -> Bool {
+  any pour in pours { reaches(hollows, thickness, pour, cell) }
+}
+
+// The cells that a drip finds dry are just those that no earlier drip reaches.
+proof fn takes_its_share(
+  hollows: [Hollow],
+  thickness: Thickness,
+  pours: [Pour],
+  done: Int,
+  before: [Bool],
+  after: [Bool],
+) {
+  require is_order_of_landing(hollows, pours), 0 <= done < pours.size
+  require before.size == cell_count, after.size == cell_count
+  require every cell in 0..cell_count {
+    before[cell] == is_reached_by(hollows, thickness, pours[..done], cell)
+  }
+
+  require every cell in 0..cell_count {
+    after[cell] == (before[cell] or reaches(hollows, thickness, pours[done], cell))
+  }
+
+  claim enamel.newly_wet(before, after) == share(hollows, thickness, pours[done])
+  claim every cell in 0..cell_count {
+    after[cell] == is_reached_by(hollows, thickness, pours[..done + 1], cell)
+  }
+}
+
+proof fn fills_the_letter(hollows: [Hollow], thickness: Thickness, pours: [Pour], cells: [Bool]) {
+  require is_order_of_landing(hollows, pours), cells.size == cell_count
+  require every cell in 0..cell_count {
+    cells[cell] == is_reached_by(hollows, thickness, pours, cell)
+  }
+
+  claim cells.count(is_wet => is_wet) == ink_to_fill(hollows, thickness)
+}

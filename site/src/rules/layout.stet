@@ -30,6 +30,9 @@ pub data Layout { width: F64, height: F64, line_tops: List<F64>, letters: List<P
 data Line { letters: List<Placed> = [], width: F64 = 0.0 }
 
 pub fn arrange(words: [Word], format: Format) -> Layout {
+  // Every letter is set once, in order, and belongs to the patch of its own word.
+  claim identical(labels(result.letters), spelling(words))
+
   widest_word = words.map(word_width).max() else 0.0
   var width = (widest_word + 2.0 * side_margin).ceil().clamp(narrowest_wall, format.breaks_at)
   while not has_room(words, width, format) { width += 20.0 }
@@ -40,8 +43,12 @@ pub fn arrange(words: [Word], format: Format) -> Layout {
   line_tops = List.filled_by(lines.size, i => first_top + F64(i) * line_height)
   var letters = List<Placed>()
   for i, line in lines {
+    invariant identical(labels(letters), labels_in(lines[..i]))
+
     start = Point((width - line.width) / 2.0, line_tops[i])
-    for letter in line.letters {
+    for done, letter in line.letters {
+      invariant identical(labels(letters), labels_in(lines[..i]) + labels(line.letters[..done]))
+
       letters.push(Placed { ..letter, origin: start + letter.origin })
     }
   }
@@ -60,6 +67,8 @@ fn has_room(words: [Word], width: F64, format: Format) -> Bool {
 
 // Narrows the lines for as long as that adds no line and breaks no word, which evens them out.
 fn balanced(words: [Word], room: F64) -> List<Line> {
+  claim identical(labels_in(result), spelling(words))
+
   line_count = wrap(words, room).size
   widest_word = words.map(word_width).max() else room
   var measure = room
@@ -71,9 +80,18 @@ fn balanced(words: [Word], room: F64) -> List<Line> {
 }
 
 fn wrap(words: [Word], measure: F64) -> List<Line> {
+  claim identical(labels_in(result), spelling(words))
+
   var lines = List<Line>(), line = Line {}
   for patch, word in words {
+    invariant identical(labels_in(lines) + labels(line.letters), spelling(words[..patch]))
+
     for i, glyph in word.glyphs {
+      invariant identical(
+        labels_in(lines) + labels(line.letters),
+        spelling(words[..patch]) + labelled(patch, word.glyphs[..i]),
+      )
+
       (gap, needed) = if i == 0 { (word_gap, word_width(word)) } else { (letter_gap, glyph.width) }
       if line.letters.size > 0 and line.width + gap + needed > measure {
         lines.push(replace(edit line, Line {}))
@@ -87,3 +105,23 @@ fn wrap(words: [Word], measure: F64) -> List<Line> {
 
   lines + [line]
 }
+
+// The rest of this file defines the words that the claims use.
+
+pub spec data Label { patch: Int, glyph: Glyph }
+
+// Each glyph of the phrase in reading order, with its word's place in the phrase.
+pub spec fn spelling(words: [Word]) -> [Label] {
+  last = words.last() else return []
+  spelling(words[..words.size - 1]) + labelled(words.size - 1, last.glyphs)
+}
+
+spec fn labelled(patch: Int, glyphs: [Glyph]) -> [Label] {
+  glyphs.map(glyph => Label { patch, glyph })
+}
+
+pub spec fn labels(letters: [Placed]) -> [Label] {
+  letters.map(it => Label { patch: it.patch, glyph: it.glyph })
+}
+
+spec fn labels_in(lines: [Line]) -> [Label] { lines.flat_map(line => labels(line.letters)) }

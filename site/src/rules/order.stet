@@ -60,7 +60,9 @@ pub fn Order.turns(self, durations: [Size], first_start: Int) -> List<Turn> {
     turn.start == (if i == 0 { first_start } else { result[i - 1].end })
   }
 
-  claim every turn in result { turn.start >= first_start }
+  claim every turn in result {
+    first_start <= turn.start and turn.end <= result[result.size - 1].end
+  }
 
   var turns = List<Turn>(), start = first_start
   for patch in @patches {

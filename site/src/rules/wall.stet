@@ -6,7 +6,7 @@ import ./family
 import ./geometry { Point }
 import ./glyph { Glyph }
 import ./hollow { Hollow, Thickness }
-import ./layout { Placed }
+import ./layout { Label, Placed }
 import ./order { Turn }
 import ./stance { Crowd, Stance }
 
@@ -34,10 +34,45 @@ pub data Wall {
 pub data Ledger { in_caps: Int = 0, in_puddles: Int = 0 }
 
 pub fn grow(design: Design) -> Wall {
+  // The wall spells the phrase, and each letter is in the patch of its own word.
+  claim identical(labels(result.letters), layout.spelling(design.phrase.words))
+
+  // Each cap holds the ink of its own hollow, at the thickness that's drawn.
+  claim result.thickness == design.thickness
+  claim every letter in result.letters { is_measured(letter, result.thickness) }
+
+  // The patches take their turns in the order that was chosen, one at a time.
+  claim result.turns.map(turn => turn.patch) == design.order.patches
+  claim every later in 0..result.turns.size {
+    every earlier in 0..later { result.turns[earlier].end <= result.turns[later].start }
+  }
+
+  // Each letter has a turn, and its mushrooms melt within it.
+  claim every letter in result.letters {
+    any turn in result.turns {
+      turn.patch == letter.patch and melts_within(letter, turn.start, turn.end)
+    }
+  }
+
+  // They land their drips in the order that was rehearsed.
+  claim every letter in result.letters { keeps_its_delays(letter) }
+
+  // No turn has begun when the crowd first appears, and the melt doesn't stop short of any.
+  spec duration = result.duration()
+  claim every turn in result.turns { 0 < turn.start and turn.end + bowing_ms <= duration }
+
   arranged = layout.arrange(design.phrase.words, design.format)
   var letters = List<Letter>(), crowd = Crowd()
   var durations = List.filled(design.phrase.words.size, Size(0))
-  for placed in arranged.letters {
+  for done, placed in arranged.letters {
+    invariant identical(labels(letters), layout.labels(arranged.letters[..done]))
+    invariant every letter in letters {
+      is_measured(letter, design.thickness)
+        and keeps_its_delays(letter)
+        and 0 <= letter.patch < durations.size
+        and melts_within(letter, 0, durations[letter.patch])
+    }
+
     place_in_word = letters.count(earlier => earlier.patch == placed.patch)
     letter = grow_letter(placed, design.thickness, place_in_word * spreading_ms, edit crowd)
     durations[placed.patch] = max(durations[placed.patch], letter.melted_at())
@@ -48,7 +83,7 @@ pub fn grow(design: Design) -> Wall {
   turns = design.order.turns(durations, stillness_ms)
   for edit letter in letters {
     turn = turns.first_where(it => it.patch == letter.patch) else panic("every patch has a turn")
-    for edit mushroom in letter.mushrooms { mushroom.start += turn.start }
+    letter.postpone(turn.start)
   }
 
   (width, height, line_tops) = (arranged.width, arranged.height, arranged.line_tops)
@@ -56,6 +91,10 @@ pub fn grow(design: Design) -> Wall {
 }
 
 fn grow_letter(placed: Placed, thickness: Thickness, start: Int, edit crowd: Crowd) -> Letter {
+  claim identical(result.glyph, placed.glyph) and result.patch == placed.patch
+  claim is_measured(result, thickness) and keeps_its_delays(result)
+  claim every mushroom in result.mushrooms { mushroom.start >= start }
+
   hollows = hollow.carve(placed.glyph)
   caps = family.measure(hollows, thickness)
   var mushrooms = List<Mushroom>()
@@ -65,6 +104,20 @@ fn grow_letter(placed: Placed, thickness: Thickness, start: Int, edit crowd: Cro
   }
 
   Letter { glyph: placed.glyph, patch: placed.patch, origin: placed.origin, mushrooms }
+}
+
+fn Letter.postpone(edit self, wait: Int) {
+  claim identical(@glyph, old @glyph) and @patch == old @patch
+  claim every thickness: Thickness {
+    if is_measured(old self, thickness) { is_measured(self, thickness) }
+  }
+
+  claim if keeps_its_delays(old self) { keeps_its_delays(self) }
+  claim every length: Size {
+    if melts_within(old self, 0, length) { melts_within(self, wait, wait + length) }
+  }
+
+  for edit mushroom in @mushrooms { mushroom.start += wait }
 }
 
 pub fn Mushroom.measure(self) -> Int { @drips.sum() }
@@ -90,7 +143,11 @@ pub fn Mushroom.own_time(self, time: Int) -> Int { time.clamp(@start, @bowed_at(
 
 pub fn Letter.start(self) -> Int { @mushrooms.map(it => it.start).min() else 0 }
 
-pub fn Letter.melted_at(self) -> Int { @mushrooms.map(it => it.melted_at()).max() else 0 }
+pub fn Letter.melted_at(self) -> Int {
+  claim every mushroom in @mushrooms { last_ink_at(mushroom) <= result }
+
+  @mushrooms.map(it => it.melted_at()).max() else 0
+}
 
 pub fn Wall.mushrooms(self) -> List<Mushroom> { @letters.flat_map(letter => letter.mushrooms) }
 
@@ -113,4 +170,39 @@ pub fn Wall.ledger(self, time: Int) -> Ledger {
   }
 
   ledger
+}
+
+// The rest of this file defines the words that the claims use.
+
+spec fn labels(letters: [Letter]) -> [Label] {
+  letters.map(it => Label { patch: it.patch, glyph: it.glyph })
+}
+
+// The letter has a mushroom for each of its glyph's hollows, which holds that hollow's share.
+spec fn is_measured(letter: Letter, thickness: Thickness) -> Bool {
+  opaque
+  if hollow.carve(letter.glyph) returns hollows {
+    letter.mushrooms.size == hollows.size
+      and letter.mushrooms.map(it => it.drips).sum(cap => cap.sum())
+        == family.ink_to_fill(hollows, thickness)
+      and every member, mushroom in letter.mushrooms {
+        identical(mushroom.hollow, hollows[member])
+          and family.holds_its_share(hollows, thickness, member, mushroom.drips)
+      }
+  }
+}
+
+spec fn melts_within(letter: Letter, start: Int, end: Int) -> Bool {
+  every mushroom in letter.mushrooms { start <= mushroom.start and last_ink_at(mushroom) <= end }
+}
+
+spec fn keeps_its_delays(letter: Letter) -> Bool {
+  opaque
+  every a in letter.mushrooms {
+    every b in letter.mushrooms { a.start - b.start == a.hollow.delay - b.hollow.delay }
+  }
+}
+
+spec fn last_ink_at(mushroom: Mushroom) -> Int {
+  mushroom.start + drips.opening_ms + mushroom.drips.size * drips.drip_ms
 }

@@ -126,6 +126,9 @@ pub fn Mushroom.in_cap(self, time: Int) -> Int { drips.in_cap(@drips, time - @st
 
 pub fn Mushroom.in_puddle(self, time: Int) -> Int {
   claim result == @drips.sum() - @in_cap(time)
+  claim 0 <= result <= @drips[..@drips_landed(time)].sum()
+  claim if time <= @start { result == 0 }
+  claim if time >= last_ink_at(self) { result == @drips.sum() }
 
   drips.in_puddle(@drips, time - @start)
 }
@@ -139,7 +142,12 @@ pub fn Mushroom.melted_at(self) -> Int { @start + drips.falls_at(@drips.size) }
 pub fn Mushroom.bowed_at(self) -> Int { @melted_at() + bowing_ms }
 
 // A time that stands still while the mushroom does: before it starts, and once it has bowed.
-pub fn Mushroom.own_time(self, time: Int) -> Int { time.clamp(@start, @bowed_at()) }
+pub fn Mushroom.own_time(self, time: Int) -> Int {
+  // The page draws a mushroom at this time, which mustn't change where its ink is.
+  claim @in_cap(result) == @in_cap(time) and @drips_landed(result) == @drips_landed(time)
+
+  time.clamp(@start, @bowed_at())
+}
 
 pub fn Letter.start(self) -> Int { @mushrooms.map(it => it.start).min() else 0 }
 
@@ -159,6 +167,11 @@ pub fn Wall.duration(self) -> Int { @turns.last().map(turn => turn.end + bowing_
 pub fn Wall.ledger(self, time: Int) -> Ledger {
   // The ink in the puddles always equals what the caps have lost.
   claim result.in_puddles == @measure() - result.in_caps
+  claim result.in_puddles == @mushrooms().sum(it => it.in_puddle(time))
+
+  // It's all in the caps until one ripens, and all in the puddles once they've melted.
+  claim if every it in @mushrooms() { time <= it.start } { result.in_puddles == 0 }
+  claim if every it in @mushrooms() { time >= last_ink_at(it) } { result.in_caps == 0 }
 
   mushrooms = @mushrooms()
   var ledger = Ledger {}

@@ -1,5 +1,5 @@
 import test_tabs { BrowserTab, becomes_true, css }
-import ./visits { amounts, area_inside, drawn, open_with, scrub, scrub_to_end }
+import ./visits { amounts, area_inside, drawn, is_a_point, open_with, scrub, scrub_to_end }
 
 with test_tabs
 
@@ -9,6 +9,19 @@ fn cap_area(tab: BrowserTab) -> F64 {
 }
 
 test "there's a cap for each mushroom" { expect open_with("M.").count(css(".caps .cap")) == 11 }
+
+test "a word's hollows stay hidden until its turn, and hide again when it's scrubbed back" {
+  tab = open_with("- -")
+  for (ms, showing) in [(0, 0), (1200, 0), (3900, 1), (9000, 2), (3900, 1), (0, 0)] {
+    scrub(tab, ms)
+    for layer in ["hollow_edges", "hollows", "puddles", "shine", "gloss"] {
+      for letter in 1..=2 {
+        shape = drawn(tab, "#wall .layer.{layer} > g:nth-child({letter}) path")
+        expect is_a_point(shape) == (letter > showing)
+      }
+    }
+  }
+}
 
 test "a cap is drawn as large as the ink that it still holds" {
   tab = open_with(".")

@@ -51,3 +51,6 @@ pub fn area_inside(path: [F64]) -> F64 {
 
   area.abs()
 }
+
+// Whether all of a path is in one place, so that filling it shows nothing.
+pub fn is_a_point(path: [F64]) -> Bool { path.chunks(2).all(pair => pair == path[..2]) }

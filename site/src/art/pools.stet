@@ -12,10 +12,17 @@ pub const dampening_ms = drips.falls_at(3)
 // light by less than that and never reach the edge.
 const shine_inset = 1.5
 
-// A dry hollow can't be seen, or it would give the words away. It shows as its mushroom ripens.
 pub fn damp(mushroom: Mushroom, thickness: Thickness, time: Int) -> Text {
-  dampness = ratio(time - mushroom.start, dampening_ms).clamp(0.0, 1.0)
-  path.of(mushroom.hollow.puddle(thickness, dampness * dampness))
+  path.of(mushroom.hollow.puddle(thickness, part_showing(mushroom, time)))
+}
+
+// A dry hollow can't be seen, or it would give the words away. It shows as its mushroom ripens.
+fn part_showing(mushroom: Mushroom, time: Int) -> F64 {
+  claim if time <= mushroom.start { result == 0.0 }
+  claim if time >= mushroom.start + dampening_ms { result == 1.0 }
+
+  dampness = ratio((time - mushroom.start).clamp(0, dampening_ms), dampening_ms)
+  dampness * dampness
 }
 
 pub fn puddle(mushroom: Mushroom, thickness: Thickness, time: Int) -> Text {

@@ -60,6 +60,8 @@ pub fn Hollow.landing(self) -> Point { @stroke.track.at((@from + @to) / 2.0) }
 
 // How far the puddle has got when its mushroom is this old, from 0 to 1.
 pub fn Hollow.fullness(self, age: Int) -> F64 {
+  claim if age < drips.opening_ms + drips.falling_ms { result == 0.0 }
+
   ratio(drips.flow_ms(@drip_count(), age), @drip_count() * drips.flowing_ms)
 }
 

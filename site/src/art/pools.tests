@@ -1,5 +1,7 @@
 import ../rules/design { Design }
+import ../rules/specimens { symbols, wall_of }
 import ../visits { area_inside, numbers_in }
+import ./planimeter { area_filled, flatten }
 
 // The gloss is black too, so it mustn't add to the ink that's seen.
 test "the shine stays inside its puddle, even when it's shifted toward the light" {
@@ -14,4 +16,23 @@ test "the shine stays inside its puddle, even when it's shifted toward the light
   }
 
   expect area_inside(numbers_in(shine(mushroom, thickness, mushroom.bowed_at()))) > 50.0
+}
+
+// The proofs take the grid's word for which cells a puddle covers, so this doesn't use the grid.
+test "the finished ink that's drawn is what the caps held, to 1% or to 16 µL a cap" {
+  set_time_limit(2m)
+  thickness: Thickness = each(8, 15, 20)
+  var faults = List<Text>()
+  for symbol in symbols() {
+    grown = wall_of(symbol, thickness)
+    puddles = grown.mushrooms().map(it => flatten(puddle(it, thickness, grown.duration())))
+    (drawn, held) = (4.0 * area_filled(puddles), F64(grown.measure()))
+
+    // Rounding a path to a tenth of a millimetre matters most to a dot.
+    if not drawn.is_near(held, max(0.01 * held, 16.0 * F64(puddles.size))) {
+      faults.push("{symbol} has {drawn} µL for {held}")
+    }
+  }
+
+  expect faults.join("; ") == ""
 }

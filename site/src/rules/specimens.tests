@@ -1,10 +1,18 @@
 import ./alphabet
+import ./design { Design }
 import ./glyph { Glyph }
-import ./hollow { Hollow }
+import ./hollow { Hollow, Thickness }
+import ./wall { Wall }
 
 pub fn glyph_of(text: Str) -> Glyph { glyph.find(text) else panic("no such glyph") }
 
 pub fn hollows_of(text: Str) -> List<Hollow> { hollow.carve(glyph_of(text)) }
+
+pub fn wall_of(text: Str, thickness: Thickness) -> Wall {
+  var chosen = Design(text)
+  chosen.thickness = thickness
+  wall.grow(chosen)
+}
 
 // Everything that can be grown. They're searched for, so that a new symbol or accent is tested too.
 pub fn symbols() -> List<Text> { plain_symbols() + accented_letters() }

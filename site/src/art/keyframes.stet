@@ -27,16 +27,17 @@ fn shape_ages(layer: Layer, drip_count: Int) -> List<Int> {
   }
 }
 
-// A new puddle and a vanishing cap change their widths fastest, so the first and last drips get
-// more.
 fn flow_ages(drip_count: Int) -> List<Int> {
   var ages = List<Int>()
-  for drip in 0..drip_count {
-    steps = if drip == 0 or drip == drip_count - 1 { 3 } else { 1 }
-    ages.append(evenly(drips.lands_at(drip), drips.flowing_ms, steps))
-  }
-
+  for drip in 0..drip_count { ages.append(while_flowing(drip, drip_count)) }
   ages
+}
+
+// A new puddle and a vanishing cap change their widths fastest, so the first and last drips get
+// more. A width goes as the root of the ink, so these times give it three equal steps.
+fn while_flowing(drip: Int, drip_count: Int) -> List<Int> {
+  ninths: List<Int> = if drip == 0 { [0, 1, 4, 9] } else if drip == drip_count - 1 { [0, 5, 8, 9] } else { [0, 9] }
+  ninths.map(it => drips.lands_at(drip) + drips.flowing_ms * it / 9)
 }
 
 // A thread thins away to nothing where it hangs, and only then goes back to the lip.
@@ -44,7 +45,11 @@ fn thread_ages(drip_count: Int) -> List<Int> {
   var ages = List<Int>()
   for drip in 0..drip_count {
     ages.append(evenly(drips.falls_at(drip), drips.falling_ms, 2))
-    ages.extend(evenly(drips.lands_at(drip), drips.flowing_ms - 1, 2)[1..])
+
+    // The lip rises fast in the last drip, and the thread has to lengthen in step with it.
+    flowing = if drip == drip_count - 1 { while_flowing(drip, drip_count) } else { evenly(drips.lands_at(drip), drips.flowing_ms, 2) }
+    ages.extend(flowing[1..flowing.size - 1])
+    ages.push(drips.falls_at(drip + 1) - 1)
   }
 
   ages + [drips.falls_at(drip_count)]

@@ -1,5 +1,12 @@
 import ../rules/design { Design }
+import ../rules/drips
+import ../rules/geometry { Point }
+import ../rules/specimens { plain_symbols, wall_of }
 import ../visits { area_inside, numbers_in }
+import ./paint { Paint }
+import ./pose
+import ./planimeter { area_filled, fills }
+import ./projector { Film, Shape }
 
 fn after(text: Str, marker: Str) -> Text {
   text.cut_text(marker).1 else panic("a marker is missing")
@@ -63,4 +70,119 @@ test "a still crowd stands in until its letter ripens, and the loop rests on the
   expect after(svg, "id='caps'").contains("{until_ripe} to='none'")
   expect after(svg, "id='caps'").contains("{until_ripe} to='inline'")
   expect attribute(svg, "dur") == "{grown.duration() + 4000}ms"
+}
+
+// The rest of this file plays whole posters, and compares what they show with the ledger.
+
+// Each accent is tried on one letter, since it leaves that letter's mushrooms as they were.
+test "every symbol's poster keeps the ledger, and each puddle is fed by a drip" {
+  set_time_limit(5m)
+  thickness: Thickness = each(8, 20)
+  texts = plain_symbols() + ["à", "É", "ô", "ñ", "ï", "Š"]
+  expect texts.filter_map(text => first_fault(wall_of(text, thickness))).join("; ") == ""
+}
+
+test "a poster of several words keeps the ledger, in the order that was chosen" {
+  set_time_limit(2m)
+  expect first_fault(wall.grow(Design("Mix & go!", patches: [2, 0, 1]))) == none
+}
+
+fn first_fault(grown: Wall) -> Text? {
+  film = Film(write(grown, ""))
+
+  // The step shares no factor with a drip's time, so each drip is caught at other moments.
+  var times: List<Int> = [grown.duration(), grown.duration() + rest_ms - 1]
+  for time in 0..grown.duration() by 67 { times.push(time) }
+  for i, letter in grown.letters {
+    for time in times {
+      _ = check_letter(film, i, letter, time) catch fault {
+        return "{letter.glyph.text} at {time} ms: {fault.what}"
+      }
+    }
+  }
+
+  none
+}
+
+data Fault { what: Text }
+
+fn check_letter(film: Film, i: Int, letter: Letter, time: Int) {
+  family = letter.mushrooms
+  puddles = painted(film.shapes("puddles", i, time), :ink)
+  threads = painted(film.shapes("drips", i, time), :ink)
+  hollows = painted(film.shapes("hollows", i, time), :hollow)
+  edges = painted(film.shapes("hollow_edges", i, time), :hollow_edge)
+  stalks = painted(film.shapes("stalks", i, time), :stalk)
+
+  // A cap's scales come after it, and have the same fill.
+  caps = painted(film.shapes("caps", i, time), :cap).chunks(2).list().map(it => it[0])
+  if caps.size != family.size or stalks.size != family.size {
+    fail Fault { what: "there are {caps.size} caps on {stalks.size} stalks" }
+  }
+
+  extra = 4.0 * area_filled(puddles) - F64(family.sum(it => it.in_puddle(time)))
+  if extra.abs() > 0.03 * F64(family.sum(it => it.measure())) {
+    fail Fault { what: "the puddles are out by {extra} µL" }
+  }
+
+  for member, mushroom in family {
+    check_cap(caps[member], mushroom, time)
+    if time <= mushroom.start {
+      early = [puddles, threads, hollows, edges].filter_map(layer => layer.get(member))
+      if area_filled(early) > 0.0 { fail Fault { what: "hollow {member} shows too soon" } }
+    } else {
+      check_drip(threads[member], puddles[member], letter.origin, mushroom, time)
+    }
+  }
+}
+
+fn painted(shapes: [Shape], paint: Paint) -> List<List<Point>> {
+  shapes.filter(it => it.fill == paint.fill).map(it => it.corners)
+}
+
+fn check_cap(cap: [Point], mushroom: Mushroom, time: Int) {
+  extra = 4.0 * area_filled([cap]) / 1.35 - F64(mushroom.in_cap(time))
+  if extra.abs() > 0.03 * F64(mushroom.measure()) {
+    fail Fault { what: "a cap is out by {extra} µL" }
+  }
+}
+
+fn check_drip(thread: [Point], puddle: [Point], origin: Point, mushroom: Mushroom, time: Int) {
+  landing = origin + mushroom.hollow.landing()
+  if mushroom.drips_landed(time) == 0 and area_filled([puddle]) > 0.0 {
+    fail Fault { what: "there's a puddle before any drip has landed" }
+  }
+
+  if mushroom.fullness(time) > 0.05 and not fills(puddle, landing) {
+    fail Fault { what: "a puddle isn't where its drips land" }
+  }
+
+  // A thread is five curves, and the third goes round the lower half of its bead.
+  fifth = thread.size / 5
+  top = thread[0].toward(thread[thread.size - 1], 0.5)
+  bead = thread[2 * fifth].toward(thread[3 * fifth], 0.5)
+  radius = thread[2 * fifth].x - bead.x
+  lip = origin + pose.of(mushroom, time).lip
+  match drips.phase(mushroom.drips.size, time - mushroom.start) {
+    :dry | :spent => if radius > 0.05 { fail Fault { what: "a drip shows out of its time" } }
+    :falling(_, _) => if (bead.x - landing.x).abs() > 1.0 or bead.y > landing.y + 1.0 {
+      fail Fault { what: "a drip misses its hollow by {bead - landing}" }
+    }
+    :flowing(_, ms) => {
+      // In its last millisecond a thread has no width, and goes back to the lip unseen.
+      if radius > 0.0 and (bead - landing).length() > 1.0 {
+        fail Fault {
+          what: "a drip ends {(bead - landing).length().to_fixed(1)} mm from where it landed",
+        }
+      }
+
+      if radius < 0.1 and ms < drips.flowing_ms - 15 {
+        fail Fault { what: "ink flows with no drip" }
+      }
+
+      if (top + Point(0.0, radius) - lip).length() > 3.0 {
+        fail Fault { what: "a drip has left its cap" }
+      }
+    }
+  }
 }

@@ -36,7 +36,14 @@ fn flow_ages(drip_count: Int) -> List<Int> {
 // A new puddle and a vanishing cap change their widths fastest, so the first and last drips get
 // more. A width goes as the root of the ink, so these times give it three equal steps.
 fn while_flowing(drip: Int, drip_count: Int) -> List<Int> {
-  ninths: List<Int> = if drip == 0 { [0, 1, 4, 9] } else if drip == drip_count - 1 { [0, 5, 8, 9] } else { [0, 9] }
+  ninths: List<Int> = if drip == 0 {
+    [0, 1, 4, 9]
+  } else if drip == drip_count - 1 {
+    [0, 5, 8, 9]
+  } else {
+    [0, 9]
+  }
+
   ninths.map(it => drips.lands_at(drip) + drips.flowing_ms * it / 9)
 }
 
@@ -47,7 +54,12 @@ fn thread_ages(drip_count: Int) -> List<Int> {
     ages.append(evenly(drips.falls_at(drip), drips.falling_ms, 2))
 
     // The lip rises fast in the last drip, and the thread has to lengthen in step with it.
-    flowing = if drip == drip_count - 1 { while_flowing(drip, drip_count) } else { evenly(drips.lands_at(drip), drips.flowing_ms, 2) }
+    flowing = if drip == drip_count - 1 {
+      while_flowing(drip, drip_count)
+    } else {
+      evenly(drips.lands_at(drip), drips.flowing_ms, 2)
+    }
+
     ages.extend(flowing[1..flowing.size - 1])
     ages.push(drips.falls_at(drip + 1) - 1)
   }

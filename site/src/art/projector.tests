@@ -88,7 +88,10 @@ fn Motion.at(self, time: F64) -> List<Point> {
   part = (time - @span.begin) / @span.length
   next = @times.partition_point(it => it <= part)
   along = (part - @times[next - 1]) / (@times[next] - @times[next - 1])
-  List.filled_by(@values[0].size, i => @values[next - 1][i] * (1.0 - along) + @values[next][i] * along)
+  List.filled_by(
+    @values[0].size,
+    i => @values[next - 1][i] * (1.0 - along) + @values[next][i] * along,
+  )
 }
 
 fn read_group(tag: Str) -> Element {

@@ -149,7 +149,13 @@ pub fn Mushroom.own_time(self, time: Int) -> Int {
   time.clamp(@start, @bowed_at())
 }
 
-pub fn Letter.start(self) -> Int { @mushrooms.map(it => it.start).min() else 0 }
+pub fn Letter.start(self) -> Int {
+  // A letter that's waiting is drawn at this time, so none of it may have begun by then.
+  claim every mushroom in @mushrooms { result <= mushroom.start }
+  claim @mushrooms.is_empty() or any mushroom in @mushrooms { result == mushroom.start }
+
+  @mushrooms.map(it => it.start).min() else 0
+}
 
 pub fn Letter.melted_at(self) -> Int {
   claim every mushroom in @mushrooms { last_ink_at(mushroom) <= result }

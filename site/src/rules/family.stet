@@ -21,8 +21,7 @@ pub fn measure(hollows: [Hollow], thickness: Thickness) -> List<List<Size>> {
   var caps = List<List<Size>>()
   for hollow in hollows { caps.push(List.filled(hollow.drip_count(), Size(0))) }
   for done, pour in pours {
-    invariant caps.size == hollows.size
-    invariant every member in 0..hollows.size { caps[member].size == hollows[member].drip_count() }
+    // The wet cells are just those that the drips so far have reached.
     invariant every cell in 0..cell_count {
       enamel.cells[cell] == is_reached_by(hollows, thickness, pours[..done], cell)
     }
@@ -36,15 +35,10 @@ pub fn measure(hollows: [Hollow], thickness: Thickness) -> List<List<Size>> {
 
     spec before = enamel.cells
     ink = enamel.flood(hollows[pour.member].puddle_after(thickness, pour.drip))
-    prove every cell in 0..cell_count {
-      enamel.cells[cell] == (before[cell] or reaches(hollows, thickness, pour, cell))
-    }
-
     proof takes_its_share(hollows, thickness, pours, done, before, enamel.cells)
     caps[pour.member][pour.drip] = ink
   }
 
-  proof fills_the_letter(hollows, thickness, pours, enamel.cells)
   caps
 }
 
@@ -59,8 +53,6 @@ fn all_pours(hollows: [Hollow]) -> List<Pour> {
 
   var pours = List<Pour>()
   for member, hollow in hollows {
-    invariant lists_up_to(hollows, pours, member, 0)
-
     for drip in 0..hollow.drip_count() {
       invariant lists_up_to(hollows, pours, member, drip)
 

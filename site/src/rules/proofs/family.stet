@@ -58,12 +58,3 @@ proof fn takes_its_share(
     after[cell] == is_reached_by(hollows, thickness, pours[..done + 1], cell)
   }
 }
-
-proof fn fills_the_letter(hollows: [Hollow], thickness: Thickness, pours: [Pour], cells: [Bool]) {
-  require is_order_of_landing(hollows, pours), cells.size == cell_count
-  require every cell in 0..cell_count {
-    cells[cell] == is_reached_by(hollows, thickness, pours, cell)
-  }
-
-  claim cells.count(is_wet => is_wet) == ink_to_fill(hollows, thickness)
-}

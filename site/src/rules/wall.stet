@@ -133,6 +133,13 @@ pub fn Mushroom.in_puddle(self, time: Int) -> Int {
   drips.in_puddle(@drips, time - @start)
 }
 
+// On the wall's clock too, a puddle only fills, and only while one of its drips is flowing.
+pub proof fn a_puddle_only_fills(mushroom: Mushroom, time: i32) {
+  spec gain = mushroom.in_puddle(Int(time) + 1) - mushroom.in_puddle(time)
+  claim gain >= 0
+  claim gain == 0 or drips.phase(mushroom.drips.size, time - mushroom.start) is :flowing(_, _)
+}
+
 pub fn Mushroom.drips_landed(self, time: Int) -> Int { drips.landed(@drips.size, time - @start) }
 
 pub fn Mushroom.fullness(self, time: Int) -> F64 { @hollow.fullness(time - @start) }

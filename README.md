@@ -6,6 +6,7 @@ Stet's pages are experimental, and this one has only been tried in Chromium.
 
     stet run --watch    # serves it at http://127.0.0.1:8080, with Node 22.15 or later
     stet test           # some of the tests need Chromium
+    stet test --scripts # also plays a saved poster in Chromium
     stet prove
 
 ## Using it
@@ -22,53 +23,75 @@ Stet's pages are experimental, and this one has only been tried in Chromium.
 - A patch is a word, and one ripens at a time. Respelling one word keeps the order that you chose,
   and a larger change resets it. Either one, or a new order, takes the melt back to its start.
 - A drip hangs on a thread, and is the cap's until it touches the enamel. So is a cap's black rim.
-- Capitals are 100 mm tall, and the hollows 4 mm deep. Where two puddles overlap, the one that gets
-  there first pays for that ink. A hollow can't be seen until its mushroom ripens.
+- Capitals are 100 mm tall, and the hollows 4 mm deep. Where two puddles overlap, the drip that lands
+  first pays for that ink, or the earlier stroke's if two land together.
+- A hollow can't be seen until its mushroom ripens.
 - The alphabet has A to Z in both cases, digits, common punctuation, a heart and six accents
   (à á â ã ä ǎ). Anything else, such as ç or å, is left out, and the page says so.
 
 ## The rules that it keeps
 
-The proofs are about amounts of ink and times. They cover calls that return, and say nothing of one
-that panics. Shapes, and all that's drawn, are only tested.
+The proofs are about amounts of ink and times, on the wall that `grow` gives the page. They cover
+calls that return, and say nothing of one that panics. They stop at shapes: reading the phrase into
+glyphs, cutting a glyph into hollows, a puddle's outline, the cells inside that, and all that's drawn
+are only tested. "Every symbol" below means the 88 plain ones and the 318 accented letters.
 
 **The ink in the puddles equals what the caps have lost.**
 - Proved: the amounts agree to the microlitre at every moment, for each mushroom and for the whole
-  wall. Ink never runs back up, and a cap is empty after its last drip.
+  wall, whose totals are the sums of its mushrooms'. A cap is full until it ripens and empty after
+  its last drip, and ink never runs back up.
 - Tested: the page shows those amounts, and a cap's area is in proportion to its ink. For every
-  symbol at three thicknesses, the black area matches the amount at the end, and is within 3% of the
-  letter's ink at moments sampled through the melt.
+  symbol at three thicknesses, the black cells match the amount at the end, and are within 3% of the
+  letter's ink at moments sampled through the melt. No letter's ink reaches a neighbour's.
 
 **Each mushroom is the right size, and in the right place.**
-- Proved: when a letter's melt is rehearsed on a half-millimetre grid, its caps are given exactly as
-  much ink as wets the grid, with no cell counted twice.
-- Tested: finding the cells that a puddle covers. Each cap's lip stays above its hollow, and every
-  cap of every symbol grows with each step of thickness.
+- Proved: the wall has each glyph of the phrase, in order, with one mushroom for each hollow. On a
+  half-millimetre grid, each drip carries a microlitre for each cell that its own puddle covers, at
+  the chosen thickness, and that no earlier drip's does. So a letter's caps pay for each of its cells
+  exactly once. On the wall, the drips land in that same order.
+- Tested: finding those cells. For every symbol at three thicknesses, the finished paths are also
+  measured without the grid, and agree to 1%, or to 16 µL a cap if that's more. Every cap of every
+  symbol grows with each step of thickness. In a sample phrase, each lip stays above its hollow.
+
+**Nobody could read the first crowd.**
+- Proved: no mushroom is ripe at the start. The part of a hollow that's to be shown is zero until its
+  mushroom ripens, and so is the part that's to be filled until its first drip lands.
+- Tested: for every symbol, an unripe mushroom is drawn as just a stalk and a cap, with no black. On
+  the page, a later word's hollows stay hidden while an earlier one melts. In four phrases, the caps
+  stray from the letters' shapes by more than a stroke's width on average.
+- No test can say what a person might make out. Touching a cap does show its stroke, as it should.
 
 **Every black mark can be traced to a drip.**
 - Proved: a puddle never has more ink than its landed drips carried, and its amount changes only
   during the time that a drip is flowing.
-- Tested: a drip is drawn touching the puddle at those times, the puddle grows round the place where
-  it lands, and touching the ink finds its mushroom.
+- Tested, on a few symbols: a drip is drawn touching the puddle at those times, the puddle grows
+  round the place where it lands, and touching the ink finds its mushroom.
 
 **Finished letters stay crisp, with their holes open.**
 - Only tested: every symbol, at all 13 thicknesses, has the right number of pieces and holes, and a
   6 mm square fits in each hole. At the thinnest and thickest, edges are within a third of a
-  millimetre of a true stroke. Of the accented letters, a sample is tested.
+  millimetre of a true stroke.
 
 **Patches ripen in the order chosen.**
-- Proved: an order has each word exactly once, and gives each a turn that starts no sooner than the
-  earlier ones end.
-- Tested: a word's mushrooms melt within its turn, and dragging gives the order that's shown.
+- Proved: an order has each word exactly once, and moving one keeps the others in their order. The
+  wall's turns come in that order and don't overlap. Each mushroom ripens and loses all its ink within
+  its own word's turn, and the melt lasts until every turn is over.
+- Tested: dragging gives the order that's shown, and the page draws the words in that order.
 
-The poster is made from the same shapes as the page, with straight-line motion between keyframes.
-For a dot and a dash, tests find its caps and puddles within 3% of their amounts. That it plays and
-loops in Chromium was checked by hand.
+**The poster is the same melt.** It has the page's shapes, moved in straight lines between keyframes.
+- Only tested: the posters of each plain symbol and six accented letters, at the thinnest and
+  thickest, and of one phrase, are played from their text and looked at every 67 ms. A letter's
+  puddles, with overlaps counted once, are within 3% of its ink of the right amount, and each cap
+  within 3% of its own. No hollow or puddle shows early. While ink flows, a drip reaches from within
+  3 mm of the lip to within 1 mm of where it lands, until it thins away in its last 15 ms.
+- test/poster.mjs saves a poster of two letters from the built page, and watches it play and start
+  again in Chromium. Its ink is within 3% of the page's totals at 25 moments in each of three loops.
 
 ## The code
 
 - site/src/rules/ has the alphabet, the ink and the timing, with no vars or views. Begin with
-  drips.stet, family.stet and wall.stet.
+  drips.stet, family.stet and wall.stet. A file's last part defines the words that its claims use.
+  Long proofs are saved in proofs/found/, so commit what `stet prove` changes there.
 - site/src/art/ turns a wall and a time into shapes, for both the page and the poster.
 - site/src/studio.stet has the state, and the files beside it have the views.
 

@@ -1,4 +1,6 @@
 import ../rules/design { Design }
+import ../rules/hollow { Thickness }
+import ../rules/specimens { wall_of }
 
 fn crowd() -> wall.Wall { wall.grow(Design("Ŵow, my 8 quick jinxed Mushrooms!")) }
 
@@ -33,23 +35,34 @@ fn showing(cap: [Point], in_front: [List<Point>]) -> F64 {
   ratio(inside.count(point => not near.any(other => is_inside(point, other))), inside.size)
 }
 
-test "even at the thickest, enough of every cap shows to be touched" {
-  var design = Design(
-    each(
-      "Make no small plans.",
-      "The quick brown fox jumps over the lazy dog",
-      "MAMMOTH BREWERY #88 & KNEE WAX",
-    )
-  )
-  design.thickness = 20
-  var caps = List<List<Point>>()
-  for letter in wall.grow(design).letters {
+// The caps of the first crowd that have less than a fifth showing.
+fn hidden_caps(text: Str, thickness: Thickness) -> List<Text> {
+  var caps = List<List<Point>>(), names = List<Text>()
+  for letter in wall_of(text, thickness).letters {
     for mushroom in letter.mushrooms {
       pose = of(mushroom, 0)
       caps.push(pose.cap.outline().scaled(pose.scale).moved(letter.origin + pose.top).polygon())
+      names.push("the {mushroom.hollow.stroke.name} of {letter.glyph.text} in {text}")
     }
   }
 
-  shown = List.filled_by(caps.size, i => showing(caps[i], caps[i + 1..]))
-  expect shown.filter(part => part < 0.2) == []
+  var hidden = List<Text>()
+  for i, name in names {
+    if showing(caps[i], caps[i + 1..]) < 0.2 { hidden.push(name) }
+  }
+
+  hidden
+}
+
+test "even at the thickest, enough of every cap shows to be touched" {
+  text = each(
+    "Make no small plans.",
+    "The quick brown fox jumps over the lazy dog",
+    "MAMMOTH BREWERY #88 & KNEE WAX",
+  )
+  expect hidden_caps(text, 20) == []
+}
+
+test "the small cap on the arm of a k isn't hidden by its family" {
+  expect hidden_caps(each("milk", "Jack", "click"), each(16, 20)) == []
 }

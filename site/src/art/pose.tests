@@ -1,6 +1,6 @@
 import ../rules/design { Design }
 import ../rules/hollow { Thickness }
-import ../rules/specimens { wall_of }
+import ../rules/specimens { phrases_of, plain_symbols, symbols, wall_of }
 
 fn crowd() -> wall.Wall { wall.grow(Design("Ŵow, my 8 quick jinxed Mushrooms!")) }
 
@@ -65,4 +65,12 @@ test "even at the thickest, enough of every cap shows to be touched" {
 
 test "the small cap on the arm of a k isn't hidden by its family" {
   expect hidden_caps(each("milk", "Jack", "click"), each(16, 20)) == []
+}
+
+// Narrow letters stand closest to their neighbours, and an accent's cap has the least choice.
+test "enough of every cap shows, whichever letters it stands among" {
+  set_time_limit(5m)
+  narrow: List<Text> = ["i", "l", "j", "t", "k", "!", ":", "'", "."]
+  pool = each(plain_symbols(), narrow, symbols())
+  expect phrases_of(pool, 200).flat_map(text => hidden_caps(text, 20)) == []
 }

@@ -1,3 +1,4 @@
+import random
 import ./alphabet
 import ./design { Design }
 import ./glyph { Glyph }
@@ -34,6 +35,18 @@ pub fn accented_letters() -> List<Text> {
   }
 
   found.filter(text => glyph.find(text) is not none)
+}
+
+// Phrases of 20 characters, drawn from these symbols. They're the same on every run.
+pub fn phrases_of(pool: [Text], count: Size) -> List<Text> {
+  var dice = random.new(1), phrases = List<Text>()
+  for _ in 0..count {
+    var text = ""
+    for _ in 0..20 { text.add(if dice.below(8) == 0 { " " } else { pool[dice.below(pool.size)] }) }
+    phrases.push(text)
+  }
+
+  phrases
 }
 
 // Each of six accents goes on A to Z in both cases, and on the dotless i.

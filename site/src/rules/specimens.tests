@@ -42,7 +42,10 @@ pub fn phrases_of(pool: [Text], count: Size) -> List<Text> {
   var dice = random.new(1), phrases = List<Text>()
   for _ in 0..count {
     var text = ""
-    for _ in 0..20 { text.add(if dice.below(8) == 0 { " " } else { pool[dice.below(pool.size)] }) }
+    for _ in 0..20 {
+      text.add(if dice.below(8) == 0 { " " } else { pool[dice.below(pool.size)] })
+    }
+
     phrases.push(text)
   }
 

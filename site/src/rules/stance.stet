@@ -9,11 +9,15 @@ import ./scatter { scatter, wobble }
 const shortest_fall = 20.0
 const longest_fall = 80.0
 const highest_lip = -34.0
-const tries = 16
+const heights = 8
+const tries = 2 * heights
+const second_thoughts = 2
 
-// From a usual cap's right lip to its middle. The real size isn't used, so that the mushrooms
-// stay where they are when the lettering is thickened.
-const lip_to_middle = Point(-12.0, -20.0)
+// A cap's real size isn't used, so that the mushrooms stay where they are when the lettering is
+// thickened.
+const usual_half_width = 12.0
+
+fn usual_half_height(hollow: Hollow) -> F64 { 10.0 + 0.4 * hollow.length() }
 
 // `side` is 1 if the right lip drips, and -1 if the left does. `lean` is in radians.
 pub data Stance { root: Point, side: F64, lip_y: F64, lean: F64, seed: Int }
@@ -23,11 +27,27 @@ pub type Crowd { middles: List<Point> }
 
 pub fn Crowd.new() -> Crowd { Crowd { middles: [] } }
 
+// A stance for each of a letter's mushrooms. An early one may take the only place where a later one
+// can stand, and be hidden behind it. So they all choose again, once they can see each other.
+pub fn Crowd.join(edit self, letter: Placed, hollows: [Hollow]) -> List<Stance> {
+  first = @middles.size
+  var stances = List<Stance>()
+  for i, hollow in hollows { stances.push(@find_room(letter, hollow, first + i)) }
+  for _ in 0..second_thoughts {
+    for i, hollow in hollows {
+      _ = @middles.remove(first + i)
+      stances[i] = @find_room(letter, hollow, first + i)
+    }
+  }
+
+  stances
+}
+
 // Tries several stances, and takes the one that has the most room.
-pub fn Crowd.join(edit self, letter: Placed, hollow: Hollow) -> Stance {
-  stances = List.filled_by(tries, attempt => propose(letter, hollow, @middles.size, attempt))
+fn Crowd.find_room(edit self, letter: Placed, hollow: Hollow, place: Int) -> Stance {
+  stances = List.filled_by(tries, attempt => propose(letter, hollow, place, attempt))
   best = stances.max_by(it => @room_at(middle(letter, hollow, it))) else panic("there are tries")
-  @middles.push(middle(letter, hollow, best))
+  @middles.insert(place, middle(letter, hollow, best))
   best
 }
 
@@ -35,20 +55,23 @@ fn propose(letter: Placed, hollow: Hollow, seed: Int, attempt: Int) -> Stance {
   landing = hollow.landing()
   side = if attempt % 2 == 0 { 1.0 } else { -1.0 }
 
+  // Each side tries every band of heights, since tries that fell anywhere could all miss the gaps.
+  height = (F64(attempt / 2) + scatter(seed, attempt)) / F64(heights)
+
   // A button stays close to its dot.
   headroom = if hollow.length() == 0.0 { 0.0 } else { landing.y - highest_lip }
-  fall = mix(shortest_fall, headroom.clamp(shortest_fall, longest_fall), scatter(seed, attempt))
+  fall = mix(shortest_fall, headroom.clamp(shortest_fall, longest_fall), height)
 
   // A family fans out from one clump under the middle of its letter.
   clump = letter.glyph.width / 2.0
-  outward = landing.x + side * lip_to_middle.x - clump
+  outward = landing.x - side * usual_half_width - clump
   root = Point(clump + outward * 0.42 + 4.0 * wobble(seed, tries), layout.ledge_y)
   Stance { root, side, lip_y: landing.y - fall, lean: outward * 0.003, seed }
 }
 
 fn middle(letter: Placed, hollow: Hollow, stance: Stance) -> Point {
   lip = letter.origin + Point(hollow.landing().x, stance.lip_y)
-  lip + Point(stance.side * lip_to_middle.x, lip_to_middle.y)
+  lip - Point(stance.side * usual_half_width, usual_half_height(hollow))
 }
 
 // The distance to the nearest cap. Caps are taller than they're wide, so height counts for less.

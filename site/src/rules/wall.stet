@@ -97,9 +97,10 @@ fn grow_letter(placed: Placed, thickness: Thickness, start: Int, edit crowd: Cro
 
   hollows = hollow.carve(placed.glyph)
   caps = family.measure(hollows, thickness)
+  stances = crowd.join(placed, hollows)
   var mushrooms = List<Mushroom>()
   for i, piece in hollows {
-    stance = crowd.join(placed, piece)
+    stance = stances[i]
     mushrooms.push(Mushroom { hollow: piece, stance, drips: caps[i], start: start + piece.delay })
   }
 

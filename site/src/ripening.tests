@@ -58,3 +58,9 @@ test "one word has no order to choose" {
   expect open_with("a")
     .is_visible("With two words or more, you can choose which patch ripens first.")
 }
+
+test "the order outlasts rubbing a word out and typing it again" {
+  tab = open_tab("/?say=I+love+you&order=2-0-1")
+  for text in [" love you", "W love you", "We love you"] { tab.type("Your phrase", text) }
+  expect tab.texts(css(".patches .word")) == ["you", "We", "love"]
+}

@@ -5,12 +5,17 @@ import ./layout { Format }
 import ./order { Order }
 import ./phrase { Phrase }
 
+// The order that was last chosen, and the latest spelling of the phrase that it's for.
+type Choice { phrase: Phrase = Phrase {}, order: Order = order.as_written(0) }
+  claim @order.patches.size == @phrase.words.size
+
 pub type Design {
   pub readonly text: Text = "",
   pub readonly phrase: Phrase = Phrase {},
   pub readonly order: Order = order.as_written(0),
   pub thickness: Thickness = 16,
   pub format: Format = :wide,
+  choice: Choice = Choice {},
 }
   // There's a turn for each word, however the phrase has been edited.
   claim @order.patches.size == @phrase.words.size
@@ -21,6 +26,7 @@ pub fn Design.new(text: Str, patches: [Int] = []) -> Design {
   spec is_an_order = patches.size == word_count
     and every patch in 0..word_count { patches.count(other => other == patch) == 1 }
   claim result.order.patches == (if is_an_order { patches } else { range_list(0, word_count) })
+  claim result.has_its_choice()
 
   var design = Design {}
   design.write(text)
@@ -28,20 +34,32 @@ pub fn Design.new(text: Str, patches: [Int] = []) -> Design {
     design.order = chosen
   }
 
+  design.choice = Choice { phrase: design.phrase, order: design.order }
   design
 }
 
-// Mending a word keeps the order that was chosen, and any larger change starts it afresh.
+// Mending a word keeps the order that was chosen. Any other phrase ripens as it's written, but the
+// choice waits for its words to come back, since a word may be empty or in two while it's retyped.
 pub fn Design.write(edit self, text: Str) {
-  claim if @phrase.is_respelling_of(old @phrase) {
-    @order.patches == old @order.patches
+  claim if @phrase.is_respelling_of(old @choice.phrase) {
+    @has_its_choice()
   } else {
-    @order.patches == range_list(0, @phrase.words.size)
+    @order.patches == range_list(0, @phrase.words.size) and identical(@choice, old @choice)
   }
+
+  // Nothing that's typed loses anything else that was chosen.
+  claim @choice.order.patches == old @choice.order.patches
+  claim @thickness == old @thickness and @format == old @format
 
   @text = unicode.first_graphemes(text, phrase.longest)
   written = phrase.parse(@text)
-  if not written.is_respelling_of(@phrase) { @order = order.as_written(written.words.size) }
+  if written.is_respelling_of(@choice.phrase) {
+    @choice = Choice { phrase: written, order: @choice.order }
+    @order = @choice.order
+  } else {
+    @order = order.as_written(written.words.size)
+  }
+
   @phrase = written
 }
 
@@ -50,11 +68,19 @@ pub fn Design.move_patch(edit self, from: Size, to: Size) {
   claim @order.patches.size == old @order.patches.size
   claim @order.patches[to] == (old @order.patches)[from]
   claim order.without(@order.patches, to) == order.without(old @order.patches, from)
+  claim @has_its_choice()
 
   @order.move(from, to)
+  @choice = Choice { phrase: @phrase, order: @order }
 }
 
 // What the wall says once this many patches have melted.
 pub fn Design.reading_after(self, turns: Size) -> Text {
   @order.patches[..turns].sorted().map(patch => @phrase.words[patch].text).join(" ")
+}
+
+// The rest of this file defines the words that the claims use.
+
+spec fn Design.has_its_choice(self) -> Bool {
+  identical(@choice.phrase, @phrase) and @choice.order.patches == @order.patches
 }

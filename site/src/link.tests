@@ -31,3 +31,24 @@ test "the parts of an address that make no sense are ignored" {
 test "a phrase that's too long is cut short in the field too" {
   expect open_tab("/?say={".".repeat(70)}").value("Your phrase") == ".".repeat(60)
 }
+
+test "Back undoes Try another" {
+  tab = open_tab("/?say=you+and&order=1-0")
+  tab.type("Your phrase", "you too")
+  tab.click("Try another")
+  wait(1s)
+  tab.back()
+  expect tab.value("Your phrase") == "you too"
+  expect tab.texts(css(".patches .word")) == ["too", "you"]
+}
+
+test "a phrase outlasts a reload that comes straight after its last key" {
+  tab = open_tab("/?say=")
+  for text in ["H", "Hi", "Hi!"] {
+    wait(300ms)
+    tab.type("Your phrase", text)
+  }
+
+  tab.reload()
+  expect tab.value("Your phrase") == "Hi!"
+}

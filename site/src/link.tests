@@ -1,4 +1,4 @@
-import test_tabs { css, open_tab, wait }
+import test_tabs { BrowserTab, css, open_tab, wait }
 
 with test_tabs
 
@@ -51,4 +51,42 @@ test "a phrase outlasts a reload that comes straight after its last key" {
 
   tab.reload()
   expect tab.value("Your phrase") == "Hi!"
+}
+
+type Step = write | thicken | reshape | try_another | reload
+
+// All that a person has chosen, as the page shows it.
+fn design_on(tab: BrowserTab) -> List<Text> {
+  [tab.value("Your phrase")]
+    + tab.texts(css(".patches .word, .lettering output, .lettering [aria-pressed=true]"))
+}
+
+test "whatever is done, a reload keeps the design, and Back finds each one that a sample replaced" {
+  set_time_limit(5m)
+  tab = open_tab("/?say=.+-&order=1-0")
+  var replaced = List<List<Text>>()
+  for i, step in [each(Step.all), each(Step.all)] {
+    before = design_on(tab)
+    match step {
+      :write => tab.paste("Your phrase", "!")
+      :thicken => tab.type("Thickness", "{10 + i}")
+      :reshape => tab.click(css(".lettering [aria-pressed=false]"))
+      :try_another => {
+        tab.click("Try another")
+        replaced.push(before)
+      }
+      :reload => tab.reload()
+    }
+
+    expect (design_on(tab) == before) == (step == :reload)
+  }
+
+  latest = design_on(tab)
+  for earlier in reverse replaced {
+    tab.back()
+    expect design_on(tab) == earlier
+  }
+
+  for _ in replaced { tab.forward() }
+  expect design_on(tab) == latest
 }

@@ -1,5 +1,4 @@
 // Taking the melt away with you.
-import browser
 import icons { Icon }
 import widgets/toasts
 import ./art/poster
@@ -22,8 +21,7 @@ pub view Keeping() {
 action copy_link() {
   skip if running
 
-  link.put_in_address(studio.chosen)
-  if await Clipboard.write(window.location.href) {
+  if await Clipboard.write(link.to_send(studio.chosen)) {
     toasts.show("The link is copied. It opens this very melt.")
   } else {
     toasts.show("This browser wouldn't copy it, but the link is in the address bar.", kind: :error)

@@ -1,4 +1,5 @@
 // Keeps a design in the page's address, so that it outlasts a reload and can be sent to a friend.
+import browser
 import router
 import ./rules/design { Design }
 import ./rules/hollow { Thickness }
@@ -7,11 +8,19 @@ import ./rules/samples
 
 const widest_phone = 600
 
-pub fn put_in_address(design: Design) {
+pub fn put_in_address(design: Design) { router.replace(address_of(design)) }
+
+// The design that was there stays in the history, where Back finds it.
+pub fn put_in_new_address(design: Design) { router.step(address_of(design)) }
+
+// This doesn't read the address bar, which lags when the design has been changing quickly.
+pub fn to_send(design: Design) -> Text {
+  "{window.origin}{window.location.pathname}{address_of(design)}"
+}
+
+fn address_of(design: Design) -> Href {
   order = design.order.patches.map(patch => "{patch}").join("-")
-  router.replace(
-    "?say={design.text}&order={order}&thickness={design.thickness}&wall={design.format.name}"
-  )
+  "?say={design.text}&order={order}&thickness={design.thickness}&wall={design.format.name}"
 }
 
 // An address may have been edited by hand, so each part that makes no sense is ignored.

@@ -22,6 +22,16 @@ test "a link that's copied just after a change has that change" {
   expect link.starts_with("http") and link.ends_with("/?say=Hi&order=0&thickness=12&wall=wide")
 }
 
+test "a link has the last of many quick changes, and opens the same phrase" {
+  set_time_limit(2m)
+  tab = open_tab("/?say=.")
+  for i in 0..120 { tab.type("Thickness", "{8 + i % 2}") }
+  tab.type("Your phrase", "& #+%")
+  tab.click("Copy a link")
+  link = tab.copied() else ""
+  expect link.ends_with("/?say=%26%20%23%2B%25&order=0-1&thickness=9&wall=wide")
+}
+
 test "the parts of an address that make no sense are ignored" {
   tab = open_tab("/?say=a+b&order=1-1&thickness=99&wall=round")
   expect tab.texts(css(".patches .word")) == ["a", "b"]

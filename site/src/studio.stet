@@ -1,5 +1,7 @@
 // The page's state, and the only functions that change it.
+import router
 import ./link
+import ./rules/design { Design }
 import ./rules/hollow { Thickness }
 import ./rules/layout { Format }
 import ./rules/pick { Pick }
@@ -19,12 +21,16 @@ pub live is_over = @time >= @grown.duration()
 
 fn is_motion_welcome() -> Bool { not Window.matches_media("(prefers-reduced-motion: reduce)") }
 
-// It waits for a pause, since browsers limit how often an address may change.
 task keep_address {
   restart on @chosen
 
-  await sleep(400ms)
   link.put_in_address(@chosen)
+}
+
+task follow_history {
+  restart on router.url
+
+  if router.arrival == :back_forward { begin(link.design_in_address()) }
 }
 
 task melt {
@@ -65,7 +71,12 @@ pub fn try_another() {
   var sample = samples.after(@chosen.text)
   sample.thickness = @chosen.thickness
   sample.format = @chosen.format
-  @chosen = sample
+  link.put_in_new_address(sample)
+  begin(sample)
+}
+
+fn begin(take other: Design) {
+  @chosen = other
   @picked = none
   @time = 0
   @is_playing = is_motion_welcome()

@@ -1,4 +1,4 @@
-import test_tabs { BrowserTab, becomes_true, css }
+import test_tabs { BrowserTab, becomes_true, css, open_tab }
 import ./visits { amounts, area_inside, drawn, is_a_point, open_with, scrub, scrub_to_end }
 
 with test_tabs
@@ -67,4 +67,17 @@ test "at the end the cap has gone, and the stalk has bowed below the lettering" 
   expect cap_area(tab) == 0.0
   stalk = drawn(tab, ".stalks .stalk")
   for y in 1..stalk.size by 2 { expect stalk[y] > 108.0 }
+}
+
+fn overlap(tab: BrowserTab, one: Str, other: Str) -> Bool {
+  (a, b) = (tab.bounding_box(css(one)), tab.bounding_box(css(other)))
+  a.x < b.x + b.width and b.x < a.x + a.width and a.y < b.y + b.height and b.y < a.y + a.height
+}
+
+test "on a phone, the zoom buttons don't hide the end of the phrase" {
+  set_time_limit(2m)
+  tab = open_tab("/?say=Don't+ever+let+me+go!&wall=wide")
+  tab.resize(360, 740)
+  scrub_to_end(tab)
+  expect not overlap(tab, ".zoomable-buttons", "#wall .puddles > g:last-child")
 }

@@ -81,3 +81,25 @@ test "on a phone, the zoom buttons don't hide the end of the phrase" {
   scrub_to_end(tab)
   expect not overlap(tab, ".zoomable-buttons", "#wall .puddles > g:last-child")
 }
+
+test "nothing is laid over the wall, on any screen or in either shape" {
+  set_time_limit(3m)
+  tab = open_tab("/?say=X")
+  scrub_to_end(tab)
+  tab.click("Next cap")
+  for (width, height) in [
+    (320, 570), (390, 800), (800, 400), (900, 700), (1280, 680), (1920, 1080),
+  ] {
+    tab.resize(width, height)
+    for shape in ["Wide", "Tall"] {
+      tab.click(shape)
+      expect not overlap(tab, ".zoomable-buttons", "#wall")
+
+      // Only a narrow screen has the tag.
+      expect tab.is_visible(css(".tag")) == (width < 900)
+      if width < 900 {
+        expect not overlap(tab, ".tag", "#wall") and not overlap(tab, ".tag", ".zoomable-buttons")
+      }
+    }
+  }
+}

@@ -29,6 +29,9 @@ main {
   .ripening, .keeping { order: 1 }
   main :is(.transport, .ripening) { margin: 0 }
   main section.ripening { grid-template-columns: minmax(0, 1fr) }
+
+  /* The zoom buttons and the tag have a strip below the wall, where they hide no lettering. */
+  .frame .zoomable { padding-bottom: 3rem }
 }
 
 @media (width >= 56rem) {
@@ -44,7 +47,14 @@ main {
   .stage { grid-area: stage; align-self: start }
 
   /* The wall is kept short enough to leave room for what's below it. */
-  .frame { max-width: calc(max(100dvh - 11.5rem, 22rem) / var(--height-ratio)); margin: 0 auto }
+  .frame {
+    max-width: calc(max(100dvh - 11.5rem, 22rem) / var(--height-ratio) + 3rem);
+    margin: 0 auto;
+  }
+
+  /* There's no height to spare, so the zoom buttons have their strip beside it. */
+  .frame .zoomable { padding-inline-end: 3rem }
+  .frame .zoomable-buttons { flex-direction: column }
 }
 
 h1 {
@@ -74,8 +84,9 @@ h1 {
 
 .tag {
   position: absolute;
-  bottom: 0.5rem;
-  left: 0.5rem;
+  top: calc(100% - 2.5rem);
+  left: 0;
+  max-width: calc(100% - 8rem);
   margin: 0;
   padding: 0.3rem 0.6rem;
   border-radius: var(--radius);
@@ -88,7 +99,6 @@ h1 {
 
 .frame button { border: 1px solid var(--rule); background: var(--paper); opacity: 1 }
 .frame button:is(:disabled, [aria-disabled="true"]) { color: #c4b99f; opacity: 1 }
-
 
 .transport {
   display: flex;

@@ -27,7 +27,7 @@ pub view Picture() {
   </div>
 }
 
-// On a phone the mushroom's card may be off the screen, so its measure is repeated on the wall.
+// On a phone the mushroom's card may be off the screen, so its measure is repeated by the wall.
 view Tag() {
   pick = studio.picked else return
   mushroom = studio.grown.letters[pick.letter].mushrooms[pick.member]

@@ -71,3 +71,11 @@ test "a mushroom is let go on request, or when the phrase changes under it" {
 
   expect heading(tab)[0] == "Touch any cap" and tab.count(css("#wall .promise")) == 0
 }
+
+test "the card shows the whole cap of a capital's accent" {
+  tab = open_with("Ñ")
+  tab.type("Thickness", "20")
+  tab.click("Previous cap")
+  expect heading(tab)[0] == "The tilde of “Ñ”"
+  expect tab.bounding_box(css(".specimen .cap")).y >= tab.bounding_box(css(".specimen > svg")).y
+}

@@ -4,6 +4,7 @@ import ./art/paint { Mark }
 import ./art/path
 import ./art/scene { Layer }
 import ./picture { Marks, Member }
+import ./rules/geometry { Point }
 import ./rules/hollow { Hollow }
 import ./rules/wall { Letter, Mushroom }
 import ./studio
@@ -43,9 +44,10 @@ fn kinship(hollow: Hollow, family_size: Int) -> Text {
 view Portrait(letter: Letter, mushroom: Mushroom, time: Int) {
   thickness = studio.grown.thickness
   whole = letter.mushrooms.map(it => path.of(it.hollow.puddle(thickness, 1.0))).join("")
+  (corner, size) = portrait_frame(letter)
 
   <svg
-    viewBox="{letter.glyph.width / 2.0 - 85.0} -100 170 260"
+    viewBox={path.pairs([corner, size])}
     aria-hidden="true"
     stroke-linecap="round"
     stroke-linejoin="round"
@@ -56,6 +58,11 @@ view Portrait(letter: Letter, mushroom: Mushroom, time: Int) {
     }
     <Marks marks={scene.tracing(mushroom, thickness, time)}/>
   </svg>
+}
+
+// Its top left corner and its size.
+fn portrait_frame(letter: Letter) -> (Point, Point) {
+  (Point(letter.glyph.width / 2.0 - 85.0, -100.0), Point(170.0, 260.0))
 }
 
 view Measures(mushroom: Mushroom, time: Int) {

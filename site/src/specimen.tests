@@ -1,4 +1,6 @@
 import test_tabs { BrowserTab, css }
+import ./art/planimeter { flatten }
+import ./rules/specimens { symbols, wall_of }
 import ./visits { amounts, drawn, open_with, scrub, scrub_to_end }
 
 with test_tabs
@@ -78,4 +80,35 @@ test "the card shows the whole cap of a capital's accent" {
   tab.click("Previous cap")
   expect heading(tab)[0] == "The tilde of “Ñ”"
   expect tab.bounding_box(css(".specimen .cap")).y >= tab.bounding_box(css(".specimen > svg")).y
+}
+
+// The outlines of a cap and of its black rim and curls, in its letter's millimetres.
+fn cap_points(mushroom: Mushroom, time: Int) -> List<Point> {
+  place = scene.place(:caps, mushroom, time)
+  marks = scene.marks(:caps, mushroom, 20, time).filter(mark => mark.paint is :cap | :ink)
+  points = marks.flat_map(mark => mark.path.split('M').list()[1..].flat_map(it => flatten(it)))
+  points.map(point => place.at + point * place.scale)
+}
+
+fn fits(points: [Point], corner: Point, size: Point) -> Bool {
+  points.all(it => 0.0 <= it.x - corner.x <= size.x and 0.0 <= it.y - corner.y <= size.y)
+}
+
+// A cap is tallest while it's closed, and widest during its first drip.
+test "every cap is wholly inside its portrait, and wholly on the wall" {
+  set_time_limit(5m)
+  var cut = List<Text>()
+  for symbol in symbols() {
+    grown = wall_of(symbol.repeat(2), 20)
+    for letter in grown.letters {
+      points = letter.mushrooms.flat_map(
+        it => [0, 1360, 1640].flat_map(age => cap_points(it, it.start + age))
+      )
+      (corner, size) = portrait_frame(letter)
+      if not fits(points, corner, size) { cut.push(symbol) }
+      expect fits(points, letter.origin * -1.0, Point(grown.width, grown.height))
+    }
+  }
+
+  expect cut.join("") == ""
 }

@@ -10,6 +10,8 @@ import ./rules/wall { Letter, Mushroom }
 import ./studio
 import ./transport { microlitres }
 
+const widest_cap = 80.0
+
 pub view Specimen() {
   <section class="specimen" aria-label="The mushroom that you touched">
     if studio.picked is some(pick) {
@@ -60,9 +62,9 @@ view Portrait(letter: Letter, mushroom: Mushroom, time: Int) {
   </svg>
 }
 
-// Its top left corner and its size.
+// Its top left corner and its size. An open cap can hang its whole width outside the letter.
 fn portrait_frame(letter: Letter) -> (Point, Point) {
-  (Point(letter.glyph.width / 2.0 - 85.0, -100.0), Point(170.0, 260.0))
+  (Point(-widest_cap, -120.0), Point(letter.glyph.width + 2.0 * widest_cap, 280.0))
 }
 
 view Measures(mushroom: Mushroom, time: Int) {

@@ -31,3 +31,7 @@ test "no run of clicks and keys breaks the page" {
   tab.set_frame_rate(4)
   tab.run_random_steps(60)
 }
+
+test "a soft hyphen that's pasted in gets no warning" {
+  expect open_with("M\u{ad}.").texts(css("#crop")) == ["11 mushrooms in 1 patch"]
+}

@@ -31,7 +31,9 @@ pub fn parse(typed: Str) -> Phrase {
 
 // Whether the two have the same words in the same places, apart from one at most.
 pub fn Phrase.is_respelling_of(self, other: Phrase) -> Bool {
-  claim result == (@words.size == other.words.size and range_list(0, @words.size).count(i => @words[i].text != other.words[i].text) <= 1)
+  claim result
+    == (@words.size == other.words.size
+      and range_list(0, @words.size).count(i => @words[i].text != other.words[i].text) <= 1)
 
   if @words.size != other.words.size { return false }
   var changes = 0

@@ -20,3 +20,13 @@ test "a respelling changes one word at most" {
 test "no text gives an empty word" (typed: Text) {
   expect parse(typed).words.all(word => word.glyphs.size > 0)
 }
+
+test "a character that can't be seen makes no difference, wherever it's put" {
+  for code in 0..0xe1000 {
+    unseen = Char.of(code) else continue
+    if not unicode.is_default_ignorable(unseen) { continue }
+    for typed in ["{unseen}ab c", "a{unseen}b c", "ab {unseen} c", "ab c{unseen}"] {
+      expect words(typed) == ["ab", "c"] and parse(typed).missing == []
+    }
+  }
+}

@@ -11,14 +11,16 @@ pub data Word { text: Text = "", glyphs: List<Glyph> = [] }
 pub data Phrase { words: List<Word> = [], missing: List<Text> = [] }
 
 pub fn parse(typed: Str) -> Phrase {
+  // A byte order mark can't be seen, but `words` would take it for a space.
+  text = unicode.first_graphemes(typed, longest).replace("\u{feff}", "")
   var phrase = Phrase {}
-  for spelling in unicode.words(unicode.first_graphemes(typed, longest)) {
+  for spelling in unicode.words(text) {
     var word = Word {}
     for grapheme in unicode.graphemes(spelling) {
       if glyph.find(grapheme) is some(found) {
         word.text.add(found.text)
         word.glyphs.push(found)
-      } else if not phrase.missing.has(grapheme) {
+      } else if can_be_seen(grapheme) and not phrase.missing.has(grapheme) {
         phrase.missing.push(grapheme)
       }
     }
@@ -27,6 +29,11 @@ pub fn parse(typed: Str) -> Phrase {
   }
 
   phrase
+}
+
+// Pasted text may have soft hyphens or direction marks, which a warning couldn't show.
+fn can_be_seen(grapheme: Str) -> Bool {
+  not unicode.trim_where(grapheme, unicode.is_default_ignorable).is_empty()
 }
 
 // Whether the two have the same words in the same places, apart from one at most.

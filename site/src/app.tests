@@ -35,3 +35,9 @@ test "no run of clicks and keys breaks the page" {
 test "a soft hyphen that's pasted in gets no warning" {
   expect open_with("M\u{ad}.").texts(css("#crop")) == ["11 mushrooms in 1 patch"]
 }
+
+test "a heart from an emoji keyboard counts as one of the 60 characters" {
+  tab = open_tab("/?say={".".repeat(58)}")
+  tab.paste("Your phrase", "❤\u{fe0f}!")
+  expect tab.value("Your phrase") == ".".repeat(58) + "❤\u{fe0f}!"
+}

@@ -41,3 +41,12 @@ test "a heart from an emoji keyboard counts as one of the 60 characters" {
   tab.paste("Your phrase", "❤\u{fe0f}!")
   expect tab.value("Your phrase") == ".".repeat(58) + "❤\u{fe0f}!"
 }
+
+test "the field takes just 60 characters, however many code points each has" {
+  character = each(".", "é", "e\u{301}", "❤\u{fe0f}", "🍄", "👩\u{200d}🌾")
+  (room, pasted) = each((0, 1), (1, 1), (2, 3), (3, 2))
+  spaces = " ".repeat(60 - room)
+  tab = open_tab("/?say={spaces.replace(" ", "+")}")
+  tab.paste("Your phrase", character.repeat(pasted))
+  expect tab.value("Your phrase") == spaces + character.repeat(min(room, pasted))
+}

@@ -2,6 +2,10 @@
 import ./rules/phrase
 import ./studio
 
+// A field counts UTF-16 units, of which one character may have many. So this is only to keep the
+// address short, and `write` counts the characters.
+const most_code_units = 8 * phrase.longest
+
 pub view PhraseForm() {
   missing = studio.chosen.phrase.missing
 
@@ -9,9 +13,10 @@ pub view PhraseForm() {
     <label>
       "Your phrase"
       <input
+        id="phrase"
         value={studio.chosen.text}
-        on.input={studio.write(value)}
-        maxlength={phrase.longest}
+        on.input={write(value)}
+        maxlength={most_code_units}
         placeholder="Type something to grow"
         autocomplete="off"
         enterkeyhint="go"
@@ -30,4 +35,11 @@ pub view PhraseForm() {
     </p>
     <button type="button" class="link" on.click={studio.try_another()}>"Try another"</button>
   </form>
+}
+
+fn write(edited: Str) {
+  (before, after) = phrase.cut_to_fit(edited, studio.chosen.text)
+  text = before + after
+  if text != studio.chosen.text { studio.write(text) }
+  if text != edited { Window.place_caret("phrase", before) }
 }

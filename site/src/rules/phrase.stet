@@ -36,6 +36,23 @@ fn can_be_seen(grapheme: Str) -> Bool {
   not unicode.trim_where(grapheme, unicode.is_default_ignorable).is_empty()
 }
 
+// Cuts an edit short where it was made, so that typing into a full phrase doesn't push its end off.
+// It gives what's before that place, and what's after it.
+pub fn cut_to_fit(edited: Str, earlier: Str) -> (Text, Text) {
+  require unicode.grapheme_count(earlier) <= longest
+
+  (now, was) = (unicode.graphemes(edited).list(), unicode.graphemes(earlier).list())
+  start = shared_start(now, was)
+  kept = shared_start(now[start..].reversed(), was[start..].reversed())
+  (now[..min(now.size, longest) - kept].join(""), now[now.size - kept..].join(""))
+}
+
+fn shared_start(a: [Str], b: [Str]) -> Int {
+  var count = 0
+  while count < min(a.size, b.size) and a[count] == b[count] { count += 1 }
+  count
+}
+
 // Whether the two have the same words in the same places, apart from one at most.
 pub fn Phrase.is_respelling_of(self, other: Phrase) -> Bool {
   claim result

@@ -30,3 +30,19 @@ test "a character that can't be seen makes no difference, wherever it's put" {
     }
   }
 }
+
+type Count = Int where 0 <= it <= 30
+
+test "an edit that doesn't fit loses its own end, and nothing round it" (
+  head: Count,
+  removed: Count,
+  tail: Count,
+  added: Count,
+) {
+  (before, after) = ("a".repeat(head), "z\u{30c}".repeat(tail))
+  room = longest - head - tail
+  earlier = before + "-".repeat(min(removed, room)) + after
+  cut = cut_to_fit(before + "♥".repeat(added) + after, earlier)
+  expect cut.0 + cut.1 == before + "♥".repeat(min(added, room)) + after
+  if added > 0 { expect cut.1 == after }
+}

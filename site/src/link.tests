@@ -100,3 +100,7 @@ test "whatever is done, a reload keeps the design, and Back finds each one that 
   for _ in replaced { tab.forward() }
   expect design_on(tab) == latest
 }
+
+test "a line break in the address is a space in the field" {
+  expect open_tab("/?say=a{each("%0A", "%0D")}b").value("Your phrase") == "a b"
+}

@@ -28,7 +28,7 @@ pub fn design_in_address() -> Design {
   order = router.query("order") else ""
   patches = order.split('-').list().filter_map(patch => patch.to_int())
   var design = match router.query("say") {
-    some(text) => Design(text, patches: patches)
+    some(text) => Design(on_one_line(text), patches: patches)
     none => samples.after("")
   }
 
@@ -36,6 +36,9 @@ pub fn design_in_address() -> Design {
   design.format = Format.from_name(router.query("wall") else "") else format_for_screen()
   design
 }
+
+// The field would drop a line break, and so join two words.
+fn on_one_line(text: Str) -> Text { text.replace("\r", " ").replace("\n", " ") }
 
 fn thickness_in_address() -> Thickness? {
   Thickness.of(try (try router.query("thickness")).to_int())

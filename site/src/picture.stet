@@ -7,7 +7,7 @@ import ./art/scene { Layer }
 import ./art/tiles
 import ./rules/hollow { Thickness }
 import ./rules/pick { Pick }
-import ./rules/wall { Letter, Mushroom, bowing_ms }
+import ./rules/wall { Letter, Mushroom }
 import ./studio
 import ./transport { microlitres }
 
@@ -83,9 +83,7 @@ view WallLayer(layer: Layer) {
   </g>
 }
 
-live letter_times = studio.grown.letters.map(letter => {
-  studio.time.clamp(letter.start(), letter.melted_at() + bowing_ms)
-})
+live letter_times = studio.grown.letters.map(letter => letter.own_time(studio.time))
 
 view Family(layer: Layer, letter: Letter, thickness: Thickness, time: Int, on.touch: Int) {
   <g transform="translate({path.pair(letter.origin)})">

@@ -1,4 +1,5 @@
 import test_tabs { BrowserTab, becomes_true, css, open_tab }
+import ./rules/specimens { wall_of }
 import ./visits { amounts, area_inside, drawn, is_a_point, open_with, scrub, scrub_to_end }
 
 with test_tabs
@@ -50,6 +51,29 @@ test "whenever a puddle is growing, a drip hangs from the cap into the middle of
   }
 
   expect times_grown >= 16 and not was_touching
+}
+
+// The dot of a ? is its last mushroom, and has melted long before the others.
+test "every mushroom of a family is drawn at the wall's own time and thickness" {
+  set_time_limit(2m)
+  tab = open_with("?")
+  tab.type("Thickness", "9")
+  tab.click("Next cap")
+  grown = wall_of("?", 9)
+  mushrooms = grown.mushrooms()
+  for ms in 0..grown.duration() by 650 {
+    scrub(tab, ms)
+    expect tab.attribute(css("#wall .promise"), "d") == scene.tracing(mushrooms[0], 9, ms)[0].path
+    for layer in Layer.all {
+      for i, mushroom in mushrooms {
+        member = "#wall .layer.{layer.name} > g > g:nth-child({i + 1})"
+        expect tab.attribute(css(member), "transform")
+          == scene.place(layer, mushroom, ms).transform()
+        expect tab.attribute(css("{member} > :first-child"), "d")
+          == scene.marks(layer, mushroom, 9, ms)[0].path
+      }
+    }
+  }
 }
 
 test "the wall can be zoomed, and a new phrase is shown whole" {

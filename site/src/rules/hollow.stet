@@ -62,6 +62,9 @@ pub fn Hollow.landing(self) -> Point { @stroke.track.at((@from + @to) / 2.0) }
 pub fn Hollow.fullness(self, age: Int) -> F64 {
   claim if age < drips.opening_ms + drips.falling_ms { result == 0.0 }
 
+  // The ink is measured from this too, so no other claim would notice a letter left unfinished.
+  claim if age >= drips.opening_ms + @drip_count() * drips.drip_ms { result == 1.0 }
+
   ratio(drips.flow_ms(@drip_count(), age), @drip_count() * drips.flowing_ms)
 }
 

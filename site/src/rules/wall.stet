@@ -171,6 +171,14 @@ pub fn Letter.melted_at(self) -> Int {
   @mushrooms.map(it => it.melted_at()).max() else 0
 }
 
+// A time that stands still while all of the letter's mushrooms do.
+pub fn Letter.own_time(self, time: Int) -> Int {
+  // The page draws a letter at this time, which mustn't hold back or hurry any of them.
+  claim every mushroom in @mushrooms { mushroom.own_time(result) == mushroom.own_time(time) }
+
+  time.clamp(@start(), @melted_at() + bowing_ms)
+}
+
 pub fn Wall.mushrooms(self) -> List<Mushroom> { @letters.flat_map(letter => letter.mushrooms) }
 
 pub fn Wall.measure(self) -> Int { @mushrooms().sum(it => it.drips.sum()) }

@@ -36,3 +36,9 @@ test "the finished ink that's drawn is what the caps held, to 1% or to 16 µL a 
 
   expect faults.join("; ") == ""
 }
+
+test "the thinnest full stop is drawn with the ink that its cap has lost" {
+  mushroom = wall_of(".", 8).mushrooms()[0]
+  drawn = 4.0 * area_inside(numbers_in(puddle(mushroom, 8, 3535)))
+  expect drawn.is_near(F64(mushroom.in_puddle(3535)), 0.03 * F64(mushroom.measure()))
+}

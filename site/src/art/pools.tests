@@ -1,5 +1,5 @@
 import ../rules/design { Design }
-import ../rules/specimens { symbols, wall_of }
+import ../rules/specimens { plain_symbols, symbols, wall_of }
 import ../visits { area_inside, numbers_in }
 import ./planimeter { area_filled, flatten }
 
@@ -41,4 +41,26 @@ test "the thinnest full stop is drawn with the ink that its cap has lost" {
   mushroom = wall_of(".", 8).mushrooms()[0]
   drawn = 4.0 * area_inside(numbers_in(puddle(mushroom, 8, 3535)))
   expect drawn.is_near(F64(mushroom.in_puddle(3535)), 0.03 * F64(mushroom.measure()))
+}
+
+test "all through the melt, the ink that's drawn is the ledger's, to 3% of its letter" {
+  set_time_limit(5m)
+  thickness: Thickness = each(8..=20)
+  var faults = List<Text>()
+  for symbol in plain_symbols() {
+    grown = wall_of(symbol, thickness)
+    mushrooms = grown.mushrooms()
+
+    // A small family strays furthest, so it's looked at most often.
+    step = if mushrooms.size == 1 { 7 } else { 211 }
+    for time in 2500..grown.turns[0].end by step {
+      drawn = 4.0 * area_filled(mushrooms.map(it => flatten(puddle(it, thickness, time))))
+      counted = F64(grown.ledger(time).in_puddles)
+      if not drawn.is_near(counted, 0.03 * F64(grown.measure())) {
+        faults.push("{symbol} has {drawn} µL for {counted} at {time} ms")
+      }
+    }
+  }
+
+  expect faults.join("; ") == ""
 }

@@ -12,8 +12,9 @@ const columns = 280
 const rows = 400
 pub const cell_count = columns * rows
 
-// A cell is tested a little off its centre, where no straight edge of a stroke can fall exactly.
-const test_point = 0.47
+// A cell is tested off its centre, where no straight edge of a stroke can fall exactly. It's off
+// the diagonals too, or a dot's cells would come eight at a time, and a small one be miscounted.
+const test_point = Point(0.37, 0.22)
 
 pub type Enamel { pub readonly cells: List<Bool> }
   claim @cells.size == cell_count
@@ -82,9 +83,7 @@ fn runs_inside(outline: Outline) -> List<(Int, Int)> {
   List.filled_by(crossings.size / 2, i => (crossings[2 * i], crossings[2 * i + 1]))
 }
 
-fn on_grid(point: Point) -> Point {
-  (point - corner) * cells_per_mm - Point(test_point, test_point)
-}
+fn on_grid(point: Point) -> Point { (point - corner) * cells_per_mm - test_point }
 
 fn next_whole(position: F64, limit: Size) -> Int {
   position.ceil().to_int(0, limit) else panic("a glyph is larger than the enamel")

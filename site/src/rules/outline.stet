@@ -3,7 +3,7 @@
 import math { pi }
 import ./geometry { Point, ratio }
 
-const sides_in_a_curve = 4
+const sides_in_a_curve = 8
 
 // A place along the middle of a ribbon, with the ribbon's direction and half its width there.
 pub data Rib { at: Point, heading: Point, radius: F64 }

@@ -9,6 +9,17 @@ Stet's pages are experimental, and this one has only been tried in Chromium.
     stet test --scripts # also plays a saved poster in Chromium
     stet prove
 
+## Questions for the owner
+
+- Should adding or removing a word keep the other words' order? Today that phrase ripens as it's
+  written. The rest could keep their turns, with a new word going last.
+- Is it enough that the amounts agree exactly, and the black that's drawn agrees with them to 3% of a
+  letter? Doing better means counting cells at every frame, and more keyframes in the poster.
+- A ripe cap's rim turns black before it drips, and counts as the cap's ink. Is that a black mark
+  that should be traced to a drip? It could be grey until then.
+- Should ç, å, ø, ß, % and @ grow? Today "garçon" melts into "garon", with a warning. They could be
+  drawn, or a letter could grow without an accent that the alphabet lacks.
+
 ## Using it
 
 - **Type** up to 60 characters, and press Enter or **Melt**. The slider scrubs either way.
@@ -17,17 +28,20 @@ Stet's pages are experimental, and this one has only been tried in Chromium.
 - **Drag the words** under the wall to choose which ripens first. Press a reading to jump to it.
 - **Save the poster** as an SVG that loops in a browser, wide or tall. The first phrase's is 4.5 MB.
 - **Copy a link** to send the melt to someone. The design is kept in the page's address.
+- **Try another** shows a sample, and the browser's Back returns to your own design.
 
 ## Where the brief was silent
 
 - A patch is a word, and one ripens at a time. Respelling one word keeps the order that you chose,
-  and a larger change resets it. Either one, or a new order, takes the melt back to its start.
+  even if you rub it out first. A larger change sets the order aside until those words come back, or
+  until a reload. Any change of words or order takes the melt back to its start.
 - A drip hangs on a thread, and is the cap's until it touches the enamel. So is a cap's black rim.
 - Capitals are 100 mm tall, and the hollows 4 mm deep. Where two puddles overlap, the drip that lands
   first pays for that ink, or the earlier stroke's if two land together.
 - A hollow can't be seen until its mushroom ripens.
 - The alphabet has A to Z in both cases, digits, common punctuation, a heart and six accents
-  (à á â ã ä ǎ). Anything else, such as ç or å, is left out, and the page says so.
+  (à á â ã ä ǎ). Anything else, such as ç or å, is left out, and the page says so. Invisible
+  characters, such as a soft hyphen, are passed over in silence.
 
 ## The rules that it keeps
 
@@ -42,7 +56,8 @@ are only tested. "Every symbol" below means the 88 plain ones and the 318 accent
   its last drip, and ink never runs back up.
 - Tested: the page shows those amounts, and a cap's area is in proportion to its ink. For every
   symbol at three thicknesses, the black cells match the amount at the end, and are within 3% of the
-  letter's ink at moments sampled through the melt. No letter's ink reaches a neighbour's.
+  letter's ink at moments sampled through the melt. Each plain symbol's paths meet that 3% too, at
+  all 13 thicknesses, when measured without the grid. No letter's ink reaches a neighbour's.
 
 **Each mushroom is the right size, and in the right place.**
 - Proved: the wall has each glyph of the phrase, in order, with one mushroom for each hollow. On a
@@ -50,8 +65,14 @@ are only tested. "Every symbol" below means the 88 plain ones and the 318 accent
   the chosen thickness, and that no earlier drip's does. So a letter's caps pay for each of its cells
   exactly once. On the wall, the drips land in that same order.
 - Tested: finding those cells. For every symbol at three thicknesses, the finished paths are also
-  measured without the grid, and agree to 1%, or to 16 µL a cap if that's more. Every cap of every
-  symbol grows with each step of thickness. In a sample phrase, each lip stays above its hollow.
+  measured without the grid, and agree to 1%, or to 16 µL a cap if that's more. Every full cap of
+  every symbol grows with each step of thickness. One that's partly melted may shrink a little, where
+  a neighbour now takes more of a crossing. In a sample phrase, each lip stays above its hollow.
+
+**Any cap can be touched.**
+- Only tested: in 600 random phrases at the thickest, a fifth of every cap shows in the first crowd.
+  Nothing guarantees it for every phrase, and an open cap can hide another for a moment. Previous and
+  Next reach them all. No control lies over the wall, and each symbol's caps fit on their cards.
 
 **Nobody could read the first crowd.**
 - Proved: no mushroom is ripe at the start. The part of a hollow that's to be shown is zero until its
@@ -68,6 +89,7 @@ are only tested. "Every symbol" below means the 88 plain ones and the 318 accent
   round the place where it lands, and touching the ink finds its mushroom.
 
 **Finished letters stay crisp, with their holes open.**
+- Proved: the part of a hollow that's to be filled is all of it, after its last drip.
 - Only tested: every symbol, at all 13 thicknesses, has the right number of pieces and holes, and a
   6 mm square fits in each hole. At the thinnest and thickest, edges are within a third of a
   millimetre of a true stroke.
@@ -76,6 +98,8 @@ are only tested. "Every symbol" below means the 88 plain ones and the 318 accent
 - Proved: an order has each word exactly once, and moving one keeps the others in their order. The
   wall's turns come in that order and don't overlap. Each mushroom ripens and loses all its ink within
   its own word's turn, and the melt lasts until every turn is over.
+- Proved: typing never changes the order that was last chosen, and it's used whenever the phrase is
+  within one word's spelling of the one that it was last used for.
 - Tested: dragging gives the order that's shown, and the page draws the words in that order.
 
 **The poster is the same melt.** It has the page's shapes, moved in straight lines between keyframes.

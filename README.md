@@ -9,17 +9,6 @@ Stet's pages are experimental, and this one has only been tried in Chromium.
     stet test --scripts # also plays a saved poster in Chromium
     stet prove
 
-## Questions for the owner
-
-- Should adding or removing a word keep the other words' order? Today that phrase ripens as it's
-  written. The rest could keep their turns, with a new word going last.
-- Is it enough that the amounts agree exactly, and the black that's drawn agrees with them to 3% of a
-  letter? Doing better means counting cells at every frame, and more keyframes in the poster.
-- A ripe cap's rim turns black before it drips, and counts as the cap's ink. Is that a black mark
-  that should be traced to a drip? It could be grey until then.
-- Should ç, å, ø, ß, % and @ grow? Today "garçon" melts into "garon", with a warning. They could be
-  drawn, or a letter could grow without an accent that the alphabet lacks.
-
 ## Using it
 
 - **Type** up to 60 characters, and press Enter or **Melt**. The slider scrubs either way.
@@ -30,18 +19,39 @@ Stet's pages are experimental, and this one has only been tried in Chromium.
 - **Copy a link** to send the melt to someone. The design is kept in the page's address.
 - **Try another** shows a sample, and the browser's Back returns to your own design.
 
-## Where the brief was silent
+## Editing and the order
 
-- A patch is a word, and one ripens at a time. Respelling one word keeps the order that you chose,
-  even if you rub it out first. A larger change sets the order aside until those words come back, or
-  until a reload. Any change of words or order takes the melt back to its start.
+A patch is a word, and one ripens at a time. Dragging a word chooses the order for the phrase as it
+stands, and so does opening a link or reloading. Any change of words or order restarts the melt.
+
+- Adding or removing words leaves the others in their order. New words ripen last, as written.
+- Respelling one word at a time keeps its turn. A word that's rubbed out passes its turn to one
+  that's typed in its place.
+- If the chosen order is the written one, the phrase goes on ripening as written.
+- If fewer than half of the chosen words remain, counting those that were respelled one at a time,
+  it's a new phrase. That ripens as written, and the order waits for its words to come back.
+- Unless it makes a new phrase or brings the old one back, an edit never changes which of two
+  untouched words ripens first.
+
+## What grows
+
+- The alphabet has A to Z, ç, ø, æ, œ and ł in both cases, ß, digits, common punctuation, a heart,
+  % @ $ £ € ¿ ¡ and seven accents (à á â ã ä ǎ å).
+- A letter from A to Z with any other accent, or with several, grows bare, and the page names it once.
+  An accent that's typed as a separate mark counts the same.
+- Anything else is left out, and the page says so. Invisible characters, such as a soft hyphen, are
+  passed over in silence. The field and the link keep what was typed.
+
+## Other rules
+
 - A drip hangs on a thread, and is the cap's until it touches the enamel. So is a cap's black rim.
+- The black that's drawn may differ from the exact amounts by 3% of a letter.
 - Capitals are 100 mm tall, and the hollows 4 mm deep. Where two puddles overlap, the drip that lands
   first pays for that ink, or the earlier stroke's if two land together.
-- A hollow can't be seen until its mushroom ripens.
-- The alphabet has A to Z in both cases, digits, common punctuation, a heart and six accents
-  (à á â ã ä ǎ). Anything else, such as ç or å, is left out, and the page says so. Invisible
-  characters, such as a soft hyphen, are passed over in silence.
+- A hollow can't be seen until its mushroom ripens. Then it looks like a groove, and never like ink.
+- The touched mushroom and its letter fill the card's picture, whole, and at one scale all through
+  the melt.
+- Let go hands the focus to Next, as Escape does there. Escape anywhere else leaves the focus alone.
 
 ## The rules that it keeps
 

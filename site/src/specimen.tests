@@ -74,6 +74,22 @@ test "a mushroom is let go on request, or when the phrase changes under it" {
   expect heading(tab)[0] == "Touch any cap" and tab.count(css("#wall .promise")) == 0
 }
 
+test "Let go hands the focus to Next" {
+  tab = open_with("Hi")
+  tab.click("Next cap")
+  tab.press("tab")
+  expect tab.is_focused("Let go")
+  tab.press(each("enter", "escape"))
+  expect tab.is_visible("Touch any cap") and tab.is_focused("Next cap")
+}
+
+test "Escape in the field lets the cap go, and the field keeps the focus" {
+  tab = open_with("Hi")
+  tab.click("Next cap")
+  tab.press_in("Your phrase", "escape")
+  expect tab.is_visible("Touch any cap") and tab.is_focused("Your phrase")
+}
+
 test "the card shows the whole cap of a capital's accent" {
   tab = open_with("Ñ")
   tab.type("Thickness", "20")

@@ -50,3 +50,24 @@ test "the field takes just 60 characters, however many code points each has" {
   tab.paste("Your phrase", character.repeat(pasted))
   expect tab.value("Your phrase") == spaces + character.repeat(min(room, pasted))
 }
+
+// A control that's removed or disabled while it has the focus would leave the keyboard nowhere.
+test "whichever control a key is pressed on, the focus stays there, or goes from Let go to Next" {
+  set_time_limit(3m)
+  key = each("enter", "space", "escape")
+  controls: List<Text> = [
+    "Your phrase", "Zoom in", "Zoom out", "Show all", css(".transport button"),
+    "Scrub through the melt", css(".patches li:nth-child(1) button"),
+    css(".patches li:nth-child(2) button"), css(".readings li:first-child button"),
+    css(".readings li:last-child button"), "Previous cap", "Next cap", "Let go", "Thickness",
+    "Wide", "Tall", "Save the poster", "Copy a link", "Try another",
+  ]
+  tab = open_with(". -")
+  tab.click("Next cap")
+  expect tab.count(css("button, input, select, textarea, a")) == controls.size
+  for control in controls {
+    tab.click("Next cap")
+    tab.press_in(control, key)
+    expect tab.is_focused(if control == "Let go" { "Next cap" } else { control })
+  }
+}

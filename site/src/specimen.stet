@@ -90,6 +90,7 @@ view Stepper() {
       <Icon name={icons.chevron_left}/>"Previous"
     </button>
     <button
+      id="next-cap"
       class="ghost small"
       aria-label="Next cap"
       disabled={is_bare}
@@ -98,7 +99,15 @@ view Stepper() {
       "Next"<Icon name={icons.chevron_right}/>
     </button>
     if studio.picked is not none {
-      <button class="ghost small end" on.click={studio.touch(none)}>"Let go"</button>
+      <button class="ghost small end" on.click={let_go()} on.keydown.escape={let_go()}>
+        "Let go"
+      </button>
     }
   </footer>
+}
+
+// Its button goes when the mushroom does, and would take the focus with it.
+fn let_go() {
+  studio.touch(none)
+  Window.focus("next-cap")
 }

@@ -36,8 +36,16 @@ pub fn write(wall: Wall, title: Str) -> Text {
 // Such as "ink-caps-make-no-small-plans.svg".
 pub fn file_name(title: Str) -> Text {
   var letters = "ink caps "
-  for symbol in unicode.nfd(title).lower_ascii().chars {
-    if symbol is 'a'..='z' | '0'..='9' | ' ' { letters.push_char(symbol) }
+  for symbol in unicode.lower(unicode.nfd(title)).chars {
+    match symbol {
+      'a'..='z' | '0'..='9' | ' ' => letters.push_char(symbol)
+      'ø' => letters.add("o")
+      'æ' => letters.add("ae")
+      'œ' => letters.add("oe")
+      'ł' => letters.add("l")
+      'ß' => letters.add("ss")
+      else => {}
+    }
   }
 
   "{unicode.words(letters).join("-")}.svg"

@@ -60,6 +60,7 @@ test "every animation has rising times, and a value of the same form for each" {
 
 test "a file is named after its phrase" {
   expect file_name("Zoë & I / 2027!") == "ink-caps-zoe-i-2027.svg"
+  expect file_name("Ærø Łódź Grüße cœur ça") == "ink-caps-aero-lodz-grusse-coeur-ca.svg"
   expect file_name("…") == "ink-caps.svg"
 }
 

@@ -29,6 +29,11 @@ pub table letter(symbol: Char) -> Str? {
   'X'                => "falling diagonal: 0,0 66,100; rising diagonal: 0,100 66,0"
   'Y'                => "left arm: 0,0 34,56; right arm: 68,0 34,56; stem: 34,56 34,100"
   'Z'                => "top bar: 2,0 60,0; diagonal: 60,0 0,100; bottom bar: 0,100 62,100"
+  'Ç'                => "curve: 74,13 66,4/57,0/45,0 >0,50 |45,100 57,100/66,96/74,87; cedilla: 43,100 50,106/53,111/53,116 |34,129"
+  'Ø'                => "ring: 43,0 >0,50 |43,100 >86,50 |43,0; slash: 82,-2 4,102"
+  'Æ'                => "left leg: 54,0 0,100; stem: 64,0 64,100; crossbar: 15,73 64,73; top arm: 54,0 108,0; middle arm: 64,49 102,49; bottom arm: 64,100 108,100"
+  'Œ'                => "bowl: 62,0 44,0 >0,50 |44,100 62,100; stem: 62,0 62,100; top arm: 62,0 108,0; middle arm: 62,49 102,49; bottom arm: 62,100 108,100"
+  'Ł'                => "stem: 15,0 15,100; foot: 15,100 65,100; slash: 0,62 43,35"
   'a'                => "bowl: 58,55 54,41/43,32/29,32 >0,66 |29,100 43,100/54,91/58,77; stem: 58,32 58,100"
   'b'                => "stem: 0,-4 0,100; bowl: 0,55 4,41/15,32/29,32 >58,66 |29,100 15,100/4,91/0,77"
   'c'                => "curve: 50,40 45,35/39,32/31,32 >0,66 |31,100 39,100/45,97/50,92"
@@ -56,6 +61,12 @@ pub table letter(symbol: Char) -> Str? {
   'x'                => "falling diagonal: 0,32 52,100; rising diagonal: 0,100 52,32"
   'y'                => "left arm: 0,32 29,97; tail: 56,32 24,110 19,122/15,128/4,128"
   'z'                => "top bar: 1,32 48,32; diagonal: 48,32 0,100; bottom bar: 0,100 49,100"
+  'ç'                => "curve: 50,40 45,35/39,32/31,32 >0,66 |31,100 39,100/45,97/50,92; cedilla: 29,100 36,106/39,111/39,116 |20,129"
+  'ø'                => "ring: 33,32 >0,66 |33,100 >66,66 |33,32; slash: 65,26 1,106"
+  'æ'                => "arch: 5,38 11,34/18,32/26,32 >51,56 51,78; bowl: 51,63 24,63 >0,82 |23,100 >51,78; crossbar: 51,66 104,66; curve: 104,66 |78,32 >51,66 |80,100 88,100/94,98/99,94"
+  'œ'                => "ring: 27,32 >0,66 |27,100 >54,66 |27,32; crossbar: 54,66 107,66; curve: 107,66 |81,32 >54,66 |83,100 91,100/97,98/102,94"
+  'ł'                => "stem: 19,-4 19,83 |35,100; slash: 0,59 40,35"
+  'ß'                => "stem: 0,100 0,22; upper bowl: 0,22 |25,-4 >49,19 |28,43; lower bowl: 28,43 >60,72 |29,100"
   '0'                => "ring: 31,0 >0,50 |31,100 >62,50 |31,0"
   '1'                => "flag: 0,20 26,0; stem: 26,0 26,100"
   '2'                => "neck: 1,20 5,7/15,0/28,0 >55,26 55,52/22,72/0,100; foot: 0,100 57,100"

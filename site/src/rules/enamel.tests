@@ -22,19 +22,23 @@ const open_cells = 12
 
 data Anatomy { pieces: Int = 0, open_holes: Int = 0, pinholes: Int = 0 }
 
-// An accent stands clear of its letter, has no hole of its own, and replaces the dot of an i.
+// A cedilla hangs from its letter. An accent stands clear of it, and replaces the dot of an i.
 fn expected_anatomy(text: Str) -> Anatomy {
   var parts = List<Char>()
   for part in unicode.nfd(text).chars { parts.push(part) }
   [letter, mark] = parts else return plain_anatomy(text)
   plain = plain_anatomy(if letter == 'i' { "ı" } else { "{letter}" })
-  Anatomy { ..plain, pieces: plain.pieces + (if mark == '\u{308}' { 2 } else { 1 }) }
+  match mark {
+    '\u{327}' => plain
+    '\u{308}' => Anatomy { ..plain, pieces: plain.pieces + 2 }
+    else => Anatomy { ..plain, pieces: plain.pieces + 1 }
+  }
 }
 
 fn plain_anatomy(symbol: Str) -> Anatomy {
-  open_holes = if "B8&".contains(symbol) {
+  open_holes = if "B8&Øøæœ".contains(symbol) {
     2
-  } else if "ADOPQRabdegopq0469#♥❤".contains(symbol) {
+  } else if "ADOPQRÆŒabdegopq0469#♥❤".contains(symbol) {
     1
   } else {
     0

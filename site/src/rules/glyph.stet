@@ -19,6 +19,8 @@ pub fn find(grapheme: Str) -> Glyph? {
 
   match symbols {
     [symbol] => plain(symbol)
+    ['c', '\u{327}'] => plain('ç')
+    ['C', '\u{327}'] => plain('Ç')
     [symbol, mark] if unicode.is_letter(symbol) => accented(symbol, mark)
     else => none
   }

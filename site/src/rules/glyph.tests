@@ -11,6 +11,11 @@ test "an accent is the same however it was typed, and replaces the dot of an i" 
   expect names("ï") == ["stem", "left dot", "right dot"]
 }
 
+test "a cedilla is the same however it was typed" {
+  expect find("ç") == find("c\u{327}") and find("Ç") == find("C\u{327}")
+  expect names(each("ç", "Ç")) == ["curve", "cedilla"]
+}
+
 test "a heart from an emoji keyboard is a heart" { expect find("❤\u{fe0f}")?.text == "❤" }
 
 test "what the alphabet lacks is refused whole" {

@@ -67,10 +67,16 @@ test "the small cap on the arm of a k isn't hidden by its family" {
   expect hidden_caps(each("milk", "Jack", "click"), each(16, 20)) == []
 }
 
+test "the caps of a ring don't hide their letter's" {
+  text = each("Q̊q̊I̊år̊E̊s̊ q̊X̊ůZ̊O̊ r̊X̊i̊ı̊c̊s̊", "o̊D̊M̊ø̊Z̊r̊ł̊Ø̊ø̊ O̊k̊ Q̊r̊æ̊k̊R̊R̊æ̊")
+  expect hidden_caps(text, 20) == []
+}
+
 // Narrow letters stand closest to their neighbours, and an accent's cap has the least choice.
 test "enough of every cap shows, whichever letters it stands among" {
   set_time_limit(5m)
   narrow: List<Text> = ["i", "l", "j", "t", "k", "!", ":", "'", "."]
-  pool = each(plain_symbols(), narrow, symbols())
+  ringed = symbols().filter(symbol => symbol.contains("\u{30a}"))
+  pool = each(plain_symbols(), narrow, symbols(), ringed)
   expect phrases_of(pool, 200).flat_map(text => hidden_caps(text, 20)) == []
 }

@@ -75,11 +75,11 @@ test "a still crowd stands in until its letter ripens, and the loop rests on the
 
 // The rest of this file plays whole posters, and compares what they show with the ledger.
 
-// Each accent is tried on one letter, since it leaves that letter's mushrooms as they were.
+// Each accent is tried on few letters, since it leaves a letter's mushrooms as they were.
 test "every symbol's poster keeps the ledger, and each puddle is fed by a drip" {
   set_time_limit(5m)
   thickness: Thickness = each(8, 20)
-  texts = plain_symbols() + ["à", "É", "ô", "ñ", "ï", "Š"]
+  texts = plain_symbols() + ["à", "É", "ô", "ñ", "ï", "Š", "Å", "å", "ů"]
   expect texts.filter_map(text => first_fault(wall_of(text, thickness))).join("; ") == ""
 }
 

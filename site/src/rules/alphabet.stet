@@ -99,13 +99,15 @@ pub table letter(symbol: Char) -> Str? {
   else               => none
 }
 
-// An accent is drawn as if the top of its letter were at 0,0.
+// An accent is drawn as if the top of its letter were at 0,0. The ring is just long enough to
+// take three mushrooms. Two larger caps would hide some of their letter's.
 pub table accent(mark: Char) -> Str? {
   '\u{300}' => "grave accent: -10,-39 5,-27"
   '\u{301}' => "acute accent: 10,-39 -5,-27"
   '\u{302}' => "circumflex: 0,-39 -15,-27; circumflex: 0,-39 15,-27"
   '\u{303}' => "tilde: -21,-29 -6,-46/6,-16/21,-33"
   '\u{308}' => "left dot: -16,-29; right dot: 16,-29"
+  '\u{30a}' => "ring accent: 0,-54 >-17,-39 |0,-24 >17,-39 |0,-54"
   '\u{30c}' => "caron: -15,-39 0,-27; caron: 15,-39 0,-27"
   else      => none
 }

@@ -7,9 +7,9 @@ const cells_per_mm = 2.0
 pub const microlitres_per_square_mm = cells_per_mm * cells_per_mm
 
 // The grid has room for the widest and the tallest glyph, at the thickest.
-const corner = Point(-16.0, -56.0)
+const corner = Point(-16.0, -68.0)
 const columns = 280
-const rows = 400
+const rows = 424
 pub const cell_count = columns * rows
 
 // A cell is tested off its centre, where no straight edge of a stroke can fall exactly. It's off

@@ -31,6 +31,7 @@ fn expected_anatomy(text: Str) -> Anatomy {
   match mark {
     '\u{327}' => plain
     '\u{308}' => Anatomy { ..plain, pieces: plain.pieces + 2 }
+    '\u{30a}' => Anatomy { pieces: plain.pieces + 1, open_holes: plain.open_holes + 1 }
     else => Anatomy { ..plain, pieces: plain.pieces + 1 }
   }
 }
@@ -120,6 +121,8 @@ test "accents stay clear of their letters" {
     ("Ü", 3, 0),
     ("ñ", 2, 0),
     ("Š", 2, 0),
+    ("Å", 2, 2),
+    ("ů", 2, 1),
   )
   expect anatomy(text, hollow.thickest) == Anatomy { pieces, open_holes }
 }

@@ -68,5 +68,5 @@ test "an accent leaves its letter's drips as they were" {
 }
 
 test "the widest and tallest letters fit on the enamel" {
-  expect ink(each("Ŵ", "Ï", "Ñ", "ǰ", "ÿ", "Ž"), hollow.thickest) > 0.0
+  expect ink(each("Ŵ", "Ï", "Ñ", "ǰ", "ÿ", "Ž", "Å", "Œ"), hollow.thickest) > 0.0
 }

@@ -19,5 +19,5 @@ test "a cedilla is the same however it was typed" {
 test "a heart from an emoji keyboard is a heart" { expect find("❤\u{fe0f}")?.text == "❤" }
 
 test "what the alphabet lacks is refused whole" {
-  expect find(each("", " ", "🍄", "ж", "å", "ế", "\u{301}", "≠")) is none
+  expect find(each("", " ", "🍄", "ж", "ő", "ế", "\u{301}", "≠")) is none
 }

@@ -16,6 +16,16 @@ test "the page says what a phrase has grown" {
   expect tab.count(css("#wall .pistachio, #wall .pink, #wall .butter")) == 3
 }
 
+test "names and prices grow whole" {
+  set_time_limit(2m)
+  typed = "garçon Søren Åsa Grüße cœur Ærø Łódź ¿50%? ¡$£€! @"
+  tab = open_with(typed)
+  expect tab.texts(css(".patches .word")).join(" ") == typed
+  expect tab.texts(css("#crop"))[0].ends_with(" mushrooms in 10 patches")
+  tab.click("Previous cap")
+  expect tab.is_visible("The curl of “@”")
+}
+
 test "another sample starts afresh, at the thickness that was chosen" {
   tab = open_with("Hi")
   tab.type("Thickness", "9")

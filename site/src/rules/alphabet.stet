@@ -84,6 +84,8 @@ pub table letter(symbol: Char) -> Str? {
   '…'                => "first dot: 0,98; second dot: 34,98; third dot: 68,98"
   '!'                => "stem: 0,0 0,64; dot: 0,98"
   '?'                => "hook: 0,16 4,6/13,0/25,0 >50,22 50,44/24,43/24,65; dot: 24,98"
+  '¡'                => "dot: 0,30; stem: 0,64 0,128"
+  '¿'                => "dot: 26,30; hook: 26,63 26,85/0,84/0,106 |25,128 37,128/46,122/50,112"
   '\'' or '‘' or '’' => "tick: 4,-2 0,20"
   '"' or '“' or '”'  => "left tick: 4,-2 0,20; right tick: 32,-2 28,20"
   '-'                => "dash: 0,64 32,64"
@@ -95,6 +97,11 @@ pub table letter(symbol: Char) -> Str? {
   ')'                => "curve: 0,-6 29,28/29,82/0,116"
   '#'                => "left stem: 25,6 13,100; right stem: 63,6 51,100; upper bar: 4,34 76,34; lower bar: 0,72 72,72"
   '&'                => "knot: 78,100 22,42 16,35/12,29/12,21 |33,0 >54,20 54,46/0,47/0,76 |28,100 50,100/66,84/74,58"
+  '%'                => "upper ring: 17,0 >0,21 |17,42 >34,21 |17,0; slash: 82,0 26,100; lower ring: 91,58 >74,79 |91,100 >108,79 |91,58"
+  '@'                => "bowl: 70,58 |50,36 >30,58 |50,80 >70,58; stem: 70,36 70,66 |86,82; curl: 86,82 >108,52 |55,2 >0,58 |55,114 64,114/72,113/80,110"
+  '$'                => "spine: 62,15 54,8/45,6/34,6 >1,28 1,57/67,43/67,72 |34,94 20,94/9,91/0,84; stem: 34,-10 34,110"
+  '£'                => "stem: 62,9 57,3/50,0/41,0 >16,26 16,70 |2,100; crossbar: 0,51 43,51; foot: 2,100 64,100"
+  '€'                => "curve: 80,9 73,3/65,0/56,0 >13,50 |56,100 65,100/73,97/80,91; upper bar: 0,36 54,36; lower bar: 0,64 50,64"
   '♥' or '❤'         => "left lobe: 44,28 40,14/32,8/22,8 >0,32 0,60/28,78/44,100; right lobe: 44,28 48,14/56,8/66,8 >88,32 88,60/60,78/44,100"
   else               => none
 }

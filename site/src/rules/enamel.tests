@@ -37,15 +37,15 @@ fn expected_anatomy(text: Str) -> Anatomy {
 }
 
 fn plain_anatomy(symbol: Str) -> Anatomy {
-  open_holes = if "B8&Øøæœ".contains(symbol) {
+  open_holes = if "B8&Øøæœ%$".contains(symbol) {
     2
-  } else if "ADOPQRÆŒabdegopq0469#♥❤".contains(symbol) {
+  } else if "ADOPQRÆŒabdegopq0469#@♥❤".contains(symbol) {
     1
   } else {
     0
   }
 
-  pieces = if symbol == "…" { 3 } else if "ij:;!?=\"“”".contains(symbol) { 2 } else { 1 }
+  pieces = if "…%".contains(symbol) { 3 } else if "ij:;!?¡¿=\"“”".contains(symbol) { 2 } else { 1 }
   Anatomy { pieces, open_holes }
 }
 
@@ -125,4 +125,8 @@ test "accents stay clear of their letters" {
     ("ů", 2, 1),
   )
   expect anatomy(text, hollow.thickest) == Anatomy { pieces, open_holes }
+}
+
+test "Å, ø and % each have two open holes" {
+  expect anatomy(each("Å", "ø", "%"), each(8, 20)).open_holes == 2
 }

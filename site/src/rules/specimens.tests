@@ -54,5 +54,5 @@ pub fn phrases_of(pool: [Text], count: Size) -> List<Text> {
 
 // Each of seven accents goes on A to Z in both cases, and on ı, ß, Ø, ø, Æ, æ, Œ, œ, Ł and ł.
 test "the search finds the whole alphabet" {
-  expect plain_symbols().size == 99 and accented_letters().size == 62 * 7
+  expect plain_symbols().size == 106 and accented_letters().size == 62 * 7
 }

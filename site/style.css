@@ -69,6 +69,7 @@ h1 {
 
 .phrase { display: grid; grid-template-columns: minmax(0, 1fr) auto; align-items: baseline; gap: 0.4rem }
 .phrase label { grid-column: 1 / -1 }
+.phrase .bare { display: block }
 .phrase button { font-size: 0.82rem }
 .phrase input { height: 2.9rem; font: 1.3rem var(--font-heading) }
 

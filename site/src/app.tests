@@ -26,6 +26,19 @@ test "names and prices grow whole" {
   expect tab.is_visible("The curl of “@”")
 }
 
+test "the page names a letter that grows bare" {
+  expect open_with("őő").texts(css("#crop span")) == ["ő grows without its accent."]
+}
+
+test "a phrase with bare and missing letters gets both notes, and keeps what was typed" {
+  tab = open_with("Erdős Nguyễn ж")
+  if each(false, true) { tab.reload() }
+  expect tab.value("Your phrase") == "Erdős Nguyễn ж"
+  expect tab.texts(css(".patches .word")) == ["Erdos", "Nguyen"]
+  expect tab.texts(css("#crop span"))
+    == ["ő and ễ grow without their accents.", "No mushroom grows ж, so that's left out."]
+}
+
 test "another sample starts afresh, at the thickness that was chosen" {
   tab = open_with("Hi")
   tab.type("Thickness", "9")

@@ -8,6 +8,7 @@ const most_code_units = 8 * phrase.longest
 
 pub view PhraseForm() {
   missing = studio.chosen.phrase.missing
+  bare = studio.chosen.phrase.bare
 
   <form class="phrase" on.submit={studio.play_from_start()}>
     <label>
@@ -24,6 +25,7 @@ pub view PhraseForm() {
       />
     </label>
     <p id="crop" class="hint">
+      if not bare.is_empty() { <span class="bare">{note_on_accents(bare)}</span> }
       if not missing.is_empty() {
         <span class="danger">"No mushroom grows {missing.join(" ")}, so that's left out."</span>
       } else if studio.grown.letters.is_empty() {
@@ -35,6 +37,12 @@ pub view PhraseForm() {
     </p>
     <button type="button" class="link" on.click={studio.try_another()}>"Try another"</button>
   </form>
+}
+
+fn note_on_accents(bare: [Text]) -> Text {
+  last = bare.size - 1
+  if last == 0 { return "{bare[0]} grows without its accent." }
+  "{bare[..last].join(", ")} and {bare[last]} grow without their accents."
 }
 
 fn write(edited: Str) {

@@ -12,18 +12,31 @@ pub data Glyph { text: Text, base: Text, strokes: List<Stroke>, width: F64 }
 
 // The glyph for one letter or sign, with at most one accent. It's none if the alphabet lacks it.
 pub fn find(grapheme: Str) -> Glyph? {
-  var symbols = List<Char>()
-  for symbol in unicode.nfd(grapheme).chars {
-    if not unicode.is_default_ignorable(symbol) { symbols.push(symbol) }
-  }
-
-  match symbols {
+  match taken_apart(grapheme) {
     [symbol] => plain(symbol)
     ['c', '\u{327}'] => plain('ç')
     ['C', '\u{327}'] => plain('Ç')
     [symbol, mark] if unicode.is_letter(symbol) => accented(symbol, mark)
     else => none
   }
+}
+
+// The glyph for a letter from A to Z, without whatever accents it has.
+pub fn find_bare(grapheme: Str) -> Glyph? {
+  symbols = taken_apart(grapheme)
+  letter = try symbols.first()
+  are_accents = symbols[1..].all(mark => unicode.category(mark) == :nonspacing_mark)
+  if are_accents and letter is 'A'..='Z' | 'a'..='z' { plain(letter) } else { none }
+}
+
+// A letter and its marks, which are the same however it was typed.
+pub fn taken_apart(grapheme: Str) -> List<Char> {
+  var symbols = List<Char>()
+  for symbol in unicode.nfd(grapheme).chars {
+    if not unicode.is_default_ignorable(symbol) { symbols.push(symbol) }
+  }
+
+  symbols
 }
 
 fn plain(symbol: Char) -> Glyph? {

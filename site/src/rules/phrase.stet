@@ -7,8 +7,9 @@ pub const longest = 60
 
 pub data Word { text: Text = "", glyphs: List<Glyph> = [] }
 
-// `missing` has each character that was left out because the alphabet lacks it.
-pub data Phrase { words: List<Word> = [], missing: List<Text> = [] }
+// `missing` has each character that was left out because the alphabet lacks it, and `bare` has each
+// letter that grows without its accent. Both are as they were typed.
+pub data Phrase { words: List<Word> = [], missing: List<Text> = [], bare: List<Text> = [] }
 
 pub fn parse(typed: Str) -> Phrase {
   // A byte order mark can't be seen, but `words` would take it for a space.
@@ -18,8 +19,11 @@ pub fn parse(typed: Str) -> Phrase {
     var word = Word {}
     for grapheme in unicode.graphemes(spelling) {
       if glyph.find(grapheme) is some(found) {
-        word.text.add(found.text)
-        word.glyphs.push(found)
+        word.add(found)
+      } else if glyph.find_bare(grapheme) is some(letter) {
+        word.add(letter)
+        is_named = phrase.bare.any(it => glyph.taken_apart(it) == glyph.taken_apart(grapheme))
+        if not is_named { phrase.bare.push(grapheme) }
       } else if can_be_seen(grapheme) and not phrase.missing.has(grapheme) {
         phrase.missing.push(grapheme)
       }
@@ -29,6 +33,11 @@ pub fn parse(typed: Str) -> Phrase {
   }
 
   phrase
+}
+
+fn Word.add(edit self, take found: Glyph) {
+  @text.add(found.text)
+  @glyphs.push(found)
 }
 
 // Pasted text may have soft hyphens or direction marks, which a warning couldn't show.

@@ -10,6 +10,52 @@ test "what can't be grown is left out, and listed once" {
   expect parse("a🍄b 🍄 ж").missing == ["🍄", "ж"]
 }
 
+test "a letter grows bare if its accent is unknown, or if it has several" {
+  (typed, grown) = each(
+    ("ő", "o"),
+    ("Ő", "O"),
+    ("ễ", "e"),
+    ("ş", "s"),
+    ("ḉ", "c"),
+    ("ǻ", "a"),
+    ("į", "i"),
+    ("İ", "I"),
+    ("ê\u{303}", "e"),
+    ("q\u{301}\u{301}", "q"),
+  )
+  expect words(typed) == [grown] and parse(typed).bare == [typed] and parse(typed).missing == []
+}
+
+test "a bare letter is listed once, as it was first typed" {
+  expect parse("o\u{30b}ő Ő őé ễe\u{302}\u{303}").bare == ["o\u{30b}", "Ő", "ễ"]
+}
+
+test "only a letter from A to Z grows bare, and only from under an accent" {
+  typed = each("й", "ǣ", "đ", "5\u{301}", "≠", "a\u{20dd}", "\u{30b}")
+  expect words(typed) == [] and parse(typed).bare == [] and parse(typed).missing == [typed]
+}
+
+test "each of Unicode's accented letters from A to Z grows whole, or else bare with a note" {
+  var tried = 0
+  for code in 0xc0..0x2000 {
+    whole = "{Char(code)}"
+    apart = unicode.nfd(whole)
+    if apart[0] is not 'A'..='Z' | 'a'..='z' { continue }
+    marks = apart[1..]
+    is_known =
+      "çÇ".contains(whole) or (marks.char_count() == 1 and unicode.nfd("àáâãäǎå").contains(marks))
+    for typed in [whole, apart] {
+      expect words(typed) == [if is_known { whole } else { apart[..1] }]
+      expect parse(typed).bare.join("") == (if is_known { "" } else { typed })
+      expect parse(typed).missing == []
+    }
+
+    tried += 1
+  }
+
+  expect tried > 450
+}
+
 test "only the first 60 characters are grown" { expect words("é".repeat(61)) == ["é".repeat(60)] }
 
 test "a respelling changes one word at most" {

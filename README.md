@@ -33,6 +33,12 @@ stands, and so does opening a link or reloading. Any change of words or order re
 - Unless it makes a new phrase or brings the old one back, an edit never changes which of two
   untouched words ripens first.
 
+**Which word is which?** Words are matched in reading order, by spelling first and then by place. So
+of two like words, the first is the old one unless the spaces or the neighbours say otherwise, and
+where several words have gone, an unknown one takes the turn of the last to go. A chosen word that's
+moved, or typed again, has its own turn, though it may go last if that has been passed on. Rubbing a
+word out can make a new phrase, and then only a word that the order knows brings it back.
+
 ## What grows
 
 - The alphabet has A to Z, ç, ø, æ, œ and ł in both cases, ß, digits, common punctuation, a heart,

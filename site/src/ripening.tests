@@ -64,3 +64,32 @@ test "the order outlasts rubbing a word out and typing it again" {
   for text in [" love you", "W love you", "We love you"] { tab.type("Your phrase", text) }
   expect tab.texts(css(".patches .word")) == ["you", "We", "love"]
 }
+
+fn paste_over(tab: BrowserTab, text: Str) {
+  tab.press_in("Your phrase", "ctrl+a")
+  tab.paste("Your phrase", text)
+  expect tab.value("Your phrase") == text
+}
+
+test "the order outlasts adding and removing words, and a reload chooses it afresh" {
+  tab = open_tab("/")
+  paste_over(tab, "So Make no plans. now")
+  expect tab.texts(css(".patches .word")) == ["Make", "plans.", "no", "So", "now"]
+  tab.reload()
+  expect tab.texts(css(".patches .word")) == ["Make", "plans.", "no", "So", "now"]
+  paste_over(tab, "So Make no big plans. now")
+  expect tab.texts(css(".patches .word")) == ["Make", "plans.", "no", "So", "now", "big"]
+}
+
+test "the order waits for its words, even after Back" {
+  tab = open_tab("/?say=a+b+c&order=2-0-1")
+  if each(false, true) {
+    tab.click("Try another")
+    tab.back()
+  }
+
+  tab.type("Your phrase", "x y c")
+  expect tab.texts(css(".patches .word")) == ["x", "y", "c"]
+  tab.type("Your phrase", "a b c")
+  expect tab.texts(css(".patches .word")) == ["c", "a", "b"]
+}

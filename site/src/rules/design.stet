@@ -1,13 +1,10 @@
 // All that a person has chosen. The whole wall follows from it.
 import unicode
+import ./choice { Choice }
 import ./hollow { Thickness }
 import ./layout { Format }
 import ./order { Order }
 import ./phrase { Phrase }
-
-// The order that was last chosen, and the latest spelling of the phrase that it's for.
-type Choice { phrase: Phrase = Phrase {}, order: Order = order.as_written(0) }
-  claim @order.patches.size == @phrase.words.size
 
 pub type Design {
   pub readonly text: Text = "",
@@ -15,7 +12,7 @@ pub type Design {
   pub readonly order: Order = order.as_written(0),
   pub thickness: Thickness = 16,
   pub format: Format = :wide,
-  choice: Choice = Choice {},
+  choice: Choice = Choice("", [], order.as_written(0)),
 }
   // There's a turn for each word, however the phrase has been edited.
   claim @order.patches.size == @phrase.words.size
@@ -34,33 +31,18 @@ pub fn Design.new(text: Str, patches: [Int] = []) -> Design {
     design.order = chosen
   }
 
-  design.choice = Choice { phrase: design.phrase, order: design.order }
+  design.choice = Choice(design.text, design.phrase.words, design.order)
   design
 }
 
-// Mending a word keeps the order that was chosen. Any other phrase ripens as it's written, but the
-// choice waits for its words to come back, since a word may be empty or in two while it's retyped.
 pub fn Design.write(edit self, text: Str) {
-  claim if @phrase.is_respelling_of(old @choice.phrase) {
-    @has_its_choice()
-  } else {
-    @order.patches == range_list(0, @phrase.words.size) and identical(@choice, old @choice)
-  }
-
   // Nothing that's typed loses anything else that was chosen.
   claim @choice.order.patches == old @choice.order.patches
   claim @thickness == old @thickness and @format == old @format
 
   @text = unicode.first_graphemes(text, phrase.longest)
-  written = phrase.parse(@text)
-  if written.is_respelling_of(@choice.phrase) {
-    @choice = Choice { phrase: written, order: @choice.order }
-    @order = @choice.order
-  } else {
-    @order = order.as_written(written.words.size)
-  }
-
-  @phrase = written
+  @phrase = phrase.parse(@text)
+  @order = @choice.follow(@text, @phrase.words)
 }
 
 pub fn Design.move_patch(edit self, from: Size, to: Size) {
@@ -71,7 +53,7 @@ pub fn Design.move_patch(edit self, from: Size, to: Size) {
   claim @has_its_choice()
 
   @order.move(from, to)
-  @choice = Choice { phrase: @phrase, order: @order }
+  @choice = Choice(@text, @phrase.words, @order)
 }
 
 // What the wall says once this many patches have melted.
@@ -82,5 +64,5 @@ pub fn Design.reading_after(self, turns: Size) -> Text {
 // The rest of this file defines the words that the claims use.
 
 spec fn Design.has_its_choice(self) -> Bool {
-  identical(@choice.phrase, @phrase) and @choice.order.patches == @order.patches
+  @choice.text == @text and @choice.order.patches == @order.patches
 }

@@ -26,6 +26,13 @@ pub fn checked(patches: [Int]) -> Order? {
   Order { patches }
 }
 
+// Patches with lower ranks go first, and those with the same rank go as they're written.
+pub fn by_rank(ranks: [Int]) -> Order {
+  Order { patches: as_written(ranks.size).patches.sorted_by(patch => ranks[patch]) }
+}
+
+pub fn Order.is_as_written(self) -> Bool { @patches == as_written(@patches.size).patches }
+
 // Gives the patch that has one turn another, and keeps the rest in their order.
 pub fn Order.move(edit self, from: Size, to: Size) {
   require from < @patches.size and to < @patches.size

@@ -51,28 +51,25 @@ pub fn cut_to_fit(edited: Str, earlier: Str) -> (Text, Text) {
   require unicode.grapheme_count(earlier) <= longest
 
   (now, was) = (unicode.graphemes(edited).list(), unicode.graphemes(earlier).list())
-  start = shared_start(now, was)
-  kept = shared_start(now[start..].reversed(), was[start..].reversed())
+  (_, kept) = shared_ends(now, was)
   (now[..min(now.size, longest) - kept].join(""), now[now.size - kept..].join(""))
+}
+
+// How many words an edit left alone at the start of the phrase, and how many at its end. Every
+// space is compared, so a word that's typed between two isn't mistaken for a twin beside it.
+pub fn untouched_words(edited: Str, earlier: Str) -> (Size, Size) {
+  (now, was) = (edited.split(' ').list(), earlier.split(' ').list())
+  (start, end) = shared_ends(now, was)
+  (parse(now[..start].join(" ")).words.size, parse(now[now.size - end..].join(" ")).words.size)
+}
+
+fn shared_ends(a: [Str], b: [Str]) -> (Int, Int) {
+  start = shared_start(a, b)
+  (start, shared_start(a[start..].reversed(), b[start..].reversed()))
 }
 
 fn shared_start(a: [Str], b: [Str]) -> Int {
   var count = 0
   while count < min(a.size, b.size) and a[count] == b[count] { count += 1 }
   count
-}
-
-// Whether the two have the same words in the same places, apart from one at most.
-pub fn Phrase.is_respelling_of(self, other: Phrase) -> Bool {
-  claim result
-    == (@words.size == other.words.size
-      and range_list(0, @words.size).count(i => @words[i].text != other.words[i].text) <= 1)
-
-  if @words.size != other.words.size { return false }
-  var changes = 0
-  for i, word in @words {
-    if word.text != other.words[i].text { changes += 1 }
-  }
-
-  changes <= 1
 }

@@ -58,9 +58,19 @@ test "each of Unicode's accented letters from A to Z grows whole, or else bare w
 
 test "only the first 60 characters are grown" { expect words("é".repeat(61)) == ["é".repeat(60)] }
 
-test "a respelling changes one word at most" {
-  expect parse("a b c").is_respelling_of(parse("a  bee c"))
-  expect not parse("a b c").is_respelling_of(parse(each("a bee sea", "a b")))
+test "an edit leaves alone the words before it and after it" {
+  expect untouched_words("a bee ж c d", "a b ж c d") == (1, 2)
+  expect untouched_words("a I I b", "a  I b") == (1, 2)
+  expect untouched_words("a I I b", "a I  b") == (2, 1)
+  expect untouched_words("a a", "a") == (1, 0)
+}
+
+test "no edit leaves more words alone than there are" (a: Text, b: Text, c: Text, d: Text) {
+  (whole, whole_earlier) = ("{a} {b} {d}", "{a} {c} {d}")
+  edited = unicode.first_graphemes(whole, longest)
+  earlier = unicode.first_graphemes(whole_earlier, longest)
+  (head, tail) = untouched_words(edited, earlier)
+  expect head + tail <= min(words(edited).size, words(earlier).size)
 }
 
 test "no text gives an empty word" (typed: Text) {

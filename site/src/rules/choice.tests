@@ -1,5 +1,5 @@
 import ./design { Design }
-import ./typist { Eraser, ripening, rub_out, type_at }
+import ./typist { Eraser, paste, ripening, rub_out, type_at }
 
 fn plans() -> Design { Design("Make no small plans.", patches: [0, 3, 2, 1]) }
 
@@ -142,4 +142,202 @@ test "a new word doesn't keep the turn of one that it only begins with" {
   design.write("Make small plans.")
   type_at(edit design, 17, " for now")
   expect ripening(design) == "Make plans. small for now"
+  rub_out(edit design, 5, 10, each(Eraser.all))
+  type_at(edit design, 5, "normal")
+  expect ripening(design) == "Make plans. normal for now"
+  type_at(edit design, 5, "few ")
+  expect ripening(design) == "Make plans. normal few for now"
+}
+
+test "nor does a word that's respelled just after its neighbour has gone" {
+  var design = Design("a big cap", patches: [1, 2, 0])
+  rub_out(edit design, 0, 2, each(Eraser.all))
+  design.write("a cap")
+  type_at(edit design, 1, "ged")
+  expect ripening(design) == "aged cap"
+}
+
+// The rest of this file compares the order with a model, which is told what each edit means. Its
+// `turn` is none for a new word, and its `text` is empty for one that has been rubbed out.
+data Entry { text: Text, turn: Int?, remains: Bool = true }
+
+type Small = Int where 0 <= it < 12
+type Side = space_before | space_after
+
+type Edit =
+  | add(at: Small, side: Side, is_pasted: Bool)
+  | remove(at: Small, side: Side, eraser: Eraser)
+  | respell(at: Small, eraser: Eraser?)
+  | paste(removed: List<Small>, added: List<Small>)
+  | leave_and_return
+  | drag(from: Small, to: Small)
+
+data Model { entries: List<Entry>, chosen_count: Int, is_as_written: Bool }
+
+fn Model.new(design: Design) -> Model {
+  (words, patches) = (design.phrase.words, design.order.patches)
+  entries = List.filled_by(words.size, i => Entry { text: words[i].text, turn: patches.find(i) })
+  Model { entries, chosen_count: words.size, is_as_written: patches == patches.sorted() }
+}
+
+fn Model.words(self) -> List<Entry> { @entries.filter(it => it.text != "") }
+
+fn Model.text(self) -> Text { @words().map(it => it.text).join(" ") }
+
+fn Model.can_lose_a_word(self) -> Bool {
+  2 * (@words().count(it => it.turn is not none and it.remains) - 1) >= @chosen_count
+}
+
+fn Model.ripening(self) -> Text {
+  if @is_as_written { return @text() }
+  @words().sorted_by(it => it.turn else @chosen_count).map(it => it.text).join(" ")
+}
+
+// A word's place among the entries, and where it starts and ends in the text.
+fn Model.find(self, at: Int) -> (Int, Int, Int) {
+  words = @words()
+  word = words[at % words.size]
+  start = words[..at % words.size].sum(it => it.text.size + 1)
+  (@entries.find(word) else panic("it's an entry"), start, start + word.text.size)
+}
+
+// Returns false, and adds nothing, where so many words have gone that the ticket gives no answer.
+fn Model.add(edit self, neighbour: Int, side: Side, text: Str) -> Bool {
+  (step, place) = if side == :space_before { (1, neighbour + 1) } else { (-1, neighbour) }
+  if @entries.get(neighbour + step)?.text != "" {
+    @entries.insert(place, Entry { text, turn: none })
+    return true
+  }
+
+  if @entries.get(neighbour + 2 * step)?.text == "" { return false }
+  @entries[neighbour + step].text = text
+  true
+}
+
+fn is_one_word_apart(a: [Text], b: [Text]) -> Bool {
+  if a.size == b.size {
+    return List.filled_by(a.size, i => a[i] != b[i]).count(it => it) == 1
+  }
+
+  a.count(it => not b.has(it)) + b.count(it => not a.has(it)) == 1
+}
+
+fn perform(change: Edit, fresh: Str, edit design: Design, edit model: Model) {
+  match change {
+    :add(at, side, is_pasted) => {
+      (i, start, end) = model.find(at)
+      if not model.add(i, side, fresh) { return }
+      (caret, keys) = if side == :space_before { (end, " {fresh}") } else { (start, "{fresh} ") }
+      if is_pasted {
+        paste(edit design, caret, caret, keys)
+      } else {
+        type_at(edit design, caret, keys)
+      }
+    }
+    :remove(at, side, eraser) => {
+      (i, start, end) = model.find(at)
+      if model.entries[i].turn is not none and not model.can_lose_a_word() { return }
+      if end == design.text.size or (side == :space_before and start > 0) {
+        rub_out(edit design, start - 1, end, eraser)
+      } else {
+        rub_out(edit design, start, end + 1, eraser)
+      }
+
+      model.entries[i].text = ""
+    }
+    :respell(at, eraser) => {
+      (i, start, end) = model.find(at)
+      if eraser is some(tool) and model.can_lose_a_word() {
+        rub_out(edit design, start, end, tool)
+        type_at(edit design, start, fresh)
+      } else {
+        paste(edit design, start, end, fresh[..1])
+        type_at(edit design, start + 1, fresh[1..])
+      }
+
+      model.entries[i].text = fresh
+    }
+    :paste(removed, added) => {
+      for at in removed {
+        if model.can_lose_a_word() { model.entries[model.find(at).0].text = "" }
+      }
+
+      places = added[..min(added.size, 2)].map(at => model.find(at).0).sorted()
+      for n, i in reverse places {
+        if places.get(n + 1) != i { _ = model.add(i, :space_before, "{fresh}{n}") }
+      }
+
+      // A paste is only a respelling if it changes just one word.
+      (was, now) = (design.phrase.words.map(it => it.text), model.words().map(it => it.text))
+      if not is_one_word_apart(was, now) {
+        for edit entry in model.entries {
+          if entry.text != "" and not was.has(entry.text) { entry.remains = false }
+        }
+      }
+
+      design.write(model.text())
+    }
+    :leave_and_return => {
+      // Typing over a lone word would only respell it.
+      if model.words().size == 1 { design.write("") }
+      design.write("?")
+      type_at(edit design, 1, " ! ?")
+      expect ripening(design) == "? ! ?"
+      design.write(model.text())
+    }
+    :drag(from, to) => {
+      design.move_patch(from % model.words().size, to % model.words().size)
+      model = Model(design)
+    }
+  }
+}
+
+// Each word starts differently. Otherwise two edits could give the very same texts, as "aan", "an"
+// and "a" may come from rubbing out either word of "a an".
+const initials = "ABCDEFGHIJKLMNOPQRSTUVWXYZ0123456789"
+
+test "any run of edits gives the order that the model does" (edits: List<Edit>) {
+  set_time_limit(3m)
+  var design = Design("a. b. c. d. e. f.", patches: [3, 0, 5, 2, 4, 1])
+  var model = Model(design)
+  for i, change in edits[..min(edits.size, initials.size)] {
+    if design.text.size > phrase.longest - 12 { break }
+    perform(change, "{initials[i..=i]}o.", edit design, edit model)
+    expect design.text == model.text()
+    expect ripening(design) == model.ripening()
+  }
+}
+
+type Key = a | b | space | delete
+
+// The words are so alike that they're often twins.
+test "no key changes which of two other words ripens first, unless the phrase comes or goes" (
+  keys: List<(Key, u8)>,
+) {
+  set_time_limit(3m)
+  var design = Design("a ab a b ba", patches: [3, 0, 4, 2, 1])
+  for (key, place) in keys[..min(keys.size, 45)] {
+    before = design
+    at = Int(place) % (design.text.size + 1)
+    end = if key == :delete { min(at + 1, design.text.size) } else { at }
+    paste(edit design, at, end, match key {
+      :a | :b => key.name
+      :space => " "
+      :delete => ""
+    })
+
+    if before.is_new_phrase() or design.is_new_phrase() { continue }
+
+    // A stray letter at the caret joins any word that the key came to.
+    head = "{before.text[..at]}x".words().list().size - 1
+    tail = "x{before.text[end..]}".words().list().size - 1
+    expect ends_in_order(design, head, tail) == ends_in_order(before, head, tail)
+  }
+}
+
+// The first and last few words as they ripen. The last are counted back from the end.
+fn ends_in_order(design: Design, head: Int, tail: Int) -> List<Int> {
+  count = design.order.patches.size
+  ends = design.order.patches.filter(patch => patch < head or patch >= count - tail)
+  ends.map(patch => if patch < head { patch } else { patch - count })
 }

@@ -56,6 +56,9 @@ pub fn Design.move_patch(edit self, from: Size, to: Size) {
   @choice = Choice(@text, @phrase.words, @order)
 }
 
+// Whether too few of the chosen words remain for their order to be used.
+pub fn Design.is_new_phrase(self) -> Bool { @choice.is_waiting() }
+
 // What the wall says once this many patches have melted.
 pub fn Design.reading_after(self, turns: Size) -> Text {
   @order.patches[..turns].sorted().map(patch => @phrase.words[patch].text).join(" ")

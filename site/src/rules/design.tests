@@ -27,6 +27,10 @@ fn press(key: Keystroke, edit word: List<Text>) {
   }
 }
 
+fn parts_of(design: Design, word: Int) -> List<Text> {
+  design.phrase.words[word..word + design.phrase.words.size - 3].map(it => it.text)
+}
+
 test "whatever keys are pressed in a word, the order is there when it's one word again" (
   moves: List<(Small, Small)>,
   which: Small,
@@ -36,22 +40,24 @@ test "whatever keys are pressed in a word, the order is there when it's one word
   var design = Design("I am a cap", patches: [2, 0, 3, 1])
   for (from, to) in moves { design.move_patch(from % 4, to % 4) }
   chosen = design.order.patches
-  var has_lost_a_part = false, parts = List<Text>()
+  var has_lost_a_part = false, seen = List<Text>()
   for key in keys[..min(keys.size, phrase.longest - design.text.size)] {
-    (count, letters) = (design.phrase.words.size, design.text.replace(" ", ""))
-    if count > 4 {
-      parts.append(design.phrase.words[which % 4..][..count - 3].map(it => it.text))
-    }
-
+    was = parts_of(design, which % 4)
+    if was.size > 1 { seen.extend(was) }
     press(key, edit words[which % 4])
     design.write(words.map(word => word.join("")).join(" "))
-    if count > max(4, design.phrase.words.size) and design.text.replace(" ", "") != letters {
+
+    // Once it's in two, one part is a new word. That stays last if the other is rubbed out, whether
+    // or not they're joined up first.
+    now = parts_of(design, which % 4)
+    is_down_to_a_part =
+      now.any(part => seen.has(part) and now.count(it => it == part) > was.count(it => it == part))
+    if now.join("").size < was.join("").size and (0 < now.size < was.size or is_down_to_a_part) {
       has_lost_a_part = true
     }
 
-    // Once it's in two, one part is a new word, which stays last if the other is rubbed out.
-    if design.phrase.words.size != 4 or design.order.patches == chosen { continue }
-    expect has_lost_a_part or parts.has(design.phrase.words[which % 4].text)
+    if now.size != 1 or design.order.patches == chosen { continue }
+    expect has_lost_a_part
     expect design.order.patches == chosen.filter(patch => patch != which % 4) + [which % 4]
   }
 }
@@ -63,4 +69,12 @@ test "a word that's joined up again has its turn, even if one part was once spel
   }
 
   expect design.order.patches == [0, 2, 1]
+}
+
+test "a stray space that's taken back leaves no new word behind" {
+  var design = Design("a cap", patches: [1, 0])
+  for text in ["a c ap", "a cap", "a ap", "a map"] { design.write(text) }
+  expect design.order.patches == [1, 0]
+  for text in ["a x", "a xx x", "a xxx", "a x xx", "a xxx"] { design.write(text) }
+  expect design.order.patches == [1, 0]
 }

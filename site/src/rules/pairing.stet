@@ -2,17 +2,17 @@
 
 // How well words suit their seats. Each field only settles a tie in those before it.
 pub data Fit {
-  unchanged: Int = 0,  // The word was in this seat before the edit.
-  recalled: Int = 0,   // It has been in this seat at some time.
-  recency: Int = 0,    // When the seat was left.
-  chosen: Int = 0,     // The seat has a turn to pass on.
+  stayed: Int = 0,    // The word was in this seat before the edit.
+  recalled: Int = 0,  // It has been in this seat at some time.
+  recency: Int = 0,   // When the seat was left.
+  chosen: Int = 0,    // The seat has a turn to pass on.
 }
 
 Fit is Ordered
 
 fn Fit.plus(self, other: Fit) -> Fit {
   Fit {
-    unchanged: @unchanged + other.unchanged,
+    stayed: @stayed + other.stayed,
     recalled: @recalled + other.recalled,
     recency: @recency + other.recency,
     chosen: @chosen + other.chosen,
@@ -46,6 +46,6 @@ pub fn in_order(seats: Size, words: Size, fit: fn(Int, Int) -> Fit) -> List<Int?
 
 test "as many words as can stay where they were, and the rest take the seats between" {
   (seats, words) = ("IabIcd", "xyabIc")
-  expect in_order(6, 6, (i, j) => Fit { unchanged: Int(seats[i] == words[j]), recency: 1 })
+  expect in_order(6, 6, (i, j) => Fit { stayed: Int(seats[i] == words[j]), recency: 1 })
     == [0, none, 1, 2, 3, 4]
 }

@@ -6,17 +6,19 @@ import ./pairing { Fit }
 // It `counts` as the first phrase's word if it is that, or was respelled from it on its own.
 pub data Sitter { text: Text, patch: Int?, counts: Bool = true }
 
-// `passes_on` is the patch that a word gets here if it isn't one of the `earlier` ones.
+// `passes_on` is the patch that a word gets here if it isn't one of the `earlier` ones. Edits are
+// numbered, and `left_at` leaves out those by a word that only began here.
 pub type Seat {
   pub readonly sitter: Sitter = Sitter { text: "", patch: none },
   passes_on: Int? = none,
   earlier: List<Sitter> = [],
   last_edit: Int = 0,
+  left_at: Int = 0,
 }
 
-// What an edit did. A word that's still `forming` began from nothing, or ran into its neighbour, so
-// it may yet turn out to be some other word.
-type Change = respelling | forming | several_words
+// How a run of edits to one word began. If it was `starting` from nothing, or was joined or split
+// by `respacing`, it may yet turn out to be some other word.
+type Change = respelling | starting | respacing | several_words
 
 // `gaps` has the vacant seats before each word, and after the last. `change` is the latest edit's.
 pub type Seating {
@@ -45,44 +47,58 @@ pub fn Seating.replace(edit self, from: Size, to: Size, typed: [Text]) {
   was = @seats[from..to].map(seat => seat.sitter.text)
   carries_on = was.size == 1 and @seats[from].last_edit == @edits and @change != :several_words
 
-  // An added word has no turn to wait for, so its seat only stays while it might be being retyped.
-  if not carries_on {
+  // An added word has no turn to wait for, so its seat only stays while it may be being retyped, or
+  // while the whole phrase is away.
+  if not carries_on and not @seats.is_empty() {
     for edit gap in @gaps {
       gap.retain(it => it.passes_on is not none or it.last_edit == @edits)
     }
   }
 
+  is_passing = carries_on and is_on_the_way(was[0], typed)
   @edits += 1
-  @change = if was.size == 1 and typed.size == 1 {
-    if carries_on { @change } else { :respelling }
-  } else if was.size + typed.size == 1 or moves_a_space(was, typed) {
-    :forming
-  } else {
-    :several_words
-  }
-
-  // A spelling on the way to another is forgotten, unless a new word may be starting before it.
-  is_passing = carries_on and not typed.any(word => word.ends_with(was[0]))
   var vacant = copy @gaps[from]
   for i in from..to {
-    vacant.push(@seats[i].vacated(@edits, is_passing))
+    vacant.push(@vacated(@seats[i], is_passing))
     vacant.extend(@gaps[i + 1])
   }
 
-  var (seats, gaps) = @seat_in(vacant, typed, moves_a_space(was, typed))
+  if not (carries_on and typed.size == 1) { @change = change_between(@seats[from..to], typed) }
+  var (seats, gaps) = @seat_in(vacant, was, typed)
   if @change != :respelling { @welcome_back(edit seats, @seats[..from] + @seats[to..]) }
   @seats = @seats[..from] + seats + @seats[to..]
   @gaps = @gaps[..from] + gaps + @gaps[to + 1..]
 }
 
-fn moves_a_space(was: [Text], typed: [Text]) -> Bool { was.join("") == typed.join("") }
+fn change_between(seats: [Seat], typed: [Text]) -> Change {
+  has_same_letters = seats.map(seat => seat.sitter.text).join("") == typed.join("")
+  match (seats.size, typed.size) {
+    (1, 1) | (1, 0) => :respelling
+    (0, 1) => :starting
+    // This only takes back a stray space.
+    (2, 1) if has_same_letters and seats[0].recall(typed[0]) is not none => :respelling
+    _ if has_same_letters => :respacing
+    else => :several_words
+  }
+}
 
-fn Seat.vacated(self, now: Int, is_passing: Bool) -> Seat {
-  var seat = Seat { ..self, last_edit: now }
+// A spelling on the way to another isn't worth recalling. But one that's split or cut out whole may
+// be a finished word, and so may one that gains letters in front.
+fn is_on_the_way(spelling: Str, typed: [Text]) -> Bool {
+  match typed {
+    [] => spelling.char_count() == 1
+    [word] => not word.ends_with(spelling)
+    else => false
+  }
+}
+
+fn Seating.vacated(self, take seat: Seat, is_passing: Bool) -> Seat {
+  seat.last_edit = @edits
+  if not (is_passing and @change == :starting) { seat.left_at = @edits }
   if is_passing { return seat }
-  seat.passes_on = @sitter.patch
-  seat.earlier.retain(it => it.text != @sitter.text)
-  seat.earlier.push(@sitter)
+  sitter = copy seat.sitter
+  seat.passes_on = sitter.patch
+  seat.earlier = seat.earlier.filter(it => it.text != sitter.text) + [sitter]
   seat
 }
 
@@ -92,29 +108,38 @@ fn Seat.recall(self, word: Str) -> Sitter? { @earlier.first_where(it => it.text 
 fn Seating.seat_in(
   self,
   vacant: [Seat],
+  was: [Text],
   typed: [Text],
-  by_a_space: Bool,
 ) -> (List<Seat>, List<List<Seat>>) {
-  // Two words that have just been joined are neither of them. If one has just been split, it's the
-  // later part that's likelier to be the old word, with the new one typed in front.
-  can_recall = @change != :respelling and not (by_a_space and typed.size == 1)
+  // Two words that have been joined are neither of them, until they're trimmed down to one.
+  can_recall = match (@change, typed) {
+    (:respelling, _) => false
+    (:respacing, [word]) => was[0] != word and was[0].contains(word)
+    else => true
+  }
+
+  // One half of a split word stays in its seat. If both would do, it's the later, since the other
+  // was typed in front.
+  is_split = @change == :respacing and typed.size > was.size
   partners = pairing.in_order(vacant.size, typed.size, (i, j) => {
+    was_occupied = vacant[i].last_edit == @edits
     is_recalled = can_recall and vacant[i].recall(typed[j]) is not none
     Fit {
-      unchanged: Int(vacant[i].last_edit == @edits and vacant[i].sitter.text == typed[j]),
-      recalled: if is_recalled and by_a_space { 1 + j } else { Int(is_recalled) },
-      recency: vacant[i].last_edit,
+      stayed: Int(was_occupied and (is_split or vacant[i].sitter.text == typed[j])),
+      recalled: if is_recalled and is_split { 1 + j } else { Int(is_recalled) },
+      recency: vacant[i].left_at,
       chosen: Int(vacant[i].passes_on is not none),
     }
   })
 
-  counts = @change != :several_words and not @seats.is_empty()
+  is_one_at_a_time = @change != :several_words and not @seats.is_empty()
   var seats = List<Seat>(), gaps = List<List<Seat>>(), passed = 0
   for i, text in typed {
     var seat = Seat {}
     gaps.push(vacant[passed..(partners[i] else passed)])
     if partners[i] is some(partner) { (seat, passed) = (vacant[partner], partner + 1) }
     recalled = if can_recall { seat.recall(text) } else { none }
+    counts = is_one_at_a_time and seat.sitter.counts
     sitter = recalled else Sitter { text, patch: seat.passes_on, counts }
     seats.push(Seat { ..seat, sitter, last_edit: @edits })
   }
@@ -125,7 +150,8 @@ fn Seating.seat_in(
 // A word of the first phrase that turns up in a strange seat has its own turn, and not another's.
 // But if that turn has been passed on, and the seat has none, it's just an added word.
 fn Seating.welcome_back(self, edit seats: List<Seat>, others: [Seat]) {
-  var known = (others + seats.filter(it => it.recall(it.sitter.text) is not none)).map(it => it.sitter)
+  var known =
+    (others + seats.filter(it => it.recall(it.sitter.text) is not none)).map(it => it.sitter)
   for edit seat in seats {
     if seat.recall(seat.sitter.text) is not none { continue }
     for patch, text in @first_words {

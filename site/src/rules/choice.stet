@@ -7,6 +7,11 @@ import ./seating { Seat, Seating }
 pub type Choice { pub readonly order: Order, pub readonly text: Text, seating: Seating }
 
 pub fn Choice.new(text: Str, words: [Word], take chosen: Order) -> Choice {
+  require chosen.patches.size == words.size
+  claim result.text == text and result.order.patches == chosen.patches
+  claim result.gives(chosen.patches)
+
+  proof order.has_only_its_patches(chosen)
   Choice { order: chosen, text, seating: Seating(words.map(word => word.text)) }
 }
 
@@ -14,6 +19,19 @@ pub fn Choice.is_waiting(self) -> Bool { @seating.seats.is_empty() }
 
 // Follows an edit, and gives the order for the words that it leaves.
 pub fn Choice.follow(edit self, text: Str, words: [Word]) -> Order {
+  claim result.patches.size == words.size and @gives(result.patches)
+  claim identical(@order, old @order)
+  claim if not @is_waiting() { @text == text }
+  claim if not @is_waiting() and phrase.untouched_words(text, old @text) returns ends {
+    every was in 0..old @seating.seats.size {
+      every now in 0..words.size {
+        if is_same_word(ends, was, old @seating.seats.size, now, words.size) {
+          identical(@seating.seats[now], (old @seating.seats)[was])
+        }
+      }
+    }
+  }
+
   (head, tail) = phrase.untouched_words(text, @text)
   end = @seating.seats.size - tail
   var edited = @seating
@@ -33,5 +51,30 @@ pub fn Choice.follow(edit self, text: Str, words: [Word]) -> Order {
 
 // Words that were added share the last turn.
 fn Choice.rank(self, seat: Seat) -> Int {
-  @order.patches.find_where(patch => patch == seat.sitter.patch) else @order.patches.size
+  claim if seat.sitter.patch is none { result == @order.patches.size }
+
+  patch = seat.sitter.patch else return @order.patches.size
+  @order.patches.find(patch) else @order.patches.size
+}
+
+// The rest of this file defines the words that the claims use.
+
+pub spec fn Choice.gives(self, patches: [Int]) -> Bool {
+  (@is_waiting() or patches.size == @seating.seats.size)
+    and if @is_waiting() or @order.patches == range_list(0, @order.patches.size) {
+      patches == range_list(0, patches.size)
+    } else {
+      order.is_by_rank(patches, @seating.seats.map(seat => @rank(seat)))
+    }
+}
+
+// Whether word `was` of `old_count` is word `now` of `count`, and is among the untouched `ends`.
+pub spec fn is_same_word(
+  ends: (Size, Size),
+  was: Int,
+  old_count: Int,
+  now: Int,
+  count: Int,
+) -> Bool {
+  (was == now and now < ends.0) or (old_count - was == count - now and count - now <= ends.1)
 }

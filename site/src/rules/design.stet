@@ -16,6 +16,8 @@ pub type Design {
 }
   // There's a turn for each word, however the phrase has been edited.
   claim @order.patches.size == @phrase.words.size
+  claim @choice.gives(@order.patches)
+  claim @choice.is_waiting() or @choice.text == @text
 
 // The words ripen as they're written unless `patches` is an order for just these words.
 pub fn Design.new(text: Str, patches: [Int] = []) -> Design {
@@ -36,6 +38,17 @@ pub fn Design.new(text: Str, patches: [Int] = []) -> Design {
 }
 
 pub fn Design.write(edit self, text: Str) {
+  // Unless a new phrase comes or goes, no two words that the edit left alone change places.
+  claim if not old @is_new_phrase() and not @is_new_phrase() {
+    if phrase.untouched_words(@text, old @text) returns ends {
+      none_overtakes(old @order.patches, @order.patches, ends)
+    }
+  }
+
+  claim if @is_new_phrase() or @choice.order.patches == range_list(0, @choice.order.patches.size) {
+    @order.patches == range_list(0, @phrase.words.size)
+  }
+
   // Nothing that's typed loses anything else that was chosen.
   claim @choice.order.patches == old @choice.order.patches
   claim @thickness == old @thickness and @format == old @format
@@ -68,4 +81,17 @@ pub fn Design.reading_after(self, turns: Size) -> Text {
 
 spec fn Design.has_its_choice(self) -> Bool {
   @choice.text == @text and @choice.order.patches == @order.patches
+}
+
+spec fn none_overtakes(before: [Int], after: [Int], ends: (Size, Size)) -> Bool {
+  every second in 0..before.size {
+    every first in 0..second {
+      every later in 0..after.size {
+        every earlier in 0..later {
+          not (choice.is_same_word(ends, before[first], before.size, after[later], after.size)
+            and choice.is_same_word(ends, before[second], before.size, after[earlier], after.size))
+        }
+      }
+    }
+  }
 }

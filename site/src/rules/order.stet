@@ -5,6 +5,16 @@ pub type Order { pub readonly patches: List<Int> }
   // Every patch ripens, and only once.
   claim every patch in 0..@patches.size { @patches.count(other => other == patch) == 1 }
 
+// The patches take up all the turns, so there's no room for anything else.
+pub proof fn has_only_its_patches(order: Order) {
+  claim every turn, patch in order.patches {
+    0 <= patch < order.patches.size and order.patches.find(patch) == turn
+  }
+
+  count = order.patches.size
+  pigeonhole_in_range(range_list(0, count), patch => order.patches.find(patch) else 0, 0, count)
+}
+
 pub fn as_written(patch_count: Size) -> Order {
   claim result.patches == range_list(0, patch_count)
 
@@ -28,10 +38,24 @@ pub fn checked(patches: [Int]) -> Order? {
 
 // Patches with lower ranks go first, and those with the same rank go as they're written.
 pub fn by_rank(ranks: [Int]) -> Order {
+  claim is_by_rank(result.patches, ranks)
+
   Order { patches: as_written(ranks.size).patches.sorted_by(patch => ranks[patch]) }
 }
 
-pub fn Order.is_as_written(self) -> Bool { @patches == as_written(@patches.size).patches }
+pub spec fn is_by_rank(patches: [Int], ranks: [Int]) -> Bool {
+  patches.size == ranks.size
+    and (every patch in patches { 0 <= patch < ranks.size })
+    and every later, b in patches {
+      every a in patches[..later] { ranks[a] < ranks[b] or (ranks[a] == ranks[b] and a < b) }
+    }
+}
+
+pub fn Order.is_as_written(self) -> Bool {
+  claim result == (@patches == range_list(0, @patches.size))
+
+  @patches == as_written(@patches.size).patches
+}
 
 // Gives the patch that has one turn another, and keeps the rest in their order.
 pub fn Order.move(edit self, from: Size, to: Size) {

@@ -30,6 +30,9 @@ pub type Seating {
 }
 
 pub fn Seating.new(words: [Text]) -> Seating {
+  claim result.seats.size == words.size
+  claim every patch, seat in result.seats { seat.sitter.patch == patch }
+
   var seats = List<Seat>()
   for patch, text in words { seats.push(Seat { sitter: Sitter { text, patch } }) }
   Seating { first_words: words, seats, gaps: List.filled(words.size + 1, List<Seat>()) }
@@ -43,6 +46,9 @@ pub fn Seating.remaining(self) -> Int {
 // Puts `typed` in place of the words from `from` up to `to`.
 pub fn Seating.replace(edit self, from: Size, to: Size, typed: [Text]) {
   require from <= to <= @seats.size
+  claim @seats.size == old @seats.size - (to - from) + typed.size
+  claim identical(@seats[..from], (old @seats)[..from])
+  claim identical(@seats[from + typed.size..], (old @seats)[to..])
 
   was = @seats[from..to].map(seat => seat.sitter.text)
   carries_on = was.size == 1 and @seats[from].last_edit == @edits and @change != :several_words
@@ -111,6 +117,8 @@ fn Seating.seat_in(
   was: [Text],
   typed: [Text],
 ) -> (List<Seat>, List<List<Seat>>) {
+  claim result.0.size == typed.size
+
   // Two words that have been joined are neither of them, until they're trimmed down to one.
   can_recall = match (@change, typed) {
     (:respelling, _) => false

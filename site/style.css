@@ -130,7 +130,7 @@ h1 {
   background: #fffdf7;
 }
 
-.specimen > svg { width: 100%; height: 100%; border-radius: 6px; background: #cbe2b7 }
+.specimen > svg { contain: size; width: 100%; height: 100%; border-radius: 6px; background: #cbe2b7 }
 .specimen h2 { margin: 0 0 0.15rem; font: italic 700 1.1rem/1.15 var(--font-heading) }
 .specimen footer { grid-column: 1 / -1; display: flex }
 .specimen .end { margin-inline-start: auto }

@@ -2,15 +2,13 @@
 import icons { Icon }
 import ./art/paint { Mark }
 import ./art/path
+import ./art/portrait
 import ./art/scene { Layer }
 import ./picture { Marks, Member }
-import ./rules/geometry { Point }
 import ./rules/hollow { Hollow }
 import ./rules/wall { Letter, Mushroom }
 import ./studio
 import ./transport { microlitres }
-
-const widest_cap = 80.0
 
 pub view Specimen() {
   <section class="specimen" aria-label="The mushroom that you touched">
@@ -44,12 +42,13 @@ fn kinship(hollow: Hollow, family_size: Int) -> Text {
 
 // The mushroom alone, in front of a faint copy of its letter.
 view Portrait(letter: Letter, mushroom: Mushroom, time: Int) {
+  live frame = portrait.frame(letter, mushroom, studio.grown.thickness)
+
   thickness = studio.grown.thickness
   whole = letter.mushrooms.map(it => path.of(it.hollow.puddle(thickness, 1.0))).join("")
-  (corner, size) = portrait_frame(letter)
 
   <svg
-    viewBox={path.pairs([corner, size])}
+    viewBox={path.pairs([@frame.0, @frame.1])}
     aria-hidden="true"
     stroke-linecap="round"
     stroke-linejoin="round"
@@ -60,11 +59,6 @@ view Portrait(letter: Letter, mushroom: Mushroom, time: Int) {
     }
     <Marks marks={scene.tracing(mushroom, thickness, time)}/>
   </svg>
-}
-
-// Its top left corner and its size. An open cap can hang its whole width outside the letter.
-fn portrait_frame(letter: Letter) -> (Point, Point) {
-  (Point(-widest_cap, -120.0), Point(letter.glyph.width + 2.0 * widest_cap, 280.0))
 }
 
 view Measures(mushroom: Mushroom, time: Int) {

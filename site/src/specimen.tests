@@ -1,7 +1,9 @@
 import test_tabs { BrowserTab, css }
 import ./art/planimeter { flatten }
-import ./rules/specimens { symbols, wall_of }
-import ./visits { amounts, drawn, open_with, scrub, scrub_to_end }
+import ./rules/geometry { Point }
+import ./rules/hollow { Thickness }
+import ./rules/specimens { plain_symbols, symbols, wall_of }
+import ./visits { amounts, drawn, numbers_in, open_with, scrub, scrub_to_end }
 
 with test_tabs
 
@@ -117,14 +119,79 @@ test "every cap is wholly inside its portrait, and wholly on the wall" {
   for symbol in symbols() {
     grown = wall_of(symbol.repeat(2), 20)
     for letter in grown.letters {
-      points = letter.mushrooms.flat_map(
-        it => [0, 1360, 1640].flat_map(age => cap_points(it, it.start + age))
-      )
-      (corner, size) = portrait_frame(letter)
-      if not fits(points, corner, size) { cut.push(symbol) }
-      expect fits(points, letter.origin * -1.0, Point(grown.width, grown.height))
+      for mushroom in letter.mushrooms {
+        points = [0, 1360, 1640].flat_map(age => cap_points(mushroom, mushroom.start + age))
+        (corner, size) = portrait.frame(letter, mushroom, 20)
+        if not fits(points, corner, size) { cut.push(symbol) }
+        expect fits(points, letter.origin * -1.0, Point(grown.width, grown.height))
+      }
     }
   }
 
   expect cut.join("") == ""
+}
+
+// The moss's path is relative, so its ends are found by adding up its steps.
+fn points_of(mark: Mark) -> List<Point> {
+  if mark.paint != :moss {
+    return mark.path.split('M').list()[1..].flat_map(it => flatten(it))
+  }
+
+  steps = numbers_in(mark.path).chunks(2).list().map(pair => Point(pair[0], pair[1]))
+  var ends: List<Point> = [steps[0]]
+  for i in 2..steps.size by 2 { ends.push(ends[ends.size - 1] + steps[i]) }
+  ends
+}
+
+fn mushroom_points(mushroom: Mushroom, thickness: Thickness, time: Int) -> List<Point> {
+  [Layer.stalks, :puddles, :drips, :caps].flat_map(layer => {
+    place = scene.place(layer, mushroom, time)
+    points = scene.marks(layer, mushroom, thickness, time).flat_map(points_of)
+    points.map(point => place.at + point * place.scale)
+  })
+}
+
+test "a mushroom and its letter come close to each side of their portrait, and never cross one" {
+  set_time_limit(5m)
+  thickness: Thickness = each(8, 20)
+  var faults = List<Text>()
+  for symbol in plain_symbols() + ["à", "É", "ô", "Ñ", "ï", "Š", "Å"] {
+    letter = wall_of(symbol, thickness).letters[0]
+    whole = letter.mushrooms.flat_map(it => flatten(path.of(it.hollow.puddle(thickness, 1.0))))
+    for mushroom in letter.mushrooms {
+      var points = copy whole
+      for time in mushroom.start..mushroom.bowed_at() + 137 by 137 {
+        points.append(mushroom_points(mushroom, thickness, time))
+      }
+
+      (corner, size) = portrait.frame(letter, mushroom, thickness)
+      (xs, ys) = (points.map(it => it.x - corner.x), points.map(it => it.y - corner.y))
+      sides = [xs, ys, xs.map(x => size.x - x), ys.map(y => size.y - y)]
+      gaps = sides.filter_map(side => side.min())
+      if not gaps.all(gap => 2.0 < gap < 10.0) { faults.push("{symbol} {gaps}") }
+    }
+  }
+
+  expect faults.join("; ") == ""
+}
+
+test "the card's picture is filled from top to bottom, and keeps its scale through the melt" {
+  set_time_limit(2m)
+  tab = open_with("I")
+  tab.resize(each(360, 1280), 800)
+  card_height = tab.bounding_box(css(".specimen")).height
+  tab.click("Next cap")
+  expect tab.bounding_box(css(".specimen")).height == card_height
+  [picture, cap, moss] = ["> svg", ".cap", ".moss"].map(
+    it => tab.bounding_box(css(".specimen {it}"))
+  ) else panic("three boxes")
+  expect 0.0 < cap.y - picture.y < 5.0 and cap.width > 13.0
+  expect 0.0 < picture.y + picture.height - (moss.y + moss.height) < 5.0
+
+  view_box = drawn(tab, ".specimen > svg", "viewBox")
+  for ms in [2500, 3500, 5000, 6200] {
+    scrub(tab, ms)
+    expect drawn(tab, ".specimen > svg", "viewBox") == view_box
+    expect tab.bounding_box(css(".specimen > svg")).height == picture.height
+  }
 }

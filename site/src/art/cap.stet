@@ -35,8 +35,15 @@ pub fn Cap.marks(self) -> List<Mark> {
     Mark(:scales, @scales()),
     Mark(:crown, path.of(@crown())),
     Mark(:ink, path.of(@stain(5.0))),
-    Mark(:ink, @curl(-1.0) + @curl(1.0)),
+    Mark(:ink, path.of(@curl(-1.0)) + path.of(@curl(1.0))),
   ]
+}
+
+// Points that reach as far as any of its marks.
+pub fn Cap.extent(self) -> List<Point> {
+  shapes = [@outline(), @outline().moved(shadow_offset), @curl(-1.0), @curl(1.0)]
+  furthest_scales = [-1.35, 1.35].flat_map(across => @side(across)[1..rim_row - 1])
+  shapes.flat_map(shape => shape.polygon()) + furthest_scales
 }
 
 fn Cap.spot(self, across: F64, row: F64) -> Point {
@@ -117,11 +124,11 @@ fn Cap.scale(self, across: F64, row: F64) -> Text {
 }
 
 // The rim rolls up and over at each lip.
-fn Cap.curl(self, side: F64) -> Text {
+fn Cap.curl(self, side: F64) -> Outline {
   size = max(0.0, @ripeness - 1.0)
   scroll = [
     (-4.0, 0.5), (2.5, 0.5), (6.0, -4.0), (4.0, -8.5), (-1.0, -7.0), (2.0, -6.2), (3.0, -4.0),
     (1.0, -2.4), (-4.0, -3.5), (-4.0, -1.5),
   ]
-  path.of(outline.through(scroll.map(((x, y)) => @lip(side) + Point(x * side, y) * size)))
+  outline.through(scroll.map(((x, y)) => @lip(side) + Point(x * side, y) * size))
 }

@@ -11,12 +11,19 @@ import ./pose
 
 const joints = 8
 const up = Point(0.0, -1.0)
+const moss_reach = Point(11.5, 5.5)
 
 // The angle is clockwise from upright.
 data Joint { length: F64, angle: F64 }
 
 pub fn marks(mushroom: Mushroom, time: Int) -> List<Mark> {
   [Mark(:stalk, path.of(outline.ribbon(ribs(mushroom, time)))), Mark(:moss, moss(mushroom.stance))]
+}
+
+// Points that reach as far as the stalk and its moss.
+pub fn extent(mushroom: Mushroom, time: Int) -> List<Point> {
+  root = mushroom.stance.root
+  outline.ribbon(ribs(mushroom, time)).polygon() + [root - moss_reach, root + moss_reach]
 }
 
 // Mixing the angles of the joints, and not their places, makes the stalk bend as it sinks.

@@ -15,7 +15,7 @@ test "a word's hollows stay hidden until its turn, and hide again when it's scru
   tab = open_with("- -")
   for (ms, showing) in [(0, 0), (1200, 0), (3900, 1), (9000, 2), (3900, 1), (0, 0)] {
     scrub(tab, ms)
-    for layer in ["hollow_edges", "hollows", "puddles", "shine", "gloss"] {
+    for layer in ["hollow_edges", "hollows", "hollow_floors", "puddles", "shine", "gloss"] {
       for letter in 1..=2 {
         shape = drawn(tab, "#wall .layer.{layer} > g:nth-child({letter}) path")
         expect is_a_point(shape) == (letter > showing)

@@ -17,7 +17,7 @@ pub fn for_places(mushroom: Mushroom) -> List<Int> {
 
 fn shape_ages(layer: Layer, drip_count: Int) -> List<Int> {
   match layer {
-    :hollow_edges | :hollows => evenly(0, pools.dampening_ms, 4)
+    :hollow_edges | :hollows | :hollow_floors => evenly(0, pools.dampening_ms, 4)
     :stalks => [0, drips.opening_ms]
       + flow_ages(drip_count)
       + evenly(drips.falls_at(drip_count), bowing_ms, 6)[1..]

@@ -14,8 +14,9 @@ pub table Paint | fill: Literal | stroke: Literal | stroke_width: F64 {
   border_cream  | "#fbeab4"     | "none"          | 0.0
   ledge         | "#6fa274"     | "#588a5f"       | 1.0
   shadow        | "#5a463226"   | "none"          | 0.0
-  hollow        | "#4a3a2824"   | "none"          | 0.0
-  hollow_edge   | "#ffffff66"   | "none"          | 0.0
+  hollow        | "#96785e"     | "none"          | 0.0
+  hollow_floor  | "#cfb89c"     | "none"          | 0.0
+  hollow_edge   | "#fffdf4"     | "none"          | 0.0
   ink           | "#0c0a11"     | "none"          | 0.0
   shine         | "#d5d8ee"     | "none"          | 0.0
   gloss         | "#15131e"     | "none"          | 0.0

@@ -112,6 +112,7 @@ fn check_letter(film: Film, i: Int, letter: Letter, time: Int) {
   puddles = painted(film.shapes("puddles", i, time), :ink)
   threads = painted(film.shapes("drips", i, time), :ink)
   hollows = painted(film.shapes("hollows", i, time), :hollow)
+  floors = painted(film.shapes("hollow_floors", i, time), :hollow_floor)
   edges = painted(film.shapes("hollow_edges", i, time), :hollow_edge)
   stalks = painted(film.shapes("stalks", i, time), :stalk)
 
@@ -129,11 +130,25 @@ fn check_letter(film: Film, i: Int, letter: Letter, time: Int) {
   for member, mushroom in family {
     check_cap(caps[member], mushroom, time)
     if time <= mushroom.start {
-      early = [puddles, threads, hollows, edges].filter_map(layer => layer.get(member))
+      early = [puddles, threads, hollows, floors, edges].filter_map(layer => layer.get(member))
       if area_filled(early) > 0.0 { fail Fault { what: "hollow {member} shows too soon" } }
     } else {
       check_drip(threads[member], puddles[member], letter.origin, mushroom, time)
     }
+
+    if mushroom.drips_landed(time) == 1 {
+      check_groove(hollows[member], floors[member], puddles[member])
+    }
+  }
+}
+
+fn check_groove(walls: [Point], floor: [Point], puddle: [Point]) {
+  if not (floor + puddle).all(corner => fills(walls, corner)) {
+    fail Fault { what: "a floor or a new puddle is outside its hollow" }
+  }
+
+  if area_filled([floor]) < 0.4 * area_filled([walls]) {
+    fail Fault { what: "a hollow has too little floor" }
   }
 }
 

@@ -12,8 +12,17 @@ import ./thread
 
 // From back to front. A layer is drawn for every mushroom before the next begins. That's what joins
 // the puddles up: the gloss hides all of the shine but a crescent, which runs on from one to the
-// next.
-pub type Layer = hollow_edges | hollows | stalks | puddles | drips | shine | gloss | caps
+// next. In the same way, the floors hide all of the hollows but their shaded walls.
+pub type Layer =
+  | hollow_edges
+  | hollows
+  | hollow_floors
+  | stalks
+  | puddles
+  | drips
+  | shine
+  | gloss
+  | caps
 
 // A layer's marks are scaled, and then moved to `at` in their letter.
 pub data Place { at: Point = Point(0.0, 0.0), scale: F64 = 1.0 }
@@ -24,6 +33,7 @@ pub fn marks(layer: Layer, mushroom: Mushroom, thickness: Thickness, time: Int) 
   match layer {
     :hollow_edges => [Mark(:hollow_edge, pools.damp(mushroom, thickness, time))]
     :hollows => [Mark(:hollow, pools.damp(mushroom, thickness, time))]
+    :hollow_floors => [Mark(:hollow_floor, pools.floor(mushroom, thickness, time))]
     :stalks => stalk.marks(mushroom, time)
     :puddles => [Mark(:ink, pools.puddle(mushroom, thickness, time))]
     :drips => [Mark(:ink, thread.of(mushroom, time))]
@@ -37,9 +47,9 @@ pub fn marks(layer: Layer, mushroom: Mushroom, thickness: Thickness, time: Int) 
 pub fn place(layer: Layer, mushroom: Mushroom, time: Int) -> Place {
   match layer {
     :hollow_edges => Place { at: Point(1.2, 1.2) }
-    :hollows => Place { at: Point(-0.5, -0.5) }
+    :hollow_floors => Place { at: Point(0.9, 0.9) }
     :shine => Place { at: Point(-1.0, -1.0) }
-    :stalks | :puddles | :gloss => Place {}
+    :hollows | :stalks | :puddles | :gloss => Place {}
     :drips => Place { at: pose.of(mushroom, time).lip }
     :caps => {
       posed = pose.of(mushroom, time)

@@ -28,7 +28,7 @@ test "until a mushroom ripens, only its stalk and its white cap can be seen" {
 
       // Half a second on, the hollow has begun to show, but there's still no ink.
       expect layers_seen(mushroom, grown.thickness, mushroom.start + 500)
-        == [:hollow_edges, :hollows, :stalks, :caps]
+        == [:hollow_edges, :hollows, :hollow_floors, :stalks, :caps]
     }
   }
 }

@@ -15,7 +15,7 @@ Stet's pages are experimental, and this one has only been tried in Chromium.
 - **Touch** a cap or a puddle to see its ink and its stroke. Previous and Next do that by keyboard.
 - **Thicken** the lettering, from 8 to 20 mm, and the caps swell where they stand.
 - **Drag the words** under the wall to choose which ripens first. Press a reading to jump to it.
-- **Save the poster** as an SVG that loops in a browser, wide or tall. The first phrase's is 4.5 MB.
+- **Save the poster** as an SVG that loops in a browser, wide or tall. The first phrase's is 4.7 MB.
 - **Copy a link** to send the melt to someone. The design is kept in the page's address.
 - **Try another** shows a sample, and the browser's Back returns to your own design.
 
@@ -42,11 +42,12 @@ word out can make a new phrase, and then only a word that the order knows brings
 ## What grows
 
 - The alphabet has A to Z, ç, ø, æ, œ and ł in both cases, ß, digits, common punctuation, a heart,
-  % @ $ £ € ¿ ¡ and seven accents (à á â ã ä ǎ å).
+  % @ $ £ € ¿ ¡ and seven accents (à á â ã ä ǎ å). Any letter but ç can have one, as in ǿ.
 - A letter from A to Z with any other accent, or with several, grows bare, and the page names it once.
   An accent that's typed as a separate mark counts the same.
-- Anything else is left out, and the page says so. Invisible characters, such as a soft hyphen, are
-  passed over in silence. The field and the link keep what was typed.
+- Anything else is left out, and the page says so. That includes đ, ħ and þ, which Unicode treats as
+  letters of their own. Invisible characters, such as a soft hyphen, are passed over in silence.
+- The field and the link keep what was typed.
 
 ## Other rules
 
@@ -55,6 +56,7 @@ word out can make a new phrase, and then only a word that the order knows brings
 - Capitals are 100 mm tall, and the hollows 4 mm deep. Where two puddles overlap, the drip that lands
   first pays for that ink, or the earlier stroke's if two land together.
 - A hollow can't be seen until its mushroom ripens. Then it looks like a groove, and never like ink.
+  It's whole once its first drip has run in.
 - The touched mushroom and its letter fill the card's picture, whole, and at one scale all through
   the melt.
 - Let go hands the focus to Next, as Escape does there. Escape anywhere else leaves the focus alone.
@@ -64,7 +66,7 @@ word out can make a new phrase, and then only a word that the order knows brings
 The proofs are about amounts of ink and times, on the wall that `grow` gives the page. They cover
 calls that return, and say nothing of one that panics. They stop at shapes: reading the phrase into
 glyphs, cutting a glyph into hollows, a puddle's outline, the cells inside that, and all that's drawn
-are only tested. "Every symbol" below means the 88 plain ones and the 318 accented letters.
+are only tested. "Every symbol" below means the 106 plain ones and the 434 accented letters.
 
 **The ink in the puddles equals what the caps have lost.**
 - Proved: the amounts agree to the microlitre at every moment, for each mushroom and for the whole
@@ -86,9 +88,12 @@ are only tested. "Every symbol" below means the 88 plain ones and the 318 accent
   a neighbour now takes more of a crossing. In a sample phrase, each lip stays above its hollow.
 
 **Any cap can be touched.**
-- Only tested: in 600 random phrases at the thickest, a fifth of every cap shows in the first crowd.
+- Only tested: in 800 random phrases at the thickest, a fifth of every cap shows in the first crowd.
   Nothing guarantees it for every phrase, and an open cap can hide another for a moment. Previous and
   Next reach them all. No control lies over the wall, and each symbol's caps fit on their cards.
+- Only tested: for each plain symbol and each accent, at the thinnest and thickest, the mushroom and
+  its letter stay inside their frame through the melt, and come within 10 mm of each side. Enter,
+  Space or Escape on any control leaves the focus there, or hands it from Let go to Next.
 
 **Nobody could read the first crowd.**
 - Proved: no mushroom is ripe at the start. The part of a hollow that's to be shown is zero until its
@@ -103,6 +108,7 @@ are only tested. "Every symbol" below means the 88 plain ones and the 318 accent
   during the time that a drip is flowing.
 - Tested, on a few symbols: a drip is drawn touching the puddle at those times, the puddle grows
   round the place where it lands, and touching the ink finds its mushroom.
+- Tested: a hollow's colours stand out from each tile's, and are all far lighter than ink.
 
 **Finished letters stay crisp, with their holes open.**
 - Proved: the part of a hollow that's to be filled is all of it, after its last drip.
@@ -114,12 +120,18 @@ are only tested. "Every symbol" below means the 88 plain ones and the 318 accent
 - Proved: an order has each word exactly once, and moving one keeps the others in their order. The
   wall's turns come in that order and don't overlap. Each mushroom ripens and loses all its ink within
   its own word's turn, and the melt lasts until every turn is over.
-- Proved: typing never changes the order that was last chosen, and it's used whenever the phrase is
-  within one word's spelling of the one that it was last used for.
+- Proved: typing never changes the order that was last chosen. A new phrase ripens as written, and
+  so does any phrase if that's the order that was chosen. Otherwise words go by the turns that they
+  were found to have, and those with none go last, as written.
+- Proved: unless a new phrase comes or goes, no two of the words before and after an edit change
+  places. Finding where the edit starts and ends is only tested, and so are the words that lie
+  between two changes in one paste.
+- Only tested: which turn an edited word has, and whether half of the words remain. Random runs of
+  typing, rubbing out, pasting and dragging are compared with a model.
 - Tested: dragging gives the order that's shown, and the page draws the words in that order.
 
 **The poster is the same melt.** It has the page's shapes, moved in straight lines between keyframes.
-- Only tested: the posters of each plain symbol and six accented letters, at the thinnest and
+- Only tested: the posters of each plain symbol and nine accented letters, at the thinnest and
   thickest, and of one phrase, are played from their text and looked at every 67 ms. A letter's
   puddles, with overlaps counted once, are within 3% of its ink of the right amount, and each cap
   within 3% of its own. No hollow or puddle shows early. While ink flows, a drip reaches from within
@@ -131,6 +143,7 @@ are only tested. "Every symbol" below means the 88 plain ones and the 318 accent
 
 - site/src/rules/ has the alphabet, the ink and the timing, with no vars or views. Begin with
   drips.stet, family.stet and wall.stet. A file's last part defines the words that its claims use.
+  choice.stet and seating.stet carry the order through edits.
   Long proofs are saved in proofs/found/, so commit what `stet prove` changes there.
 - site/src/art/ turns a wall and a time into shapes, for both the page and the poster.
 - site/src/studio.stet has the state, and the files beside it have the views.

@@ -15,23 +15,46 @@ Stet's pages are experimental, and this one has only been tried in Chromium.
 - **Touch** a cap or a puddle to see its ink and its stroke. Previous and Next do that by keyboard.
 - **Thicken** the lettering, from 8 to 20 mm, and the caps swell where they stand.
 - **Drag the words** under the wall to choose which ripens first. Press a reading to jump to it.
+- **Stage it.** Join neighbours into a beat, hold a reading so that it sinks in, and choose a pace.
 - **Save the poster** as an SVG that loops in a browser, wide or tall. The first phrase's is 4.7 MB.
 - **Copy a link** to send the melt to someone. The design is kept in the page's address.
 - **Try another** shows a sample, and the browser's Back returns to your own design.
 
+## Beats, holds and pace
+
+- A patch is a word. A beat is a run of joined words in the Ripens row, or a word by itself. Its
+  words start together, and it ends when its last ink has run. It's dragged whole, with its hold.
+- Each beat has a reading, which can be held for 0 to 10 seconds. The stalks finish bowing, the wall
+  stands still that long, and then the next beat starts. At 0 it starts as soon as this one ends.
+- Joining keeps the later beat's hold, and parting leaves the hold with the later part. The last
+  beat's hold is remembered, in the link too, but isn't offered or used.
+- The pace is ½, 1, 1½ or 2. The opening 1.2 seconds, the holds and the poster's closing 4 seconds
+  are real seconds at every pace. Changing it leaves the wall as it looks, and Try another keeps it.
+- Pointing at a word in the row, or focusing it, marks its patch on the wall.
+- A link has `beats=3-2-1` for the words in each beat, `holds=2-3-0` and `pace=1.5`, where they
+  aren't the defaults. Each of those is ignored, whole, if it makes no sense.
+
 ## Editing and the order
 
-A patch is a word, and one ripens at a time. Dragging a word chooses the order for the phrase as it
-stands, and so does opening a link or reloading. Any change of words or order restarts the melt.
+Dragging, joining, parting or changing a hold chooses the order for the phrase as it stands, and so
+does opening a link or reloading. Any of those restarts the melt, and so does a change of words.
 
 - Adding or removing words leaves the others in their order. New words ripen last, as written.
 - Respelling one word at a time keeps its turn. A word that's rubbed out passes its turn to one
   that's typed in its place.
 - If the chosen order is the written one, the phrase goes on ripening as written.
 - If fewer than half of the chosen words remain, counting those that were respelled one at a time,
-  it's a new phrase. That ripens as written, and the order waits for its words to come back.
-- Unless it makes a new phrase or brings the old one back, an edit never changes which of two
-  untouched words ripens first.
+  it's a new phrase. That ripens as written, with no joins or holds. They wait with the order for its
+  words to come back. The pace stays.
+- A word that keeps, passes on or regains its turn does the same with its beat. A beat with no words
+  left drops out, and comes back with its hold.
+- An added word is a beat of its own, with no hold. But in a phrase that ripens as written, one that's
+  added between two words of a beat joins that beat.
+- Unless it makes a new phrase or brings the old one back, an edit never joins, parts or reorders two
+  untouched words.
+
+**Where a word's beat is unclear,** the words that stayed put win. A word that can't have its own beat
+without joining or parting others is staged as an added word would be.
 
 **Which word is which?** Words are matched in reading order, by spelling first and then by place. So
 of two like words, the first is the old one unless the spaces or the neighbours say otherwise, and

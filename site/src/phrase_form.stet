@@ -32,7 +32,7 @@ pub view PhraseForm() {
         "The wall is bare until you type a word."
       } else {
         mushrooms = studio.grown.mushrooms().size.with_noun("mushroom", "mushrooms")
-        "{mushrooms} in {studio.grown.turns.size.with_noun("patch", "patches")}"
+        "{mushrooms} in {studio.chosen.phrase.words.size.with_noun("patch", "patches")}"
       }
     </p>
     <button type="button" class="link" on.click={studio.try_another()}>"Try another"</button>

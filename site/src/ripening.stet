@@ -17,13 +17,15 @@ pub view Ripening() {
       class="patches"
       label="The patches, in the order that they ripen"
       flow={:across}
-      items={studio.chosen.order.patches}
-      id={patch => patch}
-      name={patch => word_of(patch)}
-      on.move={studio.move_patch(value.from.index, value.to.index)}
+      items={studio.chosen.order.beats}
+      id={beat => beat.patches[0]}
+      name={beat => words_of(beat.patches)}
+      on.move={studio.move_beat(value.from.index, value.to.index)}
     >
-      view row(patch) {
-        <span class="word glaze-{patch % 3}">{word_of(patch)}</span>
+      view row(beat) {
+        for patch in beat.patches {
+          <span class="word glaze-{patch % 3}">{word_of(patch)}</span>
+        }
       }
     </Sortable>
     <h2>"Reads"</h2>
@@ -33,6 +35,8 @@ pub view Ripening() {
 
 // The list may still ask about a patch that has just been deleted from the phrase.
 fn word_of(patch: Int) -> Text { studio.chosen.phrase.words.get(patch)?.text else "" }
+
+fn words_of(patches: [Int]) -> Text { patches.map(patch => word_of(patch)).join(" ") }
 
 // Pressing a reading goes to the moment when the wall says it.
 view Readings() {
@@ -44,7 +48,7 @@ view Readings() {
           aria-current={if i + 1 == @turns_over { "step" }}
           on.click={studio.scrub_to(turn.end + bowing_ms)}
         >
-          {studio.chosen.reading_after(i + 1)}
+          {words_of(studio.chosen.reading(i))}
         </button>
       </li>
     }

@@ -82,8 +82,8 @@ fn begin(take other: Design) {
   @is_playing = is_motion_welcome()
 }
 
-pub fn move_patch(from: Size, to: Size) {
-  @chosen.move_patch(from, to)
+pub fn move_beat(from: Size, to: Size) {
+  @chosen.move_beat(from, to)
   scrub_to(0)
 }
 

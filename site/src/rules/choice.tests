@@ -89,12 +89,12 @@ test "the written order goes on as written" {
 test "dragging chooses afresh" {
   var design = plans()
   design.write("Make no plans. now")
-  design.move_patch(3, 0)
+  design.move_beat(3, 0)
   design.write("Make no small plans. now")
   expect ripening(design) == "now Make plans. no small"
 
   design.write("a b")
-  design.move_patch(1, 0)
+  design.move_beat(1, 0)
   design.write("Make no small plans.")
   expect ripening(design) == design.text
 }
@@ -286,7 +286,7 @@ fn perform(change: Edit, fresh: Str, edit design: Design, edit model: Model) {
       design.write(model.text())
     }
     :drag(from, to) => {
-      design.move_patch(from % model.words().size, to % model.words().size)
+      design.move_beat(from % model.words().size, to % model.words().size)
       model = Model(design)
     }
   }

@@ -58,23 +58,42 @@ pub fn Design.write(edit self, text: Str) {
   @order = @choice.follow(@text, @phrase.words)
 }
 
-pub fn Design.move_patch(edit self, from: Size, to: Size) {
-  require from < @order.patches.size and to < @order.patches.size
-  claim @order.patches.size == old @order.patches.size
-  claim @order.patches[to] == (old @order.patches)[from]
-  claim order.without(@order.patches, to) == order.without(old @order.patches, from)
+pub fn Design.move_beat(edit self, from: Size, to: Size) {
+  require from < @order.beats.size and to < @order.beats.size
+  claim @order.beats.size == old @order.beats.size
+  claim @order.beats[to] == (old @order.beats)[from]
+  claim order.without(@order.beats, to) == order.without(old @order.beats, from)
   claim @has_its_choice()
 
   @order.move(from, to)
   @choice = Choice(@text, @phrase.words, @order)
 }
 
+pub fn Design.join(edit self, turn: Size) {
+  require turn + 1 < @order.beats.size
+  claim order.is_parted(old @order.beats, @order.beats, turn)
+  claim @has_its_choice()
+
+  @order.join(turn)
+  @choice = Choice(@text, @phrase.words, @order)
+}
+
+pub fn Design.part(edit self, turn: Size, count: Size) {
+  require turn < @order.beats.size and 0 < count < @order.beats[turn].patches.size
+  claim order.is_parted(@order.beats, old @order.beats, turn)
+  claim @order.beats[turn].patches.size == count
+  claim @has_its_choice()
+
+  @order.part(turn, count)
+  @choice = Choice(@text, @phrase.words, @order)
+}
+
 // Whether too few of the chosen words remain for their order to be used.
 pub fn Design.is_new_phrase(self) -> Bool { @choice.is_waiting() }
 
-// What the wall says once this many patches have melted.
-pub fn Design.reading_after(self, turns: Size) -> Text {
-  @order.patches[..turns].sorted().map(patch => @phrase.words[patch].text).join(" ")
+// The patches that have melted when this beat ends, as they're written.
+pub fn Design.reading(self, turn: Size) -> List<Int> {
+  @order.beats[..=turn].flat_map(beat => beat.patches).sorted()
 }
 
 // The rest of this file defines the words that the claims use.

@@ -38,7 +38,7 @@ test "whatever keys are pressed in a word, the order is there when it's one word
 ) {
   var words: List<List<Text>> = [["I"], ["a", "m"], ["a"], ["c", "a", "p"]]
   var design = Design("I am a cap", patches: [2, 0, 3, 1])
-  for (from, to) in moves { design.move_patch(from % 4, to % 4) }
+  for (from, to) in moves { design.move_beat(from % 4, to % 4) }
   chosen = design.order.patches
   var has_lost_a_part = false, seen = List<Text>()
   for key in keys[..min(keys.size, phrase.longest - design.text.size)] {

@@ -1,9 +1,15 @@
 // The order in which the patches ripen. A patch is one word, and is known by its place in the
 // phrase.
 
-pub type Order { pub readonly patches: List<Int> }
+// Patches that start together.
+pub data Beat { patches: List<Int> }
+
+pub type Order { pub readonly patches: List<Int>, pub readonly beats: List<Beat> }
   // Every patch ripens, and only once.
   claim every patch in 0..@patches.size { @patches.count(other => other == patch) == 1 }
+  // The beats cut the patches into runs.
+  claim @beats.flat_map(beat => beat.patches) == @patches
+  claim every beat in @beats { beat.patches.size > 0 }
 
 // The patches take up all the turns, so there's no room for anything else.
 pub proof fn has_only_its_patches(order: Order) {
@@ -20,7 +26,7 @@ pub fn as_written(patch_count: Size) -> Order {
 
   var patches = List<Int>()
   for patch in 0..patch_count { patches.push(patch) }
-  Order { patches }
+  Order { patches, beats: one_by_one(patches) }
 }
 
 // It's none if a patch is left out or repeated.
@@ -33,14 +39,17 @@ pub fn checked(patches: [Int]) -> Order? {
     if patches.count(other => other == patch) != 1 { return none }
   }
 
-  Order { patches }
+  Order { patches, beats: one_by_one(patches) }
 }
+
+fn one_by_one(patches: [Int]) -> List<Beat> { patches.map(patch => Beat { patches: [patch] }) }
 
 // Patches with lower ranks go first, and those with the same rank go as they're written.
 pub fn by_rank(ranks: [Int]) -> Order {
   claim is_by_rank(result.patches, ranks)
 
-  Order { patches: as_written(ranks.size).patches.sorted_by(patch => ranks[patch]) }
+  patches = as_written(ranks.size).patches.sorted_by(patch => ranks[patch])
+  Order { patches, beats: one_by_one(patches) }
 }
 
 pub spec fn is_by_rank(patches: [Int], ranks: [Int]) -> Bool {
@@ -57,31 +66,68 @@ pub fn Order.is_as_written(self) -> Bool {
   @patches == as_written(@patches.size).patches
 }
 
-// Gives the patch that has one turn another, and keeps the rest in their order.
+// Gives the beat that has one turn another, and keeps the rest in their order.
 pub fn Order.move(edit self, from: Size, to: Size) {
-  require from < @patches.size and to < @patches.size
-  claim @patches.size == old @patches.size and @patches[to] == (old @patches)[from]
-  claim without(@patches, to) == without(old @patches, from)
+  require from < @beats.size and to < @beats.size
+  claim @beats.size == old @beats.size and @beats[to] == (old @beats)[from]
+  claim without(@beats, to) == without(old @beats, from)
+  claim @patches.size == old @patches.size
 
-  patch = @patches.remove(from)
-  @patches.insert(to, patch)
+  beat = @beats.remove(from)
+  @beats.insert(to, beat)
+  @patches = @beats.flat_map(it => it.patches)
 }
 
-pub spec fn without(patches: [Int], turn: Int) -> [Int] {
-  require 0 <= turn < patches.size
+pub spec fn without(beats: [Beat], turn: Int) -> [Beat] {
+  require 0 <= turn < beats.size
 
-  patches[..turn] + patches[turn + 1..]
+  beats[..turn] + beats[turn + 1..]
 }
 
-// A patch's caps begin to open at `start`, and its last ink has run at `end`.
-pub data Turn { patch: Int, start: Int, end: Int }
+// Makes one beat of this one and the next.
+pub fn Order.join(edit self, turn: Size) {
+  require turn + 1 < @beats.size
+  claim @patches == old @patches
+  claim is_parted(old @beats, @beats, turn)
+
+  later = @beats.remove(turn + 1)
+  @beats[turn].patches.extend(later.patches)
+}
+
+// Makes a beat of the first `count` patches of this one.
+pub fn Order.part(edit self, turn: Size, count: Size) {
+  require turn < @beats.size and 0 < count < @beats[turn].patches.size
+  claim @patches == old @patches
+  claim is_parted(@beats, old @beats, turn) and @beats[turn].patches.size == count
+
+  earlier = Beat { patches: @beats[turn].patches[..count] }
+  @beats[turn].patches.remove_range(0, count)
+  @beats.insert(turn, earlier)
+}
+
+// Whether `parted` is `joined` with one beat cut in two.
+pub spec fn is_parted(parted: [Beat], joined: [Beat], turn: Int) -> Bool {
+  0 <= turn < joined.size
+    and parted.size == joined.size + 1
+    and parted[..turn] == joined[..turn]
+    and parted[turn].patches + parted[turn + 1].patches == joined[turn].patches
+    and parted[turn + 2..] == joined[turn + 1..]
+}
+
+// A beat's caps begin to open at `start`, and its last ink has run at `end`.
+pub data Turn { beat: Beat, start: Int, end: Int }
 
 // `durations` has how long each patch takes to melt, in the order that they're written.
 pub fn Order.turns(self, durations: [Size], first_start: Int) -> List<Turn> {
-  claim result.map(turn => turn.patch) == @patches
-  claim every turn in result { turn.end - turn.start == durations[turn.patch] }
+  claim result.map(turn => turn.beat) == @beats
 
-  // No patch starts before those ahead of it can be read.
+  // A turn lasts as long as its slowest patch.
+  claim every turn in result {
+    (every patch in turn.beat.patches { durations[patch] <= turn.end - turn.start })
+      and any patch in turn.beat.patches { durations[patch] == turn.end - turn.start }
+  }
+
+  // No beat starts before those ahead of it can be read.
   claim every later in 0..result.size {
     every earlier in 0..later { result[earlier].end <= result[later].start }
   }
@@ -96,9 +142,10 @@ pub fn Order.turns(self, durations: [Size], first_start: Int) -> List<Turn> {
   }
 
   var turns = List<Turn>(), start = first_start
-  for patch in @patches {
-    turns.push(Turn { patch, start, end: start + durations[patch] })
-    start += durations[patch]
+  for beat in @beats {
+    length = beat.patches.map(patch => durations[patch]).max() else panic("no beat is empty")
+    turns.push(Turn { beat, start, end: start + length })
+    start += length
   }
 
   turns

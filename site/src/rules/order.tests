@@ -11,8 +11,21 @@ test "moving one patch keeps the others in their order" {
   expect order.patches == [3, 1, 2, 0]
 }
 
-test "each patch starts when the one before it has melted" {
-  order = checked([1, 0]) else panic("it's an order")
-  expect order.turns([30, 500], 7)
-    == [Turn { patch: 1, start: 7, end: 507 }, Turn { patch: 0, start: 507, end: 537 }]
+fn patches_by_beat(order: Order) -> List<List<Int>> { order.beats.map(beat => beat.patches) }
+
+test "neighbours are joined and parted, and a beat moves whole" {
+  var order = as_written(5)
+  for turn in [1, 2, 1] { order.join(turn) }
+  expect patches_by_beat(order) == [[0], [1, 2, 3, 4]]
+  order.part(1, 3)
+  order.move(1, 0)
+  expect patches_by_beat(order) == [[1, 2, 3], [0], [4]] and order.patches == [1, 2, 3, 0, 4]
+}
+
+test "each beat starts when the slowest patch of the one before it has melted" {
+  var order = checked([1, 0, 2]) else panic("it's an order")
+  expect order.turns([30, 500, 80], 7).map(it => (it.start, it.end))
+    == [(7, 507), (507, 537), (537, 617)]
+  order.join(1)
+  expect order.turns([30, 500, 80], 7).map(it => (it.start, it.end)) == [(7, 507), (507, 587)]
 }

@@ -41,8 +41,8 @@ pub fn grow(design: Design) -> Wall {
   claim result.thickness == design.thickness
   claim every letter in result.letters { is_measured(letter, result.thickness) }
 
-  // The patches take their turns in the order that was chosen, one at a time.
-  claim result.turns.map(turn => turn.patch) == design.order.patches
+  // The beats take their turns in the order that was chosen, one at a time.
+  claim result.turns.map(turn => turn.beat) == design.order.beats
   claim every later in 0..result.turns.size {
     every earlier in 0..later { result.turns[earlier].end <= result.turns[later].start }
   }
@@ -50,7 +50,7 @@ pub fn grow(design: Design) -> Wall {
   // Each letter has a turn, and its mushrooms melt within it.
   claim every letter in result.letters {
     any turn in result.turns {
-      turn.patch == letter.patch and melts_within(letter, turn.start, turn.end)
+      turn.beat.patches.has(letter.patch) and melts_within(letter, turn.start, turn.end)
     }
   }
 
@@ -82,7 +82,8 @@ pub fn grow(design: Design) -> Wall {
   // So far each patch has been timed as if it went first.
   turns = design.order.turns(durations, stillness_ms)
   for edit letter in letters {
-    turn = turns.first_where(it => it.patch == letter.patch) else panic("every patch has a turn")
+    turn = turns.first_where(it => it.beat.patches.has(letter.patch))
+      else panic("every patch has a turn")
     letter.postpone(turn.start)
   }
 
@@ -184,7 +185,9 @@ pub fn Wall.mushrooms(self) -> List<Mushroom> { @letters.flat_map(letter => lett
 pub fn Wall.measure(self) -> Int { @mushrooms().sum(it => it.drips.sum()) }
 
 // The melt is over when the last stalk has bowed.
-pub fn Wall.duration(self) -> Int { @turns.last().map(turn => turn.end + bowing_ms) else 0 }
+pub fn Wall.duration(self) -> Int {
+  if @turns.last() is some(turn) { turn.end + bowing_ms } else { 0 }
+}
 
 pub fn Wall.ledger(self, time: Int) -> Ledger {
   // The ink in the puddles always equals what the caps have lost.

@@ -26,6 +26,25 @@ test "when a turn ends, its patch has melted and the later ones haven't begun" {
   expect begun == done
 }
 
+fn starts(wall: Wall, patch: Int, from: Int) -> List<Int> {
+  letters = wall.letters.filter(letter => letter.patch == patch)
+  letters.flat_map(letter => letter.mushrooms.map(it => it.start - from))
+}
+
+test "a beat's words start together, and each melts as it does alone" {
+  var design = Design("I never said I love you", patches: [3, 4, 5, 0, 2, 1])
+  alone = grow(design)
+  for turn in [0, 0, 1] { design.join(turn) }
+  joined = grow(design)
+  expect joined.turns.map(turn => (turn.start + 50) / 100) == [12, 66, 118]
+  for turn in joined.turns {
+    for patch in turn.beat.patches {
+      own_turn = alone.turns.first_where(it => it.beat.patches == [patch]) else panic("it has one")
+      expect starts(joined, patch, turn.start) == starts(alone, patch, own_turn.start)
+    }
+  }
+}
+
 fn black_cells(wall: Wall, time: Int) -> Int {
   var enamel = Enamel()
   for mushroom in wall.letters[0].mushrooms {

@@ -176,8 +176,8 @@ section.ripening {
 
 .ripening .patches > li {
   max-width: 100%;
-  padding: 0.1rem 0.75rem 0.1rem 0.2rem;
-  gap: 0.1rem;
+  padding: 0.1rem 0.5rem 0.1rem 0.2rem;
+  gap: 0;
   border: 0;
   border-radius: 6px;
   background: #b7d69f;
@@ -187,7 +187,31 @@ section.ripening {
 .ripening .patches > li:has(.glaze-1) { background: #f5b8bf }
 .ripening .patches > li:has(.glaze-2) { background: #f6dd8b }
 
-.word { font: 700 1.1rem var(--font-heading); overflow-wrap: anywhere }
+.beat { display: flex; flex-wrap: wrap; min-width: 0 }
+.member { display: flex; align-items: center; min-width: 0; min-height: 2.25rem }
+.word { padding: 0.25rem; font: 700 1.1rem var(--font-heading); overflow-wrap: anywhere }
+
+.ripening .seam {
+  display: flex;
+  flex: none;
+  align-items: center;
+  justify-content: center;
+  width: var(--seam);
+  height: 2.25rem;
+  border-radius: 6px;
+  color: #5d5443;
+}
+
+.ripening .seam svg { width: 0.9rem; height: 0.9rem }
+@media (hover: hover) { .ripening .seam:hover { color: var(--berry) } }
+
+/* The button that would join two beats lies in the gap between their tiles. */
+.ripening .patches { --seam: 1.75rem; column-gap: var(--seam); padding-inline-end: var(--seam) }
+.ripening .patches > li:not(.lifted) { position: relative }
+.ripening .seam.open { position: absolute; inset-inline-start: 100% }
+
+/* While a beat is in the air, a press says where to put it down. */
+.patches:has(.lifted) .seam { visibility: hidden }
 
 .readings li { display: flex; align-items: baseline; gap: 0.45rem; color: var(--muted-foreground) }
 .readings li + li::before { content: "→" / "" }
@@ -200,6 +224,8 @@ section.ripening {
   white-space: normal;
   overflow-wrap: anywhere;
 }
+
+.readings b { color: var(--ink) }
 
 .readings button:is(:hover, [aria-current]) {
   color: var(--ink);

@@ -80,10 +80,10 @@ test "whichever control a key is pressed on, the focus stays there, or goes from
   key = each("enter", "space", "escape")
   controls: List<Text> = [
     "Your phrase", "Zoom in", "Zoom out", "Show all", css(".transport button"),
-    "Scrub through the melt", css(".patches li:nth-child(1) button"),
-    css(".patches li:nth-child(2) button"), css(".readings li:first-child button"),
+    "Scrub through the melt", "Move .", "Move -",
+    css(".readings li:first-child button"),
     css(".readings li:last-child button"), "Previous cap", "Next cap", "Let go", "Thickness",
-    "Wide", "Tall", "Save the poster", "Copy a link", "Try another",
+    "Wide", "Tall", "Save the poster", "Copy a link", css(".seam"), "Try another",
   ]
   tab = open_with(". -")
   tab.click("Next cap")

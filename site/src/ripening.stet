@@ -1,5 +1,7 @@
 // Choosing which patches ripen first, and what the wall will say along the way.
+import icons { Icon }
 import extra/sortable { Sortable }
+import ./rules/order { Beat }
 import ./rules/wall { bowing_ms }
 import ./studio
 
@@ -12,25 +14,54 @@ pub view Ripening() {
   }
 
   <section class="ripening" aria-label="Ripening">
-    <h2>"Ripens" <small>"Drag to reorder"</small></h2>
+    <h2>"Ripens" <small>"Drag, join or part"</small></h2>
     <Sortable
       class="patches"
-      label="The patches, in the order that they ripen"
+      label="The beats, in the order that they ripen"
       flow={:across}
       items={studio.chosen.order.beats}
       id={beat => beat.patches[0]}
       name={beat => words_of(beat.patches)}
       on.move={studio.move_beat(value.from.index, value.to.index)}
     >
-      view row(beat) {
-        for patch in beat.patches {
-          <span class="word glaze-{patch % 3}">{word_of(patch)}</span>
-        }
-      }
+      view row(beat) { <Words beat={beat}/> }
     </Sortable>
     <h2>"Reads"</h2>
     <Readings/>
   </section>
+}
+
+// One button joins a word to the next and parts them again, so it keeps the focus as it does
+// either.
+view Words(beat: Beat) {
+  beats = studio.chosen.order.beats
+  turn = beats.find(beat) else return
+
+  <span class="beat glaze-{beat.patches[0] % 3}">
+    for i, patch in beat.patches key patch {
+      is_joined = i + 1 < beat.patches.size
+      next = if is_joined { beat.patches.get(i + 1) } else { beats.get(turn + 1)?.patches[0] }
+      <span class="member">
+        <span class="word">{word_of(patch)}</span>
+        if next is some(neighbour) {
+          label = seam_label(is_joined, word_of(patch), word_of(neighbour))
+          <button
+            class="plain seam"
+            class.open={not is_joined}
+            aria-label={label}
+            title={label}
+            on.click={if is_joined { studio.part(turn, i + 1) } else { studio.join(turn) }}
+          >
+            <Icon name={if is_joined { icons.scissors } else { icons.link_2 }}/>
+          </button>
+        }
+      </span>
+    }
+  </span>
+}
+
+fn seam_label(is_joined: Bool, word: Str, next: Str) -> Text {
+  if is_joined { "Part {word} from {next}" } else { "Join {word} and {next}" }
 }
 
 // The list may still ask about a patch that has just been deleted from the phrase.
@@ -48,7 +79,10 @@ view Readings() {
           aria-current={if i + 1 == @turns_over { "step" }}
           on.click={studio.scrub_to(turn.end + bowing_ms)}
         >
-          {words_of(studio.chosen.reading(i))}
+          for place, patch in studio.chosen.reading(i) key patch {
+            if place > 0 { " " }
+            if turn.beat.patches.has(patch) { <b>{word_of(patch)}</b> } else { {word_of(patch)} }
+          }
         </button>
       </li>
     }

@@ -1,12 +1,10 @@
 import test_tabs { BrowserTab, css, open_tab }
-import ./visits { amounts, area_inside, drawn, open_with, scrub }
+import ./visits { amounts, area_inside, drawn, open_with, readings, scrub }
 
 with test_tabs
 
-fn readings(tab: BrowserTab) -> List<Text> { tab.texts(css(".readings button")) }
-
 fn lift(tab: BrowserTab, place: Int) {
-  tab.press_in(css(".patches li:nth-child({place}) button"), "space")
+  tab.press_in(css(".patches li:nth-child({place}) > button"), "space")
 }
 
 fn has_ink(tab: BrowserTab, letter: Int) -> Bool {

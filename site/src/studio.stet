@@ -87,6 +87,16 @@ pub fn move_beat(from: Size, to: Size) {
   scrub_to(0)
 }
 
+pub fn join(turn: Size) {
+  @chosen.join(turn)
+  scrub_to(0)
+}
+
+pub fn part(turn: Size, count: Size) {
+  @chosen.part(turn, count)
+  scrub_to(0)
+}
+
 pub fn thicken(thickness: Thickness) { @chosen.thickness = thickness }
 
 pub fn reshape(format: Format) { @chosen.format = format }

@@ -15,6 +15,8 @@ pub fn scrub_to_end(tab: BrowserTab) {
   tab.type("Scrub through the melt", tab.attribute("Scrub through the melt", "max") else "")
 }
 
+pub fn readings(tab: BrowserTab) -> List<Text> { tab.texts(css(".readings button")) }
+
 // The figures that are shown in these elements.
 pub fn amounts(tab: BrowserTab, selector: Str) -> List<Int> {
   tab.texts(css(selector))

@@ -30,6 +30,11 @@ main {
   main :is(.transport, .ripening) { margin: 0 }
   main section.ripening { grid-template-columns: minmax(0, 1fr) }
 
+  /* Each reading has a line to itself, with the holds in a column beside them. */
+  main .readings li { flex: 1 0 100%; align-items: center; max-width: 100%; min-height: 2.25rem }
+  main .readings li + li::before { content: none }
+  main .readings select { margin-inline-start: auto; height: 2.25rem }
+
   /* The zoom buttons and the tag have a strip below the wall, where they hide no lettering. */
   .frame .zoomable { padding-bottom: 3rem }
 }
@@ -225,6 +230,19 @@ section.ripening {
   overflow-wrap: anywhere;
 }
 
+.readings select {
+  flex: none;
+  width: auto;
+  height: 1.9rem;
+  min-height: 0;
+  padding-block: 0;
+  border-color: var(--rule);
+  background-color: transparent;
+  color: inherit;
+  font-size: 0.82rem;
+}
+
+.readings select.held { background-color: #efe6cf; color: var(--ink); font-weight: 600 }
 .readings b { color: var(--ink) }
 
 .readings button:is(:hover, [aria-current]) {

@@ -82,7 +82,8 @@ test "whichever control a key is pressed on, the focus stays there, or goes from
     "Your phrase", "Zoom in", "Zoom out", "Show all", css(".transport button"),
     "Scrub through the melt", "Move .", "Move -",
     css(".readings li:first-child button"),
-    css(".readings li:last-child button"), "Previous cap", "Next cap", "Let go", "Thickness",
+    css(".readings li:last-child button"), "Hold “.”", "Previous cap", "Next cap", "Let go",
+    "Thickness",
     "Wide", "Tall", "Save the poster", "Copy a link", css(".seam"), "Try another",
   ]
   tab = open_with(". -")

@@ -1,7 +1,7 @@
 // Choosing which patches ripen first, and what the wall will say along the way.
 import icons { Icon }
 import extra/sortable { Sortable }
-import ./rules/order { Beat }
+import ./rules/order { Beat, Hold, longest_hold }
 import ./rules/wall { bowing_ms }
 import ./studio
 
@@ -69,7 +69,7 @@ fn word_of(patch: Int) -> Text { studio.chosen.phrase.words.get(patch)?.text els
 
 fn words_of(patches: [Int]) -> Text { patches.map(patch => word_of(patch)).join(" ") }
 
-// Pressing a reading goes to the moment when the wall says it.
+// Pressing a reading goes to the moment when the wall says it, which is where its hold starts.
 view Readings() {
   <ol class="readings">
     for i, turn in studio.grown.turns key i {
@@ -84,7 +84,21 @@ view Readings() {
             if turn.beat.patches.has(patch) { <b>{word_of(patch)}</b> } else { {word_of(patch)} }
           }
         </button>
+        if i + 1 < studio.grown.turns.size { <HoldChooser turn={i} hold={turn.beat.hold}/> }
       </li>
     }
   </ol>
+}
+
+view HoldChooser(turn: Size, hold: Hold) {
+  <select
+    class.held={hold > 0}
+    aria-label="Hold “{words_of(studio.chosen.reading(turn))}”"
+    value={Int(hold)}
+    on.change={studio.hold(turn, Hold.of(value) else return)}
+  >
+    for seconds in 0..=longest_hold {
+      <option value={seconds}>if seconds == 0 { "No hold" } else { "Hold {seconds} s" }</option>
+    }
+  </select>
 }

@@ -78,6 +78,90 @@ test "a finger joins, parts and moves beats" {
   expect readings(tab) == ["b c", "a b c"] and tab.is_visible("Part b from c")
 }
 
+fn open_held() -> BrowserTab {
+  tab = open_joined()
+  tab.type("Hold “I love you”", "Hold 2 s")
+  tab.type("Hold “I said I love you”", "Hold 3 s")
+  tab
+}
+
+// Each reading, followed by its hold if it has one.
+fn script(tab: BrowserTab) -> List<Text> {
+  readings(tab).map(reading => {
+    chooser = "Hold “{reading}”"
+    hold = if tab.is_visible(chooser) { tab.value(chooser) } else { "0" }
+    if hold == "0" { reading } else { "{reading} ({hold})" }
+  })
+}
+
+const held_script: List<Text> = [
+  "I love you (2)",
+  "I said I love you (3)",
+  "I never said I love you",
+]
+
+// The paths of the wall's stalks, hollows and puddles, one from each mushroom.
+fn look(tab: BrowserTab) -> List<Text> {
+  var paths = List<Text>()
+  for layer in ["stalks", "hollows", "puddles"] {
+    for letter in 1..=tab.count(css("#wall .{layer} > g")) {
+      family = "#wall .{layer} > g:nth-child({letter})"
+      for member in 1..=tab.count(css("{family} > g")) {
+        first = css("{family} > g:nth-child({member}) > :first-child")
+        paths.push(tab.attribute(first, "d") else panic("a path"))
+      }
+    }
+  }
+
+  paths
+}
+
+test "the wall stands still through each hold, and pressing a reading goes to its start" {
+  set_time_limit(3m)
+  tab = open_held()
+  expect script(tab) == held_script and length(tab) == "25.5"
+  (reading, from, to, shown) = each((1, 7700, 9700, "7.7"), (2, 16_000, 19_000, "16.0"))
+  tab.click(css(".readings li:nth-child({reading}) button"))
+  expect clock(tab) == "{shown} of 25.5"
+  still = look(tab)
+
+  // Each mushroom has a delay of its own, and the first of "I said" waits 287 ms.
+  for (ms, is_still) in [(from - 200, false), (to - 50, true), (to + 500, false)] {
+    scrub(tab, ms)
+    expect (look(tab) == still) == is_still
+  }
+}
+
+test "changing a hold restarts the melt, and the keyboard keeps its place" {
+  tab = open_tab("/?say=a+b")
+  scrub(tab, 4000)
+  tab.press_in("Hold “a”", "down")
+  expect script(tab) == ["a (1)", "a b"] and tab.is_focused("Hold “a”")
+  expect amounts(tab, ".totals dd")[1] == 0
+  expect tab.texts(css(".readings option")).size == 11
+}
+
+fn move_by_keys(tab: BrowserTab, handle: Str, keys: [Str]) {
+  tab.press_in(handle, "space")
+  for key in keys { tab.press(key) }
+  tab.press("space")
+  expect tab.is_focused(handle)
+}
+
+test "a hold stays with the later part, and is remembered while its beat is last" {
+  set_time_limit(3m)
+  tab = open_held()
+  tab.click("Part love from you")
+  expect script(tab) == ["I love"] + held_script and length(tab) == "30.6"
+  tab.click("Join love and you")
+  expect length(tab) == "25.5"
+  move_by_keys(tab, "Move never", ["left", "left"])
+  expect script(tab) == ["never", "never I love you (2)", "I never said I love you"]
+  expect length(tab) == "21.4" and tab.count(css(".readings select")) == 2
+  move_by_keys(tab, "Move never", ["right", "right"])
+  expect script(tab) == held_script and length(tab) == "25.5"
+}
+
 const fourteen = "I do not think that I will ever be able to stop loving you"
 
 fn ink_at_end(tab: BrowserTab) -> List<Int> {
@@ -94,6 +178,6 @@ test "fourteen words are joined by keyboard alone, and end with the same ink" {
     for key in ["enter", "tab"] { tab.press(key) }
   }
 
-  expect readings(tab) == [fourteen]
+  expect readings(tab) == [fourteen] and tab.count(css(".readings select")) == 0
   expect length(tab) == "8.0" and ink_at_end(tab) == [0, 545_915]
 }

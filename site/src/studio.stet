@@ -4,6 +4,7 @@ import ./link
 import ./rules/design { Design }
 import ./rules/hollow { Thickness }
 import ./rules/layout { Format }
+import ./rules/order { Hold }
 import ./rules/pick { Pick }
 import ./rules/samples
 import ./rules/wall { grow }
@@ -94,6 +95,11 @@ pub fn join(turn: Size) {
 
 pub fn part(turn: Size, count: Size) {
   @chosen.part(turn, count)
+  scrub_to(0)
+}
+
+pub fn hold(turn: Size, seconds: Hold) {
+  @chosen.hold(turn, seconds)
   scrub_to(0)
 }
 

@@ -3,7 +3,7 @@ import unicode
 import ./choice { Choice }
 import ./hollow { Thickness }
 import ./layout { Format }
-import ./order { Order }
+import ./order { Hold, Order }
 import ./phrase { Phrase }
 
 pub type Design {
@@ -81,10 +81,19 @@ pub fn Design.join(edit self, turn: Size) {
 pub fn Design.part(edit self, turn: Size, count: Size) {
   require turn < @order.beats.size and 0 < count < @order.beats[turn].patches.size
   claim order.is_parted(@order.beats, old @order.beats, turn)
-  claim @order.beats[turn].patches.size == count
+  claim @order.beats[turn].patches.size == count and @order.beats[turn].hold == 0
   claim @has_its_choice()
 
   @order.part(turn, count)
+  @choice = Choice(@text, @phrase.words, @order)
+}
+
+pub fn Design.hold(edit self, turn: Size, hold: Hold) {
+  require turn < @order.beats.size
+  claim order.is_held(old @order.beats, @order.beats, turn, hold)
+  claim @has_its_choice()
+
+  @order.hold(turn, hold)
   @choice = Choice(@text, @phrase.words, @order)
 }
 

@@ -1,8 +1,12 @@
 // The order in which the patches ripen. A patch is one word, and is known by its place in the
 // phrase.
 
-// Patches that start together.
-pub data Beat { patches: List<Int> }
+// In whole seconds.
+pub const longest_hold = 10
+pub type Hold = Int where 0 <= it <= longest_hold
+
+// Patches that start together, and how long the wall then stands still.
+pub data Beat { patches: List<Int>, hold: Hold = 0 }
 
 pub type Order { pub readonly patches: List<Int>, pub readonly beats: List<Beat> }
   // Every patch ripens, and only once.
@@ -84,7 +88,7 @@ pub spec fn without(beats: [Beat], turn: Int) -> [Beat] {
   beats[..turn] + beats[turn + 1..]
 }
 
-// Makes one beat of this one and the next.
+// Makes one beat of this one and the next, with the next one's hold.
 pub fn Order.join(edit self, turn: Size) {
   require turn + 1 < @beats.size
   claim @patches == old @patches
@@ -92,17 +96,34 @@ pub fn Order.join(edit self, turn: Size) {
 
   later = @beats.remove(turn + 1)
   @beats[turn].patches.extend(later.patches)
+  @beats[turn].hold = later.hold
 }
 
-// Makes a beat of the first `count` patches of this one.
+// Makes a beat of the first `count` patches of this one. The rest keep the hold.
 pub fn Order.part(edit self, turn: Size, count: Size) {
   require turn < @beats.size and 0 < count < @beats[turn].patches.size
   claim @patches == old @patches
   claim is_parted(@beats, old @beats, turn) and @beats[turn].patches.size == count
+  claim @beats[turn].hold == 0
 
   earlier = Beat { patches: @beats[turn].patches[..count] }
   @beats[turn].patches.remove_range(0, count)
   @beats.insert(turn, earlier)
+}
+
+pub fn Order.hold(edit self, turn: Size, hold: Hold) {
+  require turn < @beats.size
+  claim @patches == old @patches and is_held(old @beats, @beats, turn, hold)
+
+  @beats[turn].hold = hold
+}
+
+// Whether `after` is `before` with this hold on one beat.
+pub spec fn is_held(before: [Beat], after: [Beat], turn: Int, hold: Hold) -> Bool {
+  after.size == before.size and every i, beat in after {
+    beat.patches == before[i].patches
+      and beat.hold == (if i == turn { hold } else { before[i].hold })
+  }
 }
 
 // Whether `parted` is `joined` with one beat cut in two.
@@ -111,14 +132,16 @@ pub spec fn is_parted(parted: [Beat], joined: [Beat], turn: Int) -> Bool {
     and parted.size == joined.size + 1
     and parted[..turn] == joined[..turn]
     and parted[turn].patches + parted[turn + 1].patches == joined[turn].patches
+    and parted[turn + 1].hold == joined[turn].hold
     and parted[turn + 2..] == joined[turn + 1..]
 }
 
 // A beat's caps begin to open at `start`, and its last ink has run at `end`.
 pub data Turn { beat: Beat, start: Int, end: Int }
 
-// `durations` has how long each patch takes to melt, in the order that they're written.
-pub fn Order.turns(self, durations: [Size], first_start: Int) -> List<Turn> {
+// `durations` has how long each patch takes to melt, in the order that they're written. A hold
+// begins once the stalks have had `bowing` to come to rest.
+pub fn Order.turns(self, durations: [Size], first_start: Int, bowing: Size) -> List<Turn> {
   claim result.map(turn => turn.beat) == @beats
 
   // A turn lasts as long as its slowest patch.
@@ -132,10 +155,9 @@ pub fn Order.turns(self, durations: [Size], first_start: Int) -> List<Turn> {
     every earlier in 0..later { result[earlier].end <= result[later].start }
   }
 
-  // The turns follow one another from `first_start`, with no pause.
-  claim every i, turn in result {
-    turn.start == (if i == 0 { first_start } else { result[i - 1].end })
-  }
+  // The turns follow one another from `first_start`, with no pause but for their holds.
+  claim result.is_empty() or result[0].start == first_start
+  claim every i in 1..result.size { follows(result[i - 1], result[i], bowing) }
 
   claim every turn in result {
     first_start <= turn.start and turn.end <= result[result.size - 1].end
@@ -146,7 +168,12 @@ pub fn Order.turns(self, durations: [Size], first_start: Int) -> List<Turn> {
     length = beat.patches.map(patch => durations[patch]).max() else panic("no beat is empty")
     turns.push(Turn { beat, start, end: start + length })
     start += length
+    if beat.hold > 0 { start += bowing + 1000 * beat.hold }
   }
 
   turns
+}
+
+pub spec fn follows(turn: Turn, next: Turn, bowing: Int) -> Bool {
+  next.start == turn.end + (if turn.beat.hold == 0 { 0 } else { bowing + 1000 * turn.beat.hold })
 }

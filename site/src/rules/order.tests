@@ -24,8 +24,19 @@ test "neighbours are joined and parted, and a beat moves whole" {
 
 test "each beat starts when the slowest patch of the one before it has melted" {
   var order = checked([1, 0, 2]) else panic("it's an order")
-  expect order.turns([30, 500, 80], 7).map(it => (it.start, it.end))
+  expect order.turns([30, 500, 80], 7, 100).map(it => (it.start, it.end))
     == [(7, 507), (507, 537), (537, 617)]
   order.join(1)
-  expect order.turns([30, 500, 80], 7).map(it => (it.start, it.end)) == [(7, 507), (507, 587)]
+  expect order.turns([30, 500, 80], 7, 100).map(it => (it.start, it.end)) == [(7, 507), (507, 587)]
+}
+
+test "a hold comes after the bows, and goes to the later beat in a join or a parting" {
+  var order = as_written(3)
+  order.hold(0, 2)
+  order.hold(1, 10)
+  expect order.turns([30, 500, 80], 7, 100).map(it => it.start) == [7, 2137, 12_737]
+  order.join(0)
+  expect order.beats.map(it => it.hold) == [10, 0]
+  order.part(0, 1)
+  expect order.beats.map(it => it.hold) == [0, 10, 0]
 }

@@ -47,6 +47,12 @@ pub fn grow(design: Design) -> Wall {
     every earlier in 0..later { result.turns[earlier].end <= result.turns[later].start }
   }
 
+  // Each starts as soon as the one before it ends, or else after that one's bows and its hold.
+  claim result.turns.is_empty() or result.turns[0].start == stillness_ms
+  claim every i in 1..result.turns.size {
+    order.follows(result.turns[i - 1], result.turns[i], bowing_ms)
+  }
+
   // Each letter has a turn, and its mushrooms melt within it.
   claim every letter in result.letters {
     any turn in result.turns {
@@ -80,7 +86,7 @@ pub fn grow(design: Design) -> Wall {
   }
 
   // So far each patch has been timed as if it went first.
-  turns = design.order.turns(durations, stillness_ms)
+  turns = design.order.turns(durations, stillness_ms, bowing_ms)
   for edit letter in letters {
     turn = turns.first_where(it => it.beat.patches.has(letter.patch))
       else panic("every patch has a turn")

@@ -115,13 +115,14 @@ h1 {
 }
 
 .transport button { width: 6.5rem }
-.transport input { flex: 1 1 11rem; width: auto }
+.transport input { flex: 1 1 5rem; width: auto }
 
 .figures { display: flex; gap: 1rem; margin: 0 }
 .figures dt { font-size: 0.75rem; color: var(--muted-foreground) }
 .figures dd { margin: 0; font-weight: 600; font-variant-numeric: tabular-nums; white-space: nowrap }
 
 /* The widths are fixed, so that the slider doesn't move under the pointer as the figures change. */
+.clock { width: 6.6rem; font-size: 0.875rem; font-variant-numeric: tabular-nums; white-space: nowrap }
 .totals div { width: 6.4rem }
 
 /* The card keeps its height, so that touching a cap doesn't move the controls below it. */
@@ -157,6 +158,9 @@ h1 {
 
 .setting output { text-align: end; font-weight: 600; font-variant-numeric: tabular-nums }
 .setting .segmented { justify-self: start; background: #efe6cf }
+
+.pace { margin-top: -0.4rem }
+.pace .segmented { grid-column: span 2 }
 
 .ripening { margin: 0.8rem 0 0 }
 

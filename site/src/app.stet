@@ -6,7 +6,7 @@ import ./picture { Picture }
 import ./ripening { Ripening }
 import ./specimen { Specimen }
 import ./studio
-import ./transport { Transport }
+import ./transport { PaceChooser, Transport }
 
 view Page() {
   <main class="light" on.keydown.escape={studio.touch(none)}>
@@ -25,6 +25,7 @@ view Page() {
     <div class="desk">
       <Specimen/>
       <Lettering/>
+      <PaceChooser/>
       <Keeping/>
     </div>
     <toasts.ToastList/>

@@ -84,7 +84,8 @@ test "whichever control a key is pressed on, the focus stays there, or goes from
     css(".readings li:first-child button"),
     css(".readings li:last-child button"), "Hold “.”", "Previous cap", "Next cap", "Let go",
     "Thickness",
-    "Wide", "Tall", "Save the poster", "Copy a link", css(".seam"), "Try another",
+    "Wide", "Tall", "½×", "1×", "1½×", "2×", "Save the poster", "Copy a link", css(".seam"),
+    "Try another",
   ]
   tab = open_with(". -")
   tab.click("Next cap")

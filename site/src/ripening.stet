@@ -77,7 +77,7 @@ view Readings() {
         <button
           class="plain"
           aria-current={if i + 1 == @turns_over { "step" }}
-          on.click={studio.scrub_to(turn.end + bowing_ms)}
+          on.click={studio.scrub_to(studio.timing.ticks_at(turn.end + bowing_ms))}
         >
           for place, patch in studio.chosen.reading(i) key patch {
             if place > 0 { " " }

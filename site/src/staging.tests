@@ -1,17 +1,15 @@
 // Beats, holds and pace, as they're set and seen on the page.
 import test_tabs { BrowserTab, css, open_blank_tab, open_tab, wait }
-import ./visits { amounts, readings, scrub, scrub_to_end }
+import ./visits { amounts, numbers_in, readings, scrub, scrub_to_end }
 
 with test_tabs
 
 const old_link = "/?say=I+never+said+I+love+you&order=3-4-5-0-2-1"
 
-// The time and the length, in seconds.
-fn clock(tab: BrowserTab) -> Text {
-  (tab.attribute("Scrub through the melt", "aria-valuetext") else "").replace(" seconds", "")
-}
+fn clock(tab: BrowserTab) -> Text { tab.texts(css(".clock"))[0] }
 
-fn length(tab: BrowserTab) -> Text { clock(tab).cut_text(" of ").1 else "" }
+// In seconds.
+fn length(tab: BrowserTab) -> Text { clock(tab).split(' ').list()[2] }
 
 fn open_joined() -> BrowserTab {
   tab = open_tab(old_link)
@@ -122,7 +120,7 @@ test "the wall stands still through each hold, and pressing a reading goes to it
   expect script(tab) == held_script and length(tab) == "25.5"
   (reading, from, to, shown) = each((1, 7700, 9700, "7.7"), (2, 16_000, 19_000, "16.0"))
   tab.click(css(".readings li:nth-child({reading}) button"))
-  expect clock(tab) == "{shown} of 25.5"
+  expect clock(tab) == "{shown} of 25.5 s"
   still = look(tab)
 
   // Each mushroom has a delay of its own, and the first of "I said" waits 287 ms.
@@ -160,6 +158,49 @@ test "a hold stays with the later part, and is remembered while its beat is last
   expect length(tab) == "21.4" and tab.count(css(".readings select")) == 2
   move_by_keys(tab, "Move never", ["right", "right"])
   expect script(tab) == held_script and length(tab) == "25.5"
+}
+
+test "the pace changes how long the melt takes, but not its opening or its holds" {
+  set_time_limit(3m)
+  tab = open_held()
+  for (pace, seconds) in [("½×", "44.8"), ("1½×", "19.1"), ("2×", "15.9")] {
+    tab.click(pace)
+    expect length(tab) == seconds and tab.texts(css(".pace [aria-pressed=true]")) == [pace]
+  }
+
+  tab.click(css(".readings li:first-child button"))
+  expect clock(tab) == "4.4 of 15.9 s"
+  expect tab.attribute("Scrub through the melt", "aria-valuetext") == "4.4 of 15.9 seconds"
+  still = look(tab)
+  for (ms, is_still) in [(4350, false), (6400, true), (6700, false)] {
+    scrub(tab, ms)
+    expect (look(tab) == still) == is_still
+  }
+}
+
+test "changing the pace while a word drips leaves the wall and its ink as they are" {
+  set_time_limit(3m)
+  tab = open_held()
+  scrub(tab, 12_400)
+  (wall, ink) = (look(tab), amounts(tab, ".totals dd"))
+  for pace in ["1½×", "½×", "2×", "1×"] {
+    tab.click(pace)
+    expect look(tab) == wall and amounts(tab, ".totals dd") == ink and tab.is_visible("Melt")
+  }
+
+  expect clock(tab) == "12.4 of 25.5 s"
+}
+
+test "a melt that's playing goes on from where it is, at the new pace" {
+  tab = open_tab("/?say=-")
+  tab.set_frame_rate(10)
+  wait(3s)
+  ink = amounts(tab, ".totals dd")
+  tab.click("½×")
+  expect ink[1] > 0 and amounts(tab, ".totals dd") == ink and tab.is_visible("Pause")
+  before = numbers_in(clock(tab))[0]
+  wait(2s)
+  expect numbers_in(clock(tab))[0].is_near(before + 2.0, 0.11)
 }
 
 const fourteen = "I do not think that I will ever be able to stop loving you"

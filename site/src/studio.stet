@@ -7,18 +7,24 @@ import ./rules/layout { Format }
 import ./rules/order { Hold }
 import ./rules/pick { Pick }
 import ./rules/samples
+import ./rules/tempo { Pace, Tempo, ticks_per_ms }
 import ./rules/wall { grow }
 
 // A hidden tab gets no frames, and shouldn't skip ahead when it's shown again.
 const longest_frame_ms = 250
 
 pub var chosen = link.design_in_address()
+pub var pace = Pace.usual
 pub var picked: Pick? = none
-pub var time = 0
 pub var is_playing = is_motion_welcome()
 
+// How far the melt has got, in real time. `time` is the wall's own.
+pub var ticks = 0
+
 pub live grown = grow(@chosen)
-pub live is_over = @time >= @grown.duration()
+pub live timing = Tempo(@grown, @pace)
+pub live time = @timing.time_at(@ticks)
+pub live is_over = @ticks >= @timing.length()
 
 fn is_motion_welcome() -> Bool { not Window.matches_media("(prefers-reduced-motion: reduce)") }
 
@@ -40,7 +46,8 @@ task melt {
   var last_frame = (await Window.next_frame()).to_int_clamped()
   while not @is_over {
     frame = (await Window.next_frame()).to_int_clamped()
-    @time = min(@time + min(frame - last_frame, longest_frame_ms), @grown.duration())
+    passed = min(frame - last_frame, longest_frame_ms) * ticks_per_ms
+    @ticks = min(@ticks + passed, @timing.length())
     last_frame = frame
   }
 
@@ -48,7 +55,7 @@ task melt {
 }
 
 pub fn play_from_start() {
-  @time = 0
+  @ticks = 0
   @is_playing = not @is_over
 }
 
@@ -58,7 +65,7 @@ pub fn play_or_pause() {
 
 pub fn scrub_to(moment: Int) {
   @is_playing = false
-  @time = moment.clamp(0, @grown.duration())
+  @ticks = moment.clamp(0, @timing.length())
 }
 
 // New words come up as a fresh crowd, which waits to be told to melt.
@@ -79,7 +86,7 @@ pub fn try_another() {
 fn begin(take other: Design) {
   @chosen = other
   @picked = none
-  @time = 0
+  @ticks = 0
   @is_playing = is_motion_welcome()
 }
 
@@ -101,6 +108,12 @@ pub fn part(turn: Size, count: Size) {
 pub fn hold(turn: Size, seconds: Hold) {
   @chosen.hold(turn, seconds)
   scrub_to(0)
+}
+
+pub fn set_pace(other: Pace) {
+  shown = @time
+  @pace = other
+  @ticks = @timing.ticks_at(shown)
 }
 
 pub fn thicken(thickness: Thickness) { @chosen.thickness = thickness }

@@ -1,9 +1,10 @@
 // Playing and scrubbing the melt, and where the ink is at that moment.
 import icons { Icon }
+import ./rules/tempo { Pace, ticks_per_ms }
 import ./studio
 
 pub view Transport() {
-  duration = studio.grown.duration()
+  duration = studio.timing.length()
 
   <div class="transport">
     <button class="primary" disabled={duration == 0} on.click={studio.play_or_pause()}>
@@ -19,24 +20,38 @@ pub view Transport() {
       }
     </button>
     <Scrubber duration={duration}/>
+    <span class="clock" aria-hidden="true">"{seconds(studio.ticks)} of {seconds(duration)} s"</span>
     <Totals/>
   </div>
 }
 
 // The slider counts in steps, so that an arrow key moves it far enough to see.
-const step_ms = 50
+const step = 50 * ticks_per_ms
 
 view Scrubber(duration: Int) {
   <input
     type="range"
     aria-label="Scrub through the melt"
-    aria-valuetext="{seconds(studio.time)} of {seconds(duration)} seconds"
+    aria-valuetext="{seconds(studio.ticks)} of {seconds(duration)} seconds"
     min="0"
-    max={duration.ceil_div(step_ms)}
+    max={duration.ceil_div(step)}
     disabled={duration == 0}
-    value={studio.time.ceil_div(step_ms)}
-    on.input={studio.scrub_to(value * step_ms)}
+    value={studio.ticks.ceil_div(step)}
+    on.input={studio.scrub_to(value * step)}
   />
+}
+
+pub view PaceChooser() {
+  <div class="setting pace">
+    <span id="pace">"Pace"</span>
+    <div class="segmented" role="group" aria-labelledby="pace">
+      for pace in Pace.all {
+        <button aria-pressed={studio.pace == pace} on.click={studio.set_pace(pace)}>
+          "{pace.label}×"
+        </button>
+      }
+    </div>
+  </div>
 }
 
 view Totals() {
@@ -50,4 +65,4 @@ view Totals() {
 
 pub fn microlitres(ink: Int) -> Text { "{ink.with_commas()} µL" }
 
-fn seconds(ms: Int) -> Text { (F64(ms) / 1000.0).to_fixed(1) }
+fn seconds(ticks: Int) -> Text { (tempo.to_ms(ticks) / 1000.0).to_fixed(1) }

@@ -1,5 +1,5 @@
 // A design, grown: every mushroom with its ink and its place in the melt. Times are milliseconds
-// from the start of the melt.
+// from the start of the melt, at pace 1.
 import ./design { Design }
 import ./drips
 import ./family
@@ -32,6 +32,9 @@ pub data Wall {
 }
 
 pub data Ledger { in_caps: Int = 0, in_puddles: Int = 0 }
+
+// Nothing on the wall moves from `start` to `end`.
+pub data Still { start: Int, end: Int }
 
 pub fn grow(design: Design) -> Wall {
   // The wall spells the phrase, and each letter is in the patch of its own word.
@@ -193,6 +196,17 @@ pub fn Wall.measure(self) -> Int { @mushrooms().sum(it => it.drips.sum()) }
 // The melt is over when the last stalk has bowed.
 pub fn Wall.duration(self) -> Int {
   if @turns.last() is some(turn) { turn.end + bowing_ms } else { 0 }
+}
+
+// The opening, and each hold.
+pub fn Wall.stills(self) -> List<Still> {
+  var stills: List<Still> = [Still { start: 0, end: stillness_ms }]
+  for i in 1..@turns.size {
+    if @turns[i - 1].beat.hold == 0 { continue }
+    stills.push(Still { start: @turns[i - 1].end + bowing_ms, end: @turns[i].start })
+  }
+
+  stills
 }
 
 pub fn Wall.ledger(self, time: Int) -> Ledger {

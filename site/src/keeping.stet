@@ -30,7 +30,7 @@ action copy_link() {
 
 fn save_poster() {
   title = studio.chosen.phrase.words.map(word => word.text).join(" ")
-  svg = poster.write(studio.grown, title)
+  svg = poster.write(studio.grown, title, pace: studio.pace)
   Files.download(Files.from_bytes(poster.file_name(title), "image/svg+xml", svg.bytes))
   toasts.show("Your poster is an animated SVG. Open it in a browser to watch it melt.")
 }

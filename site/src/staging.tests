@@ -203,6 +203,17 @@ test "a melt that's playing goes on from where it is, at the new pace" {
   expect numbers_in(clock(tab))[0].is_near(before + 2.0, 0.11)
 }
 
+test "the poster's loop has the beats, holds and pace, and four real seconds of rest" {
+  set_time_limit(3m)
+  tab = open_held()
+  (pace, seconds) = each(("1×", "29.5"), ("2×", "19.9"))
+  tab.click(pace)
+  tab.click("Save the poster")
+  svg = tab.downloads()[0].text()
+  loop_ms = numbers_in((svg.cut_text("melt.end' dur='").1 else "").cut('m').0)[0]
+  expect (loop_ms / 1000.0).to_fixed(1) == seconds
+}
+
 const fourteen = "I do not think that I will ever be able to stop loving you"
 
 fn ink_at_end(tab: BrowserTab) -> List<Int> {

@@ -3,6 +3,7 @@
 import unicode
 import ../rules/geometry { ratio }
 import ../rules/hollow { Thickness }
+import ../rules/tempo { Pace, Tempo, ticks_per_ms }
 import ../rules/wall { Letter, Mushroom, Wall }
 import ./keyframes
 import ./paint { Mark }
@@ -13,9 +14,10 @@ import ./tiles
 // The finished lettering stays this long before the melt starts again.
 const rest_ms = 4000
 
-data Key { time: Int, value: Text }
+data Key { ticks: Int, value: Text }
 
-pub fn write(wall: Wall, title: Str) -> Text {
+pub fn write(wall: Wall, title: Str, pace: Pace = :usual) -> Text {
+  clock = Tempo(wall, pace)
   var svg =
     "<svg xmlns='http://www.w3.org/2000/svg' viewBox='0 0 {wall.width} {wall.height}'>\n<title>"
   svg.add_html_escaped(title)
@@ -23,13 +25,13 @@ pub fn write(wall: Wall, title: Str) -> Text {
   // The clip cuts off the tiles that overhang the wall, in a window of any shape.
   svg.add("""
     </title>
-    <g><animate id='melt' attributeName='opacity' values='1;1' begin='0s;melt.end' dur='{wall.duration() + rest_ms}ms'/></g>
+    <g><animate id='melt' attributeName='opacity' values='1;1' begin='0s;melt.end' dur='{in_ms(clock.length() + rest_ms * ticks_per_ms)}'/></g>
     <clipPath id='edge'><rect width='{wall.width}' height='{wall.height}'/></clipPath>
     <g clip-path='url(#edge)' stroke-linecap='round' stroke-linejoin='round'>
 
     """)
   for mark in tiles.marks(wall) { svg.add(shape(mark, "")) }
-  for layer in Layer.all { svg.add(whole_layer(layer, wall)) }
+  for layer in Layer.all { svg.add(whole_layer(layer, wall, clock)) }
   svg + "</g>\n</svg>\n"
 }
 
@@ -51,17 +53,17 @@ pub fn file_name(title: Str) -> Text {
   "{unicode.words(letters).join("-")}.svg"
 }
 
-fn whole_layer(layer: Layer, wall: Wall) -> Text {
-  families = wall.letters.map(letter => family(layer, letter, wall.thickness))
+fn whole_layer(layer: Layer, wall: Wall, clock: Tempo) -> Text {
+  families = wall.letters.map(letter => family(layer, letter, wall.thickness, clock))
   "<g id='{layer.name}'>\n{families.join("")}</g>\n"
 }
 
 // A browser redraws every shape whose animation is running, even one that holds it still. So until
 // a letter begins to ripen, its moving shapes are hidden and a still copy stands in for them.
-fn family(layer: Layer, letter: Letter, thickness: Thickness) -> Text {
+fn family(layer: Layer, letter: Letter, thickness: Thickness, clock: Tempo) -> Text {
   start = letter.start()
-  until_ripe = "attributeName='display' begin='melt.begin' dur='{start}ms'"
-  members = letter.mushrooms.map(mushroom => member(layer, mushroom, thickness, start))
+  until_ripe = "attributeName='display' begin='melt.begin' dur='{in_ms(clock.ticks_at(start))}'"
+  members = letter.mushrooms.map(mushroom => member(layer, mushroom, thickness, start, clock))
   var svg = "<g><set {until_ripe} to='none'/>\n{members.join("")}</g>"
   if layer is :stalks | :caps {
     copies = letter.mushrooms.map(mushroom => unripe(layer, mushroom, thickness))
@@ -76,20 +78,27 @@ fn unripe(layer: Layer, mushroom: Mushroom, thickness: Thickness) -> Text {
   "<g transform='{scene.place(layer, mushroom, 0).transform()}'>{shapes.join("")}</g>"
 }
 
-fn member(layer: Layer, mushroom: Mushroom, thickness: Thickness, shown_at: Int) -> Text {
+fn member(
+  layer: Layer,
+  mushroom: Mushroom,
+  thickness: Thickness,
+  shown_at: Int,
+  clock: Tempo,
+) -> Text {
   times = [shown_at - 1] + keyframes.for_shapes(layer, mushroom)
+  ticks = times.map(time => clock.ticks_at(time))
   frames = times.map(time => scene.marks(layer, mushroom, thickness, time))
   var shapes = ""
   for i, mark in frames[frames.size - 1] {
-    keys = List.filled_by(times.size, at => Key { time: times[at], value: frames[at][i].path })
+    keys = List.filled_by(times.size, at => Key { ticks: ticks[at], value: frames[at][i].path })
     shapes.add(shape(mark, morph(keys)))
   }
 
   var places = List<Key>(), scales = List<Key>()
   for time in [shown_at - 1] + keyframes.for_places(mushroom) {
     place = scene.place(layer, mushroom, time)
-    places.push(Key { time, value: path.pair(place.at) })
-    scales.push(Key { time, value: place.scale.to_fixed(3) })
+    places.push(Key { ticks: clock.ticks_at(time), value: path.pair(place.at) })
+    scales.push(Key { ticks: clock.ticks_at(time), value: place.scale.to_fixed(3) })
   }
 
   transformed("translate", places, transformed("scale", scales, shapes))
@@ -118,9 +127,11 @@ fn transformed(kind: Str, keys: [Key], content: Str) -> Text {
 fn is_still(keys: [Key]) -> Bool { keys.all(key => key.value == keys[0].value) }
 
 fn timing(keys: [Key]) -> Text {
-  start = keys[0].time
-  length = keys[keys.size - 1].time - start
-  times = keys.map(key => ratio(key.time - start, length).to_fixed(4)).join(";")
+  start = keys[0].ticks
+  length = keys[keys.size - 1].ticks - start
+  times = keys.map(key => ratio(key.ticks - start, length).to_fixed(4)).join(";")
   values = keys.map(key => key.value).join(";")
-  "begin='melt.begin+{start}ms' dur='{length}ms' keyTimes='{times}' values='{values}'"
+  "begin='melt.begin+{in_ms(start)}' dur='{in_ms(length)}' keyTimes='{times}' values='{values}'"
 }
+
+fn in_ms(ticks: Int) -> Text { "{(tempo.to_ms(ticks) * 100.0).round() / 100.0}ms" }

@@ -88,15 +88,55 @@ test "a poster of several words keeps the ledger, in the order that was chosen" 
   expect first_fault(wall.grow(Design("Mix & go!", patches: [2, 0, 1]))) == none
 }
 
-fn first_fault(grown: Wall) -> Text? {
-  film = Film(write(grown, ""))
+// The last word goes first, and is held. The other two are a beat.
+fn staged_wall() -> Wall {
+  var design = Design("x & i!", patches: [2, 0, 1])
+  design.join(1)
+  design.hold(0, 2)
+  wall.grow(design)
+}
+
+test "a poster with beats and holds keeps the ledger at every pace" {
+  set_time_limit(3m)
+  expect first_fault(staged_wall(), pace: each(Pace.all)) == none
+}
+
+fn whole_picture(film: Film, letters: Int, ms: F64) -> List<Shape> {
+  shapes = Layer.all.flat_map(layer => {
+    List.filled_by(letters, i => film.shapes(layer.name, i, ms)).flat_map(it => it)
+  })
+
+  shapes.filter(shape => shape.corners.any(corner => corner != shape.corners[0]))
+}
+
+test "nothing in a poster moves from the first millisecond of a hold to the last" {
+  set_time_limit(3m)
+  grown = staged_wall()
+  (pace, speed) = each((Pace.half, 0.5), (:usual, 1.0), (:brisk, 1.5), (:double, 2.0))
+  film = Film(write(grown, "", pace: pace))
+  from = 1200.0 + F64(grown.turns[0].end + 1100 - 1200) / speed
+  still = whole_picture(film, grown.letters.size, from + 0.01)
+  for (ms, is_still) in [
+    (-50.0, false),
+    (1.0, true),
+    (1000.0, true),
+    (1999.99, true),
+    (2000.0 + 700.0 / speed, false),
+  ] {
+    is_the_same = whole_picture(film, grown.letters.size, from + ms) == still
+    expect is_the_same == is_still
+  }
+}
+
+fn first_fault(grown: Wall, pace: Pace = :usual) -> Text? {
+  (film, clock) = (Film(write(grown, "", pace: pace)), Tempo(grown, pace))
 
   // The step shares no factor with a drip's time, so each drip is caught at other moments.
   var times: List<Int> = [grown.duration(), grown.duration() + rest_ms - 1]
   for time in 0..grown.duration() by 67 { times.push(time) }
   for i, letter in grown.letters {
     for time in times {
-      _ = check_letter(film, i, letter, time) catch fault {
+      _ = check_letter(film, tempo.to_ms(clock.ticks_at(time)), i, letter, time) catch fault {
         return "{letter.glyph.text} at {time} ms: {fault.what}"
       }
     }
@@ -107,17 +147,18 @@ fn first_fault(grown: Wall) -> Text? {
 
 data Fault { what: Text }
 
-fn check_letter(film: Film, i: Int, letter: Letter, time: Int) {
+// The film is stopped after `ms` of real time, when the wall's own is `time`.
+fn check_letter(film: Film, ms: F64, i: Int, letter: Letter, time: Int) {
   family = letter.mushrooms
-  puddles = painted(film.shapes("puddles", i, time), :ink)
-  threads = painted(film.shapes("drips", i, time), :ink)
-  hollows = painted(film.shapes("hollows", i, time), :hollow)
-  floors = painted(film.shapes("hollow_floors", i, time), :hollow_floor)
-  edges = painted(film.shapes("hollow_edges", i, time), :hollow_edge)
-  stalks = painted(film.shapes("stalks", i, time), :stalk)
+  puddles = painted(film.shapes("puddles", i, ms), :ink)
+  threads = painted(film.shapes("drips", i, ms), :ink)
+  hollows = painted(film.shapes("hollows", i, ms), :hollow)
+  floors = painted(film.shapes("hollow_floors", i, ms), :hollow_floor)
+  edges = painted(film.shapes("hollow_edges", i, ms), :hollow_edge)
+  stalks = painted(film.shapes("stalks", i, ms), :stalk)
 
   // A cap's scales come after it, and have the same fill.
-  caps = painted(film.shapes("caps", i, time), :cap).chunks(2).list().map(it => it[0])
+  caps = painted(film.shapes("caps", i, ms), :cap).chunks(2).list().map(it => it[0])
   if caps.size != family.size or stalks.size != family.size {
     fail Fault { what: "there are {caps.size} caps on {stalks.size} stalks" }
   }

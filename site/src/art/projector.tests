@@ -59,9 +59,9 @@ pub fn Film.new(svg: Str) -> Film {
 }
 
 // What one letter shows in one layer, from back to front.
-pub fn Film.shapes(self, layer: Str, letter: Int, time: Int) -> List<Shape> {
+pub fn Film.shapes(self, layer: Str, letter: Int, ms: F64) -> List<Shape> {
   at = @layers.find_where(it => it.id == layer) else panic("no such layer")
-  @layers[at].children[letter].shapes(F64(time))
+  @layers[at].children[letter].shapes(ms)
 }
 
 fn Element.shapes(self, time: F64) -> List<Shape> {
@@ -125,10 +125,10 @@ fn read_motion(tag: Str, read_value: fn(Str) -> List<Point>) -> Motion {
 fn read_span(tag: Str) -> Span {
   begin = attribute(tag, "begin")
   offset = begin.strip_prefix("melt.begin") else panic("it isn't timed from the melt")
-  Span { begin: if offset == "" { 0.0 } else { ms(offset) }, length: ms(attribute(tag, "dur")) }
+  Span { begin: if offset == "" { 0.0 } else { read_ms(offset) }, length: read_ms(attribute(tag, "dur")) }
 }
 
-fn ms(clock: Str) -> F64 { clock.strip_suffix("ms")?.to_float() else panic("not in ms") }
+fn read_ms(clock: Str) -> F64 { clock.strip_suffix("ms")?.to_float() else panic("not in ms") }
 
 fn pair_in(text: Str) -> List<Point> {
   numbers = numbers_in(text)

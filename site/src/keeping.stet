@@ -21,7 +21,7 @@ pub view Keeping() {
 action copy_link() {
   skip if running
 
-  if await Clipboard.write(link.to_send(studio.chosen)) {
+  if await Clipboard.write(link.to_send(studio.chosen, studio.pace)) {
     toasts.show("The link is copied. It opens this very melt.")
   } else {
     toasts.show("This browser wouldn't copy it, but the link is in the address bar.", kind: :error)

@@ -14,7 +14,7 @@ import ./rules/wall { grow }
 const longest_frame_ms = 250
 
 pub var chosen = link.design_in_address()
-pub var pace = Pace.usual
+pub var pace = link.pace_in_address()
 pub var picked: Pick? = none
 pub var is_playing = is_motion_welcome()
 
@@ -29,15 +29,18 @@ pub live is_over = @ticks >= @timing.length()
 fn is_motion_welcome() -> Bool { not Window.matches_media("(prefers-reduced-motion: reduce)") }
 
 task keep_address {
-  restart on @chosen
+  restart on @chosen, @pace
 
-  link.put_in_address(@chosen)
+  link.put_in_address(@chosen, @pace)
 }
 
 task follow_history {
   restart on router.url
 
-  if router.arrival == :back_forward { begin(link.design_in_address()) }
+  if router.arrival == :back_forward {
+    @pace = link.pace_in_address()
+    begin(link.design_in_address())
+  }
 }
 
 task melt {
@@ -79,7 +82,7 @@ pub fn try_another() {
   var sample = samples.after(@chosen.text)
   sample.thickness = @chosen.thickness
   sample.format = @chosen.format
-  link.put_in_new_address(sample)
+  link.put_in_new_address(sample, @pace)
   begin(sample)
 }
 

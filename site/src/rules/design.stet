@@ -19,8 +19,9 @@ pub type Design {
   claim @choice.gives(@order.patches)
   claim @choice.is_waiting() or @choice.text == @text
 
-// The words ripen as they're written unless `patches` is an order for just these words.
-pub fn Design.new(text: Str, patches: [Int] = []) -> Design {
+// The words ripen as they're written unless `patches` is an order for just these words. Likewise
+// `beats` has how many words are in each beat, and `holds` has a hold for each, or they're ignored.
+pub fn Design.new(text: Str, patches: [Int] = [], beats: [Int] = [], holds: [Hold] = []) -> Design {
   spec word_count = result.phrase.words.size
   spec is_an_order = patches.size == word_count
     and every patch in 0..word_count { patches.count(other => other == patch) == 1 }
@@ -31,6 +32,11 @@ pub fn Design.new(text: Str, patches: [Int] = []) -> Design {
   design.write(text)
   if patches.size == design.phrase.words.size and order.checked(patches) is some(chosen) {
     design.order = chosen
+  }
+
+  design.order.cut(beats)
+  if holds.size == design.order.beats.size {
+    for turn, hold in holds { design.order.hold(turn, hold) }
   }
 
   design.choice = Choice(design.text, design.phrase.words, design.order)

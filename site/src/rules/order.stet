@@ -136,6 +136,22 @@ pub spec fn is_parted(parted: [Beat], joined: [Beat], turn: Int) -> Bool {
     and parted[turn + 2..] == joined[turn + 1..]
 }
 
+// Cuts the patches into beats of these sizes, unless they don't fit.
+pub fn Order.cut(edit self, sizes: [Int]) {
+  spec fits = (every size in sizes { size > 0 }) and sizes.sum() == old @patches.size
+  claim @patches == old @patches
+  claim if fits { @beats.map(beat => beat.patches.size) == sizes } else { @beats == old @beats }
+
+  if not sizes.all(size => 0 < size <= @patches.size) or sizes.sum() != @patches.size { return }
+  var beats = List<Beat>(), start = 0
+  for size in sizes {
+    beats.push(Beat { patches: @patches[start..start + size] })
+    start += size
+  }
+
+  @beats = beats
+}
+
 // A beat's caps begin to open at `start`, and its last ink has run at `end`.
 pub data Turn { beat: Beat, start: Int, end: Int }
 

@@ -268,6 +268,64 @@ test "a part of a link that makes no sense is ignored, and the others are kept" 
   expect script(tab) == expected and tab.attribute("1×", "aria-pressed") == "true"
 }
 
+fn put_caret(tab: BrowserTab, at: Int) {
+  tab.press_in("Your phrase", "home")
+  for _ in 0..at { tab.press("right") }
+}
+
+fn type_at(tab: BrowserTab, at: Int, keys: Str) {
+  put_caret(tab, at)
+  for key in keys.chars {
+    tab.press(if key == ' ' { "space" } else { "{key}" })
+  }
+}
+
+fn backspace(tab: BrowserTab, from: Int, to: Int) {
+  put_caret(tab, to)
+  for _ in from..to { tab.press("backspace") }
+}
+
+test "the beats and holds outlast rubbing out, retyping, respelling and adding" {
+  set_time_limit(3m)
+  tab = open_tab(held_link)
+  backspace(tab, 2, 8)
+  expect script(tab) == ["I love you (2)", "I said I love you"] and length(tab) == "16.0"
+  type_at(tab, 2, "never ")
+  expect length(tab) == "25.5"
+  backspace(tab, 15, 19)
+  type_at(tab, 15, "miss")
+  type_at(tab, 23, " now")
+  expect script(tab) == [
+    "I miss you (2)",
+    "I said I miss you (3)",
+    "I never said I miss you",
+    "I never said I miss you now",
+  ]
+}
+
+test "a new phrase keeps only the pace, and the beats wait for their words" {
+  set_time_limit(3m)
+  tab = open_tab(held_link)
+  tab.click("2×")
+  tab.type("Your phrase", "Make it so")
+  expect script(tab) == ["Make", "Make it", "Make it so"]
+  expect tab.attribute("2×", "aria-pressed") == "true"
+  tab.press_in("Your phrase", "ctrl+a")
+  tab.paste("Your phrase", "I never said I love you")
+  expect script(tab) == held_script and length(tab) == "15.9"
+}
+
+test "in a phrase that ripens as written, a word that's typed inside a beat joins it" {
+  set_time_limit(3m)
+  tab = open_tab("/?say=Happy+birthday+Mum")
+  tab.click("Join Happy and birthday")
+  tab.type("Hold “Happy birthday”", "Hold 2 s")
+  type_at(tab, 6, "40th ")
+  type_at(tab, 20, "dear ")
+  expect script(tab)
+    == ["Happy 40th birthday (2)", "Happy 40th birthday dear", "Happy 40th birthday dear Mum"]
+}
+
 const fourteen = "I do not think that I will ever be able to stop loving you"
 
 fn ink_at_end(tab: BrowserTab) -> List<Int> {

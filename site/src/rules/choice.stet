@@ -1,4 +1,5 @@
-// The order that was last chosen, and what it means for the phrase as that's edited.
+// The order and beats that were last chosen, and what they mean for the phrase as that's edited.
+import ./cue { Cue }
 import ./order { Order }
 import ./phrase { Word }
 import ./seating { Seat, Seating }
@@ -12,7 +13,8 @@ pub fn Choice.new(text: Str, words: [Word], take chosen: Order) -> Choice {
   claim result.gives(chosen.patches)
 
   proof order.has_only_its_patches(chosen)
-  Choice { order: chosen, text, seating: Seating(words.map(word => word.text)) }
+  cues = List.filled_by(words.size, patch => chosen.cue(patch))
+  Choice { order: chosen, text, seating: Seating(words.map(word => word.text), cues) }
 }
 
 pub fn Choice.is_waiting(self) -> Bool { @seating.seats.is_empty() }
@@ -37,6 +39,7 @@ pub fn Choice.follow(edit self, text: Str, words: [Word]) -> Order {
   var edited = @seating
   edited.replace(head, end, words[head..words.size - tail].map(word => word.text))
   if 2 * edited.remaining() >= @order.patches.size {
+    if @order.is_as_written() { edited.settle(head, words.size - tail) }
     (@seating, @text) = (edited, text)
   } else if not @is_waiting() {
     // It's a new phrase, so the words that were edited leave their seats, and then the rest do.
@@ -45,8 +48,21 @@ pub fn Choice.follow(edit self, text: Str, words: [Word]) -> Order {
     @text = ""
   }
 
-  if @is_waiting() or @order.is_as_written() { return order.as_written(words.size) }
-  order.by_rank(@seating.seats.map(seat => @rank(seat)))
+  if @is_waiting() { return order.as_written(words.size) }
+  var followed = if @order.is_as_written() {
+    order.as_written(words.size)
+  } else {
+    order.by_rank(@seating.seats.map(seat => @rank(seat)))
+  }
+
+  followed.group(@seating.seats.map(seat => @cue(seat)))
+  followed
+}
+
+// Only in a phrase that ripens as written can a word be in a beat that isn't its turn's.
+fn Choice.cue(self, seat: Seat) -> Cue {
+  if @order.is_as_written() { return seat.sitter.cue }
+  @order.cue(seat.sitter.patch else return Cue {})
 }
 
 // Words that were added share the last turn.

@@ -1,5 +1,6 @@
 // The order in which the patches ripen. A patch is one word, and is known by its place in the
 // phrase.
+import ./cue { Cue }
 
 // In whole seconds.
 pub const longest_hold = 10
@@ -147,6 +148,28 @@ pub fn Order.cut(edit self, sizes: [Int]) {
   for size in sizes {
     beats.push(Beat { patches: @patches[start..start + size] })
     start += size
+  }
+
+  @beats = beats
+}
+
+pub fn Order.cue(self, patch: Int) -> Cue {
+  turn = @beats.find_where(beat => beat.patches.has(patch)) else return Cue {}
+  Cue { beat: if @beats[turn].patches.size > 1 { turn } else { none }, hold: @beats[turn].hold }
+}
+
+// Makes the beats afresh from each patch's cue.
+pub fn Order.group(edit self, cues: [Cue]) {
+  require cues.size == @patches.size
+  claim @patches == old @patches
+
+  var beats = List<Beat>()
+  for turn, patch in @patches {
+    if turn > 0 and cues[@patches[turn - 1]].joins(cues[patch]) {
+      beats[beats.size - 1].patches.push(patch)
+    } else {
+      beats.push(Beat { patches: [patch], hold: cues[patch].hold })
+    }
   }
 
   @beats = beats

@@ -1,19 +1,23 @@
 // Follows each word of a phrase from one edit to the next. A word has a seat, which it keeps when
 // it's respelled, and leaves vacant when it's rubbed out. Here a patch is a place in the first
 // phrase, and stands for that word's turn. A word that was added has none.
+import ./cue { Cue }
 import ./pairing { Fit }
 
 // It `counts` as the first phrase's word if it is that, or was respelled from it on its own.
-pub data Sitter { text: Text, patch: Int?, counts: Bool = true }
+pub data Sitter { text: Text, patch: Int?, cue: Cue = Cue {}, counts: Bool = true }
 
-// `passes_on` is the patch that a word gets here if it isn't one of the `earlier` ones. Edits are
-// numbered, and `left_at` leaves out those by a word that only began here.
+// `passes_on` and `cue_passed_on` are what a word gets here if it isn't one of the `earlier` ones.
+// Edits are numbered, and `left_at` leaves out those by a word that only began here. A word
+// `has_stayed` if the last edit that took it in left it as it was, as one between two changes is.
 pub type Seat {
   pub readonly sitter: Sitter = Sitter { text: "", patch: none },
   passes_on: Int? = none,
+  cue_passed_on: Cue = Cue {},
   earlier: List<Sitter> = [],
   last_edit: Int = 0,
   left_at: Int = 0,
+  has_stayed: Bool = false,
 }
 
 // How a run of edits to one word began. If it was `starting` from nothing, or was joined or split
@@ -22,20 +26,22 @@ type Change = respelling | starting | respacing | several_words
 
 // `gaps` has the vacant seats before each word, and after the last. `change` is the latest edit's.
 pub type Seating {
-  first_words: List<Text>,
+  first_sitters: List<Sitter>,
   pub readonly seats: List<Seat>,
   gaps: List<List<Seat>>,
   edits: Int = 0,
   change: Change = :several_words,
 }
 
-pub fn Seating.new(words: [Text]) -> Seating {
+pub fn Seating.new(words: [Text], cues: [Cue]) -> Seating {
+  require cues.size == words.size
   claim result.seats.size == words.size
-  claim every patch, seat in result.seats { seat.sitter.patch == patch }
+  claim every patch, seat in result.seats { seat.sitter.patch == patch and seat.sitter.cue == cues[patch] }
 
   var seats = List<Seat>()
-  for patch, text in words { seats.push(Seat { sitter: Sitter { text, patch } }) }
-  Seating { first_words: words, seats, gaps: List.filled(words.size + 1, List<Seat>()) }
+  for patch, text in words { seats.push(Seat { sitter: Sitter { text, patch, cue: cues[patch] } }) }
+  first_sitters = seats.map(seat => seat.sitter)
+  Seating { first_sitters, seats, gaps: List.filled(words.size + 1, List<Seat>()) }
 }
 
 // How many words of the first phrase are still there.
@@ -76,6 +82,21 @@ pub fn Seating.replace(edit self, from: Size, to: Size, typed: [Text]) {
   @gaps = @gaps[..from] + gaps + @gaps[to + 1..]
 }
 
+// Fits the words that were just typed into the beats round them, for a phrase that ripens as
+// written. Those that stayed go in first, and lone words last, so that they find the beats whole.
+pub fn Seating.settle(edit self, from: Size, to: Size) {
+  require from <= to <= @seats.size
+
+  var row = (@seats[..from] + @seats[to..]).map(seat => seat.sitter.cue)
+  queue = List.filled_by(to - from, i => from + i)
+    .sorted_by(i => (not @seats[i].has_stayed, @seats[i].sitter.cue.beat is none))
+  for done, i in queue {
+    cue.insert(edit row, from + queue[..done].count(it => it < i), @seats[i].sitter.cue)
+  }
+
+  for i in from..to { @seats[i].sitter.cue = row[i] }
+}
+
 fn change_between(seats: [Seat], typed: [Text]) -> Change {
   has_same_letters = seats.map(seat => seat.sitter.text).join("") == typed.join("")
   match (seats.size, typed.size) {
@@ -103,7 +124,7 @@ fn Seating.vacated(self, take seat: Seat, is_passing: Bool) -> Seat {
   if not (is_passing and @change == :starting) { seat.left_at = @edits }
   if is_passing { return seat }
   sitter = copy seat.sitter
-  seat.passes_on = sitter.patch
+  (seat.passes_on, seat.cue_passed_on) = (sitter.patch, sitter.cue)
   seat.earlier = seat.earlier.filter(it => it.text != sitter.text) + [sitter]
   seat
 }
@@ -148,8 +169,9 @@ fn Seating.seat_in(
     if partners[i] is some(partner) { (seat, passed) = (vacant[partner], partner + 1) }
     recalled = if can_recall { seat.recall(text) } else { none }
     counts = is_one_at_a_time and seat.sitter.counts
-    sitter = recalled else Sitter { text, patch: seat.passes_on, counts }
-    seats.push(Seat { ..seat, sitter, last_edit: @edits })
+    sitter = recalled else Sitter { text, patch: seat.passes_on, cue: seat.cue_passed_on, counts }
+    has_stayed = seat.last_edit == @edits and seat.sitter.text == text
+    seats.push(Seat { ..seat, sitter, last_edit: @edits, has_stayed })
   }
 
   (seats, gaps + [vacant[passed..]])
@@ -162,10 +184,11 @@ fn Seating.welcome_back(self, edit seats: List<Seat>, others: [Seat]) {
     (others + seats.filter(it => it.recall(it.sitter.text) is not none)).map(it => it.sitter)
   for edit seat in seats {
     if seat.recall(seat.sitter.text) is not none { continue }
-    for patch, text in @first_words {
+    for first in @first_sitters {
+      (text, patch) = (first.text, first.patch)
       is_taken = known.any(it => it.patch == patch and (it.text == text or seat.passes_on is none))
       if text != seat.sitter.text or is_taken { continue }
-      seat.sitter = Sitter { text, patch }
+      seat.sitter = first
       known.push(seat.sitter)
       break
     }

@@ -24,3 +24,13 @@ pub fn rub_out(edit design: Design, from: Int, to: Int, eraser: Eraser) {
 pub fn ripening(design: Design) -> Text {
   design.order.patches.map(patch => design.phrase.words[patch].text).join(" ")
 }
+
+// The beats as they ripen, as in "I love you (2) | I said | never". Holds are in brackets.
+pub fn staging(design: Design) -> Text {
+  beats = design.order.beats.map(beat => {
+    words = beat.patches.map(patch => design.phrase.words[patch].text).join(" ")
+    if beat.hold == 0 { words } else { "{words} ({beat.hold})" }
+  })
+
+  beats.join(" | ")
+}

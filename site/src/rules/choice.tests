@@ -1,5 +1,6 @@
 import ./design { Design }
-import ./typist { Eraser, paste, ripening, rub_out, type_at }
+import ./order { Hold }
+import ./typist { Eraser, paste, ripening, rub_out, staging, type_at }
 
 fn plans() -> Design { Design("Make no small plans.", patches: [0, 3, 2, 1]) }
 
@@ -158,8 +159,9 @@ test "nor does a word that's respelled just after its neighbour has gone" {
 }
 
 // The rest of this file compares the order with a model, which is told what each edit means. Its
-// `turn` is none for a new word, and its `text` is empty for one that has been rubbed out.
-data Entry { text: Text, turn: Int?, remains: Bool = true }
+// `turn` is none for a new word, and its `text` is empty for one that has been rubbed out. Its
+// `beat` is a place among the chosen beats.
+data Entry { text: Text, turn: Int?, beat: Int? = none, remains: Bool = true }
 
 type Small = Int where 0 <= it < 12
 type Side = space_before | space_after
@@ -171,13 +173,21 @@ type Edit =
   | paste(removed: List<Small>, added: List<Small>)
   | leave_and_return
   | drag(from: Small, to: Small)
+  | join_or_part(at: Small, hold: Hold)
 
-data Model { entries: List<Entry>, chosen_count: Int, is_as_written: Bool }
+data Model { entries: List<Entry>, holds: List<Int>, chosen_count: Int, is_as_written: Bool }
 
 fn Model.new(design: Design) -> Model {
   (words, patches) = (design.phrase.words, design.order.patches)
-  entries = List.filled_by(words.size, i => Entry { text: words[i].text, turn: patches.find(i) })
-  Model { entries, chosen_count: words.size, is_as_written: patches == patches.sorted() }
+  beats = design.order.beats
+  entries = List.filled_by(words.size, i => Entry {
+    text: words[i].text,
+    turn: patches.find(i),
+    beat: beats.find_where(beat => beat.patches.has(i)),
+  })
+
+  holds = beats.map(beat => Int(beat.hold))
+  Model { entries, holds, chosen_count: words.size, is_as_written: patches == patches.sorted() }
 }
 
 fn Model.words(self) -> List<Entry> { @entries.filter(it => it.text != "") }
@@ -193,6 +203,35 @@ fn Model.ripening(self) -> Text {
   @words().sorted_by(it => it.turn else @chosen_count).map(it => it.text).join(" ")
 }
 
+fn Model.staging(self) -> Text {
+  words = if @is_as_written {
+    @words()
+  } else {
+    @words().sorted_by(it => it.turn else @chosen_count)
+  }
+
+  var text = ""
+  for i, word in words {
+    text.add(word.text)
+    if word.beat is not none and words.get(i + 1)?.beat == word.beat {
+      text.add(" ")
+      continue
+    }
+
+    if word.beat is some(beat) and @holds[beat] > 0 { text.add(" ({@holds[beat]})") }
+    if i + 1 < words.size { text.add(" | ") }
+  }
+
+  text
+}
+
+// The beat of a word that's added at this place among the entries.
+fn Model.beat_round(self, place: Int) -> Int? {
+  before = @entries[..place].last_where(it => it.text != "")?.beat
+  after = @entries[place..].first_where(it => it.text != "")?.beat
+  if @is_as_written and before == after { before } else { none }
+}
+
 // A word's place among the entries, and where it starts and ends in the text.
 fn Model.find(self, at: Int) -> (Int, Int, Int) {
   words = @words()
@@ -205,11 +244,15 @@ fn Model.find(self, at: Int) -> (Int, Int, Int) {
 fn Model.add(edit self, neighbour: Int, side: Side, text: Str) -> Bool {
   (step, place) = if side == :space_before { (1, neighbour + 1) } else { (-1, neighbour) }
   if @entries.get(neighbour + step)?.text != "" {
-    @entries.insert(place, Entry { text, turn: none })
+    @entries.insert(place, Entry { text, turn: none, beat: @beat_round(place) })
     return true
   }
 
   if @entries.get(neighbour + 2 * step)?.text == "" { return false }
+
+  // Nor does it say whether an added word, which has no turn, passes on its beat.
+  vacant = @entries[neighbour + step]
+  if vacant.turn is none and vacant.beat != @beat_round(neighbour + step) { return false }
   @entries[neighbour + step].text = text
   true
 }
@@ -282,11 +325,22 @@ fn perform(change: Edit, fresh: Str, edit design: Design, edit model: Model) {
       if model.words().size == 1 { design.write("") }
       design.write("?")
       type_at(edit design, 1, " ! ?")
-      expect ripening(design) == "? ! ?"
+      expect staging(design) == "? | ! | ?"
       design.write(model.text())
     }
     :drag(from, to) => {
-      design.move_beat(from % model.words().size, to % model.words().size)
+      design.move_beat(from % design.order.beats.size, to % design.order.beats.size)
+      model = Model(design)
+    }
+    :join_or_part(at, hold) => {
+      turn = at % design.order.beats.size
+      if design.order.beats[turn].patches.size > 2 {
+        design.part(turn, 1)
+      } else if turn + 1 < design.order.beats.size {
+        design.join(turn)
+      }
+
+      design.hold(turn, hold)
       model = Model(design)
     }
   }
@@ -296,26 +350,30 @@ fn perform(change: Edit, fresh: Str, edit design: Design, edit model: Model) {
 // and "a" may come from rubbing out either word of "a an".
 const initials = "ABCDEFGHIJKLMNOPQRSTUVWXYZ0123456789"
 
-test "any run of edits gives the order that the model does" (edits: List<Edit>) {
+test "any run of edits gives the order and beats that the model does" (edits: List<Edit>) {
   set_time_limit(3m)
-  var design = Design("a. b. c. d. e. f.", patches: [3, 0, 5, 2, 4, 1])
+  patches: List<Int> = each([3, 0, 5, 2, 4, 1], [0, 1, 2, 3, 4, 5])
+  var design = Design("a. b. c. d. e. f.", patches: patches, beats: [3, 1, 2], holds: [1, 2, 3])
   var model = Model(design)
   for i, change in edits[..min(edits.size, initials.size)] {
     if design.text.size > phrase.longest - 12 { break }
     perform(change, "{initials[i..=i]}o.", edit design, edit model)
     expect design.text == model.text()
     expect ripening(design) == model.ripening()
+    expect staging(design) == model.staging()
   }
 }
 
 type Key = a | b | space | delete
 
 // The words are so alike that they're often twins.
-test "no key changes which of two other words ripens first, unless the phrase comes or goes" (
+test "no key joins, parts or reorders two other words, unless the phrase comes or goes" (
   keys: List<(Key, u8)>,
 ) {
   set_time_limit(3m)
-  var design = Design("a ab a b ba", patches: [3, 0, 4, 2, 1])
+  patches: List<Int> = each([3, 0, 4, 2, 1], [0, 1, 2, 3, 4])
+  beats: List<Int> = each([3, 2], [])
+  var design = Design("a ab a b ba", patches: patches, beats: beats)
   for (key, place) in keys[..min(keys.size, 45)] {
     before = design
     at = Int(place) % (design.text.size + 1)
@@ -326,6 +384,8 @@ test "no key changes which of two other words ripens first, unless the phrase co
       :delete => ""
     })
 
+    // If nothing has been joined, typing joins nothing.
+    if beats.is_empty() { expect design.order.beats.size == design.phrase.words.size }
     if before.is_new_phrase() or design.is_new_phrase() { continue }
 
     // A stray letter at the caret joins any word that the key came to.
@@ -335,9 +395,13 @@ test "no key changes which of two other words ripens first, unless the phrase co
   }
 }
 
-// The first and last few words as they ripen. The last are counted back from the end.
-fn ends_in_order(design: Design, head: Int, tail: Int) -> List<Int> {
+// The first and last few words as they ripen, beat by beat. The last are counted back from the end.
+fn ends_in_order(design: Design, head: Int, tail: Int) -> List<List<Int>> {
   count = design.order.patches.size
-  ends = design.order.patches.filter(patch => patch < head or patch >= count - tail)
-  ends.map(patch => if patch < head { patch } else { patch - count })
+  beats = design.order.beats.map(beat => {
+    ends = beat.patches.filter(patch => patch < head or patch >= count - tail)
+    ends.map(patch => if patch < head { patch } else { patch - count })
+  })
+
+  beats.filter(beat => not beat.is_empty())
 }

@@ -29,10 +29,15 @@ main {
   .ripening, .keeping { order: 1 }
   main :is(.transport, .ripening) { margin: 0 }
   main section.ripening { grid-template-columns: minmax(0, 1fr) }
+  .ripening > h2:first-child, .plan { grid-area: 1 / 1; align-self: end }
+  .plan { justify-self: end; height: 5.5rem; border: 3px solid #5f9468; border-radius: 4px; background: #cbe2b7 }
+  .plan .shadow { fill: #fffdf7; stroke: #cbe2b7; stroke-width: 24 }
+  .plan .plot { fill: var(--berry) }
 
   /* Each reading has a line to itself, with the holds in a column beside them. */
   main .readings li { flex: 1 0 100%; align-items: center; max-width: 100%; min-height: 2.25rem }
   main .readings li + li::before { content: none }
+  main .readings button { flex-grow: 1 }
   main .readings select { margin-inline-start: auto; height: 2.25rem }
 
   /* The zoom buttons and the tag have a strip below the wall, where they hide no lettering. */
@@ -47,7 +52,7 @@ main {
   }
 
   main > header { grid-area: header }
-  .tag { display: none }
+  .tag, .plan { display: none }
   .desk { grid-area: side; display: grid; align-content: start; gap: 1rem }
   .stage { grid-area: stage; align-self: start }
 
@@ -115,7 +120,10 @@ h1 {
 }
 
 .transport button { width: 6.5rem }
-.transport input { flex: 1 1 5rem; width: auto }
+.transport input { flex: 1 1 11rem; width: auto }
+
+/* Where there's little room, the time goes under the slider. */
+.scrubber { display: flex; flex: 1 1 11rem; flex-wrap: wrap; align-items: center; gap: 0 1rem }
 
 .figures { display: flex; gap: 1rem; margin: 0 }
 .figures dt { font-size: 0.75rem; color: var(--muted-foreground) }
@@ -198,7 +206,7 @@ section.ripening {
 
 .beat { display: flex; flex-wrap: wrap; min-width: 0 }
 .member { display: flex; align-items: center; min-width: 0; min-height: 2.25rem }
-.word { padding: 0.25rem; font: 700 1.1rem var(--font-heading); overflow-wrap: anywhere }
+.word { min-width: 1.5rem; padding: 0.45rem 0.25rem; border-radius: 4px; text-align: center; font: 700 1.1rem var(--font-heading); overflow-wrap: anywhere }
 
 .ripening .seam {
   display: flex;
@@ -222,12 +230,13 @@ section.ripening {
 /* While a beat is in the air, a press says where to put it down. */
 .patches:has(.lifted) .seam { visibility: hidden }
 
+.readings { align-items: baseline }
 .readings li { display: flex; align-items: baseline; gap: 0.45rem; color: var(--muted-foreground) }
 .readings li + li::before { content: "→" / "" }
 
 .readings button {
   flex: 0 1 auto;
-  min-width: 0;
+  min-width: 1.5rem;
   font: italic 1.1rem/1.3 var(--font-heading);
   text-align: start;
   white-space: normal;

@@ -3,6 +3,7 @@ import extra/zoomable { Zoomable }
 import extra/zoomable/zoom { Zoom }
 import ./art/paint { Mark }
 import ./art/path
+import ./art/plot
 import ./art/scene { Layer }
 import ./art/tiles
 import ./rules/hollow { Thickness }
@@ -49,8 +50,25 @@ view Drawing() {
     stroke-linejoin="round"
   >
     <Marks marks={tiles.marks(wall)}/>
+    <Plot/>
     for layer in Layer.all { <WallLayer layer={layer}/> }
     <Tracing/>
+  </svg>
+}
+
+view Plot() {
+  patch = studio.marked else return
+
+  <Marks marks={[Mark(:plot, plot.of(studio.grown, patch))]}/>
+}
+
+// On a phone the wall is off the screen when the Ripens row is on it, so the row has this plan.
+pub view Plan() {
+  wall = studio.grown
+
+  <svg class="plan" viewBox="0 0 {wall.width} {wall.height}" aria-hidden="true">
+    <Marks marks={studio.chosen.order.patches.map(patch => Mark(:shadow, plot.of(wall, patch)))}/>
+    <Plot/>
   </svg>
 }
 

@@ -1,6 +1,7 @@
 // Choosing which patches ripen first, and what the wall will say along the way.
 import icons { Icon }
 import extra/sortable { Sortable }
+import ./picture { Plan }
 import ./rules/order { Beat, Hold, longest_hold }
 import ./rules/wall { bowing_ms }
 import ./studio
@@ -15,6 +16,7 @@ pub view Ripening() {
 
   <section class="ripening" aria-label="Ripening">
     <h2>"Ripens" <small>"Drag, join or part"</small></h2>
+    <Plan/>
     <Sortable
       class="patches"
       label="The beats, in the order that they ripen"
@@ -42,7 +44,7 @@ view Words(beat: Beat) {
       is_joined = i + 1 < beat.patches.size
       next = if is_joined { beat.patches.get(i + 1) } else { beats.get(turn + 1)?.patches[0] }
       <span class="member">
-        <span class="word">{word_of(patch)}</span>
+        <Word patch={patch}/>
         if next is some(neighbour) {
           label = seam_label(is_joined, word_of(patch), word_of(neighbour))
           <button
@@ -57,6 +59,19 @@ view Words(beat: Beat) {
         }
       </span>
     }
+  </span>
+}
+
+view Word(patch: Int) {
+  <span
+    class="word"
+    tabindex="0"
+    on.pointerenter={studio.point_at(patch)}
+    on.pointerleave={studio.point_at(none)}
+    on.focus={studio.focus_on(patch)}
+    on.blur={studio.focus_on(none)}
+  >
+    {word_of(patch)}
   </span>
 }
 
@@ -98,7 +113,9 @@ view HoldChooser(turn: Size, hold: Hold) {
     on.change={studio.hold(turn, Hold.of(value) else return)}
   >
     for seconds in 0..=longest_hold {
-      <option value={seconds}>if seconds == 0 { "No hold" } else { "Hold {seconds} s" }</option>
+      <option value={seconds}>
+        if seconds == 0 { "No hold" } else { "Hold {seconds} s" }
+      </option>
     }
   </select>
 }

@@ -1,6 +1,6 @@
 // Beats, holds and pace, as they're set and seen on the page.
 import test_tabs { BrowserTab, css, open_blank_tab, open_tab, wait }
-import ./visits { amounts, numbers_in, readings, scrub, scrub_to_end }
+import ./visits { amounts, drawn, numbers_in, readings, scrub, scrub_to_end }
 
 with test_tabs
 
@@ -74,6 +74,9 @@ test "a finger joins, parts and moves beats" {
   tab.tap(css(".word", text: "a"))
   wait(1s)
   expect readings(tab) == ["b c", "a b c"] and tab.is_visible("Part b from c")
+  tab.tap(css(".word", text: "c"))
+  expect marked_letters(tab) == [2] and drawn(tab, ".plan .plot") == drawn(tab, "#wall .plot")
+  expect tab.is_visible(css(".plan .plot"))
 }
 
 fn open_held() -> BrowserTab {
@@ -326,6 +329,58 @@ test "in a phrase that ripens as written, a word that's typed inside a beat join
     == ["Happy 40th birthday (2)", "Happy 40th birthday dear", "Happy 40th birthday dear Mum"]
 }
 
+// The word that stands at this place in the row. Beats and their members are counted from 1.
+fn word(beat: Int, member: Int) -> Text {
+  css(".patches li:nth-child({beat}) .member:nth-child({member}) .word")
+}
+
+// The letters whose corners are inside the mark, counted from 0.
+fn marked_letters(tab: BrowserTab) -> List<Int> {
+  if tab.count(css("#wall .plot")) == 0 { return [] }
+  corners = drawn(tab, "#wall .plot")
+  letters = List.filled_by(tab.count(css("#wall .caps > g")), i => i)
+  letters.filter(i => {
+    at = drawn(tab, "#wall .caps > g:nth-child({i + 1})", "transform")
+    corners.chunks(8).any(box => box[0] < at[0] < box[4] and box[1] < at[1] < box[5])
+  })
+}
+
+test "pointing at a word or focusing it marks its own patch, and shows no letter" {
+  set_time_limit(3m)
+  tab = open_tab(held_link)
+  scrub(tab, 0)
+  crowd = look(tab)
+  expect marked_letters(tab) == []
+  tab.hover(word(1, 1))
+  expect marked_letters(tab) == [10]
+  tab.focus(word(2, 1))
+  expect marked_letters(tab) == [0]
+  tab.hover(word(3, 1))
+  expect marked_letters(tab) == [1, 2, 3, 4, 5]
+  expect drawn(tab, "#wall .plot").size == 8 and look(tab) == crowd
+  tab.hover("Your phrase")
+  expect marked_letters(tab) == [0]
+  tab.focus("Your phrase")
+  expect marked_letters(tab) == []
+}
+
+test "a word that's broken across lines is marked on each" {
+  tab = open_tab("/?say=.+{"-".repeat(30)}+.")
+  tab.focus(word(2, 1))
+  expect marked_letters(tab) == List.filled_by(30, i => i + 1)
+  expect drawn(tab, "#wall .plot").size > 8
+}
+
+test "a word that leaves the row takes its mark with it" {
+  tab = open_tab("/?say=a+b+c")
+  tab.focus("Join b and c")
+  tab.hover(word(3, 1))
+  expect marked_letters(tab) == [2]
+  tab.press("enter")
+  tab.hover("Your phrase")
+  expect marked_letters(tab) == []
+}
+
 const fourteen = "I do not think that I will ever be able to stop loving you"
 
 fn ink_at_end(tab: BrowserTab) -> List<Int> {
@@ -339,9 +394,24 @@ test "fourteen words are joined by keyboard alone, and end with the same ink" {
   expect length(tab) == "72.8" and ink_at_end(tab) == [0, 545_915]
   tab.focus("Join I and do")
   for _ in 0..13 {
-    for key in ["enter", "tab"] { tab.press(key) }
+    for key in ["enter", "tab", "tab"] { tab.press(key) }
   }
 
   expect readings(tab) == [fourteen] and tab.count(css(".readings select")) == 0
   expect length(tab) == "8.0" and ink_at_end(tab) == [0, 545_915]
+}
+
+test "on a phone, fourteen words fit however they're staged, and no control covers another" {
+  set_time_limit(5m)
+  tab = open_blank_tab()
+  tab.set_reduced_motion(true)
+  tab.resize(320, 640)
+  staging = each("holds={"10-".repeat(13)}0", "beats=14", "beats=1-9-4&holds=2-10-0")
+  tab.visit("/?say={fourteen.replace(" ", "+")}&{staging}&pace=0.5")
+  expect not tab.overflows_horizontally(css("html"))
+  boxes = tab.bounding_boxes(css(".ripening :is(button, select, .word), .pace button, .clock"))
+  for i, box in boxes {
+    expect box.x >= 0.0 and box.x + box.width <= 320.0 and box.width >= 24.0
+    expect not boxes[..i].any(other => other.overlaps(box))
+  }
 }

@@ -21,6 +21,11 @@ pub var is_playing = is_motion_welcome()
 // How far the melt has got, in real time. `time` is the wall's own.
 pub var ticks = 0
 
+// The words of the Ripens row that have the pointer and the focus.
+var pointed: Int? = none
+var focused: Int? = none
+
+pub live marked = if @pointed is none { @focused } else { @pointed }
 pub live grown = grow(@chosen)
 pub live timing = Tempo(@grown, @pace)
 pub live time = @timing.time_at(@ticks)
@@ -32,6 +37,13 @@ task keep_address {
   restart on @chosen, @pace
 
   link.put_in_address(@chosen, @pace)
+}
+
+// A word that's taken from under the pointer doesn't say so.
+task forget_pointed {
+  restart on @chosen.order
+
+  @pointed = none
 }
 
 task follow_history {
@@ -88,6 +100,7 @@ pub fn try_another() {
 
 fn begin(take other: Design) {
   @chosen = other
+  @focused = none
   @picked = none
   @ticks = 0
   @is_playing = is_motion_welcome()
@@ -124,5 +137,13 @@ pub fn thicken(thickness: Thickness) { @chosen.thickness = thickness }
 pub fn reshape(format: Format) { @chosen.format = format }
 
 pub fn touch(mushroom: Pick?) { @picked = mushroom }
+
+pub fn point_at(patch: Int?) { @pointed = patch }
+
+// A pointer that's resting on another word gives way.
+pub fn focus_on(patch: Int?) {
+  @focused = patch
+  if patch is not none { @pointed = none }
+}
 
 pub fn pick_along(step: Int) { @picked = pick.along(@grown, @picked, step) }

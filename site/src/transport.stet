@@ -19,8 +19,10 @@ pub view Transport() {
         "Melt"
       }
     </button>
-    <Scrubber duration={duration}/>
-    <span class="clock" aria-hidden="true">"{seconds(studio.ticks)} of {seconds(duration)} s"</span>
+    <div class="scrubber">
+      <Scrubber duration={duration}/>
+      <span class="clock" aria-hidden="true">"{seconds(studio.ticks)} of {seconds(duration)} s"</span>
+    </div>
     <Totals/>
   </div>
 }

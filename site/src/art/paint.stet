@@ -28,6 +28,7 @@ pub table Paint | fill: Literal | stroke: Literal | stroke_width: F64 {
   stalk         | "#fdf8ea"     | "#9a8869"       | 0.8
   moss          | "#487c4c"     | "none"          | 0.0
   promise       | "#e0246640"   | "#e02466"       | 1.6
+  plot          | "#ffffff59"   | "#e02466"       | 5.0
   pointer       | "none"        | "#e02466"       | 1.6
 }
 

@@ -415,3 +415,13 @@ test "on a phone, fourteen words fit however they're staged, and no control cove
     expect not boxes[..i].any(other => other.overlaps(box))
   }
 }
+
+test "fourteen words in one beat keep to the clock, even at a frame a second" {
+  set_time_limit(3m)
+  tab = open_tab("/?say={fourteen.replace(" ", "+")}&beats=14")
+  tab.set_frame_rate(1)
+  wait(2s)
+  before = numbers_in(clock(tab))[0]
+  wait(4s)
+  expect numbers_in(clock(tab))[0].is_near(before + 4.0, 0.11)
+}

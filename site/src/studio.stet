@@ -1,5 +1,6 @@
 // The page's state, and the only functions that change it.
 import router
+import tab
 import ./link
 import ./rules/design { Design }
 import ./rules/hollow { Thickness }
@@ -9,9 +10,6 @@ import ./rules/pick { Pick }
 import ./rules/samples
 import ./rules/tempo { Pace, Tempo, ticks_per_ms }
 import ./rules/wall { grow }
-
-// A hidden tab gets no frames, and shouldn't skip ahead when it's shown again.
-const longest_frame_ms = 250
 
 pub var chosen = link.design_in_address()
 pub var pace = link.pace_in_address()
@@ -55,14 +53,15 @@ task follow_history {
   }
 }
 
+// However slow a frame is, the melt keeps to the clock. But it waits while the tab is hidden.
 task melt {
-  run while @is_playing
+  run while @is_playing and tab.visible
+  restart on @chosen.text  // Growing a sample mustn't use up its opening.
 
   var last_frame = (await Window.next_frame()).to_int_clamped()
   while not @is_over {
     frame = (await Window.next_frame()).to_int_clamped()
-    passed = min(frame - last_frame, longest_frame_ms) * ticks_per_ms
-    @ticks = min(@ticks + passed, @timing.length())
+    @ticks = min(@ticks + (frame - last_frame) * ticks_per_ms, @timing.length())
     last_frame = frame
   }
 

@@ -21,7 +21,9 @@ pub view Transport() {
     </button>
     <div class="scrubber">
       <Scrubber duration={duration}/>
-      <span class="clock" aria-hidden="true">"{seconds(studio.ticks)} of {seconds(duration)} s"</span>
+      <span class="clock" aria-hidden="true">
+        "{seconds(studio.ticks)} of {seconds(duration)} s"
+      </span>
     </div>
     <Totals/>
   </div>

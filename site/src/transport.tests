@@ -1,5 +1,5 @@
 import test_tabs { css, open_blank_tab, open_tab, wait }
-import ./visits { amounts, area_inside, drawn, open_with, scrub, scrub_to_end }
+import ./visits { amounts, area_inside, drawn, numbers_in, open_with, scrub, scrub_to_end }
 
 with test_tabs
 
@@ -59,4 +59,16 @@ test "a bare wall has nothing to play" {
   tab.press_in("Your phrase", "enter")
   expect tab.is_disabled("Melt") and tab.is_disabled("Scrub through the melt")
   expect amounts(tab, ".totals dd") == [0, 0]
+}
+
+test "a hidden tab doesn't skip ahead when it's shown again" {
+  tab = open_tab("/?say=Hi")
+  tab.set_frame_rate(10)
+  wait(2s)
+  before = numbers_in(tab.texts(css(".clock"))[0])[0]
+  tab.hide()
+  wait(1m)
+  tab.show()
+  wait(1s)
+  expect numbers_in(tab.texts(css(".clock"))[0])[0].is_near(before + 1.0, 0.21)
 }

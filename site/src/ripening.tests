@@ -12,8 +12,7 @@ fn has_ink(tab: BrowserTab, letter: Int) -> Bool {
 }
 
 test "the first phrase changes its meaning as it arrives" {
-  expect readings(open_tab("/"))
-    == ["Make", "Make plans.", "Make small plans.", "Make no small plans."]
+  expect readings(open_tab("/")) == ["Make plans.", "Make small plans.", "Make no small plans."]
 }
 
 test "a patch that's moved to the front melts first" {

@@ -425,3 +425,24 @@ test "fourteen words in one beat keep to the clock, even at a frame a second" {
   wait(4s)
   expect numbers_in(clock(tab))[0].is_near(before + 4.0, 0.11)
 }
+
+test "every reading of the four samples makes sense, and is held" {
+  set_time_limit(3m)
+  tab = open_tab("/")
+  scripts: List<List<Text>> = [
+    ["Make plans. (2)", "Make small plans. (2)", "Make no small plans."],
+    ["I love you (2)", "I said I love you (2)", "I never said I love you"],
+    ["stay. (2)", "gold can stay. (2)", "Nothing gold can stay."],
+    ["go! (2)", "let me go! (2)", "Don't let me go! (2)", "Don't ever let me go!"],
+  ]
+  tab.click("1½×")
+  for expected in scripts {
+    expect script(tab) == expected and tab.attribute("1½×", "aria-pressed") == "true"
+    tab.click("Try another")
+  }
+}
+
+test "an old link to a sample isn't staged" {
+  expect script(open_tab("/?say=Make+no+small+plans.&order=0-3-2-1&thickness=16&wall=wide"))
+    == ["Make", "Make plans.", "Make small plans.", "Make no small plans."]
+}

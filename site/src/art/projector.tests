@@ -125,7 +125,10 @@ fn read_motion(tag: Str, read_value: fn(Str) -> List<Point>) -> Motion {
 fn read_span(tag: Str) -> Span {
   begin = attribute(tag, "begin")
   offset = begin.strip_prefix("melt.begin") else panic("it isn't timed from the melt")
-  Span { begin: if offset == "" { 0.0 } else { read_ms(offset) }, length: read_ms(attribute(tag, "dur")) }
+  Span {
+    begin: if offset == "" { 0.0 } else { read_ms(offset) },
+    length: read_ms(attribute(tag, "dur")),
+  }
 }
 
 fn read_ms(clock: Str) -> F64 { clock.strip_suffix("ms")?.to_float() else panic("not in ms") }

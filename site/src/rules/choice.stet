@@ -6,22 +6,37 @@ import ./seating { Seat, Seating }
 
 // `text` is the phrase that's seated. While the order waits for its words, there's none.
 pub type Choice { pub readonly order: Order, pub readonly text: Text, seating: Seating }
+  claim if @order.patches == range_list(0, @order.patches.size) {
+    cue.is_unbroken(seating.cues_of(@seating.seats))
+  }
 
 pub fn Choice.new(text: Str, words: [Word], take chosen: Order) -> Choice {
   require chosen.patches.size == words.size
   claim result.text == text and result.order.patches == chosen.patches
-  claim result.gives(chosen.patches)
+  claim result.gives(chosen.patches) and result.stages(chosen)
+  claim result.order.beats == chosen.beats
 
   proof order.has_only_its_patches(chosen)
+  proof order.has_its_own_cues(chosen)
   cues = List.filled_by(words.size, patch => chosen.cue(patch))
-  Choice { order: chosen, text, seating: Seating(words.map(word => word.text), cues) }
+  seated = Seating(words.map(word => word.text), cues)
+  proof order.beats_are_unbroken(chosen)
+  prove seating.cues_of(seated.seats) == cues
+  prove if chosen.patches == range_list(0, chosen.patches.size) {
+    cues == chosen.patches.map(patch => chosen.cue(patch))
+  }
+
+  choice = Choice { order: chosen, text, seating: seated }
+  prove every patch, seat in choice.seating.seats { choice.cue(seat) == cues[patch] }
+  prove choice.seating.seats.map(seat => choice.cue(seat)) == cues
+  choice
 }
 
 pub fn Choice.is_waiting(self) -> Bool { @seating.seats.is_empty() }
 
 // Follows an edit, and gives the order for the words that it leaves.
 pub fn Choice.follow(edit self, text: Str, words: [Word]) -> Order {
-  claim result.patches.size == words.size and @gives(result.patches)
+  claim result.patches.size == words.size and @gives(result.patches) and @stages(result)
   claim identical(@order, old @order)
   claim if not @is_waiting() { @text == text }
   claim if not @is_waiting() and phrase.untouched_words(text, old @text) returns ends {
@@ -39,6 +54,11 @@ pub fn Choice.follow(edit self, text: Str, words: [Word]) -> Order {
   var edited = @seating
   edited.replace(head, end, words[head..words.size - tail].map(word => word.text))
   if 2 * edited.remaining() >= @order.patches.size {
+    proof seating.ends_are_unbroken(@seating.seats, head, end)
+    prove identical(
+      edited.seats[..head] + edited.seats[words.size - tail..],
+      @seating.seats[..head] + @seating.seats[end..],
+    )
     if @order.is_as_written() { edited.settle(head, words.size - tail) }
     (@seating, @text) = (edited, text)
   } else if not @is_waiting() {
@@ -55,6 +75,7 @@ pub fn Choice.follow(edit self, text: Str, words: [Word]) -> Order {
     order.by_rank(@seating.seats.map(seat => @rank(seat)))
   }
 
+  proof ripens_unbroken(self, followed.patches)
   followed.group(@seating.seats.map(seat => @cue(seat)))
   followed
 }
@@ -62,7 +83,7 @@ pub fn Choice.follow(edit self, text: Str, words: [Word]) -> Order {
 // Only in a phrase that ripens as written can a word be in a beat that isn't its turn's.
 fn Choice.cue(self, seat: Seat) -> Cue {
   if @order.is_as_written() { return seat.sitter.cue }
-  @order.cue(seat.sitter.patch else return Cue {})
+  @order.cue(@order.patches.get(@rank(seat)) else return Cue {})
 }
 
 // Words that were added share the last turn.
@@ -71,6 +92,29 @@ fn Choice.rank(self, seat: Seat) -> Int {
 
   patch = seat.sitter.patch else return @order.patches.size
   @order.patches.find(patch) else @order.patches.size
+}
+
+// In a chosen order, a word that ripens between two others has a turn between theirs.
+proof fn ripens_unbroken(choice: Choice, patches: [Int]) {
+  require not choice.is_waiting() and choice.gives(patches)
+
+  spec cues = choice.seating.seats.map(seat => choice.cue(seat))
+  claim cue.is_unbroken(patches.map(patch => cues[patch]))
+
+  spec row = patches.map(patch => cues[patch])
+  if choice.order.patches == range_list(0, choice.order.patches.size) {
+    prove row == seating.cues_of(choice.seating.seats)
+  } else {
+    order.beats_are_unbroken(choice.order)
+    spec chosen = choice.order.patches.map(patch => choice.order.cue(patch))
+    spec ranks = patches.map(patch => choice.rank(choice.seating.seats[patch]))
+    prove every i, rank in ranks { rank >= 0 and row[i] == (chosen.get(rank) else Cue {}) }
+    prove every later in 0..ranks.size {
+      every earlier in 0..later { ranks[earlier] <= ranks[later] }
+    }
+
+    cue.picked_in_order(chosen, ranks, row)
+  }
 }
 
 // The rest of this file defines the words that the claims use.
@@ -82,6 +126,15 @@ pub spec fn Choice.gives(self, patches: [Int]) -> Bool {
     } else {
       order.is_by_rank(patches, @seating.seats.map(seat => @rank(seat)))
     }
+}
+
+// A new phrase has no joins or holds. Otherwise each word has the beat and hold of its cue.
+pub spec fn Choice.stages(self, staged: Order) -> Bool {
+  if @is_waiting() {
+    staged.is_unstaged()
+  } else {
+    staged.has_cues(@seating.seats.map(seat => @cue(seat)))
+  }
 }
 
 // Whether word `was` of `old_count` is word `now` of `count`, and is among the untouched `ends`.

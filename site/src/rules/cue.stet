@@ -4,7 +4,7 @@ import ./order { Hold }
 // The words of one beat have the same number in `beat`. A word that's a beat by itself has none.
 pub data Cue { beat: Int? = none, hold: Hold = 0 }
 
-pub fn Cue.joins(self, other: Cue) -> Bool { @beat is not none and @beat == other.beat }
+pub fn Cue.joins(self, other: Cue) -> Bool { @beat is not none and self == other }
 
 // Puts a word into a row of them, without joining or parting any that are there.
 pub fn insert(edit row: List<Cue>, at: Size, own: Cue) {
@@ -27,4 +27,14 @@ pub spec fn is_unbroken(row: [Cue]) -> Bool {
       }
     }
   }
+}
+
+pub proof fn picked_in_order(row: [Cue], places: [Int], picked: [Cue]) {
+  require is_unbroken(row) and picked.size == places.size
+  require every i, place in places { place >= 0 and picked[i] == (row.get(place) else Cue {}) }
+  require every later in 0..places.size {
+    every earlier in 0..later { places[earlier] <= places[later] }
+  }
+
+  claim is_unbroken(picked)
 }

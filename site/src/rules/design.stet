@@ -16,7 +16,7 @@ pub type Design {
 }
   // There's a turn for each word, however the phrase has been edited.
   claim @order.patches.size == @phrase.words.size
-  claim @choice.gives(@order.patches)
+  claim @choice.gives(@order.patches) and @choice.stages(@order)
   claim @choice.is_waiting() or @choice.text == @text
 
 // The words ripen as they're written unless `patches` is an order for just these words. Likewise
@@ -44,10 +44,12 @@ pub fn Design.new(text: Str, patches: [Int] = [], beats: [Int] = [], holds: [Hol
 }
 
 pub fn Design.write(edit self, text: Str) {
-  // Unless a new phrase comes or goes, no two words that the edit left alone change places.
+  // Unless a new phrase comes or goes, no two words that the edit left alone change places, and
+  // they keep their joins and holds.
   claim if not old @is_new_phrase() and not @is_new_phrase() {
     if phrase.untouched_words(@text, old @text) returns ends {
       none_overtakes(old @order.patches, @order.patches, ends)
+        and keeps_their_beats(old @order, @order, ends)
     }
   }
 
@@ -55,8 +57,11 @@ pub fn Design.write(edit self, text: Str) {
     @order.patches == range_list(0, @phrase.words.size)
   }
 
+  claim if @is_new_phrase() { @order.is_unstaged() }
+
   // Nothing that's typed loses anything else that was chosen.
   claim @choice.order.patches == old @choice.order.patches
+  claim @choice.order.beats == old @choice.order.beats
   claim @thickness == old @thickness and @format == old @format
 
   @text = unicode.first_graphemes(text, phrase.longest)
@@ -114,7 +119,9 @@ pub fn Design.reading(self, turn: Size) -> List<Int> {
 // The rest of this file defines the words that the claims use.
 
 spec fn Design.has_its_choice(self) -> Bool {
-  @choice.text == @text and @choice.order.patches == @order.patches
+  @choice.text == @text
+    and @choice.order.patches == @order.patches
+    and @choice.order.beats == @order.beats
 }
 
 spec fn none_overtakes(before: [Int], after: [Int], ends: (Size, Size)) -> Bool {
@@ -124,6 +131,25 @@ spec fn none_overtakes(before: [Int], after: [Int], ends: (Size, Size)) -> Bool 
         every earlier in 0..later {
           not (choice.is_same_word(ends, before[first], before.size, after[later], after.size)
             and choice.is_same_word(ends, before[second], before.size, after[earlier], after.size))
+        }
+      }
+    }
+  }
+}
+
+spec fn keeps_their_beats(before: Order, after: Order, ends: (Size, Size)) -> Bool {
+  (old_count, count) = (before.patches.size, after.patches.size)
+  every was in 0..old_count {
+    every now in 0..count {
+      if choice.is_same_word(ends, was, old_count, now, count) {
+        before.cue(was).hold == after.cue(now).hold and every other_was in 0..old_count {
+          every other in 0..count {
+            if other_was != was
+                and other != now
+                and choice.is_same_word(ends, other_was, old_count, other, count) {
+              before.are_joined(was, other_was) == after.are_joined(now, other)
+            }
+          }
         }
       }
     }

@@ -2,6 +2,8 @@
 // phrase.
 import ./cue { Cue }
 
+part proofs/order
+
 // In whole seconds.
 pub const longest_hold = 10
 pub type Hold = Int where 0 <= it <= longest_hold
@@ -27,7 +29,7 @@ pub proof fn has_only_its_patches(order: Order) {
 }
 
 pub fn as_written(patch_count: Size) -> Order {
-  claim result.patches == range_list(0, patch_count)
+  claim result.patches == range_list(0, patch_count) and result.is_unstaged()
 
   var patches = List<Int>()
   for patch in 0..patch_count { patches.push(patch) }
@@ -80,6 +82,7 @@ pub fn Order.move(edit self, from: Size, to: Size) {
 
   beat = @beats.remove(from)
   @beats.insert(to, beat)
+  proof moving_keeps_the_patches(old @beats, @beats, from, to)
   @patches = @beats.flat_map(it => it.patches)
 }
 
@@ -98,6 +101,7 @@ pub fn Order.join(edit self, turn: Size) {
   later = @beats.remove(turn + 1)
   @beats[turn].patches.extend(later.patches)
   @beats[turn].hold = later.hold
+  proof parting_keeps_the_patches(old @beats, @beats, turn)
 }
 
 // Makes a beat of the first `count` patches of this one. The rest keep the hold.
@@ -145,7 +149,11 @@ pub fn Order.cut(edit self, sizes: [Int]) {
 
   if not sizes.all(size => 0 < size <= @patches.size) or sizes.sum() != @patches.size { return }
   var beats = List<Beat>(), start = 0
-  for size in sizes {
+  for done, size in sizes {
+    invariant start == sizes[..done].sum() and beats.map(beat => beat.patches.size) == sizes[..done]
+    invariant start <= @patches.size and beats.flat_map(beat => beat.patches) == @patches[..start]
+    invariant every beat in beats { beat.patches.size > 0 }
+
     beats.push(Beat { patches: @patches[start..start + size] })
     start += size
   }
@@ -162,17 +170,44 @@ pub fn Order.cue(self, patch: Int) -> Cue {
 pub fn Order.group(edit self, cues: [Cue]) {
   require cues.size == @patches.size
   claim @patches == old @patches
+  claim if cue.is_unbroken(@patches.map(patch => cues[patch])) { @has_cues(cues) }
 
+  proof has_only_its_patches(self)
   var beats = List<Beat>()
+  spec row = @patches.map(patch => cues[patch])
   for turn, patch in @patches {
+    invariant beats.flat_map(beat => beat.patches) == @patches[..turn]
+    invariant every beat in beats { beat.patches.size > 0 }
+    invariant if cue.is_unbroken(row) { is_grouped(beats, cues) }
+
+    spec before = beats
     if turn > 0 and cues[@patches[turn - 1]].joins(cues[patch]) {
       beats[beats.size - 1].patches.push(patch)
     } else {
       beats.push(Beat { patches: [patch], hold: cues[patch].hold })
     }
+
+    proof groups_one_more(before, beats, @patches, turn, cues)
   }
 
   @beats = beats
+  proof grouped_has_cues(self, cues)
+}
+
+pub spec fn Order.are_joined(self, a: Int, b: Int) -> Bool {
+  any beat in @beats { beat.patches.has(a) and beat.patches.has(b) }
+}
+
+// Whether each patch has its cue's hold, and two are in one beat just when their cues join.
+pub spec fn Order.has_cues(self, cues: [Cue]) -> Bool {
+  cues.size == @patches.size and every a in 0..cues.size {
+    @cue(a).hold == cues[a].hold
+      and every b in 0..cues.size { a == b or @are_joined(a, b) == cues[a].joins(cues[b]) }
+  }
+}
+
+pub spec fn Order.is_unstaged(self) -> Bool {
+  every beat in @beats { beat.patches.size == 1 and beat.hold == 0 }
 }
 
 // A beat's caps begin to open at `start`, and its last ink has run at `end`.

@@ -36,10 +36,15 @@ pub type Seating {
 pub fn Seating.new(words: [Text], cues: [Cue]) -> Seating {
   require cues.size == words.size
   claim result.seats.size == words.size
-  claim every patch, seat in result.seats { seat.sitter.patch == patch and seat.sitter.cue == cues[patch] }
+  claim every patch, seat in result.seats {
+    seat.sitter.patch == patch and seat.sitter.cue == cues[patch]
+  }
 
   var seats = List<Seat>()
-  for patch, text in words { seats.push(Seat { sitter: Sitter { text, patch, cue: cues[patch] } }) }
+  for patch, text in words {
+    seats.push(Seat { sitter: Sitter { text, patch, cue: cues[patch] } })
+  }
+
   first_sitters = seats.map(seat => seat.sitter)
   Seating { first_sitters, seats, gaps: List.filled(words.size + 1, List<Seat>()) }
 }
@@ -86,15 +91,28 @@ pub fn Seating.replace(edit self, from: Size, to: Size, typed: [Text]) {
 // written. Those that stayed go in first, and lone words last, so that they find the beats whole.
 pub fn Seating.settle(edit self, from: Size, to: Size) {
   require from <= to <= @seats.size
+  claim @seats.size == old @seats.size
+  claim identical(@seats[..from], (old @seats)[..from])
+    and identical(@seats[to..], (old @seats)[to..])
+  claim if cue.is_unbroken(cues_of((old @seats)[..from] + (old @seats)[to..])) {
+    cue.is_unbroken(cues_of(@seats))
+  }
 
   var row = (@seats[..from] + @seats[to..]).map(seat => seat.sitter.cue)
-  queue = List.filled_by(to - from, i => from + i)
+  queue = List
+    .filled_by(to - from, i => from + i)
     .sorted_by(i => (not @seats[i].has_stayed, @seats[i].sitter.cue.beat is none))
+  spec ends = row
   for done, i in queue {
+    invariant row.size == ends.size + done
+    invariant row[..from] == ends[..from] and row[from + done..] == ends[from..]
+    invariant if cue.is_unbroken(ends) { cue.is_unbroken(row) }
+
     cue.insert(edit row, from + queue[..done].count(it => it < i), @seats[i].sitter.cue)
   }
 
   for i in from..to { @seats[i].sitter.cue = row[i] }
+  prove cues_of(@seats) == row
 }
 
 fn change_between(seats: [Seat], typed: [Text]) -> Change {
@@ -194,3 +212,20 @@ fn Seating.welcome_back(self, edit seats: List<Seat>, others: [Seat]) {
     }
   }
 }
+
+// The words before and after an edit have no other word come between them.
+pub proof fn ends_are_unbroken(before: [Seat], from: Int, to: Int) {
+  require 0 <= from <= to <= before.size
+  claim if cue.is_unbroken(cues_of(before)) {
+    cue.is_unbroken(cues_of(before[..from] + before[to..]))
+  }
+
+  if cue.is_unbroken(cues_of(before)) {
+    spec places = range_list(0, from) + range_list(to, before.size)
+    cue.picked_in_order(cues_of(before), places, cues_of(before[..from] + before[to..]))
+  }
+}
+
+// The rest of this file defines the words that the claims use.
+
+pub spec fn cues_of(seats: [Seat]) -> [Cue] { seats.map(seat => seat.sitter.cue) }

@@ -21,7 +21,9 @@ pub fn Tempo.new(wall: Wall, pace: Pace) -> Tempo {
 
 // When the wall gets to this time.
 pub fn Tempo.ticks_at(self, time: Int) -> Int {
-  standing = @stills.sum(still => time.clamp(still.start, still.end) - still.start)
+  claim result == @real_time(time)
+
+  standing = @stills.sum(still => max(0, min(time, still.end) - still.start))
   standing * ticks_per_ms + (time - standing) * @pace.ticks
 }
 
@@ -29,6 +31,10 @@ pub fn Tempo.length(self) -> Int { @ticks_at(@duration) }
 
 // The latest time that the wall has got to after this many ticks.
 pub fn Tempo.time_at(self, ticks: Int) -> Int {
+  claim 0 <= result <= max(0, @duration)
+  claim result == 0 or @real_time(result) <= ticks
+  claim result >= @duration or ticks < @real_time(result + 1)
+
   var reached = 0, beyond = @duration + 1
   while beyond - reached > 1 {
     middle = (reached + beyond) / 2
@@ -39,3 +45,66 @@ pub fn Tempo.time_at(self, ticks: Int) -> Int {
 }
 
 pub fn to_ms(ticks: Int) -> F64 { F64(ticks) / F64(ticks_per_ms) }
+
+// A millisecond of the opening or of a hold is a real one at every pace. Any other goes at the
+// pace.
+pub proof fn only_melting_is_paced(tempo: Tempo, time: i32) {
+  require wall.are_apart(tempo.stills)
+
+  spec is_still = any still in tempo.stills { still.start <= time < still.end }
+  claim if tempo.ticks_at(time) returns now and tempo.ticks_at(Int(time) + 1) returns next {
+    next - now == (if is_still { ticks_per_ms } else { tempo.pace.ticks })
+  }
+
+  stands_one_more(tempo.stills, time)
+}
+
+// A change of pace goes to the real time of the moment that's shown, and finds that moment there.
+pub proof fn finds_each_moment_again(tempo: Tempo, time: i32) {
+  require wall.are_apart(tempo.stills) and 0 <= time <= tempo.duration
+  claim if tempo.ticks_at(time) returns ticks and tempo.time_at(ticks) returns found {
+    found == time
+  }
+
+  prove every other: Int {
+    if other >= time {
+      tempo.real_time(other) - tempo.real_time(time) >= other - time
+    } else {
+      tempo.real_time(time) - tempo.real_time(other) >= time - other
+    }
+  } by {
+    time_goes_on(tempo, min(other, time), max(other, time))
+  }
+}
+
+// The rest of this file defines the words that the claims use.
+
+spec fn standing_until(stills: [Still], time: Int) -> Int {
+  stills.sum(still => max(0, min(time, still.end) - still.start))
+}
+
+spec fn Tempo.real_time(self, time: Int) -> Int {
+  standing = standing_until(@stills, time)
+  standing * ticks_per_ms + (time - standing) * @pace.ticks
+}
+
+proof fn stands_one_more(stills: [Still], time: Int) {
+  require wall.are_apart(stills)
+
+  spec is_still = any still in stills { still.start <= time < still.end }
+  claim standing_until(stills, time + 1) - standing_until(stills, time)
+    == (if is_still { 1 } else { 0 })
+
+  if stills.size > 0 { stands_one_more(stills[..stills.size - 1], time) }
+}
+
+proof fn time_goes_on(tempo: Tempo, from: Int, to: Int) {
+  require wall.are_apart(tempo.stills) and from <= to
+  decreases to - from
+  claim tempo.real_time(to) - tempo.real_time(from) >= to - from
+
+  if from < to {
+    time_goes_on(tempo, from, to - 1)
+    stands_one_more(tempo.stills, to - 1)
+  }
+}

@@ -63,6 +63,9 @@ pub fn grow(design: Design) -> Wall {
     }
   }
 
+  // Nothing moves in the opening or in a hold.
+  claim result.keeps_still()
+
   // They land their drips in the order that was rehearsed.
   claim every letter in result.letters { keeps_its_delays(letter) }
 
@@ -97,7 +100,9 @@ pub fn grow(design: Design) -> Wall {
   }
 
   (width, height, line_tops) = (arranged.width, arranged.height, arranged.line_tops)
-  Wall { width, height, line_tops, thickness: design.thickness, letters, turns }
+  grown = Wall { width, height, line_tops, thickness: design.thickness, letters, turns }
+  proof turns_leave_it_still(grown)
+  grown
 }
 
 fn grow_letter(placed: Placed, thickness: Thickness, start: Int, edit crowd: Crowd) -> Letter {
@@ -200,8 +205,26 @@ pub fn Wall.duration(self) -> Int {
 
 // The opening, and each hold.
 pub fn Wall.stills(self) -> List<Still> {
+  claim result.size > 0 and result[0] == Still { start: 0, end: stillness_ms }
+  claim every i in 1..@turns.size {
+    if @turns[i - 1].beat.hold > 0 {
+      any still in result { is_hold_before(@turns, i, still) }
+    }
+  }
+
+  claim every still in result[1..] {
+    any i in 1..@turns.size { is_hold_before(@turns, i, still) }
+  }
+
+  claim if are_in_sequence(@turns) { are_apart(result) }
+
   var stills: List<Still> = [Still { start: 0, end: stillness_ms }]
   for i in 1..@turns.size {
+    invariant if are_in_sequence(@turns) {
+      are_apart(stills)
+        and (@turns.is_empty() or every still in stills { still.end <= @turns[i - 1].start })
+    }
+
     if @turns[i - 1].beat.hold == 0 { continue }
     stills.push(Still { start: @turns[i - 1].end + bowing_ms, end: @turns[i].start })
   }
@@ -231,6 +254,50 @@ pub fn Wall.ledger(self, time: Int) -> Ledger {
 }
 
 // The rest of this file defines the words that the claims use.
+
+// In each still, every mushroom has either bowed or yet to begin.
+spec fn Wall.keeps_still(self) -> Bool {
+  opaque
+  if @stills() returns stills {
+    are_apart(stills) and every still in stills {
+      every letter in @letters {
+        every mushroom in letter.mushrooms {
+          last_ink_at(mushroom) + bowing_ms <= still.start or still.end <= mushroom.start
+        }
+      }
+    }
+  }
+}
+
+spec fn are_in_sequence(turns: [Turn]) -> Bool {
+  (every turn in turns { stillness_ms <= turn.start <= turn.end })
+    and (every i in 1..turns.size { order.follows(turns[i - 1], turns[i], bowing_ms) })
+    and every later in 0..turns.size {
+      every earlier in 0..later { turns[earlier].end <= turns[later].start }
+    }
+}
+
+proof fn turns_leave_it_still(wall: Wall) {
+  require are_in_sequence(wall.turns)
+  require every letter in wall.letters {
+    any turn in wall.turns { melts_within(letter, turn.start, turn.end) }
+  }
+
+  claim wall.keeps_still()
+}
+
+spec fn is_hold_before(turns: [Turn], i: Int, still: Still) -> Bool {
+  0 < i < turns.size
+    and turns[i - 1].beat.hold > 0
+    and still.start == turns[i - 1].end + bowing_ms
+    and still.end == turns[i].start
+}
+
+pub spec fn are_apart(stills: [Still]) -> Bool {
+  every later, still in stills {
+    still.start <= still.end and every earlier in 0..later { stills[earlier].end <= still.start }
+  }
+}
 
 spec fn labels(letters: [Letter]) -> [Label] {
   letters.map(it => Label { patch: it.patch, glyph: it.glyph })

@@ -1,0 +1,203 @@
+// Why beats and cues say the same thing.
+part of order
+
+spec fn in_turn(beats: [Beat]) -> [Int] { beats.flat_map(beat => beat.patches) }
+
+proof fn cut_round(beats: [Beat], turn: Int) {
+  require 0 <= turn < beats.size
+  claim in_turn(beats) == in_turn(beats[..turn]) + beats[turn].patches + in_turn(beats[turn + 1..])
+
+  prove identical(beats, beats[..turn] + [beats[turn]] + beats[turn + 1..])
+
+  flat_map_join(beats[..turn] + [beats[turn]], beats[turn + 1..], beat => beat.patches)
+  flat_map_join(beats[..turn], [beats[turn]], beat => beat.patches)
+}
+
+proof fn moving_keeps_the_patches(before: [Beat], after: [Beat], from: Int, to: Int) {
+  require 0 <= from < before.size and 0 <= to < after.size
+  require identical(before[from], after[to])
+    and identical(without(before, from), without(after, to))
+  claim in_turn(after).size == in_turn(before).size
+  claim every patch: Int {
+    in_turn(after).count(other => other == patch) == in_turn(before).count(other => other == patch)
+  }
+
+  cut_round(before, from)
+  cut_round(after, to)
+  flat_map_join(before[..from], before[from + 1..], beat => beat.patches)
+  flat_map_join(after[..to], after[to + 1..], beat => beat.patches)
+  prove in_turn(before[..from]) + in_turn(before[from + 1..])
+    == in_turn(after[..to]) + in_turn(after[to + 1..])
+  prove every patch: Int {
+    (in_turn(before[..from]) + in_turn(before[from + 1..])).count(other => other == patch)
+      == (in_turn(after[..to]) + in_turn(after[to + 1..])).count(other => other == patch)
+  }
+}
+
+proof fn parting_keeps_the_patches(parted: [Beat], joined: [Beat], turn: Int) {
+  require is_parted(parted, joined, turn)
+  claim in_turn(parted) == in_turn(joined)
+
+  cut_round(joined, turn)
+  cut_round(parted, turn)
+  cut_round(parted[turn + 1..], 0)
+  prove identical(parted[turn + 1..][1..], joined[turn + 1..])
+}
+
+// The patches of a beat have cues that join, and those of different beats don't.
+spec fn is_grouped(beats: [Beat], cues: [Cue]) -> Bool {
+  (every beat in beats {
+    beat.patches.size > 0 and every patch in beat.patches { 0 <= patch < cues.size }
+  })
+    and (every beat in beats {
+      every patch in beat.patches {
+        cues[patch] == cues[beat.patches[0]]
+          and cues[patch].hold == beat.hold
+          and (beat.patches.size == 1 or cues[patch].beat is not none)
+      }
+    })
+    and every later in 0..beats.size {
+      every earlier in 0..later {
+        not cues[beats[earlier].patches[0]].joins(cues[beats[later].patches[0]])
+      }
+    }
+}
+
+proof fn is_in_a_beat(beats: [Beat], patch: Int) {
+  claim in_turn(beats).has(patch) == any beat in beats { beat.patches.has(patch) }
+}
+
+proof fn groups_one_more(before: [Beat], after: [Beat], patches: [Int], turn: Int, cues: [Cue]) {
+  require 0 <= turn < patches.size and in_turn(before) == patches[..turn]
+  require every patch in patches { 0 <= patch < cues.size }
+  require every beat in before { beat.patches.size > 0 }
+
+  spec patch = patches[turn]
+  spec last = before.size - 1
+  spec is_joined = turn > 0 and cues[patches[turn - 1]].joins(cues[patch])
+
+  require if is_joined {
+    after.size == before.size
+      and last >= 0
+      and identical(after[..last], before[..last])
+      and after[last].hold == before[last].hold
+      and after[last].patches == before[last].patches + [patch]
+  } else {
+    after.size == before.size + 1
+      and identical(after[..before.size], before)
+      and after[before.size].hold == cues[patch].hold
+      and after[before.size].patches == [patch]
+  }
+
+  spec row = patches.map(it => cues[it])
+  claim in_turn(after) == patches[..turn + 1]
+  claim if cue.is_unbroken(row) and is_grouped(before, cues) { is_grouped(after, cues) }
+
+  cut_round(after, after.size - 1)
+  if last >= 0 { cut_round(before, last) }
+  prove in_turn(after) == patches[..turn + 1]
+  if not (cue.is_unbroken(row) and is_grouped(before, cues)) { return }
+  if is_joined {
+    prove before[last].patches[before[last].patches.size - 1] == patches[turn - 1]
+    prove cues[patch] == cues[before[last].patches[0]]
+    prove every i in 0..after.size { after[i].patches[0] == before[i].patches[0] }
+  } else {
+    prove every first in 0..turn { not row[first].joins(row[turn]) }
+    prove every beat in before { not cues[beat.patches[0]].joins(cues[patch]) } by {
+      is_in_a_beat(before, beat.patches[0])
+      prove any first in 0..turn {
+        patches[first] == beat.patches[0] and row[first] == cues[beat.patches[0]]
+      }
+    }
+  }
+}
+
+proof fn every_patch_has_a_beat(order: Order) {
+  claim every patch in 0..order.patches.size {
+    any beat in order.beats { beat.patches.has(patch) }
+  } by {
+    is_in_a_beat(order.beats, patch)
+  }
+}
+
+proof fn grouped_has_cues(order: Order, cues: [Cue]) {
+  require cues.size == order.patches.size
+  claim if is_grouped(order.beats, cues) { order.has_cues(cues) }
+
+  every_patch_has_a_beat(order)
+}
+
+proof fn has_one_beat(order: Order, patch: Int, earlier: Int, later: Int) {
+  require 0 <= earlier < later < order.beats.size and 0 <= patch < order.patches.size
+  claim not (order.beats[earlier].patches.has(patch) and order.beats[later].patches.has(patch))
+
+  cut_round(order.beats, later)
+  is_in_a_beat(order.beats[..later], patch)
+  prove order.patches.count(other => other == patch) == 1
+}
+
+proof fn has_its_beats_cue(order: Order, turn: Int, patch: Int) {
+  require 0 <= turn < order.beats.size and 0 <= patch < order.patches.size
+  require order.beats[turn].patches.has(patch)
+  claim order.cue(patch).hold == order.beats[turn].hold
+  claim order.cue(patch).beat
+    == (if order.beats[turn].patches.size > 1 { some(turn) } else { none })
+
+  prove every earlier in 0..turn { not order.beats[earlier].patches.has(patch) } by {
+    has_one_beat(order, patch, earlier, turn)
+  }
+}
+
+pub proof fn has_its_own_cues(order: Order) {
+  claim every a in 0..order.patches.size {
+    every b in 0..order.patches.size {
+      a == b or order.are_joined(a, b) == order.cue(a).joins(order.cue(b))
+    }
+  }
+
+  prove every turn in 0..order.beats.size {
+    every patch in 0..order.patches.size {
+      if order.beats[turn].patches.has(patch) {
+        order.cue(patch).hold == order.beats[turn].hold
+          and order.cue(patch).beat
+            == (if order.beats[turn].patches.size > 1 { some(turn) } else { none })
+      }
+    }
+  } by {
+    has_its_beats_cue(order, turn, patch)
+  }
+}
+
+pub proof fn beats_are_unbroken(order: Order) {
+  claim cue.is_unbroken(order.patches.map(patch => order.cue(patch)))
+
+  prove every last in 0..order.patches.size {
+    every between in 0..last {
+      every first in 0..between {
+        if order.cue(order.patches[first]).joins(order.cue(order.patches[last])) {
+          order.cue(order.patches[first]).joins(order.cue(order.patches[between]))
+        }
+      }
+    }
+  } by {
+    lies_in_the_same_beat(order, first, between, last)
+  }
+}
+
+proof fn lies_in_the_same_beat(order: Order, first: Int, between: Int, last: Int) {
+  require 0 <= first <= between <= last < order.patches.size
+  require order.cue(order.patches[first]).joins(order.cue(order.patches[last]))
+  claim order.cue(order.patches[first]).joins(order.cue(order.patches[between]))
+
+  has_only_its_patches(order)
+  spec turn = order.cue(order.patches[first]).beat else 0
+  spec members = order.beats[turn].patches
+  prove members.has(order.patches[first]) and members.has(order.patches[last])
+  cut_round(order.beats, turn)
+  spec start = in_turn(order.beats[..turn]).size
+  prove every i, patch in members { order.patches[start + i] == patch }
+  prove start <= first and last < start + members.size
+  prove members[between - start] == order.patches[between]
+  has_its_beats_cue(order, turn, order.patches[first])
+  has_its_beats_cue(order, turn, order.patches[between])
+}

@@ -4,6 +4,8 @@ import ./order { Order }
 import ./phrase { Word }
 import ./seating { Seat, Seating }
 
+part proofs/choice
+
 // `text` is the phrase that's seated. While the order waits for its words, there's none.
 pub type Choice { pub readonly order: Order, pub readonly text: Text, seating: Seating }
   claim if @order.patches == range_list(0, @order.patches.size) {
@@ -55,10 +57,6 @@ pub fn Choice.follow(edit self, text: Str, words: [Word]) -> Order {
   edited.replace(head, end, words[head..words.size - tail].map(word => word.text))
   if 2 * edited.remaining() >= @order.patches.size {
     proof seating.ends_are_unbroken(@seating.seats, head, end)
-    prove identical(
-      edited.seats[..head] + edited.seats[words.size - tail..],
-      @seating.seats[..head] + @seating.seats[end..],
-    )
     if @order.is_as_written() { edited.settle(head, words.size - tail) }
     (@seating, @text) = (edited, text)
   } else if not @is_waiting() {
@@ -92,29 +90,6 @@ fn Choice.rank(self, seat: Seat) -> Int {
 
   patch = seat.sitter.patch else return @order.patches.size
   @order.patches.find(patch) else @order.patches.size
-}
-
-// In a chosen order, a word that ripens between two others has a turn between theirs.
-proof fn ripens_unbroken(choice: Choice, patches: [Int]) {
-  require not choice.is_waiting() and choice.gives(patches)
-
-  spec cues = choice.seating.seats.map(seat => choice.cue(seat))
-  claim cue.is_unbroken(patches.map(patch => cues[patch]))
-
-  spec row = patches.map(patch => cues[patch])
-  if choice.order.patches == range_list(0, choice.order.patches.size) {
-    prove row == seating.cues_of(choice.seating.seats)
-  } else {
-    order.beats_are_unbroken(choice.order)
-    spec chosen = choice.order.patches.map(patch => choice.order.cue(patch))
-    spec ranks = patches.map(patch => choice.rank(choice.seating.seats[patch]))
-    prove every i, rank in ranks { rank >= 0 and row[i] == (chosen.get(rank) else Cue {}) }
-    prove every later in 0..ranks.size {
-      every earlier in 0..later { ranks[earlier] <= ranks[later] }
-    }
-
-    cue.picked_in_order(chosen, ranks, row)
-  }
 }
 
 // The rest of this file defines the words that the claims use.

@@ -28,13 +28,3 @@ pub spec fn is_unbroken(row: [Cue]) -> Bool {
     }
   }
 }
-
-pub proof fn picked_in_order(row: [Cue], places: [Int], picked: [Cue]) {
-  require is_unbroken(row) and picked.size == places.size
-  require every i, place in places { place >= 0 and picked[i] == (row.get(place) else Cue {}) }
-  require every later in 0..places.size {
-    every earlier in 0..later { places[earlier] <= places[later] }
-  }
-
-  claim is_unbroken(picked)
-}

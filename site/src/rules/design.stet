@@ -44,12 +44,17 @@ pub fn Design.new(text: Str, patches: [Int] = [], beats: [Int] = [], holds: [Hol
 }
 
 pub fn Design.write(edit self, text: Str) {
-  // Unless a new phrase comes or goes, no two words that the edit left alone change places, and
-  // they keep their joins and holds.
+  // Unless a new phrase comes or goes, no two words that the edit left alone change places.
   claim if not old @is_new_phrase() and not @is_new_phrase() {
     if phrase.untouched_words(@text, old @text) returns ends {
       none_overtakes(old @order.patches, @order.patches, ends)
-        and keeps_their_beats(old @order, @order, ends)
+    }
+  }
+
+  // Nor are they joined or parted, and each keeps its hold.
+  claim if not old @is_new_phrase() and not @is_new_phrase() {
+    if phrase.untouched_words(@text, old @text) returns ends {
+      keeps_their_beats(old @order, @order, ends)
     }
   }
 

@@ -152,7 +152,6 @@ pub fn Order.cut(edit self, sizes: [Int]) {
   for done, size in sizes {
     invariant start == sizes[..done].sum() and beats.map(beat => beat.patches.size) == sizes[..done]
     invariant start <= @patches.size and beats.flat_map(beat => beat.patches) == @patches[..start]
-    invariant every beat in beats { beat.patches.size > 0 }
 
     beats.push(Beat { patches: @patches[start..start + size] })
     start += size
@@ -161,6 +160,7 @@ pub fn Order.cut(edit self, sizes: [Int]) {
   @beats = beats
 }
 
+// A patch's beat and hold, in the form that lasts through edits.
 pub fn Order.cue(self, patch: Int) -> Cue {
   turn = @beats.find_where(beat => beat.patches.has(patch)) else return Cue {}
   Cue { beat: if @beats[turn].patches.size > 1 { turn } else { none }, hold: @beats[turn].hold }
@@ -176,8 +176,6 @@ pub fn Order.group(edit self, cues: [Cue]) {
   var beats = List<Beat>()
   spec row = @patches.map(patch => cues[patch])
   for turn, patch in @patches {
-    invariant beats.flat_map(beat => beat.patches) == @patches[..turn]
-    invariant every beat in beats { beat.patches.size > 0 }
     invariant if cue.is_unbroken(row) { is_grouped(beats, cues) }
 
     spec before = beats

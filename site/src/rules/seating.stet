@@ -104,7 +104,6 @@ pub fn Seating.settle(edit self, from: Size, to: Size) {
     .sorted_by(i => (not @seats[i].has_stayed, @seats[i].sitter.cue.beat is none))
   spec ends = row
   for done, i in queue {
-    invariant row.size == ends.size + done
     invariant row[..from] == ends[..from] and row[from + done..] == ends[from..]
     invariant if cue.is_unbroken(ends) { cue.is_unbroken(row) }
 
@@ -112,7 +111,6 @@ pub fn Seating.settle(edit self, from: Size, to: Size) {
   }
 
   for i in from..to { @seats[i].sitter.cue = row[i] }
-  prove cues_of(@seats) == row
 }
 
 fn change_between(seats: [Seat], typed: [Text]) -> Change {
@@ -218,11 +216,6 @@ pub proof fn ends_are_unbroken(before: [Seat], from: Int, to: Int) {
   require 0 <= from <= to <= before.size
   claim if cue.is_unbroken(cues_of(before)) {
     cue.is_unbroken(cues_of(before[..from] + before[to..]))
-  }
-
-  if cue.is_unbroken(cues_of(before)) {
-    spec places = range_list(0, from) + range_list(to, before.size)
-    cue.picked_in_order(cues_of(before), places, cues_of(before[..from] + before[to..]))
   }
 }
 

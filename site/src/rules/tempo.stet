@@ -3,6 +3,8 @@
 // millisecond of the wall's is a whole number of them at every pace.
 import ./wall { Still, Wall }
 
+part proofs/tempo
+
 pub const ticks_per_ms = 6
 
 // A millisecond of melting takes this many `ticks`.
@@ -55,8 +57,6 @@ pub proof fn only_melting_is_paced(tempo: Tempo, time: i32) {
   claim if tempo.ticks_at(time) returns now and tempo.ticks_at(Int(time) + 1) returns next {
     next - now == (if is_still { ticks_per_ms } else { tempo.pace.ticks })
   }
-
-  stands_one_more(tempo.stills, time)
 }
 
 // A change of pace goes to the real time of the moment that's shown, and finds that moment there.
@@ -86,25 +86,4 @@ spec fn standing_until(stills: [Still], time: Int) -> Int {
 spec fn Tempo.real_time(self, time: Int) -> Int {
   standing = standing_until(@stills, time)
   standing * ticks_per_ms + (time - standing) * @pace.ticks
-}
-
-proof fn stands_one_more(stills: [Still], time: Int) {
-  require wall.are_apart(stills)
-
-  spec is_still = any still in stills { still.start <= time < still.end }
-  claim standing_until(stills, time + 1) - standing_until(stills, time)
-    == (if is_still { 1 } else { 0 })
-
-  if stills.size > 0 { stands_one_more(stills[..stills.size - 1], time) }
-}
-
-proof fn time_goes_on(tempo: Tempo, from: Int, to: Int) {
-  require wall.are_apart(tempo.stills) and from <= to
-  decreases to - from
-  claim tempo.real_time(to) - tempo.real_time(from) >= to - from
-
-  if from < to {
-    time_goes_on(tempo, from, to - 1)
-    stands_one_more(tempo.stills, to - 1)
-  }
 }

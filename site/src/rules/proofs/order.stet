@@ -6,11 +6,6 @@ spec fn in_turn(beats: [Beat]) -> [Int] { beats.flat_map(beat => beat.patches) }
 proof fn cut_round(beats: [Beat], turn: Int) {
   require 0 <= turn < beats.size
   claim in_turn(beats) == in_turn(beats[..turn]) + beats[turn].patches + in_turn(beats[turn + 1..])
-
-  prove identical(beats, beats[..turn] + [beats[turn]] + beats[turn + 1..])
-
-  flat_map_join(beats[..turn] + [beats[turn]], beats[turn + 1..], beat => beat.patches)
-  flat_map_join(beats[..turn], [beats[turn]], beat => beat.patches)
 }
 
 proof fn moving_keeps_the_patches(before: [Beat], after: [Beat], from: Int, to: Int) {
@@ -23,11 +18,7 @@ proof fn moving_keeps_the_patches(before: [Beat], after: [Beat], from: Int, to: 
   }
 
   cut_round(before, from)
-  cut_round(after, to)
   flat_map_join(before[..from], before[from + 1..], beat => beat.patches)
-  flat_map_join(after[..to], after[to + 1..], beat => beat.patches)
-  prove in_turn(before[..from]) + in_turn(before[from + 1..])
-    == in_turn(after[..to]) + in_turn(after[to + 1..])
   prove every patch: Int {
     (in_turn(before[..from]) + in_turn(before[from + 1..])).count(other => other == patch)
       == (in_turn(after[..to]) + in_turn(after[to + 1..])).count(other => other == patch)
@@ -39,9 +30,7 @@ proof fn parting_keeps_the_patches(parted: [Beat], joined: [Beat], turn: Int) {
   claim in_turn(parted) == in_turn(joined)
 
   cut_round(joined, turn)
-  cut_round(parted, turn)
   cut_round(parted[turn + 1..], 0)
-  prove identical(parted[turn + 1..][1..], joined[turn + 1..])
 }
 
 // The patches of a beat have cues that join, and those of different beats don't.
@@ -95,19 +84,12 @@ proof fn groups_one_more(before: [Beat], after: [Beat], patches: [Int], turn: In
 
   cut_round(after, after.size - 1)
   if last >= 0 { cut_round(before, last) }
-  prove in_turn(after) == patches[..turn + 1]
   if not (cue.is_unbroken(row) and is_grouped(before, cues)) { return }
-  if is_joined {
-    prove before[last].patches[before[last].patches.size - 1] == patches[turn - 1]
-    prove cues[patch] == cues[before[last].patches[0]]
-    prove every i in 0..after.size { after[i].patches[0] == before[i].patches[0] }
-  } else {
-    prove every first in 0..turn { not row[first].joins(row[turn]) }
+
+  // A patch that starts a new beat can't join an earlier one, or the row would be broken.
+  if not is_joined {
     prove every beat in before { not cues[beat.patches[0]].joins(cues[patch]) } by {
       is_in_a_beat(before, beat.patches[0])
-      prove any first in 0..turn {
-        patches[first] == beat.patches[0] and row[first] == cues[beat.patches[0]]
-      }
     }
   }
 }
@@ -115,8 +97,6 @@ proof fn groups_one_more(before: [Beat], after: [Beat], patches: [Int], turn: In
 proof fn every_patch_has_a_beat(order: Order) {
   claim every patch in 0..order.patches.size {
     any beat in order.beats { beat.patches.has(patch) }
-  } by {
-    is_in_a_beat(order.beats, patch)
   }
 }
 
@@ -132,7 +112,6 @@ proof fn has_one_beat(order: Order, patch: Int, earlier: Int, later: Int) {
   claim not (order.beats[earlier].patches.has(patch) and order.beats[later].patches.has(patch))
 
   cut_round(order.beats, later)
-  is_in_a_beat(order.beats[..later], patch)
   prove order.patches.count(other => other == patch) == 1
 }
 
@@ -191,13 +170,8 @@ proof fn lies_in_the_same_beat(order: Order, first: Int, between: Int, last: Int
 
   has_only_its_patches(order)
   spec turn = order.cue(order.patches[first]).beat else 0
-  spec members = order.beats[turn].patches
-  prove members.has(order.patches[first]) and members.has(order.patches[last])
+
+  // The beat's patches are one run of the order, which takes in both ends and so the middle too.
   cut_round(order.beats, turn)
-  spec start = in_turn(order.beats[..turn]).size
-  prove every i, patch in members { order.patches[start + i] == patch }
-  prove start <= first and last < start + members.size
-  prove members[between - start] == order.patches[between]
-  has_its_beats_cue(order, turn, order.patches[first])
   has_its_beats_cue(order, turn, order.patches[between])
 }

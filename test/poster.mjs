@@ -11,8 +11,12 @@ import { setTimeout as sleep } from "node:timers/promises";
 import { pathToFileURL } from "node:url";
 import { launch } from "./support/chromium.mjs";
 
-// The strokes of both letters cross, and the second word ripens first.
-const design = "?say=x+t&order=1-0&thickness=18";
+// The strokes of both letters cross, and the second word ripens first. In the other design it's
+// held, the rest are one beat, and the pace makes most times fractions of a millisecond.
+const designs = [
+  "?say=x+t&order=1-0&thickness=18",
+  "?say=x+t+.&order=1-0-2&thickness=18&beats=1-2&holds=2-0&pace=1.5",
+];
 const posterName = "ink-caps-x-t.svg";
 const scrubberStepMs = 50;
 const restMs = 4000;
@@ -22,6 +26,14 @@ const folder = mkdtempSync(join(tmpdir(), "poster-"));
 const server = await serve(process.env.SITE);
 const browser = launch(join(folder, "profile"));
 try {
+  for (const design of designs) await check(design);
+} finally {
+  await browser.close();
+  server.close();
+  rmSync(folder, { recursive: true, force: true, maxRetries: 10 });
+}
+
+async function check(design) {
   const page = await browser.open(`http://127.0.0.1:${server.address().port}/${design}`);
   await until("the page to load", () => page(() => document.querySelector(".totals") !== null));
   const ledger = await page(readLedger, scrubberStepMs);
@@ -29,10 +41,7 @@ try {
   await until("the poster to load", () => poster(() => document.readyState === "complete"));
   await checkThatItLoops(poster, ledger[0].inCaps);
   await checkAgainstLedger(poster, ledger);
-} finally {
-  await browser.close();
-  server.close();
-  rmSync(folder, { recursive: true, force: true, maxRetries: 10 });
+  rmSync(join(folder, posterName));
 }
 
 async function savePoster(page) {

@@ -371,6 +371,34 @@ test "a word that's broken across lines is marked on each" {
   expect drawn(tab, "#wall .plot").size > 8
 }
 
+test "a beat that's dragged by a word, with a mouse or a finger, leaves no mark behind" {
+  set_time_limit(3m)
+  tab = open_blank_tab()
+  is_touch = each(false, true)
+  if is_touch { tab.add_touch_screen() }
+  tab.set_reduced_motion(true)
+  tab.resize(390, 1400)
+  tab.visit("/?say=a+b+c&beats=2-1&holds=4-0")
+  (from, to) = each((word(1, 2), word(2, 1)), (word(2, 1), word(1, 1)))
+  if is_touch {
+    target = tab.bounding_box(to)
+    row = tab.bounding_box(css(".patches"))
+    tab.tap(from)
+    tab.finger_down(from, 10.0, 10.0)
+    wait(1s)
+    tab.finger_move(css(".patches"), target.x - row.x + 10.0, 20.0)
+    wait(1s)
+    tab.finger_up()
+  } else {
+    tab.drag(from, to)
+  }
+
+  wait(1s)
+  expect script(tab) == ["c", "a b c"]
+  tab.click("Your phrase")
+  expect marked_letters(tab) == []
+}
+
 test "a word that leaves the row takes its mark with it" {
   tab = open_tab("/?say=a+b+c")
   tab.focus("Join b and c")

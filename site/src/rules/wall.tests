@@ -45,6 +45,22 @@ test "a beat's words start together, and each melts as it does alone" {
   }
 }
 
+fn without_times(take wall: Wall) -> Wall {
+  wall.turns = []
+  for edit letter in wall.letters {
+    for edit mushroom in letter.mushrooms { mushroom.start = 0 }
+  }
+
+  wall
+}
+
+test "staging changes only when things happen" {
+  text = "No, not I."
+  staged = Design(text, patches: [2, 0, 1], beats: [2, 1], holds: [3, 1])
+  expect staged.order.beats.size == 2
+  expect without_times(grow(staged)) == without_times(grow(Design(text)))
+}
+
 fn black_cells(wall: Wall, time: Int) -> Int {
   var enamel = Enamel()
   for mushroom in wall.letters[0].mushrooms {

@@ -1,4 +1,5 @@
 import widgets/toasts
+import widgets/tooltips
 import ./keeping { Keeping }
 import ./lettering { Lettering }
 import ./phrase_form { PhraseForm }
@@ -29,5 +30,6 @@ view Page() {
       <Keeping/>
     </div>
     <toasts.ToastList/>
+    <tooltips.Tooltips/>
   </main>
 }

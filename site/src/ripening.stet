@@ -46,12 +46,11 @@ view Words(beat: Beat) {
       <span class="member">
         <Word patch={patch}/>
         if next is some(neighbour) {
-          label = seam_label(is_joined, word_of(patch), word_of(neighbour))
           <button
             class="plain seam"
             class.open={not is_joined}
-            aria-label={label}
-            title={label}
+            aria-label={seam_label(is_joined, word_of(patch), word_of(neighbour))}
+            data-tip={if is_joined { "Part" } else { "Join" }}
             on.click={if is_joined { studio.part(turn, i + 1) } else { studio.join(turn) }}
           >
             <Icon name={if is_joined { icons.scissors } else { icons.link_2 }}/>

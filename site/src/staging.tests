@@ -51,6 +51,18 @@ test "joining or parting restarts the melt, and the keyboard keeps its place" {
   expect readings(tab) == ["a", "a b", "a b c"]
 }
 
+test "a seam says what it will do" {
+  tab = open_tab("/?say=a+b")
+  tab.hover("Join a and b")
+  wait(1s)
+  expect tab.texts(css("[role=tooltip]")) == ["Join"]
+  tab.click("Join a and b")
+  tab.hover("Your phrase")
+  tab.hover("Part a from b")
+  wait(1s)
+  expect tab.texts(css("[role=tooltip]")) == ["Part"]
+}
+
 test "a beat is dragged whole" {
   tab = open_tab("/?say=a+b+c")
   tab.click("Join a and b")

@@ -30,9 +30,18 @@ Stet's pages are experimental, and this one has only been tried in Chromium.
   beat's hold is remembered, in the link too, but isn't offered or used.
 - The pace is ½, 1, 1½ or 2. The opening 1.2 seconds, the holds and the poster's closing 4 seconds
   are real seconds at every pace. Changing it leaves the wall as it looks, and Try another keeps it.
-- Pointing at a word in the row, or focusing it, marks its patch on the wall.
+- The link between two tiles joins them, and the scissors between two words part them. A hold is
+  chosen beside its reading. The samples hold each reading but the last for 2 seconds.
+- Pointing at a word in the row, or focusing it, draws a box round its patch on the wall. A phone
+  can't show both at once, so there the row also has a small plan of the wall.
 - A link has `beats=3-2-1` for the words in each beat, `holds=2-3-0` and `pace=1.5`, where they
   aren't the defaults. Each of those is ignored, whole, if it makes no sense.
+- The melt keeps to the clock, however few frames there are. It waits only while the tab is hidden.
+
+**Frame rate.** "I do not think that I will ever be able to stop loving you", as one beat, plays at
+about 25 frames a second over its 8 seconds, and about 10 while all 217 caps are dripping. That's in
+headless Chromium on four cores with no GPU. With the processor slowed four times, to stand for a
+phone, it's 12 and 2, and still takes 8 seconds.
 
 ## Editing and the order
 
@@ -54,7 +63,9 @@ does opening a link or reloading. Any of those restarts the melt, and so does a 
   untouched words.
 
 **Where a word's beat is unclear,** the words that stayed put win. A word that can't have its own beat
-without joining or parting others is staged as an added word would be.
+without joining or parting others is staged as an added word would be. So if "Happy birthday" is a
+beat, and "birthday" is cut out and put after "Mum", it's a beat of its own. An added word that has
+joined a beat stays in it.
 
 **Which word is which?** Words are matched in reading order, by spelling first and then by place. So
 of two like words, the first is the old one unless the spaces or the neighbours say otherwise, and
@@ -139,38 +150,56 @@ are only tested. "Every symbol" below means the 106 plain ones and the 434 accen
   6 mm square fits in each hole. At the thinnest and thickest, edges are within a third of a
   millimetre of a true stroke.
 
-**Patches ripen in the order chosen.**
-- Proved: an order has each word exactly once, and moving one keeps the others in their order. The
-  wall's turns come in that order and don't overlap. Each mushroom ripens and loses all its ink within
-  its own word's turn, and the melt lasts until every turn is over.
-- Proved: typing never changes the order that was last chosen. A new phrase ripens as written, and
-  so does any phrase if that's the order that was chosen. Otherwise words go by the turns that they
-  were found to have, and those with none go last, as written.
+**Beats ripen in the order chosen.**
+- Proved: an order has each word exactly once. Moving, joining, parting or holding a beat does just
+  that, with the holds going as above. The wall's turns come in that order and don't overlap. Each
+  mushroom ripens and loses all its ink within its own beat's turn, and the melt lasts until every
+  turn is over.
+- Only tested: a beat's words start together, each melts as it does alone, and the beat ends no later
+  than its last ink.
+- Proved: typing never changes the order, beats or holds that were last chosen. A new phrase ripens
+  as written, with no joins or holds. Any phrase ripens as written if that's the order that was
+  chosen. Otherwise words go by the turns that they were found to have, and those with none go last,
+  as written.
 - Proved: unless a new phrase comes or goes, no two of the words before and after an edit change
-  places. Finding where the edit starts and ends is only tested, and so are the words that lie
-  between two changes in one paste.
-- Only tested: which turn an edited word has, and whether half of the words remain. Random runs of
-  typing, rubbing out, pasting and dragging are compared with a model.
-- Tested: dragging gives the order that's shown, and the page draws the words in that order.
+  places, or are joined or parted, and each keeps its hold. Finding where the edit starts and ends is
+  only tested, and so are the words that lie between two changes in one paste.
+- Only tested: which turn and beat an edited word has, and whether half of the words remain. Random
+  runs of typing, rubbing out, pasting, dragging, joining and parting are compared with a model.
+- Tested: dragging gives the order that's shown, and the page draws the words in that order. The link
+  keeps the beats, holds and pace.
+
+**Nothing moves in a hold, and staging changes only when things happen.**
+- Proved: each turn starts just as the one before it ends, or just after that one's bows and its hold.
+  All through the opening and each hold, every mushroom has either bowed or yet to begin.
+- Proved: a millisecond of the opening or of a hold is a real one at every pace, and any other goes
+  at the pace. Each moment of the wall has its own real time, and is found again from it.
+- The wall is grown without knowing the pace, and the proofs about ink hold for any beats and holds.
+- Only tested: the page and the poster use those times, and what they draw stands still in a hold. A
+  change of pace leaves the page's wall as it is. In one phrase, the staged wall is the unstaged one
+  in all but its times.
 
 **The poster is the same melt.** It has the page's shapes, moved in straight lines between keyframes.
 - Only tested: the posters of each plain symbol and nine accented letters, at the thinnest and
-  thickest, and of one phrase, are played from their text and looked at every 67 ms. A letter's
-  puddles, with overlaps counted once, are within 3% of its ink of the right amount, and each cap
-  within 3% of its own. No hollow or puddle shows early. While ink flows, a drip reaches from within
-  3 mm of the lip to within 1 mm of where it lands, until it thins away in its last 15 ms.
-- test/poster.mjs saves a poster of two letters from the built page, and watches it play and start
-  again in Chromium. Its ink is within 3% of the page's totals at 25 moments in each of three loops.
+  thickest, of one phrase, and of a staged one at each pace, are played from their text and looked
+  at every 67 ms of the melt. A letter's puddles, with overlaps counted once, are within 3% of its
+  ink of the right amount, and each cap within 3% of its own. No hollow or puddle shows early. While
+  ink flows, a drip reaches from within 3 mm of the lip to within 1 mm of where it lands, until it
+  thins away in its last 15 ms.
+- test/poster.mjs saves two small posters from the built page, one of them staged, and watches each
+  play and start again in Chromium. Its ink is within 3% of the page's totals at 25 moments in each
+  of three loops.
 
 ## The code
 
 - site/src/rules/ has the alphabet, the ink and the timing, with no vars or views. Begin with
   drips.stet, family.stet and wall.stet. A file's last part defines the words that its claims use.
-  choice.stet and seating.stet carry the order through edits.
+  order.stet has the beats and holds, and tempo.stet the pace. choice.stet, seating.stet and cue.stet
+  carry the order and beats through edits.
   Long proofs are saved in proofs/found/, so commit what `stet prove` changes there.
 - site/src/art/ turns a wall and a time into shapes, for both the page and the poster.
 - site/src/studio.stet has the state, and the files beside it have the views.
 
-It uses Stet's look, icons, toasts, extra/sortable and extra/zoomable. It leaves widgets/tooltips,
-since a cap's card has to stay open under a finger while the melt goes on, and widgets/shortcuts,
-since Escape is the only shortcut.
+It uses Stet's look, icons, toasts, tooltips, extra/sortable and extra/zoomable. A cap's card isn't a
+tooltip, since it has to stay open under a finger while the melt goes on. It leaves widgets/menus,
+since a hold's options are plain text, and widgets/shortcuts, since Escape is the only shortcut.

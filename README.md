@@ -12,6 +12,7 @@ Stet's pages are experimental, and this one has only been tried in Chromium.
 ## Using it
 
 - **Type** up to 60 characters, and press Enter or **Melt**. The slider scrubs either way.
+- **Underline** a word by typing it as `_never_`.
 - **Touch** a cap or a puddle to see its ink and its stroke. Previous and Next do that by keyboard.
 - **Thicken** the lettering, from 8 to 20 mm, and the caps swell where they stand.
 - **Drag the words** under the wall to choose which ripens first. Press a reading to jump to it.
@@ -72,6 +73,19 @@ of two like words, the first is the old one unless the spaces or the neighbours 
 where several words have gone, an unknown one takes the turn of the last to go. A chosen word that's
 moved, or typed again, has its own turn, though it may go last if that has been passed on. Rubbing a
 word out can make a new phrase, and then only a word that the order knows brings it back.
+
+## Underlines
+
+- An underscore anywhere in a word underlines all of that word, with its punctuation, and no other.
+  It counts toward the 60 characters, but grows nothing and gets no warning. Underscores with nothing
+  that grows beside them aren't a word.
+- The underline is straight, with round ends, as thick as the lettering and 26 mm below an L's foot.
+  It runs from the word's leftmost stroke to its rightmost, or is 30 mm long and centred if that's
+  longer. Those are measured at the middles of the strokes. A broken word has one on each line.
+- It has mushrooms of its own, in the word's patch and beat. The Ripens row and the readings show the
+  word underlined, without its underscores.
+- An underline never moves a letter or changes the size of the wall. Adding or removing underscores
+  never changes a word's turn, beat or hold. A phrase with none plays as it did before.
 
 ## What grows
 

@@ -8,16 +8,23 @@ pub const longest = 60
 pub data Word { text: Text = "", glyphs: List<Glyph> = [] }
 
 // `missing` has each character that was left out because the alphabet lacks it, and `bare` has each
-// letter that grows without its accent. Both are as they were typed.
-pub data Phrase { words: List<Word> = [], missing: List<Text> = [], bare: List<Text> = [] }
+// letter that grows without its accent. Both are as they were typed. `underlined` has places
+// among the words. A Word doesn't know of it, so it can't sway the layout or the order.
+pub data Phrase {
+  words: List<Word> = [],
+  underlined: List<Int> = [],
+  missing: List<Text> = [],
+  bare: List<Text> = [],
+}
 
 pub fn parse(typed: Str) -> Phrase {
   // A byte order mark can't be seen, but `words` would take it for a space.
   text = unicode.first_graphemes(typed, longest).replace("\u{feff}", "")
   var phrase = Phrase {}
   for spelling in unicode.words(text) {
+    letters = without_underscores(spelling)
     var word = Word {}
-    for grapheme in unicode.graphemes(spelling) {
+    for grapheme in unicode.graphemes(letters) {
       if glyph.find(grapheme) is some(found) {
         word.add(found)
       } else if glyph.find_bare(grapheme) is some(letter) {
@@ -29,11 +36,15 @@ pub fn parse(typed: Str) -> Phrase {
       }
     }
 
-    if not word.glyphs.is_empty() { phrase.words.push(word) }
+    if word.glyphs.is_empty() { continue }
+    if spelling.has('_') { phrase.underlined.push(phrase.words.size) }
+    phrase.words.push(word)
   }
 
   phrase
 }
+
+pub fn without_underscores(text: Str) -> Text { text.replace("_", "") }
 
 fn Word.add(edit self, take found: Glyph) {
   @text.add(found.text)

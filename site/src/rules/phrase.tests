@@ -58,6 +58,31 @@ test "each of Unicode's accented letters from A to Z grows whole, or else bare w
 
 test "only the first 60 characters are grown" { expect words("é".repeat(61)) == ["é".repeat(60)] }
 
+test "an underscore anywhere in a word underlines that word, and no other" {
+  parsed = parse("I {each("_never_,", "_never,", "never,_", "ne__ver,", "_\u{200d}never,")} said")
+  expect parsed == Phrase { ..parse("I never, said"), underlined: [1] }
+  expect parse("_a b c_").underlined == [0, 2]
+}
+
+test "underscores with nothing that grows beside them aren't a word" {
+  expect parse("Hi __ Mum!") == parse("Hi Mum!") and parse("___") == Phrase {}
+  expect parse("_🍄_ a _b") == Phrase { ..parse("🍄 a b"), underlined: [1] }
+}
+
+test "underscores count toward the 60 characters" {
+  expect words("_" + "a".repeat(60)) == ["a".repeat(59)]
+}
+
+test "underscores change nothing else that's read, wherever they're put" (pieces: List<Text>) {
+  typed = unicode.first_graphemes(pieces.join("_"), longest / 2)
+  expect Phrase { ..parse(typed), underlined: [] } == parse(typed.replace("_", ""))
+}
+
+test "not even one that comes between a letter or a space and an accent" {
+  typed = each("e_\u{301}", "_\u{301}a", "a _\u{301}b", "a_ \u{301}b", "\u{600}_ a", "a\r_\nb")
+  expect Phrase { ..parse(typed), underlined: [] } == parse(typed.replace("_", ""))
+}
+
 test "an edit leaves alone the words before it and after it" {
   expect untouched_words("a bee ж c d", "a b ж c d") == (1, 2)
   expect untouched_words("a I I b", "a  I b") == (1, 2)

@@ -78,6 +78,11 @@ pub fn Choice.follow(edit self, text: Str, words: [Word]) -> Order {
   followed
 }
 
+// For an edit that left every word as it was. To follow it would end a run of keys in one word.
+pub fn Choice.pass_over(edit self, text: Str) {
+  if not @is_waiting() { @text = text }
+}
+
 // Only in a phrase that ripens as written can a word be in a beat that isn't its turn's.
 fn Choice.cue(self, seat: Seat) -> Cue {
   if @order.is_as_written() { return seat.sitter.cue }

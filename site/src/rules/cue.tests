@@ -79,3 +79,69 @@ test "two words that come to share a turn aren't joined unless its beat had seve
   design = Design("a b c d", patches: each([0, 1, 2, 3], [3, 0, 1, 2]))
   expect after_pasting(design, ["x b c d", "x c d", "x a c d"]).contains("x | a | c")
 }
+
+fn underlined(design: Design) -> List<Text> {
+  design.phrase.underlined.map(patch => design.phrase.words[patch].text)
+}
+
+test "one paste can underline any of the words, and each keeps its turn, beat and hold" {
+  var design = love()
+  design.write("_I_ never _said I_ love y_ou")
+  expect underlined(design) == ["I", "said", "I", "you"] and design.order == love().order
+  design.write("I _never_ said I love you")
+  expect underlined(design) == ["never"] and design.order == love().order
+}
+
+test "a paste that underlines some words and respells one is still only a respelling" {
+  design = Design("a b c", patches: [2, 1, 0], holds: [1, 2, 3])
+  expect after_pasting(design, ["_a_ x c", "y x _c_", "_y_ x z"]) == "z (1) | x (2) | y (3)"
+}
+
+test "of two like words, the underscores tell which one was cut out" {
+  design = Design("_no_ no yes", patches: [0, 2, 1])
+  expect after_pasting(design, ["no yes"]) == "yes | no"
+  expect after_pasting(design, ["_no_ yes"]) == "no | yes"
+}
+
+test "an underscore in the middle of typing a word doesn't make it another word" {
+  var design = Design("Make no small plans.", patches: [0, 3, 2, 1])
+  design.write("Make small plans.")
+  type_at(edit design, 17, " for now")
+  rub_out(edit design, 5, 10, :cut)
+  type_at(edit design, 5, "no_rmal")
+  expect staging(design) == "Make | plans. | normal | for | now"
+}
+
+// Each underscore goes in or out by an edit of its own, between the other keys.
+type Key = a | b | space | delete | underscore
+
+test "typing and rubbing out underscores makes no difference to what other keys do" (
+  keys: List<(Key, u8)>,
+) {
+  set_time_limit(3m)
+  patches: List<Int> = each([3, 0, 2, 1], [0, 1, 2, 3])
+  var plain = Design("a ab a b", patches: patches, beats: [2, 1, 1], holds: [1, 2, 3])
+  var marked = copy plain
+  for (key, place) in keys[..min(keys.size, 45)] {
+    at = Int(place) % (plain.text.size + 1)
+    if key == :underscore {
+      for text in [plain.text[..at] + "_" + plain.text[at..], plain.text] {
+        marked.write(text)
+        expect marked.order == plain.order and marked.is_new_phrase() == plain.is_new_phrase()
+      }
+
+      continue
+    }
+
+    end = if key == :delete { min(at + 1, plain.text.size) } else { at }
+    typed = match key {
+      :a | :b => key.name
+      :space => " "
+      else => ""
+    }
+
+    paste(edit plain, at, end, typed)
+    paste(edit marked, at, end, typed)
+    expect marked.order == plain.order
+  }
+}

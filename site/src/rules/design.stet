@@ -64,14 +64,26 @@ pub fn Design.write(edit self, text: Str) {
 
   claim if @is_new_phrase() { @order.is_unstaged() }
 
+  // Adding or removing underscores changes no word's turn, beat or hold.
+  claim if phrase.only_underlines(@text, old @text) returns is_only {
+    if is_only {
+      identical(@order, old @order) and @is_new_phrase() == old @is_new_phrase()
+    }
+  }
+
   // Nothing that's typed loses anything else that was chosen.
   claim @choice.order.patches == old @choice.order.patches
   claim @choice.order.beats == old @choice.order.beats
   claim @thickness == old @thickness and @format == old @format
 
-  @text = unicode.first_graphemes(text, phrase.longest)
+  earlier = replace(edit @text, unicode.first_graphemes(text, phrase.longest))
   @phrase = phrase.parse(@text)
-  @order = @choice.follow(@text, @phrase.words)
+  if phrase.only_underlines(@text, earlier) {
+    if @phrase.words.size != @order.patches.size { panic("underscores make no words") }
+    @choice.pass_over(@text)
+  } else {
+    @order = @choice.follow(@text, @phrase.words)
+  }
 }
 
 pub fn Design.move_beat(edit self, from: Size, to: Size) {

@@ -44,7 +44,7 @@ pub fn parse(typed: Str) -> Phrase {
   phrase
 }
 
-pub fn without_underscores(text: Str) -> Text { text.replace("_", "") }
+fn without_underscores(text: Str) -> Text { text.replace("_", "") }
 
 fn Word.add(edit self, take found: Glyph) {
   @text.add(found.text)
@@ -66,20 +66,31 @@ pub fn cut_to_fit(edited: Str, earlier: Str) -> (Text, Text) {
   (now[..min(now.size, longest) - kept].join(""), now[now.size - kept..].join(""))
 }
 
+// Whether an edit did nothing but add or remove underscores.
+pub fn only_underlines(edited: Str, earlier: Str) -> Bool {
+  without_underscores(edited) == without_underscores(earlier)
+}
+
 // How many words an edit left alone at the start of the phrase, and how many at its end. Every
 // space is compared, so a word that's typed between two isn't mistaken for a twin beside it.
 pub fn untouched_words(edited: Str, earlier: Str) -> (Size, Size) {
   (now, was) = (edited.split(' ').list(), earlier.split(' ').list())
-  (start, end) = shared_ends(now, was)
+  var (start, end) = shared_ends(now, was)
+
+  // Underscores can tell twins apart. After that, a word that only gains or loses some is left
+  // alone.
+  (bare_now, bare_was) = (now.map(without_underscores), was.map(without_underscores))
+  further = shared_ends(bare_now[start..now.size - end], bare_was[start..was.size - end])
+  (start, end) = (start + further.0, end + further.1)
   (parse(now[..start].join(" ")).words.size, parse(now[now.size - end..].join(" ")).words.size)
 }
 
-fn shared_ends(a: [Str], b: [Str]) -> (Int, Int) {
+fn shared_ends<T: Equal + Copy>(a: [T], b: [T]) -> (Int, Int) {
   start = shared_start(a, b)
   (start, shared_start(a[start..].reversed(), b[start..].reversed()))
 }
 
-fn shared_start(a: [Str], b: [Str]) -> Int {
+fn shared_start<T: Equal>(a: [T], b: [T]) -> Int {
   var count = 0
   while count < min(a.size, b.size) and a[count] == b[count] { count += 1 }
   count

@@ -1,5 +1,5 @@
-// The enamel under one letter, as a grid of cells that are wet or dry. A cell is half a millimetre
-// square and the hollows are 4 mm deep, so a cell holds exactly one microlitre.
+// The enamel under one letter or underline, as a grid of cells that are wet or dry. A cell is half
+// a millimetre square and the hollows are 4 mm deep, so a cell holds exactly one microlitre.
 import ./geometry { Point }
 import ./outline { Outline }
 
@@ -8,22 +8,32 @@ pub const microlitres_per_square_mm = cells_per_mm * cells_per_mm
 
 // The grid has room for the widest and the tallest glyph, at the thickest.
 const corner = Point(-16.0, -68.0)
-const columns = 280
+const letter_columns = 280
 const rows = 424
-pub const cell_count = columns * rows
 
 // A cell is tested off its centre, where no straight edge of a stroke can fall exactly. It's off
 // the diagonals too, or a dot's cells would come eight at a time, and a small one be miscounted.
 const test_point = Point(0.37, 0.22)
 
-pub type Enamel { pub readonly cells: List<Bool> }
-  claim @cells.size == cell_count
+// What a family melts onto. A letter's is dry, but an underline may find `puddles` in its way.
+pub data Ground { columns: Size = letter_columns, puddles: List<Outline> = [] }
 
-pub fn Enamel.new() -> Enamel {
-  claim result.wet_cells() == 0
-  claim every is_wet in result.cells { not is_wet }
+// It has room for strokes that run from 0 to `width`.
+pub fn Ground.new(width: F64, take puddles: List<Outline>) -> Ground {
+  Ground { columns: ((width - 2.0 * corner.x) * cells_per_mm).ceil().to_int_clamped(0), puddles }
+}
 
-  Enamel { cells: List.filled(cell_count, false) }
+pub type Enamel { pub readonly columns: Size, pub readonly cells: List<Bool> }
+  claim @cells.size == @columns * rows
+
+pub fn Enamel.new(ground: Ground = Ground {}) -> Enamel {
+  claim result.columns == ground.columns
+  claim every cell, is_wet in result.cells { is_wet == ground.is_wet(cell) }
+
+  columns = ground.columns
+  var enamel = Enamel { columns, cells: List.filled(columns * rows, false) }
+  for puddle in ground.puddles { _ = enamel.flood(puddle) }
+  enamel
 }
 
 pub fn Enamel.wet_cells(self) -> Int { @cells.count(is_wet => is_wet) }
@@ -31,15 +41,15 @@ pub fn Enamel.wet_cells(self) -> Int { @cells.count(is_wet => is_wet) }
 // Wets all that's inside the outline, and returns the ink that it took. Enamel that's wet already
 // takes none, so a place where two strokes cross is paid for once.
 pub fn Enamel.flood(edit self, outline: Outline) -> Size {
-  claim @wet_cells() == old @wet_cells() + result
-  claim every cell in 0..cell_count {
-    @cells[cell] == ((old @cells)[cell] or covers(outline, cell))
+  claim @wet_cells() == old @wet_cells() + result and @columns == old @columns
+  claim every cell in 0..@cells.size {
+    @cells[cell] == ((old @cells)[cell] or covers(outline, @columns, cell))
   }
 
   claim result == newly_wet(old @cells, @cells)
 
   var ink: Size = 0
-  for (from, to) in runs_inside(outline) {
+  for (from, to) in runs_inside(outline, @columns) {
     for cell in from..to {
       if not @cells[cell] {
         @cells[cell] = true
@@ -51,10 +61,16 @@ pub fn Enamel.flood(edit self, outline: Outline) -> Size {
   ink
 }
 
+pub spec fn Ground.cell_count(self) -> Int { @columns * rows }
+
+pub spec fn Ground.is_wet(self, cell: Int) -> Bool {
+  any puddle in @puddles { covers(puddle, @columns, cell) }
+}
+
 // The claims rely on `runs_inside` to find the cells that an outline covers. That's only tested.
-pub spec fn covers(outline: Outline, cell: Int) -> Bool {
+pub spec fn covers(outline: Outline, columns: Size, cell: Int) -> Bool {
   opaque
-  if runs_inside(outline) returns runs { is_in_a_run(runs, cell) }
+  if runs_inside(outline, columns) returns runs { is_in_a_run(runs, cell) }
 }
 
 spec fn is_in_a_run(runs: [(Int, Int)], cell: Int) -> Bool {
@@ -62,13 +78,13 @@ spec fn is_in_a_run(runs: [(Int, Int)], cell: Int) -> Bool {
 }
 
 pub spec fn newly_wet(before: [Bool], after: [Bool]) -> Int {
-  require before.size == cell_count and after.size == cell_count
+  require before.size == after.size
 
-  range_list(0, cell_count).count(cell => after[cell] and not before[cell])
+  range_list(0, after.size).count(cell => after[cell] and not before[cell])
 }
 
 // Reading the cells in order, the outline's crossings lead into it and out of it by turns.
-fn runs_inside(outline: Outline) -> List<(Int, Int)> {
+fn runs_inside(outline: Outline, columns: Size) -> List<(Int, Int)> {
   corners = outline.polygon().map(point => on_grid(point))
   var crossings = List<Int>()
   for i, a in corners {

@@ -15,6 +15,12 @@ test "ink that crosses wet enamel is counted once" {
   expect enamel.wet_cells() == 1600
 }
 
+test "ground can be as wide as a wall, and wet in places" {
+  var enamel = Enamel(Ground(2000.0, [rectangle(10.0, 20.0)]))
+  expect enamel.wet_cells() == 800
+  expect enamel.flood(rectangle(2010.0, 10.0)) == 80_400 - 400
+}
+
 // The rest of this file fills every letter at every thickness, and counts its holes and its pieces.
 
 // A hole only counts as open if a square of 6 mm fits in it.
@@ -53,7 +59,7 @@ fn anatomy(text: Str, thickness: Thickness) -> Anatomy {
   var enamel = Enamel()
   for piece in hollows_of(text) { _ = enamel.flood(piece.puddle(thickness, 1.0)) }
 
-  var seen = List.filled(columns * rows, false), found = Anatomy {}
+  var seen = List.filled(enamel.cells.size, false), found = Anatomy {}
   _ = enamel.region(0, edit seen)  // This is the wall around the letter.
   for cell, is_wet in enamel.cells {
     if seen[cell] { continue }
@@ -73,6 +79,7 @@ fn anatomy(text: Str, thickness: Thickness) -> Anatomy {
 // All the cells that are joined to this one, and are as wet or dry as it is.
 fn Enamel.region(self, start: Int, edit seen: List<Bool>) -> List<Int> {
   var region: List<Int> = [start], done = 0
+  columns = @columns
   seen[start] = true
   while done < region.size {
     for step in [-1, 1, -columns - 1, -columns, -columns + 1, columns - 1, columns, columns + 1] {
@@ -91,7 +98,7 @@ fn Enamel.region(self, start: Int, edit seen: List<Bool>) -> List<Int> {
 
 fn Enamel.is_open_at(self, top_left: Int) -> Bool {
   for row in 0..open_cells {
-    left = top_left + row * columns
+    left = top_left + row * @columns
     if @cells[left..left + open_cells].has(true) { return false }
   }
 

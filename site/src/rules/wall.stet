@@ -2,6 +2,7 @@
 // from the start of the melt, at pace 1.
 import ./design { Design }
 import ./drips
+import ./enamel { Ground }
 import ./family
 import ./geometry { Point }
 import ./glyph { Glyph }
@@ -20,7 +21,13 @@ const spreading_ms = 170
 // It begins to ripen at `start`.
 pub data Mushroom { hollow: Hollow, stance: Stance, drips: List<Size>, start: Int }
 
-pub data Letter { glyph: Glyph, patch: Int, origin: Point, mushrooms: List<Mushroom> }
+pub data Letter {
+  glyph: Glyph,
+  patch: Int,
+  origin: Point,
+  ground: Ground,
+  mushrooms: List<Mushroom>,
+}
 
 pub data Wall {
   width: F64,
@@ -119,7 +126,13 @@ fn grow_letter(placed: Placed, thickness: Thickness, start: Int, edit crowd: Cro
     mushrooms.push(Mushroom { hollow: piece, stance, drips: caps[i], start: start + piece.delay })
   }
 
-  Letter { glyph: placed.glyph, patch: placed.patch, origin: placed.origin, mushrooms }
+  Letter {
+    glyph: placed.glyph,
+    patch: placed.patch,
+    origin: placed.origin,
+    ground: Ground {},
+    mushrooms,
+  }
 }
 
 fn Letter.postpone(edit self, wait: Int) {
@@ -309,10 +322,10 @@ spec fn is_measured(letter: Letter, thickness: Thickness) -> Bool {
   if hollow.carve(letter.glyph) returns hollows {
     letter.mushrooms.size == hollows.size
       and letter.mushrooms.map(it => it.drips).sum(cap => cap.sum())
-        == family.ink_to_fill(hollows, thickness)
+        == family.ink_to_fill(hollows, thickness, letter.ground)
       and every member, mushroom in letter.mushrooms {
         identical(mushroom.hollow, hollows[member])
-          and family.holds_its_share(hollows, thickness, member, mushroom.drips)
+          and family.holds_its_share(hollows, thickness, letter.ground, member, mushroom.drips)
       }
   }
 }

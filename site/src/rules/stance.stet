@@ -62,8 +62,9 @@ fn propose(letter: Placed, hollow: Hollow, seed: Int, attempt: Int) -> Stance {
   headroom = if hollow.length() == 0.0 { 0.0 } else { landing.y - highest_lip }
   fall = mix(shortest_fall, headroom.clamp(shortest_fall, longest_fall), height)
 
-  // A family fans out from one clump under the middle of its letter.
-  clump = letter.glyph.width / 2.0
+  // A family fans out from one clump under the middle of its letter. An underline is too long for
+  // that, so each of its mushrooms grows by its own hollow.
+  clump = if letter.glyph.is_underline { landing.x } else { letter.glyph.width / 2.0 }
   outward = landing.x - side * usual_half_width - clump
   root = Point(clump + outward * 0.42 + 4.0 * wobble(seed, tries), layout.ledge_y)
   Stance { root, side, lip_y: landing.y - fall, lean: outward * 0.003, seed }

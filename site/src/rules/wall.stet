@@ -9,7 +9,9 @@ import ./glyph { Glyph }
 import ./hollow { Hollow, Thickness }
 import ./layout { Label, Placed }
 import ./order { Turn }
+import ./outline { Outline }
 import ./stance { Crowd, Stance }
+import ./underline
 
 // The crowd stands still for a moment first, so that it can be seen.
 const stillness_ms = 1200
@@ -29,6 +31,7 @@ pub data Letter {
   mushrooms: List<Mushroom>,
 }
 
+// The underlines are among the `letters`, after all the rest.
 pub data Wall {
   width: F64,
   height: F64,
@@ -93,9 +96,18 @@ pub fn grow(design: Design) -> Wall {
     }
 
     place_in_word = letters.count(earlier => earlier.patch == placed.patch)
-    letter = grow_letter(placed, design.thickness, place_in_word * spreading_ms, edit crowd)
+    start = place_in_word * spreading_ms
+    letter = grow_letter(placed, design.thickness, Ground {}, start, edit crowd)
     durations[placed.patch] = max(durations[placed.patch], letter.melted_at())
     letters.push(letter)
+  }
+
+  // The underlines join the crowd last, so the letters' mushrooms stand as they would without them.
+  for placed in underline.arrange(design.phrase, arranged.letters) {
+    above = letters.filter(it => it.patch == placed.patch and it.origin.y == placed.origin.y)
+    line = grow_underline(placed, above, design.thickness, edit crowd)
+    durations[placed.patch] = max(durations[placed.patch], line.melted_at())
+    letters.push(line)
   }
 
   // So far each patch has been timed as if it went first.
@@ -112,13 +124,39 @@ pub fn grow(design: Design) -> Wall {
   grown
 }
 
-fn grow_letter(placed: Placed, thickness: Thickness, start: Int, edit crowd: Crowd) -> Letter {
+// It ripens with the first letter above it. But it lands no drip until the tails that dip into it
+// have been filled, so they pay for where they cross, and no letter's ink depends on it.
+fn grow_underline(
+  placed: Placed,
+  above: [Letter],
+  thickness: Thickness,
+  edit crowd: Crowd,
+) -> Letter {
+  var start = above[0].start(), tails = List<Outline>()
+  for letter in above {
+    for mushroom in letter.mushrooms {
+      if not underline.is_tail(mushroom.hollow) { continue }
+      start = max(start, mushroom.melted_at() - drips.lands_at(0))
+      tails.push(mushroom.hollow.puddle(thickness, 1.0).moved(letter.origin - placed.origin))
+    }
+  }
+
+  grow_letter(placed, thickness, Ground(placed.glyph.width, tails), start, edit crowd)
+}
+
+fn grow_letter(
+  placed: Placed,
+  thickness: Thickness,
+  take ground: Ground,
+  start: Int,
+  edit crowd: Crowd,
+) -> Letter {
   claim identical(result.glyph, placed.glyph) and result.patch == placed.patch
   claim is_measured(result, thickness) and keeps_its_delays(result)
   claim every mushroom in result.mushrooms { mushroom.start >= start }
 
   hollows = hollow.carve(placed.glyph)
-  caps = family.measure(hollows, thickness)
+  caps = family.measure(hollows, thickness, ground: ground)
   stances = crowd.join(placed, hollows)
   var mushrooms = List<Mushroom>()
   for i, piece in hollows {
@@ -126,13 +164,7 @@ fn grow_letter(placed: Placed, thickness: Thickness, start: Int, edit crowd: Cro
     mushrooms.push(Mushroom { hollow: piece, stance, drips: caps[i], start: start + piece.delay })
   }
 
-  Letter {
-    glyph: placed.glyph,
-    patch: placed.patch,
-    origin: placed.origin,
-    ground: Ground {},
-    mushrooms,
-  }
+  Letter { glyph: placed.glyph, patch: placed.patch, origin: placed.origin, ground, mushrooms }
 }
 
 fn Letter.postpone(edit self, wait: Int) {

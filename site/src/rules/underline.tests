@@ -1,0 +1,99 @@
+import ./design { Design }
+import ./hollow { Thickness }
+import ./layout { Format }
+import ./specimens { wall_of }
+import ./wall { Letter, Wall }
+
+fn underlines(grown: Wall) -> List<Letter> { grown.letters.filter(it => it.glyph.is_underline) }
+
+fn letters(grown: Wall) -> List<Letter> { grown.letters.filter(it => not it.glyph.is_underline) }
+
+fn ink(letter: Letter) -> Int { letter.mushrooms.sum(it => it.measure()) }
+
+// Where its first hollow starts and its last one ends, on the wall.
+fn ends(line: Letter) -> (Point, Point) {
+  (first, last) = (line.mushrooms[0].hollow, line.mushrooms[line.mushrooms.size - 1].hollow)
+  (line.origin + first.stroke.track.at(first.from), line.origin + last.stroke.track.at(last.to))
+}
+
+// The wall has underlines of these millimetres, and they hold these microlitres, to 1%.
+fn expect_underlines(grown: Wall, expected: [(F64, Int)]) {
+  expect underlines(grown).size == expected.size
+  for i, line in underlines(grown) {
+    expect (ends(line).1.x - ends(line).0.x).is_near(expected[i].0, 0.5)
+    expect (ink(line) - expected[i].1).abs() * 100 <= expected[i].1
+  }
+}
+
+test "never has an underline of 373 mm, however its underscores are put" {
+  (thickness, added): (Thickness, Int) = each((8, 12_137), (16, 24_676), (20, 31_097))
+  grown = wall_of("_never_", thickness)
+  expect_underlines(grown, [(373.0, added)])
+  expect letters(grown) == wall_of("never", thickness).letters
+  expect wall_of(each("_never", "never_", "ne__ver"), thickness) == grown
+  expect wall_of("never", 16).measure() == 58_567
+}
+
+test "an underline runs 26 mm below an L's foot, from one end of the word to the other" {
+  grown = wall_of("_L_", 16)
+  foot = grown.letters[0].glyph.strokes[1].track.moved(grown.letters[0].origin + Point(0.0, 26.0))
+  expect ends(underlines(grown)[0]) == (foot.at(0.0), foot.at(foot.length()))
+}
+
+test "it takes in the word's punctuation, and no other word" {
+  grown = wall_of("Hi _Mum_!", 16)
+  expect_underlines(grown, [(319.0, 21_220)])
+  expect letters(grown).sum(ink) == 84_661 and underlines(grown)[0].patch == 1
+  (from, to) = ends(underlines(grown)[0])
+  expect from.x.is_near(grown.letters[2].origin.x, 0.001)
+  expect to.x.is_near(grown.letters[5].origin.x, 0.001)
+}
+
+test "neighbours have an underline each, with nothing under the space" {
+  grown = wall_of("_I_ _love_ it", 16)
+  expect_underlines(grown, [(34.0, 2980), (274.0, 18_340)])
+  expect (ends(underlines(grown)[1]).0.x - ends(underlines(grown)[0]).1.x).is_near(76.0, 0.001)
+}
+
+test "a narrow word's is 30 mm long, and centred" {
+  // The grave accent reaches from 0 to 15, in a glyph that's 20 wide.
+  (text, middle) = each(("_!_", 0.0), ("_l_", 8.0), ("_ì_", 7.5), ("_í_", 12.5))
+  grown = wall_of(text, 16)
+  expect_underlines(grown, [(30.0, 2724)])
+  expect ends(underlines(grown)[0]).0.x == grown.letters[0].origin.x + middle - 15.0
+}
+
+test "it starts and ends at the strokes, and not at the room that an accent is given" {
+  grown = wall_of("_íaì_", 16)
+  (from, to) = ends(underlines(grown)[0])
+  expect from.x == grown.letters[0].origin.x + 5.0 and to.x == grown.letters[2].origin.x + 15.0
+}
+
+test "underscores alone grow nothing" {
+  expect wall_of("Hi __ Mum!", 16) == wall_of("Hi Mum!", 16)
+  expect wall_of("___", 16).letters.is_empty()
+}
+
+fn grown_on(format: Format, text: Str) -> Wall {
+  var design = Design(text)
+  design.format = format
+  wall.grow(design)
+}
+
+test "a word that's broken across lines is underlined on each" {
+  grown = grown_on(:tall, "_Antidisestablishmentarianism_")
+  expect letters(grown) == grown_on(:tall, "Antidisestablishmentarianism").letters
+  expect letters(grown).sum(ink) == 336_860
+  expect_underlines(grown, [(1198.0, 77_476), (777.0, 50_532)])
+  expect underlines(grown).map(line => line.origin.y) == grown.line_tops
+  expect grown.letters[16].glyph.text == "m" and grown.letters[17].origin.y == grown.line_tops[1]
+}
+
+test "the longest lines have room on the enamel" {
+  set_time_limit(2m)
+  grown = grown_on(each(Format.all), "_" + "W".repeat(59))
+  expect underlines(grown).size == grown.line_tops.size
+  for line in underlines(grown) {
+    expect F64(ink(line)).is_near(64.0 * line.glyph.width + 804.0, 16.0)
+  }
+}

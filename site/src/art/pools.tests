@@ -1,5 +1,5 @@
 import ../rules/design { Design }
-import ../rules/specimens { plain_symbols, symbols, wall_of }
+import ../rules/specimens { plain_symbols, symbols, tailed_symbols, wall_of }
 import ../visits { area_inside, numbers_in }
 import ./planimeter { area_filled, flatten }
 
@@ -56,6 +56,47 @@ test "all through the melt, the ink that's drawn is the ledger's, to 3% of its l
     for time in 2500..grown.turns[0].end by step {
       drawn = 4.0 * area_filled(mushrooms.map(it => flatten(puddle(it, thickness, time))))
       counted = F64(grown.ledger(time).in_puddles)
+      if not drawn.is_near(counted, 0.03 * F64(grown.measure())) {
+        faults.push("{symbol} has {drawn} µL for {counted} at {time} ms")
+      }
+    }
+  }
+
+  expect faults.join("; ") == ""
+}
+
+// All of the wall's puddles are measured together, so ink that two families paid for would show.
+fn ink_drawn(grown: wall.Wall, time: Int) -> F64 {
+  puddles = grown.letters.flat_map(letter => {
+    letter.mushrooms.map(
+      it => flatten(puddle(it, grown.thickness, time)).map(p => letter.origin + p)
+    )
+  })
+
+  4.0 * area_filled(puddles)
+}
+
+test "ink where an underline crosses a letter is paid for once" {
+  set_time_limit(5m)
+  thickness: Thickness = each(8, 15, 20)
+  var faults = List<Text>()
+  for word in plain_symbols() + ["ý", "ǰ", "jiggy,", "¡¡qp", "(Q@ç)", "! _!"] {
+    grown = wall_of("_{word}", thickness)
+    (drawn, held) = (ink_drawn(grown, grown.duration()), F64(grown.measure()))
+    if not drawn.is_near(held, 0.01 * held) { faults.push("{word} has {drawn} µL for {held}") }
+  }
+
+  expect faults.join("; ") == ""
+}
+
+test "all through an underlined letter's melt, the ink that's drawn is the ledger's, to 3%" {
+  set_time_limit(5m)
+  thickness: Thickness = each(8, 15, 20)
+  var faults = List<Text>()
+  for symbol in tailed_symbols() + [".", "!", "I"] {
+    grown = wall_of("_{symbol}", thickness)
+    for time in 2500..grown.turns[0].end by 67 {
+      (drawn, counted) = (ink_drawn(grown, time), F64(grown.ledger(time).in_puddles))
       if not drawn.is_near(counted, 0.03 * F64(grown.measure())) {
         faults.push("{symbol} has {drawn} µL for {counted} at {time} ms")
       }

@@ -32,12 +32,12 @@ pub fn carve(glyph: Glyph) -> List<Hollow> {
   var hollows = List<Hollow>()
   for stroke in glyph.strokes {
     length = stroke.track.length()
-    parts = (length / usual_length).round().to_int_clamped(1, 99)
+    parts = if stroke.cuts is some(cuts) { cuts.size + 1 } else { parts_in(length) }
     var from = 0.0
     for part in 0..parts {
       seed = glyph.base.bytes.sum(byte => Int(byte)) * 100 + hollows.size
       cut = (F64(part + 1) + 0.22 * wobble(seed, 0)) / F64(parts)
-      to = if part + 1 == parts { length } else { length * cut }
+      to = if part + 1 == parts { length } else { stroke.cuts?.get(part) else length * cut }
       delay = (scatter(seed, 1) * longest_delay_ms).to_int_clamped(0)
       hollows.push(Hollow { stroke, part, parts, from, to, delay })
       from = to
@@ -46,6 +46,8 @@ pub fn carve(glyph: Glyph) -> List<Hollow> {
 
   hollows
 }
+
+pub fn parts_in(length: F64) -> Int { (length / usual_length).round().to_int_clamped(1, 99) }
 
 pub fn Hollow.length(self) -> F64 { @to - @from }
 

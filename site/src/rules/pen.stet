@@ -13,7 +13,8 @@ import ./geometry { Point, Track, bezier, ratio }
 const roundness = 0.56
 const points_in_a_curve = 24
 
-pub data Stroke { name: Text, track: Track }
+// Only an underline has `cuts`, which say how far along it one hollow gives way to the next.
+pub data Stroke { name: Text, track: Track, cuts: List<F64>? = none }
 
 pub fn strokes(recipe: Str) -> List<Stroke> { recipe.split(';').list().map(part => stroke(part)) }
 

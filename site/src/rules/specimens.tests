@@ -3,6 +3,7 @@ import ./alphabet
 import ./design { Design }
 import ./glyph { Glyph }
 import ./hollow { Hollow, Thickness }
+import ./underline
 import ./wall { Wall }
 
 pub fn glyph_of(text: Str) -> Glyph { glyph.find(text) else panic("no such glyph") }
@@ -25,6 +26,10 @@ pub fn plain_symbols() -> List<Text> {
   }
 
   found
+}
+
+pub fn tailed_symbols() -> List<Text> {
+  plain_symbols().filter(symbol => hollows_of(symbol).any(underline.is_tail))
 }
 
 pub fn accented_letters() -> List<Text> {

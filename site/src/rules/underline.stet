@@ -1,5 +1,5 @@
 // An underline is set as a glyph of one stroke, so it melts and is drawn as a letter is.
-import ./geometry { Point, Track }
+import ./geometry { Point, Track, mix, ratio }
 import ./glyph { Glyph }
 import ./hollow { Hollow, thickest }
 import ./layout { Placed }
@@ -31,17 +31,43 @@ fn below(run: [Placed], word: Str) -> Placed {
   }
 
   width = max(right - left, shortest)
+  origin = Point((left + right - width) / 2.0, run[0].origin.y)
   track = Track([Point(0.0, middle_y), Point(width, middle_y)])
-  strokes: List<Stroke> = [Stroke { name: "underline", track }]
+  strokes: List<Stroke> = [Stroke { name: "underline", track, cuts: cuts(run, origin.x, width) }]
   Placed {
     glyph: Glyph { text: word, base: "_", strokes, width, is_underline: true },
     patch: run[0].patch,
-    origin: Point((left + right - width) / 2.0, run[0].origin.y),
+    origin,
   }
 }
 
-// Whether a letter's hollow dips into its underline. It's judged at the thickest, so that
-// thickening the lettering doesn't change when anything ripens.
-pub fn is_tail(hollow: Hollow) -> Bool {
-  hollow.puddle(thickest, 1.0).polygon().any(point => point.y > middle_y - F64(thickest) / 2.0)
+// A hollow that lay along a tail would have next to nothing to fill, and less as the lettering was
+// thickened. So it's the dry stretches that are shared out, and two of them meet under a tail.
+fn cuts(run: [Placed], left: F64, width: F64) -> List<F64> {
+  tails = run.filter_map(letter => {
+    reached = hollow.carve(letter.glyph).flat_map(dip).map(it => letter.origin.x + it.x - left)
+    (try reached.min(), try reached.max())
+  })
+
+  var found = List<F64>(), dry_from = 0.0, shared_to: F64? = none
+  for (dry_to, wet_to) in tails + [(width, width)] {
+    if dry_to > dry_from {
+      if shared_to is some(end) { found.push(mix(end, dry_from, 0.5)) }
+      parts = hollow.parts_in(dry_to - dry_from)
+      for part in 1..parts { found.push(mix(dry_from, dry_to, ratio(part, parts))) }
+      shared_to = dry_to
+    }
+
+    dry_from = wet_to
+  }
+
+  found
+}
+
+pub fn is_tail(piece: Hollow) -> Bool { not dip(piece).is_empty() }
+
+// The part of a letter's puddle that's low enough to meet an underline. It's found at the thickest,
+// so that thickening the lettering doesn't move a mushroom, or change when it ripens.
+fn dip(piece: Hollow) -> List<Point> {
+  piece.puddle(thickest, 1.0).polygon().filter(point => point.y > middle_y - F64(thickest) / 2.0)
 }

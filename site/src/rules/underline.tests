@@ -1,7 +1,7 @@
 import ./design { Design }
 import ./hollow { Thickness }
 import ./layout { Format }
-import ./specimens { wall_of }
+import ./specimens { phrases_of, plain_symbols, tailed_symbols, wall_of }
 import ./wall { Letter, Wall }
 
 fn underlines(grown: Wall) -> List<Letter> { grown.letters.filter(it => it.glyph.is_underline) }
@@ -96,4 +96,72 @@ test "the longest lines have room on the enamel" {
   for line in underlines(grown) {
     expect F64(ink(line)).is_near(64.0 * line.glyph.width + 804.0, 16.0)
   }
+}
+
+test "these are the symbols that dip into an underline" {
+  expect tailed_symbols().join("") == "$(),/;@Qgjpqy¡¿Çç"
+}
+
+// Where two tails are close, there's less enamel between them as they thicken. A lone g, j or ¿ has
+// its tail over the middle of the only hollow, so the first drip may find nothing left to fill.
+test "an underline's drips carry ink, and its caps swell, unless two tails are side by side" {
+  set_time_limit(5m)
+  words: List<Text> = ["never", "night", "again", "forget", "anything", "Mum!", "mmmmmmmmmmmmmmm"]
+  var faults = List<Text>()
+  for word in words + plain_symbols() + tailed_symbols().flat_map(it => ["{it}a", "i{it}i"]) {
+    var thinner = List<Int>()
+    for thickness in hollow.thinnest..=thickest {
+      caps = underlines(wall_of("_{word}", thickness))[0].mushrooms
+      for i, cap in caps {
+        first = if word is "g" | "j" | "¿" { 1 } else { 0 }
+        if cap.drips[first..].has(0) or cap.measure() <= (thinner.get(i) else 0) {
+          faults.push("{word} {i} at {thickness} mm: {cap.drips}")
+        }
+      }
+
+      thinner = caps.map(cap => cap.measure())
+    }
+  }
+
+  expect faults.join("; ") == ""
+}
+
+test "an underline melts along with its word, but lands no drip until a tail is filled" {
+  plain = wall_of("_never_", 16)
+  expect underlines(plain)[0].start() < plain.letters[0].start() + 700
+  expect plain.duration() == wall_of("never", 16).duration()
+
+  [_, _, _, y, line] = wall_of("_stay_", 16).letters else panic("four letters and a line")
+  foot = y.mushrooms[y.mushrooms.size - 1]
+  expect line.mushrooms.all(it => it.drips_landed(foot.melted_at() - 1) == 0)
+  expect line.mushrooms.any(it => it.drips_landed(foot.melted_at() + 700) > 0)
+}
+
+// Each mushroom is timed from the start of its own beat.
+fn in_own_time(take grown: Wall) -> Wall {
+  for turn in grown.turns {
+    for edit letter in grown.letters {
+      if not turn.beat.patches.has(letter.patch) { continue }
+      for edit mushroom in letter.mushrooms { mushroom.start -= turn.start }
+    }
+  }
+
+  Wall { ..grown, turns: [] }
+}
+
+test "underlines change no letter or mushroom of the rest of the wall" {
+  set_time_limit(3m)
+  for text in phrases_of(each(plain_symbols(), tailed_symbols()), 12) {
+    format = if text.size % 2 == 0 { Format.wide } else { :tall }
+    grown = in_own_time(grown_on(format, text.replace(" ", " _") + "_"))
+    is_the_same = Wall { ..grown, letters: letters(grown) } == in_own_time(grown_on(format, text))
+    expect is_the_same and underlines(grown).size > 0
+  }
+}
+
+test "thickening moves none of an underline's mushrooms, and changes none of their times" {
+  [thin, thick] =
+    [8, 20].map(it => underlines(wall_of("_Quay_", it))[0].mushrooms) else panic("two")
+  expect thin.map(it => (it.hollow, it.stance, it.start))
+    == thick.map(it => (it.hollow, it.stance, it.start))
 }

@@ -1,6 +1,6 @@
 import ../rules/design { Design }
 import ../rules/hollow { Thickness }
-import ../rules/specimens { phrases_of, plain_symbols, symbols, wall_of }
+import ../rules/specimens { phrases_of, plain_symbols, symbols, tailed_symbols, wall_of }
 
 fn crowd() -> wall.Wall { wall.grow(Design("Ŵow, my 8 quick jinxed Mushrooms!")) }
 
@@ -79,4 +79,26 @@ test "enough of every cap shows, whichever letters it stands among" {
   ringed = symbols().filter(symbol => symbol.contains("\u{30a}"))
   pool = each(plain_symbols(), narrow, symbols(), ringed)
   expect phrases_of(pool, 200).flat_map(text => hidden_caps(text, 20)) == []
+}
+
+test "an underline's caps don't hide the dots among narrow letters" {
+  text = each("_:j!j:j.:tjtjit! _!.lj", "_jlj!' _jtl:li:tlki: _t", "_ _jk.lkil!:li!kij:j'!")
+  expect hidden_caps(text, 20) == []
+}
+
+fn hidden_when_underlined(pool: [Text]) -> List<Text> {
+  phrases_of(pool, 300).flat_map(text => hidden_caps("_" + text.replace(" ", " _"), 20))
+}
+
+test "enough of every cap shows when every word is underlined" {
+  set_time_limit(5m)
+  narrow: List<Text> = ["i", "l", "j", "t", "k", "!", ":", "'", "."]
+  expect hidden_when_underlined(each(plain_symbols(), narrow)) == []
+}
+
+// This is a known shortfall. The @ has the densest family, and tails leave an underline few places.
+test "among nothing but tails, an underline hides three caps in 300 phrases, all of an @" {
+  set_time_limit(5m)
+  hidden = hidden_when_underlined(tailed_symbols())
+  expect hidden.size == 3 and hidden.all(name => name.contains(" of @ in "))
 }

@@ -22,20 +22,22 @@ fn usual_half_height(hollow: Hollow) -> F64 { 10.0 + 0.4 * hollow.length() }
 // `side` is 1 if the right lip drips, and -1 if the left does. `lean` is in radians.
 pub data Stance { root: Point, side: F64, lip_y: F64, lean: F64, seed: Int }
 
-// The middles of the caps that have been placed so far, on the wall.
-pub type Crowd { middles: List<Point> }
+// A cap that has been placed, with its middle on the wall.
+data Spot { middle: Point, half_height: F64 }
 
-pub fn Crowd.new() -> Crowd { Crowd { middles: [] } }
+pub type Crowd { spots: List<Spot> }
+
+pub fn Crowd.new() -> Crowd { Crowd { spots: [] } }
 
 // A stance for each of a letter's mushrooms. An early one may take the only place where a later one
 // can stand, and be hidden behind it. So they all choose again, once they can see each other.
 pub fn Crowd.join(edit self, letter: Placed, hollows: [Hollow]) -> List<Stance> {
-  first = @middles.size
+  first = @spots.size
   var stances = List<Stance>()
   for i, hollow in hollows { stances.push(@find_room(letter, hollow, first + i)) }
   for _ in 0..second_thoughts {
     for i, hollow in hollows {
-      _ = @middles.remove(first + i)
+      _ = @spots.remove(first + i)
       stances[i] = @find_room(letter, hollow, first + i)
     }
   }
@@ -46,8 +48,9 @@ pub fn Crowd.join(edit self, letter: Placed, hollows: [Hollow]) -> List<Stance> 
 // Tries several stances, and takes the one that has the most room.
 fn Crowd.find_room(edit self, letter: Placed, hollow: Hollow, place: Int) -> Stance {
   stances = List.filled_by(tries, attempt => propose(letter, hollow, place, attempt))
-  best = stances.max_by(it => @room_at(middle(letter, hollow, it))) else panic("there are tries")
-  @middles.insert(place, middle(letter, hollow, best))
+  best = stances.max_by(it => @room_for(spot(letter, hollow, it), letter.glyph.is_underline))
+    else panic("there are tries")
+  @spots.insert(place, spot(letter, hollow, best))
   best
 }
 
@@ -60,7 +63,11 @@ fn propose(letter: Placed, hollow: Hollow, seed: Int, attempt: Int) -> Stance {
 
   // A button stays close to its dot.
   headroom = if hollow.length() == 0.0 { 0.0 } else { landing.y - highest_lip }
-  fall = mix(shortest_fall, headroom.clamp(shortest_fall, longest_fall), height)
+
+  // An underline's caps come last, and need all of the crowd's height to find its gaps. One with a
+  // long hollow is tall, so it has less.
+  longest = if letter.glyph.is_underline { 180.0 - hollow.length() / 2.0 } else { longest_fall }
+  fall = mix(shortest_fall, headroom.clamp(shortest_fall, longest), height)
 
   // A family fans out from one clump under the middle of its letter. An underline is too long for
   // that, so each of its mushrooms grows by its own hollow.
@@ -70,16 +77,21 @@ fn propose(letter: Placed, hollow: Hollow, seed: Int, attempt: Int) -> Stance {
   Stance { root, side, lip_y: landing.y - fall, lean: outward * 0.003, seed }
 }
 
-fn middle(letter: Placed, hollow: Hollow, stance: Stance) -> Point {
+fn spot(letter: Placed, hollow: Hollow, stance: Stance) -> Spot {
   lip = letter.origin + Point(hollow.landing().x, stance.lip_y)
-  lip - Point(stance.side * usual_half_width, usual_half_height(hollow))
+  half_height = usual_half_height(hollow)
+  Spot { middle: lip - Point(stance.side * usual_half_width, half_height), half_height }
 }
 
 // The distance to the nearest cap. Caps are taller than they're wide, so height counts for less.
-fn Crowd.room_at(self, point: Point) -> F64 {
+fn Crowd.room_for(self, own: Spot, is_underline: Bool) -> F64 {
   var room = F64.infinity()
-  for other in @middles {
-    room = min(room, Point(other.x - point.x, (other.y - point.y) * 0.6).length())
+  for other in @spots {
+    apart = other.middle - own.middle
+
+    // An underline's cap is in front of caps that can't move, so it keeps further from a small one.
+    overhang = if is_underline { max(0.0, own.half_height - other.half_height) } else { 0.0 }
+    room = min(room, Point(apart.x, max(0.0, apart.y.abs() - overhang) * 0.6).length())
   }
 
   room

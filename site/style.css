@@ -146,6 +146,10 @@ h1 {
 
 .specimen > svg { contain: size; width: 100%; height: 100%; border-radius: 6px; background: #cbe2b7 }
 .specimen h2 { margin: 0 0 0.15rem; font: italic 700 1.1rem/1.15 var(--font-heading) }
+
+/* An underline is named by its word, which may be of any length. */
+.specimen h2 { display: -webkit-box; -webkit-box-orient: vertical; -webkit-line-clamp: 2; overflow: hidden; overflow-wrap: anywhere }
+
 .specimen footer { grid-column: 1 / -1; display: flex }
 .specimen .end { margin-inline-start: auto }
 

@@ -19,7 +19,7 @@ pub view Specimen() {
       <Portrait letter={letter} mushroom={mushroom} time={time}/>
       <div>
         <h2 aria-live="polite">"The {mushroom.hollow.stroke.name} of “{letter.glyph.text}”"</h2>
-        <p class="hint">{kinship(mushroom.hollow, letter.mushrooms.size)}</p>
+        <p class="hint">{kinship(mushroom.hollow, letter)}</p>
         <Measures mushroom={mushroom} time={time}/>
       </div>
     } else {
@@ -34,10 +34,11 @@ pub view Specimen() {
   </section>
 }
 
-fn kinship(hollow: Hollow, family_size: Int) -> Text {
+fn kinship(hollow: Hollow, letter: Letter) -> Text {
+  family_size = letter.mushrooms.size
   if family_size == 1 { return "All of it, from one mushroom" }
   share = if hollow.parts == 1 { "All of it" } else { "Part {hollow.part + 1} of {hollow.parts}" }
-  "{share}, in a family of {family_size}"
+  if letter.glyph.is_underline { share } else { "{share}, in a family of {family_size}" }
 }
 
 // The mushroom alone, in front of a faint copy of its letter.

@@ -2,7 +2,7 @@ import test_tabs { BrowserTab, css }
 import ./art/planimeter { flatten }
 import ./rules/geometry { Point }
 import ./rules/hollow { Thickness }
-import ./rules/specimens { plain_symbols, symbols, wall_of }
+import ./rules/specimens { plain_symbols, symbols, tailed_symbols, wall_of }
 import ./visits { amounts, drawn, numbers_in, open_with, scrub, scrub_to_end }
 
 with test_tabs
@@ -194,4 +194,55 @@ test "the card's picture is filled from top to bottom, and keeps its scale throu
     expect drawn(tab, ".specimen > svg", "viewBox") == view_box
     expect tab.bounding_box(css(".specimen > svg")).height == picture.height
   }
+}
+
+test "touching an underline's ink shows its mushroom, and names the underline" {
+  set_time_limit(2m)
+  tab = open_with("Hi _Mum_!")
+  scrub_to_end(tab)
+  touch(tab, part("gloss", 7, 3))
+  expect heading(tab) == ["The underline of “Mum!”", "Part 3 of 8"]
+  expect drawn(tab, "#wall .promise") == drawn(tab, "{part("puddles", 7, 3)} path")
+  tab.resize(390, 800)
+  expect tab.texts(css(".tag"))[0].ends_with(" µL for the underline")
+}
+
+test "the buttons come to an underline after its word, and before the next" {
+  tab = open_with("_. -")
+  for name in ["dot of “.”", "underline of “.”", "dash of “-”", "dot of “.”"] {
+    tab.click("Next cap")
+    expect heading(tab)[0] == "The {name}"
+  }
+}
+
+test "an underline's mushroom and its own hollow fill their portrait, and stay on the wall" {
+  set_time_limit(3m)
+  thickness: Thickness = each(8, 20)
+  grown =
+    wall_of(each("_Antidisestablishmentarianism", "_! _{tailed_symbols().join("")}"), thickness)
+  for line in grown.letters.filter(it => it.glyph.is_underline) {
+    for mushroom in line.mushrooms {
+      var points = List<Point>()
+      for time in mushroom.start..mushroom.bowed_at() + 137 by 137 {
+        points.append(mushroom_points(mushroom, thickness, time))
+      }
+
+      (corner, size) = portrait.frame(line, mushroom, thickness)
+      (xs, ys) = (points.map(it => it.x - corner.x), points.map(it => it.y - corner.y))
+      sides = [xs, ys, xs.map(x => size.x - x), ys.map(y => size.y - y)]
+      expect sides.filter_map(side => side.min()).all(gap => 2.0 < gap < 10.0)
+      expect fits(points, line.origin * -1.0, Point(grown.width, grown.height))
+    }
+  }
+}
+
+test "the card of a long word's underline keeps its size, and so does its mushroom" {
+  set_time_limit(3m)
+  tab = open_with("_" + "i".repeat(40))
+  tab.resize(each(320, 1280), 800)
+  card = tab.bounding_box(css(".specimen"))
+  tab.click("Previous cap")
+  expect tab.bounding_box(css(".specimen")).height == card.height
+  expect tab.bounding_box(css(".specimen .cap")).width > 13.0
+  expect not tab.overflows_horizontally(css("html"))
 }

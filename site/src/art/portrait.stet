@@ -12,7 +12,9 @@ const margin = Point(4.0, 4.0)
 
 // The top left corner and the size of a box that holds them both, all through the melt.
 pub fn frame(letter: Letter, mushroom: Mushroom, thickness: Thickness) -> (Point, Point) {
-  var points = letter.mushrooms.flat_map(it => it.hollow.puddle(thickness, 1.0).polygon())
+  // A whole underline would shrink its mushroom to a speck, so it runs out of the picture.
+  framed: List<Mushroom> = if letter.glyph.is_underline { [mushroom] } else { letter.mushrooms }
+  var points = framed.flat_map(it => it.hollow.puddle(thickness, 1.0).polygon())
   for time in mushroom.start..mushroom.bowed_at() + step_ms by step_ms {
     posed = pose.of(mushroom, time)
     points.append(posed.cap.extent().map(point => posed.top + point * posed.scale))

@@ -11,6 +11,8 @@ pub fn along(wall: Wall, from: Pick?, step: Int) -> Pick? {
     for member in 0..family.mushrooms.size { picks.push(Pick { letter, member }) }
   }
 
+  // This brings each underline up behind its own word.
+  picks.sort_by(it => wall.letters[it.letter].patch)
   place = picks.find_where(it => it == from) else {
     return if step > 0 { picks.first() } else { picks.last() }
   }

@@ -18,7 +18,9 @@ pub view Specimen() {
       time = mushroom.own_time(studio.time)
       <Portrait letter={letter} mushroom={mushroom} time={time}/>
       <div>
-        <h2 aria-live="polite">"The {mushroom.hollow.stroke.name} of “{letter.glyph.text}”"</h2>
+        <h2 aria-live="polite" class.of-word={letter.glyph.is_underline}>
+          "The {mushroom.hollow.stroke.name} of “{letter.glyph.text}”"
+        </h2>
         <p class="hint">{kinship(mushroom.hollow, letter)}</p>
         <Measures mushroom={mushroom} time={time}/>
       </div>

@@ -78,7 +78,8 @@ h1 {
 .tagline { margin: 0.4rem 0 1.1rem; font: 1.05rem/1.3 var(--font-heading); color: #5d5443 }
 
 .phrase { display: grid; grid-template-columns: minmax(0, 1fr) auto; align-items: baseline; gap: 0.4rem }
-.phrase label { grid-column: 1 / -1 }
+.phrase label, #stress { grid-area: 1 / 1 / auto / -1 }
+#stress { justify-self: end; pointer-events: none }
 .phrase .bare { display: block }
 .phrase button { font-size: 0.82rem }
 .phrase input { height: 2.9rem; font: 1.3rem var(--font-heading) }
@@ -148,7 +149,7 @@ h1 {
 .specimen h2 { margin: 0 0 0.15rem; font: italic 700 1.1rem/1.15 var(--font-heading) }
 
 /* An underline is named by its word, which may be of any length. */
-.specimen h2 { display: -webkit-box; -webkit-box-orient: vertical; -webkit-line-clamp: 2; overflow: hidden; overflow-wrap: anywhere }
+.specimen h2.of-word { display: -webkit-box; -webkit-box-orient: vertical; -webkit-line-clamp: 2; overflow: hidden; overflow-wrap: anywhere }
 
 .specimen footer { grid-column: 1 / -1; display: flex }
 .specimen .end { margin-inline-start: auto }
@@ -266,6 +267,16 @@ section.ripening {
   color: var(--ink);
   text-decoration: underline 2px var(--berry);
   text-underline-offset: 0.25em;
+}
+
+.ripening u { text-decoration: underline 2px; text-decoration-skip-ink: none; text-underline-offset: 0.2em }
+
+/* A line under a whole reading would hide which of its words is underlined. */
+.readings:has(u) button:is(:hover, [aria-current]) {
+  border-radius: 2px;
+  background: #f9dde0;
+  box-shadow: 0 0 0 0.2rem #f9dde0;
+  text-decoration: none;
 }
 
 .keeping { display: flex; gap: 0.5rem }

@@ -9,6 +9,9 @@ test "the page says what a phrase has grown" {
     (".", "1 mushroom in 1 patch"),
     ("M. M", "21 mushrooms in 2 patches"),
     ("  ", "The wall is bare until you type a word."),
+    ("_._", "2 mushrooms in 1 patch"),
+    ("Hi __ Mum!", "37 mushrooms in 2 patches"),
+    ("___", "The wall is bare until you type a word."),
     ("a🍄 ж🍄", "No mushroom grows 🍄 ж, so that's left out."),
   )
   tab.type("Your phrase", typed)
@@ -66,7 +69,7 @@ test "a heart from an emoji keyboard counts as one of the 60 characters" {
 }
 
 test "the field takes just 60 characters, however many code points each has" {
-  character = each(".", "é", "e\u{301}", "❤\u{fe0f}", "🍄", "👩\u{200d}🌾")
+  character = each(".", "é", "e\u{301}", "❤\u{fe0f}", "_", "🍄", "👩\u{200d}🌾")
   (room, pasted) = each((0, 1), (1, 1), (2, 3), (3, 2))
   spaces = " ".repeat(60 - room)
   tab = open_tab("/?say={spaces.replace(" ", "+")}")
@@ -95,4 +98,12 @@ test "whichever control a key is pressed on, the focus stays there, or goes from
     tab.press_in(control, key)
     expect tab.is_focused(if control == "Let go" { "Next cap" } else { control })
   }
+}
+
+test "the field says how to underline, clear of its label" {
+  tab = open_with("Hi")
+  tab.resize(each(320, 1280), 800)
+  expect tab.texts(css("#stress")) == ["Type _word_ to underline it"]
+  (hint, field) = (tab.bounding_box(css("#stress")), tab.bounding_box(css("#phrase")))
+  expect not hint.overlaps(field) and hint.x > field.x + 100.0
 }

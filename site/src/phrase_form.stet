@@ -21,9 +21,10 @@ pub view PhraseForm() {
         placeholder="Type something to grow"
         autocomplete="off"
         enterkeyhint="go"
-        aria-describedby="crop"
+        aria-describedby="crop stress"
       />
     </label>
+    <p id="stress" class="hint">"Type _word_ to underline it"</p>
     <p id="crop" class="hint">
       if not bare.is_empty() { <span class="bare">{note_on_accents(bare)}</span> }
       if not missing.is_empty() {

@@ -70,8 +70,16 @@ view Word(patch: Int) {
     on.focus={studio.focus_on(patch)}
     on.blur={studio.focus_on(none)}
   >
-    {word_of(patch)}
+    <Spelling patch={patch}/>
   </span>
+}
+
+view Spelling(patch: Int) {
+  if studio.chosen.phrase.underlined.has(patch) {
+    <u>{word_of(patch)}</u>
+  } else {
+    {word_of(patch)}
+  }
 }
 
 fn seam_label(is_joined: Bool, word: Str, next: Str) -> Text {
@@ -95,7 +103,11 @@ view Readings() {
         >
           for place, patch in studio.chosen.reading(i) key patch {
             if place > 0 { " " }
-            if turn.beat.patches.has(patch) { <b>{word_of(patch)}</b> } else { {word_of(patch)} }
+            if turn.beat.patches.has(patch) {
+              <b><Spelling patch={patch}/></b>
+            } else {
+              <Spelling patch={patch}/>
+            }
           }
         </button>
         if i + 1 < studio.grown.turns.size { <HoldChooser turn={i} hold={turn.beat.hold}/> }

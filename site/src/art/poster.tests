@@ -1,7 +1,7 @@
 import ../rules/design { Design }
 import ../rules/drips
 import ../rules/geometry { Point }
-import ../rules/specimens { plain_symbols, wall_of }
+import ../rules/specimens { plain_symbols, tailed_symbols, wall_of }
 import ../visits { area_inside, numbers_in }
 import ./paint { Paint }
 import ./pose
@@ -88,6 +88,27 @@ test "a poster of several words keeps the ledger, in the order that was chosen" 
   expect first_fault(wall.grow(Design("Mix & go!", patches: [2, 0, 1]))) == none
 }
 
+test "an underline's poster keeps the ledger too, whatever tail crosses it" {
+  set_time_limit(5m)
+  thickness: Thickness = each(8, 20)
+  texts: List<Text> = ["_!", "_no"] + tailed_symbols().map(symbol => "_{symbol}")
+  expect texts.filter_map(text => first_fault(wall_of(text, thickness))).join("; ") == ""
+}
+
+test "a staged poster has no underline in its holds, and ends with one" {
+  set_time_limit(3m)
+  grown = wall.grow(
+    Design("I _never_ said I love you", patches: [3, 4, 5, 0, 2, 1], beats: [3, 2, 1], holds: [
+      2, 3, 0,
+    ])
+  )
+  film = Film(write(grown, ""))
+  for (ms, ink) in [(8000, 0.0), (18_000, 0.0), (grown.duration() + rest_ms - 1, 24_676.0)] {
+    puddles = painted(film.shapes("puddles", grown.letters.size - 1, F64(ms)), :ink)
+    expect (4.0 * area_filled(puddles)).is_near(ink, 0.01 * ink + 0.001)
+  }
+}
+
 // The last word goes first, and is held. The other two are a beat.
 fn staged_wall() -> Wall {
   var design = Design("x & i!", patches: [2, 0, 1])
@@ -163,8 +184,13 @@ fn check_letter(film: Film, ms: F64, i: Int, letter: Letter, time: Int) {
     fail Fault { what: "there are {caps.size} caps on {stalks.size} stalks" }
   }
 
-  extra = 4.0 * area_filled(puddles) - F64(family.sum(it => it.in_puddle(time)))
-  if extra.abs() > 0.03 * F64(family.sum(it => it.measure())) {
+  // An underline doesn't pay for where a tail crosses it, but its 3% is of the whole line.
+  tails = letter.ground.puddles.map(it => it.moved(letter.origin).polygon())
+  whole = area_filled(puddles)
+  black = if tails.is_empty() { whole } else { area_filled(puddles + tails) - area_filled(tails) }
+  extra = 4.0 * black - F64(family.sum(it => it.in_puddle(time)))
+  crossed = 4.0 * (whole - black)
+  if extra.abs() > 0.03 * (F64(family.sum(it => it.measure())) + crossed) {
     fail Fault { what: "the puddles are out by {extra} µL" }
   }
 

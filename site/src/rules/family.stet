@@ -22,7 +22,7 @@ pub fn measure(
 
   pours = in_order_of_landing(hollows)
   var enamel = Enamel(ground)
-  spec wet_at_first = enamel.wet_cells()
+  spec at_first = enamel.cells
   var caps = List<List<Size>>()
   for hollow in hollows { caps.push(List.filled(hollow.drip_count(), Size(0))) }
   for done, pour in pours {
@@ -33,12 +33,14 @@ pub fn measure(
         == (ground.is_wet(cell) or is_reached_by(hollows, thickness, ground, pours[..done], cell))
     }
 
+    invariant caps.size == hollows.size
+    invariant every member, cap in caps { cap.size == hollows[member].drip_count() }
     invariant every i, other in pours {
       caps[other.member][other.drip]
         == (if i < done { share(hollows, thickness, ground, other) } else { 0 })
     }
 
-    invariant caps.sum(cap => cap.sum()) == enamel.wet_cells() - wet_at_first
+    invariant caps.sum(cap => cap.sum()) == enamel.wet_cells() - at_first.count(is_wet => is_wet)
 
     spec before = enamel.cells
     ink = enamel.flood(hollows[pour.member].puddle_after(thickness, pour.drip))
@@ -46,6 +48,7 @@ pub fn measure(
     caps[pour.member][pour.drip] = ink
   }
 
+  proof fills_it(hollows, thickness, ground, pours, at_first, enamel.cells)
   caps
 }
 

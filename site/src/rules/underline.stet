@@ -12,6 +12,10 @@ const shortest = 30.0
 
 // One for each line of each underlined word. `letters` are the phrase's, as they've been set.
 pub fn arrange(phrase: Phrase, letters: [Placed]) -> List<Placed> {
+  claim every line in result {
+    line.glyph.is_underline and phrase.underlined.has(line.patch)
+  }
+
   var underlines = List<Placed>()
   for run in letters.chunks_by(letter => (letter.patch, letter.origin.y)) {
     patch = run[0].patch
@@ -22,6 +26,8 @@ pub fn arrange(phrase: Phrase, letters: [Placed]) -> List<Placed> {
 }
 
 fn below(run: [Placed], word: Str) -> Placed {
+  claim result.glyph.is_underline and result.patch == run[0].patch
+
   var left = F64.infinity(), right = -F64.infinity()
   for letter in run {
     for stroke in letter.glyph.strokes {

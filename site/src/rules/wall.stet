@@ -48,7 +48,21 @@ pub data Still { start: Int, end: Int }
 
 pub fn grow(design: Design) -> Wall {
   // The wall spells the phrase, and each letter is in the patch of its own word.
-  claim identical(labels(result.letters), layout.spelling(design.phrase.words))
+  spec count = layout.spelling(design.phrase.words).size
+  claim count <= result.letters.size
+  claim identical(labels(result.letters[..count]), layout.spelling(design.phrase.words))
+
+  // All else is an underline, in the patch of a word that was marked.
+  claim every line in result.letters[count..] {
+    line.glyph.is_underline and design.phrase.underlined.has(line.patch)
+  }
+
+  // An underline moves no letter, takes none of a letter's ink, and doesn't resize the wall.
+  claim if layout.arrange(design.phrase.words, design.format) returns plain {
+    identical(result.width, plain.width)
+      and identical(result.height, plain.height)
+      and are_set_as(result.letters[..count], plain.letters)
+  }
 
   // Each cap holds the ink of its own hollow, at the thickness that's drawn.
   claim result.thickness == design.thickness
@@ -87,13 +101,8 @@ pub fn grow(design: Design) -> Wall {
   var letters = List<Letter>(), crowd = Crowd()
   var durations = List.filled(design.phrase.words.size, Size(0))
   for done, placed in arranged.letters {
-    invariant identical(labels(letters), layout.labels(arranged.letters[..done]))
-    invariant every letter in letters {
-      is_measured(letter, design.thickness)
-        and keeps_its_delays(letter)
-        and 0 <= letter.patch < durations.size
-        and melts_within(letter, 0, durations[letter.patch])
-    }
+    invariant are_set_as(letters, arranged.letters[..done])
+    invariant every letter in letters { is_grown(letter, design.thickness, durations) }
 
     place_in_word = letters.count(earlier => earlier.patch == placed.patch)
     start = place_in_word * spreading_ms
@@ -104,6 +113,12 @@ pub fn grow(design: Design) -> Wall {
 
   // The underlines join the crowd last, so the letters' mushrooms stand as they would without them.
   for placed in underline.arrange(design.phrase, arranged.letters) {
+    invariant count <= letters.size and are_set_as(letters[..count], arranged.letters)
+    invariant every letter in letters { is_grown(letter, design.thickness, durations) }
+    invariant every line in letters[count..] {
+      line.glyph.is_underline and design.phrase.underlined.has(line.patch)
+    }
+
     above = letters.filter(it => it.patch == placed.patch and it.origin.y == placed.origin.y)
     line = grow_underline(placed, above, design.thickness, edit crowd)
     durations[placed.patch] = max(durations[placed.patch], line.melted_at())
@@ -132,9 +147,26 @@ fn grow_underline(
   thickness: Thickness,
   edit crowd: Crowd,
 ) -> Letter {
+  claim identical(result.glyph, placed.glyph) and result.patch == placed.patch
+  claim is_measured(result, thickness) and keeps_its_delays(result)
+  claim if every letter in above {
+    every it in letter.mushrooms { it.start >= 0 }
+  } {
+    every own in result.mushrooms { own.start >= 0 }
+  }
+
+  claim every letter in above {
+    every own in result.mushrooms { has_filled_tails(letter.mushrooms, own.start) }
+  }
+
   var start = above[0].start(), tails = List<Outline>()
-  for letter in above {
-    for mushroom in letter.mushrooms {
+  for done, letter in above {
+    invariant every earlier in above[..done] { has_filled_tails(earlier.mushrooms, start) }
+
+    spec before = start
+    for seen, mushroom in letter.mushrooms {
+      invariant start >= before and has_filled_tails(letter.mushrooms[..seen], start)
+
       if not underline.is_tail(mushroom.hollow) { continue }
       start = max(start, mushroom.melted_at() - drips.lands_at(0))
       tails.push(mushroom.hollow.puddle(thickness, 1.0).moved(letter.origin - placed.origin))
@@ -152,6 +184,7 @@ fn grow_letter(
   edit crowd: Crowd,
 ) -> Letter {
   claim identical(result.glyph, placed.glyph) and result.patch == placed.patch
+  claim identical(result.origin, placed.origin) and identical(result.ground, ground)
   claim is_measured(result, thickness) and keeps_its_delays(result)
   claim every mushroom in result.mushrooms { mushroom.start >= start }
 
@@ -169,6 +202,7 @@ fn grow_letter(
 
 fn Letter.postpone(edit self, wait: Int) {
   claim identical(@glyph, old @glyph) and @patch == old @patch
+  claim identical(@origin, old @origin) and identical(@ground, old @ground)
   claim every thickness: Thickness {
     if is_measured(old self, thickness) { is_measured(self, thickness) }
   }
@@ -346,6 +380,33 @@ pub spec fn are_apart(stills: [Still]) -> Bool {
 
 spec fn labels(letters: [Letter]) -> [Label] {
   letters.map(it => Label { patch: it.patch, glyph: it.glyph })
+}
+
+// Each letter is where it was placed, on dry ground.
+spec fn are_set_as(letters: [Letter], placed: [Placed]) -> Bool {
+  letters.size == placed.size and every i, letter in letters {
+    identical(letter.glyph, placed[i].glyph)
+      and letter.patch == placed[i].patch
+      and identical(letter.origin, placed[i].origin)
+      and letter.ground.puddles.is_empty()
+  }
+}
+
+// Whether each tail's last ink has run before a mushroom that begins at `start` can land a drip.
+spec fn has_filled_tails(mushrooms: [Mushroom], start: Int) -> Bool {
+  every mushroom in mushrooms {
+    if underline.is_tail(mushroom.hollow) returns is_tail {
+      not is_tail or last_ink_at(mushroom) <= start + drips.opening_ms + drips.falling_ms
+    }
+  }
+}
+
+// It's measured, and timed as if its patch went first.
+spec fn is_grown(letter: Letter, thickness: Thickness, durations: [Size]) -> Bool {
+  is_measured(letter, thickness)
+    and keeps_its_delays(letter)
+    and 0 <= letter.patch < durations.size
+    and melts_within(letter, 0, durations[letter.patch])
 }
 
 // The letter has a mushroom for each of its glyph's hollows, which holds that hollow's share.

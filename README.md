@@ -85,7 +85,15 @@ word out can make a new phrase, and then only a word that the order knows brings
 - It has mushrooms of its own, in the word's patch and beat. The Ripens row and the readings show the
   word underlined, without its underscores.
 - An underline never moves a letter or changes the size of the wall. Adding or removing underscores
-  never changes a word's turn, beat or hold. A phrase with none plays as it did before.
+  never changes a word's turn, beat or hold. A phrase with none has no underline.
+- It ripens with the first letter above it. If a tail dips into it, as in g, y or a comma, it waits
+  until the tail is filled, and pays only for the enamel that's left. Its beat ends when its ink has
+  run too, so later beats can start later: by up to 4 seconds after a tail, and otherwise by
+  under a second. Between two close tails, as in ¡¡, a cap can shrink a little as the lettering
+  thickens.
+- Its card names the word, and frames just the touched mushroom's part of the line. Previous and Next
+  come to it after its word.
+- When any word is underlined, the current reading is tinted, and not underlined in red.
 
 ## What grows
 
@@ -135,10 +143,24 @@ are only tested. "Every symbol" below means the 106 plain ones and the 434 accen
   every symbol grows with each step of thickness. One that's partly melted may shrink a little, where
   a neighbour now takes more of a crossing. In a sample phrase, each lip stays above its hollow.
 
+**An underline changes nothing else.**
+- Proved: the wall's size and its letters' places are those of a layout that isn't told of underlines,
+  and a letter's caps pay for all of its cells. Only a word that was read as marked has an underline.
+- Proved: an edit that's found to change only underscores leaves the order, beats and holds as they
+  were. Finding that is only tested. So is that such edits make no difference to later keys.
+- Proved: an underline's mushrooms keep the rules here for ink, beats and holds, and pay once for each
+  of its cells that the tails found for it don't cover.
+- Only tested: its place and length, that every marked word has one on each line, and finding its
+  tails and waiting for them on the wall. With each plain symbol underlined, at three thicknesses, the
+  ink that's drawn is what the caps held, to 1%. It's within 3% through the melt for those with tails.
+  Its caps swell with each step of thickness, under any one plain symbol and in some words.
+
 **Any cap can be touched.**
 - Only tested: in 800 random phrases at the thickest, a fifth of every cap shows in the first crowd.
   Nothing guarantees it for every phrase, and an open cap can hide another for a moment. Previous and
   Next reach them all. No control lies over the wall, and each symbol's caps fit on their cards.
+- With every word underlined, that fifth shows in 600 random phrases too. But in 300 that are all
+  tails, three caps of an @ show less, and in a larger trial other phrases had one in a thousand or so.
 - Only tested: for each plain symbol and each accent, at the thinnest and thickest, the mushroom and
   its letter stay inside their frame through the melt, and come within 10 mm of each side. Enter,
   Space or Escape on any control leaves the focus there, or hands it from Let go to Next.
@@ -195,19 +217,20 @@ are only tested. "Every symbol" below means the 106 plain ones and the 434 accen
 
 **The poster is the same melt.** It has the page's shapes, moved in straight lines between keyframes.
 - Only tested: the posters of each plain symbol and nine accented letters, at the thinnest and
-  thickest, of one phrase, and of a staged one at each pace, are played from their text and looked
-  at every 67 ms of the melt. A letter's puddles, with overlaps counted once, are within 3% of its
-  ink of the right amount, and each cap within 3% of its own. No hollow or puddle shows early. While
-  ink flows, a drip reaches from within 3 mm of the lip to within 1 mm of where it lands, until it
-  thins away in its last 15 ms.
-- test/poster.mjs saves two small posters from the built page, one of them staged, and watches each
-  play and start again in Chromium. Its ink is within 3% of the page's totals at 25 moments in each
-  of three loops.
+  thickest, of one phrase, of underlines, and of a staged one at each pace, are played from their text
+  and looked at every 67 ms of the melt. A letter's puddles, with overlaps counted once, are within 3%
+  of its ink of the right amount, and each cap within 3% of its own. No hollow or puddle shows early.
+  While ink flows, a drip reaches from within 3 mm of the lip to within 1 mm of where it lands, until
+  it thins away in its last 15 ms.
+- test/poster.mjs saves three small posters from the built page, one staged and one underlined, and
+  watches each play and start again in Chromium. Its ink is within 3% of the page's totals at 25
+  moments in each of three loops.
 
 ## The code
 
 - site/src/rules/ has the alphabet, the ink and the timing, with no vars or views. Begin with
   drips.stet, family.stet and wall.stet. A file's last part defines the words that its claims use.
+  underline.stet sets an underline as a glyph, which the wall then grows among its letters.
   order.stet has the beats and holds, and tempo.stet the pace. choice.stet, seating.stet and cue.stet
   carry the order and beats through edits.
   Long proofs are saved in proofs/found/, so commit what `stet prove` changes there.

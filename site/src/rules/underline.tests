@@ -165,3 +165,12 @@ test "thickening moves none of an underline's mushrooms, and changes none of the
   expect thin.map(it => (it.hollow, it.stance, it.start))
     == thick.map(it => (it.hollow, it.stance, it.start))
 }
+
+test "an underline prolongs its beat by under a second, or by under four after a tail" {
+  set_time_limit(2m)
+  for word in plain_symbols() + ["ii", "never", "stay", "you", "Mum!"] {
+    extra = wall_of("_{word}", 8).duration() - wall_of(word, 8).duration()
+    has_tail = tailed_symbols().any(tail => word.contains(tail))
+    expect 0 <= extra < (if has_tail { 4000 } else { 1000 })
+  }
+}

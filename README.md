@@ -222,7 +222,7 @@ are only tested. "Every symbol" below means the 106 plain ones and the 434 accen
   of its ink of the right amount, and each cap within 3% of its own. No hollow or puddle shows early.
   While ink flows, a drip reaches from within 3 mm of the lip to within 1 mm of where it lands, until
   it thins away in its last 15 ms.
-- test/poster.mjs saves three small posters from the built page, one staged and one underlined, and
+- test/poster.mjs saves two small posters from the built page, one of them staged and underlined, and
   watches each play and start again in Chromium. Its ink is within 3% of the page's totals at 25
   moments in each of three loops.
 

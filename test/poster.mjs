@@ -12,12 +12,11 @@ import { pathToFileURL } from "node:url";
 import { launch } from "./support/chromium.mjs";
 
 // The strokes of both letters cross, and the second word ripens first. In the other design it's
-// held, the rest are one beat, and the pace makes most times fractions of a millisecond. The
-// third has an underline.
+// held, the rest are one beat, and the pace makes most times fractions of a millisecond. Its
+// full stop is underlined.
 const designs = [
   "?say=x+t&order=1-0&thickness=18",
-  "?say=x+t+.&order=1-0-2&thickness=18&beats=1-2&holds=2-0&pace=1.5",
-  "?say=_x_+t&order=1-0&thickness=18&pace=2",
+  "?say=x+t+_.&order=1-0-2&thickness=18&beats=1-2&holds=2-0&pace=1.5",
 ];
 const posterName = "ink-caps-x-t.svg";
 const scrubberStepMs = 50;

@@ -119,10 +119,12 @@ word out can make a new phrase, and then only a word that the order knows brings
 
 ## The rules that it keeps
 
-The proofs are about amounts of ink and times, on the wall that `grow` gives the page. They cover
-calls that return, and say nothing of one that panics. They stop at shapes: reading the phrase into
-glyphs, cutting a glyph into hollows, a puddle's outline, the cells inside that, and all that's drawn
-are only tested. "Every symbol" below means the 106 plain ones and the 434 accented letters.
+The proofs are about amounts of ink, the order of the words, and times. These are only tested:
+reading the phrase into letters and underlined words, every shape and the area that it covers, all
+that's drawn, and the page's controls. The page can still panic, and REVIEWS.md has a known case.
+
+A hollow is the piece of a stroke that one mushroom fills, and a turn is the time in which a beat
+melts. "Every symbol" means the 106 plain ones and the 434 accented letters.
 
 **The ink in the puddles equals what the caps have lost.**
 - Proved: the amounts agree to the microlitre at every moment, for each mushroom and for the whole
@@ -134,26 +136,29 @@ are only tested. "Every symbol" below means the 106 plain ones and the 434 accen
   all 13 thicknesses, when measured without the grid. No letter's ink reaches a neighbour's.
 
 **Each mushroom is the right size, and in the right place.**
-- Proved: the wall has each glyph of the phrase, in order, with one mushroom for each hollow. On a
-  half-millimetre grid, each drip carries a microlitre for each cell that its own puddle covers, at
-  the chosen thickness, and that no earlier drip's does. So a letter's caps pay for each of its cells
-  exactly once. On the wall, the drips land in that same order.
-- Tested: finding those cells. For every symbol at three thicknesses, the finished paths are also
-  measured without the grid, and agree to 1%, or to 16 µL a cap if that's more. Every full cap of
-  every symbol grows with each step of thickness. One that's partly melted may shrink a little, where
-  a neighbour now takes more of a crossing. In a sample phrase, each lip stays above its hollow.
+- Proved: the wall has each letter of the phrase, in order, with one mushroom for each hollow. Ink is
+  counted on a half-millimetre grid, at the chosen thickness. Each drip carries a microlitre for each
+  cell that it's the first to reach, so a letter's caps pay for each of its cells exactly once.
+- Only tested: a mushroom's place, and finding the cells. For every symbol at three thicknesses, the
+  finished paths are also measured without the grid, and agree to 1%, or to 16 µL a cap if that's
+  more. In a sample phrase, each cap's dripping lip stays above its hollow.
+- Only tested: every full cap of every symbol grows with each step of thickness. One that's partly
+  melted may shrink a little, where a neighbour now takes more of a crossing.
 
-**An underline changes nothing else.**
-- Proved: the wall's size and its letters' places are those of a layout that isn't told of underlines,
-  and a letter's caps pay for all of its cells. Only a word that was read as marked has an underline.
-- Proved: an edit that's found to change only underscores leaves the order, beats and holds as they
-  were. Finding that is only tested. So is that such edits make no difference to later keys.
-- Proved: an underline's mushrooms keep the rules here for ink, beats and holds, and pay once for each
-  of its cells that the tails found for it don't cover.
-- Only tested: its place and length, that every marked word has one on each line, and finding its
-  tails and waiting for them on the wall. With each plain symbol underlined, at three thicknesses, the
-  ink that's drawn is what the caps held, to 1%. It's within 3% through the melt for those with tails.
-  Its caps swell with each step of thickness, under any one plain symbol and in some words.
+**An underline moves no letter, and changes no word's order, beat or hold.** It can make its beat
+last longer, so that later ones start later.
+- Proved: underlining a word doesn't resize the wall, move a letter or take any of a letter's ink.
+  Only a marked word has an underline.
+- Proved: an edit that only adds or removes underscores leaves the order, beats and holds as they
+  were. The page checks each time that the number of words hasn't changed. Recognizing such an edit is
+  only tested, and so is that it makes no difference to later typing.
+- Proved: an underline's mushrooms keep the rules here for ink, beats and holds. They pay once for
+  each of its cells that's counted as dry.
+- Only tested: its place and length, that every marked word has one on each line, that only cells
+  under a letter's tail are counted as wet, and that it waits for those tails.
+- Only tested: with each plain symbol underlined, at three thicknesses, the ink that's drawn is what
+  the caps held, to 1%. It's within 3% through the melt for those with tails. Its caps swell with each
+  step of thickness, under any one plain symbol and in some words.
 
 **Any cap can be touched.**
 - Only tested: in 800 random phrases at the thickest, a fifth of every cap shows in the first crowd.
@@ -184,7 +189,7 @@ are only tested. "Every symbol" below means the 106 plain ones and the 434 accen
 - Proved: the part of a hollow that's to be filled is all of it, after its last drip.
 - Only tested: every symbol, at all 13 thicknesses, has the right number of pieces and holes, and a
   6 mm square fits in each hole. At the thinnest and thickest, edges are within a third of a
-  millimetre of a true stroke.
+  millimetre of a true stroke. That's with no underline, which can merge with a tail or a comma.
 
 **Beats ripen in the order chosen.**
 - Proved: an order has each word exactly once. Moving, joining, parting or holding a beat does just
@@ -193,27 +198,28 @@ are only tested. "Every symbol" below means the 106 plain ones and the 434 accen
   turn is over.
 - Only tested: a beat's words start together, each melts as it does alone, and the beat ends no later
   than its last ink.
-- Proved: typing never changes the order, beats or holds that were last chosen. A new phrase ripens
-  as written, with no joins or holds. Any phrase ripens as written if that's the order that was
-  chosen. Otherwise words go by the turns that they were found to have, and those with none go last,
-  as written.
-- Proved: unless a new phrase comes or goes, no two of the words before and after an edit change
-  places, or are joined or parted, and each keeps its hold. Finding where the edit starts and ends is
-  only tested, and so are the words that lie between two changes in one paste.
-- Only tested: which turn and beat an edited word has, and whether half of the words remain. Random
-  runs of typing, rubbing out, pasting, dragging, joining and parting are compared with a model.
+- Proved: whatever is typed, the page remembers the order, beats and holds that were last chosen. A
+  new phrase ripens as written, with no joins or holds. If the written order was chosen, every phrase
+  ripens as written. Otherwise words ripen in the order of the chosen words that they're matched
+  with, and unmatched ones go last, as written.
+- Proved: the words to the left and right of an edit keep their order and their holds, and no two of
+  them are joined or parted. That's unless the edit makes a new phrase or brings the old one back.
+- Only tested: where an edit starts and ends, the words between two changes in one paste, which chosen
+  word an edited one is matched with, and what counts as a new phrase. So it's only tested that an
+  order comes back with its words. Random runs of typing, rubbing out, pasting, dragging, joining and
+  parting are compared with a model.
 - Tested: dragging gives the order that's shown, and the page draws the words in that order. The link
   keeps the beats, holds and pace.
 
 **Nothing moves in a hold, and staging changes only when things happen.**
 - Proved: each turn starts just as the one before it ends, or just after that one's bows and its hold.
   All through the opening and each hold, every mushroom has either bowed or yet to begin.
-- Proved: a millisecond of the opening or of a hold is a real one at every pace, and any other goes
-  at the pace. Each moment of the wall has its own real time, and is found again from it.
-- The wall is grown without knowing the pace, and the proofs about ink hold for any beats and holds.
-- Only tested: the page and the poster use those times, and what they draw stands still in a hold. A
-  change of pace leaves the page's wall as it is. In one phrase, the staged wall is the unstaged one
-  in all but its times.
+- Proved: the clock runs the pauses that it's given in real time, at every pace, and all the rest at
+  one steady speed. Any moment of the melt can be turned into real time and back, exactly.
+- The proofs about ink hold for any beats, holds and pace.
+- Only tested: those pauses are the opening and the holds, and that speed is the chosen pace. The page
+  and the poster keep to that clock, and what they draw stands still in a hold. A change of pace
+  leaves the page's wall as it is. In one phrase, staging changes nothing on the wall but its times.
 
 **The poster is the same melt.** It has the page's shapes, moved in straight lines between keyframes.
 - Only tested: the posters of each plain symbol and nine accented letters, at the thinnest and

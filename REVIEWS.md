@@ -53,3 +53,47 @@ the page, I underlined every pair of tails and about 150 short words.
   `_p,/(Ç@)g@ygÇç,)$$,$$`. In four likelier phrases, at least 30% of every cap could be.
 - **Should the page say when it cuts a phrase at 60 characters?** It never does. Underscores count, so
   pasting `_ever_` over "ever" in a full phrase leaves `_eve`, and the word loses a letter.
+
+## 2027-01-08, of 3074382
+
+I looked where the review above didn't, in the built page in Chromium. Its four bugs are still open,
+since the code hasn't changed.
+
+I typed new phrases over the samples key by key, made about 40 everyday edits to staged phrases, and
+1,600 random ones with odd spaces and invisible characters. I tried dead keys, an input method at the
+60-character limit, and the accents' cards. I dragged beats across wrapped rows by mouse and emulated
+finger, and touched caps while zoomed and while they melted. I looked at a 320-pixel phone, one on its
+side, dark mode and forced colours. Posters kept looping in an `<img>`, and after three minutes in a
+hidden tab. Nothing panicked. I didn't try other browsers, a real touch screen or a screen reader.
+
+### Bugs, worst first
+
+**1. A new phrase takes the old one's order, joins and holds, if a word only begins like an old word.**
+- Input: open the page, which shows "Make no small plans." Select all of the field, and type "Make
+  noise all night" key by key.
+- Right: Make | noise | all | night, with no holds, as when it's pasted. Only one of the four chosen
+  words is there, and none was respelled. README.md says that's a new phrase, which "ripens as written,
+  with no joins or holds". Typing "Make music all night" does give that.
+- Seen: Make night | all | noise, with two holds of 2 s, and no warning. The row changes at "Make no",
+  and doesn't change back as the word goes on.
+- Likewise, "I love your new hat" typed over the second sample gives love your | I | new | hat, and
+  "Nothing cancels a good day" over the third gives a | cancels | Nothing | good | day. "A small note
+  for Mum" over the first keeps its order, but gains two holds and lasts 34.6 s in place of 28.4.
+
+**2. The card says that half of a circumflex or a caron is all of it.**
+- Input: type "fête", and touch each of the two caps of the accent, or reach them with Next.
+- Right: "Part 1 of 2" and "Part 2 of 2", as for any other stroke that two mushrooms share, or a name
+  for each half, as the dots of ä have. SPEC.md says that a cap shows "the stroke it will become".
+- Seen: both cards say "The circumflex of “ê”" and "All of it, in a family of 7". One has 1,758 µL and
+  the other 1,474, and each outlines just one arm. â and ǎ do the same.
+
+### For the owner to decide
+
+- **Should a sample's staging come back in a phrase that a visitor types from scratch?** This is apart
+  from bug 1, and README.md allows it, since half of the words are the same. But the visitor never chose
+  that order. Select all on the opening page and type "It is no small thing". It ripens as
+  It thing | small | no | is, with two holds.
+- **Should the accents on ǿ, ǽ and ĵ sit as they do on ó and î?** The shapes are left to us. Those of
+  ǿ and ǽ float at a capital's height, well above that of ó, and ĵ keeps its dot under the accent.
+- **Does it matter that the address lags behind fast typing?** After about 60 quick keys, a reload or
+  Back within a fifth of a second lost the last one or two letters. After 0.4 s, nothing was lost.

@@ -330,6 +330,41 @@ test "a new phrase keeps only the pace, and the beats wait for their words" {
   expect script(tab) == held_script and length(tab) == "15.9"
 }
 
+// Each sample is reached by Try another from the one before it.
+fn open_sample(number: Int) -> BrowserTab {
+  tab = open_tab("/")
+  tab.set_frame_rate(4)
+  for _ in 1..number { tab.click("Try another") }
+  tab
+}
+
+test "a phrase that's typed over a sample ripens as written, whatever words it passes through" {
+  set_time_limit(3m)
+  (sample, typed, seconds) = each(
+    (1, "Make noise all night", "23.8"),
+    (1, "A small note for Mum", "28.4"),
+    (2, "I love your new hat", "26.9"),
+    (3, "Nothing cancels a good day", "29.6"),
+  )
+  tab = open_sample(sample)
+  tab.type("Your phrase", typed)
+  words = typed.split(' ').list()
+  expect script(tab) == List.filled_by(words.size, i => words[..=i].join(" "))
+  expect length(tab) == seconds
+}
+
+test "half of a sample's words still take its staging, and a finished word can be respelled" {
+  set_time_limit(3m)
+  tab = open_sample(1)
+  if each(true, false) {
+    tab.type("Your phrase", "Make no big plans.")
+    expect script(tab) == ["Make plans. (2)", "Make big plans. (2)", "Make no big plans."]
+  } else {
+    type_at(tab, 7, "ise")
+    expect script(tab) == ["Make plans. (2)", "Make small plans. (2)", "Make noise small plans."]
+  }
+}
+
 test "in a phrase that ripens as written, a word that's typed inside a beat joins it" {
   set_time_limit(3m)
   tab = open_tab("/?say=Happy+birthday+Mum")

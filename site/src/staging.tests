@@ -353,6 +353,22 @@ test "a phrase that's typed over a sample ripens as written, whatever words it p
   expect length(tab) == seconds
 }
 
+// The first key leaves what looks like one of the old words, or a respelling of the only one.
+test "a phrase that's typed over one or two words is from scratch too" {
+  set_time_limit(3m)
+  (query, left) = each(
+    ("say=I+do&order=1-0&holds=2-3", "I do"),
+    ("say=do+I&order=1-0&holds=2-3", "do I"),
+    ("say=Hi+Mum&order=1-0&holds=2-3", "Hi"),
+    ("say=Hi&holds=2", "Hi"),
+    ("say=I&holds=2", "I"),
+  )
+  tab = open_tab("/?{query}")
+  backspace(tab, left.size, tab.value("Your phrase").size)
+  tab.type("Your phrase", "It is")
+  expect script(tab) == ["It", "It is"]
+}
+
 test "half of a sample's words still take its staging, and a finished word can be respelled" {
   set_time_limit(3m)
   tab = open_sample(1)

@@ -158,6 +158,88 @@ test "nor does a word that's respelled just after its neighbour has gone" {
   expect ripening(design) == "aged cap"
 }
 
+// These words are so alike that one is often spelled on the way to another.
+type Spelling = a | b | aa | ab | ba | aab | aba | bab
+
+fn spelled(words: [Spelling]) -> Text { words.map(word => word.name).join(" ") }
+
+// Its first two words are a beat, every beat is held, and it may ripen backward.
+fn staged(words: [Spelling], is_backward: Bool) -> Design {
+  patches = List.filled_by(words.size, i => if is_backward { words.size - 1 - i } else { i })
+  var design = Design(spelled(words), patches: patches)
+  if words.size > 1 { design.join(0) }
+  for turn in 0..design.order.beats.size { design.hold(turn, 2) }
+  design
+}
+
+// A dead key shows a sign that doesn't grow, until the letter takes its place.
+fn type_letter(edit design: Design, at: Int, letter: Str, has_dead_key: Bool) {
+  if has_dead_key { paste(edit design, at, at, "^") }
+  paste(edit design, at, at + Int(has_dead_key), letter)
+}
+
+type Spellings = List<Spelling> where 1 <= it.size <= 6
+
+test "a phrase that's typed from scratch is staged just when it has half of the chosen words" (
+  chosen: Spellings,
+  words: Spellings,
+  is_backward: Bool,
+  has_dead_keys: Bool,
+) {
+  set_time_limit(3m)
+  var design = staged(chosen, is_backward)
+  rub_out(edit design, 0, design.text.size, each(Eraser.all))
+  keys = spelled(words)
+  for i in 0..keys.size {
+    type_letter(edit design, i, keys[i..=i], has_dead_keys)
+    typed = design.phrase.words.map(word => word.text)
+    kept = Spelling.all.sum(it => min(chosen.count(c => c == it), typed.count(t => t == it.name)))
+    expect design.is_new_phrase() == (2 * kept < chosen.size)
+    if 2 * kept < chosen.size { expect staging(design) == typed.join(" | ") }
+  }
+}
+
+test "a word that's typed key by key counts just as it does when it's pasted" (
+  chosen: Spellings,
+  earlier: List<Spellings>,
+  word: Spelling,
+  place: Small,
+  is_backward: Bool,
+  has_dead_keys: Bool,
+) {
+  set_time_limit(3m)
+  var pasted = staged(chosen, is_backward)
+  for words in earlier[..min(earlier.size, 2)] { pasted.write(spelled(words)) }
+  before = pasted.phrase.words[..place % (pasted.phrase.words.size + 1)]
+  at = before.sum(it => it.text.size + 1)
+  paste(edit pasted, max(0, at - 1), max(0, at - 1), " ")
+
+  var typed = copy pasted, was_back = false
+  was_new = typed.is_new_phrase()
+  paste(edit pasted, at, at, word.name)
+  for i in 0..word.name.size {
+    was_back = was_new and not typed.is_new_phrase()
+    type_letter(edit typed, at + i, word.name[i..=i], has_dead_keys)
+  }
+
+  // If one key brought the order back, the next may not move the other words as a paste would. But
+  // it only keeps the order by spelling a word that the order knows.
+  if was_back and not typed.is_new_phrase() {
+    expect chosen.has(word) or earlier.any(words => words.has(word))
+    return
+  }
+
+  // Taking the words away shows how many of them count.
+  while pasted.text != "" {
+    expect typed.text == pasted.text and typed.is_new_phrase() == pasted.is_new_phrase()
+    expect staging(typed) == staging(pasted)
+    rest = pasted.text.cut_last(' ')
+    text = if rest.1 is none { "" } else { "{rest.0}" }
+    typed.write(text)
+    pasted.write(text)
+  }
+}
+
 // The rest of this file compares the order with a model, which is told what each edit means. Its
 // `turn` is none for a new word, and its `text` is empty for one that has been rubbed out. Its
 // `beat` is a place among the chosen beats.

@@ -52,6 +52,9 @@ does opening a link or reloading. Any of those restarts the melt, and so does a 
 - Adding or removing words leaves the others in their order. New words ripen last, as written.
 - Respelling one word at a time keeps its turn. A word that's rubbed out passes its turn to one
   that's typed in its place.
+- A word that's still being typed counts only as it's now spelled, so "noise" is never taken for "no".
+  It's finished once you type a space or edit another word, and any change after that is a respelling.
+- A key that's typed over the whole phrase starts from scratch, even if that was just one word.
 - If the chosen order is the written one, the phrase goes on ripening as written.
 - If fewer than half of the chosen words remain, counting those that were respelled one at a time,
   it's a new phrase. That ripens as written, with no joins or holds. They wait with the order for its
@@ -208,6 +211,8 @@ last longer, so that later ones start later.
   word an edited one is matched with, and what counts as a new phrase. So it's only tested that an
   order comes back with its words. Random runs of typing, rubbing out, pasting, dragging, joining and
   parting are compared with a model.
+- Only tested: a phrase that's typed from scratch is new just when it has fewer than half of the chosen
+  words, after every key. That's tried on random phrases whose words begin like each other.
 - Tested: dragging gives the order that's shown, and the page draws the words in that order. The link
   keeps the beats, holds and pace.
 

@@ -1,4 +1,5 @@
 // The field where the phrase is typed.
+import unicode
 import ./rules/phrase
 import ./studio
 
@@ -16,7 +17,7 @@ pub view PhraseForm() {
       <input
         id="phrase"
         value={studio.chosen.text}
-        on.input={write(value)}
+        on.input={write(value, event)}
         maxlength={most_code_units}
         placeholder="Type something to grow"
         autocomplete="off"
@@ -46,7 +47,10 @@ fn note_on_accents(bare: [Text]) -> Text {
   "{bare[..last].join(", ")} and {bare[last]} grow without their accents."
 }
 
-fn write(edited: Str) {
+fn write(edited: Str, event: TextEvent) {
+  // A key that takes the place of the whole phrase starts from scratch, and respells nothing.
+  if event.text == edited and unicode.grapheme_count(edited) == 1 { studio.write("") }
+
   (before, after) = phrase.cut_to_fit(edited, studio.chosen.text)
   text = before + after
   if text != studio.chosen.text { studio.write(text) }

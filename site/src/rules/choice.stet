@@ -6,7 +6,7 @@ import ./seating { Seat, Seating }
 
 part proofs/choice
 
-// `text` is the phrase that's seated. While the order waits for its words, there's none.
+// `text` is the phrase as it stands. While the order waits for its words, none of it is seated.
 pub type Choice { pub readonly order: Order, pub readonly text: Text, seating: Seating }
   claim if @order.patches == range_list(0, @order.patches.size) {
     cue.is_unbroken(seating.cues_of(@seating.seats))
@@ -40,7 +40,7 @@ pub fn Choice.is_waiting(self) -> Bool { @seating.seats.is_empty() }
 pub fn Choice.follow(edit self, text: Str, words: [Word]) -> Order {
   claim result.patches.size == words.size and @gives(result.patches) and @stages(result)
   claim identical(@order, old @order)
-  claim if not @is_waiting() { @text == text }
+  claim @text == text
   claim if not @is_waiting() and phrase.untouched_words(text, old @text) returns ends {
     every was in 0..old @seating.seats.size {
       every now in 0..words.size {
@@ -51,19 +51,19 @@ pub fn Choice.follow(edit self, text: Str, words: [Word]) -> Order {
     }
   }
 
-  (head, tail) = phrase.untouched_words(text, @text)
+  untouched = phrase.untouched_words(text, replace(edit @text, text))
+  (head, tail) = if @is_waiting() { (0, 0) } else { untouched }
   end = @seating.seats.size - tail
   var edited = @seating
   edited.replace(head, end, words[head..words.size - tail].map(word => word.text))
   if 2 * edited.remaining() >= @order.patches.size {
+    is_back_by_one_word = @is_waiting() and untouched.0 + 1 + untouched.1 == words.size
+    if is_back_by_one_word { edited.mark_unfinished(untouched.0, @seating) }
     proof seating.ends_are_unbroken(@seating.seats, head, end)
     if @order.is_as_written() { edited.settle(head, words.size - tail) }
-    (@seating, @text) = (edited, text)
+    @seating = edited
   } else if not @is_waiting() {
-    // It's a new phrase, so the words that were edited leave their seats, and then the rest do.
-    @seating.replace(head, end, [])
-    @seating.replace(0, head + tail, [])
-    @text = ""
+    @seating.leave(head, end)
   }
 
   if @is_waiting() { return order.as_written(words.size) }
@@ -79,9 +79,7 @@ pub fn Choice.follow(edit self, text: Str, words: [Word]) -> Order {
 }
 
 // For an edit that left every word as it was. To follow it would end a run of keys in one word.
-pub fn Choice.pass_over(edit self, text: Str) {
-  if not @is_waiting() { @text = text }
-}
+pub fn Choice.pass_over(edit self, text: Str) { @text = text }
 
 // Only in a phrase that ripens as written can a word be in a beat that isn't its turn's.
 fn Choice.cue(self, seat: Seat) -> Cue {

@@ -158,6 +158,28 @@ test "nor does a word that's respelled just after its neighbour has gone" {
   expect ripening(design) == "aged cap"
 }
 
+test "an order that was only back while a word was being typed still comes back for its own" {
+  (chosen, keys) = each(("bab a", "aba aab bab"), ("a a a aa aa", "a aa aa"))
+  var design = Design(chosen)
+  design.write("")
+  type_at(edit design, 0, keys)
+  expect not design.is_new_phrase()
+}
+
+test "a chosen word counts even where it once stood as a spare twin" {
+  var design = Design("ab b")
+  for text in ["b b b aa", "a a aab b"] { design.write(text) }
+  expect not design.is_new_phrase()
+}
+
+test "a word is finished by a space, and can then be respelled" {
+  var design = plans()
+  design.write("")
+  type_at(edit design, 0, "Make no ")
+  type_at(edit design, 7, "ise")
+  expect not design.is_new_phrase()
+}
+
 // These words are so alike that one is often spelled on the way to another.
 type Spelling = a | b | aa | ab | ba | aab | aba | bab
 
@@ -408,6 +430,9 @@ fn perform(change: Edit, fresh: Str, edit design: Design, edit model: Model) {
       design.write("?")
       type_at(edit design, 1, " ! ?")
       expect staging(design) == "? | ! | ?"
+
+      // A lone word would still be being typed, so a space finishes it.
+      if model.words().size == 1 { design.write("{model.text()} ") }
       design.write(model.text())
     }
     :drag(from, to) => {

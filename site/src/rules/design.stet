@@ -17,7 +17,7 @@ pub type Design {
   // There's a turn for each word, however the phrase has been edited.
   claim @order.patches.size == @phrase.words.size
   claim @choice.gives(@order.patches) and @choice.stages(@order)
-  claim @choice.is_waiting() or @choice.text == @text
+  claim @choice.text == @text
 
 // The words ripen as they're written unless `patches` is an order for just these words. Likewise
 // `beats` has how many words are in each beat, and `holds` has a hold for each, or they're ignored.

@@ -7,13 +7,12 @@ import ./pairing { Fit }
 // It `counts` as the first phrase's word if it is that, or was respelled from it on its own.
 pub data Sitter { text: Text, patch: Int?, cue: Cue = Cue {}, counts: Bool = true }
 
-// `passes_on` and `cue_passed_on` are what a word gets here if it isn't one of the `earlier` ones.
+// A word that isn't one of the `earlier` ones here is the heir of the last `finished` one.
 // Edits are numbered, and `left_at` leaves out those by a word that only began here. A word
 // `has_stayed` if the last edit that took it in left it as it was, as one between two changes is.
 pub type Seat {
   pub readonly sitter: Sitter = Sitter { text: "", patch: none },
-  passes_on: Int? = none,
-  cue_passed_on: Cue = Cue {},
+  finished: Sitter = Sitter { text: "", patch: none },
   earlier: List<Sitter> = [],
   last_edit: Int = 0,
   left_at: Int = 0,
@@ -21,8 +20,10 @@ pub type Seat {
 }
 
 // How a run of edits to one word began. If it was `starting` from nothing, or was joined or split
-// by `respacing`, it may yet turn out to be some other word.
-type Change = respelling | starting | respacing | several_words
+// by `respacing`, it may yet turn out to be some other word. So may one that brought the phrase
+// back by `returning`. That only counts while it's spelled as a chosen word is, so the seats are
+// kept as they were while they `waited`.
+type Change = respelling | starting | returning(waited: List<Seat>) | respacing | several_words
 
 // `gaps` has the vacant seats before each word, and after the last. `change` is the latest edit's.
 pub type Seating {
@@ -62,29 +63,64 @@ pub fn Seating.replace(edit self, from: Size, to: Size, typed: [Text]) {
   claim identical(@seats[from + typed.size..], (old @seats)[to..])
 
   was = @seats[from..to].map(seat => seat.sitter.text)
-  carries_on = was.size == 1 and @seats[from].last_edit == @edits and @change != :several_words
+  carries_on = @carries_on(from, to)
 
   // An added word has no turn to wait for, so its seat only stays while it may be being retyped, or
   // while the whole phrase is away.
   if not carries_on and not @seats.is_empty() {
     for edit gap in @gaps {
-      gap.retain(it => it.passes_on is not none or it.last_edit == @edits)
+      gap.retain(it => it.finished.patch is not none or it.last_edit == @edits)
     }
   }
 
   is_passing = carries_on and is_on_the_way(was[0], typed)
+  is_new_word = carries_on and @change is :starting | :returning(_)
+  is_unfinished = is_new_word and (is_passing or typed.size == 1)
   @edits += 1
   var vacant = copy @gaps[from]
   for i in from..to {
-    vacant.push(@vacated(@seats[i], is_passing))
+    vacant.push(@vacated(@seats[i], is_passing, is_unfinished))
     vacant.extend(@gaps[i + 1])
   }
 
   if not (carries_on and typed.size == 1) { @change = change_between(@seats[from..to], typed) }
   var (seats, gaps) = @seat_in(vacant, was, typed)
-  if @change != :respelling { @welcome_back(edit seats, @seats[..from] + @seats[to..]) }
+  match @change {
+    :respelling => {}
+    :returning(waited) => @recognize(edit seats[0], waited, @seats[..from] + @seats[to..])
+    else => @welcome_back(edit seats, @seats[..from] + @seats[to..])
+  }
+
   @seats = @seats[..from] + seats + @seats[to..]
   @gaps = @gaps[..from] + gaps + @gaps[to + 1..]
+}
+
+// Whether an edit to these words goes on with a run of edits to one.
+fn Seating.carries_on(self, from: Size, to: Size) -> Bool {
+  to == from + 1 and @seats[from].last_edit == @edits and @change != :several_words
+}
+
+// For an edit to these words that makes a new phrase. They leave their seats, and then the rest do.
+// But if the phrase was only back while a word was being typed, it leaves no trace.
+pub fn Seating.leave(edit self, from: Size, to: Size) {
+  require from <= to <= @seats.size
+  claim @seats.is_empty()
+
+  if @carries_on(from, to) and @change is :returning(waited) {
+    (@seats, @gaps, @change) = ([], [waited], :several_words)
+  } else {
+    @replace(from, to, [])
+    @replace(0, @seats.size, [])
+  }
+}
+
+// For the word that has just brought the phrase back, since the next key may make it another.
+pub fn Seating.mark_unfinished(edit self, word: Size, waiting: Seating) {
+  require word < @seats.size
+  claim @seats.size == old @seats.size
+
+  (@edits, @change) = (@edits + 1, :returning(waiting.gaps[0]))
+  @seats[word].last_edit = @edits
 }
 
 // Fits the words that were just typed into the beats round them, for a phrase that ripens as
@@ -135,12 +171,13 @@ fn is_on_the_way(spelling: Str, typed: [Text]) -> Bool {
   }
 }
 
-fn Seating.vacated(self, take seat: Seat, is_passing: Bool) -> Seat {
+// A word that `is_unfinished` has nothing of its own to pass on, whatever it happens to spell.
+fn Seating.vacated(self, take seat: Seat, is_passing: Bool, is_unfinished: Bool) -> Seat {
   seat.last_edit = @edits
-  if not (is_passing and @change == :starting) { seat.left_at = @edits }
+  if not is_unfinished { seat.left_at = @edits }
   if is_passing { return seat }
   sitter = copy seat.sitter
-  (seat.passes_on, seat.cue_passed_on) = (sitter.patch, sitter.cue)
+  if not is_unfinished { seat.finished = sitter }
   seat.earlier = seat.earlier.filter(it => it.text != sitter.text) + [sitter]
   seat
 }
@@ -173,19 +210,19 @@ fn Seating.seat_in(
       stayed: Int(was_occupied and (is_split or vacant[i].sitter.text == typed[j])),
       recalled: if is_recalled and is_split { 1 + j } else { Int(is_recalled) },
       recency: vacant[i].left_at,
-      chosen: Int(vacant[i].passes_on is not none),
+      chosen: Int(vacant[i].finished.patch is not none),
     }
   })
 
-  is_one_at_a_time = @change != :several_words and not @seats.is_empty()
+  is_one_at_a_time = @change is not :several_words | :returning(_) and not @seats.is_empty()
   var seats = List<Seat>(), gaps = List<List<Seat>>(), passed = 0
   for i, text in typed {
     var seat = Seat {}
     gaps.push(vacant[passed..(partners[i] else passed)])
     if partners[i] is some(partner) { (seat, passed) = (vacant[partner], partner + 1) }
     recalled = if can_recall { seat.recall(text) } else { none }
-    counts = is_one_at_a_time and seat.sitter.counts
-    sitter = recalled else Sitter { text, patch: seat.passes_on, cue: seat.cue_passed_on, counts }
+    counts = is_one_at_a_time and seat.finished.counts
+    sitter = recalled else Sitter { ..seat.finished, text, counts }
     has_stayed = seat.last_edit == @edits and seat.sitter.text == text
     seats.push(Seat { ..seat, sitter, last_edit: @edits, has_stayed })
   }
@@ -199,16 +236,27 @@ fn Seating.welcome_back(self, edit seats: List<Seat>, others: [Seat]) {
   var known =
     (others + seats.filter(it => it.recall(it.sitter.text) is not none)).map(it => it.sitter)
   for edit seat in seats {
-    if seat.recall(seat.sitter.text) is not none { continue }
+    // What a seat recalls of a chosen word may be from when it was a spare twin, and didn't count.
+    if seat.recall(seat.sitter.text)?.counts == true { continue }
+    has_no_turn = seat.finished.patch is none
     for first in @first_sitters {
       (text, patch) = (first.text, first.patch)
-      is_taken = known.any(it => it.patch == patch and (it.text == text or seat.passes_on is none))
+      is_taken = known.any(it => it.patch == patch and (it.text == text or has_no_turn))
       if text != seat.sitter.text or is_taken { continue }
       seat.sitter = first
       known.push(seat.sitter)
       break
     }
   }
+}
+
+// The word that the phrase is back for is a chosen one that's missing, if it's spelled like any.
+fn Seating.recognize(self, edit seat: Seat, waited: [Seat], others: [Seat]) {
+  missing = (waited.flat_map(it => it.earlier) + @first_sitters).filter(own => {
+    own.counts and not others.any(it => it.sitter.counts and it.sitter.patch == own.patch)
+  })
+
+  if missing.first_where(it => it.text == seat.sitter.text) is some(own) { seat.sitter = own }
 }
 
 // The words before and after an edit have no other word come between them.

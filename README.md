@@ -107,6 +107,9 @@ word out can make a new phrase, and then only a word that the order knows brings
 - Anything else is left out, and the page says so. That includes đ, ħ and þ, which Unicode treats as
   letters of their own. Invisible characters, such as a soft hyphen, are passed over in silence.
 - The field and the link keep what was typed.
+- An edit that would pass 60 characters loses the end of its own text, and all that wasn't selected is
+  kept. The page says so by the field, until the next edit that fits or another design is opened. It
+  says so for a link with too long a phrase, too.
 
 ## Other rules
 

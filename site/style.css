@@ -80,7 +80,7 @@ h1 {
 .phrase { display: grid; grid-template-columns: minmax(0, 1fr) auto; align-items: baseline; gap: 0.4rem }
 .phrase label, #stress { grid-area: 1 / 1 / auto / -1 }
 #stress { justify-self: end; pointer-events: none }
-.phrase .bare { display: block }
+.phrase :is(.bare, .limit) { display: block }
 .phrase button { font-size: 0.82rem }
 .phrase input { height: 2.9rem; font: 1.3rem var(--font-heading) }
 

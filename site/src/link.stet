@@ -5,6 +5,7 @@ import ./rules/design { Design }
 import ./rules/hollow { Thickness }
 import ./rules/layout { Format }
 import ./rules/order { Hold }
+import ./rules/phrase
 import ./rules/samples
 import ./rules/tempo { Pace }
 
@@ -49,6 +50,10 @@ pub fn design_in_address() -> Design {
   design.thickness = thickness_in_address() else design.thickness
   design.format = Format.from_name(router.query("wall") else "") else format_for_screen()
   design
+}
+
+pub fn has_too_long_a_phrase() -> Bool {
+  phrase.is_too_long(on_one_line(router.query("say") else ""))
 }
 
 pub fn pace_in_address() -> Pace {

@@ -1,7 +1,7 @@
 // The field where the phrase is typed.
 import unicode
 import ./rules/phrase
-import ./studio
+import ./studio { Overflow }
 
 // A field counts UTF-16 units, of which one character may have many. So this is only to keep the
 // address short, and `write` counts the characters.
@@ -27,6 +27,9 @@ pub view PhraseForm() {
     </label>
     <p id="stress" class="hint">"Type _word_ to underline it"</p>
     <p id="crop" class="hint">
+      if studio.overflow is some(overflow) {
+        <span class="limit danger" role="alert">{note_on_limit(overflow)}</span>
+      }
       if not bare.is_empty() { <span class="bare">{note_on_accents(bare)}</span> }
       if not missing.is_empty() {
         <span class="danger">"No mushroom grows {missing.join(" ")}, so that's left out."</span>
@@ -41,6 +44,13 @@ pub view PhraseForm() {
   </form>
 }
 
+fn note_on_limit(overflow: Overflow) -> Text {
+  match overflow {
+    :cut => "The new text was cut at the limit of {phrase.longest} characters."
+    :refused => "There's no room for more, since the limit is {phrase.longest} characters."
+  }
+}
+
 fn note_on_accents(bare: [Text]) -> Text {
   last = bare.size - 1
   if last == 0 { return "{bare[0]} grows without its accent." }
@@ -51,8 +61,10 @@ fn write(edited: Str, event: TextEvent) {
   // A key that takes the place of the whole phrase starts from scratch, and respells nothing.
   if event.text == edited and unicode.grapheme_count(edited) == 1 { studio.write("") }
 
-  (before, after) = phrase.cut_to_fit(edited, studio.chosen.text)
+  (before, after) = phrase.cut_to_fit(edited, event.selection?.1 else edited.size)
   text = before + after
-  if text != studio.chosen.text { studio.write(text) }
+  is_changed = text != studio.chosen.text
+  if is_changed { studio.write(text) }
+  studio.report(if text == edited { none } else if is_changed { :cut } else { :refused })
   if text != edited { Window.place_caret("phrase", before) }
 }

@@ -16,6 +16,10 @@ pub var pace = link.pace_in_address()
 pub var picked: Pick? = none
 pub var is_playing = is_motion_welcome()
 
+// What the limit on a phrase's length did to the latest edit, or to the link that was opened.
+pub type Overflow = cut | refused
+pub var overflow: Overflow? = if link.has_too_long_a_phrase() { :cut } else { none }
+
 // How far the melt has got, in real time. `time` is the wall's own.
 pub var ticks = 0
 
@@ -89,6 +93,8 @@ pub fn write(text: Str) {
   scrub_to(0)
 }
 
+pub fn report(met: Overflow?) { @overflow = met }
+
 pub fn try_another() {
   var sample = samples.after(@chosen.text)
   sample.thickness = @chosen.thickness
@@ -99,6 +105,7 @@ pub fn try_another() {
 
 fn begin(take other: Design) {
   @chosen = other
+  @overflow = none
   @focused = none
   @picked = none
   @ticks = 0

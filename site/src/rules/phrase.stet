@@ -56,14 +56,15 @@ fn can_be_seen(grapheme: Str) -> Bool {
   not unicode.trim_where(grapheme, unicode.is_default_ignorable).is_empty()
 }
 
-// Cuts an edit short where it was made, so that typing into a full phrase doesn't push its end off.
-// It gives what's before that place, and what's after it.
-pub fn cut_to_fit(edited: Str, earlier: Str) -> (Text, Text) {
-  require unicode.grapheme_count(earlier) <= longest
+pub fn is_too_long(text: Str) -> Bool { unicode.grapheme_count(text) > longest }
 
-  (now, was) = (unicode.graphemes(edited).list(), unicode.graphemes(earlier).list())
-  (_, kept) = shared_ends(now, was)
-  (now[..min(now.size, longest) - kept].join(""), now[now.size - kept..].join(""))
+// Cuts an edit short at the caret, which is a byte offset to where the new text ends. So typing
+// into a full phrase doesn't push its end off. It gives what's before that place, and what's after
+// it.
+pub fn cut_to_fit(edited: Str, caret: Int) -> (Text, Text) {
+  (before, after) = (edited[..caret], edited[caret..])
+  if not is_too_long(edited) { return (before, after) }
+  (unicode.first_graphemes(before, max(0, longest - unicode.grapheme_count(after))), after)
 }
 
 // Whether an edit did nothing but add or remove underscores.

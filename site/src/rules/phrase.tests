@@ -116,14 +116,16 @@ type Count = Int where 0 <= it <= 30
 
 test "an edit that doesn't fit loses its own end, and nothing round it" (
   head: Count,
-  removed: Count,
   tail: Count,
   added: Count,
 ) {
   (before, after) = ("a".repeat(head), "z\u{30c}".repeat(tail))
   room = longest - head - tail
-  earlier = before + "-".repeat(min(removed, room)) + after
-  cut = cut_to_fit(before + "♥".repeat(added) + after, earlier)
-  expect cut.0 + cut.1 == before + "♥".repeat(min(added, room)) + after
-  if added > 0 { expect cut.1 == after }
+  typed = before + "♥".repeat(added)
+  expect cut_to_fit(typed + after, typed.size) == (before + "♥".repeat(min(added, room)), after)
+}
+
+test "a letter that's typed before a stray accent makes one character with it" {
+  after = "\u{301}" + "a".repeat(59)
+  expect cut_to_fit("e" + after, 1) == ("e", after)
 }

@@ -31,6 +31,20 @@ test "touching a cap names its stroke, and outlines what it will become" {
   expect drawn(tab, "{part("puddles", 2, 8)} path") == promised
 }
 
+test "each cap of a circumflex or a caron makes a part of it, and an acute's makes all" {
+  (typed, steps, name, shares) = each(
+    ("fête", 11, "circumflex of “ê”", ["Part 1 of 2", "Part 2 of 2"][..]),
+    ("ǎ", 2, "caron of “ǎ”", ["Part 1 of 2", "Part 2 of 2"][..]),
+    ("é", 1, "acute accent of “é”", ["All of it"][..]),
+  )
+  tab = open_with(typed)
+  for _ in 0..=steps { tab.click("Previous cap") }
+  for share in shares {
+    tab.click("Next cap")
+    expect heading(tab)[0] == "The {name}" and heading(tab)[1].starts_with("{share}, in a family")
+  }
+}
+
 test "touching finished ink traces it to its drips" {
   tab = open_with("H.")
   scrub_to_end(tab)

@@ -134,6 +134,12 @@ test "accents stay clear of their letters" {
   expect anatomy(text, hollow.thickest) == Anatomy { pieces, open_holes }
 }
 
+test "an accent takes the place of a j's dot" {
+  (text, top) = each(("ĵ", "circumflex"), ("ǰ", "caron"), ("j", "dot"))
+  expect anatomy(text, each(8, 16, 20)) == Anatomy { pieces: 2 }
+  expect hollows_of(text).last()?.stroke.name == top
+}
+
 test "Å, ø and % each have two open holes" {
   expect anatomy(each("Å", "ø", "%"), each(8, 20)).open_holes == 2
 }

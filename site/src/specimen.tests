@@ -45,6 +45,30 @@ test "each cap of a circumflex or a caron makes a part of it, and an acute's mak
   }
 }
 
+// The cards that name one stroke of a letter, if they don't share it out between them.
+fn miscounted_cards(letter: Letter) -> List<Text> {
+  var shares = Map<Text, List<Text>>()
+  for mushroom in letter.mushrooms {
+    card = kinship(mushroom.hollow, letter)
+    shares.get_or_insert(mushroom.hollow.stroke.name, []).push(card.cut(',').0)
+  }
+
+  var faults = List<Text>()
+  for name, said in shares {
+    parts = List.filled_by(said.size, i => "Part {i + 1} of {said.size}")
+    is_right = if said.size == 1 { said == ["All of it"] } else { said == parts }
+    if not is_right { faults.push("the {name} of {letter.glyph.text}: {said}") }
+  }
+
+  faults
+}
+
+test "a card says all of a stroke only if no other names it, and else they count up its parts" {
+  set_time_limit(2m)
+  letters = symbols().flat_map(symbol => wall_of(symbol, 8).letters)
+  expect letters.flat_map(miscounted_cards).first() == none
+}
+
 test "touching finished ink traces it to its drips" {
   tab = open_with("H.")
   scrub_to_end(tab)

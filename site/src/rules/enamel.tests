@@ -28,12 +28,12 @@ const open_cells = 12
 
 data Anatomy { pieces: Int = 0, open_holes: Int = 0, pinholes: Int = 0 }
 
-// A cedilla hangs from its letter. An accent stands clear of it, and replaces the dot of an i.
+// A cedilla hangs from its letter. An accent stands clear of it, and replaces any dot that it had.
 fn expected_anatomy(text: Str) -> Anatomy {
   var parts = List<Char>()
   for part in unicode.nfd(text).chars { parts.push(part) }
   [letter, mark] = parts else return plain_anatomy(text)
-  plain = plain_anatomy(if letter == 'i' { "ı" } else { "{letter}" })
+  plain = Anatomy { ..plain_anatomy("{letter}"), pieces: 1 }
   match mark {
     '\u{327}' => plain
     '\u{308}' => Anatomy { ..plain, pieces: plain.pieces + 2 }

@@ -101,7 +101,8 @@ word out can make a new phrase, and then only a word that the order knows brings
 ## What grows
 
 - The alphabet has A to Z, ç, ø, æ, œ and ł in both cases, ß, digits, common punctuation, a heart,
-  % @ $ £ € ¿ ¡ and seven accents (à á â ã ä ǎ å). Any letter but ç can have one, as in ǿ.
+  % @ $ £ € ¿ ¡ and seven accents (à á â ã ä ǎ å). Any letter but ç can have one, as in ǿ. It takes
+  the place of the dot of an i or a j.
 - A letter from A to Z with any other accent, or with several, grows bare, and the page names it once.
   An accent that's typed as a separate mark counts the same.
 - Anything else is left out, and the page says so. That includes đ, ħ and þ, which Unicode treats as

@@ -5,7 +5,6 @@ import ./art/path
 import ./art/portrait
 import ./art/scene { Layer }
 import ./picture { Marks, Member }
-import ./rules/hollow { Hollow }
 import ./rules/wall { Letter, Mushroom }
 import ./studio
 import ./transport { microlitres }
@@ -21,7 +20,7 @@ pub view Specimen() {
         <h2 aria-live="polite" class.of-word={letter.glyph.is_underline}>
           "The {mushroom.hollow.stroke.name} of “{letter.glyph.text}”"
         </h2>
-        <p class="hint">{kinship(mushroom.hollow, letter)}</p>
+        <p class="hint">{kinship(letter, pick.member)}</p>
         <Measures mushroom={mushroom} time={time}/>
       </div>
     } else {
@@ -36,10 +35,15 @@ pub view Specimen() {
   </section>
 }
 
-fn kinship(hollow: Hollow, letter: Letter) -> Text {
+fn kinship(letter: Letter, member: Int) -> Text {
   family_size = letter.mushrooms.size
   if family_size == 1 { return "All of it, from one mushroom" }
-  share = if hollow.parts == 1 { "All of it" } else { "Part {hollow.part + 1} of {hollow.parts}" }
+
+  // What has one name may take several strokes of the pen, as a circumflex does.
+  names = letter.mushrooms.map(it => it.hollow.stroke.name)
+  part = names[..=member].count(name => name == names[member])
+  parts = names.count(name => name == names[member])
+  share = if parts == 1 { "All of it" } else { "Part {part} of {parts}" }
   if letter.glyph.is_underline { share } else { "{share}, in a family of {family_size}" }
 }
 

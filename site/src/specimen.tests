@@ -48,8 +48,8 @@ test "each cap of a circumflex or a caron makes a part of it, and an acute's mak
 // The cards that name one stroke of a letter, if they don't share it out between them.
 fn miscounted_cards(letter: Letter) -> List<Text> {
   var shares = Map<Text, List<Text>>()
-  for mushroom in letter.mushrooms {
-    card = kinship(mushroom.hollow, letter)
+  for member, mushroom in letter.mushrooms {
+    card = kinship(letter, member)
     shares.get_or_insert(mushroom.hollow.stroke.name, []).push(card.cut(',').0)
   }
 

@@ -18,7 +18,7 @@ test "the ink matches areas that were worked out by hand" {
 
 fn whole_stroke(recipe: Str, delay: Size) -> Hollow {
   stroke = pen.strokes(recipe)[0]
-  Hollow { stroke, part: 0, parts: 1, from: 0.0, to: stroke.track.length(), delay }
+  Hollow { stroke, from: 0.0, to: stroke.track.length(), delay }
 }
 
 test "the mushroom that gets to a crossing first pays for it" {

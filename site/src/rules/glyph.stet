@@ -4,7 +4,7 @@ import ./alphabet
 import ./geometry { Point }
 import ./pen { Stroke }
 
-const short_letters = "acegımnopqrsuvwxyz"
+const short_letters = "acegıjmnopqrsuvwxyz"
 const top_of_short_letters = 32.0
 
 // `base` is the symbol without its accent. An underline's `text` is its word.
@@ -55,12 +55,16 @@ fn accented(symbol: Char, mark: Char) -> Glyph? {
   base = try plain(if symbol == 'i' { 'ı' } else { symbol })
   accent = pen.strokes(try alphabet.accent(mark))
 
+  // An accent takes the place of a j's dot, over the stem at its right.
+  body = base.strokes.filter(stroke => stroke.name != "dot")
+  middle = if symbol == 'j' { base.width } else { base.width / 2.0 }
+
   // A narrow letter is given room, so that its accent doesn't run into a neighbour.
   reach = try accent.map(it => max(-it.track.left_edge(), it.track.right_edge())).max()
-  width = max(base.width, 2.0 * reach)
+  indent = max(0.0, reach - middle)
+  width = indent + max(base.width, middle + reach)
   top = if short_letters.contains(base.text) { top_of_short_letters } else { -2.0 }
-  strokes = moved(base.strokes, Point((width - base.width) / 2.0, 0.0))
-    + moved(accent, Point(width / 2.0, top))
+  strokes = moved(body, Point(indent, 0.0)) + moved(accent, Point(indent + middle, top))
   Glyph { text: unicode.nfc("{symbol}{mark}"), base: base.text, strokes, width }
 }
 

@@ -21,9 +21,8 @@ const ribs_each_way = 4
 // A dot looks lighter than a line of the same width, so it's made wider.
 const dot_scale = 1.3
 
-// It's piece number `part`, from 0, of the `parts` that its stroke is cut into. Its mushroom begins
-// to ripen `delay` milliseconds after its letter does.
-pub data Hollow { stroke: Stroke, part: Int, parts: Int, from: F64, to: F64, delay: Size }
+// Its mushroom begins to ripen `delay` milliseconds after its letter does.
+pub data Hollow { stroke: Stroke, from: F64, to: F64, delay: Size }
 
 // The pieces are cut unevenly, so that a family has large and small members. An accent doesn't
 // change how its letter is cut, since some cuts and delays make a cap shrink as the lettering is
@@ -39,7 +38,7 @@ pub fn carve(glyph: Glyph) -> List<Hollow> {
       cut = (F64(part + 1) + 0.22 * wobble(seed, 0)) / F64(parts)
       to = if part + 1 == parts { length } else { stroke.cuts?.get(part) else length * cut }
       delay = (scatter(seed, 1) * longest_delay_ms).to_int_clamped(0)
-      hollows.push(Hollow { stroke, part, parts, from, to, delay })
+      hollows.push(Hollow { stroke, from, to, delay })
       from = to
     }
   }

@@ -85,15 +85,16 @@ word out can make a new phrase, and then only a word that the order knows brings
 - The underline is straight, with round ends, as thick as the lettering and 26 mm below an L's foot.
   It runs from the word's leftmost stroke to its rightmost, or is 30 mm long and centred if that's
   longer. Those are measured at the middles of the strokes. A broken word has one on each line.
+- It stops short of any part of a letter that's in its way, such as a tail, and starts again after it.
+  At 20 mm it stops 3½ mm short, and its ends' middles are in the same places at every thickness.
+- A piece under 25 mm long, between its ends' middles, is left out. So a word with no room, such as
+  `_g_`, has no line on the wall. It's still underlined in the row and the readings.
 - It has mushrooms of its own, in the word's patch and beat. The Ripens row and the readings show the
   word underlined, without its underscores.
 - An underline never moves a letter or changes the size of the wall. Adding or removing underscores
   never changes a word's turn, beat or hold. A phrase with none has no underline.
-- It ripens with the first letter above it. If a tail dips into it, as in g, y or a comma, it waits
-  until the tail is filled, and pays only for the enamel that's left. Its beat ends when its ink has
-  run too, so later beats can start later: by up to 4 seconds after a tail, and otherwise by
-  under a second. Between two close tails, as in ¡¡, a cap can shrink a little as the lettering
-  thickens.
+- It ripens with the first letter above it, and doesn't wait for tails. Its beat ends when its ink has
+  run too, so later beats can start a little later.
 - Its card names the word, and frames just the touched mushroom's part of the line. Previous and Next
   come to it after its word.
 - When any word is underlined, the current reading is tinted, and not underlined in red.

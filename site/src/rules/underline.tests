@@ -98,6 +98,43 @@ test "the longest lines have room on the enamel" {
   }
 }
 
+// Where each piece of the wall's underlines starts and ends, at the middles of its round ends.
+fn pieces(grown: Wall) -> List<(Point, Point)> {
+  underlines(grown).flat_map(line => {
+    tracks = line.glyph.strokes.map(stroke => stroke.track.moved(line.origin))
+    tracks.map(track => (track.at(0.0), track.at(track.length())))
+  })
+}
+
+test "an underline stops short of a tail, and starts again after it" {
+  // Each piece is given with the first and last letters that it's under.
+  (text, expected): (Text, List<(F64, Int, Int)>) = each(
+    ("_good_", [(248.0, 1, 3)]),
+    ("_jog_", [(80.0, 1, 1)]),
+    ("_happy_", [(144.0, 0, 1), (39.0, 2, 2), (43.0, 3, 3)]),
+    ("_yes,_", [(182.0, 1, 2)]),
+  )
+  grown = wall_of(text, each(8, 16, 20))
+  expect pieces(grown).size == expected.size and pieces(grown) == pieces(wall_of(text, 12))
+  for i, (from, to) in pieces(grown) {
+    (length, first, last) = expected[i]
+    middles = letters(grown).map(letter => letter.origin.x + letter.glyph.width / 2.0)
+    expect (to.x - from.x).is_near(length, 5.0)
+    expect from.x < middles[first] and middles[last] < to.x
+  }
+}
+
+test "a word with no room for a line grows the same wall as it does without one" {
+  (word, thickness): (Text, Thickness) = (each("g", ",", "j"), each(8, 16, 20))
+  is_the_same = wall_of("_{word}_", thickness) == wall_of(word, thickness)
+  expect is_the_same
+}
+
+test "an underline doesn't wait for a tail" {
+  plain = wall_of("I love you", 16).duration()
+  expect (plain + 50) / 100 == 167 and wall_of("I love _you_", 16).duration() <= plain + 1500
+}
+
 test "these are the symbols that dip into an underline" {
   expect tailed_symbols().join("") == "$(),/;@Qgjpqy¡¿Çç"
 }

@@ -1,7 +1,7 @@
 import ./design { Design }
 import ./hollow { Thickness }
 import ./layout { Format }
-import ./specimens { phrases_of, plain_symbols, tailed_symbols, wall_of }
+import ./specimens { phrases_of, plain_symbols, symbols, tailed_symbols, wall_of }
 import ./wall { Letter, Wall }
 
 fn underlines(grown: Wall) -> List<Letter> { grown.letters.filter(it => it.glyph.is_underline) }
@@ -135,23 +135,83 @@ test "an underline doesn't wait for a tail" {
   expect (plain + 50) / 100 == 167 and wall_of("I love _you_", 16).duration() <= plain + 1500
 }
 
+// The middles of the letters' strokes on the wall, each with half its width at 20 mm. The code goes
+// by the puddles' outlines, so this doesn't.
+fn nibs(grown: Wall) -> List<(Point, F64)> {
+  letters(grown).flat_map(letter => {
+    letter.glyph.strokes.flat_map(stroke => {
+      length = stroke.track.length()
+      radius = if length == 0.0 { 13.0 } else { 10.0 }
+      List.filled_by(201, i => (letter.origin + stroke.track.at(length * ratio(i, 200)), radius))
+    })
+  })
+}
+
+// How far the ink of a 20 mm line would be from any letter's, if its middle passed through here.
+fn room_at(point: Point, nibs: [(Point, F64)]) -> F64 {
+  nibs.map(((at, radius)) => (at - point).length() - radius - 10.0).min() else F64.infinity()
+}
+
+// It follows the whole length that each line of each word would have if nothing were in its way.
+fn first_fault(grown: Wall) -> Text? {
+  (drawn, all_nibs) = (pieces(grown), nibs(grown))
+  if drawn.any(((from, to)) => to.x - from.x < 25.0) { return "a piece is too short" }
+  for run in letters(grown).chunks_by(letter => (letter.patch, letter.origin.y)) {
+    xs = nibs(Wall { ..grown, letters: run }).map(it => it.0.x)
+    (left, right, y) = (try xs.min(), try xs.max(), run[0].origin.y + 126.0)
+    half = max(right - left, 30.0) / 2.0
+    (start, end) = ((left + right) / 2.0 - half, (left + right) / 2.0 + half)
+    near = all_nibs.filter(it => (it.0.y - y).abs() < 30.0)
+    own = drawn.filter(((from, to)) => from.y == y and start - 0.1 < from.x and to.x < end + 0.1)
+    for tip in own.flat_map(((from, to)) => [from, to]) {
+      if room_at(tip, near) < 3.0 { return "an end is too close" }
+      is_inner = start + 0.1 < tip.x < end - 0.1
+      if is_inner and room_at(tip, near) > 5.0 { return "it stops too soon" }
+    }
+
+    var bare_mm = 0
+    for mm in 0..=(end - start).to_int_clamped() {
+      x = start + F64(mm)
+      (room, is_drawn) = (room_at(Point(x, y), near), own.any(((from, to)) => from.x <= x <= to.x))
+      if is_drawn and room < 3.0 { return "it's {room.to_fixed(1)} mm from a letter" }
+      bare_mm = if not is_drawn and room > 5.0 { bare_mm + 1 } else { 0 }
+      if bare_mm > 25 { return "a piece is missing" }
+    }
+  }
+
+  none
+}
+
+fn all_underlined(text: Str) -> Text { "_" + text.replace(" ", " _") }
+
+test "an underline keeps 3 mm from every letter, and runs wherever it has room" {
+  set_time_limit(5m)
+  texts = match each(0..4) {
+    0 => symbols()
+    1 => plain_symbols().map(symbol => "i{symbol}o{symbol}{symbol}")
+    2 => phrases_of(tailed_symbols() + ["i", "o", "."], 60) + ["jiggly".repeat(9)]
+    else => phrases_of(plain_symbols(), 30)
+  }
+
+  faults = texts.filter_map(text => "{text}: {try first_fault(wall_of(all_underlined(text), 20))}")
+  expect faults.join("; ") == ""
+}
+
 test "these are the symbols that dip into an underline" {
   expect tailed_symbols().join("") == "$(),/;@Qgjpqy¡¿Çç"
 }
 
-// Where two tails are close, there's less enamel between them as they thicken. A lone g, j or ¿ has
-// its tail over the middle of the only hollow, so the first drip may find nothing left to fill.
-test "an underline's drips carry ink, and its caps swell, unless two tails are side by side" {
+test "an underline's drips all carry ink, and its caps swell with each step of thickness" {
   set_time_limit(5m)
   words: List<Text> = ["never", "night", "again", "forget", "anything", "Mum!", "mmmmmmmmmmmmmmm"]
+  tailed = tailed_symbols().flat_map(it => ["{it}a", "i{it}i", "{it}{it}Hola!!"])
   var faults = List<Text>()
-  for word in words + plain_symbols() + tailed_symbols().flat_map(it => ["{it}a", "i{it}i"]) {
+  for word in words + plain_symbols() + tailed + phrases_of(tailed_symbols() + ["i", "o", "m"], 8) {
     var thinner = List<Int>()
     for thickness in hollow.thinnest..=thickest {
-      caps = underlines(wall_of("_{word}", thickness))[0].mushrooms
+      caps = underlines(wall_of(all_underlined(word), thickness)).flat_map(it => it.mushrooms)
       for i, cap in caps {
-        first = if word is "g" | "j" | "¿" { 1 } else { 0 }
-        if cap.drips[first..].has(0) or cap.measure() <= (thinner.get(i) else 0) {
+        if cap.drips.has(0) or cap.measure() <= (thinner.get(i) else 0) {
           faults.push("{word} {i} at {thickness} mm: {cap.drips}")
         }
       }

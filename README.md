@@ -94,7 +94,7 @@ word out can make a new phrase, and then only a word that the order knows brings
 - An underline never moves a letter or changes the size of the wall. Adding or removing underscores
   never changes a word's turn, beat or hold. A phrase with none has no underline.
 - It ripens with the first letter above it, and doesn't wait for tails. Its beat ends when its ink has
-  run too, so later beats can start a little later.
+  run too, so later beats can start later: seldom by a second at pace 1, and never by more than 2.1.
 - Its card names the word, and frames just the touched mushroom's part of the line. Previous and Next
   come to it after its word.
 - When any word is underlined, the current reading is tinted, and not underlined in red.
@@ -160,20 +160,21 @@ last longer, so that later ones start later.
 - Proved: an edit that only adds or removes underscores leaves the order, beats and holds as they
   were. The page checks each time that the number of words hasn't changed. Recognizing such an edit is
   only tested, and so is that it makes no difference to later typing.
-- Proved: an underline's mushrooms keep the rules here for ink, beats and holds. They pay once for
-  each of its cells that's counted as dry.
-- Only tested: its place and length, that every marked word has one on each line, that only cells
-  under a letter's tail are counted as wet, and that it waits for those tails.
+- Proved: an underline's mushrooms keep the rules here for ink, beats and holds.
+- Only tested: its place and length, and that it ripens with the first letter above it. The 2.1 seconds
+  come from a search of all the words that melt quickly enough to matter.
+- Only tested: under every symbol, and in 90 random phrases, it keeps 3 mm from each letter at the
+  thickest, stops within 5 mm, and has just the pieces that there's room for.
 - Only tested: with each plain symbol underlined, at three thicknesses, the ink that's drawn is what
   the caps held, to 1%. It's within 3% through the melt for those with tails. Its caps swell with each
-  step of thickness, under any one plain symbol and in some words.
+  step of thickness, under any one plain symbol, in some words, and in pieces of 25 to 165 mm.
 
 **Any cap can be touched.**
 - Only tested: in 800 random phrases at the thickest, a fifth of every cap shows in the first crowd.
   Nothing guarantees it for every phrase, and an open cap can hide another for a moment. Previous and
   Next reach them all. No control lies over the wall, and each symbol's caps fit on their cards.
 - With every word underlined, that fifth shows in 600 random phrases too. But in 300 that are all
-  tails, three caps of an @ show less, and in a larger trial other phrases had one in a thousand or so.
+  tails, one cap of an @ shows less, and in a larger trial other phrases had one in a thousand or so.
 - Only tested: for each plain symbol and each accent, at the thinnest and thickest, the mushroom and
   its letter stay inside their frame through the melt, and come within 10 mm of each side. Enter,
   Space or Escape on any control leaves the focus there, or hands it from Let go to Next.
@@ -197,7 +198,7 @@ last longer, so that later ones start later.
 - Proved: the part of a hollow that's to be filled is all of it, after its last drip.
 - Only tested: every symbol, at all 13 thicknesses, has the right number of pieces and holes, and a
   6 mm square fits in each hole. At the thinnest and thickest, edges are within a third of a
-  millimetre of a true stroke. That's with no underline, which can merge with a tail or a comma.
+  millimetre of a true stroke.
 
 **Beats ripen in the order chosen.**
 - Proved: an order has each word exactly once. Moving, joining, parting or holding a beat does just

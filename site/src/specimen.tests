@@ -66,6 +66,7 @@ fn miscounted_cards(letter: Letter) -> List<Text> {
 test "a card says all of a stroke only if no other names it, and else they count up its parts" {
   set_time_limit(2m)
   letters = symbols().flat_map(symbol => wall_of(symbol, 8).letters)
+    + ["_happy_", "_jiggly_", "_yes,_"].flat_map(word => wall_of(word, 8).letters)
   expect letters.flat_map(miscounted_cards).first() == none
 }
 
@@ -257,7 +258,7 @@ test "an underline's mushroom and its own hollow fill their portrait, and stay o
   set_time_limit(3m)
   thickness: Thickness = each(8, 20)
   grown =
-    wall_of(each("_Antidisestablishmentarianism", "_! _{tailed_symbols().join("")}"), thickness)
+    wall_of(each("_Antidisestablishmentarianism", "_! _{tailed_symbols().join("i")}"), thickness)
   for line in grown.letters.filter(it => it.glyph.is_underline) {
     for mushroom in line.mushrooms {
       var points = List<Point>()

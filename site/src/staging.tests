@@ -570,6 +570,12 @@ test "a word is underlined key by key, and the beats and holds stay as they were
   expect script(tab) == held_script and length(tab) == "25.5" and tab.count(css("u")) == 0
 }
 
+test "a word with no room for a line is still underlined in the row and the readings" {
+  tab = open_tab("/?say=_g_+a")
+  expect underlined_in(tab, ".patches") == ["g"] and underlined_in(tab, ".readings") == ["g", "g"]
+  expect tab.count(css("#wall .puddles > g")) == 2 and tab.count(css("#crop span")) == 0
+}
+
 test "each reading underlines its own words, and not their twins" {
   tab = open_tab("/?say=_a+a+b_&order=1-0-2")
   expect readings(tab) == ["a", "a a", "a a b"]

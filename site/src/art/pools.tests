@@ -76,11 +76,12 @@ fn ink_drawn(grown: wall.Wall, time: Int) -> F64 {
   4.0 * area_filled(puddles)
 }
 
-test "ink where an underline crosses a letter is paid for once" {
+test "the ink of an underlined word is what its caps held, however its line is broken" {
   set_time_limit(5m)
   thickness: Thickness = each(8, 15, 20)
   var faults = List<Text>()
-  for word in plain_symbols() + ["ý", "ǰ", "jiggy,", "¡¡qp", "(Q@ç)", "! _!"] {
+  words: List<Text> = ["jiggy,", "¡¡qp", "(Q@ç)", "! _!", "good", "jog", "happy", "yes,"]
+  for word in plain_symbols() + ["ý", "ǰ"] + words {
     grown = wall_of("_{word}", thickness)
     (drawn, held) = (ink_drawn(grown, grown.duration()), F64(grown.measure()))
     if not drawn.is_near(held, 0.01 * held) { faults.push("{word} has {drawn} µL for {held}") }
@@ -93,7 +94,7 @@ test "all through an underlined letter's melt, the ink that's drawn is the ledge
   set_time_limit(5m)
   thickness: Thickness = each(8, 15, 20)
   var faults = List<Text>()
-  for symbol in tailed_symbols() + [".", "!", "I"] {
+  for symbol in tailed_symbols() + [".", "!", "I", ".p-", "yo"] {
     grown = wall_of("_{symbol}", thickness)
     for time in 2500..grown.turns[0].end by 67 {
       (drawn, counted) = (ink_drawn(grown, time), F64(grown.ledger(time).in_puddles))

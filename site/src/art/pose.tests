@@ -97,8 +97,8 @@ test "enough of every cap shows when every word is underlined" {
 }
 
 // This is a known shortfall. The @ has the densest family, and tails leave an underline few places.
-test "among nothing but tails, an underline hides three caps in 300 phrases, all of an @" {
+test "among nothing but tails, an underline hides one cap in 300 phrases, of an @" {
   set_time_limit(5m)
   hidden = hidden_when_underlined(tailed_symbols())
-  expect hidden.size == 3 and hidden.all(name => name.contains(" of @ in "))
+  expect hidden.size == 1 and hidden.all(name => name.contains(" of @ in "))
 }

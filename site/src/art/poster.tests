@@ -88,11 +88,28 @@ test "a poster of several words keeps the ledger, in the order that was chosen" 
   expect first_fault(wall.grow(Design("Mix & go!", patches: [2, 0, 1]))) == none
 }
 
-test "an underline's poster keeps the ledger too, whatever tail crosses it" {
+test "an underline's poster keeps the ledger too, whatever tail breaks it" {
   set_time_limit(5m)
   thickness: Thickness = each(8, 20)
-  texts: List<Text> = ["_!", "_no"] + tailed_symbols().map(symbol => "_{symbol}")
+  texts: List<Text> = ["_!", "_no"] + tailed_symbols().map(symbol => "_.{symbol}-")
   expect texts.filter_map(text => first_fault(wall_of(text, thickness))).join("; ") == ""
+}
+
+test "a poster ends with the same pieces of line as the wall, and no ink between them" {
+  set_time_limit(3m)
+  thickness: Thickness = each(8, 20)
+  grown = wall_of(each("_good_", "_jog_", "_happy_", "_yes,_"), thickness)
+  (last, end) = (grown.letters.size - 1, F64(grown.duration() + rest_ms - 1))
+  puddles = painted(Film(write(grown, "")).shapes("puddles", last, end), :ink)
+  line = grown.letters[last]
+  tracks = line.glyph.strokes.map(stroke => stroke.track)
+  for mm in -20..400 {
+    x = F64(mm)
+    beyond = tracks.map(it => max(it.left_edge() - x, x - it.right_edge())).min() else 0.0
+    if beyond.is_near(F64(thickness) / 2.0, 0.2) { continue }
+    is_black = puddles.any(puddle => fills(puddle, line.origin + Point(x, 126.0)))
+    expect is_black == (beyond < F64(thickness) / 2.0)
+  }
 }
 
 test "a staged poster has no underline in its holds, and ends with one" {
@@ -184,13 +201,8 @@ fn check_letter(film: Film, ms: F64, i: Int, letter: Letter, time: Int) {
     fail Fault { what: "there are {caps.size} caps on {stalks.size} stalks" }
   }
 
-  // An underline doesn't pay for where a tail crosses it, but its 3% is of the whole line.
-  tails = letter.ground.puddles.map(it => it.moved(letter.origin).polygon())
-  whole = area_filled(puddles)
-  black = if tails.is_empty() { whole } else { area_filled(puddles + tails) - area_filled(tails) }
-  extra = 4.0 * black - F64(family.sum(it => it.in_puddle(time)))
-  crossed = 4.0 * (whole - black)
-  if extra.abs() > 0.03 * (F64(family.sum(it => it.measure())) + crossed) {
+  extra = 4.0 * area_filled(puddles) - F64(family.sum(it => it.in_puddle(time)))
+  if extra.abs() > 0.03 * F64(family.sum(it => it.measure())) {
     fail Fault { what: "the puddles are out by {extra} µL" }
   }
 

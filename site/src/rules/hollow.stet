@@ -24,19 +24,20 @@ const dot_scale = 1.3
 // Its mushroom begins to ripen `delay` milliseconds after its letter does.
 pub data Hollow { stroke: Stroke, from: F64, to: F64, delay: Size }
 
-// The pieces are cut unevenly, so that a family has large and small members. An accent doesn't
-// change how its letter is cut, since some cuts and delays make a cap shrink as the lettering is
-// thickened: its neighbours take more of a crossing than it gains.
+// A letter's pieces are cut unevenly, so that a family has large and small members. An accent
+// doesn't change how its letter is cut, since some cuts and delays make a cap shrink as the
+// lettering is thickened: its neighbours take more of a crossing than it gains.
 pub fn carve(glyph: Glyph) -> List<Hollow> {
+  unevenness = if glyph.is_underline { 0.0 } else { 0.22 }
   var hollows = List<Hollow>()
   for stroke in glyph.strokes {
     length = stroke.track.length()
-    parts = if stroke.cuts is some(cuts) { cuts.size + 1 } else { parts_in(length) }
+    parts = (length / usual_length).round().to_int_clamped(1, 99)
     var from = 0.0
     for part in 0..parts {
       seed = glyph.base.bytes.sum(byte => Int(byte)) * 100 + hollows.size
-      cut = (F64(part + 1) + 0.22 * wobble(seed, 0)) / F64(parts)
-      to = if part + 1 == parts { length } else { stroke.cuts?.get(part) else length * cut }
+      cut = (F64(part + 1) + unevenness * wobble(seed, 0)) / F64(parts)
+      to = if part + 1 == parts { length } else { length * cut }
       delay = (scatter(seed, 1) * longest_delay_ms).to_int_clamped(0)
       hollows.push(Hollow { stroke, from, to, delay })
       from = to
@@ -45,8 +46,6 @@ pub fn carve(glyph: Glyph) -> List<Hollow> {
 
   hollows
 }
-
-pub fn parts_in(length: F64) -> Int { (length / usual_length).round().to_int_clamped(1, 99) }
 
 pub fn Hollow.length(self) -> F64 { @to - @from }
 

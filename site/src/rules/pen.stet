@@ -13,8 +13,7 @@ import ./geometry { Point, Track, bezier, ratio }
 const roundness = 0.56
 const points_in_a_curve = 24
 
-// Only an underline has `cuts`, which say how far along it one hollow gives way to the next.
-pub data Stroke { name: Text, track: Track, cuts: List<F64>? = none }
+pub data Stroke { name: Text, track: Track }
 
 pub fn strokes(recipe: Str) -> List<Stroke> { recipe.split(';').list().map(part => stroke(part)) }
 

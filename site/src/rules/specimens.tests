@@ -3,7 +3,6 @@ import ./alphabet
 import ./design { Design }
 import ./glyph { Glyph }
 import ./hollow { Hollow, Thickness }
-import ./underline
 import ./wall { Wall }
 
 pub fn glyph_of(text: Str) -> Glyph { glyph.find(text) else panic("no such glyph") }
@@ -28,8 +27,11 @@ pub fn plain_symbols() -> List<Text> {
   found
 }
 
+// These would touch a solid underline, whose top is at 116 at the thickest.
 pub fn tailed_symbols() -> List<Text> {
-  plain_symbols().filter(symbol => hollows_of(symbol).any(underline.is_tail))
+  plain_symbols().filter(symbol => {
+    hollows_of(symbol).any(piece => piece.puddle(20, 1.0).polygon().any(point => point.y > 116.0))
+  })
 }
 
 pub fn accented_letters() -> List<Text> {

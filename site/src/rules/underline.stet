@@ -1,7 +1,8 @@
-// An underline is set as a glyph of one stroke, so it melts and is drawn as a letter is.
-import ./geometry { Point, Track, mix, ratio }
+// An underline is set as a glyph with a stroke for each of its pieces, so it melts and is drawn as
+// a letter is.
+import ./geometry { Point, Track }
 import ./glyph { Glyph }
-import ./hollow { Hollow, thickest }
+import ./hollow { thickest }
 import ./layout { Placed }
 import ./pen { Stroke }
 import ./phrase { Phrase }
@@ -10,7 +11,15 @@ import ./phrase { Phrase }
 const middle_y = 126.0
 const shortest = 30.0
 
-// One for each line of each underlined word. `letters` are the phrase's, as they've been set.
+// Any less would look like a dot.
+const shortest_piece = 25.0
+
+// The gap between its ink and a letter's, at the thickest. The slash of an Ø has 4 mm, and so isn't
+// in the way.
+const clearance = 3.5
+
+// One for each line of each underlined word that has room. `letters` are the phrase's, as they've
+// been set.
 pub fn arrange(phrase: Phrase, letters: [Placed]) -> List<Placed> {
   claim every line in result {
     line.glyph.is_underline and phrase.underlined.has(line.patch)
@@ -19,7 +28,9 @@ pub fn arrange(phrase: Phrase, letters: [Placed]) -> List<Placed> {
   var underlines = List<Placed>()
   for run in letters.chunks_by(letter => (letter.patch, letter.origin.y)) {
     patch = run[0].patch
-    if phrase.underlined.has(patch) { underlines.push(below(run, phrase.words[patch].text)) }
+    if not phrase.underlined.has(patch) { continue }
+    line = below(run, phrase.words[patch].text)
+    if not line.glyph.strokes.is_empty() { underlines.push(line) }
   }
 
   underlines
@@ -38,8 +49,10 @@ fn below(run: [Placed], word: Str) -> Placed {
 
   width = max(right - left, shortest)
   origin = Point((left + right - width) / 2.0, run[0].origin.y)
-  track = Track([Point(0.0, middle_y), Point(width, middle_y)])
-  strokes: List<Stroke> = [Stroke { name: "underline", track, cuts: cuts(run, origin.x, width) }]
+  strokes = spans(run, origin.x, width).map(((from, to)) => {
+    Stroke { name: "underline", track: Track([Point(from, middle_y), Point(to, middle_y)]) }
+  })
+
   Placed {
     glyph: Glyph { text: word, base: "_", strokes, width, is_underline: true },
     patch: run[0].patch,
@@ -47,33 +60,26 @@ fn below(run: [Placed], word: Str) -> Placed {
   }
 }
 
-// A hollow that lay along a tail would have next to nothing to fill, and less as the lettering was
-// thickened. So it's the dry stretches that are shared out, and two of them meet under a tail.
-fn cuts(run: [Placed], left: F64, width: F64) -> List<F64> {
-  tails = run.filter_map(letter => {
-    reached = hollow.carve(letter.glyph).flat_map(dip).map(it => letter.origin.x + it.x - left)
-    (try reached.min(), try reached.max())
-  })
-
-  var found = List<F64>(), dry_from = 0.0, shared_to: F64? = none
-  for (dry_to, wet_to) in tails + [(width, width)] {
-    if dry_to > dry_from {
-      if shared_to is some(end) { found.push(mix(end, dry_from, 0.5)) }
-      parts = hollow.parts_in(dry_to - dry_from)
-      for part in 1..parts { found.push(mix(dry_from, dry_to, ratio(part, parts))) }
-      shared_to = dry_to
-    }
-
-    dry_from = wet_to
+// Where each piece starts and ends, at the middles of its round ends. They're measured from `left`.
+fn spans(run: [Placed], left: F64, width: F64) -> List<(F64, F64)> {
+  gaps = run.flat_map(letter => in_the_way(letter.glyph, letter.origin.x - left))
+  var found = List<(F64, F64)>(), from = 0.0
+  for (gap_from, gap_to) in gaps.sorted_by(gap => gap.0) + [(width, width)] {
+    to = min(gap_from, width)
+    if to - from >= shortest_piece { found.push((from, to)) }
+    from = max(from, gap_to)
   }
 
   found
 }
 
-pub fn is_tail(piece: Hollow) -> Bool { not dip(piece).is_empty() }
-
-// The part of a letter's puddle that's low enough to meet an underline. It's found at the thickest,
-// so that thickening the lettering doesn't move a mushroom, or change when it ripens.
-fn dip(piece: Hollow) -> List<Point> {
-  piece.puddle(thickest, 1.0).polygon().filter(point => point.y > middle_y - F64(thickest) / 2.0)
+// The stretches where the line's middle would be too near a letter that's set at `x`. They're found
+// at the thickest, so that thickening the lettering moves no end, and no mushroom.
+fn in_the_way(letter: Glyph, x: F64) -> List<(F64, F64)> {
+  reach = F64(thickest) / 2.0 + clearance
+  edge = hollow.carve(letter).flat_map(piece => piece.puddle(thickest, 1.0).polygon())
+  edge.filter(point => (point.y - middle_y).abs() < reach).map(point => {
+    half = (reach.powi(2) - (point.y - middle_y).powi(2)).sqrt()
+    (x + point.x - half, x + point.x + half)
+  })
 }

@@ -1,7 +1,11 @@
 import ./design { Design }
-import ./hollow { Thickness }
+import ./drips
+import ./enamel { Ground }
+import ./family
+import ./geometry { ratio }
+import ./hollow { Hollow, Thickness }
 import ./layout { Format }
-import ./specimens { phrases_of, plain_symbols, symbols, tailed_symbols, wall_of }
+import ./specimens { hollows_of, phrases_of, plain_symbols, symbols, tailed_symbols, wall_of }
 import ./wall { Letter, Wall }
 
 fn underlines(grown: Wall) -> List<Letter> { grown.letters.filter(it => it.glyph.is_underline) }
@@ -197,8 +201,10 @@ test "an underline keeps 3 mm from every letter, and runs wherever it has room" 
   expect faults.join("; ") == ""
 }
 
-test "these are the symbols that dip into an underline" {
+test "only a tail or the slash of an ø breaks an underline" {
   expect tailed_symbols().join("") == "$(),/;@Qgjpqy¡¿Çç"
+  breaking = plain_symbols().filter(symbol => pieces(wall_of("_L{symbol}L", 16)).size != 1)
+  expect breaking.join("") == tailed_symbols().join("") + "ø"
 }
 
 test "an underline's drips all carry ink, and its caps swell with each step of thickness" {
@@ -223,15 +229,30 @@ test "an underline's drips all carry ink, and its caps swell with each step of t
   expect faults.join("; ") == ""
 }
 
-test "an underline melts along with its word, but lands no drip until a tail is filled" {
-  plain = wall_of("_never_", 16)
-  expect underlines(plain)[0].start() < plain.letters[0].start() + 700
-  expect plain.duration() == wall_of("never", 16).duration()
+// A hollow's delay goes by how many come before it in the line, so earlier pieces are tried too.
+test "the caps of a piece of any length swell, wherever it comes in its line" {
+  set_time_limit(5m)
+  earlier = each(0..6)
+  stub = Stroke { name: "underline", track: Track([Point(0.0, middle_y)]) }
+  for mm in 25..=165 {
+    length = F64(mm) + 0.3
+    piece = Stroke { ..stub, track: Track([Point(0.0, middle_y), Point(length, middle_y)]) }
+    strokes = List.filled(earlier, stub) + [piece]
+    line = hollow.carve(Glyph { text: "", base: "_", strokes, width: length, is_underline: true })
+    var thinner = List.filled(line.size - earlier, 0)
+    for thickness in hollow.thinnest..=thickest {
+      for i, cap in family.measure(line[earlier..], thickness, ground: Ground(length, [])) {
+        expect cap.sum() > thinner[i]
+        thinner[i] = cap.sum()
+      }
+    }
+  }
+}
 
-  [_, _, _, y, line] = wall_of("_stay_", 16).letters else panic("four letters and a line")
-  foot = y.mushrooms[y.mushrooms.size - 1]
-  expect line.mushrooms.all(it => it.drips_landed(foot.melted_at() - 1) == 0)
-  expect line.mushrooms.any(it => it.drips_landed(foot.melted_at() + 700) > 0)
+test "an underline melts along with its word, even one with a tail" {
+  grown = wall_of(each("_never_", "_stay_", "_jog_"), 16)
+  expect underlines(grown)[0].mushrooms.all(it => 0 <= it.start - grown.letters[0].start() <= 700)
+  expect wall_of("_never_", 16).duration() == wall_of("never", 16).duration()
 }
 
 // Each mushroom is timed from the start of its own beat.
@@ -248,7 +269,8 @@ fn in_own_time(take grown: Wall) -> Wall {
 
 test "underlines change no letter or mushroom of the rest of the wall" {
   set_time_limit(3m)
-  for text in phrases_of(each(plain_symbols(), tailed_symbols()), 12) {
+  for drawn in phrases_of(each(plain_symbols(), tailed_symbols()), 12) {
+    text = "{drawn}o"  // Tails alone may leave no room for a line.
     format = if text.size % 2 == 0 { Format.wide } else { :tall }
     grown = in_own_time(grown_on(format, text.replace(" ", " _") + "_"))
     is_the_same = Wall { ..grown, letters: letters(grown) } == in_own_time(grown_on(format, text))
@@ -263,11 +285,38 @@ test "thickening moves none of an underline's mushrooms, and changes none of the
     == thick.map(it => (it.hollow, it.stance, it.start))
 }
 
-test "an underline prolongs its beat by under a second, or by under four after a tail" {
+fn added_ms(word: Str) -> Int {
+  wall_of("_{word}", 8).duration() - wall_of(word, 8).duration()
+}
+
+test "an underline prolongs a likely word's beat by under a second, tail or no tail" {
   set_time_limit(2m)
   for word in plain_symbols() + ["ii", "never", "stay", "you", "Mum!"] {
-    extra = wall_of("_{word}", 8).duration() - wall_of(word, 8).duration()
-    has_tail = tailed_symbols().any(tail => word.contains(tail))
-    expect 0 <= extra < (if has_tail { 4000 } else { 1000 })
+    expect 0 <= added_ms(word) < 1000
+  }
+}
+
+// When a letter's last ink has run, counted from when the letter is due to ripen.
+fn melting_ms(hollows: [Hollow]) -> Int {
+  hollows.map(it => it.delay + drips.falls_at(it.drip_count())).max() else 0
+}
+
+// No line takes more than 700 ms and six drips, and a word only takes longer as letters are added.
+// So this tries each word that's quick enough for its line to outlast it by more than the worst.
+test "no underline prolongs its beat by more than 2.1 seconds" {
+  set_time_limit(3m)
+  worst = added_ms(",\"\".")
+  expect 2000 < worst <= 2100
+  alphabet = symbols().map(symbol => (symbol, melting_ms(hollows_of(symbol))))
+  for (first, first_ms) in alphabet {
+    start = hollows_of(first).map(it => it.delay).min() else 0
+    quick_ms = start + 700 + drips.falls_at(6) - worst
+    var words: List<(Text, Int)> = if first_ms < quick_ms { [(first, 1)] } else { [] }
+    while words.pop() is some((word, size)) {
+      expect added_ms(word) <= worst
+      for (next, ms) in alphabet {
+        if size * 170 + ms < quick_ms { words.push((word + next, size + 1)) }
+      }
+    }
   }
 }

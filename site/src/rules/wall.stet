@@ -9,7 +9,6 @@ import ./glyph { Glyph }
 import ./hollow { Hollow, Thickness }
 import ./layout { Label, Placed }
 import ./order { Turn }
-import ./outline { Outline }
 import ./stance { Crowd, Stance }
 import ./underline
 
@@ -119,8 +118,11 @@ pub fn grow(design: Design) -> Wall {
       line.glyph.is_underline and design.phrase.underlined.has(line.patch)
     }
 
-    above = letters.filter(it => it.patch == placed.patch and it.origin.y == placed.origin.y)
-    line = grow_underline(placed, above, design.thickness, edit crowd)
+    // It ripens with the first letter above it.
+    above = letters.first_where(it => it.patch == placed.patch and it.origin.y == placed.origin.y)
+      else panic("an underline has a letter")
+    ground = Ground(placed.glyph.width, [])
+    line = grow_letter(placed, design.thickness, ground, above.start(), edit crowd)
     durations[placed.patch] = max(durations[placed.patch], line.melted_at())
     letters.push(line)
   }
@@ -137,43 +139,6 @@ pub fn grow(design: Design) -> Wall {
   grown = Wall { width, height, line_tops, thickness: design.thickness, letters, turns }
   proof turns_leave_it_still(grown)
   grown
-}
-
-// It ripens with the first letter above it. But it lands no drip until the tails that dip into it
-// have been filled, so they pay for where they cross, and no letter's ink depends on it.
-fn grow_underline(
-  placed: Placed,
-  above: [Letter],
-  thickness: Thickness,
-  edit crowd: Crowd,
-) -> Letter {
-  claim identical(result.glyph, placed.glyph) and result.patch == placed.patch
-  claim is_measured(result, thickness) and keeps_its_delays(result)
-  claim if every letter in above {
-    every it in letter.mushrooms { it.start >= 0 }
-  } {
-    every own in result.mushrooms { own.start >= 0 }
-  }
-
-  claim every letter in above {
-    every own in result.mushrooms { has_filled_tails(letter.mushrooms, own.start) }
-  }
-
-  var start = above[0].start(), tails = List<Outline>()
-  for done, letter in above {
-    invariant every earlier in above[..done] { has_filled_tails(earlier.mushrooms, start) }
-
-    spec before = start
-    for seen, mushroom in letter.mushrooms {
-      invariant start >= before and has_filled_tails(letter.mushrooms[..seen], start)
-
-      if not underline.is_tail(mushroom.hollow) { continue }
-      start = max(start, mushroom.melted_at() - drips.lands_at(0))
-      tails.push(mushroom.hollow.puddle(thickness, 1.0).moved(letter.origin - placed.origin))
-    }
-  }
-
-  grow_letter(placed, thickness, Ground(placed.glyph.width, tails), start, edit crowd)
 }
 
 fn grow_letter(
@@ -389,15 +354,6 @@ spec fn are_set_as(letters: [Letter], placed: [Placed]) -> Bool {
       and letter.patch == placed[i].patch
       and identical(letter.origin, placed[i].origin)
       and letter.ground.puddles.is_empty()
-  }
-}
-
-// Whether each tail's last ink has run before a mushroom that begins at `start` can land a drip.
-spec fn has_filled_tails(mushrooms: [Mushroom], start: Int) -> Bool {
-  every mushroom in mushrooms {
-    if underline.is_tail(mushroom.hollow) returns is_tail {
-      not is_tail or last_ink_at(mushroom) <= start + drips.opening_ms + drips.falling_ms
-    }
   }
 }
 

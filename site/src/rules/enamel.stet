@@ -15,12 +15,12 @@ const rows = 424
 // the diagonals too, or a dot's cells would come eight at a time, and a small one be miscounted.
 const test_point = Point(0.37, 0.22)
 
-// What a family melts onto. A letter's is dry, but an underline may find `puddles` in its way.
-pub data Ground { columns: Size = letter_columns, puddles: List<Outline> = [] }
+// What a family melts onto. An underline's is wider than a letter's.
+pub data Ground { columns: Size = letter_columns }
 
 // It has room for strokes that run from 0 to `width`.
-pub fn Ground.new(width: F64, take puddles: List<Outline>) -> Ground {
-  Ground { columns: ((width - 2.0 * corner.x) * cells_per_mm).ceil().to_int_clamped(0), puddles }
+pub fn Ground.new(width: F64) -> Ground {
+  Ground { columns: ((width - 2.0 * corner.x) * cells_per_mm).ceil().to_int_clamped(0) }
 }
 
 pub type Enamel { pub readonly columns: Size, pub readonly cells: List<Bool> }
@@ -28,12 +28,9 @@ pub type Enamel { pub readonly columns: Size, pub readonly cells: List<Bool> }
 
 pub fn Enamel.new(ground: Ground = Ground {}) -> Enamel {
   claim result.columns == ground.columns
-  claim every cell, is_wet in result.cells { is_wet == ground.is_wet(cell) }
+  claim every is_wet in result.cells { not is_wet }
 
-  columns = ground.columns
-  var enamel = Enamel { columns, cells: List.filled(columns * rows, false) }
-  for puddle in ground.puddles { _ = enamel.flood(puddle) }
-  enamel
+  Enamel { columns: ground.columns, cells: List.filled(ground.columns * rows, false) }
 }
 
 pub fn Enamel.wet_cells(self) -> Int { @cells.count(is_wet => is_wet) }
@@ -62,10 +59,6 @@ pub fn Enamel.flood(edit self, outline: Outline) -> Size {
 }
 
 pub spec fn Ground.cell_count(self) -> Int { @columns * rows }
-
-pub spec fn Ground.is_wet(self, cell: Int) -> Bool {
-  any puddle in @puddles { covers(puddle, @columns, cell) }
-}
 
 // The claims rely on `runs_inside` to find the cells that an outline covers. That's only tested.
 pub spec fn covers(outline: Outline, columns: Size, cell: Int) -> Bool {

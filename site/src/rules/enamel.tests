@@ -15,10 +15,9 @@ test "ink that crosses wet enamel is counted once" {
   expect enamel.wet_cells() == 1600
 }
 
-test "ground can be as wide as a wall, and wet in places" {
-  var enamel = Enamel(Ground(2000.0, [rectangle(10.0, 20.0)]))
-  expect enamel.wet_cells() == 800
-  expect enamel.flood(rectangle(2010.0, 10.0)) == 80_400 - 400
+test "ground can be as wide as a wall" {
+  var enamel = Enamel(Ground(2000.0))
+  expect enamel.flood(rectangle(2010.0, 10.0)) == 80_400
 }
 
 // The rest of this file fills every letter at every thickness, and counts its holes and its pieces.

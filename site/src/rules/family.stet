@@ -22,15 +22,13 @@ pub fn measure(
 
   pours = in_order_of_landing(hollows)
   var enamel = Enamel(ground)
-  spec at_first = enamel.cells
   var caps = List<List<Size>>()
   for hollow in hollows { caps.push(List.filled(hollow.drip_count(), Size(0))) }
   for done, pour in pours {
-    // The wet cells are just those that began so, or that the drips so far have reached.
+    // The wet cells are just those that the drips so far have reached.
     invariant enamel.columns == ground.columns
     invariant every cell in 0..ground.cell_count() {
-      enamel.cells[cell]
-        == (ground.is_wet(cell) or is_reached_by(hollows, thickness, ground, pours[..done], cell))
+      enamel.cells[cell] == is_reached_by(hollows, thickness, ground, pours[..done], cell)
     }
 
     invariant caps.size == hollows.size
@@ -40,7 +38,7 @@ pub fn measure(
         == (if i < done { share(hollows, thickness, ground, other) } else { 0 })
     }
 
-    invariant caps.sum(cap => cap.sum()) == enamel.wet_cells() - at_first.count(is_wet => is_wet)
+    invariant caps.sum(cap => cap.sum()) == enamel.wet_cells()
 
     spec before = enamel.cells
     ink = enamel.flood(hollows[pour.member].puddle_after(thickness, pour.drip))
@@ -48,7 +46,6 @@ pub fn measure(
     caps[pour.member][pour.drip] = ink
   }
 
-  proof fills_it(hollows, thickness, ground, pours, at_first, enamel.cells)
   caps
 }
 
@@ -75,7 +72,7 @@ fn all_pours(hollows: [Hollow]) -> List<Pour> {
 
 // The rest of this file defines the words that the claims use.
 
-// Each drip of the cap carries a microlitre for each dry cell that it's the first to reach.
+// Each drip of the cap carries a microlitre for each cell that it's the first to reach.
 pub spec fn holds_its_share(
   hollows: [Hollow],
   thickness: Thickness,
@@ -90,7 +87,7 @@ pub spec fn holds_its_share(
     }
 }
 
-// A microlitre for each dry cell that any drip reaches.
+// A microlitre for each cell that any drip reaches.
 pub spec fn ink_to_fill(hollows: [Hollow], thickness: Thickness, ground: Ground) -> Int {
   opaque
   range_list(0, ground.cell_count()).count(cell => is_reached(hollows, thickness, ground, cell))
@@ -118,7 +115,7 @@ spec fn is_first_to_reach(
   }
 }
 
-// Whether the cell began dry, and the drip's own puddle covers it once that drip has run in.
+// Whether the drip's own puddle covers the cell once that drip has run in.
 spec fn reaches(
   hollows: [Hollow],
   thickness: Thickness,
@@ -128,10 +125,9 @@ spec fn reaches(
 ) -> Bool {
   opaque
 
-  claim if result { is_a_drip(hollows, pour) and not ground.is_wet(cell) }
+  claim if result { is_a_drip(hollows, pour) }
 
   is_a_drip(hollows, pour)
-    and not ground.is_wet(cell)
     and if hollows[pour.member].puddle_after(thickness, pour.drip) returns puddle {
       enamel.covers(puddle, ground.columns, cell)
     }

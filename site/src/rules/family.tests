@@ -39,13 +39,6 @@ test "when two drips land together on the same place, only one pays" {
   expect measure([dot, dot], 10) == measure([dot], 10) + [[0, 0, 0]]
 }
 
-test "a family doesn't pay for ground that's wet already" {
-  bar = whole_stroke("bar: 0,50 32,74", 0)
-  stem = whole_stroke("stem: 28,46 4,78", 0).puddle(10, 1.0)
-  on_wet = measure([bar], 10, ground: Ground(32.0, [stem]))
-  expect measure([bar], 10)[0].sum() - on_wet[0].sum() == 400
-}
-
 test "every drip carries ink, and every cap swells with each step of thickness" {
   set_time_limit(5m)
   var faults = List<Text>()

@@ -121,7 +121,7 @@ pub fn grow(design: Design) -> Wall {
     // It ripens with the first letter above it.
     above = letters.first_where(it => it.patch == placed.patch and it.origin.y == placed.origin.y)
       else panic("an underline has a letter")
-    ground = Ground(placed.glyph.width, [])
+    ground = Ground(placed.glyph.width)
     line = grow_letter(placed, design.thickness, ground, above.start(), edit crowd)
     durations[placed.patch] = max(durations[placed.patch], line.melted_at())
     letters.push(line)
@@ -144,7 +144,7 @@ pub fn grow(design: Design) -> Wall {
 fn grow_letter(
   placed: Placed,
   thickness: Thickness,
-  take ground: Ground,
+  ground: Ground,
   start: Int,
   edit crowd: Crowd,
 ) -> Letter {
@@ -347,13 +347,13 @@ spec fn labels(letters: [Letter]) -> [Label] {
   letters.map(it => Label { patch: it.patch, glyph: it.glyph })
 }
 
-// Each letter is where it was placed, on dry ground.
+// Each letter is where it was placed, on a letter's own ground.
 spec fn are_set_as(letters: [Letter], placed: [Placed]) -> Bool {
   letters.size == placed.size and every i, letter in letters {
     identical(letter.glyph, placed[i].glyph)
       and letter.patch == placed[i].patch
       and identical(letter.origin, placed[i].origin)
-      and letter.ground.puddles.is_empty()
+      and letter.ground == Ground {}
   }
 }
 

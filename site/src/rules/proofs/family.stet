@@ -53,8 +53,7 @@ proof fn takes_its_share(
   require is_order_of_landing(hollows, pours), 0 <= done < pours.size
   require before.size == ground.cell_count(), after.size == ground.cell_count()
   require every cell in 0..ground.cell_count() {
-    before[cell]
-      == (ground.is_wet(cell) or is_reached_by(hollows, thickness, ground, pours[..done], cell))
+    before[cell] == is_reached_by(hollows, thickness, ground, pours[..done], cell)
   }
 
   require every cell in 0..ground.cell_count() {
@@ -63,40 +62,6 @@ proof fn takes_its_share(
 
   claim enamel.newly_wet(before, after) == share(hollows, thickness, ground, pours[done])
   claim every cell in 0..ground.cell_count() {
-    after[cell]
-      == (ground.is_wet(cell) or is_reached_by(hollows, thickness, ground, pours[..done + 1], cell))
+    after[cell] == is_reached_by(hollows, thickness, ground, pours[..done + 1], cell)
   }
-}
-
-// Once every drip has landed, the cells that have been wetted are just those that any drip reaches.
-proof fn fills_it(
-  hollows: [Hollow],
-  thickness: Thickness,
-  ground: Ground,
-  pours: [Pour],
-  before: [Bool],
-  after: [Bool],
-) {
-  require is_order_of_landing(hollows, pours)
-  require before.size == ground.cell_count(), after.size == ground.cell_count()
-  require every cell in 0..ground.cell_count() {
-    before[cell] == ground.is_wet(cell)
-      and after[cell] == (before[cell] or is_reached_by(hollows, thickness, ground, pours, cell))
-  }
-
-  claim after.count(is_wet => is_wet) - before.count(is_wet => is_wet)
-    == ink_to_fill(hollows, thickness, ground)
-
-  prove enamel.newly_wet(before, after) == ink_to_fill(hollows, thickness, ground)
-
-  counts_what_is_new(before, after, after.size)
-}
-
-proof fn counts_what_is_new(before: [Bool], after: [Bool], size: Int) {
-  require 0 <= size <= after.size, before.size == after.size
-  require every cell, was_wet in before { not was_wet or after[cell] }
-  claim after[..size].count(is_wet => is_wet) - before[..size].count(is_wet => is_wet)
-    == range_list(0, size).count(cell => after[cell] and not before[cell])
-
-  if size > 0 { counts_what_is_new(before, after, size - 1) }
 }

@@ -1,5 +1,5 @@
-import test_tabs { css, open_blank_tab, open_tab }
-import ./visits { amounts, drawn, open_with, scrub }
+import test_tabs { BrowserTab, css, open_blank_tab, open_tab, wait }
+import ./visits { amounts, drawn, numbers_in, open_with, scrub }
 
 with test_tabs
 
@@ -46,4 +46,36 @@ test "a phone starts with a tall wall, and nothing overflows it" {
   tab.click("Next cap")
   expect tab.texts(css(".tag")) == ["{tab.texts(css(".measures dd"))[0]} for the left leg"]
   expect not tab.overflows_horizontally(css("html"))
+}
+
+fn card(tab: BrowserTab) -> List<Text> { tab.texts(css(".specimen h2")) }
+
+fn clock(tab: BrowserTab) -> List<F64> { numbers_in(tab.texts(css(".clock"))[0]) }
+
+test "the card stays on a word's underline when the wall changes shape" {
+  set_time_limit(3m)
+  (query, shape, word) = each(
+    ("_CONGRATULATIONS_&wall=tall", "Wide", "CONGRATULATIONS"),
+    ("_CONGRATULATIONS!_+_Mum_&wall=wide", "Tall", "Mum"),
+  )
+  tab = open_tab("/?say={query}")
+  for control in ["Previous cap", shape, "Previous cap", "Next cap"] {
+    tab.click(control)
+    expect card(tab) == ["The underline of “{word}”"]
+  }
+
+  tab.click("Let go")
+  expect card(tab) == ["Touch any cap"]
+}
+
+// The dashes have a line of their own on the tall wall, whose underline outlasts them.
+test "a melt that's over stays over when the wall changes shape" {
+  set_time_limit(3m)
+  tab = open_tab("/?say={each("_CONGRATULATIONS,_+Mum", "_WWWWWWWWW--_")}&wall=wide")
+  tab.set_frame_rate(1)
+  wait(20s)
+  for shape in ["Tall", "Wide"] {
+    tab.click(shape)
+    expect clock(tab)[0] == clock(tab)[1] and tab.is_visible("Again")
+  }
 }

@@ -79,3 +79,45 @@ test "a melt that's over stays over when the wall changes shape" {
     expect clock(tab)[0] == clock(tab)[1] and tab.is_visible("Again")
   }
 }
+
+fn reshape(tab: BrowserTab) {
+  tab.click(if tab.attribute("Wide", "aria-pressed") == "true" { "Tall" } else { "Wide" })
+}
+
+// Each has a word that's broken differently on the two walls. The last has just one piece of line,
+// under its i's, and the tall wall breaks between those.
+const broken_phrases: List<Text> = [
+  "_WWWWWWWWW--_+_._",
+  "_._+_{"-".repeat(22)}",
+  "_{"g".repeat(14)}iigg",
+]
+
+test "whatever the card shows, a change of shape leaves it there, or lets go of a line that's gone" {
+  set_time_limit(5m)
+  text = each(broken_phrases)
+  tab = open_tab("/?say={text}&wall={each("wide", "tall")}")
+  tab.click("Pause")
+  step = each("Previous cap", "Next cap")
+  for _ in 0..8 {
+    tab.click(step)
+    (before, measures) = (card(tab), amounts(tab, ".measures dd"))
+    reshape(tab)
+    is_line = before[0].contains("underline")
+    expect card(tab) == (if is_line and text.has('g') { ["Touch any cap"] } else { before })
+    if not is_line { expect amounts(tab, ".measures dd") == measures }
+  }
+}
+
+test "at any moment, a change of shape keeps the clock's time, unless that's the end or past it" {
+  set_time_limit(3m)
+  tab = open_tab("/?say=_WWWWWWWWW--_&wall={each("wide", "tall")}")
+  for ms_left in [0, 0, 100, 100, 1000, 1000, 4000] {
+    last_step =
+      (tab.attribute("Scrub through the melt", "max") else "").to_int() else panic("a max")
+    scrub(tab, last_step * 50 - ms_left)
+    before = clock(tab)
+    reshape(tab)
+    [shown, end] = clock(tab) else panic("two figures")
+    expect end != before[1] and shown == (if ms_left == 0 { end } else { min(before[0], end) })
+  }
+}

@@ -123,6 +123,9 @@ word out can make a new phrase, and then only a word that the order knows brings
   It's whole once its first drip has run in.
 - The touched mushroom and its letter fill the card's picture, whole, and at one scale all through
   the melt.
+- Wide and Tall keep the card's mushroom. An underline's may become another of the same underline, or
+  be let go if the word has no line now. The clock keeps its time, up to the end, and a melt that's over
+  stays over.
 - Let go hands the focus to Next, as Escape does there. Escape anywhere else leaves the focus alone.
 
 ## The rules that it keeps
@@ -170,6 +173,9 @@ last longer, so that later ones start later.
   step of thickness, under any one plain symbol, in some words, and in pieces of 25 to 165 mm.
 
 **Any cap can be touched.**
+- Proved: the mushroom that's found for the card after a change of shape is on the new wall, in the
+  same word, and in an underline just if it was before. It's let go only if there's none. That a letter's
+  is the very same one is only tested, and so is the clock.
 - Only tested: in 800 random phrases at the thickest, a fifth of every cap shows in the first crowd.
   Nothing guarantees it for every phrase, and an open cap can hide another for a moment. Previous and
   Next reach them all. No control lies over the wall, and each symbol's caps fit on their cards.

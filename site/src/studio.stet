@@ -140,7 +140,13 @@ pub fn set_pace(other: Pace) {
 
 pub fn thicken(thickness: Thickness) { @chosen.thickness = thickness }
 
-pub fn reshape(format: Format) { @chosen.format = format }
+// A word's underline depends on where its lines break, so its mushrooms and times may change.
+pub fn reshape(format: Format) {
+  (earlier, was_over) = (@grown, @is_over)
+  @chosen.format = format
+  if @picked is some(picked) { @picked = pick.carried(picked, earlier, @grown) }
+  @ticks = if was_over { @timing.length() } else { min(@ticks, @timing.length()) }
+}
 
 pub fn touch(mushroom: Pick?) { @picked = mushroom }
 

@@ -46,6 +46,7 @@ pub fn measure(
     caps[pour.member][pour.drip] = ink
   }
 
+  proof fills_it(hollows, thickness, ground, pours, enamel.cells)
   caps
 }
 

@@ -65,3 +65,19 @@ proof fn takes_its_share(
     after[cell] == is_reached_by(hollows, thickness, ground, pours[..done + 1], cell)
   }
 }
+
+// Once every drip has landed, the wet cells are just those that any drip reaches.
+proof fn fills_it(
+  hollows: [Hollow],
+  thickness: Thickness,
+  ground: Ground,
+  pours: [Pour],
+  cells: [Bool],
+) {
+  require is_order_of_landing(hollows, pours), cells.size == ground.cell_count()
+  require every cell, is_wet in cells {
+    is_wet == is_reached_by(hollows, thickness, ground, pours, cell)
+  }
+
+  claim cells.count(is_wet => is_wet) == ink_to_fill(hollows, thickness, ground)
+}

@@ -102,8 +102,8 @@ word out can make a new phrase, and then only a word that the order knows brings
 ## What grows
 
 - The alphabet has A to Z, ç, ø, æ, œ and ł in both cases, ß, digits, common punctuation, a heart,
-  % @ $ £ € ¿ ¡ and seven accents (à á â ã ä ǎ å). Any letter but ç can have one, as in ǿ. It takes
-  the place of the dot of an i or a j.
+  % @ $ £ € ¿ ¡ and seven accents (à á â ã ä ǎ å). Any letter but ç can have one, as in ǿ.
+  An accent takes the place of the dot of an i or a j.
 - A letter from A to Z with any other accent, or with several, grows bare, and the page names it once.
   An accent that's typed as a separate mark counts the same.
 - Anything else is left out, and the page says so. That includes đ, ħ and þ, which Unicode treats as
@@ -132,7 +132,7 @@ word out can make a new phrase, and then only a word that the order knows brings
 
 The proofs are about amounts of ink, the order of the words, and times. These are only tested:
 reading the phrase into letters and underlined words, every shape and the area that it covers, all
-that's drawn, and the page's controls. The page can still panic, and REVIEWS.md has a known case.
+that's drawn, and the page's controls. Nothing proves that the page can't panic.
 
 A hollow is the piece of a stroke that one mushroom fills, and a turn is the time in which a beat
 melts. "Every symbol" means the 106 plain ones and the 434 accented letters.
@@ -174,8 +174,8 @@ last longer, so that later ones start later.
 
 **Any cap can be touched.**
 - Proved: the mushroom that's found for the card after a change of shape is on the new wall, in the
-  same word, and in an underline just if it was before. It's let go only if there's none. That a letter's
-  is the very same one is only tested, and so is the clock.
+  same word, and in an underline just if it was before. It's let go only if there's none. It's only
+  tested that a letter keeps the very same one, and that the clock stays within the melt.
 - Only tested: in 800 random phrases at the thickest, a fifth of every cap shows in the first crowd.
   Nothing guarantees it for every phrase, and an open cap can hide another for a moment. Previous and
   Next reach them all. No control lies over the wall, and each symbol's caps fit on their cards.
@@ -253,7 +253,7 @@ last longer, so that later ones start later.
 
 - site/src/rules/ has the alphabet, the ink and the timing, with no vars or views. Begin with
   drips.stet, family.stet and wall.stet. A file's last part defines the words that its claims use.
-  underline.stet sets an underline as a glyph, which the wall then grows among its letters.
+  underline.stet sets an underline's pieces as a glyph, which the wall then grows among its letters.
   order.stet has the beats and holds, and tempo.stet the pace. choice.stet, seating.stet and cue.stet
   carry the order and beats through edits.
   Long proofs are saved in proofs/found/, so commit what `stet prove` changes there.

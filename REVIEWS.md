@@ -1,5 +1,8 @@
 # Reviews
 
+The six bugs below have since been fixed, and the owner has answered the questions. README.md says what
+holds today.
+
 ## 2027-01-08, of 3be729f
 
 I tried the built page in Chromium, at a desk's size and a phone's: odd text and hand-edited links,

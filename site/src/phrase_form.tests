@@ -46,41 +46,32 @@ test "a long paste keeps what wasn't selected, and then a key is refused with a 
   expect tab.value("Your phrase") == full and notes(tab) == [full_note]
 }
 
-// None of these grows, which keeps the test quick. There are so few that texts often end alike.
-table Sign | text: Str {
-  narrow   | "*"
-  wide     | "ж\u{301}"
-}
-
-fn spelled(signs: [Sign]) -> Text { signs.map(sign => "{sign.text}").join("") }
+// Neither of these grows, which keeps the test quick. The second is two code points.
+const narrow = "*"
+const wide = "ж\u{301}"
 
 // The signs, over and over until there are this many.
-fn repeated(signs: [Sign], count: Int) -> List<Sign> {
-  List.filled_by(count, i => signs[i % signs.size])
+fn repeated(signs: [Str], count: Int) -> List<Text> {
+  List.filled_by(count, i => "{signs[i % signs.size]}")
 }
 
-type Signs = List<Sign> where 1 <= it.size <= 3
-type Few = Int where 0 <= it <= 3
-type Many = Int where 1 <= it <= 70
-
-test "any paste keeps all that wasn't selected, and as much of its own start as fits" (
-  head: Few,
-  selected: Few,
-  spare: Few,
-  old_signs: Signs,
-  new_signs: Signs,
-  count: Many,
-) {
-  set_time_limit(3m)
-  (was, pasted) = (repeated(old_signs, 60 - spare), repeated(new_signs, count))
+// The texts are so alike that a paste often starts or ends as what it replaces did.
+test "any paste keeps all that wasn't selected, and as much of its own start as fits" {
+  set_time_limit(5m)
   tab = open_tab("/?say=")
-  tab.paste("Your phrase", spelled(was))
-  select(tab, head, head + selected)
-  tab.paste("Your phrase", spelled(pasted))
-  fitted = pasted[..min(count, selected + spare)]
-  now = was[..head] + fitted + was[head + selected..]
-  expect tab.value("Your phrase") == spelled(now)
-  expect notes(tab).size == Int(fitted.size < count)
+  was = repeated([wide, wide, narrow], each(60, 58))
+  (from, to) = each((0, 0), (0, 2), (2, 2), (1, 4), (0, was.size), (2, was.size))
+  room = 60 - was.size + to - from
+  for count in [max(1, room), room + 1, room + 2, room + 3, 70] {
+    pasted = repeated([wide, narrow], count)
+    tab.press_in("Your phrase", "ctrl+a")
+    tab.paste("Your phrase", was.join(""))
+    select(tab, from, if to == was.size { from } else { to })
+    if to == was.size { tab.press("shift+end") }
+    tab.paste("Your phrase", pasted.join(""))
+    expect tab.value("Your phrase") == (was[..from] + pasted[..room] + was[to..]).join("")
+    expect notes(tab).size == Int(count > room)
+  }
 }
 
 test "a link's phrase that's too long is cut too, and the note goes with that phrase" {

@@ -128,6 +128,12 @@ word out can make a new phrase, and then only a word that the order knows brings
   stays over.
 - Let go hands the focus to Next, as Escape does there. Escape anywhere else leaves the focus alone.
 
+## Known limits
+
+- The field also has a cap of 480 UTF-16 code units, which cuts without a note.
+- A word that brings an order back, and is then typed on into another chosen word, may leave a
+  different order than a paste would.
+
 ## The rules that it keeps
 
 The proofs are about amounts of ink, the order of the words, and times. These are only tested:

@@ -1,5 +1,6 @@
 import test_tabs { BrowserTab, css, open_blank_tab, open_tab, wait }
-import ./visits { amounts, drawn, numbers_in, open_with, scrub }
+import ./art/planimeter { numbers_in }
+import ./visits { amounts, drawn, open_with, scrub }
 
 with test_tabs
 

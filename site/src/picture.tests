@@ -1,6 +1,7 @@
 import test_tabs { BrowserTab, becomes_true, css, open_tab }
 import ./rules/specimens { wall_of }
-import ./visits { amounts, area_inside, drawn, is_a_point, open_with, scrub, scrub_to_end }
+import ./art/planimeter { area_inside, is_a_point }
+import ./visits { amounts, drawn, open_with, scrub, scrub_to_end }
 
 with test_tabs
 

@@ -1,5 +1,6 @@
 import test_tabs { BrowserTab, css, open_tab }
-import ./visits { amounts, area_inside, drawn, open_with, readings, scrub }
+import ./art/planimeter { area_inside }
+import ./visits { amounts, drawn, open_with, readings, scrub }
 
 with test_tabs
 

@@ -1,9 +1,9 @@
 import test_tabs { BrowserTab, css }
-import ./art/planimeter { flatten }
+import ./art/planimeter { flatten, numbers_in }
 import ./rules/geometry { Point }
 import ./rules/hollow { Thickness }
 import ./rules/specimens { plain_symbols, symbols, tailed_symbols, wall_of }
-import ./visits { amounts, drawn, numbers_in, open_with, scrub, scrub_to_end }
+import ./visits { amounts, drawn, open_with, scrub, scrub_to_end }
 
 with test_tabs
 

@@ -1,6 +1,7 @@
 // Beats, holds and pace, as they're set and seen on the page.
 import test_tabs { BrowserTab, css, open_blank_tab, open_tab, wait }
-import ./visits { amounts, drawn, is_a_point, numbers_in, readings, scrub, scrub_to_end }
+import ./art/planimeter { is_a_point, numbers_in }
+import ./visits { amounts, drawn, readings, scrub, scrub_to_end }
 
 with test_tabs
 

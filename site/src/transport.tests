@@ -1,5 +1,6 @@
 import test_tabs { css, open_blank_tab, open_tab, wait }
-import ./visits { amounts, area_inside, drawn, numbers_in, open_with, scrub, scrub_to_end }
+import ./art/planimeter { area_inside, numbers_in }
+import ./visits { amounts, drawn, open_with, scrub, scrub_to_end }
 
 with test_tabs
 

@@ -1,10 +1,39 @@
 // Measures SVG paths as a browser would fill them. It shares no method with the enamel's grid or
 // with Outline.area, so that it can check them.
 import ../rules/geometry { Point }
-import ../visits { numbers_in }
 
 const steps_in_a_curve = 6
 const strip_mm = 0.1
+
+// Every number in an attribute, such as a path's data.
+pub fn numbers_in(text: Str) -> List<F64> {
+  var spaced = ""
+  for symbol in text.chars {
+    spaced.push_char(if symbol is '0'..='9' | '.' | '-' { symbol } else { ' ' })
+  }
+
+  spaced.split(' ').list().filter_map(word => word.to_float())
+}
+
+// The area inside a path of quadratic curves, summed in small steps.
+pub fn area_inside(path: [F64]) -> F64 {
+  var area = 0.0, x = path[0], y = path[1]
+  for i in 0..path.size - 2 by 4 {
+    for step in 1..=20 {
+      t = F64(step) / 20.0
+      (a, b, c) = ((1.0 - t) * (1.0 - t), 2.0 * t * (1.0 - t), t * t)
+      next_x = a * path[i] + b * path[i + 2] + c * path[i + 4]
+      next_y = a * path[i + 1] + b * path[i + 3] + c * path[i + 5]
+      area += (next_x - x) * (next_y + y) / 2.0
+      (x, y) = (next_x, next_y)
+    }
+  }
+
+  area.abs()
+}
+
+// Whether all of a path is in one place, so that filling it shows nothing.
+pub fn is_a_point(path: [F64]) -> Bool { path.chunks(2).all(pair => pair == path[..2]) }
 
 // The corners of a path that has one M, and then a run of Q or of C curves.
 pub fn flatten(path: Str) -> List<Point> {

@@ -1,7 +1,6 @@
 import ../rules/design { Design }
 import ../rules/specimens { plain_symbols, symbols, tailed_symbols, wall_of }
-import ../visits { area_inside, numbers_in }
-import ./planimeter { area_filled, flatten }
+import ./planimeter { area_filled, area_inside, flatten, numbers_in }
 
 // The gloss is black too, so it mustn't add to the ink that's seen.
 test "the shine stays inside its puddle, even when it's shifted toward the light" {

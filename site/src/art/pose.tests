@@ -1,6 +1,7 @@
 import ../rules/design { Design }
 import ../rules/hollow { Thickness }
 import ../rules/specimens { phrases_of, plain_symbols, symbols, tailed_symbols, wall_of }
+import ./planimeter { fills }
 
 fn crowd() -> wall.Wall { wall.grow(Design("Ŵow, my 8 quick jinxed Mushrooms!")) }
 
@@ -16,23 +17,12 @@ test "a cap's area is in proportion to its ink, and its lip stays above its holl
   }
 }
 
-fn is_inside(point: Point, polygon: [Point]) -> Bool {
-  var crossings = 0
-  for i, a in polygon {
-    b = polygon[(i + 1) % polygon.size]
-    if (a.y < point.y) == (b.y < point.y) { continue }
-    if a.x + (b.x - a.x) * (point.y - a.y) / (b.y - a.y) < point.x { crossings += 1 }
-  }
-
-  crossings % 2 == 1
-}
-
 // The part of a cap that isn't behind any of the others, from 0 to 1.
 fn showing(cap: [Point], in_front: [List<Point>]) -> F64 {
   near = in_front.filter(other => (other[0] - cap[0]).length() < 80.0)
   grid = List.filled_by(900, i => cap[0] + Point(F64(i % 30 - 15), F64(i / 30 - 2)) * 2.5)
-  inside = grid.filter(point => is_inside(point, cap))
-  ratio(inside.count(point => not near.any(other => is_inside(point, other))), inside.size)
+  inside = grid.filter(point => fills(cap, point))
+  ratio(inside.count(point => not near.any(other => fills(other, point))), inside.size)
 }
 
 // The caps of the first crowd that have less than a fifth showing.

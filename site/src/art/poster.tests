@@ -2,45 +2,25 @@ import ../rules/design { Design }
 import ../rules/drips
 import ../rules/geometry { Point }
 import ../rules/specimens { plain_symbols, tailed_symbols, wall_of }
-import ../visits { area_inside, numbers_in }
 import ./paint { Paint }
 import ./pose
-import ./planimeter { area_filled, fills }
-import ./projector { Film, Shape }
+import ./planimeter { area_filled, fills, numbers_in }
+import ./projector { Film, Shape, attribute }
 
 fn after(text: Str, marker: Str) -> Text {
   text.cut_text(marker).1 else panic("a marker is missing")
 }
 
-fn attribute(svg: Str, name: Str) -> Text {
-  rest = after(svg, " {name}='")
-  rest.cut('\'').0
-}
-
-// Plays the first animation in this text as a browser would, and gives its numbers at a time.
-fn played(svg: Str, time: Int) -> List<F64> {
-  begin = numbers_in(after(attribute(svg, "begin"), "+"))[0]
-  part = ((F64(time) - begin) / numbers_in(attribute(svg, "dur"))[0]).clamp(0.0, 1.0)
-  times = numbers_in(attribute(svg, "keyTimes"))
-  all_values = attribute(svg, "values")
-  values = all_values.split(';').list().map(value => numbers_in(value))
-  next = max(1, times.partition_point(it => it < part))
-  along = (part - times[next - 1]) / (times[next] - times[next - 1])
-  List.filled_by(values[0].size, i => values[next - 1][i] * (1.0 - along) + values[next][i] * along)
-}
-
 test "the poster's puddle and cap follow the ledger between its keyframes" {
   grown = wall.grow(Design(each(". a", "- a"), patches: [1, 0]))
   mushroom = grown.mushrooms()[0]
-  svg = write(grown, "")
-  puddle = after(after(svg, "id='puddles'"), "<animate")
-  cap = after(after(svg, "id='caps'"), "<animate attributeName='d'")
-  scale = after(after(svg, "id='caps'"), "type='scale'")
+  film = Film(write(grown, ""))
   slack = 0.03 * F64(mushroom.measure())
   for time in 0..grown.duration() by 45 {
-    expect (4.0 * area_inside(played(puddle, time))).is_near(F64(mushroom.in_puddle(time)), slack)
-    cap_area = area_inside(played(cap, time)) * played(scale, time)[0].powi(2)
-    expect (4.0 * cap_area / 1.35).is_near(F64(mushroom.in_cap(time)), slack)
+    puddles = painted(film.shapes("puddles", 0, F64(time)), :ink)
+    expect (4.0 * area_filled(puddles)).is_near(F64(mushroom.in_puddle(time)), slack)
+    cap = painted(film.shapes("caps", 0, F64(time)), :cap)[0]
+    expect (4.0 * area_filled([cap]) / 1.35).is_near(F64(mushroom.in_cap(time)), slack)
   }
 }
 

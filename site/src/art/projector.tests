@@ -1,8 +1,7 @@
 // Plays one loop of a poster from its text, by SVG's rules for animation, and gives what's on the
 // screen. test/poster.mjs has a real browser do that.
 import ../rules/geometry { Point }
-import ../visits { numbers_in }
-import ./planimeter { flatten }
+import ./planimeter { flatten, numbers_in }
 
 // Outside its time an animation has no effect, and the attribute has the value that's written.
 data Span { begin: F64, length: F64 }
@@ -139,4 +138,4 @@ fn pair_in(text: Str) -> List<Point> {
 }
 
 // It's empty if the tag hasn't got that attribute.
-fn attribute(tag: Str, name: Str) -> Text { (tag.cut_text(" {name}='").1 else "").cut('\'').0 }
+pub fn attribute(tag: Str, name: Str) -> Text { (tag.cut_text(" {name}='").1 else "").cut('\'').0 }

@@ -1,7 +1,7 @@
 // The first crowd mustn't give the words away.
 import ../rules/design { Design }
 import ../rules/specimens { symbols }
-import ../visits { area_inside, is_a_point, numbers_in }
+import ./planimeter { area_inside, is_a_point, numbers_in }
 
 // A stroke would show even on a single point, since its ends are round.
 fn can_be_seen(mark: Mark) -> Bool {

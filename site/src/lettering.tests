@@ -1,6 +1,5 @@
 import test_tabs { BrowserTab, css, open_blank_tab, open_tab, wait }
-import ./art/planimeter { numbers_in }
-import ./visits { amounts, drawn, open_with, scrub }
+import ./visits { amounts, card, drawn, elapsed, length, open_with, scrub }
 
 with test_tabs
 
@@ -49,10 +48,6 @@ test "a phone starts with a tall wall, and nothing overflows it" {
   expect not tab.overflows_horizontally(css("html"))
 }
 
-fn card(tab: BrowserTab) -> List<Text> { tab.texts(css(".specimen h2")) }
-
-fn clock(tab: BrowserTab) -> List<F64> { numbers_in(tab.texts(css(".clock"))[0]) }
-
 test "the card stays on a word's underline when the wall changes shape" {
   set_time_limit(3m)
   (query, shape, word) = each(
@@ -62,11 +57,11 @@ test "the card stays on a word's underline when the wall changes shape" {
   tab = open_tab("/?say={query}")
   for control in ["Previous cap", shape, "Previous cap", "Next cap"] {
     tab.click(control)
-    expect card(tab) == ["The underline of “{word}”"]
+    expect card(tab)[0] == "The underline of “{word}”"
   }
 
   tab.click("Let go")
-  expect card(tab) == ["Touch any cap"]
+  expect card(tab)[0] == "Touch any cap"
 }
 
 // The dashes have a line of their own on the tall wall, whose underline outlasts them.
@@ -77,7 +72,7 @@ test "a melt that's over stays over when the wall changes shape" {
   wait(20s)
   for shape in ["Tall", "Wide"] {
     tab.click(shape)
-    expect clock(tab)[0] == clock(tab)[1] and tab.is_visible("Again")
+    expect elapsed(tab) == length(tab) and tab.is_visible("Again")
   }
 }
 
@@ -101,10 +96,10 @@ test "whatever the card shows, a change of shape leaves it there, or lets go of 
   step = each("Previous cap", "Next cap")
   for _ in 0..8 {
     tab.click(step)
-    (before, measures) = (card(tab), amounts(tab, ".measures dd"))
+    (before, measures) = (card(tab)[0], amounts(tab, ".measures dd"))
     reshape(tab)
-    is_line = before[0].contains("underline")
-    expect card(tab) == (if is_line and text.has('g') { ["Touch any cap"] } else { before })
+    is_line = before.contains("underline")
+    expect card(tab)[0] == (if is_line and text.has('g') { "Touch any cap" } else { before })
     if not is_line { expect amounts(tab, ".measures dd") == measures }
   }
 }
@@ -116,9 +111,9 @@ test "at any moment, a change of shape keeps the clock's time, unless that's the
     last_step =
       (tab.attribute("Scrub through the melt", "max") else "").to_int() else panic("a max")
     scrub(tab, last_step * 50 - ms_left)
-    before = clock(tab)
+    (was_shown, old_end) = (elapsed(tab), length(tab))
     reshape(tab)
-    [shown, end] = clock(tab) else panic("two figures")
-    expect end != before[1] and shown == (if ms_left == 0 { end } else { min(before[0], end) })
+    (shown, end) = (elapsed(tab), length(tab))
+    expect end != old_end and shown == (if ms_left == 0 { end } else { min(was_shown, end) })
   }
 }

@@ -1,5 +1,6 @@
 // The limit of 60 characters, as it's met in the field.
 import test_tabs { BrowserTab, css, open_tab }
+import ./visits { paste_over, select }
 
 with test_tabs
 
@@ -7,13 +8,6 @@ const cut_note = "The new text was cut at the limit of 60 characters."
 const full_note = "There's no room for more, since the limit is 60 characters."
 
 fn notes(tab: BrowserTab) -> List<Text> { tab.texts(css("#crop [role=alert]")) }
-
-// Places are counted in characters.
-fn select(tab: BrowserTab, from: Int, to: Int) {
-  tab.press_in("Your phrase", "home")
-  for _ in 0..from { tab.press("right") }
-  for _ in from..to { tab.press("shift+right") }
-}
 
 fn open_love() -> BrowserTab {
   tab = open_tab("/?say=I+never+said+I+love+you")
@@ -26,8 +20,7 @@ const roses = "Roses are red and violets are blue, sugar is sweet and oh how"
 test "a long paste over the whole phrase keeps its first 60 characters, and the page says so" {
   set_time_limit(2m)
   tab = open_love()
-  tab.press_in("Your phrase", "ctrl+a")
-  tab.paste("Your phrase", "{roses} I love you")
+  paste_over(tab, "{roses} I love you")
   expect tab.value("Your phrase") == "Roses are red and violets are blue, sugar is sweet and oh ho"
   expect notes(tab) == [cut_note]
   tab.press("backspace")
@@ -64,8 +57,7 @@ test "any paste keeps all that wasn't selected, and as much of its own start as 
   room = 60 - was.size + to - from
   for count in [max(1, room), room + 1, room + 2, room + 3, 70] {
     pasted = repeated([wide, narrow], count)
-    tab.press_in("Your phrase", "ctrl+a")
-    tab.paste("Your phrase", was.join(""))
+    paste_over(tab, was.join(""))
     select(tab, from, if to == was.size { from } else { to })
     if to == was.size { tab.press("shift+end") }
     tab.paste("Your phrase", pasted.join(""))

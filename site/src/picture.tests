@@ -1,6 +1,6 @@
 import test_tabs { BrowserTab, becomes_true, css, open_tab }
-import ./rules/specimens { wall_of }
 import ./art/planimeter { area_inside, is_a_point }
+import ./rules/specimens { wall_of }
 import ./visits { amounts, drawn, open_with, scrub, scrub_to_end }
 
 with test_tabs
@@ -94,17 +94,13 @@ test "at the end the cap has gone, and the stalk has bowed below the lettering" 
   for y in 1..stalk.size by 2 { expect stalk[y] > 108.0 }
 }
 
-fn overlap(tab: BrowserTab, one: Str, other: Str) -> Bool {
-  (a, b) = (tab.bounding_box(css(one)), tab.bounding_box(css(other)))
-  a.x < b.x + b.width and b.x < a.x + a.width and a.y < b.y + b.height and b.y < a.y + a.height
-}
-
 test "on a phone, the zoom buttons don't hide the end of the phrase" {
   set_time_limit(2m)
   tab = open_tab("/?say=Don't+ever+let+me+go!&wall=wide")
   tab.resize(360, 740)
   scrub_to_end(tab)
-  expect not overlap(tab, ".zoomable-buttons", "#wall .puddles > g:last-child")
+  last_letter = tab.bounding_box(css("#wall .puddles > g:last-child"))
+  expect not tab.bounding_box(css(".zoomable-buttons")).overlaps(last_letter)
 }
 
 test "nothing is laid over the wall, on any screen or in either shape" {
@@ -118,12 +114,14 @@ test "nothing is laid over the wall, on any screen or in either shape" {
     tab.resize(width, height)
     for shape in ["Wide", "Tall"] {
       tab.click(shape)
-      expect not overlap(tab, ".zoomable-buttons", "#wall")
+      (wall, buttons) = (tab.bounding_box(css("#wall")), tab.bounding_box(css(".zoomable-buttons")))
+      expect not buttons.overlaps(wall)
 
       // Only a narrow screen has the tag.
       expect tab.is_visible(css(".tag")) == (width < 900)
       if width < 900 {
-        expect not overlap(tab, ".tag", "#wall") and not overlap(tab, ".tag", ".zoomable-buttons")
+        tag = tab.bounding_box(css(".tag"))
+        expect not tag.overlaps(wall) and not tag.overlaps(buttons)
       }
     }
   }

@@ -1,6 +1,6 @@
 import test_tabs { BrowserTab, css, open_tab }
 import ./art/planimeter { area_inside }
-import ./visits { amounts, drawn, open_with, readings, scrub }
+import ./visits { amounts, drawn, open_with, paste_over, readings, scrub }
 
 with test_tabs
 
@@ -63,19 +63,15 @@ test "the order outlasts rubbing a word out and typing it again" {
   expect tab.texts(css(".patches .word")) == ["you", "We", "love"]
 }
 
-fn paste_over(tab: BrowserTab, text: Str) {
-  tab.press_in("Your phrase", "ctrl+a")
-  tab.paste("Your phrase", text)
-  expect tab.value("Your phrase") == text
-}
-
 test "the order outlasts adding and removing words, and a reload chooses it afresh" {
   tab = open_tab("/")
   paste_over(tab, "So Make no plans. now")
+  expect tab.value("Your phrase") == "So Make no plans. now"
   expect tab.texts(css(".patches .word")) == ["Make", "plans.", "no", "So", "now"]
   tab.reload()
   expect tab.texts(css(".patches .word")) == ["Make", "plans.", "no", "So", "now"]
   paste_over(tab, "So Make no big plans. now")
+  expect tab.value("Your phrase") == "So Make no big plans. now"
   expect tab.texts(css(".patches .word")) == ["Make", "plans.", "no", "So", "now", "big"]
 }
 

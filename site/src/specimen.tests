@@ -3,7 +3,7 @@ import ./art/planimeter { flatten, numbers_in }
 import ./rules/geometry { Point }
 import ./rules/hollow { Thickness }
 import ./rules/specimens { plain_symbols, symbols, tailed_symbols, wall_of }
-import ./visits { amounts, drawn, open_with, scrub, scrub_to_end }
+import ./visits { amounts, card, drawn, open_with, scrub, scrub_to_end }
 
 with test_tabs
 
@@ -18,12 +18,10 @@ fn touch(tab: BrowserTab, selector: Str) {
   tab.click(css(selector))
 }
 
-fn heading(tab: BrowserTab) -> List<Text> { tab.texts(css(".specimen h2, .specimen h2 + p")) }
-
 test "touching a cap names its stroke, and outlines what it will become" {
   tab = open_with(".H")
   touch(tab, part("caps", 2, 8))
-  expect heading(tab) == ["The crossbar of “H”", "Part 2 of 2, in a family of 8"]
+  expect card(tab) == ["The crossbar of “H”", "Part 2 of 2, in a family of 8"]
   promised = drawn(tab, "#wall .promise")
   expect drawn(tab, "#wall .tracing", "transform")
     == drawn(tab, ".puddles > g:nth-child(2)", "transform")
@@ -41,7 +39,7 @@ test "each cap of a circumflex or a caron makes a part of it, and an acute's mak
   for _ in 0..=steps { tab.click("Previous cap") }
   for share in shares {
     tab.click("Next cap")
-    expect heading(tab)[0] == "The {name}" and heading(tab)[1].starts_with("{share}, in a family")
+    expect card(tab)[0] == "The {name}" and card(tab)[1].starts_with("{share}, in a family")
   }
 }
 
@@ -74,7 +72,7 @@ test "touching finished ink traces it to its drips" {
   tab = open_with("H.")
   scrub_to_end(tab)
   touch(tab, part("gloss", 2, 1))
-  expect heading(tab) == ["The dot of “.”", "All of it, from one mushroom"]
+  expect card(tab) == ["The dot of “.”", "All of it, from one mushroom"]
   expect tab.texts(css(".landed")) == ["3 of 3 drips landed"]
 }
 
@@ -96,10 +94,10 @@ test "the cards of all the mushrooms add up to the wall's totals" {
 test "the buttons go round the wall either way" {
   tab = open_with("L.")
   tab.click("Previous cap")
-  expect heading(tab)[0] == "The dot of “.”"
+  expect card(tab)[0] == "The dot of “.”"
   expect tab.texts(css(".landed")) == ["0 of 3 drips landed"]
   tab.click("Next cap")
-  expect heading(tab) == ["The stem of “L”", "Part 1 of 3, in a family of 4"]
+  expect card(tab) == ["The stem of “L”", "Part 1 of 3, in a family of 4"]
 }
 
 test "a mushroom is let go on request, or when the phrase changes under it" {
@@ -112,7 +110,7 @@ test "a mushroom is let go on request, or when the phrase changes under it" {
     else => tab.type("Your phrase", "")
   }
 
-  expect heading(tab)[0] == "Touch any cap" and tab.count(css("#wall .promise")) == 0
+  expect card(tab)[0] == "Touch any cap" and tab.count(css("#wall .promise")) == 0
 }
 
 test "Let go hands the focus to Next" {
@@ -135,7 +133,7 @@ test "the card shows the whole cap of a capital's accent" {
   tab = open_with("Ñ")
   tab.type("Thickness", "20")
   tab.click("Previous cap")
-  expect heading(tab)[0] == "The tilde of “Ñ”"
+  expect card(tab)[0] == "The tilde of “Ñ”"
   expect tab.bounding_box(css(".specimen .cap")).y >= tab.bounding_box(css(".specimen > svg")).y
 }
 
@@ -240,7 +238,7 @@ test "touching an underline's ink shows its mushroom, and names the underline" {
   tab = open_with("Hi _Mum_!")
   scrub_to_end(tab)
   touch(tab, part("gloss", 7, 3))
-  expect heading(tab) == ["The underline of “Mum!”", "Part 3 of 8"]
+  expect card(tab) == ["The underline of “Mum!”", "Part 3 of 8"]
   expect drawn(tab, "#wall .promise") == drawn(tab, "{part("puddles", 7, 3)} path")
   tab.resize(390, 800)
   expect tab.texts(css(".tag"))[0].ends_with(" µL for the underline")
@@ -250,7 +248,7 @@ test "the buttons come to an underline after its word, and before the next" {
   tab = open_with("_. -")
   for name in ["dot of “.”", "underline of “.”", "dash of “-”", "dot of “.”"] {
     tab.click("Next cap")
-    expect heading(tab)[0] == "The {name}"
+    expect card(tab)[0] == "The {name}"
   }
 }
 

@@ -1,16 +1,14 @@
 // Beats, holds and pace, as they're set and seen on the page.
 import test_tabs { BrowserTab, css, open_blank_tab, open_tab, wait }
 import ./art/planimeter { is_a_point, numbers_in }
-import ./visits { amounts, drawn, readings, scrub, scrub_to_end }
+import ./visits {
+  amounts, backspace, clock, drawn, elapsed, length, paste_over, readings, scrub, scrub_to_end,
+  type_at,
+}
 
 with test_tabs
 
 const old_link = "/?say=I+never+said+I+love+you&order=3-4-5-0-2-1"
-
-fn clock(tab: BrowserTab) -> Text { tab.texts(css(".clock"))[0] }
-
-// In seconds.
-fn length(tab: BrowserTab) -> Text { clock(tab).split(' ').list()[2] }
 
 fn open_joined() -> BrowserTab {
   tab = open_tab(old_link)
@@ -20,13 +18,13 @@ fn open_joined() -> BrowserTab {
 
 test "an old link ripens word by word" {
   tab = open_tab(old_link)
-  expect readings(tab).size == 6 and length(tab) == "31.2"
+  expect readings(tab).size == 6 and length(tab) == 31.2
 }
 
 test "joined words share a tile and a reading, in which they stand out" {
   tab = open_joined()
   expect readings(tab) == ["I love you", "I said I love you", "I never said I love you"]
-  expect length(tab) == "18.3" and tab.is_visible("84 mushrooms in 6 patches")
+  expect length(tab) == 18.3 and tab.is_visible("84 mushrooms in 6 patches")
   for i, words in ["I love you", "I said", "never"] {
     expect tab.texts(css(".patches li:nth-child({i + 1}) .word")).join(" ") == words
     expect tab.texts(css(".readings li:nth-child({i + 1}) b")).join(" ") == words
@@ -133,7 +131,7 @@ fn look(tab: BrowserTab) -> List<Text> {
 test "the wall stands still through each hold, and pressing a reading goes to its start" {
   set_time_limit(3m)
   tab = open_held()
-  expect script(tab) == held_script and length(tab) == "25.5"
+  expect script(tab) == held_script and length(tab) == 25.5
   (reading, from, to, shown) = each((1, 7700, 9700, "7.7"), (2, 16_000, 19_000, "16.0"))
   tab.click(css(".readings li:nth-child({reading}) button"))
   expect clock(tab) == "{shown} of 25.5 s"
@@ -166,20 +164,20 @@ test "a hold stays with the later part, and is remembered while its beat is last
   set_time_limit(3m)
   tab = open_held()
   tab.click("Part love from you")
-  expect script(tab) == ["I love"] + held_script and length(tab) == "30.6"
+  expect script(tab) == ["I love"] + held_script and length(tab) == 30.6
   tab.click("Join love and you")
-  expect length(tab) == "25.5"
+  expect length(tab) == 25.5
   move_by_keys(tab, "Move never", ["left", "left"])
   expect script(tab) == ["never", "never I love you (2)", "I never said I love you"]
-  expect length(tab) == "21.4" and tab.count(css(".readings select")) == 2
+  expect length(tab) == 21.4 and tab.count(css(".readings select")) == 2
   move_by_keys(tab, "Move never", ["right", "right"])
-  expect script(tab) == held_script and length(tab) == "25.5"
+  expect script(tab) == held_script and length(tab) == 25.5
 }
 
 test "the pace changes how long the melt takes, but not its opening or its holds" {
   set_time_limit(3m)
   tab = open_held()
-  for (pace, seconds) in [("½×", "44.8"), ("1½×", "19.1"), ("2×", "15.9")] {
+  for (pace, seconds) in [("½×", 44.8), ("1½×", 19.1), ("2×", 15.9)] {
     tab.click(pace)
     expect length(tab) == seconds and tab.texts(css(".pace [aria-pressed=true]")) == [pace]
   }
@@ -214,9 +212,9 @@ test "a melt that's playing goes on from where it is, at the new pace" {
   ink = amounts(tab, ".totals dd")
   tab.click("½×")
   expect ink[1] > 0 and amounts(tab, ".totals dd") == ink and tab.is_visible("Pause")
-  before = numbers_in(clock(tab))[0]
+  before = elapsed(tab)
   wait(2s)
-  expect numbers_in(clock(tab))[0].is_near(before + 2.0, 0.11)
+  expect elapsed(tab).is_near(before + 2.0, 0.11)
 }
 
 test "the poster's loop has the beats, holds and pace, and four real seconds of rest" {
@@ -253,7 +251,7 @@ test "a reload, a copied link and Back keep the beats, holds and pace" {
     }
   }
 
-  expect script(tab) == held_script and length(tab) == "15.9"
+  expect script(tab) == held_script and length(tab) == 15.9
 }
 
 test "a link keeps each pace, and the hold that the last beat remembers" {
@@ -284,30 +282,13 @@ test "a part of a link that makes no sense is ignored, and the others are kept" 
   expect script(tab) == expected and tab.attribute("1×", "aria-pressed") == "true"
 }
 
-fn put_caret(tab: BrowserTab, at: Int) {
-  tab.press_in("Your phrase", "home")
-  for _ in 0..at { tab.press("right") }
-}
-
-fn type_at(tab: BrowserTab, at: Int, keys: Str) {
-  put_caret(tab, at)
-  for key in keys.chars {
-    tab.press(if key == ' ' { "space" } else { "{key}" })
-  }
-}
-
-fn backspace(tab: BrowserTab, from: Int, to: Int) {
-  put_caret(tab, to)
-  for _ in from..to { tab.press("backspace") }
-}
-
 test "the beats and holds outlast rubbing out, retyping, respelling and adding" {
   set_time_limit(3m)
   tab = open_tab(held_link)
   backspace(tab, 2, 8)
-  expect script(tab) == ["I love you (2)", "I said I love you"] and length(tab) == "16.0"
+  expect script(tab) == ["I love you (2)", "I said I love you"] and length(tab) == 16.0
   type_at(tab, 2, "never ")
-  expect length(tab) == "25.5"
+  expect length(tab) == 25.5
   backspace(tab, 15, 19)
   type_at(tab, 15, "miss")
   type_at(tab, 23, " now")
@@ -326,9 +307,8 @@ test "a new phrase keeps only the pace, and the beats wait for their words" {
   tab.type("Your phrase", "Make it so")
   expect script(tab) == ["Make", "Make it", "Make it so"]
   expect tab.attribute("2×", "aria-pressed") == "true"
-  tab.press_in("Your phrase", "ctrl+a")
-  tab.paste("Your phrase", "I never said I love you")
-  expect script(tab) == held_script and length(tab) == "15.9"
+  paste_over(tab, "I never said I love you")
+  expect script(tab) == held_script and length(tab) == 15.9
 }
 
 // Each sample is reached by Try another from the one before it.
@@ -342,10 +322,10 @@ fn open_sample(number: Int) -> BrowserTab {
 test "a phrase that's typed over a sample ripens as written, whatever words it passes through" {
   set_time_limit(3m)
   (sample, typed, seconds) = each(
-    (1, "Make noise all night", "23.8"),
-    (1, "A small note for Mum", "28.4"),
-    (2, "I love your new hat", "26.9"),
-    (3, "Nothing cancels a good day", "29.6"),
+    (1, "Make noise all night", 23.8),
+    (1, "A small note for Mum", 28.4),
+    (2, "I love your new hat", 26.9),
+    (3, "Nothing cancels a good day", 29.6),
   )
   tab = open_sample(sample)
   tab.type("Your phrase", typed)
@@ -483,14 +463,14 @@ fn ink_at_end(tab: BrowserTab) -> List<Int> {
 test "fourteen words are joined by keyboard alone, and end with the same ink" {
   set_time_limit(5m)
   tab = open_tab("/?say={fourteen.replace(" ", "+")}")
-  expect length(tab) == "72.8" and ink_at_end(tab) == [0, 545_915]
+  expect length(tab) == 72.8 and ink_at_end(tab) == [0, 545_915]
   tab.focus("Join I and do")
   for _ in 0..13 {
     for key in ["enter", "tab", "tab"] { tab.press(key) }
   }
 
   expect readings(tab) == [fourteen] and tab.count(css(".readings select")) == 0
-  expect length(tab) == "8.0" and ink_at_end(tab) == [0, 545_915]
+  expect length(tab) == 8.0 and ink_at_end(tab) == [0, 545_915]
 }
 
 test "on a phone, fourteen words fit however they're staged, and no control covers another" {
@@ -513,9 +493,9 @@ test "fourteen words in one beat keep to the clock, even at a frame a second" {
   tab = open_tab("/?say={fourteen.replace(" ", "+")}&beats=14")
   tab.set_frame_rate(1)
   wait(2s)
-  before = numbers_in(clock(tab))[0]
+  before = elapsed(tab)
   wait(4s)
-  expect numbers_in(clock(tab))[0].is_near(before + 4.0, 0.11)
+  expect elapsed(tab).is_near(before + 4.0, 0.11)
 }
 
 test "every reading of the four samples makes sense, and is held" {
@@ -568,7 +548,7 @@ test "a word is underlined key by key, and the beats and holds stay as they were
   expect ink_at_end(tab) == [0, 213_485 + 24_676]
   backspace(tab, 8, 9)
   backspace(tab, 2, 3)
-  expect script(tab) == held_script and length(tab) == "25.5" and tab.count(css("u")) == 0
+  expect script(tab) == held_script and length(tab) == 25.5 and tab.count(css("u")) == 0
 }
 
 test "a word with no room for a line is still underlined in the row and the readings" {

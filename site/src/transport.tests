@@ -1,6 +1,6 @@
-import test_tabs { css, open_blank_tab, open_tab, wait }
-import ./art/planimeter { area_inside, numbers_in }
-import ./visits { amounts, drawn, open_with, scrub, scrub_to_end }
+import test_tabs { open_blank_tab, open_tab, wait }
+import ./art/planimeter { area_inside }
+import ./visits { amounts, drawn, elapsed, open_with, scrub }
 
 with test_tabs
 
@@ -66,10 +66,10 @@ test "a hidden tab doesn't skip ahead when it's shown again" {
   tab = open_tab("/?say=Hi")
   tab.set_frame_rate(10)
   wait(2s)
-  before = numbers_in(tab.texts(css(".clock"))[0])[0]
+  before = elapsed(tab)
   tab.hide()
   wait(1m)
   tab.show()
   wait(1s)
-  expect numbers_in(tab.texts(css(".clock"))[0])[0].is_near(before + 1.0, 0.21)
+  expect elapsed(tab).is_near(before + 1.0, 0.21)
 }

@@ -10,11 +10,45 @@ pub fn open_with(phrase: Str) -> BrowserTab {
   tab
 }
 
+// Places in the field are counted in characters.
+pub fn select(tab: BrowserTab, from: Int, to: Int) {
+  tab.press_in("Your phrase", "home")
+  for _ in 0..from { tab.press("right") }
+  for _ in from..to { tab.press("shift+right") }
+}
+
+pub fn type_at(tab: BrowserTab, at: Int, keys: Str) {
+  select(tab, at, at)
+  for key in keys.chars {
+    tab.press(if key == ' ' { "space" } else { "{key}" })
+  }
+}
+
+pub fn backspace(tab: BrowserTab, from: Int, to: Int) {
+  select(tab, to, to)
+  for _ in from..to { tab.press("backspace") }
+}
+
+pub fn paste_over(tab: BrowserTab, text: Str) {
+  tab.press_in("Your phrase", "ctrl+a")
+  tab.paste("Your phrase", text)
+}
+
 pub fn scrub(tab: BrowserTab, ms: Int) { tab.type("Scrub through the melt", "{ms / 50}") }
 
 pub fn scrub_to_end(tab: BrowserTab) {
   tab.type("Scrub through the melt", tab.attribute("Scrub through the melt", "max") else "")
 }
+
+// Such as "7.7 of 25.5 s".
+pub fn clock(tab: BrowserTab) -> Text { tab.texts(css(".clock"))[0] }
+
+pub fn elapsed(tab: BrowserTab) -> F64 { numbers_in(clock(tab))[0] }
+
+pub fn length(tab: BrowserTab) -> F64 { numbers_in(clock(tab))[1] }
+
+// The card's heading, and the line below it.
+pub fn card(tab: BrowserTab) -> List<Text> { tab.texts(css(".specimen h2, .specimen h2 + p")) }
 
 pub fn readings(tab: BrowserTab) -> List<Text> { tab.texts(css(".readings button")) }
 

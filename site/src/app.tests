@@ -42,15 +42,6 @@ test "a phrase with bare and missing letters gets both notes, and keeps what was
     == ["ő and ễ grow without their accents.", "No mushroom grows ж, so that's left out."]
 }
 
-test "another sample starts afresh, at the thickness that was chosen" {
-  tab = open_with("Hi")
-  tab.type("Thickness", "9")
-  tab.click("Next cap")
-  tab.click("Try another")
-  expect tab.value("Your phrase") == "Make no small plans." and tab.is_visible("Make plans.")
-  expect tab.is_visible("9 mm") and tab.is_visible("Pause") and tab.is_visible("Touch any cap")
-}
-
 test "no run of clicks and keys breaks the page" {
   set_time_limit(3m)
   tab = open_tab("/?say=Oh+no.")

@@ -1,5 +1,6 @@
 import test_tabs { css }
-import ./visits { open_with, scrub, scrub_to_end }
+import ./art/planimeter { numbers_in }
+import ./visits { open_held, open_with, scrub, scrub_to_end }
 
 with test_tabs
 
@@ -21,3 +22,14 @@ test "the poster has the lettering that's on the page, wherever the scrubber is"
 }
 
 test "a bare wall has no poster" { expect open_with("").is_disabled("Save the poster") }
+
+test "the poster's loop has the beats, holds and pace, and four real seconds of rest" {
+  set_time_limit(3m)
+  tab = open_held()
+  (pace, seconds) = each(("1×", "29.5"), ("2×", "19.9"))
+  tab.click(pace)
+  tab.click("Save the poster")
+  svg = tab.downloads()[0].text()
+  loop_ms = numbers_in((svg.cut_text("melt.end' dur='").1 else "").cut('m').0)[0]
+  expect (loop_ms / 1000.0).to_fixed(1) == seconds
+}

@@ -1,4 +1,5 @@
 import test_tabs { BrowserTab, css, open_tab, wait }
+import ./visits { held_script, length, move_by_keys, open_held, readings, script, unstaged_link }
 
 with test_tabs
 
@@ -103,4 +104,66 @@ test "whatever is done, a reload keeps the design, and Back finds each one that 
 
 test "a line break in the address is a space in the field" {
   expect open_tab("/?say=a{each("%0A", "%0D")}b").value("Your phrase") == "a b"
+}
+
+test "a link with no beats ripens word by word" {
+  tab = open_tab(unstaged_link)
+  expect readings(tab).size == 6 and length(tab) == 31.2
+}
+
+test "a link to a sample's words isn't staged unless it says so" {
+  expect script(open_tab("/?say=Make+no+small+plans.&order=0-3-2-1&thickness=16&wall=wide"))
+    == ["Make", "Make plans.", "Make small plans.", "Make no small plans."]
+}
+
+test "a reload, a copied link and Back keep the beats, holds and pace" {
+  set_time_limit(3m)
+  tab = open_held()
+  tab.click("2×")
+  match each(0..3) {
+    0 => tab.reload()
+    1 => {
+      tab.click("Copy a link")
+      copied = tab.copied() else ""
+      expect copied.ends_with("&beats=3-2-1&holds=2-3-0&pace=2")
+      tab.visit("/?say=x")
+      tab.visit("/?{copied.cut('?').1 else ""}")
+    }
+    else => {
+      tab.click("Try another")
+      expect tab.attribute("2×", "aria-pressed") == "true"
+      tab.click("½×")
+      tab.back()
+    }
+  }
+
+  expect script(tab) == held_script and length(tab) == 15.9
+}
+
+test "a link keeps each pace, and the hold that the last beat remembers" {
+  tab = open_tab("/?say=a+b&holds=0-7")
+  pace = each("½×", "1½×")
+  tab.click(pace)
+  tab.reload()
+  move_by_keys(tab, "Move b", ["left"])
+  expect script(tab) == ["b (7)", "a b"] and tab.attribute(pace, "aria-pressed") == "true"
+}
+
+test "a part of a link that makes no sense is ignored, and the others are kept" {
+  unjoined: List<Text> = ["a", "a b", "a b c"]
+  (query, expected): (Text, List<Text>) = each(
+    ("beats=2-1&holds=4-0&pace=3", ["a b (4)", "a b c"]),
+    ("order=9&beats=2-1&holds=4-0&pace=", ["a b (4)", "a b c"]),
+    ("beats=2-1&holds=11-0", ["a b", "a b c"]),
+    ("beats=2-1&holds=-4-0", ["a b", "a b c"]),
+    ("beats=2-1&holds=1.5-0", ["a b", "a b c"]),
+    ("beats=2-1&holds=4-0-0", ["a b", "a b c"]),
+    ("beats=2-2&holds=4-0", unjoined),
+    ("beats=0-3", unjoined),
+    ("beats=2-x-1", unjoined),
+    ("beats=9223372036854775807-9223372036854775807-5", unjoined),
+    ("beats=&holds=1-0-0", ["a (1)", "a b", "a b c"]),
+  )
+  tab = open_tab("/?say=a+b+c&{query}")
+  expect script(tab) == expected and tab.attribute("1×", "aria-pressed") == "true"
 }

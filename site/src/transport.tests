@@ -1,6 +1,9 @@
-import test_tabs { open_blank_tab, open_tab, wait }
+import test_tabs { css, open_blank_tab, open_tab, wait }
 import ./art/planimeter { area_inside }
-import ./visits { amounts, drawn, elapsed, open_with, scrub }
+import ./visits {
+  amounts, clock, drawn, elapsed, fourteen, held_script, length, look, open_held, open_with, script,
+  scrub,
+}
 
 with test_tabs
 
@@ -72,4 +75,73 @@ test "a hidden tab doesn't skip ahead when it's shown again" {
   tab.show()
   wait(1s)
   expect elapsed(tab).is_near(before + 1.0, 0.21)
+}
+
+test "the wall stands still through each hold, and pressing a reading goes to its start" {
+  set_time_limit(3m)
+  tab = open_held()
+  expect script(tab) == held_script and length(tab) == 25.5
+  (reading, from, to, shown) = each((1, 7700, 9700, "7.7"), (2, 16_000, 19_000, "16.0"))
+  tab.click(css(".readings li:nth-child({reading}) button"))
+  expect clock(tab) == "{shown} of 25.5 s"
+  still = look(tab)
+
+  // Each mushroom has a delay of its own, and the first of "I said" waits 287 ms.
+  for (ms, is_still) in [(from - 200, false), (to - 50, true), (to + 500, false)] {
+    scrub(tab, ms)
+    expect (look(tab) == still) == is_still
+  }
+}
+
+test "the pace changes how long the melt takes, but not its opening or its holds" {
+  set_time_limit(3m)
+  tab = open_held()
+  for (pace, seconds) in [("½×", 44.8), ("1½×", 19.1), ("2×", 15.9)] {
+    tab.click(pace)
+    expect length(tab) == seconds and tab.texts(css(".pace [aria-pressed=true]")) == [pace]
+  }
+
+  tab.click(css(".readings li:first-child button"))
+  expect clock(tab) == "4.4 of 15.9 s"
+  expect tab.attribute("Scrub through the melt", "aria-valuetext") == "4.4 of 15.9 seconds"
+  still = look(tab)
+  for (ms, is_still) in [(4350, false), (6400, true), (6700, false)] {
+    scrub(tab, ms)
+    expect (look(tab) == still) == is_still
+  }
+}
+
+test "changing the pace while a word drips leaves the wall and its ink as they are" {
+  set_time_limit(3m)
+  tab = open_held()
+  scrub(tab, 12_400)
+  (wall, ink) = (look(tab), amounts(tab, ".totals dd"))
+  for pace in ["1½×", "½×", "2×", "1×"] {
+    tab.click(pace)
+    expect look(tab) == wall and amounts(tab, ".totals dd") == ink and tab.is_visible("Melt")
+  }
+
+  expect clock(tab) == "12.4 of 25.5 s"
+}
+
+test "a melt that's playing goes on from where it is, at the new pace" {
+  tab = open_tab("/?say=-")
+  tab.set_frame_rate(10)
+  wait(3s)
+  ink = amounts(tab, ".totals dd")
+  tab.click("½×")
+  expect ink[1] > 0 and amounts(tab, ".totals dd") == ink and tab.is_visible("Pause")
+  before = elapsed(tab)
+  wait(2s)
+  expect elapsed(tab).is_near(before + 2.0, 0.11)
+}
+
+test "fourteen words in one beat keep to the clock, even at a frame a second" {
+  set_time_limit(3m)
+  tab = open_tab("/?say={fourteen.replace(" ", "+")}&beats=14")
+  tab.set_frame_rate(1)
+  wait(2s)
+  before = elapsed(tab)
+  wait(4s)
+  expect elapsed(tab).is_near(before + 4.0, 0.11)
 }

@@ -61,3 +61,82 @@ pub fn amounts(tab: BrowserTab, selector: Str) -> List<Int> {
 pub fn drawn(tab: BrowserTab, selector: Str, attribute: Str = "d") -> List<F64> {
   numbers_in(tab.attribute(css(selector), attribute) else panic("no such attribute"))
 }
+
+pub fn ink_at_end(tab: BrowserTab) -> List<Int> {
+  scrub_to_end(tab)
+  amounts(tab, ".totals dd")
+}
+
+// Each reading, followed by its hold if it has one.
+pub fn script(tab: BrowserTab) -> List<Text> {
+  readings(tab).map(reading => {
+    chooser = "Hold “{reading}”"
+    hold = if tab.is_visible(chooser) { tab.value(chooser) } else { "0" }
+    if hold == "0" { reading } else { "{reading} ({hold})" }
+  })
+}
+
+// The paths of the wall's stalks, hollows and puddles, one from each mushroom.
+pub fn look(tab: BrowserTab) -> List<Text> {
+  var paths = List<Text>()
+  for layer in ["stalks", "hollows", "puddles"] {
+    for letter in 1..=tab.count(css("#wall .{layer} > g")) {
+      family = "#wall .{layer} > g:nth-child({letter})"
+      for member in 1..=tab.count(css("{family} > g")) {
+        first = css("{family} > g:nth-child({member}) > :first-child")
+        paths.push(tab.attribute(first, "d") else panic("a path"))
+      }
+    }
+  }
+
+  paths
+}
+
+pub fn move_by_keys(tab: BrowserTab, handle: Str, keys: [Str]) {
+  tab.press_in(handle, "space")
+  for key in keys { tab.press(key) }
+  tab.press("space")
+  expect tab.is_focused(handle)
+}
+
+// The word that stands at this place in the row. Beats and their members are counted from 1.
+pub fn word(beat: Int, member: Int) -> Text {
+  css(".patches li:nth-child({beat}) .member:nth-child({member}) .word")
+}
+
+// The letters whose corners are inside the mark, counted from 0.
+pub fn marked_letters(tab: BrowserTab) -> List<Int> {
+  if tab.count(css("#wall .plot")) == 0 { return [] }
+  corners = drawn(tab, "#wall .plot")
+  letters = List.filled_by(tab.count(css("#wall .caps > g")), i => i)
+  letters.filter(i => {
+    at = drawn(tab, "#wall .caps > g:nth-child({i + 1})", "transform")
+    corners.chunks(8).any(box => box[0] < at[0] < box[4] and box[1] < at[1] < box[5])
+  })
+}
+
+// The rest of this file has the designs that several subjects are tried on.
+
+pub const unstaged_link = "/?say=I+never+said+I+love+you&order=3-4-5-0-2-1"
+pub const held_link = "{unstaged_link}&beats=3-2-1&holds=2-3-0"
+
+pub const held_script: List<Text> = [
+  "I love you (2)",
+  "I said I love you (3)",
+  "I never said I love you",
+]
+
+pub fn open_joined() -> BrowserTab {
+  tab = open_tab(unstaged_link)
+  for seam in ["Join I and love", "Join love and you", "Join I and said"] { tab.click(seam) }
+  tab
+}
+
+pub fn open_held() -> BrowserTab {
+  tab = open_joined()
+  tab.type("Hold “I love you”", "Hold 2 s")
+  tab.type("Hold “I said I love you”", "Hold 3 s")
+  tab
+}
+
+pub const fourteen = "I do not think that I will ever be able to stop loving you"

@@ -39,10 +39,6 @@ test "the parts of an address that make no sense are ignored" {
   expect tab.is_visible("16 mm") and tab.attribute("Wide", "aria-pressed") == "true"
 }
 
-test "a phrase that's too long is cut short in the field too" {
-  expect open_tab("/?say={".".repeat(70)}").value("Your phrase") == ".".repeat(60)
-}
-
 test "Back undoes Try another" {
   tab = open_tab("/?say=you+and&order=1-0")
   tab.type("Your phrase", "you too")

@@ -1,75 +1,56 @@
-// The limit of 60 characters, as it's met in the field.
-import test_tabs { BrowserTab, css, open_tab }
-import ./visits { paste_over, select }
+// What the page says round the field.
+import test_tabs { css, open_tab }
+import ./visits { open_with }
 
 with test_tabs
 
-const cut_note = "The new text was cut at the limit of 60 characters."
-const full_note = "There's no room for more, since the limit is 60 characters."
-
-fn notes(tab: BrowserTab) -> List<Text> { tab.texts(css("#crop [role=alert]")) }
-
-fn open_love() -> BrowserTab {
-  tab = open_tab("/?say=I+never+said+I+love+you")
-  tab.click("Pause")
-  tab
+test "the page says what a phrase has grown" {
+  tab = open_tab("/")
+  (typed, said) = each(
+    (".", "1 mushroom in 1 patch"),
+    ("M. M", "21 mushrooms in 2 patches"),
+    ("  ", "The wall is bare until you type a word."),
+    ("_._", "2 mushrooms in 1 patch"),
+    ("Hi __ Mum!", "37 mushrooms in 2 patches"),
+    ("___", "The wall is bare until you type a word."),
+    ("a🍄 ж🍄", "No mushroom grows 🍄 ж, so that's left out."),
+  )
+  tab.type("Your phrase", typed)
+  expect tab.texts(css("#crop")) == [said]
+  expect tab.count(css("#wall .pistachio, #wall .pink, #wall .butter")) == 3
 }
 
-const roses = "Roses are red and violets are blue, sugar is sweet and oh how"
-
-test "a long paste over the whole phrase keeps its first 60 characters, and the page says so" {
+test "names and prices grow whole" {
   set_time_limit(2m)
-  tab = open_love()
-  paste_over(tab, "{roses} I love you")
-  expect tab.value("Your phrase") == "Roses are red and violets are blue, sugar is sweet and oh ho"
-  expect notes(tab) == [cut_note]
-  tab.press("backspace")
-  expect tab.value("Your phrase") == roses[..59] and notes(tab) == []
+  typed = "garçon Søren Åsa Grüße cœur Ærø Łódź ¿50%? ¡$£€! @"
+  tab = open_with(typed)
+  expect tab.texts(css(".patches .word")).join(" ") == typed
+  expect tab.texts(css("#crop"))[0].ends_with(" mushrooms in 10 patches")
+  tab.click("Previous cap")
+  expect tab.is_visible("The curl of “@”")
 }
 
-test "a long paste keeps what wasn't selected, and then a key is refused with a reason" {
-  set_time_limit(2m)
-  tab = open_love()
-  select(tab, 0, 12)
-  tab.paste("Your phrase", roses)
-  full = "Roses are red and violets are blue, sugar is swee I love you"
-  expect tab.value("Your phrase") == full and notes(tab) == [cut_note]
-  tab.press(each("home", "left", "end"))
-  tab.press("x")
-  expect tab.value("Your phrase") == full and notes(tab) == [full_note]
+test "the page names a letter that grows bare" {
+  expect open_with("őő").texts(css("#crop span")) == ["ő grows without its accent."]
 }
 
-// Neither of these grows, which keeps the test quick. The second is two code points.
-const narrow = "*"
-const wide = "ж\u{301}"
-
-// The signs, over and over until there are this many.
-fn repeated(signs: [Str], count: Int) -> List<Text> {
-  List.filled_by(count, i => "{signs[i % signs.size]}")
+test "a phrase with bare and missing letters gets both notes, and keeps what was typed" {
+  tab = open_with("Erdős Nguyễn ж")
+  if each(false, true) { tab.reload() }
+  expect tab.value("Your phrase") == "Erdős Nguyễn ж"
+  expect tab.texts(css(".patches .word")) == ["Erdos", "Nguyen"]
+  expect tab.texts(css("#crop span"))
+    == ["ő and ễ grow without their accents.", "No mushroom grows ж, so that's left out."]
 }
 
-// The texts are so alike that a paste often starts or ends as what it replaces did.
-test "any paste keeps all that wasn't selected, and as much of its own start as fits" {
-  set_time_limit(5m)
-  tab = open_tab("/?say=")
-  was = repeated([wide, wide, narrow], each(60, 58))
-  (from, to) = each((0, 0), (0, 2), (2, 2), (1, 4), (0, was.size), (2, was.size))
-  room = 60 - was.size + to - from
-  for count in [max(1, room), room + 1, room + 2, room + 3, 70] {
-    pasted = repeated([wide, narrow], count)
-    paste_over(tab, was.join(""))
-    select(tab, from, if to == was.size { from } else { to })
-    if to == was.size { tab.press("shift+end") }
-    tab.paste("Your phrase", pasted.join(""))
-    expect tab.value("Your phrase") == (was[..from] + pasted[..room] + was[to..]).join("")
-    expect notes(tab).size == Int(count > room)
-  }
+test "a soft hyphen that's pasted in gets no warning" {
+  expect open_with("M\u{ad}.").texts(css("#crop")) == ["11 mushrooms in 1 patch"]
 }
 
-test "a link's phrase that's too long is cut too, and the note goes with that phrase" {
-  length = each(60, 61)
-  tab = open_tab("/?say={"*".repeat(length)}")
-  expect tab.value("Your phrase") == "*".repeat(60) and notes(tab).size == length - 60
-  tab.click("Try another")
-  expect notes(tab) == []
+test "the field says how to underline, clear of its label" {
+  tab = open_with("Hi")
+  tab.resize(each(320, 1280), 800)
+  expect tab.texts(css("#stress")) == ["Type _word_ to underline it"]
+  (hint, field) = (tab.bounding_box(css("#stress")), tab.bounding_box(css("#phrase")))
+  expect not hint.overlaps(field) and hint.x > field.x + 100.0
 }

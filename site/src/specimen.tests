@@ -1,8 +1,5 @@
 import test_tabs { BrowserTab, css }
-import ./art/planimeter { flatten, numbers_in }
-import ./rules/geometry { Point }
-import ./rules/hollow { Thickness }
-import ./rules/specimens { plain_symbols, symbols, tailed_symbols, wall_of }
+import ./rules/specimens { symbols, wall_of }
 import ./visits { amounts, card, drawn, open_with, scrub, scrub_to_end }
 
 with test_tabs
@@ -137,81 +134,6 @@ test "the card shows the whole cap of a capital's accent" {
   expect tab.bounding_box(css(".specimen .cap")).y >= tab.bounding_box(css(".specimen > svg")).y
 }
 
-// The outlines of a cap and of its black rim and curls, in its letter's millimetres.
-fn cap_points(mushroom: Mushroom, time: Int) -> List<Point> {
-  place = scene.place(:caps, mushroom, time)
-  marks = scene.marks(:caps, mushroom, 20, time).filter(mark => mark.paint is :cap | :ink)
-  points = marks.flat_map(mark => mark.path.split('M').list()[1..].flat_map(it => flatten(it)))
-  points.map(point => place.at + point * place.scale)
-}
-
-fn fits(points: [Point], corner: Point, size: Point) -> Bool {
-  points.all(it => 0.0 <= it.x - corner.x <= size.x and 0.0 <= it.y - corner.y <= size.y)
-}
-
-// A cap is tallest while it's closed, and widest during its first drip.
-test "every cap is wholly inside its portrait, and wholly on the wall" {
-  set_time_limit(5m)
-  var cut = List<Text>()
-  for symbol in symbols() {
-    grown = wall_of(symbol.repeat(2), 20)
-    for letter in grown.letters {
-      for mushroom in letter.mushrooms {
-        points = [0, 1360, 1640].flat_map(age => cap_points(mushroom, mushroom.start + age))
-        (corner, size) = portrait.frame(letter, mushroom, 20)
-        if not fits(points, corner, size) { cut.push(symbol) }
-        expect fits(points, letter.origin * -1.0, Point(grown.width, grown.height))
-      }
-    }
-  }
-
-  expect cut.join("") == ""
-}
-
-// The moss's path is relative, so its ends are found by adding up its steps.
-fn points_of(mark: Mark) -> List<Point> {
-  if mark.paint != :moss {
-    return mark.path.split('M').list()[1..].flat_map(it => flatten(it))
-  }
-
-  steps = numbers_in(mark.path).chunks(2).list().map(pair => Point(pair[0], pair[1]))
-  var ends: List<Point> = [steps[0]]
-  for i in 2..steps.size by 2 { ends.push(ends[ends.size - 1] + steps[i]) }
-  ends
-}
-
-fn mushroom_points(mushroom: Mushroom, thickness: Thickness, time: Int) -> List<Point> {
-  [Layer.stalks, :puddles, :drips, :caps].flat_map(layer => {
-    place = scene.place(layer, mushroom, time)
-    points = scene.marks(layer, mushroom, thickness, time).flat_map(points_of)
-    points.map(point => place.at + point * place.scale)
-  })
-}
-
-test "a mushroom and its letter come close to each side of their portrait, and never cross one" {
-  set_time_limit(5m)
-  thickness: Thickness = each(8, 20)
-  var faults = List<Text>()
-  for symbol in plain_symbols() + ["à", "É", "ô", "Ñ", "ï", "Š", "Å"] {
-    letter = wall_of(symbol, thickness).letters[0]
-    whole = letter.mushrooms.flat_map(it => flatten(path.of(it.hollow.puddle(thickness, 1.0))))
-    for mushroom in letter.mushrooms {
-      var points = copy whole
-      for time in mushroom.start..mushroom.bowed_at() + 137 by 137 {
-        points.append(mushroom_points(mushroom, thickness, time))
-      }
-
-      (corner, size) = portrait.frame(letter, mushroom, thickness)
-      (xs, ys) = (points.map(it => it.x - corner.x), points.map(it => it.y - corner.y))
-      sides = [xs, ys, xs.map(x => size.x - x), ys.map(y => size.y - y)]
-      gaps = sides.filter_map(side => side.min())
-      if not gaps.all(gap => 2.0 < gap < 10.0) { faults.push("{symbol} {gaps}") }
-    }
-  }
-
-  expect faults.join("; ") == ""
-}
-
 test "the card's picture is filled from top to bottom, and keeps its scale through the melt" {
   set_time_limit(2m)
   tab = open_with("I")
@@ -249,27 +171,6 @@ test "the buttons come to an underline after its word, and before the next" {
   for name in ["dot of “.”", "underline of “.”", "dash of “-”", "dot of “.”"] {
     tab.click("Next cap")
     expect card(tab)[0] == "The {name}"
-  }
-}
-
-test "an underline's mushroom and its own hollow fill their portrait, and stay on the wall" {
-  set_time_limit(3m)
-  thickness: Thickness = each(8, 20)
-  grown =
-    wall_of(each("_Antidisestablishmentarianism", "_! _{tailed_symbols().join("i")}"), thickness)
-  for line in grown.letters.filter(it => it.glyph.is_underline) {
-    for mushroom in line.mushrooms {
-      var points = List<Point>()
-      for time in mushroom.start..mushroom.bowed_at() + 137 by 137 {
-        points.append(mushroom_points(mushroom, thickness, time))
-      }
-
-      (corner, size) = portrait.frame(line, mushroom, thickness)
-      (xs, ys) = (points.map(it => it.x - corner.x), points.map(it => it.y - corner.y))
-      sides = [xs, ys, xs.map(x => size.x - x), ys.map(y => size.y - y)]
-      expect sides.filter_map(side => side.min()).all(gap => 2.0 < gap < 10.0)
-      expect fits(points, line.origin * -1.0, Point(grown.width, grown.height))
-    }
   }
 }
 

@@ -1,6 +1,5 @@
 import test_tabs { css }
-import ./art/planimeter { numbers_in }
-import ./visits { open_held, open_with, scrub, scrub_to_end }
+import ./visits { loop_seconds, open_held, open_with, scrub, scrub_to_end }
 
 with test_tabs
 
@@ -29,7 +28,5 @@ test "the poster's loop has the beats, holds and pace, and four real seconds of 
   (pace, seconds) = each(("1×", "29.5"), ("2×", "19.9"))
   tab.click(pace)
   tab.click("Save the poster")
-  svg = tab.downloads()[0].text()
-  loop_ms = numbers_in((svg.cut_text("melt.end' dur='").1 else "").cut('m').0)[0]
-  expect (loop_ms / 1000.0).to_fixed(1) == seconds
+  expect loop_seconds(tab.downloads()[0].text()) == seconds
 }

@@ -1,5 +1,5 @@
 import test_tabs { BrowserTab, css, open_blank_tab, open_tab, wait }
-import ./visits { amounts, card, drawn, elapsed, length, open_with, scrub }
+import ./visits { amounts, card, clock, drawn, elapsed, length, open_with, scrub }
 
 with test_tabs
 
@@ -62,6 +62,38 @@ test "the card stays on a word's underline when the wall changes shape" {
 
   tab.click("Let go")
   expect card(tab)[0] == "Touch any cap"
+}
+
+test "an underline's card keeps its part and its moment as the lettering thickens" {
+  set_time_limit(3m)
+  tab = open_with("_happy_")
+  expect tab.is_visible("35 mushrooms in 1 patch") and amounts(tab, ".totals dd") == [91_256, 0]
+  tab.click("Previous cap")
+  scrub(tab, 4000)
+  expect card(tab) == ["The underline of “happy”", "Part 6 of 6"]
+  expect amounts(tab, ".measures dd") == [3626, 3626 - 1208, 1208]
+  expect tab.texts(css(".landed")) == ["2 of 6 drips landed"]
+  tab.type("Thickness", "20")
+  for shape in ["Wide", "Tall"] {
+    tab.click(shape)
+    expect card(tab) == ["The underline of “happy”", "Part 6 of 6"]
+    expect amounts(tab, ".measures dd") == [4782, 4782 - 1595, 1595]
+    expect clock(tab) == "4.0 of 7.8 s"
+  }
+}
+
+test "on an underline that's broken differently, the card shows the part that's as far along" {
+  set_time_limit(3m)
+  tab = open_tab("/?say=_CONGRATULATIONS_&wall=tall")
+  scrub(tab, 0)
+  tab.click("Previous cap")
+  expect tab.is_visible("132 mushrooms in 1 patch") and amounts(tab, ".totals dd") == [329_267, 0]
+  expect card(tab)[1] == "Part 7 of 7"
+  tab.click("Wide")
+  expect tab.is_visible("132 mushrooms in 1 patch") and amounts(tab, ".totals dd") == [330_319, 0]
+  expect card(tab)[1] == "Part 35 of 35"
+  for control in ["Previous cap", "Tall"] { tab.click(control) }
+  expect card(tab)[1] == "Part 6 of 7"
 }
 
 // The dashes have a line of their own on the tall wall, whose underline outlasts them.

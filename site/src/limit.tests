@@ -92,3 +92,19 @@ test "a link's phrase that's too long is cut too, and the note goes with that ph
   tab.click("Try another")
   expect notes(tab) == []
 }
+
+test "the note on a cut comes before the others, and outlasts all but an edit or a reload" {
+  set_time_limit(5m)
+  tab = open_tab("/?say=")
+  kept = "Dear Erdős 🍄 many happy returns of the day from all of us at"
+  tab.paste("Your phrase", "{kept} number nine")
+  others: List<Text> = ["ő grows without its accent.", "No mushroom grows 🍄, so that's left out."]
+  expect tab.value("Your phrase") == kept and tab.texts(css("#crop span")) == [cut_note] + others
+  for control in ["Tall", "2×", "Join Dear and Erdos"] {
+    tab.click(control)
+    expect tab.texts(css("#crop span")) == [cut_note] + others
+  }
+
+  tab.reload()
+  expect tab.texts(css("#crop span")) == others
+}

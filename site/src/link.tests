@@ -1,5 +1,8 @@
 import test_tabs { BrowserTab, css, open_tab, wait }
-import ./visits { held_script, length, move_by_keys, open_held, readings, script, unstaged_link }
+import ./visits {
+  amounts, elapsed, held_script, length, loop_seconds, move_by_keys, open_held, readings, script,
+  unstaged_link,
+}
 
 with test_tabs
 
@@ -162,4 +165,19 @@ test "a part of a link that makes no sense is ignored, and the others are kept" 
   )
   tab = open_tab("/?say=a+b+c&{query}")
   expect script(tab) == expected and tab.attribute("1×", "aria-pressed") == "true"
+}
+
+test "a link with every part opens that very melt, and saves it as a poster" {
+  set_time_limit(3m)
+  tab = open_tab(
+    "/?say=Søren,+_thank_+you!&order=1-2-0&beats=2-1&holds=3-0&pace=1.5&thickness=12&wall=tall"
+  )
+  expect tab.is_visible("82 mushrooms in 3 patches") and length(tab) == 13.0
+  tab.click(css(".readings li:first-child button"))
+  expect readings(tab)[0] == "thank you!" and elapsed(tab) == 5.6
+  expect amounts(tab, ".totals dd") == [52_991, 99_597]
+  tab.click("Save the poster")
+  poster = tab.downloads()[0]
+  expect poster.name == "ink-caps-soren-thank-you.svg" and loop_seconds(poster.text()) == "17.0"
+  expect poster.text().contains("<title>Søren, thank you!</title>")
 }

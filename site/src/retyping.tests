@@ -125,3 +125,33 @@ test "in a phrase that ripens as written, a word that's typed inside a beat join
   expect script(tab)
     == ["Happy 40th birthday (2)", "Happy 40th birthday dear", "Happy 40th birthday dear Mum"]
 }
+
+test "Undo brings a sample's staging back after a paste" {
+  set_time_limit(3m)
+  tab = open_sample(1)
+  paste_over(tab, "Happy birthday Mum")
+  expect script(tab) == ["Happy", "Happy birthday", "Happy birthday Mum"] and length(tab) == 19.2
+  tab.press("ctrl+z")
+  expect script(tab) == ["Make plans. (2)", "Make small plans. (2)", "Make no small plans."]
+  expect tab.value("Your phrase") == "Make no small plans." and length(tab) == 24.5
+}
+
+test "a word that's being typed counts as it's spelled, and a finished one can be respelled" {
+  set_time_limit(3m)
+  tab = open_sample(1)
+  tab.type("Your phrase", "Make no")
+  expect script(tab) == ["Make (2)", "Make no"] and length(tab) == 15.9
+  tab.press("t")
+  expect script(tab) == ["Make", "Make not"] and length(tab) == 12.8
+  tab.press("backspace")
+  expect script(tab) == ["Make (2)", "Make no"]
+  for key in ["space", "backspace", "t"] { tab.press(key) }
+  expect script(tab) == ["Make (2)", "Make not"] and length(tab) == 15.9
+}
+
+test "a word that's typed through one chosen word to another has the second's place and hold" {
+  set_time_limit(3m)
+  tab = open_tab("/?say=no+not+now+never&order=1-2-0-3&holds=1-2-3-0")
+  if each(true, false) { tab.type("Your phrase", "now not") } else { paste_over(tab, "now not") }
+  expect script(tab) == ["not (1)", "now not"] and length(tab) == 14.6
+}

@@ -62,6 +62,12 @@ pub fn drawn(tab: BrowserTab, selector: Str, attribute: Str = "d") -> List<F64> 
   numbers_in(tab.attribute(css(selector), attribute) else panic("no such attribute"))
 }
 
+// How long a saved poster takes to go round once, to a tenth of a second.
+pub fn loop_seconds(svg: Str) -> Text {
+  loop_ms = numbers_in((svg.cut_text("melt.end' dur='").1 else "").cut('m').0)[0]
+  (loop_ms / 1000.0).to_fixed(1)
+}
+
 pub fn ink_at_end(tab: BrowserTab) -> List<Int> {
   scrub_to_end(tab)
   amounts(tab, ".totals dd")

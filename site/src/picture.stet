@@ -10,7 +10,7 @@ import ./rules/hollow { Thickness }
 import ./rules/pick { Pick }
 import ./rules/wall { Letter, Mushroom }
 import ./studio
-import ./transport { microlitres }
+import ./units { microlitres }
 
 pub view Picture() {
   var closeness = Zoom()

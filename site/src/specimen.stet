@@ -7,7 +7,7 @@ import ./art/scene { Layer }
 import ./picture { Marks, Member }
 import ./rules/wall { Letter, Mushroom }
 import ./studio
-import ./transport { microlitres }
+import ./units { microlitres }
 
 pub view Specimen() {
   <section class="specimen" aria-label="The mushroom that you touched">

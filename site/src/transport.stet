@@ -2,6 +2,7 @@
 import icons { Icon }
 import ./rules/tempo { Pace, ticks_per_ms }
 import ./studio
+import ./units { microlitres, seconds }
 
 pub view Transport() {
   duration = studio.timing.length()
@@ -66,7 +67,3 @@ view Totals() {
     <div><dt>"In the puddles"</dt><dd>{microlitres(ledger.in_puddles)}</dd></div>
   </dl>
 }
-
-pub fn microlitres(ink: Int) -> Text { "{ink.with_commas()} µL" }
-
-fn seconds(ticks: Int) -> Text { (tempo.to_ms(ticks) / 1000.0).to_fixed(1) }

@@ -1,6 +1,9 @@
 import test_tabs { css, open_blank_tab, open_tab, wait }
 import ./art/planimeter { area_inside }
-import ./visits { amounts, clock, drawn, elapsed, fourteen, held_script, length, look, open_held, open_with, script, scrub }
+import ./visits {
+  amounts, clock, drawn, elapsed, fourteen, held_script, length, look, open_held, open_with, script,
+  scrub,
+}
 
 with test_tabs
 

@@ -149,7 +149,7 @@ test "a word that's being typed counts as it's spelled, and a finished one can b
   expect script(tab) == ["Make (2)", "Make not"] and length(tab) == 15.9
 }
 
-test "a word that's typed through one chosen word to another has the second's place and hold" {
+test "a word that's typed through one chosen word to another has the second's rank and hold" {
   set_time_limit(3m)
   tab = open_tab("/?say=no+not+now+never&order=1-2-0-3&holds=1-2-3-0")
   if each(true, false) { tab.type("Your phrase", "now not") } else { paste_over(tab, "now not") }

@@ -37,12 +37,12 @@ pub view Ripening() {
 // either.
 view Words(beat: Beat) {
   beats = studio.chosen.order.beats
-  turn = beats.find(beat) else return
+  index = beats.find(beat) else return
 
   <span class="beat glaze-{beat.patches[0] % 3}">
     for i, patch in beat.patches key patch {
       is_joined = i + 1 < beat.patches.size
-      next = if is_joined { beat.patches.get(i + 1) } else { beats.get(turn + 1)?.patches[0] }
+      next = if is_joined { beat.patches.get(i + 1) } else { beats.get(index + 1)?.patches[0] }
       <span class="member">
         <Word patch={patch}/>
         if next is some(neighbour) {
@@ -51,7 +51,7 @@ view Words(beat: Beat) {
             class.open={not is_joined}
             aria-label={seam_label(is_joined, word_of(patch), word_of(neighbour))}
             data-tip={if is_joined { "Part" } else { "Join" }}
-            on.click={if is_joined { studio.part(turn, i + 1) } else { studio.join(turn) }}
+            on.click={if is_joined { studio.part(index, i + 1) } else { studio.join(index) }}
           >
             <Icon name={if is_joined { icons.scissors } else { icons.link_2 }}/>
           </button>
@@ -110,18 +110,18 @@ view Readings() {
             }
           }
         </button>
-        if i + 1 < studio.grown.turns.size { <HoldChooser turn={i} hold={turn.beat.hold}/> }
+        if i + 1 < studio.grown.turns.size { <HoldChooser index={i} hold={turn.beat.hold}/> }
       </li>
     }
   </ol>
 }
 
-view HoldChooser(turn: Size, hold: Hold) {
+view HoldChooser(index: Size, hold: Hold) {
   <select
     class.held={hold > 0}
-    aria-label="Hold “{words_of(studio.chosen.reading(turn))}”"
+    aria-label="Hold “{words_of(studio.chosen.reading(index))}”"
     value={Int(hold)}
-    on.change={studio.hold(turn, Hold.of(value) else return)}
+    on.change={studio.hold(index, Hold.of(value) else return)}
   >
     for seconds in 0..=longest_hold {
       <option value={seconds}>

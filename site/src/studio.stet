@@ -117,18 +117,18 @@ pub fn move_beat(from: Size, to: Size) {
   scrub_to(0)
 }
 
-pub fn join(turn: Size) {
-  @chosen.join(turn)
+pub fn join(index: Size) {
+  @chosen.join(index)
   scrub_to(0)
 }
 
-pub fn part(turn: Size, count: Size) {
-  @chosen.part(turn, count)
+pub fn part(index: Size, count: Size) {
+  @chosen.part(index, count)
   scrub_to(0)
 }
 
-pub fn hold(turn: Size, seconds: Hold) {
-  @chosen.hold(turn, seconds)
+pub fn hold(index: Size, seconds: Hold) {
+  @chosen.hold(index, seconds)
   scrub_to(0)
 }
 

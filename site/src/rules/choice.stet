@@ -81,13 +81,13 @@ pub fn Choice.follow(edit self, text: Str, words: [Word]) -> Order {
 // For an edit that left every word as it was. To follow it would end a run of keys in one word.
 pub fn Choice.pass_over(edit self, text: Str) { @text = text }
 
-// Only in a phrase that ripens as written can a word be in a beat that isn't its turn's.
+// Only in a phrase that ripens as written can a word be in a beat that isn't its rank's.
 fn Choice.cue(self, seat: Seat) -> Cue {
   if @order.is_as_written() { return seat.sitter.cue }
   @order.cue(@order.patches.get(@rank(seat)) else return Cue {})
 }
 
-// Words that were added share the last turn.
+// Words that were added share the last rank.
 fn Choice.rank(self, seat: Seat) -> Int {
   claim if seat.sitter.patch is none { result == @order.patches.size }
 

@@ -14,7 +14,7 @@ pub type Design {
   pub format: Format = :wide,
   choice: Choice = Choice("", [], order.as_written(0)),
 }
-  // There's a turn for each word, however the phrase has been edited.
+  // There's a rank for each word, however the phrase has been edited.
   claim @order.patches.size == @phrase.words.size
   claim @choice.gives(@order.patches) and @choice.stages(@order)
   claim @choice.text == @text
@@ -36,7 +36,7 @@ pub fn Design.new(text: Str, patches: [Int] = [], beats: [Int] = [], holds: [Hol
 
   design.order.cut(beats)
   if holds.size == design.order.beats.size {
-    for turn, hold in holds { design.order.hold(turn, hold) }
+    for index, hold in holds { design.order.hold(index, hold) }
   }
 
   design.choice = Choice(design.text, design.phrase.words, design.order)
@@ -64,7 +64,7 @@ pub fn Design.write(edit self, text: Str) {
 
   claim if @is_new_phrase() { @order.is_unstaged() }
 
-  // Adding or removing underscores changes no word's turn, beat or hold.
+  // Adding or removing underscores changes no word's rank, beat or hold.
   claim if phrase.only_underlines(@text, old @text) returns is_only {
     if is_only {
       identical(@order, old @order) and @is_new_phrase() == old @is_new_phrase()
@@ -97,31 +97,31 @@ pub fn Design.move_beat(edit self, from: Size, to: Size) {
   @choice = Choice(@text, @phrase.words, @order)
 }
 
-pub fn Design.join(edit self, turn: Size) {
-  require turn + 1 < @order.beats.size
-  claim order.is_parted(old @order.beats, @order.beats, turn)
+pub fn Design.join(edit self, index: Size) {
+  require index + 1 < @order.beats.size
+  claim order.is_parted(old @order.beats, @order.beats, index)
   claim @has_its_choice()
 
-  @order.join(turn)
+  @order.join(index)
   @choice = Choice(@text, @phrase.words, @order)
 }
 
-pub fn Design.part(edit self, turn: Size, count: Size) {
-  require turn < @order.beats.size and 0 < count < @order.beats[turn].patches.size
-  claim order.is_parted(@order.beats, old @order.beats, turn)
-  claim @order.beats[turn].patches.size == count and @order.beats[turn].hold == 0
+pub fn Design.part(edit self, index: Size, count: Size) {
+  require index < @order.beats.size and 0 < count < @order.beats[index].patches.size
+  claim order.is_parted(@order.beats, old @order.beats, index)
+  claim @order.beats[index].patches.size == count and @order.beats[index].hold == 0
   claim @has_its_choice()
 
-  @order.part(turn, count)
+  @order.part(index, count)
   @choice = Choice(@text, @phrase.words, @order)
 }
 
-pub fn Design.hold(edit self, turn: Size, hold: Hold) {
-  require turn < @order.beats.size
-  claim order.is_held(old @order.beats, @order.beats, turn, hold)
+pub fn Design.hold(edit self, index: Size, hold: Hold) {
+  require index < @order.beats.size
+  claim order.is_held(old @order.beats, @order.beats, index, hold)
   claim @has_its_choice()
 
-  @order.hold(turn, hold)
+  @order.hold(index, hold)
   @choice = Choice(@text, @phrase.words, @order)
 }
 
@@ -129,8 +129,8 @@ pub fn Design.hold(edit self, turn: Size, hold: Hold) {
 pub fn Design.is_new_phrase(self) -> Bool { @choice.is_waiting() }
 
 // The patches that have melted when this beat ends, as they're written.
-pub fn Design.reading(self, turn: Size) -> List<Int> {
-  @order.beats[..=turn].flat_map(beat => beat.patches).sorted()
+pub fn Design.reading(self, index: Size) -> List<Int> {
+  @order.beats[..=index].flat_map(beat => beat.patches).sorted()
 }
 
 // The rest of this file defines the words that the claims use.

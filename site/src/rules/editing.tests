@@ -4,7 +4,7 @@ import ./typist { Eraser, after_pasting, love, paste, plans, ripening, rub_out, 
 
 // Adding, removing and respelling.
 
-test "a word that's typed before another ripens last, and a respelled one keeps its turn" {
+test "a word that's typed before another ripens last, and a respelled one keeps its rank" {
   var design = plans()
   type_at(edit design, 8, "more ")
   expect ripening(design) == "Make plans. small no more"
@@ -15,7 +15,7 @@ test "a word that's typed before another ripens last, and a respelled one keeps 
   expect ripening(design) == "Have plans. small no Make more"
 }
 
-test "a word that's rubbed out passes its turn to one that's typed in its place" {
+test "a word that's rubbed out passes its rank to one that's typed in its place" {
   var design = plans()
   (at, typed) = each((8, "big "), (7, " big"))
   rub_out(edit design, at, at + 6, each(Eraser.all))
@@ -24,7 +24,7 @@ test "a word that's rubbed out passes its turn to one that's typed in its place"
   expect ripening(design) == "Make plans. big no"
 }
 
-test "it doesn't pass its turn to a word that was there already, or that's typed elsewhere" {
+test "it doesn't pass its rank to a word that was there already, or that's typed elsewhere" {
   expect ripening(after_pasting(plans(), ["Make no more small plans.", "Make no more plans."]))
     == "Make plans. no more"
   expect ripening(after_pasting(plans(), [
@@ -113,7 +113,7 @@ test "words that are respelled one at a time remain, but not those that are repl
 
 // A word that's still being typed.
 
-test "a new word doesn't keep the turn of one that it only begins with" {
+test "a new word doesn't keep the rank of one that it only begins with" {
   var design = plans()
   design.write("Make small plans.")
   type_at(edit design, 17, " for now")
@@ -181,7 +181,7 @@ test "of several words that stood in a place, one is known by its spelling, or e
     == "Make plans. big no"
 }
 
-test "a chosen word has its own turn wherever it comes back" {
+test "a chosen word has its own rank wherever it comes back" {
   expect ripening(after_pasting(plans(), ["plans. small no Make"])) == "Make plans. small no"
   expect ripening(after_pasting(plans(), ["plans. Make no small", "ideas Make no small"]))
     == "Make ideas small no"
@@ -198,7 +198,7 @@ test "a chosen word counts even where it once stood as a spare twin" {
   expect not design.is_new_phrase()
 }
 
-test "a word that's joined up again has its turn, even if one part was once spelled like that" {
+test "a word that's joined up again has its rank, even if one part was once spelled like that" {
   var design = Design("I am here", patches: [0, 2, 1])
   for text in ["xxI I am here", "xxI  I am here", "xxI I am here", "xx I am here", "xxI am here"] {
     design.write(text)
@@ -227,7 +227,7 @@ test "a beat with no words left drops out, and comes back with its hold" {
   expect staging(design) == "I love you (2) | I said (3) | never"
 }
 
-test "a word passes on its beat with its turn" {
+test "a word passes on its beat with its rank" {
   var design = love()
   rub_out(edit design, 8, 13, each(Eraser.all))
   expect staging(design) == "I love you (2) | I (3) | never"
@@ -283,7 +283,7 @@ test "the words between two changes in one paste keep their beats" {
   expect staging(after_pasting(design, ["z a c b d e f g"])).ends_with(" | d e f (3) | g")
 }
 
-test "two words that come to share a turn aren't joined unless its beat had several" {
+test "two words that come to share a rank aren't joined unless its beat had several" {
   design = Design("a b c d", patches: each([0, 1, 2, 3], [3, 0, 1, 2]))
   expect staging(after_pasting(design, ["x b c d", "x c d", "x a c d"])).contains("x | a | c")
 }

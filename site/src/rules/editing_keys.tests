@@ -93,7 +93,7 @@ fn staged(words: [Spelling], is_backward: Bool) -> Design {
   patches = List.filled_by(words.size, i => if is_backward { words.size - 1 - i } else { i })
   var design = Design(spelled(words), patches: patches)
   if words.size > 1 { design.join(0) }
-  for turn in 0..design.order.beats.size { design.hold(turn, 2) }
+  for index in 0..design.order.beats.size { design.hold(index, 2) }
   design
 }
 

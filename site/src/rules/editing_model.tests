@@ -5,9 +5,9 @@ import ./order { Hold }
 import ./phrase
 import ./typist { Eraser, Small, paste, ripening, rub_out, staging, type_at }
 
-// A word's `turn` is none if it was added, and its `text` is empty if it has been rubbed out. Its
+// A word's `rank` is none if it was added, and its `text` is empty if it has been rubbed out. Its
 // `beat` is a place among the chosen beats.
-data Entry { text: Text, turn: Int?, beat: Int? = none, remains: Bool = true }
+data Entry { text: Text, rank: Int?, beat: Int? = none, remains: Bool = true }
 
 type Side = space_before | space_after
 
@@ -27,7 +27,7 @@ fn Model.new(design: Design) -> Model {
   beats = design.order.beats
   entries = List.filled_by(words.size, i => Entry {
     text: words[i].text,
-    turn: patches.find(i),
+    rank: patches.find(i),
     beat: beats.find_where(beat => beat.patches.has(i)),
   })
 
@@ -40,19 +40,19 @@ fn Model.words(self) -> List<Entry> { @entries.filter(it => it.text != "") }
 fn Model.text(self) -> Text { @words().map(it => it.text).join(" ") }
 
 fn Model.can_lose_a_word(self) -> Bool {
-  2 * (@words().count(it => it.turn is not none and it.remains) - 1) >= @chosen_count
+  2 * (@words().count(it => it.rank is not none and it.remains) - 1) >= @chosen_count
 }
 
 fn Model.ripening(self) -> Text {
   if @is_as_written { return @text() }
-  @words().sorted_by(it => it.turn else @chosen_count).map(it => it.text).join(" ")
+  @words().sorted_by(it => it.rank else @chosen_count).map(it => it.text).join(" ")
 }
 
 fn Model.staging(self) -> Text {
   words = if @is_as_written {
     @words()
   } else {
-    @words().sorted_by(it => it.turn else @chosen_count)
+    @words().sorted_by(it => it.rank else @chosen_count)
   }
 
   var text = ""
@@ -89,15 +89,15 @@ fn Model.find(self, at: Int) -> (Int, Int, Int) {
 fn Model.add(edit self, neighbour: Int, side: Side, text: Str) -> Bool {
   (step, place) = if side == :space_before { (1, neighbour + 1) } else { (-1, neighbour) }
   if @entries.get(neighbour + step)?.text != "" {
-    @entries.insert(place, Entry { text, turn: none, beat: @beat_round(place) })
+    @entries.insert(place, Entry { text, rank: none, beat: @beat_round(place) })
     return true
   }
 
   if @entries.get(neighbour + 2 * step)?.text == "" { return false }
 
-  // Nor does it say whether an added word, which has no turn, passes on its beat.
+  // Nor does it say whether an added word, which has no rank, passes on its beat.
   vacant = @entries[neighbour + step]
-  if vacant.turn is none and vacant.beat != @beat_round(neighbour + step) { return false }
+  if vacant.rank is none and vacant.beat != @beat_round(neighbour + step) { return false }
   @entries[neighbour + step].text = text
   true
 }
@@ -124,7 +124,7 @@ fn perform(change: Edit, fresh: Str, edit design: Design, edit model: Model) {
     }
     :remove(at, side, eraser) => {
       (i, start, end) = model.find(at)
-      if model.entries[i].turn is not none and not model.can_lose_a_word() { return }
+      if model.entries[i].rank is not none and not model.can_lose_a_word() { return }
       if end == design.text.size or (side == :space_before and start > 0) {
         rub_out(edit design, start - 1, end, eraser)
       } else {
@@ -181,14 +181,14 @@ fn perform(change: Edit, fresh: Str, edit design: Design, edit model: Model) {
       model = Model(design)
     }
     :join_or_part(at, hold) => {
-      turn = at % design.order.beats.size
-      if design.order.beats[turn].patches.size > 2 {
-        design.part(turn, 1)
-      } else if turn + 1 < design.order.beats.size {
-        design.join(turn)
+      index = at % design.order.beats.size
+      if design.order.beats[index].patches.size > 2 {
+        design.part(index, 1)
+      } else if index + 1 < design.order.beats.size {
+        design.join(index)
       }
 
-      design.hold(turn, hold)
+      design.hold(index, hold)
       model = Model(design)
     }
   }

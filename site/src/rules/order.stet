@@ -1,5 +1,6 @@
 // The order in which the patches ripen. A patch is one word, and is known by its place in the
-// phrase.
+// phrase. Its rank is its place in the order. A beat is known by its index among the beats, and its
+// turn is the span of time in which it melts.
 import ./cue { Cue }
 
 part proofs/order
@@ -18,10 +19,10 @@ pub type Order { pub readonly patches: List<Int>, pub readonly beats: List<Beat>
   claim @beats.flat_map(beat => beat.patches) == @patches
   claim every beat in @beats { beat.patches.size > 0 }
 
-// The patches take up all the turns, so there's no room for anything else.
+// The patches take up all the ranks, so there's no room for anything else.
 pub proof fn has_only_its_patches(order: Order) {
-  claim every turn, patch in order.patches {
-    0 <= patch < order.patches.size and order.patches.find(patch) == turn
+  claim every rank, patch in order.patches {
+    0 <= patch < order.patches.size and order.patches.find(patch) == rank
   }
 
   count = order.patches.size
@@ -73,7 +74,7 @@ pub fn Order.is_as_written(self) -> Bool {
   @patches == as_written(@patches.size).patches
 }
 
-// Gives the beat that has one turn another, and keeps the rest in their order.
+// Moves one beat, and keeps the rest in their order.
 pub fn Order.move(edit self, from: Size, to: Size) {
   require from < @beats.size and to < @beats.size
   claim @beats.size == old @beats.size and @beats[to] == (old @beats)[from]
@@ -86,59 +87,59 @@ pub fn Order.move(edit self, from: Size, to: Size) {
   @patches = @beats.flat_map(it => it.patches)
 }
 
-pub spec fn without(beats: [Beat], turn: Int) -> [Beat] {
-  require 0 <= turn < beats.size
+pub spec fn without(beats: [Beat], index: Int) -> [Beat] {
+  require 0 <= index < beats.size
 
-  beats[..turn] + beats[turn + 1..]
+  beats[..index] + beats[index + 1..]
 }
 
 // Makes one beat of this one and the next, with the next one's hold.
-pub fn Order.join(edit self, turn: Size) {
-  require turn + 1 < @beats.size
+pub fn Order.join(edit self, index: Size) {
+  require index + 1 < @beats.size
   claim @patches == old @patches
-  claim is_parted(old @beats, @beats, turn)
+  claim is_parted(old @beats, @beats, index)
 
-  later = @beats.remove(turn + 1)
-  @beats[turn].patches.extend(later.patches)
-  @beats[turn].hold = later.hold
-  proof parting_keeps_the_patches(old @beats, @beats, turn)
+  later = @beats.remove(index + 1)
+  @beats[index].patches.extend(later.patches)
+  @beats[index].hold = later.hold
+  proof parting_keeps_the_patches(old @beats, @beats, index)
 }
 
 // Makes a beat of the first `count` patches of this one. The rest keep the hold.
-pub fn Order.part(edit self, turn: Size, count: Size) {
-  require turn < @beats.size and 0 < count < @beats[turn].patches.size
+pub fn Order.part(edit self, index: Size, count: Size) {
+  require index < @beats.size and 0 < count < @beats[index].patches.size
   claim @patches == old @patches
-  claim is_parted(@beats, old @beats, turn) and @beats[turn].patches.size == count
-  claim @beats[turn].hold == 0
+  claim is_parted(@beats, old @beats, index) and @beats[index].patches.size == count
+  claim @beats[index].hold == 0
 
-  earlier = Beat { patches: @beats[turn].patches[..count] }
-  @beats[turn].patches.remove_range(0, count)
-  @beats.insert(turn, earlier)
+  earlier = Beat { patches: @beats[index].patches[..count] }
+  @beats[index].patches.remove_range(0, count)
+  @beats.insert(index, earlier)
 }
 
-pub fn Order.hold(edit self, turn: Size, hold: Hold) {
-  require turn < @beats.size
-  claim @patches == old @patches and is_held(old @beats, @beats, turn, hold)
+pub fn Order.hold(edit self, index: Size, hold: Hold) {
+  require index < @beats.size
+  claim @patches == old @patches and is_held(old @beats, @beats, index, hold)
 
-  @beats[turn].hold = hold
+  @beats[index].hold = hold
 }
 
 // Whether `after` is `before` with this hold on one beat.
-pub spec fn is_held(before: [Beat], after: [Beat], turn: Int, hold: Hold) -> Bool {
+pub spec fn is_held(before: [Beat], after: [Beat], index: Int, hold: Hold) -> Bool {
   after.size == before.size and every i, beat in after {
     beat.patches == before[i].patches
-      and beat.hold == (if i == turn { hold } else { before[i].hold })
+      and beat.hold == (if i == index { hold } else { before[i].hold })
   }
 }
 
 // Whether `parted` is `joined` with one beat cut in two.
-pub spec fn is_parted(parted: [Beat], joined: [Beat], turn: Int) -> Bool {
-  0 <= turn < joined.size
+pub spec fn is_parted(parted: [Beat], joined: [Beat], index: Int) -> Bool {
+  0 <= index < joined.size
     and parted.size == joined.size + 1
-    and parted[..turn] == joined[..turn]
-    and parted[turn].patches + parted[turn + 1].patches == joined[turn].patches
-    and parted[turn + 1].hold == joined[turn].hold
-    and parted[turn + 2..] == joined[turn + 1..]
+    and parted[..index] == joined[..index]
+    and parted[index].patches + parted[index + 1].patches == joined[index].patches
+    and parted[index + 1].hold == joined[index].hold
+    and parted[index + 2..] == joined[index + 1..]
 }
 
 // Cuts the patches into beats of these sizes, unless they don't fit.
@@ -162,8 +163,8 @@ pub fn Order.cut(edit self, sizes: [Int]) {
 
 // A patch's beat and hold, in the form that lasts through edits.
 pub fn Order.cue(self, patch: Int) -> Cue {
-  turn = @beats.find_where(beat => beat.patches.has(patch)) else return Cue {}
-  Cue { beat: if @beats[turn].patches.size > 1 { turn } else { none }, hold: @beats[turn].hold }
+  index = @beats.find_where(beat => beat.patches.has(patch)) else return Cue {}
+  Cue { beat: if @beats[index].patches.size > 1 { index } else { none }, hold: @beats[index].hold }
 }
 
 // Makes the beats afresh from each patch's cue.
@@ -175,17 +176,17 @@ pub fn Order.group(edit self, cues: [Cue]) {
   proof has_only_its_patches(self)
   var beats = List<Beat>()
   spec row = @patches.map(patch => cues[patch])
-  for turn, patch in @patches {
+  for rank, patch in @patches {
     invariant if cue.is_unbroken(row) { is_grouped(beats, cues) }
 
     spec before = beats
-    if turn > 0 and cues[@patches[turn - 1]].joins(cues[patch]) {
+    if rank > 0 and cues[@patches[rank - 1]].joins(cues[patch]) {
       beats[beats.size - 1].patches.push(patch)
     } else {
       beats.push(Beat { patches: [patch], hold: cues[patch].hold })
     }
 
-    proof groups_one_more(before, beats, @patches, turn, cues)
+    proof groups_one_more(before, beats, @patches, rank, cues)
   }
 
   @beats = beats

@@ -15,7 +15,7 @@ fn patches_by_beat(order: Order) -> List<List<Int>> { order.beats.map(beat => be
 
 test "neighbours are joined and parted, and a beat moves whole" {
   var order = as_written(5)
-  for turn in [1, 2, 1] { order.join(turn) }
+  for index in [1, 2, 1] { order.join(index) }
   expect patches_by_beat(order) == [[0], [1, 2, 3, 4]]
   order.part(1, 3)
   order.move(1, 0)

@@ -5,7 +5,7 @@ pub data Fit {
   stayed: Int = 0,    // The word was in this seat before the edit.
   recalled: Int = 0,  // It has been in this seat at some time.
   recency: Int = 0,   // When the seat was left.
-  chosen: Int = 0,    // The seat has a turn to pass on.
+  chosen: Int = 0,    // The seat has a rank to pass on.
 }
 
 Fit is Ordered

@@ -1,6 +1,6 @@
 // Follows each word of a phrase from one edit to the next. A word has a seat, which it keeps when
 // it's respelled, and leaves vacant when it's rubbed out. Here a patch is a place in the first
-// phrase, and stands for that word's turn. A word that was added has none.
+// phrase, and stands for that word's rank. A word that was added has none.
 import ./cue { Cue }
 import ./pairing { Fit }
 
@@ -65,7 +65,7 @@ pub fn Seating.replace(edit self, from: Size, to: Size, typed: [Text]) {
   was = @seats[from..to].map(seat => seat.sitter.text)
   carries_on = @carries_on(from, to)
 
-  // An added word has no turn to wait for, so its seat only stays while it may be being retyped, or
+  // An added word has no rank to wait for, so its seat only stays while it may be being retyped, or
   // while the whole phrase is away.
   if not carries_on and not @seats.is_empty() {
     for edit gap in @gaps {
@@ -230,8 +230,8 @@ fn Seating.seat_in(
   (seats, gaps + [vacant[passed..]])
 }
 
-// A word of the first phrase that turns up in a strange seat has its own turn, and not another's.
-// But if that turn has been passed on, and the seat has none, it's just an added word.
+// A word of the first phrase that turns up in a strange seat has its own rank, and not another's.
+// But if that rank has been passed on, and the seat has none, it's just an added word.
 fn Seating.welcome_back(self, edit seats: List<Seat>, others: [Seat]) {
   var known =
     (others + seats.filter(it => it.recall(it.sitter.text) is not none)).map(it => it.sitter)

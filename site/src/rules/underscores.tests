@@ -1,4 +1,4 @@
-// Adding or removing underscores changes no word's turn, beat or hold.
+// Adding or removing underscores changes no word's rank, beat or hold.
 import ./design { Design }
 import ./typist { Key, after_pasting, love, plans, press, rub_out, staging, type_at }
 
@@ -6,7 +6,7 @@ fn underlined(design: Design) -> List<Text> {
   design.phrase.underlined.map(patch => design.phrase.words[patch].text)
 }
 
-test "one paste can underline any of the words, and each keeps its turn, beat and hold" {
+test "one paste can underline any of the words, and each keeps its rank, beat and hold" {
   var design = love()
   design.write("_I_ never _said I_ love y_ou")
   expect underlined(design) == ["I", "said", "I", "you"] and design.order == love().order

@@ -18,8 +18,8 @@ test "the ink starts in the caps, and ends in the puddles" {
 
 test "when a turn ends, its patch has melted and the later ones haven't begun" {
   wall = grow(Design("one, two three", patches: [2, 0, 1]))
-  (turn, melted) = each((0, "three"), (1, "one,three"), (2, "one,twothree"))
-  time = wall.turns[turn].end
+  (index, melted) = each((0, "three"), (1, "one,three"), (2, "one,twothree"))
+  time = wall.turns[index].end
   done = wall.letters.filter(letter => letter.mushrooms.all(it => it.in_cap(time) == 0))
   begun = wall.letters.filter(letter => letter.mushrooms.any(it => it.start < time))
   expect done.map(letter => letter.glyph.text).join("") == melted
@@ -34,7 +34,7 @@ fn starts(wall: Wall, patch: Int, from: Int) -> List<Int> {
 test "a beat's words start together, and each melts as it does alone" {
   var design = Design("I never said I love you", patches: [3, 4, 5, 0, 2, 1])
   alone = grow(design)
-  for turn in [0, 0, 1] { design.join(turn) }
+  for index in [0, 0, 1] { design.join(index) }
   joined = grow(design)
   expect joined.turns.map(turn => (turn.start + 50) / 100) == [12, 66, 118]
   for turn in joined.turns {

@@ -1,7 +1,7 @@
 // Why an edit leaves no word between two words of another beat.
 part of choice
 
-// In a chosen order, a word that ripens between two others has a turn between theirs.
+// In a chosen order, a word that ripens between two others has a rank between theirs.
 proof fn ripens_unbroken(choice: Choice, patches: [Int]) {
   require not choice.is_waiting() and choice.gives(patches)
 

@@ -1,36 +1,38 @@
 // Why beats and cues say the same thing.
 part of order
 
-spec fn in_turn(beats: [Beat]) -> [Int] { beats.flat_map(beat => beat.patches) }
+spec fn in_order(beats: [Beat]) -> [Int] { beats.flat_map(beat => beat.patches) }
 
-proof fn cut_round(beats: [Beat], turn: Int) {
-  require 0 <= turn < beats.size
-  claim in_turn(beats) == in_turn(beats[..turn]) + beats[turn].patches + in_turn(beats[turn + 1..])
+proof fn cut_round(beats: [Beat], index: Int) {
+  require 0 <= index < beats.size
+  claim in_order(beats)
+    == in_order(beats[..index]) + beats[index].patches + in_order(beats[index + 1..])
 }
 
 proof fn moving_keeps_the_patches(before: [Beat], after: [Beat], from: Int, to: Int) {
   require 0 <= from < before.size and 0 <= to < after.size
   require identical(before[from], after[to])
     and identical(without(before, from), without(after, to))
-  claim in_turn(after).size == in_turn(before).size
+  claim in_order(after).size == in_order(before).size
   claim every patch: Int {
-    in_turn(after).count(other => other == patch) == in_turn(before).count(other => other == patch)
+    in_order(after).count(other => other == patch)
+      == in_order(before).count(other => other == patch)
   }
 
   cut_round(before, from)
   flat_map_join(before[..from], before[from + 1..], beat => beat.patches)
   prove every patch: Int {
-    (in_turn(before[..from]) + in_turn(before[from + 1..])).count(other => other == patch)
-      == (in_turn(after[..to]) + in_turn(after[to + 1..])).count(other => other == patch)
+    (in_order(before[..from]) + in_order(before[from + 1..])).count(other => other == patch)
+      == (in_order(after[..to]) + in_order(after[to + 1..])).count(other => other == patch)
   }
 }
 
-proof fn parting_keeps_the_patches(parted: [Beat], joined: [Beat], turn: Int) {
-  require is_parted(parted, joined, turn)
-  claim in_turn(parted) == in_turn(joined)
+proof fn parting_keeps_the_patches(parted: [Beat], joined: [Beat], index: Int) {
+  require is_parted(parted, joined, index)
+  claim in_order(parted) == in_order(joined)
 
-  cut_round(joined, turn)
-  cut_round(parted[turn + 1..], 0)
+  cut_round(joined, index)
+  cut_round(parted[index + 1..], 0)
 }
 
 // The patches of a beat have cues that join, and those of different beats don't.
@@ -53,17 +55,17 @@ spec fn is_grouped(beats: [Beat], cues: [Cue]) -> Bool {
 }
 
 proof fn is_in_a_beat(beats: [Beat], patch: Int) {
-  claim in_turn(beats).has(patch) == any beat in beats { beat.patches.has(patch) }
+  claim in_order(beats).has(patch) == any beat in beats { beat.patches.has(patch) }
 }
 
-proof fn groups_one_more(before: [Beat], after: [Beat], patches: [Int], turn: Int, cues: [Cue]) {
-  require 0 <= turn < patches.size and in_turn(before) == patches[..turn]
+proof fn groups_one_more(before: [Beat], after: [Beat], patches: [Int], rank: Int, cues: [Cue]) {
+  require 0 <= rank < patches.size and in_order(before) == patches[..rank]
   require every patch in patches { 0 <= patch < cues.size }
   require every beat in before { beat.patches.size > 0 }
 
-  spec patch = patches[turn]
+  spec patch = patches[rank]
   spec last = before.size - 1
-  spec is_joined = turn > 0 and cues[patches[turn - 1]].joins(cues[patch])
+  spec is_joined = rank > 0 and cues[patches[rank - 1]].joins(cues[patch])
 
   require if is_joined {
     after.size == before.size
@@ -79,7 +81,7 @@ proof fn groups_one_more(before: [Beat], after: [Beat], patches: [Int], turn: In
   }
 
   spec row = patches.map(it => cues[it])
-  claim in_turn(after) == patches[..turn + 1]
+  claim in_order(after) == patches[..rank + 1]
   claim if cue.is_unbroken(row) and is_grouped(before, cues) { is_grouped(after, cues) }
 
   cut_round(after, after.size - 1)
@@ -115,15 +117,15 @@ proof fn has_one_beat(order: Order, patch: Int, earlier: Int, later: Int) {
   prove order.patches.count(other => other == patch) == 1
 }
 
-proof fn has_its_beats_cue(order: Order, turn: Int, patch: Int) {
-  require 0 <= turn < order.beats.size and 0 <= patch < order.patches.size
-  require order.beats[turn].patches.has(patch)
-  claim order.cue(patch).hold == order.beats[turn].hold
+proof fn has_its_beats_cue(order: Order, index: Int, patch: Int) {
+  require 0 <= index < order.beats.size and 0 <= patch < order.patches.size
+  require order.beats[index].patches.has(patch)
+  claim order.cue(patch).hold == order.beats[index].hold
   claim order.cue(patch).beat
-    == (if order.beats[turn].patches.size > 1 { some(turn) } else { none })
+    == (if order.beats[index].patches.size > 1 { some(index) } else { none })
 
-  prove every earlier in 0..turn { not order.beats[earlier].patches.has(patch) } by {
-    has_one_beat(order, patch, earlier, turn)
+  prove every earlier in 0..index { not order.beats[earlier].patches.has(patch) } by {
+    has_one_beat(order, patch, earlier, index)
   }
 }
 
@@ -134,16 +136,16 @@ pub proof fn has_its_own_cues(order: Order) {
     }
   }
 
-  prove every turn in 0..order.beats.size {
+  prove every index in 0..order.beats.size {
     every patch in 0..order.patches.size {
-      if order.beats[turn].patches.has(patch) {
-        order.cue(patch).hold == order.beats[turn].hold
+      if order.beats[index].patches.has(patch) {
+        order.cue(patch).hold == order.beats[index].hold
           and order.cue(patch).beat
-            == (if order.beats[turn].patches.size > 1 { some(turn) } else { none })
+            == (if order.beats[index].patches.size > 1 { some(index) } else { none })
       }
     }
   } by {
-    has_its_beats_cue(order, turn, patch)
+    has_its_beats_cue(order, index, patch)
   }
 }
 
@@ -169,9 +171,9 @@ proof fn lies_in_the_same_beat(order: Order, first: Int, between: Int, last: Int
   claim order.cue(order.patches[first]).joins(order.cue(order.patches[between]))
 
   has_only_its_patches(order)
-  spec turn = order.cue(order.patches[first]).beat else 0
+  spec index = order.cue(order.patches[first]).beat else 0
 
   // The beat's patches are one run of the order, which takes in both ends and so the middle too.
-  cut_round(order.beats, turn)
-  has_its_beats_cue(order, turn, order.patches[between])
+  cut_round(order.beats, index)
+  has_its_beats_cue(order, index, order.patches[between])
 }

@@ -2,14 +2,17 @@
 import browser
 import router
 import ./rules/design { Design }
+import ./rules/field { Overflow }
 import ./rules/hollow { Thickness }
 import ./rules/layout { Format }
 import ./rules/order { Hold }
-import ./rules/phrase
 import ./rules/samples
 import ./rules/tempo { Pace }
 
 const widest_phone = 600
+
+// All that an address asks for, and whether its phrase had to be cut.
+pub data Link { design: Design, pace: Pace, overflow: Overflow? }
 
 pub fn put_in_address(design: Design, pace: Pace) { router.replace(address_of(design, pace)) }
 
@@ -37,26 +40,23 @@ fn address_of(design: Design, pace: Pace) -> Href {
 fn listed(numbers: [Int]) -> Text { numbers.map(number => "{number}").join("-") }
 
 // An address may have been edited by hand, so each part that makes no sense is ignored.
-pub fn design_in_address() -> Design {
+pub fn in_address() -> Link {
+  said = router.query("say").map(text => field.enter_link(text))
+  var design = if said is some(entry) { staged_by_address(entry.text()) } else { samples.after("") }
+  design.thickness = thickness_in_address() else design.thickness
+  design.format = Format.from_name(router.query("wall") else "") else format_for_screen()
+  Link { design, pace: pace_in_address(), overflow: said?.overflow }
+}
+
+fn staged_by_address(text: Str) -> Design {
   order = router.query("order") else ""
   patches = order.split('-').list().filter_map(patch => patch.to_int())
   beats = numbers_in_address("beats") else []
   holds = holds_in_address() else []
-  var design = match router.query("say") {
-    some(text) => Design(on_one_line(text), patches: patches, beats: beats, holds: holds)
-    none => samples.after("")
-  }
-
-  design.thickness = thickness_in_address() else design.thickness
-  design.format = Format.from_name(router.query("wall") else "") else format_for_screen()
-  design
+  Design(text, patches: patches, beats: beats, holds: holds)
 }
 
-pub fn has_too_long_a_phrase() -> Bool {
-  phrase.is_too_long(on_one_line(router.query("say") else ""))
-}
-
-pub fn pace_in_address() -> Pace {
+fn pace_in_address() -> Pace {
   Pace.all.first_where(pace => router.query("pace") == pace.number) else :usual
 }
 
@@ -71,9 +71,6 @@ fn holds_in_address() -> List<Hold>? {
   for seconds in try numbers_in_address("holds") { holds.push(try Hold.of(seconds)) }
   holds
 }
-
-// The field would drop a line break, and so join two words.
-fn on_one_line(text: Str) -> Text { text.replace("\r", " ").replace("\n", " ") }
 
 fn thickness_in_address() -> Thickness? {
   Thickness.of(try (try router.query("thickness")).to_int())

@@ -1,11 +1,6 @@
 // The field where the phrase is typed.
-import unicode
-import ./rules/phrase
-import ./studio { Overflow }
-
-// A field counts UTF-16 units, of which one character may have many. So this is only to keep the
-// address short, and `write` counts the characters.
-const most_code_units = 8 * phrase.longest
+import ./rules/field { Input, Overflow, longest, most_code_units }
+import ./studio
 
 pub view PhraseForm() {
   missing = studio.chosen.phrase.missing
@@ -46,8 +41,8 @@ pub view PhraseForm() {
 
 fn note_on_limit(overflow: Overflow) -> Text {
   match overflow {
-    :cut => "The new text was cut at the limit of {phrase.longest} characters."
-    :refused => "There's no room for more, since the limit is {phrase.longest} characters."
+    :cut => "The new text was cut at the limit of {longest} characters."
+    :refused => "There's no room for more, since the limit is {longest} characters."
   }
 }
 
@@ -57,14 +52,8 @@ fn note_on_accents(bare: [Text]) -> Text {
   "{bare[..last].join(", ")} and {bare[last]} grow without their accents."
 }
 
-fn write(edited: Str, event: TextEvent) {
-  // A key that takes the place of the whole phrase starts from scratch, and respells nothing.
-  if event.text == edited and unicode.grapheme_count(edited) == 1 { studio.write("") }
-
-  (before, after) = phrase.cut_to_fit(edited, event.selection?.1 else edited.size)
-  text = before + after
-  is_changed = text != studio.chosen.text
-  if is_changed { studio.write(text) }
-  studio.report(if text == edited { none } else if is_changed { :cut } else { :refused })
-  if text != edited { Window.place_caret("phrase", before) }
+fn write(text: Str, event: TextEvent) {
+  entry =
+    studio.write(Input { text, caret: event.selection?.1 else text.size, inserted: event.text })
+  if entry.overflow is not none { Window.place_caret("phrase", entry.before) }
 }

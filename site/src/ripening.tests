@@ -1,7 +1,10 @@
 // The Ripens row and the readings: dragging, joining, parting and holding.
 import test_tabs { BrowserTab, css, open_blank_tab, open_tab, wait }
 import ./art/planimeter { area_inside }
-import ./visits { amounts, drawn, fourteen, held_script, ink_at_end, length, marked_letters, move_by_keys, open_held, open_joined, open_with, readings, script, scrub }
+import ./visits {
+  amounts, drawn, fourteen, held_script, ink_at_end, length, marked_letters, move_by_keys,
+  open_held, open_joined, open_with, readings, script, scrub,
+}
 
 with test_tabs
 

@@ -3,6 +3,7 @@ import router
 import tab
 import ./link
 import ./rules/design { Design }
+import ./rules/field { Entry, Input, Overflow }
 import ./rules/hollow { Thickness }
 import ./rules/layout { Format }
 import ./rules/order { Hold }
@@ -11,14 +12,15 @@ import ./rules/samples
 import ./rules/tempo { Pace, Tempo, ticks_per_ms }
 import ./rules/wall { grow }
 
-pub var chosen = link.design_in_address()
-pub var pace = link.pace_in_address()
+var first_link = link.in_address()
+
+pub var chosen = @first_link.design
+pub var pace = @first_link.pace
 pub var picked: Pick? = none
 pub var is_playing = is_motion_welcome()
 
 // What the limit on a phrase's length did to the latest edit, or to the link that was opened.
-pub type Overflow = cut | refused
-pub var overflow: Overflow? = if link.has_too_long_a_phrase() { :cut } else { none }
+pub var overflow: Overflow? = @first_link.overflow
 
 // How far the melt has got, in real time. `time` is the wall's own.
 pub var ticks = 0
@@ -52,8 +54,9 @@ task follow_history {
   restart on router.url
 
   if router.arrival == :back_forward {
-    @pace = link.pace_in_address()
-    begin(link.design_in_address())
+    opened = link.in_address()
+    @pace = opened.pace
+    begin(opened.design)
   }
 }
 
@@ -87,13 +90,19 @@ pub fn scrub_to(moment: Int) {
 }
 
 // New words come up as a fresh crowd, which waits to be told to melt.
-pub fn write(text: Str) {
-  @chosen.write(text)
+pub fn write(input: Input) -> Entry {
+  entry = field.enter(input, @chosen.text)
+  @overflow = entry.overflow
+  match entry.effect {
+    :unchanged => return entry
+    :edited => @chosen.write(entry.text())
+    :from_scratch => @chosen.write_from_scratch(entry.text())
+  }
+
   @picked = none
   scrub_to(0)
+  entry
 }
-
-pub fn report(met: Overflow?) { @overflow = met }
 
 pub fn try_another() {
   var sample = samples.after(@chosen.text)

@@ -1,7 +1,9 @@
 // Underlined words in the field, the Ripens row and the readings.
 import test_tabs { BrowserTab, css, open_tab }
 import ./art/planimeter { is_a_point }
-import ./visits { backspace, clock, drawn, held_link, held_script, ink_at_end, length, readings, script, type_at }
+import ./visits {
+  backspace, clock, drawn, held_link, held_script, ink_at_end, length, readings, script, type_at,
+}
 
 with test_tabs
 

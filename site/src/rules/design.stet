@@ -1,5 +1,4 @@
 // All that a person has chosen. The whole wall follows from it.
-import unicode
 import ./choice { Choice }
 import ./hollow { Thickness }
 import ./layout { Format }
@@ -43,6 +42,7 @@ pub fn Design.new(text: Str, patches: [Int] = [], beats: [Int] = [], holds: [Hol
   design
 }
 
+// The text has been through field.stet, which limits its length.
 pub fn Design.write(edit self, text: Str) {
   // Unless a new phrase comes or goes, no two words that the edit left alone change places.
   claim if not old @is_new_phrase() and not @is_new_phrase() {
@@ -76,7 +76,7 @@ pub fn Design.write(edit self, text: Str) {
   claim @choice.order.beats == old @choice.order.beats
   claim @thickness == old @thickness and @format == old @format
 
-  earlier = replace(edit @text, unicode.first_graphemes(text, phrase.longest))
+  earlier = replace(edit @text, text)
   @phrase = phrase.parse(@text)
   if phrase.only_underlines(@text, earlier) {
     if @phrase.words.size != @order.patches.size { panic("underscores make no words") }
@@ -84,6 +84,12 @@ pub fn Design.write(edit self, text: Str) {
   } else {
     @order = @choice.follow(@text, @phrase.words)
   }
+}
+
+// The text respells none of the old words, since they're all rubbed out before it comes.
+pub fn Design.write_from_scratch(edit self, text: Str) {
+  @write("")
+  @write(text)
 }
 
 pub fn Design.move_beat(edit self, from: Size, to: Size) {

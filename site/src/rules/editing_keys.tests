@@ -1,6 +1,6 @@
 // Random keys, and what has to hold after each of them.
 import ./design { Design }
-import ./phrase
+import ./field
 import ./typist { Eraser, Key, Small, paste, press, rub_out, staging }
 
 test "no key joins, parts or reorders two other words, unless the phrase comes or goes" (
@@ -62,7 +62,7 @@ test "whatever keys are pressed in a word, the order is there when it's one word
   for (from, to) in moves { design.move_beat(from % 4, to % 4) }
   chosen = design.order.patches
   var has_lost_a_part = false, seen = List<Text>()
-  for key in keys[..min(keys.size, phrase.longest - design.text.size)] {
+  for key in keys[..min(keys.size, field.longest - design.text.size)] {
     was = parts_of(design, which % 4)
     if was.size > 1 { seen.extend(was) }
     press_in_word(key, edit words[which % 4])

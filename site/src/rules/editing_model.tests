@@ -1,8 +1,8 @@
 // A plain model of README.md's editing rules. It's told what each edit means, which the real code
 // has to work out from the text, and it shares none of that code.
 import ./design { Design }
+import ./field
 import ./order { Hold }
-import ./phrase
 import ./typist { Eraser, Small, paste, ripening, rub_out, staging, type_at }
 
 // A word's `rank` is none if it was added, and its `text` is empty if it has been rubbed out. Its
@@ -204,7 +204,7 @@ test "any run of edits gives the order and beats that the model does" (edits: Li
   var design = Design("a. b. c. d. e. f.", patches: patches, beats: [3, 1, 2], holds: [1, 2, 3])
   var model = Model(design)
   for i, change in edits[..min(edits.size, initials.size)] {
-    if design.text.size > phrase.longest - 12 { break }
+    if design.text.size > field.longest - 12 { break }
     perform(change, "{initials[i..=i]}o.", edit design, edit model)
     expect design.text == model.text()
     expect ripening(design) == model.ripening()

@@ -2,9 +2,6 @@
 import unicode
 import ./glyph { Glyph }
 
-// In characters. A longer phrase would make the mushrooms too small to enjoy.
-pub const longest = 60
-
 pub data Word { text: Text = "", glyphs: List<Glyph> = [] }
 
 // `missing` has each character that was left out because the alphabet lacks it, and `bare` has each
@@ -19,7 +16,7 @@ pub data Phrase {
 
 pub fn parse(typed: Str) -> Phrase {
   // A byte order mark can't be seen, but `words` would take it for a space.
-  text = unicode.first_graphemes(typed, longest).replace("\u{feff}", "")
+  text = typed.replace("\u{feff}", "")
   var phrase = Phrase {}
   for spelling in unicode.words(text) {
     letters = without_underscores(spelling)
@@ -54,17 +51,6 @@ fn Word.add(edit self, take found: Glyph) {
 // Pasted text may have soft hyphens or direction marks, which a warning couldn't show.
 fn can_be_seen(grapheme: Str) -> Bool {
   not unicode.trim_where(grapheme, unicode.is_default_ignorable).is_empty()
-}
-
-pub fn is_too_long(text: Str) -> Bool { unicode.grapheme_count(text) > longest }
-
-// Cuts an edit short at the caret, which is a byte offset to where the new text ends. So typing
-// into a full phrase doesn't push its end off. It gives what's before that place, and what's after
-// it.
-pub fn cut_to_fit(edited: Str, caret: Int) -> (Text, Text) {
-  (before, after) = (edited[..caret], edited[caret..])
-  if not is_too_long(edited) { return (before, after) }
-  (unicode.first_graphemes(before, max(0, longest - unicode.grapheme_count(after))), after)
 }
 
 // Whether an edit did nothing but add or remove underscores.

@@ -1,3 +1,5 @@
+import ./field
+
 fn words(typed: Str) -> List<Text> { parse(typed).words.map(word => word.text) }
 
 test "any run of spaces parts two words" {
@@ -56,8 +58,6 @@ test "each of Unicode's accented letters from A to Z grows whole, or else bare w
   expect tried > 450
 }
 
-test "only the first 60 characters are grown" { expect words("é".repeat(61)) == ["é".repeat(60)] }
-
 test "an underscore anywhere in a word underlines that word, and no other" {
   parsed = parse("I {each("_never_,", "_never,", "never,_", "ne__ver,", "_\u{200d}never,")} said")
   expect parsed == Phrase { ..parse("I never, said"), underlined: [1] }
@@ -69,12 +69,8 @@ test "underscores with nothing that grows beside them aren't a word" {
   expect parse("_🍄_ a _b") == Phrase { ..parse("🍄 a b"), underlined: [1] }
 }
 
-test "underscores count toward the 60 characters" {
-  expect words("_" + "a".repeat(60)) == ["a".repeat(59)]
-}
-
 test "underscores change nothing else that's read, wherever they're put" (pieces: List<Text>) {
-  typed = unicode.first_graphemes(pieces.join("_"), longest / 2)
+  typed = unicode.first_graphemes(pieces.join("_"), field.longest / 2)
   expect Phrase { ..parse(typed), underlined: [] } == parse(typed.replace("_", ""))
 }
 
@@ -92,8 +88,8 @@ test "an edit leaves alone the words before it and after it" {
 
 test "no edit leaves more words alone than there are" (a: Text, b: Text, c: Text, d: Text) {
   (whole, whole_earlier) = ("{a} {b} {d}", "{a} {c} {d}")
-  edited = unicode.first_graphemes(whole, longest)
-  earlier = unicode.first_graphemes(whole_earlier, longest)
+  edited = unicode.first_graphemes(whole, field.longest)
+  earlier = unicode.first_graphemes(whole_earlier, field.longest)
   (head, tail) = untouched_words(edited, earlier)
   expect head + tail <= min(words(edited).size, words(earlier).size)
 }
@@ -110,22 +106,4 @@ test "a character that can't be seen makes no difference, wherever it's put" {
       expect words(typed) == ["ab", "c"] and parse(typed).missing == []
     }
   }
-}
-
-type Count = Int where 0 <= it <= 30
-
-test "an edit that doesn't fit loses its own end, and nothing round it" (
-  head: Count,
-  tail: Count,
-  added: Count,
-) {
-  (before, after) = ("a".repeat(head), "z\u{30c}".repeat(tail))
-  room = longest - head - tail
-  typed = before + "♥".repeat(added)
-  expect cut_to_fit(typed + after, typed.size) == (before + "♥".repeat(min(added, room)), after)
-}
-
-test "a letter that's typed before a stray accent makes one character with it" {
-  after = "\u{301}" + "a".repeat(59)
-  expect cut_to_fit("e" + after, 1) == ("e", after)
 }

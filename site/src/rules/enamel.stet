@@ -1,36 +1,35 @@
 // The enamel under one letter or underline, as a grid of cells that are wet or dry. A cell is half
 // a millimetre square and the hollows are 4 mm deep, so a cell holds exactly one microlitre.
 import ./geometry { Point }
+import ./hollow { Hollow }
 import ./outline { Outline }
 
 const cells_per_mm = 2.0
 pub const microlitres_per_square_mm = cells_per_mm * cells_per_mm
 
-// The grid has room for the widest and the tallest glyph, at the thickest.
+// The grid has room for the tallest glyph, and a margin on each side for the thickest stroke.
 const corner = Point(-16.0, -68.0)
-const letter_columns = 280
 const rows = 424
 
 // A cell is tested off its centre, where no straight edge of a stroke can fall exactly. It's off
 // the diagonals too, or a dot's cells would come eight at a time, and a small one be miscounted.
 const test_point = Point(0.37, 0.22)
 
-// What a family melts onto. An underline's is wider than a letter's.
-pub data Ground { columns: Size = letter_columns }
-
-// It has room for strokes that run from 0 to `width`.
-pub fn Ground.new(width: F64) -> Ground {
-  Ground { columns: ((width - 2.0 * corner.x) * cells_per_mm).ceil().to_int_clamped(0) }
-}
-
 pub type Enamel { pub readonly columns: Size, pub readonly cells: List<Bool> }
   claim @cells.size == @columns * rows
 
-pub fn Enamel.new(ground: Ground = Ground {}) -> Enamel {
-  claim result.columns == ground.columns
+// The width of a grid that has room for these hollows.
+pub fn columns_for(hollows: [Hollow]) -> Size {
+  var right = 0.0
+  for hollow in hollows { right = max(right, hollow.stroke.track.right_edge()) }
+  ((right - 2.0 * corner.x) * cells_per_mm).ceil().to_int_clamped(0)
+}
+
+pub fn Enamel.new(columns: Size) -> Enamel {
+  claim result.columns == columns
   claim every is_wet in result.cells { not is_wet }
 
-  Enamel { columns: ground.columns, cells: List.filled(ground.columns * rows, false) }
+  Enamel { columns, cells: List.filled(columns * rows, false) }
 }
 
 pub fn Enamel.wet_cells(self) -> Int { @cells.count(is_wet => is_wet) }
@@ -58,7 +57,7 @@ pub fn Enamel.flood(edit self, outline: Outline) -> Size {
   ink
 }
 
-pub spec fn Ground.cell_count(self) -> Int { @columns * rows }
+pub spec fn cell_count(hollows: [Hollow]) -> Int { columns_for(hollows) * rows }
 
 // The claims rely on `runs_inside` to find the cells that an outline covers. That's only tested.
 pub spec fn covers(outline: Outline, columns: Size, cell: Int) -> Bool {

@@ -1,5 +1,6 @@
 import unicode
 import ./hollow { Thickness }
+import ./pen
 import ./specimens { hollows_of, symbols }
 
 fn rectangle(width: F64, height: F64) -> Outline {
@@ -8,15 +9,16 @@ fn rectangle(width: F64, height: F64) -> Outline {
 }
 
 test "ink that crosses wet enamel is counted once" {
-  var enamel = Enamel()
+  var enamel = Enamel(280)
   expect enamel.flood(rectangle(30.0, 10.0)) == 1200
   expect enamel.flood(rectangle(10.0, 20.0)) == 400
   expect enamel.flood(rectangle(10.0, 20.0)) == 0
   expect enamel.wet_cells() == 1600
 }
 
-test "ground can be as wide as a wall" {
-  var enamel = Enamel(Ground(2000.0))
+test "enamel can be as wide as a wall" {
+  line = pen.strokes("line: 0,0 2000,0")[0]
+  var enamel = Enamel(columns_for([Hollow { stroke: line, from: 0.0, to: 2000.0, delay: 0 }]))
   expect enamel.flood(rectangle(2010.0, 10.0)) == 80_400
 }
 
@@ -55,8 +57,9 @@ fn plain_anatomy(symbol: Str) -> Anatomy {
 }
 
 fn anatomy(text: Str, thickness: Thickness) -> Anatomy {
-  var enamel = Enamel()
-  for piece in hollows_of(text) { _ = enamel.flood(piece.puddle(thickness, 1.0)) }
+  hollows = hollows_of(text)
+  var enamel = Enamel(columns_for(hollows))
+  for piece in hollows { _ = enamel.flood(piece.puddle(thickness, 1.0)) }
 
   var seen = List.filled(enamel.cells.size, false), found = Anatomy {}
   _ = enamel.region(0, edit seen)  // This is the wall around the letter.

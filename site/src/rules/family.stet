@@ -1,7 +1,7 @@
 // Works out how much ink each mushroom of a letter needs, by rehearsing the melt. Every drip is
 // poured on the enamel in the order that it will land, and is given just the ink that it took.
 import ./drips
-import ./enamel { Enamel, Ground }
+import ./enamel { Enamel, cell_count, columns_for }
 import ./hollow { Hollow, Thickness }
 
 part proofs/family
@@ -9,44 +9,40 @@ part proofs/family
 data Pour { member: Int, drip: Int }
 
 // The ink in each drip of each hollow's mushroom.
-pub fn measure(
-  hollows: [Hollow],
-  thickness: Thickness,
-  ground: Ground = Ground {},
-) -> List<List<Size>> {
+pub fn measure(hollows: [Hollow], thickness: Thickness) -> List<List<Size>> {
   claim result.size == hollows.size
-  claim every member, cap in result { holds_its_share(hollows, thickness, ground, member, cap) }
+  claim every member, cap in result { holds_its_share(hollows, thickness, member, cap) }
 
   // Between them, the caps hold exactly the ink that the letter takes.
-  claim result.sum(cap => cap.sum()) == ink_to_fill(hollows, thickness, ground)
+  claim result.sum(cap => cap.sum()) == ink_to_fill(hollows, thickness)
 
   pours = in_order_of_landing(hollows)
-  var enamel = Enamel(ground)
+  var enamel = Enamel(columns_for(hollows))
   var caps = List<List<Size>>()
   for hollow in hollows { caps.push(List.filled(hollow.drip_count(), Size(0))) }
   for done, pour in pours {
     // The wet cells are just those that the drips so far have reached.
-    invariant enamel.columns == ground.columns
-    invariant every cell in 0..ground.cell_count() {
-      enamel.cells[cell] == is_reached_by(hollows, thickness, ground, pours[..done], cell)
+    invariant enamel.columns == columns_for(hollows)
+    invariant every cell in 0..cell_count(hollows) {
+      enamel.cells[cell] == is_reached_by(hollows, thickness, pours[..done], cell)
     }
 
     invariant caps.size == hollows.size
     invariant every member, cap in caps { cap.size == hollows[member].drip_count() }
     invariant every i, other in pours {
       caps[other.member][other.drip]
-        == (if i < done { share(hollows, thickness, ground, other) } else { 0 })
+        == (if i < done { share(hollows, thickness, other) } else { 0 })
     }
 
     invariant caps.sum(cap => cap.sum()) == enamel.wet_cells()
 
     spec before = enamel.cells
     ink = enamel.flood(hollows[pour.member].puddle_after(thickness, pour.drip))
-    proof takes_its_share(hollows, thickness, ground, pours, done, before, enamel.cells)
+    proof takes_its_share(hollows, thickness, pours, done, before, enamel.cells)
     caps[pour.member][pour.drip] = ink
   }
 
-  proof fills_it(hollows, thickness, ground, pours, enamel.cells)
+  proof fills_it(hollows, thickness, pours, enamel.cells)
   caps
 }
 
@@ -77,60 +73,45 @@ fn all_pours(hollows: [Hollow]) -> List<Pour> {
 pub spec fn holds_its_share(
   hollows: [Hollow],
   thickness: Thickness,
-  ground: Ground,
   member: Int,
   cap: [Size],
 ) -> Bool {
   0 <= member < hollows.size
     and cap.size == hollows[member].drip_count()
-    and every drip, ink in cap {
-      ink == share(hollows, thickness, ground, Pour { member, drip })
-    }
+    and every drip, ink in cap { ink == share(hollows, thickness, Pour { member, drip }) }
 }
 
 // A microlitre for each cell that any drip reaches.
-pub spec fn ink_to_fill(hollows: [Hollow], thickness: Thickness, ground: Ground) -> Int {
+pub spec fn ink_to_fill(hollows: [Hollow], thickness: Thickness) -> Int {
   opaque
-  range_list(0, ground.cell_count()).count(cell => is_reached(hollows, thickness, ground, cell))
+  range_list(0, cell_count(hollows)).count(cell => is_reached(hollows, thickness, cell))
 }
 
-spec fn is_reached(hollows: [Hollow], thickness: Thickness, ground: Ground, cell: Int) -> Bool {
-  any pour: Pour { reaches(hollows, thickness, ground, pour, cell) }
+spec fn is_reached(hollows: [Hollow], thickness: Thickness, cell: Int) -> Bool {
+  any pour: Pour { reaches(hollows, thickness, pour, cell) }
 }
 
-spec fn share(hollows: [Hollow], thickness: Thickness, ground: Ground, pour: Pour) -> Int {
+spec fn share(hollows: [Hollow], thickness: Thickness, pour: Pour) -> Int {
   opaque
-  range_list(0, ground.cell_count())
-    .count(cell => is_first_to_reach(hollows, thickness, ground, pour, cell))
+  range_list(0, cell_count(hollows))
+    .count(cell => is_first_to_reach(hollows, thickness, pour, cell))
 }
 
-spec fn is_first_to_reach(
-  hollows: [Hollow],
-  thickness: Thickness,
-  ground: Ground,
-  pour: Pour,
-  cell: Int,
-) -> Bool {
-  reaches(hollows, thickness, ground, pour, cell) and every other: Pour {
-    if lands_before(hollows, other, pour) { not reaches(hollows, thickness, ground, other, cell) }
+spec fn is_first_to_reach(hollows: [Hollow], thickness: Thickness, pour: Pour, cell: Int) -> Bool {
+  reaches(hollows, thickness, pour, cell) and every other: Pour {
+    if lands_before(hollows, other, pour) { not reaches(hollows, thickness, other, cell) }
   }
 }
 
 // Whether the drip's own puddle covers the cell once that drip has run in.
-spec fn reaches(
-  hollows: [Hollow],
-  thickness: Thickness,
-  ground: Ground,
-  pour: Pour,
-  cell: Int,
-) -> Bool {
+spec fn reaches(hollows: [Hollow], thickness: Thickness, pour: Pour, cell: Int) -> Bool {
   opaque
 
   claim if result { is_a_drip(hollows, pour) }
 
   is_a_drip(hollows, pour)
     and if hollows[pour.member].puddle_after(thickness, pour.drip) returns puddle {
-      enamel.covers(puddle, ground.columns, cell)
+      if columns_for(hollows) returns columns { enamel.covers(puddle, columns, cell) }
     }
 }
 

@@ -1,6 +1,5 @@
 import ./design { Design }
 import ./drips
-import ./enamel { Ground }
 import ./family
 import ./geometry { ratio }
 import ./hollow { Hollow, Thickness }
@@ -241,7 +240,7 @@ test "the caps of a piece of any length swell, wherever it comes in its line" {
     line = hollow.carve(Glyph { text: "", base: "_", strokes, width: length, is_underline: true })
     var thinner = List.filled(line.size - earlier, 0)
     for thickness in hollow.thinnest..=thickest {
-      for i, cap in family.measure(line[earlier..], thickness, ground: Ground(length)) {
+      for i, cap in family.measure(line[earlier..], thickness) {
         expect cap.sum() > thinner[i]
         thinner[i] = cap.sum()
       }

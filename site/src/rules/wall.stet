@@ -2,7 +2,6 @@
 // from the start of the melt, at pace 1.
 import ./design { Design }
 import ./drips
-import ./enamel { Ground }
 import ./family
 import ./geometry { Point }
 import ./glyph { Glyph }
@@ -22,13 +21,7 @@ const spreading_ms = 170
 // It begins to ripen at `start`.
 pub data Mushroom { hollow: Hollow, stance: Stance, drips: List<Size>, start: Int }
 
-pub data Letter {
-  glyph: Glyph,
-  patch: Int,
-  origin: Point,
-  ground: Ground,
-  mushrooms: List<Mushroom>,
-}
+pub data Letter { glyph: Glyph, patch: Int, origin: Point, mushrooms: List<Mushroom> }
 
 // The underlines are among the `letters`, after all the rest.
 pub data Wall {
@@ -105,7 +98,7 @@ pub fn grow(design: Design) -> Wall {
 
     place_in_word = letters.count(earlier => earlier.patch == placed.patch)
     start = place_in_word * spreading_ms
-    letter = grow_letter(placed, design.thickness, Ground {}, start, edit crowd)
+    letter = grow_letter(placed, design.thickness, start, edit crowd)
     durations[placed.patch] = max(durations[placed.patch], letter.melted_at())
     letters.push(letter)
   }
@@ -121,8 +114,7 @@ pub fn grow(design: Design) -> Wall {
     // It ripens with the first letter above it.
     above = letters.first_where(it => it.patch == placed.patch and it.origin.y == placed.origin.y)
       else panic("an underline has a letter")
-    ground = Ground(placed.glyph.width)
-    line = grow_letter(placed, design.thickness, ground, above.start(), edit crowd)
+    line = grow_letter(placed, design.thickness, above.start(), edit crowd)
     durations[placed.patch] = max(durations[placed.patch], line.melted_at())
     letters.push(line)
   }
@@ -141,20 +133,14 @@ pub fn grow(design: Design) -> Wall {
   grown
 }
 
-fn grow_letter(
-  placed: Placed,
-  thickness: Thickness,
-  ground: Ground,
-  start: Int,
-  edit crowd: Crowd,
-) -> Letter {
+fn grow_letter(placed: Placed, thickness: Thickness, start: Int, edit crowd: Crowd) -> Letter {
   claim identical(result.glyph, placed.glyph) and result.patch == placed.patch
-  claim identical(result.origin, placed.origin) and identical(result.ground, ground)
+  claim identical(result.origin, placed.origin)
   claim is_measured(result, thickness) and keeps_its_delays(result)
   claim every mushroom in result.mushrooms { mushroom.start >= start }
 
   hollows = hollow.carve(placed.glyph)
-  caps = family.measure(hollows, thickness, ground: ground)
+  caps = family.measure(hollows, thickness)
   stances = crowd.join(placed, hollows)
   var mushrooms = List<Mushroom>()
   for i, piece in hollows {
@@ -162,12 +148,12 @@ fn grow_letter(
     mushrooms.push(Mushroom { hollow: piece, stance, drips: caps[i], start: start + piece.delay })
   }
 
-  Letter { glyph: placed.glyph, patch: placed.patch, origin: placed.origin, ground, mushrooms }
+  Letter { glyph: placed.glyph, patch: placed.patch, origin: placed.origin, mushrooms }
 }
 
 fn Letter.postpone(edit self, wait: Int) {
   claim identical(@glyph, old @glyph) and @patch == old @patch
-  claim identical(@origin, old @origin) and identical(@ground, old @ground)
+  claim identical(@origin, old @origin)
   claim every thickness: Thickness {
     if is_measured(old self, thickness) { is_measured(self, thickness) }
   }
@@ -347,13 +333,12 @@ spec fn labels(letters: [Letter]) -> [Label] {
   letters.map(it => Label { patch: it.patch, glyph: it.glyph })
 }
 
-// Each letter is where it was placed, on a letter's own ground.
+// Each letter is where it was placed.
 spec fn are_set_as(letters: [Letter], placed: [Placed]) -> Bool {
   letters.size == placed.size and every i, letter in letters {
     identical(letter.glyph, placed[i].glyph)
       and letter.patch == placed[i].patch
       and identical(letter.origin, placed[i].origin)
-      and letter.ground == Ground {}
   }
 }
 
@@ -371,10 +356,10 @@ spec fn is_measured(letter: Letter, thickness: Thickness) -> Bool {
   if hollow.carve(letter.glyph) returns hollows {
     letter.mushrooms.size == hollows.size
       and letter.mushrooms.map(it => it.drips).sum(cap => cap.sum())
-        == family.ink_to_fill(hollows, thickness, letter.ground)
+        == family.ink_to_fill(hollows, thickness)
       and every member, mushroom in letter.mushrooms {
         identical(mushroom.hollow, hollows[member])
-          and family.holds_its_share(hollows, thickness, letter.ground, member, mushroom.drips)
+          and family.holds_its_share(hollows, thickness, member, mushroom.drips)
       }
   }
 }

@@ -1,4 +1,4 @@
-import ./enamel { Enamel }
+import ./enamel { Enamel, columns_for }
 import ./specimens { symbols }
 
 test "a full stop is timed as worked out by hand" {
@@ -62,7 +62,7 @@ test "staging changes only when things happen" {
 }
 
 fn black_cells(wall: Wall, time: Int) -> Int {
-  var enamel = Enamel()
+  var enamel = Enamel(columns_for(wall.letters[0].mushrooms.map(it => it.hollow)))
   for mushroom in wall.letters[0].mushrooms {
     _ = enamel.flood(mushroom.hollow.puddle(wall.thickness, mushroom.fullness(time)))
   }

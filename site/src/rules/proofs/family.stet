@@ -30,54 +30,39 @@ spec fn is_listed_before(pour: Pour, member: Int, drip: Int) -> Bool {
   pour.member < member or (pour.member == member and pour.drip < drip)
 }
 
-spec fn is_reached_by(
-  hollows: [Hollow],
-  thickness: Thickness,
-  ground: Ground,
-  pours: [Pour],
-  cell: Int,
-) -> Bool {
-  any pour in pours { reaches(hollows, thickness, ground, pour, cell) }
+spec fn is_reached_by(hollows: [Hollow], thickness: Thickness, pours: [Pour], cell: Int) -> Bool {
+  any pour in pours { reaches(hollows, thickness, pour, cell) }
 }
 
 // The cells that a drip finds dry are just those that no earlier drip reaches.
 proof fn takes_its_share(
   hollows: [Hollow],
   thickness: Thickness,
-  ground: Ground,
   pours: [Pour],
   done: Int,
   before: [Bool],
   after: [Bool],
 ) {
   require is_order_of_landing(hollows, pours), 0 <= done < pours.size
-  require before.size == ground.cell_count(), after.size == ground.cell_count()
-  require every cell in 0..ground.cell_count() {
-    before[cell] == is_reached_by(hollows, thickness, ground, pours[..done], cell)
+  require before.size == cell_count(hollows), after.size == cell_count(hollows)
+  require every cell in 0..cell_count(hollows) {
+    before[cell] == is_reached_by(hollows, thickness, pours[..done], cell)
   }
 
-  require every cell in 0..ground.cell_count() {
-    after[cell] == (before[cell] or reaches(hollows, thickness, ground, pours[done], cell))
+  require every cell in 0..cell_count(hollows) {
+    after[cell] == (before[cell] or reaches(hollows, thickness, pours[done], cell))
   }
 
-  claim enamel.newly_wet(before, after) == share(hollows, thickness, ground, pours[done])
-  claim every cell in 0..ground.cell_count() {
-    after[cell] == is_reached_by(hollows, thickness, ground, pours[..done + 1], cell)
+  claim enamel.newly_wet(before, after) == share(hollows, thickness, pours[done])
+  claim every cell in 0..cell_count(hollows) {
+    after[cell] == is_reached_by(hollows, thickness, pours[..done + 1], cell)
   }
 }
 
 // Once every drip has landed, the wet cells are just those that any drip reaches.
-proof fn fills_it(
-  hollows: [Hollow],
-  thickness: Thickness,
-  ground: Ground,
-  pours: [Pour],
-  cells: [Bool],
-) {
-  require is_order_of_landing(hollows, pours), cells.size == ground.cell_count()
-  require every cell, is_wet in cells {
-    is_wet == is_reached_by(hollows, thickness, ground, pours, cell)
-  }
+proof fn fills_it(hollows: [Hollow], thickness: Thickness, pours: [Pour], cells: [Bool]) {
+  require is_order_of_landing(hollows, pours), cells.size == cell_count(hollows)
+  require every cell, is_wet in cells { is_wet == is_reached_by(hollows, thickness, pours, cell) }
 
-  claim cells.count(is_wet => is_wet) == ink_to_fill(hollows, thickness, ground)
+  claim cells.count(is_wet => is_wet) == ink_to_fill(hollows, thickness)
 }

@@ -6,7 +6,7 @@ import ./link
 import ./studio
 
 pub view Keeping() {
-  is_bare = studio.grown.letters.is_empty()
+  is_bare = studio.grown.families.is_empty()
 
   <div class="keeping">
     <button disabled={is_bare} on.click={save_poster()}>

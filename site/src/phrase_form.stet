@@ -28,7 +28,7 @@ pub view PhraseForm() {
       if not bare.is_empty() { <span class="bare">{note_on_accents(bare)}</span> }
       if not missing.is_empty() {
         <span class="danger">"No mushroom grows {missing.join(" ")}, so that's left out."</span>
-      } else if studio.grown.letters.is_empty() {
+      } else if studio.grown.families.is_empty() {
         "The wall is bare until you type a word."
       } else {
         mushrooms = studio.grown.mushrooms().size.with_noun("mushroom", "mushrooms")

@@ -6,9 +6,9 @@ import ./art/path
 import ./art/plot
 import ./art/scene { Layer }
 import ./art/tiles
+import ./rules/family { Family, Mushroom }
 import ./rules/hollow { Thickness }
 import ./rules/pick { Pick }
-import ./rules/wall { Letter, Mushroom }
 import ./studio
 import ./units { microlitres }
 
@@ -31,7 +31,7 @@ pub view Picture() {
 // On a phone the mushroom's card may be off the screen, so its measure is repeated by the wall.
 view Tag() {
   pick = studio.picked else return
-  mushroom = studio.grown.letters[pick.letter].mushrooms[pick.member]
+  mushroom = studio.grown.families[pick.family].mushrooms[pick.member]
 
   <p class="tag" aria-hidden="true">
     "{microlitres(mushroom.measure())} for the {mushroom.hollow.stroke.name}"
@@ -74,38 +74,38 @@ pub view Plan() {
 
 view Tracing() {
   pick = studio.picked else return
-  letter = studio.grown.letters[pick.letter]
+  family = studio.grown.families[pick.family]
 
-  <g class="tracing" transform="translate({path.pair(letter.origin)})">
+  <g class="tracing" transform="translate({path.pair(family.origin)})">
     <Marks
-      marks={scene.tracing(letter.mushrooms[pick.member], studio.grown.thickness, studio.time)}
+      marks={scene.tracing(family.mushrooms[pick.member], studio.grown.thickness, studio.time)}
     />
   </g>
 }
 
-// Each letter and mushroom is given a time that stands still while it does. So only those that are
+// Each family and mushroom is given a time that stands still while it does. So only those that are
 // melting are drawn again at each frame.
 view WallLayer(layer: Layer) {
   wall = studio.grown
 
   <g class="layer {layer.name}">
-    for i, letter in wall.letters key i {
-      <Family
+    for i, family in wall.families key i {
+      <FamilyLayer
         layer={layer}
-        letter={letter}
+        family={family}
         thickness={wall.thickness}
-        time={@letter_times[i]}
-        on.touch={studio.touch(Pick { letter: i, member: value })}
+        time={@family_times[i]}
+        on.touch={studio.touch(Pick { family: i, member: value })}
       />
     }
   </g>
 }
 
-live letter_times = studio.grown.letters.map(letter => letter.own_time(studio.time))
+live family_times = studio.grown.families.map(family => family.own_time(studio.time))
 
-view Family(layer: Layer, letter: Letter, thickness: Thickness, time: Int, on.touch: Int) {
-  <g transform="translate({path.pair(letter.origin)})">
-    for i, mushroom in letter.mushrooms key i {
+view FamilyLayer(layer: Layer, family: Family, thickness: Thickness, time: Int, on.touch: Int) {
+  <g transform="translate({path.pair(family.origin)})">
+    for i, mushroom in family.mushrooms key i {
       <Member
         layer={layer}
         mushroom={mushroom}

@@ -2,8 +2,8 @@
 import icons { Icon }
 import extra/sortable { Sortable }
 import ./picture { Plan }
+import ./rules/family { bowing_ms }
 import ./rules/order { Beat, Hold, longest_hold }
-import ./rules/wall { bowing_ms }
 import ./studio
 
 live turns_over = studio.grown.turns.count(turn => turn.end <= studio.time)

@@ -5,22 +5,22 @@ import ./art/path
 import ./art/portrait
 import ./art/scene { Layer }
 import ./picture { Marks, Member }
-import ./rules/wall { Letter, Mushroom }
+import ./rules/family { Family, Mushroom }
 import ./studio
 import ./units { microlitres }
 
 pub view Specimen() {
   <section class="specimen" aria-label="The mushroom that you touched">
     if studio.picked is some(pick) {
-      letter = studio.grown.letters[pick.letter]
-      mushroom = letter.mushrooms[pick.member]
+      family = studio.grown.families[pick.family]
+      mushroom = family.mushrooms[pick.member]
       time = mushroom.own_time(studio.time)
-      <Portrait letter={letter} mushroom={mushroom} time={time}/>
+      <Portrait family={family} mushroom={mushroom} time={time}/>
       <div>
-        <h2 aria-live="polite" class.of-word={letter.glyph.is_underline}>
-          "The {mushroom.hollow.stroke.name} of “{letter.glyph.text}”"
+        <h2 aria-live="polite" class.of-word={family.glyph.is_underline}>
+          "The {mushroom.hollow.stroke.name} of “{family.glyph.text}”"
         </h2>
-        <p class="hint">{kinship(letter, pick.member)}</p>
+        <p class="hint">{kinship(family, pick.member)}</p>
         <Measures mushroom={mushroom} time={time}/>
       </div>
     } else {
@@ -35,24 +35,24 @@ pub view Specimen() {
   </section>
 }
 
-fn kinship(letter: Letter, member: Int) -> Text {
-  family_size = letter.mushrooms.size
+fn kinship(family: Family, member: Int) -> Text {
+  family_size = family.mushrooms.size
   if family_size == 1 { return "All of it, from one mushroom" }
 
   // What has one name may take several strokes of the pen, as a circumflex does.
-  names = letter.mushrooms.map(it => it.hollow.stroke.name)
+  names = family.mushrooms.map(it => it.hollow.stroke.name)
   part = names[..=member].count(name => name == names[member])
   parts = names.count(name => name == names[member])
   share = if parts == 1 { "All of it" } else { "Part {part} of {parts}" }
-  if letter.glyph.is_underline { share } else { "{share}, in a family of {family_size}" }
+  if family.glyph.is_underline { share } else { "{share}, in a family of {family_size}" }
 }
 
 // The mushroom alone, in front of a faint copy of its letter.
-view Portrait(letter: Letter, mushroom: Mushroom, time: Int) {
-  live frame = portrait.frame(letter, mushroom, studio.grown.thickness)
+view Portrait(family: Family, mushroom: Mushroom, time: Int) {
+  live frame = portrait.frame(family, mushroom, studio.grown.thickness)
 
   thickness = studio.grown.thickness
-  whole = letter.mushrooms.map(it => path.of(it.hollow.puddle(thickness, 1.0))).join("")
+  whole = family.mushrooms.map(it => path.of(it.hollow.puddle(thickness, 1.0))).join("")
 
   <svg
     viewBox={path.pairs([@frame.0, @frame.1])}
@@ -79,7 +79,7 @@ view Measures(mushroom: Mushroom, time: Int) {
 
 // This reaches every mushroom without a pointer.
 view Stepper() {
-  is_bare = studio.grown.letters.is_empty()
+  is_bare = studio.grown.families.is_empty()
 
   <footer>
     <button

@@ -5,8 +5,8 @@ import ./visits { amounts, card, drawn, open_with, scrub, scrub_to_end }
 with test_tabs
 
 // Letters and members are counted from 1 here.
-fn part(layer: Str, letter: Int, member: Int) -> Text {
-  "#wall .{layer} > g:nth-child({letter}) > g:nth-child({member})"
+fn part(layer: Str, family: Int, member: Int) -> Text {
+  "#wall .{layer} > g:nth-child({family}) > g:nth-child({member})"
 }
 
 // Asking for its size moves the test to Chromium, where a click has to really hit its target.
@@ -41,10 +41,10 @@ test "each cap of a circumflex or a caron makes a part of it, and an acute's mak
 }
 
 // The cards that name one stroke of a letter, if they don't share it out between them.
-fn miscounted_cards(letter: Letter) -> List<Text> {
+fn miscounted_cards(family: Family) -> List<Text> {
   var shares = Map<Text, List<Text>>()
-  for member, mushroom in letter.mushrooms {
-    card = kinship(letter, member)
+  for member, mushroom in family.mushrooms {
+    card = kinship(family, member)
     shares.get_or_insert(mushroom.hollow.stroke.name, []).push(card.cut(',').0)
   }
 
@@ -52,7 +52,7 @@ fn miscounted_cards(letter: Letter) -> List<Text> {
   for name, said in shares {
     parts = List.filled_by(said.size, i => "Part {i + 1} of {said.size}")
     is_right = if said.size == 1 { said == ["All of it"] } else { said == parts }
-    if not is_right { faults.push("the {name} of {letter.glyph.text}: {said}") }
+    if not is_right { faults.push("the {name} of {family.glyph.text}: {said}") }
   }
 
   faults
@@ -60,9 +60,9 @@ fn miscounted_cards(letter: Letter) -> List<Text> {
 
 test "a card says all of a stroke only if no other names it, and else they count up its parts" {
   set_time_limit(2m)
-  letters = symbols().flat_map(symbol => wall_of(symbol, 8).letters)
-    + ["_happy_", "_jiggly_", "_yes,_"].flat_map(word => wall_of(word, 8).letters)
-  expect letters.flat_map(miscounted_cards).first() == none
+  families = symbols().flat_map(symbol => wall_of(symbol, 8).families)
+    + ["_happy_", "_jiggly_", "_yes,_"].flat_map(word => wall_of(word, 8).families)
+  expect families.flat_map(miscounted_cards).first() == none
 }
 
 test "touching finished ink traces it to its drips" {

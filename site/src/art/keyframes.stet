@@ -1,7 +1,7 @@
 // The times at which a mushroom is drawn for the poster. The browser moves its shapes and their
 // places in straight lines between these.
 import ../rules/drips
-import ../rules/wall { Mushroom, bowing_ms }
+import ../rules/family { Mushroom, bowing_ms }
 import ./pools
 import ./pose
 import ./scene { Layer }

@@ -1,9 +1,9 @@
 // The hollows, the puddles in them, and the shine on those.
 import ../rules/drips
+import ../rules/family { Mushroom }
 import ../rules/geometry { ratio }
 import ../rules/hollow { Thickness }
 import ../rules/outline { Rib }
-import ../rules/wall { Mushroom }
 import ./path
 
 // A hollow is whole once its first drip has run in, so the puddle has a groove to creep along.

@@ -1,6 +1,7 @@
 import ../rules/design { Design }
 import ../rules/specimens { plain_symbols, symbols, tailed_symbols, wall_of }
 import ./planimeter { area_filled, area_inside, flatten, numbers_in }
+import ../rules/wall
 
 // The gloss is black too, so it mustn't add to the ink that's seen.
 test "the shine stays inside its puddle, even when it's shifted toward the light" {
@@ -66,9 +67,9 @@ test "all through the melt, the ink that's drawn is the ledger's, to 3% of its l
 
 // All of the wall's puddles are measured together, so ink that two families paid for would show.
 fn ink_drawn(grown: wall.Wall, time: Int) -> F64 {
-  puddles = grown.letters.flat_map(letter => {
-    letter.mushrooms.map(
-      it => flatten(puddle(it, grown.thickness, time)).map(p => letter.origin + p)
+  puddles = grown.families.flat_map(family => {
+    family.mushrooms.map(
+      it => flatten(puddle(it, grown.thickness, time)).map(p => family.origin + p)
     )
   })
 

@@ -1,7 +1,7 @@
 // Frames a mushroom and its letter for the card.
+import ../rules/family { Family, Mushroom }
 import ../rules/geometry { Point }
 import ../rules/hollow { Thickness }
-import ../rules/wall { Letter, Mushroom }
 import ./pose
 import ./stalk
 
@@ -11,9 +11,9 @@ const step_ms = 50
 const margin = Point(4.0, 4.0)
 
 // The top left corner and the size of a box that holds them both, all through the melt.
-pub fn frame(letter: Letter, mushroom: Mushroom, thickness: Thickness) -> (Point, Point) {
+pub fn frame(family: Family, mushroom: Mushroom, thickness: Thickness) -> (Point, Point) {
   // A whole underline would shrink its mushroom to a speck, so it runs out of the picture.
-  framed: List<Mushroom> = if letter.glyph.is_underline { [mushroom] } else { letter.mushrooms }
+  framed: List<Mushroom> = if family.glyph.is_underline { [mushroom] } else { family.mushrooms }
   var points = framed.flat_map(it => it.hollow.puddle(thickness, 1.0).polygon())
   for time in mushroom.start..mushroom.bowed_at() + step_ms by step_ms {
     posed = pose.of(mushroom, time)

@@ -22,7 +22,7 @@ test "every cap is wholly inside its portrait, and wholly on the wall" {
   var cut = List<Text>()
   for symbol in symbols() {
     grown = wall_of(symbol.repeat(2), 20)
-    for letter in grown.letters {
+    for letter in grown.families {
       for mushroom in letter.mushrooms {
         points = [0, 1360, 1640].flat_map(age => cap_points(mushroom, mushroom.start + age))
         (corner, size) = frame(letter, mushroom, 20)
@@ -78,7 +78,7 @@ test "a mushroom and its letter come close to each side of their portrait, and n
   thickness: Thickness = each(8, 20)
   var faults = List<Text>()
   for symbol in plain_symbols() + ["à", "É", "ô", "Ñ", "ï", "Š", "Å"] {
-    letter = wall_of(symbol, thickness).letters[0]
+    letter = wall_of(symbol, thickness).families[0]
     whole = letter.mushrooms.flat_map(it => flatten(path.of(it.hollow.puddle(thickness, 1.0))))
     for mushroom in letter.mushrooms {
       points = whole + points_through_melt(mushroom, thickness)
@@ -95,7 +95,7 @@ test "an underline's mushroom and its own hollow fill their portrait, and stay o
   thickness: Thickness = each(8, 20)
   grown =
     wall_of(each("_Antidisestablishmentarianism", "_! _{tailed_symbols().join("i")}"), thickness)
-  for line in grown.letters.filter(it => it.glyph.is_underline) {
+  for line in grown.families.filter(it => it.glyph.is_underline) {
     for mushroom in line.mushrooms {
       points = points_through_melt(mushroom, thickness)
       expect bad_margins(points, frame(line, mushroom, thickness)) == none

@@ -1,8 +1,8 @@
 // The shape, size and place of a mushroom's cap at a given time.
 import ../rules/drips
 import ../rules/enamel { microlitres_per_square_mm }
+import ../rules/family { Mushroom }
 import ../rules/geometry { Point, ratio }
-import ../rules/wall { Mushroom }
 import ./cap { Cap }
 
 // A cap isn't solid ink, so it covers this many times as much of the wall as its ink will.

@@ -2,6 +2,7 @@ import ../rules/design { Design }
 import ../rules/hollow { Thickness }
 import ../rules/specimens { phrases_of, plain_symbols, symbols, tailed_symbols, wall_of }
 import ./planimeter { fills }
+import ../rules/wall
 
 fn crowd() -> wall.Wall { wall.grow(Design("Ŵow, my 8 quick jinxed Mushrooms!")) }
 
@@ -28,11 +29,11 @@ fn showing(cap: [Point], in_front: [List<Point>]) -> F64 {
 // The caps of the first crowd that have less than a fifth showing.
 fn hidden_caps(text: Str, thickness: Thickness) -> List<Text> {
   var caps = List<List<Point>>(), names = List<Text>()
-  for letter in wall_of(text, thickness).letters {
-    for mushroom in letter.mushrooms {
+  for family in wall_of(text, thickness).families {
+    for mushroom in family.mushrooms {
       pose = of(mushroom, 0)
-      caps.push(pose.cap.outline().scaled(pose.scale).moved(letter.origin + pose.top).polygon())
-      names.push("the {mushroom.hollow.stroke.name} of {letter.glyph.text} in {text}")
+      caps.push(pose.cap.outline().scaled(pose.scale).moved(family.origin + pose.top).polygon())
+      names.push("the {mushroom.hollow.stroke.name} of {family.glyph.text} in {text}")
     }
   }
 

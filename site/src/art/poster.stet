@@ -1,10 +1,11 @@
 // Writes the melt as an SVG file that plays by itself, over and over, with no script. Each shape is
 // written as it ends up, so a program that can't animate shows the finished lettering.
 import unicode
+import ../rules/family { Family, Mushroom }
 import ../rules/geometry { ratio }
 import ../rules/hollow { Thickness }
 import ../rules/tempo { Pace, Tempo, ticks_per_ms }
-import ../rules/wall { Letter, Mushroom, Wall }
+import ../rules/wall { Wall }
 import ./keyframes
 import ./paint { Mark }
 import ./path
@@ -54,23 +55,23 @@ pub fn file_name(title: Str) -> Text {
 }
 
 fn whole_layer(layer: Layer, wall: Wall, clock: Tempo) -> Text {
-  families = wall.letters.map(letter => family(layer, letter, wall.thickness, clock))
+  families = wall.families.map(family => family_layer(layer, family, wall.thickness, clock))
   "<g id='{layer.name}'>\n{families.join("")}</g>\n"
 }
 
 // A browser redraws every shape whose animation is running, even one that holds it still. So until
-// a letter begins to ripen, its moving shapes are hidden and a still copy stands in for them.
-fn family(layer: Layer, letter: Letter, thickness: Thickness, clock: Tempo) -> Text {
-  start = letter.start()
+// a family begins to ripen, its moving shapes are hidden and a still copy stands in for them.
+fn family_layer(layer: Layer, family: Family, thickness: Thickness, clock: Tempo) -> Text {
+  start = family.start()
   until_ripe = "attributeName='display' begin='melt.begin' dur='{in_ms(clock.ticks_at(start))}'"
-  members = letter.mushrooms.map(mushroom => member(layer, mushroom, thickness, start, clock))
+  members = family.mushrooms.map(mushroom => member(layer, mushroom, thickness, start, clock))
   var svg = "<g><set {until_ripe} to='none'/>\n{members.join("")}</g>"
   if layer is :stalks | :caps {
-    copies = letter.mushrooms.map(mushroom => unripe(layer, mushroom, thickness))
+    copies = family.mushrooms.map(mushroom => unripe(layer, mushroom, thickness))
     svg.add("<g display='none'><set {until_ripe} to='inline'/>\n{copies.join("")}</g>")
   }
 
-  "<g transform='translate({path.pair(letter.origin)})'>{svg}</g>\n"
+  "<g transform='translate({path.pair(family.origin)})'>{svg}</g>\n"
 }
 
 fn unripe(layer: Layer, mushroom: Mushroom, thickness: Thickness) -> Text {

@@ -47,7 +47,7 @@ test "a file is named after its phrase" {
 test "a still crowd stands in until its letter ripens, and the loop rests on the lettering" {
   grown = wall.grow(Design("M ."))
   svg = write(grown, "")
-  until_ripe = "begin='melt.begin' dur='{grown.letters[1].mushrooms[0].start}ms'"
+  until_ripe = "begin='melt.begin' dur='{grown.families[1].mushrooms[0].start}ms'"
   expect after(svg, "id='caps'").contains("{until_ripe} to='none'")
   expect after(svg, "id='caps'").contains("{until_ripe} to='inline'")
   expect attribute(svg, "dur") == "{grown.duration() + 4000}ms"
@@ -79,9 +79,9 @@ test "a poster ends with the same pieces of line as the wall, and no ink between
   set_time_limit(3m)
   thickness: Thickness = each(8, 20)
   grown = wall_of(each("_good_", "_jog_", "_happy_", "_yes,_"), thickness)
-  (last, end) = (grown.letters.size - 1, F64(grown.duration() + rest_ms - 1))
+  (last, end) = (grown.families.size - 1, F64(grown.duration() + rest_ms - 1))
   puddles = painted(Film(write(grown, "")).shapes("puddles", last, end), :ink)
-  line = grown.letters[last]
+  line = grown.families[last]
   tracks = line.glyph.strokes.map(stroke => stroke.track)
   for mm in -20..400 {
     x = F64(mm)
@@ -101,7 +101,7 @@ test "a staged poster has no underline in its holds, and ends with one" {
   )
   film = Film(write(grown, ""))
   for (ms, ink) in [(8000, 0.0), (18_000, 0.0), (grown.duration() + rest_ms - 1, 24_676.0)] {
-    puddles = painted(film.shapes("puddles", grown.letters.size - 1, F64(ms)), :ink)
+    puddles = painted(film.shapes("puddles", grown.families.size - 1, F64(ms)), :ink)
     expect (4.0 * area_filled(puddles)).is_near(ink, 0.01 * ink + 0.001)
   }
 }
@@ -119,9 +119,9 @@ test "a poster with beats and holds keeps the ledger at every pace" {
   expect first_fault(staged_wall(), pace: each(Pace.all)) == none
 }
 
-fn whole_picture(film: Film, letters: Int, ms: F64) -> List<Shape> {
+fn whole_picture(film: Film, families: Int, ms: F64) -> List<Shape> {
   shapes = Layer.all.flat_map(layer => {
-    List.filled_by(letters, i => film.shapes(layer.name, i, ms)).flat_map(it => it)
+    List.filled_by(families, i => film.shapes(layer.name, i, ms)).flat_map(it => it)
   })
 
   shapes.filter(shape => shape.corners.any(corner => corner != shape.corners[0]))
@@ -133,7 +133,7 @@ test "nothing in a poster moves from the first millisecond of a hold to the last
   (pace, speed) = each((Pace.half, 0.5), (:usual, 1.0), (:brisk, 1.5), (:double, 2.0))
   film = Film(write(grown, "", pace: pace))
   from = 1200.0 + F64(grown.turns[0].end + 1100 - 1200) / speed
-  still = whole_picture(film, grown.letters.size, from + 0.01)
+  still = whole_picture(film, grown.families.size, from + 0.01)
   for (ms, is_still) in [
     (-50.0, false),
     (1.0, true),
@@ -141,7 +141,7 @@ test "nothing in a poster moves from the first millisecond of a hold to the last
     (1999.99, true),
     (2000.0 + 700.0 / speed, false),
   ] {
-    is_the_same = whole_picture(film, grown.letters.size, from + ms) == still
+    is_the_same = whole_picture(film, grown.families.size, from + ms) == still
     expect is_the_same == is_still
   }
 }
@@ -152,10 +152,10 @@ fn first_fault(grown: Wall, pace: Pace = :usual) -> Text? {
   // The step shares no factor with a drip's time, so each drip is caught at other moments.
   var times: List<Int> = [grown.duration(), grown.duration() + rest_ms - 1]
   for time in 0..grown.duration() by 67 { times.push(time) }
-  for i, letter in grown.letters {
+  for i, family in grown.families {
     for time in times {
-      _ = check_letter(film, tempo.to_ms(clock.ticks_at(time)), i, letter, time) catch fault {
-        return "{letter.glyph.text} at {time} ms: {fault.what}"
+      _ = check_family(film, tempo.to_ms(clock.ticks_at(time)), i, family, time) catch fault {
+        return "{family.glyph.text} at {time} ms: {fault.what}"
       }
     }
   }
@@ -166,8 +166,8 @@ fn first_fault(grown: Wall, pace: Pace = :usual) -> Text? {
 data Fault { what: Text }
 
 // The film is stopped after `ms` of real time, when the wall's own is `time`.
-fn check_letter(film: Film, ms: F64, i: Int, letter: Letter, time: Int) {
-  family = letter.mushrooms
+fn check_family(film: Film, ms: F64, i: Int, family: Family, time: Int) {
+  members = family.mushrooms
   puddles = painted(film.shapes("puddles", i, ms), :ink)
   threads = painted(film.shapes("drips", i, ms), :ink)
   hollows = painted(film.shapes("hollows", i, ms), :hollow)
@@ -177,22 +177,22 @@ fn check_letter(film: Film, ms: F64, i: Int, letter: Letter, time: Int) {
 
   // A cap's scales come after it, and have the same fill.
   caps = painted(film.shapes("caps", i, ms), :cap).chunks(2).list().map(it => it[0])
-  if caps.size != family.size or stalks.size != family.size {
+  if caps.size != members.size or stalks.size != members.size {
     fail Fault { what: "there are {caps.size} caps on {stalks.size} stalks" }
   }
 
-  extra = 4.0 * area_filled(puddles) - F64(family.sum(it => it.in_puddle(time)))
-  if extra.abs() > 0.03 * F64(family.sum(it => it.measure())) {
+  extra = 4.0 * area_filled(puddles) - F64(members.sum(it => it.in_puddle(time)))
+  if extra.abs() > 0.03 * F64(members.sum(it => it.measure())) {
     fail Fault { what: "the puddles are out by {extra} µL" }
   }
 
-  for member, mushroom in family {
+  for member, mushroom in members {
     check_cap(caps[member], mushroom, time)
     if time <= mushroom.start {
       early = [puddles, threads, hollows, floors, edges].filter_map(layer => layer.get(member))
       if area_filled(early) > 0.0 { fail Fault { what: "hollow {member} shows too soon" } }
     } else {
-      check_drip(threads[member], puddles[member], letter.origin, mushroom, time)
+      check_drip(threads[member], puddles[member], family.origin, mushroom, time)
     }
 
     if mushroom.drips_landed(time) == 1 {

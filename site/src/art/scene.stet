@@ -1,8 +1,8 @@
 // What each mushroom adds to the picture at a given time. Nothing here knows whether it's being
 // drawn on the page or written to a poster.
+import ../rules/family { Mushroom }
 import ../rules/geometry { Point }
 import ../rules/hollow { Thickness }
-import ../rules/wall { Mushroom }
 import ./paint { Mark }
 import ./path
 import ./pools
@@ -24,7 +24,7 @@ pub type Layer =
   | gloss
   | caps
 
-// A layer's marks are scaled, and then moved to `at` in their letter.
+// A layer's marks are scaled, and then moved to `at` from their family's origin.
 pub data Place { at: Point = Point(0.0, 0.0), scale: F64 = 1.0 }
 
 pub fn Place.transform(self) -> Text { "translate({path.pair(@at)}) scale({@scale.to_fixed(3)})" }

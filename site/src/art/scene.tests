@@ -2,6 +2,7 @@
 import ../rules/design { Design }
 import ../rules/specimens { symbols }
 import ./planimeter { area_inside, is_a_point, numbers_in }
+import ../rules/wall
 
 // A stroke would show even on a single point, since its ends are round.
 fn can_be_seen(mark: Mark) -> Bool {

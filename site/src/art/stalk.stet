@@ -1,10 +1,10 @@
 // A stalk holds its cap up until the ink has gone. Then it shrivels and takes a bow, which brings
 // it down below the lettering.
+import ../rules/family { Mushroom, bowing_ms }
 import ../rules/geometry { Point, bezier, mix, ratio }
 import ../rules/outline { Rib }
 import ../rules/scatter { scatter, wobble }
 import ../rules/stance { Stance }
-import ../rules/wall { Mushroom, bowing_ms }
 import ./paint { Mark }
 import ./path
 import ./pose

@@ -1,4 +1,5 @@
 import ../rules/design { Design }
+import ../rules/wall
 
 test "a stalk reaches into its cap, and ends up bowed below the baseline" {
   for mushroom in wall.grow(Design("Ŵow, Mushrooms!")).mushrooms() {

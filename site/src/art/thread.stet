@@ -1,7 +1,7 @@
 // A drip: a bead of ink on a thread, which hangs from the cap's lip at 0,0.
 import ../rules/drips { falling_ms, flowing_ms }
+import ../rules/family { Mushroom }
 import ../rules/geometry { Point, ratio }
-import ../rules/wall { Mushroom }
 import ./path
 import ./pose
 

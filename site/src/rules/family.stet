@@ -1,127 +1,137 @@
-// Works out how much ink each mushroom of a letter needs, by rehearsing the melt. Every drip is
-// poured on the enamel in the order that it will land, and is given just the ink that it took.
+// The mushrooms that melt into one letter, or into one underline. Times are the wall's own.
 import ./drips
-import ./enamel { Enamel, cell_count, columns_for }
+import ./geometry { Point }
+import ./glyph { Glyph }
 import ./hollow { Hollow, Thickness }
+import ./layout { Placed }
+import ./rehearsal
+import ./stance { Crowd, Stance }
 
-part proofs/family
+pub const bowing_ms = 1100
 
-data Pour { member: Int, drip: Int }
+// It begins to ripen at `start`.
+pub data Mushroom { hollow: Hollow, stance: Stance, drips: List<Size>, start: Int }
 
-// The ink in each drip of each hollow's mushroom.
-pub fn measure(hollows: [Hollow], thickness: Thickness) -> List<List<Size>> {
-  claim result.size == hollows.size
-  claim every member, cap in result { holds_its_share(hollows, thickness, member, cap) }
+pub data Family { glyph: Glyph, patch: Int, origin: Point, mushrooms: List<Mushroom> }
 
-  // Between them, the caps hold exactly the ink that the letter takes.
-  claim result.sum(cap => cap.sum()) == ink_to_fill(hollows, thickness)
+pub fn Family.new(placed: Placed, thickness: Thickness, start: Int, edit crowd: Crowd) -> Family {
+  claim identical(result.glyph, placed.glyph) and result.patch == placed.patch
+  claim identical(result.origin, placed.origin)
+  claim is_measured(result, thickness) and keeps_its_delays(result)
+  claim every mushroom in result.mushrooms { mushroom.start >= start }
 
-  pours = in_order_of_landing(hollows)
-  var enamel = Enamel(columns_for(hollows))
-  var caps = List<List<Size>>()
-  for hollow in hollows { caps.push(List.filled(hollow.drip_count(), Size(0))) }
-  for done, pour in pours {
-    // The wet cells are just those that the drips so far have reached.
-    invariant enamel.columns == columns_for(hollows)
-    invariant every cell in 0..cell_count(hollows) {
-      enamel.cells[cell] == is_reached_by(hollows, thickness, pours[..done], cell)
-    }
-
-    invariant caps.size == hollows.size
-    invariant every member, cap in caps { cap.size == hollows[member].drip_count() }
-    invariant every i, other in pours {
-      caps[other.member][other.drip]
-        == (if i < done { share(hollows, thickness, other) } else { 0 })
-    }
-
-    invariant caps.sum(cap => cap.sum()) == enamel.wet_cells()
-
-    spec before = enamel.cells
-    ink = enamel.flood(hollows[pour.member].puddle_after(thickness, pour.drip))
-    proof takes_its_share(hollows, thickness, pours, done, before, enamel.cells)
-    caps[pour.member][pour.drip] = ink
+  hollows = hollow.carve(placed.glyph)
+  caps = rehearsal.measure(hollows, thickness)
+  stances = crowd.join(placed, hollows)
+  var mushrooms = List<Mushroom>()
+  for i, piece in hollows {
+    stance = stances[i]
+    mushrooms.push(Mushroom { hollow: piece, stance, drips: caps[i], start: start + piece.delay })
   }
 
-  proof fills_it(hollows, thickness, pours, enamel.cells)
-  caps
+  Family { glyph: placed.glyph, patch: placed.patch, origin: placed.origin, mushrooms }
 }
 
-fn in_order_of_landing(hollows: [Hollow]) -> List<Pour> {
-  claim is_order_of_landing(hollows, result)
-
-  all_pours(hollows).sorted_by(pour => hollows[pour.member].delay + drips.lands_at(pour.drip))
-}
-
-fn all_pours(hollows: [Hollow]) -> List<Pour> {
-  claim lists_up_to(hollows, result, hollows.size, 0)
-
-  var pours = List<Pour>()
-  for member, hollow in hollows {
-    for drip in 0..hollow.drip_count() {
-      invariant lists_up_to(hollows, pours, member, drip)
-
-      pours.push(Pour { member, drip })
-    }
+pub fn Family.postpone(edit self, wait: Int) {
+  claim identical(@glyph, old @glyph) and @patch == old @patch
+  claim identical(@origin, old @origin)
+  claim every thickness: Thickness {
+    if is_measured(old self, thickness) { is_measured(self, thickness) }
   }
 
-  pours
+  claim if keeps_its_delays(old self) { keeps_its_delays(self) }
+  claim every length: Size {
+    if melts_within(old self, 0, length) { melts_within(self, wait, wait + length) }
+  }
+
+  for edit mushroom in @mushrooms { mushroom.start += wait }
+}
+
+pub fn Family.start(self) -> Int {
+  // A family that's waiting is drawn at this time, so none of it may have begun by then.
+  claim every mushroom in @mushrooms { result <= mushroom.start }
+  claim @mushrooms.is_empty() or any mushroom in @mushrooms { result == mushroom.start }
+
+  @mushrooms.map(it => it.start).min() else 0
+}
+
+pub fn Family.melted_at(self) -> Int {
+  claim every mushroom in @mushrooms { last_ink_at(mushroom) <= result }
+
+  @mushrooms.map(it => it.melted_at()).max() else 0
+}
+
+// A time that stands still while all of the family's mushrooms do.
+pub fn Family.own_time(self, time: Int) -> Int {
+  // The page draws a family at this time, which mustn't hold back or hurry any of them.
+  claim every mushroom in @mushrooms { mushroom.own_time(result) == mushroom.own_time(time) }
+
+  time.clamp(@start(), @melted_at() + bowing_ms)
+}
+
+pub fn Mushroom.measure(self) -> Int { @drips.sum() }
+
+pub fn Mushroom.in_cap(self, time: Int) -> Int { drips.in_cap(@drips, time - @start) }
+
+pub fn Mushroom.in_puddle(self, time: Int) -> Int {
+  claim result == @drips.sum() - @in_cap(time)
+  claim 0 <= result <= @drips[..@drips_landed(time)].sum()
+  claim if time <= @start { result == 0 }
+  claim if time >= last_ink_at(self) { result == @drips.sum() }
+
+  drips.in_puddle(@drips, time - @start)
+}
+
+// On the wall's clock too, a puddle only fills, and only while one of its drips is flowing.
+pub proof fn a_puddle_only_fills(mushroom: Mushroom, time: i32) {
+  spec gain = mushroom.in_puddle(Int(time) + 1) - mushroom.in_puddle(time)
+  claim gain >= 0
+  claim gain == 0 or drips.phase(mushroom.drips.size, time - mushroom.start) is :flowing(_, _)
+}
+
+pub fn Mushroom.drips_landed(self, time: Int) -> Int { drips.landed(@drips.size, time - @start) }
+
+pub fn Mushroom.fullness(self, time: Int) -> F64 { @hollow.fullness(time - @start) }
+
+pub fn Mushroom.melted_at(self) -> Int { @start + drips.falls_at(@drips.size) }
+
+pub fn Mushroom.bowed_at(self) -> Int { @melted_at() + bowing_ms }
+
+// A time that stands still while the mushroom does: before it starts, and once it has bowed.
+pub fn Mushroom.own_time(self, time: Int) -> Int {
+  // The page draws a mushroom at this time, which mustn't change where its ink is.
+  claim @in_cap(result) == @in_cap(time) and @drips_landed(result) == @drips_landed(time)
+
+  time.clamp(@start, @bowed_at())
 }
 
 // The rest of this file defines the words that the claims use.
 
-// Each drip of the cap carries a microlitre for each cell that it's the first to reach.
-pub spec fn holds_its_share(
-  hollows: [Hollow],
-  thickness: Thickness,
-  member: Int,
-  cap: [Size],
-) -> Bool {
-  0 <= member < hollows.size
-    and cap.size == hollows[member].drip_count()
-    and every drip, ink in cap { ink == share(hollows, thickness, Pour { member, drip }) }
-}
-
-// A microlitre for each cell that any drip reaches.
-pub spec fn ink_to_fill(hollows: [Hollow], thickness: Thickness) -> Int {
+// The family has a mushroom for each of its glyph's hollows, which holds that hollow's share.
+pub spec fn is_measured(family: Family, thickness: Thickness) -> Bool {
   opaque
-  range_list(0, cell_count(hollows)).count(cell => is_reached(hollows, thickness, cell))
-}
-
-spec fn is_reached(hollows: [Hollow], thickness: Thickness, cell: Int) -> Bool {
-  any pour: Pour { reaches(hollows, thickness, pour, cell) }
-}
-
-spec fn share(hollows: [Hollow], thickness: Thickness, pour: Pour) -> Int {
-  opaque
-  range_list(0, cell_count(hollows))
-    .count(cell => is_first_to_reach(hollows, thickness, pour, cell))
-}
-
-spec fn is_first_to_reach(hollows: [Hollow], thickness: Thickness, pour: Pour, cell: Int) -> Bool {
-  reaches(hollows, thickness, pour, cell) and every other: Pour {
-    if lands_before(hollows, other, pour) { not reaches(hollows, thickness, other, cell) }
+  if hollow.carve(family.glyph) returns hollows {
+    family.mushrooms.size == hollows.size
+      and family.mushrooms.map(it => it.drips).sum(cap => cap.sum())
+        == rehearsal.ink_to_fill(hollows, thickness)
+      and every member, mushroom in family.mushrooms {
+        identical(mushroom.hollow, hollows[member])
+          and rehearsal.holds_its_share(hollows, thickness, member, mushroom.drips)
+      }
   }
 }
 
-// Whether the drip's own puddle covers the cell once that drip has run in.
-spec fn reaches(hollows: [Hollow], thickness: Thickness, pour: Pour, cell: Int) -> Bool {
+pub spec fn melts_within(family: Family, start: Int, end: Int) -> Bool {
+  every mushroom in family.mushrooms { start <= mushroom.start and last_ink_at(mushroom) <= end }
+}
+
+pub spec fn keeps_its_delays(family: Family) -> Bool {
   opaque
-
-  claim if result { is_a_drip(hollows, pour) }
-
-  is_a_drip(hollows, pour)
-    and if hollows[pour.member].puddle_after(thickness, pour.drip) returns puddle {
-      if columns_for(hollows) returns columns { enamel.covers(puddle, columns, cell) }
-    }
+  every a in family.mushrooms {
+    every b in family.mushrooms { a.start - b.start == a.hollow.delay - b.hollow.delay }
+  }
 }
 
-// Of two drips that land together, the earlier member's counts as first.
-spec fn lands_before(hollows: [Hollow], a: Pour, b: Pour) -> Bool {
-  if not (is_a_drip(hollows, a) and is_a_drip(hollows, b)) { return false }
-  lead = hollows[b.member].delay - hollows[a.member].delay + (b.drip - a.drip) * drips.drip_ms
-  lead > 0 or (lead == 0 and a.member < b.member)
-}
-
-spec fn is_a_drip(hollows: [Hollow], pour: Pour) -> Bool {
-  0 <= pour.member < hollows.size and 0 <= pour.drip < hollows[pour.member].drip_count()
+pub spec fn last_ink_at(mushroom: Mushroom) -> Int {
+  mushroom.start + drips.opening_ms + mushroom.drips.size * drips.drip_ms
 }

@@ -1,20 +1,21 @@
 import ./design { Design }
 import ./drips
-import ./family
+import ./family { Family }
+import ./rehearsal
 import ./geometry { ratio }
 import ./hollow { Hollow, Thickness }
 import ./layout { Format }
 import ./specimens { hollows_of, phrases_of, plain_symbols, symbols, tailed_symbols, wall_of }
-import ./wall { Letter, Wall }
+import ./wall { Wall }
 
-fn underlines(grown: Wall) -> List<Letter> { grown.letters.filter(it => it.glyph.is_underline) }
+fn underlines(grown: Wall) -> List<Family> { grown.families.filter(it => it.glyph.is_underline) }
 
-fn letters(grown: Wall) -> List<Letter> { grown.letters.filter(it => not it.glyph.is_underline) }
+fn letters(grown: Wall) -> List<Family> { grown.families.filter(it => not it.glyph.is_underline) }
 
-fn ink(letter: Letter) -> Int { letter.mushrooms.sum(it => it.measure()) }
+fn ink(letter: Family) -> Int { letter.mushrooms.sum(it => it.measure()) }
 
 // Where its first hollow starts and its last one ends, on the wall.
-fn ends(line: Letter) -> (Point, Point) {
+fn ends(line: Family) -> (Point, Point) {
   (first, last) = (line.mushrooms[0].hollow, line.mushrooms[line.mushrooms.size - 1].hollow)
   (line.origin + first.stroke.track.at(first.from), line.origin + last.stroke.track.at(last.to))
 }
@@ -32,14 +33,14 @@ test "never has an underline of 373 mm, however its underscores are put" {
   (thickness, added): (Thickness, Int) = each((8, 12_137), (16, 24_676), (20, 31_097))
   grown = wall_of("_never_", thickness)
   expect_underlines(grown, [(373.0, added)])
-  expect letters(grown) == wall_of("never", thickness).letters
+  expect letters(grown) == wall_of("never", thickness).families
   expect wall_of(each("_never", "never_", "ne__ver"), thickness) == grown
   expect wall_of("never", 16).measure() == 58_567
 }
 
 test "an underline runs 26 mm below an L's foot, from one end of the word to the other" {
   grown = wall_of("_L_", 16)
-  foot = grown.letters[0].glyph.strokes[1].track.moved(grown.letters[0].origin + Point(0.0, 26.0))
+  foot = grown.families[0].glyph.strokes[1].track.moved(grown.families[0].origin + Point(0.0, 26.0))
   expect ends(underlines(grown)[0]) == (foot.at(0.0), foot.at(foot.length()))
 }
 
@@ -48,8 +49,8 @@ test "it takes in the word's punctuation, and no other word" {
   expect_underlines(grown, [(319.0, 21_220)])
   expect letters(grown).sum(ink) == 84_661 and underlines(grown)[0].patch == 1
   (from, to) = ends(underlines(grown)[0])
-  expect from.x.is_near(grown.letters[2].origin.x, 0.001)
-  expect to.x.is_near(grown.letters[5].origin.x, 0.001)
+  expect from.x.is_near(grown.families[2].origin.x, 0.001)
+  expect to.x.is_near(grown.families[5].origin.x, 0.001)
 }
 
 test "neighbours have an underline each, with nothing under the space" {
@@ -63,18 +64,18 @@ test "a narrow word's is 30 mm long, and centred" {
   (text, middle) = each(("_!_", 0.0), ("_l_", 8.0), ("_ì_", 7.5), ("_í_", 12.5))
   grown = wall_of(text, 16)
   expect_underlines(grown, [(30.0, 2724)])
-  expect ends(underlines(grown)[0]).0.x == grown.letters[0].origin.x + middle - 15.0
+  expect ends(underlines(grown)[0]).0.x == grown.families[0].origin.x + middle - 15.0
 }
 
 test "it starts and ends at the strokes, and not at the room that an accent is given" {
   grown = wall_of("_íaì_", 16)
   (from, to) = ends(underlines(grown)[0])
-  expect from.x == grown.letters[0].origin.x + 5.0 and to.x == grown.letters[2].origin.x + 15.0
+  expect from.x == grown.families[0].origin.x + 5.0 and to.x == grown.families[2].origin.x + 15.0
 }
 
 test "underscores alone grow nothing" {
   expect wall_of("Hi __ Mum!", 16) == wall_of("Hi Mum!", 16)
-  expect wall_of("___", 16).letters.is_empty()
+  expect wall_of("___", 16).families.is_empty()
 }
 
 fn grown_on(format: Format, text: Str) -> Wall {
@@ -85,11 +86,11 @@ fn grown_on(format: Format, text: Str) -> Wall {
 
 test "a word that's broken across lines is underlined on each" {
   grown = grown_on(:tall, "_Antidisestablishmentarianism_")
-  expect letters(grown) == grown_on(:tall, "Antidisestablishmentarianism").letters
+  expect letters(grown) == grown_on(:tall, "Antidisestablishmentarianism").families
   expect letters(grown).sum(ink) == 336_860
   expect_underlines(grown, [(1198.0, 77_476), (777.0, 50_532)])
   expect underlines(grown).map(line => line.origin.y) == grown.line_tops
-  expect grown.letters[16].glyph.text == "m" and grown.letters[17].origin.y == grown.line_tops[1]
+  expect grown.families[16].glyph.text == "m" and grown.families[17].origin.y == grown.line_tops[1]
 }
 
 test "the longest lines have room on the enamel" {
@@ -160,7 +161,7 @@ fn first_fault(grown: Wall) -> Text? {
   (drawn, all_nibs) = (pieces(grown), nibs(grown))
   if drawn.any(((from, to)) => to.x - from.x < 25.0) { return "a piece is too short" }
   for run in letters(grown).chunks_by(letter => (letter.patch, letter.origin.y)) {
-    xs = nibs(Wall { ..grown, letters: run }).map(it => it.0.x)
+    xs = nibs(Wall { ..grown, families: run }).map(it => it.0.x)
     (left, right, y) = (try xs.min(), try xs.max(), run[0].origin.y + 126.0)
     half = max(right - left, 30.0) / 2.0
     (start, end) = ((left + right) / 2.0 - half, (left + right) / 2.0 + half)
@@ -240,7 +241,7 @@ test "the caps of a piece of any length swell, wherever it comes in its line" {
     line = hollow.carve(Glyph { text: "", base: "_", strokes, width: length, is_underline: true })
     var thinner = List.filled(line.size - earlier, 0)
     for thickness in hollow.thinnest..=thickest {
-      for i, cap in family.measure(line[earlier..], thickness) {
+      for i, cap in rehearsal.measure(line[earlier..], thickness) {
         expect cap.sum() > thinner[i]
         thinner[i] = cap.sum()
       }
@@ -250,14 +251,14 @@ test "the caps of a piece of any length swell, wherever it comes in its line" {
 
 test "an underline melts along with its word, even one with a tail" {
   grown = wall_of(each("_never_", "_stay_", "_jog_"), 16)
-  expect underlines(grown)[0].mushrooms.all(it => 0 <= it.start - grown.letters[0].start() <= 700)
+  expect underlines(grown)[0].mushrooms.all(it => 0 <= it.start - grown.families[0].start() <= 700)
   expect wall_of("_never_", 16).duration() == wall_of("never", 16).duration()
 }
 
 // Each mushroom is timed from the start of its own beat.
 fn in_own_time(take grown: Wall) -> Wall {
   for turn in grown.turns {
-    for edit letter in grown.letters {
+    for edit letter in grown.families {
       if not turn.beat.patches.has(letter.patch) { continue }
       for edit mushroom in letter.mushrooms { mushroom.start -= turn.start }
     }
@@ -272,7 +273,7 @@ test "underlines change no letter or mushroom of the rest of the wall" {
     text = "{drawn}o"  // Tails alone may leave no room for a line.
     format = if text.size % 2 == 0 { Format.wide } else { :tall }
     grown = in_own_time(grown_on(format, text.replace(" ", " _") + "_"))
-    is_the_same = Wall { ..grown, letters: letters(grown) } == in_own_time(grown_on(format, text))
+    is_the_same = Wall { ..grown, families: letters(grown) } == in_own_time(grown_on(format, text))
     expect is_the_same and underlines(grown).size > 0
   }
 }

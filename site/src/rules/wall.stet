@@ -1,27 +1,20 @@
 // A design, grown: every mushroom with its ink and its place in the melt. Times are milliseconds
 // from the start of the melt, at pace 1.
 import ./design { Design }
-import ./drips
-import ./family
-import ./geometry { Point }
-import ./glyph { Glyph }
-import ./hollow { Hollow, Thickness }
+import ./family {
+  Family, Mushroom, bowing_ms, is_measured, keeps_its_delays, last_ink_at, melts_within,
+}
+import ./hollow { Thickness }
 import ./layout { Label, Placed }
 import ./order { Turn }
-import ./stance { Crowd, Stance }
+import ./stance { Crowd }
 import ./underline
 
 // The crowd stands still for a moment first, so that it can be seen.
 const stillness_ms = 1200
-pub const bowing_ms = 1100
 
 // Ripeness spreads along a word by one letter in this time.
 const spreading_ms = 170
-
-// It begins to ripen at `start`.
-pub data Mushroom { hollow: Hollow, stance: Stance, drips: List<Size>, start: Int }
-
-pub data Letter { glyph: Glyph, patch: Int, origin: Point, mushrooms: List<Mushroom> }
 
 // The underlines are among the `letters`, after all the rest.
 pub data Wall {
@@ -29,7 +22,7 @@ pub data Wall {
   height: F64,
   line_tops: List<F64>,
   thickness: Thickness,
-  letters: List<Letter>,
+  families: List<Family>,
   turns: List<Turn>,
 }
 
@@ -41,11 +34,11 @@ pub data Still { start: Int, end: Int }
 pub fn grow(design: Design) -> Wall {
   // The wall spells the phrase, and each letter is in the patch of its own word.
   spec count = layout.spelling(design.phrase.words).size
-  claim count <= result.letters.size
-  claim identical(labels(result.letters[..count]), layout.spelling(design.phrase.words))
+  claim count <= result.families.size
+  claim identical(labels(result.families[..count]), layout.spelling(design.phrase.words))
 
   // All else is an underline, in the patch of a word that was marked.
-  claim every line in result.letters[count..] {
+  claim every line in result.families[count..] {
     line.glyph.is_underline and design.phrase.underlined.has(line.patch)
   }
 
@@ -53,12 +46,12 @@ pub fn grow(design: Design) -> Wall {
   claim if layout.arrange(design.phrase.words, design.format) returns plain {
     identical(result.width, plain.width)
       and identical(result.height, plain.height)
-      and are_set_as(result.letters[..count], plain.letters)
+      and are_set_as(result.families[..count], plain.letters)
   }
 
   // Each cap holds the ink of its own hollow, at the thickness that's drawn.
   claim result.thickness == design.thickness
-  claim every letter in result.letters { is_measured(letter, result.thickness) }
+  claim every family in result.families { is_measured(family, result.thickness) }
 
   // The beats take their turns in the order that was chosen, one at a time.
   claim result.turns.map(turn => turn.beat) == design.order.beats
@@ -73,9 +66,9 @@ pub fn grow(design: Design) -> Wall {
   }
 
   // Each letter has a turn, and its mushrooms melt within it.
-  claim every letter in result.letters {
+  claim every family in result.families {
     any turn in result.turns {
-      turn.beat.patches.has(letter.patch) and melts_within(letter, turn.start, turn.end)
+      turn.beat.patches.has(family.patch) and melts_within(family, turn.start, turn.end)
     }
   }
 
@@ -83,148 +76,57 @@ pub fn grow(design: Design) -> Wall {
   claim result.keeps_still()
 
   // They land their drips in the order that was rehearsed.
-  claim every letter in result.letters { keeps_its_delays(letter) }
+  claim every family in result.families { keeps_its_delays(family) }
 
   // No turn has begun when the crowd first appears, and the melt doesn't stop short of any.
   spec duration = result.duration()
   claim every turn in result.turns { 0 < turn.start and turn.end + bowing_ms <= duration }
 
   arranged = layout.arrange(design.phrase.words, design.format)
-  var letters = List<Letter>(), crowd = Crowd()
+  var families = List<Family>(), crowd = Crowd()
   var durations = List.filled(design.phrase.words.size, Size(0))
   for done, placed in arranged.letters {
-    invariant are_set_as(letters, arranged.letters[..done])
-    invariant every letter in letters { is_grown(letter, design.thickness, durations) }
+    invariant are_set_as(families, arranged.letters[..done])
+    invariant every family in families { is_grown(family, design.thickness, durations) }
 
-    place_in_word = letters.count(earlier => earlier.patch == placed.patch)
+    place_in_word = families.count(earlier => earlier.patch == placed.patch)
     start = place_in_word * spreading_ms
-    letter = grow_letter(placed, design.thickness, start, edit crowd)
-    durations[placed.patch] = max(durations[placed.patch], letter.melted_at())
-    letters.push(letter)
+    family = Family(placed, design.thickness, start, edit crowd)
+    durations[placed.patch] = max(durations[placed.patch], family.melted_at())
+    families.push(family)
   }
 
   // The underlines join the crowd last, so the letters' mushrooms stand as they would without them.
   for placed in underline.arrange(design.phrase, arranged.letters) {
-    invariant count <= letters.size and are_set_as(letters[..count], arranged.letters)
-    invariant every letter in letters { is_grown(letter, design.thickness, durations) }
-    invariant every line in letters[count..] {
+    invariant count <= families.size and are_set_as(families[..count], arranged.letters)
+    invariant every family in families { is_grown(family, design.thickness, durations) }
+    invariant every line in families[count..] {
       line.glyph.is_underline and design.phrase.underlined.has(line.patch)
     }
 
     // It ripens with the first letter above it.
-    above = letters.first_where(it => it.patch == placed.patch and it.origin.y == placed.origin.y)
+    above = families.first_where(it => it.patch == placed.patch and it.origin.y == placed.origin.y)
       else panic("an underline has a letter")
-    line = grow_letter(placed, design.thickness, above.start(), edit crowd)
+    line = Family(placed, design.thickness, above.start(), edit crowd)
     durations[placed.patch] = max(durations[placed.patch], line.melted_at())
-    letters.push(line)
+    families.push(line)
   }
 
   // So far each patch has been timed as if it went first.
   turns = design.order.turns(durations, stillness_ms, bowing_ms)
-  for edit letter in letters {
-    turn = turns.first_where(it => it.beat.patches.has(letter.patch))
+  for edit family in families {
+    turn = turns.first_where(it => it.beat.patches.has(family.patch))
       else panic("every patch has a turn")
-    letter.postpone(turn.start)
+    family.postpone(turn.start)
   }
 
   (width, height, line_tops) = (arranged.width, arranged.height, arranged.line_tops)
-  grown = Wall { width, height, line_tops, thickness: design.thickness, letters, turns }
+  grown = Wall { width, height, line_tops, thickness: design.thickness, families, turns }
   proof turns_leave_it_still(grown)
   grown
 }
 
-fn grow_letter(placed: Placed, thickness: Thickness, start: Int, edit crowd: Crowd) -> Letter {
-  claim identical(result.glyph, placed.glyph) and result.patch == placed.patch
-  claim identical(result.origin, placed.origin)
-  claim is_measured(result, thickness) and keeps_its_delays(result)
-  claim every mushroom in result.mushrooms { mushroom.start >= start }
-
-  hollows = hollow.carve(placed.glyph)
-  caps = family.measure(hollows, thickness)
-  stances = crowd.join(placed, hollows)
-  var mushrooms = List<Mushroom>()
-  for i, piece in hollows {
-    stance = stances[i]
-    mushrooms.push(Mushroom { hollow: piece, stance, drips: caps[i], start: start + piece.delay })
-  }
-
-  Letter { glyph: placed.glyph, patch: placed.patch, origin: placed.origin, mushrooms }
-}
-
-fn Letter.postpone(edit self, wait: Int) {
-  claim identical(@glyph, old @glyph) and @patch == old @patch
-  claim identical(@origin, old @origin)
-  claim every thickness: Thickness {
-    if is_measured(old self, thickness) { is_measured(self, thickness) }
-  }
-
-  claim if keeps_its_delays(old self) { keeps_its_delays(self) }
-  claim every length: Size {
-    if melts_within(old self, 0, length) { melts_within(self, wait, wait + length) }
-  }
-
-  for edit mushroom in @mushrooms { mushroom.start += wait }
-}
-
-pub fn Mushroom.measure(self) -> Int { @drips.sum() }
-
-pub fn Mushroom.in_cap(self, time: Int) -> Int { drips.in_cap(@drips, time - @start) }
-
-pub fn Mushroom.in_puddle(self, time: Int) -> Int {
-  claim result == @drips.sum() - @in_cap(time)
-  claim 0 <= result <= @drips[..@drips_landed(time)].sum()
-  claim if time <= @start { result == 0 }
-  claim if time >= last_ink_at(self) { result == @drips.sum() }
-
-  drips.in_puddle(@drips, time - @start)
-}
-
-// On the wall's clock too, a puddle only fills, and only while one of its drips is flowing.
-pub proof fn a_puddle_only_fills(mushroom: Mushroom, time: i32) {
-  spec gain = mushroom.in_puddle(Int(time) + 1) - mushroom.in_puddle(time)
-  claim gain >= 0
-  claim gain == 0 or drips.phase(mushroom.drips.size, time - mushroom.start) is :flowing(_, _)
-}
-
-pub fn Mushroom.drips_landed(self, time: Int) -> Int { drips.landed(@drips.size, time - @start) }
-
-pub fn Mushroom.fullness(self, time: Int) -> F64 { @hollow.fullness(time - @start) }
-
-pub fn Mushroom.melted_at(self) -> Int { @start + drips.falls_at(@drips.size) }
-
-pub fn Mushroom.bowed_at(self) -> Int { @melted_at() + bowing_ms }
-
-// A time that stands still while the mushroom does: before it starts, and once it has bowed.
-pub fn Mushroom.own_time(self, time: Int) -> Int {
-  // The page draws a mushroom at this time, which mustn't change where its ink is.
-  claim @in_cap(result) == @in_cap(time) and @drips_landed(result) == @drips_landed(time)
-
-  time.clamp(@start, @bowed_at())
-}
-
-pub fn Letter.start(self) -> Int {
-  // A letter that's waiting is drawn at this time, so none of it may have begun by then.
-  claim every mushroom in @mushrooms { result <= mushroom.start }
-  claim @mushrooms.is_empty() or any mushroom in @mushrooms { result == mushroom.start }
-
-  @mushrooms.map(it => it.start).min() else 0
-}
-
-pub fn Letter.melted_at(self) -> Int {
-  claim every mushroom in @mushrooms { last_ink_at(mushroom) <= result }
-
-  @mushrooms.map(it => it.melted_at()).max() else 0
-}
-
-// A time that stands still while all of the letter's mushrooms do.
-pub fn Letter.own_time(self, time: Int) -> Int {
-  // The page draws a letter at this time, which mustn't hold back or hurry any of them.
-  claim every mushroom in @mushrooms { mushroom.own_time(result) == mushroom.own_time(time) }
-
-  time.clamp(@start(), @melted_at() + bowing_ms)
-}
-
-pub fn Wall.mushrooms(self) -> List<Mushroom> { @letters.flat_map(letter => letter.mushrooms) }
+pub fn Wall.mushrooms(self) -> List<Mushroom> { @families.flat_map(family => family.mushrooms) }
 
 pub fn Wall.measure(self) -> Int { @mushrooms().sum(it => it.drips.sum()) }
 
@@ -290,8 +192,8 @@ spec fn Wall.keeps_still(self) -> Bool {
   opaque
   if @stills() returns stills {
     are_apart(stills) and every still in stills {
-      every letter in @letters {
-        every mushroom in letter.mushrooms {
+      every family in @families {
+        every mushroom in family.mushrooms {
           last_ink_at(mushroom) + bowing_ms <= still.start or still.end <= mushroom.start
         }
       }
@@ -309,8 +211,8 @@ spec fn are_in_sequence(turns: [Turn]) -> Bool {
 
 proof fn turns_leave_it_still(wall: Wall) {
   require are_in_sequence(wall.turns)
-  require every letter in wall.letters {
-    any turn in wall.turns { melts_within(letter, turn.start, turn.end) }
+  require every family in wall.families {
+    any turn in wall.turns { melts_within(family, turn.start, turn.end) }
   }
 
   claim wall.keeps_still()
@@ -329,52 +231,23 @@ pub spec fn are_apart(stills: [Still]) -> Bool {
   }
 }
 
-spec fn labels(letters: [Letter]) -> [Label] {
-  letters.map(it => Label { patch: it.patch, glyph: it.glyph })
+spec fn labels(families: [Family]) -> [Label] {
+  families.map(it => Label { patch: it.patch, glyph: it.glyph })
 }
 
 // Each letter is where it was placed.
-spec fn are_set_as(letters: [Letter], placed: [Placed]) -> Bool {
-  letters.size == placed.size and every i, letter in letters {
-    identical(letter.glyph, placed[i].glyph)
-      and letter.patch == placed[i].patch
-      and identical(letter.origin, placed[i].origin)
+spec fn are_set_as(families: [Family], placed: [Placed]) -> Bool {
+  families.size == placed.size and every i, family in families {
+    identical(family.glyph, placed[i].glyph)
+      and family.patch == placed[i].patch
+      and identical(family.origin, placed[i].origin)
   }
 }
 
 // It's measured, and timed as if its patch went first.
-spec fn is_grown(letter: Letter, thickness: Thickness, durations: [Size]) -> Bool {
-  is_measured(letter, thickness)
-    and keeps_its_delays(letter)
-    and 0 <= letter.patch < durations.size
-    and melts_within(letter, 0, durations[letter.patch])
-}
-
-// The letter has a mushroom for each of its glyph's hollows, which holds that hollow's share.
-spec fn is_measured(letter: Letter, thickness: Thickness) -> Bool {
-  opaque
-  if hollow.carve(letter.glyph) returns hollows {
-    letter.mushrooms.size == hollows.size
-      and letter.mushrooms.map(it => it.drips).sum(cap => cap.sum())
-        == family.ink_to_fill(hollows, thickness)
-      and every member, mushroom in letter.mushrooms {
-        identical(mushroom.hollow, hollows[member])
-          and family.holds_its_share(hollows, thickness, member, mushroom.drips)
-      }
-  }
-}
-
-spec fn melts_within(letter: Letter, start: Int, end: Int) -> Bool {
-  every mushroom in letter.mushrooms { start <= mushroom.start and last_ink_at(mushroom) <= end }
-}
-
-spec fn keeps_its_delays(letter: Letter) -> Bool {
-  opaque
-  every a in letter.mushrooms {
-    every b in letter.mushrooms { a.start - b.start == a.hollow.delay - b.hollow.delay }
-  }
-}
-
-spec fn last_ink_at(mushroom: Mushroom) -> Int {
-  mushroom.start + drips.opening_ms + mushroom.drips.size * drips.drip_ms
+spec fn is_grown(family: Family, thickness: Thickness, durations: [Size]) -> Bool {
+  is_measured(family, thickness)
+    and keeps_its_delays(family)
+    and 0 <= family.patch < durations.size
+    and melts_within(family, 0, durations[family.patch])
 }

@@ -3,7 +3,7 @@ import ./specimens { symbols }
 
 test "a full stop is timed as worked out by hand" {
   wall = grow(Design("."))
-  mushroom = wall.letters[0].mushrooms[0]
+  mushroom = wall.families[0].mushrooms[0]
   expect mushroom.start == 1200 + mushroom.hollow.delay
 
   // It opens, lets three drips fall, and bows.
@@ -20,14 +20,14 @@ test "when a turn ends, its patch has melted and the later ones haven't begun" {
   wall = grow(Design("one, two three", patches: [2, 0, 1]))
   (index, melted) = each((0, "three"), (1, "one,three"), (2, "one,twothree"))
   time = wall.turns[index].end
-  done = wall.letters.filter(letter => letter.mushrooms.all(it => it.in_cap(time) == 0))
-  begun = wall.letters.filter(letter => letter.mushrooms.any(it => it.start < time))
+  done = wall.families.filter(letter => letter.mushrooms.all(it => it.in_cap(time) == 0))
+  begun = wall.families.filter(letter => letter.mushrooms.any(it => it.start < time))
   expect done.map(letter => letter.glyph.text).join("") == melted
   expect begun == done
 }
 
 fn starts(wall: Wall, patch: Int, from: Int) -> List<Int> {
-  letters = wall.letters.filter(letter => letter.patch == patch)
+  letters = wall.families.filter(letter => letter.patch == patch)
   letters.flat_map(letter => letter.mushrooms.map(it => it.start - from))
 }
 
@@ -47,7 +47,7 @@ test "a beat's words start together, and each melts as it does alone" {
 
 fn without_times(take wall: Wall) -> Wall {
   wall.turns = []
-  for edit letter in wall.letters {
+  for edit letter in wall.families {
     for edit mushroom in letter.mushrooms { mushroom.start = 0 }
   }
 
@@ -62,8 +62,8 @@ test "staging changes only when things happen" {
 }
 
 fn black_cells(wall: Wall, time: Int) -> Int {
-  var enamel = Enamel(columns_for(wall.letters[0].mushrooms.map(it => it.hollow)))
-  for mushroom in wall.letters[0].mushrooms {
+  var enamel = Enamel(columns_for(wall.families[0].mushrooms.map(it => it.hollow)))
+  for mushroom in wall.families[0].mushrooms {
     _ = enamel.flood(mushroom.hollow.puddle(wall.thickness, mushroom.fullness(time)))
   }
 

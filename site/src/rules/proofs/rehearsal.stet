@@ -1,5 +1,5 @@
 // Why pouring the drips one by one gives each its share.
-part of family
+part of rehearsal
 
 spec fn is_order_of_landing(hollows: [Hollow], pours: [Pour]) -> Bool {
   (every pour in pours { is_a_drip(hollows, pour) })

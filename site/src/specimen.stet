@@ -17,8 +17,8 @@ pub view Specimen() {
       time = mushroom.own_time(studio.time)
       <Portrait family={family} mushroom={mushroom} time={time}/>
       <div>
-        <h2 aria-live="polite" class.of-word={family.glyph.is_underline}>
-          "The {mushroom.hollow.stroke.name} of “{family.glyph.text}”"
+        <h2 aria-live="polite" class.of-word={family.motif.is_named_by_a_word()}>
+          "The {mushroom.hollow.stroke.name} of “{family.motif.name()}”"
         </h2>
         <p class="hint">{kinship(family, pick.member)}</p>
         <Measures mushroom={mushroom} time={time}/>
@@ -44,10 +44,10 @@ fn kinship(family: Family, member: Int) -> Text {
   part = names[..=member].count(name => name == names[member])
   parts = names.count(name => name == names[member])
   share = if parts == 1 { "All of it" } else { "Part {part} of {parts}" }
-  if family.glyph.is_underline { share } else { "{share}, in a family of {family_size}" }
+  if family.motif.is_shown_whole() { "{share}, in a family of {family_size}" } else { share }
 }
 
-// The mushroom alone, in front of a faint copy of its letter.
+// The mushroom alone, in front of a faint copy of its motif.
 view Portrait(family: Family, mushroom: Mushroom, time: Int) {
   live frame = portrait.frame(family, mushroom, studio.grown.thickness)
 

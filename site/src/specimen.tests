@@ -52,7 +52,7 @@ fn miscounted_cards(family: Family) -> List<Text> {
   for name, said in shares {
     parts = List.filled_by(said.size, i => "Part {i + 1} of {said.size}")
     is_right = if said.size == 1 { said == ["All of it"] } else { said == parts }
-    if not is_right { faults.push("the {name} of {family.glyph.text}: {said}") }
+    if not is_right { faults.push("the {name} of {family.motif.name()}: {said}") }
   }
 
   faults

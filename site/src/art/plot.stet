@@ -9,7 +9,7 @@ const bottom = 158.0
 
 // A word that's broken across lines has a box on each.
 pub fn of(wall: Wall, patch: Int) -> Text {
-  letters = wall.families.filter(letter => letter.patch == patch and not letter.glyph.is_underline)
+  letters = wall.families.filter(it => it.patch == patch).filter_map(it => it.letter())
   var boxes = ""
   for line in letters.chunks_by(letter => letter.origin.y) {
     last = line[line.size - 1]

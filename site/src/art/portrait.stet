@@ -1,4 +1,4 @@
-// Frames a mushroom and its letter for the card.
+// Frames a mushroom and its motif for the card.
 import ../rules/family { Family, Mushroom }
 import ../rules/geometry { Point }
 import ../rules/hollow { Thickness }
@@ -12,8 +12,7 @@ const margin = Point(4.0, 4.0)
 
 // The top left corner and the size of a box that holds them both, all through the melt.
 pub fn frame(family: Family, mushroom: Mushroom, thickness: Thickness) -> (Point, Point) {
-  // A whole underline would shrink its mushroom to a speck, so it runs out of the picture.
-  framed: List<Mushroom> = if family.glyph.is_underline { [mushroom] } else { family.mushrooms }
+  framed: List<Mushroom> = if family.motif.is_shown_whole() { family.mushrooms } else { [mushroom] }
   var points = framed.flat_map(it => it.hollow.puddle(thickness, 1.0).polygon())
   for time in mushroom.start..mushroom.bowed_at() + step_ms by step_ms {
     posed = pose.of(mushroom, time)

@@ -1,4 +1,4 @@
-import ../rules/specimens { plain_symbols, symbols, tailed_symbols, wall_of }
+import ../rules/specimens { plain_symbols, symbols, tailed_symbols, underlines, wall_of }
 import ./paint { Mark }
 import ./path
 import ./planimeter { flatten, numbers_in }
@@ -95,7 +95,7 @@ test "an underline's mushroom and its own hollow fill their portrait, and stay o
   thickness: Thickness = each(8, 20)
   grown =
     wall_of(each("_Antidisestablishmentarianism", "_! _{tailed_symbols().join("i")}"), thickness)
-  for line in grown.families.filter(it => it.glyph.is_underline) {
+  for line in underlines(grown) {
     for mushroom in line.mushrooms {
       points = points_through_melt(mushroom, thickness)
       expect bad_margins(points, frame(line, mushroom, thickness)) == none

@@ -33,7 +33,7 @@ fn hidden_caps(text: Str, thickness: Thickness) -> List<Text> {
     for mushroom in family.mushrooms {
       pose = of(mushroom, 0)
       caps.push(pose.cap.outline().scaled(pose.scale).moved(family.origin + pose.top).polygon())
-      names.push("the {mushroom.hollow.stroke.name} of {family.glyph.text} in {text}")
+      names.push("the {mushroom.hollow.stroke.name} of {family.motif.name()} in {text}")
     }
   }
 

@@ -1,7 +1,7 @@
 import ../rules/design { Design }
 import ../rules/drips
 import ../rules/geometry { Point }
-import ../rules/specimens { plain_symbols, tailed_symbols, wall_of }
+import ../rules/specimens { plain_symbols, strokes_of, tailed_symbols, wall_of }
 import ./paint { Paint }
 import ./pose
 import ./planimeter { area_filled, fills, numbers_in }
@@ -82,7 +82,7 @@ test "a poster ends with the same pieces of line as the wall, and no ink between
   (last, end) = (grown.families.size - 1, F64(grown.duration() + rest_ms - 1))
   puddles = painted(Film(write(grown, "")).shapes("puddles", last, end), :ink)
   line = grown.families[last]
-  tracks = line.glyph.strokes.map(stroke => stroke.track)
+  tracks = strokes_of(line).map(stroke => stroke.track)
   for mm in -20..400 {
     x = F64(mm)
     beyond = tracks.map(it => max(it.left_edge() - x, x - it.right_edge())).min() else 0.0
@@ -155,7 +155,7 @@ fn first_fault(grown: Wall, pace: Pace = :usual) -> Text? {
   for i, family in grown.families {
     for time in times {
       _ = check_family(film, tempo.to_ms(clock.ticks_at(time)), i, family, time) catch fault {
-        return "{family.glyph.text} at {time} ms: {fault.what}"
+        return "{family.motif.name()} at {time} ms: {fault.what}"
       }
     }
   }

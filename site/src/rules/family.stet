@@ -1,9 +1,9 @@
 // The mushrooms that melt into one letter, or into one underline. Times are the wall's own.
 import ./drips
 import ./geometry { Point }
-import ./glyph { Glyph }
 import ./hollow { Hollow, Thickness }
 import ./layout { Placed }
+import ./motif { Motif, Site }
 import ./rehearsal
 import ./stance { Crowd, Stance }
 
@@ -12,28 +12,35 @@ pub const bowing_ms = 1100
 // It begins to ripen at `start`.
 pub data Mushroom { hollow: Hollow, stance: Stance, drips: List<Size>, start: Int }
 
-pub data Family { glyph: Glyph, patch: Int, origin: Point, mushrooms: List<Mushroom> }
+pub data Family { motif: Motif, patch: Int, origin: Point, mushrooms: List<Mushroom> }
 
-pub fn Family.new(placed: Placed, thickness: Thickness, start: Int, edit crowd: Crowd) -> Family {
-  claim identical(result.glyph, placed.glyph) and result.patch == placed.patch
-  claim identical(result.origin, placed.origin)
+// It's timed as if its beat began at 0.
+pub fn Family.new(site: Site, thickness: Thickness, edit crowd: Crowd) -> Family {
+  claim identical(result.motif, site.motif) and result.patch == site.patch
+  claim identical(result.origin, site.origin)
   claim is_measured(result, thickness) and keeps_its_delays(result)
-  claim every mushroom in result.mushrooms { mushroom.start >= start }
+  claim every mushroom in result.mushrooms { mushroom.start >= site.start }
 
-  hollows = hollow.carve(placed.glyph)
+  hollows = site.motif.hollows()
   caps = rehearsal.measure(hollows, thickness)
-  stances = crowd.join(placed, hollows)
+  stances = crowd.join(site, hollows)
   var mushrooms = List<Mushroom>()
   for i, piece in hollows {
-    stance = stances[i]
-    mushrooms.push(Mushroom { hollow: piece, stance, drips: caps[i], start: start + piece.delay })
+    start = site.start + piece.delay
+    mushrooms.push(Mushroom { hollow: piece, stance: stances[i], drips: caps[i], start })
   }
 
-  Family { glyph: placed.glyph, patch: placed.patch, origin: placed.origin, mushrooms }
+  Family { motif: site.motif, patch: site.patch, origin: site.origin, mushrooms }
+}
+
+// The letter that it melts into, if it melts into one.
+pub fn Family.letter(self) -> Placed? {
+  :letter(glyph) = @motif else return none
+  Placed { glyph, patch: @patch, origin: @origin }
 }
 
 pub fn Family.postpone(edit self, wait: Int) {
-  claim identical(@glyph, old @glyph) and @patch == old @patch
+  claim identical(@motif, old @motif) and @patch == old @patch
   claim identical(@origin, old @origin)
   claim every thickness: Thickness {
     if is_measured(old self, thickness) { is_measured(self, thickness) }
@@ -107,10 +114,10 @@ pub fn Mushroom.own_time(self, time: Int) -> Int {
 
 // The rest of this file defines the words that the claims use.
 
-// The family has a mushroom for each of its glyph's hollows, which holds that hollow's share.
+// The family has a mushroom for each of its motif's hollows, which holds that hollow's share.
 pub spec fn is_measured(family: Family, thickness: Thickness) -> Bool {
   opaque
-  if hollow.carve(family.glyph) returns hollows {
+  if family.motif.hollows() returns hollows {
     family.mushrooms.size == hollows.size
       and family.mushrooms.map(it => it.drips).sum(cap => cap.sum())
         == rehearsal.ink_to_fill(hollows, thickness)

@@ -7,14 +7,8 @@ import ./pen { Stroke }
 const short_letters = "acegıjmnopqrsuvwxyz"
 const top_of_short_letters = 32.0
 
-// `base` is the symbol without its accent. An underline's `text` is its word.
-pub data Glyph {
-  text: Text,
-  base: Text,
-  strokes: List<Stroke>,
-  width: F64,
-  is_underline: Bool = false,
-}
+// `base` is the symbol without its accent.
+pub data Glyph { text: Text, base: Text, strokes: List<Stroke>, width: F64 }
 
 // The glyph for one letter or sign, with at most one accent. It's none if the alphabet lacks it.
 pub fn find(grapheme: Str) -> Glyph? {

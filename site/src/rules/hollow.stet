@@ -21,23 +21,26 @@ const ribs_each_way = 4
 // A dot looks lighter than a line of the same width, so it's made wider.
 const dot_scale = 1.3
 
-// Its mushroom begins to ripen `delay` milliseconds after its letter does.
+// Its mushroom begins to ripen `delay` milliseconds after its family is due to.
 pub data Hollow { stroke: Stroke, from: F64, to: F64, delay: Size }
 
 // A letter's pieces are cut unevenly, so that a family has large and small members. An accent
 // doesn't change how its letter is cut, since some cuts and delays make a cap shrink as the
 // lettering is thickened: its neighbours take more of a crossing than it gains.
-pub fn carve(glyph: Glyph) -> List<Hollow> {
-  unevenness = if glyph.is_underline { 0.0 } else { 0.22 }
+pub fn carve(glyph: Glyph) -> List<Hollow> { cut(glyph.strokes, glyph.base, 0.22) }
+
+// The cuts and delays look random, but are always the same for the same `symbol`. A cut strays by
+// up to `unevenness` of a hollow's length.
+pub fn cut(strokes: [Stroke], symbol: Str, unevenness: F64) -> List<Hollow> {
   var hollows = List<Hollow>()
-  for stroke in glyph.strokes {
+  for stroke in strokes {
     length = stroke.track.length()
     parts = (length / usual_length).round().to_int_clamped(1, 99)
     var from = 0.0
     for part in 0..parts {
-      seed = glyph.base.bytes.sum(byte => Int(byte)) * 100 + hollows.size
-      cut = (F64(part + 1) + unevenness * wobble(seed, 0)) / F64(parts)
-      to = if part + 1 == parts { length } else { length * cut }
+      seed = symbol.bytes.sum(byte => Int(byte)) * 100 + hollows.size
+      share = (F64(part + 1) + unevenness * wobble(seed, 0)) / F64(parts)
+      to = if part + 1 == parts { length } else { length * share }
       delay = (scatter(seed, 1) * longest_delay_ms).to_int_clamped(0)
       hollows.push(Hollow { stroke, from, to, delay })
       from = to

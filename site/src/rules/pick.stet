@@ -41,9 +41,7 @@ pub fn carried(picked: Pick, from: Wall, to: Wall) -> Pick? {
   if place < after.size { after[place] } else { after.last() }
 }
 
-fn are_akin(a: Family, b: Family) -> Bool {
-  a.patch == b.patch and a.glyph.is_underline == b.glyph.is_underline
-}
+fn are_akin(a: Family, b: Family) -> Bool { a.patch == b.patch and a.motif.is_same_kind(b.motif) }
 
 fn Pick.is_on(self, wall: Wall) -> Bool {
   0 <= @family < wall.families.size and 0 <= @member < wall.families[@family].mushrooms.size

@@ -1,8 +1,10 @@
 import random
 import ./alphabet
 import ./design { Design }
+import ./family { Family }
 import ./glyph { Glyph }
 import ./hollow { Hollow, Thickness }
+import ./pen { Stroke }
 import ./wall { Wall }
 
 pub fn glyph_of(text: Str) -> Glyph { glyph.find(text) else panic("no such glyph") }
@@ -13,6 +15,17 @@ pub fn wall_of(text: Str, thickness: Thickness) -> Wall {
   var chosen = Design(text)
   chosen.thickness = thickness
   wall.grow(chosen)
+}
+
+pub fn underlines(grown: Wall) -> List<Family> {
+  grown.families.filter(it => it.motif is :underline(_, _))
+}
+
+pub fn strokes_of(family: Family) -> List<Stroke> {
+  match family.motif {
+    :letter(glyph) => glyph.strokes
+    :underline(_, pieces) => pieces
+  }
 }
 
 // Everything that can be grown. They're searched for, so that a new symbol or accent is tested too.

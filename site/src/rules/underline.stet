@@ -1,5 +1,4 @@
-// An underline is set as a glyph with a stroke for each of its pieces, so it melts and is drawn as
-// a letter is.
+// Where an underline runs, and where it breaks for a tail. motif.stet says how it then grows.
 import ./geometry { Point, Track }
 import ./glyph { Glyph }
 import ./hollow { thickest }
@@ -18,26 +17,26 @@ const shortest_piece = 25.0
 // in the way.
 const clearance = 3.5
 
+// Its pieces are measured from `origin`, which is level with the top of the capitals.
+pub data Underline { patch: Int, origin: Point, pieces: List<Stroke> }
+
 // One for each line of each underlined word that has room. `letters` are the phrase's, as they've
 // been set.
-pub fn arrange(phrase: Phrase, letters: [Placed]) -> List<Placed> {
-  claim every line in result {
-    line.glyph.is_underline and phrase.underlined.has(line.patch)
-  }
+pub fn arrange(phrase: Phrase, letters: [Placed]) -> List<Underline> {
+  claim every line in result { phrase.underlined.has(line.patch) }
 
-  var underlines = List<Placed>()
+  var underlines = List<Underline>()
   for run in letters.chunks_by(letter => (letter.patch, letter.origin.y)) {
-    patch = run[0].patch
-    if not phrase.underlined.has(patch) { continue }
-    line = below(run, phrase.words[patch].text)
-    if not line.glyph.strokes.is_empty() { underlines.push(line) }
+    if not phrase.underlined.has(run[0].patch) { continue }
+    line = below(run)
+    if not line.pieces.is_empty() { underlines.push(line) }
   }
 
   underlines
 }
 
-fn below(run: [Placed], word: Str) -> Placed {
-  claim result.glyph.is_underline and result.patch == run[0].patch
+fn below(run: [Placed]) -> Underline {
+  claim result.patch == run[0].patch
 
   var left = F64.infinity(), right = -F64.infinity()
   for letter in run {
@@ -49,15 +48,11 @@ fn below(run: [Placed], word: Str) -> Placed {
 
   width = max(right - left, shortest)
   origin = Point((left + right - width) / 2.0, run[0].origin.y)
-  strokes = spans(run, origin.x, width).map(((from, to)) => {
+  pieces = spans(run, origin.x, width).map(((from, to)) => {
     Stroke { name: "underline", track: Track([Point(from, middle_y), Point(to, middle_y)]) }
   })
 
-  Placed {
-    glyph: Glyph { text: word, base: "_", strokes, width, is_underline: true },
-    patch: run[0].patch,
-    origin,
-  }
+  Underline { patch: run[0].patch, origin, pieces }
 }
 
 // Where each piece starts and ends, at the middles of its round ends. They're measured from `left`.

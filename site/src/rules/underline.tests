@@ -1,18 +1,20 @@
 import ./design { Design }
 import ./drips
 import ./family { Family }
-import ./rehearsal
 import ./geometry { ratio }
 import ./hollow { Hollow, Thickness }
 import ./layout { Format }
-import ./specimens { hollows_of, phrases_of, plain_symbols, symbols, tailed_symbols, wall_of }
+import ./motif { Motif }
+import ./rehearsal
+import ./specimens {
+  glyph_of, hollows_of, phrases_of, plain_symbols, strokes_of, symbols, tailed_symbols, underlines,
+  wall_of,
+}
 import ./wall { Wall }
 
-fn underlines(grown: Wall) -> List<Family> { grown.families.filter(it => it.glyph.is_underline) }
+fn letters(grown: Wall) -> List<Family> { grown.families.filter(it => it.motif is :letter(_)) }
 
-fn letters(grown: Wall) -> List<Family> { grown.families.filter(it => not it.glyph.is_underline) }
-
-fn ink(letter: Family) -> Int { letter.mushrooms.sum(it => it.measure()) }
+fn ink(family: Family) -> Int { family.mushrooms.sum(it => it.measure()) }
 
 // Where its first hollow starts and its last one ends, on the wall.
 fn ends(line: Family) -> (Point, Point) {
@@ -40,7 +42,7 @@ test "never has an underline of 373 mm, however its underscores are put" {
 
 test "an underline runs 26 mm below an L's foot, from one end of the word to the other" {
   grown = wall_of("_L_", 16)
-  foot = grown.families[0].glyph.strokes[1].track.moved(grown.families[0].origin + Point(0.0, 26.0))
+  foot = strokes_of(grown.families[0])[1].track.moved(grown.families[0].origin + Point(0.0, 26.0))
   expect ends(underlines(grown)[0]) == (foot.at(0.0), foot.at(foot.length()))
 }
 
@@ -90,7 +92,8 @@ test "a word that's broken across lines is underlined on each" {
   expect letters(grown).sum(ink) == 336_860
   expect_underlines(grown, [(1198.0, 77_476), (777.0, 50_532)])
   expect underlines(grown).map(line => line.origin.y) == grown.line_tops
-  expect grown.families[16].glyph.text == "m" and grown.families[17].origin.y == grown.line_tops[1]
+  expect grown.families[16].motif.name() == "m"
+    and grown.families[17].origin.y == grown.line_tops[1]
 }
 
 test "the longest lines have room on the enamel" {
@@ -98,14 +101,16 @@ test "the longest lines have room on the enamel" {
   grown = grown_on(each(Format.all), "_" + "W".repeat(59))
   expect underlines(grown).size == grown.line_tops.size
   for line in underlines(grown) {
-    expect F64(ink(line)).is_near(64.0 * line.glyph.width + 804.0, 16.0)
+    above = letters(grown).filter(it => it.origin.y == line.origin.y)
+    width = above[above.size - 1].origin.x + glyph_of("W").width - above[0].origin.x
+    expect F64(ink(line)).is_near(64.0 * width + 804.0, 16.0)
   }
 }
 
 // Where each piece of the wall's underlines starts and ends, at the middles of its round ends.
 fn pieces(grown: Wall) -> List<(Point, Point)> {
   underlines(grown).flat_map(line => {
-    tracks = line.glyph.strokes.map(stroke => stroke.track.moved(line.origin))
+    tracks = strokes_of(line).map(stroke => stroke.track.moved(line.origin))
     tracks.map(track => (track.at(0.0), track.at(track.length())))
   })
 }
@@ -122,7 +127,8 @@ test "an underline stops short of a tail, and starts again after it" {
   expect pieces(grown).size == expected.size and pieces(grown) == pieces(wall_of(text, 12))
   for i, (from, to) in pieces(grown) {
     (length, first, last) = expected[i]
-    middles = letters(grown).map(letter => letter.origin.x + letter.glyph.width / 2.0)
+    middles =
+      grown.families.filter_map(it => it.letter()).map(it => it.origin.x + it.glyph.width / 2.0)
     expect (to.x - from.x).is_near(length, 5.0)
     expect from.x < middles[first] and middles[last] < to.x
   }
@@ -134,7 +140,7 @@ test "a word with no room for a line grows the same wall as it does without one"
   expect is_the_same
 }
 
-test "an underline doesn't wait for a tail" {
+test "a word with a tail takes little longer when it's underlined" {
   plain = wall_of("I love you", 16).duration()
   expect (plain + 50) / 100 == 167 and wall_of("I love _you_", 16).duration() <= plain + 1500
 }
@@ -143,7 +149,7 @@ test "an underline doesn't wait for a tail" {
 // by the puddles' outlines, so this doesn't.
 fn nibs(grown: Wall) -> List<(Point, F64)> {
   letters(grown).flat_map(letter => {
-    letter.glyph.strokes.flat_map(stroke => {
+    strokes_of(letter).flat_map(stroke => {
       length = stroke.track.length()
       radius = if length == 0.0 { 13.0 } else { 10.0 }
       List.filled_by(201, i => (letter.origin + stroke.track.at(length * ratio(i, 200)), radius))
@@ -238,7 +244,7 @@ test "the caps of a piece of any length swell, wherever it comes in its line" {
     length = F64(mm) + 0.3
     piece = Stroke { ..stub, track: Track([Point(0.0, middle_y), Point(length, middle_y)]) }
     strokes = List.filled(earlier, stub) + [piece]
-    line = hollow.carve(Glyph { text: "", base: "_", strokes, width: length, is_underline: true })
+    line = Motif.underline("", strokes).hollows()
     var thinner = List.filled(line.size - earlier, 0)
     for thickness in hollow.thinnest..=thickest {
       for i, cap in rehearsal.measure(line[earlier..], thickness) {
@@ -258,9 +264,9 @@ test "an underline melts along with its word, even one with a tail" {
 // Each mushroom is timed from the start of its own beat.
 fn in_own_time(take grown: Wall) -> Wall {
   for turn in grown.turns {
-    for edit letter in grown.families {
-      if not turn.beat.patches.has(letter.patch) { continue }
-      for edit mushroom in letter.mushrooms { mushroom.start -= turn.start }
+    for edit family in grown.families {
+      if not turn.beat.patches.has(family.patch) { continue }
+      for edit mushroom in family.mushrooms { mushroom.start -= turn.start }
     }
   }
 

@@ -6,17 +6,14 @@ import ./family {
 }
 import ./hollow { Thickness }
 import ./layout { Label, Placed }
+import ./motif
 import ./order { Turn }
 import ./stance { Crowd }
-import ./underline
 
 // The crowd stands still for a moment first, so that it can be seen.
 const stillness_ms = 1200
 
-// Ripeness spreads along a word by one letter in this time.
-const spreading_ms = 170
-
-// The underlines are among the `letters`, after all the rest.
+// The letters' families come first, in reading order, and then the underlines'.
 pub data Wall {
   width: F64,
   height: F64,
@@ -35,11 +32,11 @@ pub fn grow(design: Design) -> Wall {
   // The wall spells the phrase, and each letter is in the patch of its own word.
   spec count = layout.spelling(design.phrase.words).size
   claim count <= result.families.size
-  claim identical(labels(result.families[..count]), layout.spelling(design.phrase.words))
+  claim spell(result.families[..count], layout.spelling(design.phrase.words))
 
   // All else is an underline, in the patch of a word that was marked.
   claim every line in result.families[count..] {
-    line.glyph.is_underline and design.phrase.underlined.has(line.patch)
+    line.motif is :underline(_, _) and design.phrase.underlined.has(line.patch)
   }
 
   // An underline moves no letter, takes none of a letter's ink, and doesn't resize the wall.
@@ -85,31 +82,10 @@ pub fn grow(design: Design) -> Wall {
   arranged = layout.arrange(design.phrase.words, design.format)
   var families = List<Family>(), crowd = Crowd()
   var durations = List.filled(design.phrase.words.size, Size(0))
-  for done, placed in arranged.letters {
-    invariant are_set_as(families, arranged.letters[..done])
-    invariant every family in families { is_grown(family, design.thickness, durations) }
-
-    place_in_word = families.count(earlier => earlier.patch == placed.patch)
-    start = place_in_word * spreading_ms
-    family = Family(placed, design.thickness, start, edit crowd)
-    durations[placed.patch] = max(durations[placed.patch], family.melted_at())
+  for site in motif.sites(design.phrase, arranged.letters) {
+    family = Family(site, design.thickness, edit crowd)
+    durations[site.patch] = max(durations[site.patch], family.melted_at())
     families.push(family)
-  }
-
-  // The underlines join the crowd last, so the letters' mushrooms stand as they would without them.
-  for placed in underline.arrange(design.phrase, arranged.letters) {
-    invariant count <= families.size and are_set_as(families[..count], arranged.letters)
-    invariant every family in families { is_grown(family, design.thickness, durations) }
-    invariant every line in families[count..] {
-      line.glyph.is_underline and design.phrase.underlined.has(line.patch)
-    }
-
-    // It ripens with the first letter above it.
-    above = families.first_where(it => it.patch == placed.patch and it.origin.y == placed.origin.y)
-      else panic("an underline has a letter")
-    line = Family(placed, design.thickness, above.start(), edit crowd)
-    durations[placed.patch] = max(durations[placed.patch], line.melted_at())
-    families.push(line)
   }
 
   // So far each patch has been timed as if it went first.
@@ -231,23 +207,17 @@ pub spec fn are_apart(stills: [Still]) -> Bool {
   }
 }
 
-spec fn labels(families: [Family]) -> [Label] {
-  families.map(it => Label { patch: it.patch, glyph: it.glyph })
+spec fn spell(families: [Family], spelling: [Label]) -> Bool {
+  families.size == spelling.size and every i, family in families {
+    family.motif.is_letter(spelling[i].glyph) and family.patch == spelling[i].patch
+  }
 }
 
 // Each letter is where it was placed.
 spec fn are_set_as(families: [Family], placed: [Placed]) -> Bool {
   families.size == placed.size and every i, family in families {
-    identical(family.glyph, placed[i].glyph)
+    family.motif.is_letter(placed[i].glyph)
       and family.patch == placed[i].patch
       and identical(family.origin, placed[i].origin)
   }
-}
-
-// It's measured, and timed as if its patch went first.
-spec fn is_grown(family: Family, thickness: Thickness, durations: [Size]) -> Bool {
-  is_measured(family, thickness)
-    and keeps_its_delays(family)
-    and 0 <= family.patch < durations.size
-    and melts_within(family, 0, durations[family.patch])
 }

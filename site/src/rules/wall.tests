@@ -22,7 +22,7 @@ test "when a turn ends, its patch has melted and the later ones haven't begun" {
   time = wall.turns[index].end
   done = wall.families.filter(letter => letter.mushrooms.all(it => it.in_cap(time) == 0))
   begun = wall.families.filter(letter => letter.mushrooms.any(it => it.start < time))
-  expect done.map(letter => letter.glyph.text).join("") == melted
+  expect done.map(letter => letter.motif.name()).join("") == melted
   expect begun == done
 }
 

@@ -16,8 +16,7 @@ pub data Family { motif: Motif, patch: Int, origin: Point, mushrooms: List<Mushr
 
 // It's timed as if its beat began at 0.
 pub fn Family.new(site: Site, thickness: Thickness, edit crowd: Crowd) -> Family {
-  claim identical(result.motif, site.motif) and result.patch == site.patch
-  claim identical(result.origin, site.origin)
+  claim result.stands_on(site)
   claim is_measured(result, thickness) and keeps_its_delays(result)
   claim every mushroom in result.mushrooms { mushroom.start >= site.start }
 
@@ -40,13 +39,7 @@ pub fn Family.letter(self) -> Placed? {
 }
 
 pub fn Family.postpone(edit self, wait: Int) {
-  claim identical(@motif, old @motif) and @patch == old @patch
-  claim identical(@origin, old @origin)
-  claim every thickness: Thickness {
-    if is_measured(old self, thickness) { is_measured(self, thickness) }
-  }
-
-  claim if keeps_its_delays(old self) { keeps_its_delays(self) }
+  claim @is_retimed(old self)
   claim every length: Size {
     if melts_within(old self, 0, length) { melts_within(self, wait, wait + length) }
   }
@@ -113,6 +106,21 @@ pub fn Mushroom.own_time(self, time: Int) -> Int {
 }
 
 // The rest of this file defines the words that the claims use.
+
+pub spec fn Family.stands_on(self, site: Site) -> Bool {
+  identical(@motif, site.motif) and @patch == site.patch and identical(@origin, site.origin)
+}
+
+// It stands where it did, and is still measured and still keeps its delays if it did before.
+pub spec fn Family.is_retimed(self, before: Family) -> Bool {
+  identical(@motif, before.motif)
+    and @patch == before.patch
+    and identical(@origin, before.origin)
+    and (if keeps_its_delays(before) { keeps_its_delays(self) })
+    and every thickness: Thickness {
+      if is_measured(before, thickness) { is_measured(self, thickness) }
+    }
+}
 
 // The family has a mushroom for each of its motif's hollows, which holds that hollow's share.
 pub spec fn is_measured(family: Family, thickness: Thickness) -> Bool {

@@ -6,8 +6,8 @@ import ./family {
 }
 import ./hollow { Thickness }
 import ./layout { Label, Placed }
-import ./motif
-import ./order { Turn }
+import ./motif { Site }
+import ./order { Order, Turn }
 import ./stance { Crowd }
 
 // The crowd stands still for a moment first, so that it can be seen.
@@ -62,7 +62,7 @@ pub fn grow(design: Design) -> Wall {
     order.follows(result.turns[i - 1], result.turns[i], bowing_ms)
   }
 
-  // Each letter has a turn, and its mushrooms melt within it.
+  // Each family has a turn, and its mushrooms melt within it.
   claim every family in result.families {
     any turn in result.turns {
       turn.beat.patches.has(family.patch) and melts_within(family, turn.start, turn.end)
@@ -80,26 +80,59 @@ pub fn grow(design: Design) -> Wall {
   claim every turn in result.turns { 0 < turn.start and turn.end + bowing_ms <= duration }
 
   arranged = layout.arrange(design.phrase.words, design.format)
-  var families = List<Family>(), crowd = Crowd()
-  var durations = List.filled(design.phrase.words.size, Size(0))
-  for site in motif.sites(design.phrase, arranged.letters) {
-    family = Family(site, design.thickness, edit crowd)
-    durations[site.patch] = max(durations[site.patch], family.melted_at())
-    families.push(family)
+  var families = plant(motif.sites(design.phrase, arranged.letters), design.thickness)
+  turns = schedule(edit families, design.order)
+  (width, height, line_tops) = (arranged.width, arranged.height, arranged.line_tops)
+  grown = Wall { width, height, line_tops, thickness: design.thickness, families, turns }
+  proof turns_leave_it_still(grown)
+  grown
+}
+
+// A family for each site, timed as if its beat began at 0.
+fn plant(sites: [Site], thickness: Thickness) -> List<Family> {
+  claim result.size == sites.size
+  claim every i, family in result {
+    family.stands_on(sites[i])
+      and is_measured(family, thickness)
+      and keeps_its_delays(family)
+      and every mushroom in family.mushrooms { mushroom.start >= 0 }
   }
 
-  // So far each patch has been timed as if it went first.
-  turns = design.order.turns(durations, stillness_ms, bowing_ms)
+  var families = List<Family>(), crowd = Crowd()
+  for site in sites { families.push(Family(site, thickness, edit crowd)) }
+  families
+}
+
+// Gives each beat a turn that's long enough for its families, and puts them off until it starts.
+fn schedule(edit families: List<Family>, chosen: Order) -> List<Turn> {
+  proved require every family in families {
+    every mushroom in family.mushrooms { mushroom.start >= 0 }
+  }
+
+  claim families.size == old families.size
+  claim every i, family in families { family.is_retimed((old families)[i]) }
+  claim result.map(turn => turn.beat) == chosen.beats and are_in_sequence(result)
+  claim result.is_empty() or result[0].start == stillness_ms
+  claim every turn in result { turn.end <= result[result.size - 1].end }
+  claim every family in families {
+    any turn in result {
+      turn.beat.patches.has(family.patch) and melts_within(family, turn.start, turn.end)
+    }
+  }
+
+  var durations = List.filled(chosen.patches.size, Size(0))
+  for family in families {
+    durations[family.patch] = max(durations[family.patch], family.melted_at())
+  }
+
+  turns = chosen.turns(durations, stillness_ms, bowing_ms)
   for edit family in families {
     turn = turns.first_where(it => it.beat.patches.has(family.patch))
       else panic("every patch has a turn")
     family.postpone(turn.start)
   }
 
-  (width, height, line_tops) = (arranged.width, arranged.height, arranged.line_tops)
-  grown = Wall { width, height, line_tops, thickness: design.thickness, families, turns }
-  proof turns_leave_it_still(grown)
-  grown
+  turns
 }
 
 pub fn Wall.mushrooms(self) -> List<Mushroom> { @families.flat_map(family => family.mushrooms) }

@@ -22,7 +22,7 @@ test "the order outlasts adding and removing words, and a reload chooses it afre
   expect tab.texts(css(".patches .word")) == ["Make", "plans.", "no", "So", "now", "big"]
 }
 
-test "the order waits for its words, even after Back" {
+test "the order comes back with its words, even after Back" {
   tab = open_tab("/?say=a+b+c&order=2-0-1")
   if each(false, true) {
     tab.click("Try another")
@@ -53,7 +53,7 @@ test "the beats and holds outlast rubbing out, retyping, respelling and adding" 
   ]
 }
 
-test "a new phrase keeps only the pace, and the beats wait for their words" {
+test "a new phrase keeps only the pace, and the beats come back with their words" {
   set_time_limit(3m)
   tab = open_tab(held_link)
   tab.click("2×")

@@ -2,11 +2,12 @@
 import ./cue { Cue }
 import ./order { Order }
 import ./phrase { Word }
-import ./seating { Seat, Seating }
+import ./seat { Seat }
+import ./seating { Seating }
 
 part proofs/choice
 
-// `text` is the phrase as it stands. While the order waits for its words, none of it is seated.
+// `text` is the phrase as it stands.
 pub type Choice { pub readonly order: Order, pub readonly text: Text, seating: Seating }
   claim if @order.patches == range_list(0, @order.patches.size) {
     cue.is_unbroken(seating.cues_of(@seating.seats))
@@ -34,14 +35,14 @@ pub fn Choice.new(text: Str, words: [Word], take chosen: Order) -> Choice {
   choice
 }
 
-pub fn Choice.is_waiting(self) -> Bool { @seating.seats.is_empty() }
+pub fn Choice.is_new_phrase(self) -> Bool { @seating.is_new_phrase() }
 
 // Follows an edit, and gives the order for the words that it leaves.
 pub fn Choice.follow(edit self, text: Str, words: [Word]) -> Order {
   claim result.patches.size == words.size and @gives(result.patches) and @stages(result)
   claim identical(@order, old @order)
   claim @text == text
-  claim if not @is_waiting() and phrase.untouched_words(text, old @text) returns ends {
+  claim if not @is_new_phrase() and phrase.untouched_words(text, old @text) returns ends {
     every was in 0..old @seating.seats.size {
       every now in 0..words.size {
         if is_same_word(ends, was, old @seating.seats.size, now, words.size) {
@@ -52,21 +53,10 @@ pub fn Choice.follow(edit self, text: Str, words: [Word]) -> Order {
   }
 
   untouched = phrase.untouched_words(text, replace(edit @text, text))
-  (head, tail) = if @is_waiting() { (0, 0) } else { untouched }
-  end = @seating.seats.size - tail
-  var edited = @seating
-  edited.replace(head, end, words[head..words.size - tail].map(word => word.text))
-  if 2 * edited.remaining() >= @order.patches.size {
-    is_back_by_one_word = @is_waiting() and untouched.0 + 1 + untouched.1 == words.size
-    if is_back_by_one_word { edited.mark_unfinished(untouched.0, @seating) }
-    proof seating.ends_are_unbroken(@seating.seats, head, end)
-    if @order.is_as_written() { edited.settle(head, words.size - tail) }
-    @seating = edited
-  } else if not @is_waiting() {
-    @seating.leave(head, end)
-  }
+  @seating.follow(words.map(word => word.text), untouched, @order.is_as_written())
 
-  if @is_waiting() { return order.as_written(words.size) }
+  // A new phrase ripens as written, and so does any phrase if that was the chosen order.
+  if @is_new_phrase() { return order.as_written(words.size) }
   var followed = if @order.is_as_written() {
     order.as_written(words.size)
   } else {
@@ -87,7 +77,7 @@ fn Choice.cue(self, seat: Seat) -> Cue {
   @order.cue(@order.patches.get(@rank(seat)) else return Cue {})
 }
 
-// Words that were added share the last rank.
+// Words that were added share the last rank, so they ripen last, as written.
 fn Choice.rank(self, seat: Seat) -> Int {
   claim if seat.sitter.patch is none { result == @order.patches.size }
 
@@ -98,8 +88,8 @@ fn Choice.rank(self, seat: Seat) -> Int {
 // The rest of this file defines the words that the claims use.
 
 pub spec fn Choice.gives(self, patches: [Int]) -> Bool {
-  (@is_waiting() or patches.size == @seating.seats.size)
-    and if @is_waiting() or @order.patches == range_list(0, @order.patches.size) {
+  (@is_new_phrase() or patches.size == @seating.seats.size)
+    and if @is_new_phrase() or @order.patches == range_list(0, @order.patches.size) {
       patches == range_list(0, patches.size)
     } else {
       order.is_by_rank(patches, @seating.seats.map(seat => @rank(seat)))
@@ -108,7 +98,7 @@ pub spec fn Choice.gives(self, patches: [Int]) -> Bool {
 
 // A new phrase has no joins or holds. Otherwise each word has the beat and hold of its cue.
 pub spec fn Choice.stages(self, staged: Order) -> Bool {
-  if @is_waiting() {
+  if @is_new_phrase() {
     staged.is_unstaged()
   } else {
     staged.has_cues(@seating.seats.map(seat => @cue(seat)))

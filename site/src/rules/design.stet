@@ -132,7 +132,7 @@ pub fn Design.hold(edit self, index: Size, hold: Hold) {
 }
 
 // Whether too few of the chosen words remain for their order to be used.
-pub fn Design.is_new_phrase(self) -> Bool { @choice.is_waiting() }
+pub fn Design.is_new_phrase(self) -> Bool { @choice.is_new_phrase() }
 
 // The patches that have melted when this beat ends, as they're written.
 pub fn Design.reading(self, index: Size) -> List<Int> {

@@ -71,7 +71,7 @@ test "an order outlasts a change of spelling, but not a new sentence" {
   expect design.order.patches == [0, 1, 2]
 }
 
-test "a new phrase ripens as written, and the order waits for its words" {
+test "a new phrase ripens as written, and the order comes back with its words" {
   var design = plans()
   if each(true, false) {
     design.write("M")
@@ -196,6 +196,13 @@ test "a chosen word counts even where it once stood as a spare twin" {
   var design = Design("ab b")
   for text in ["b b b aa", "a a aab b"] { design.write(text) }
   expect not design.is_new_phrase()
+}
+
+// It turns on the step of the clock in Seating.come_back.
+test "a close match between seats is settled by when they were left" {
+  design = Design("d x d b", patches: [2, 3, 0, 1], beats: [1, 3], holds: [1, 2])
+  pastes: List<Text> = ["d x d e", "x x d e", "e", "d e", "c b", "c b d"]
+  expect staging(after_pasting(design, pastes)) == "b c d (2)"
 }
 
 test "a word that's joined up again has its rank, even if one part was once spelled like that" {

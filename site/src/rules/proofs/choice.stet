@@ -3,7 +3,7 @@ part of choice
 
 // In a chosen order, a word that ripens between two others has a rank between theirs.
 proof fn ripens_unbroken(choice: Choice, patches: [Int]) {
-  require not choice.is_waiting() and choice.gives(patches)
+  require not choice.is_new_phrase() and choice.gives(patches)
 
   spec cues = choice.seating.seats.map(seat => choice.cue(seat))
   claim cue.is_unbroken(patches.map(patch => cues[patch]))

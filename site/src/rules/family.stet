@@ -25,8 +25,18 @@ pub fn Family.new(site: Site, thickness: Thickness, edit crowd: Crowd) -> Family
   stances = crowd.join(site, hollows)
   var mushrooms = List<Mushroom>()
   for i, piece in hollows {
+    invariant mushrooms.size == i and mushrooms.map(it => it.drips) == caps[..i]
+    invariant every member, it in mushrooms {
+      identical(it.hollow, hollows[member]) and it.start == site.start + it.hollow.delay
+    }
+
     start = site.start + piece.delay
     mushrooms.push(Mushroom { hollow: piece, stance: stances[i], drips: caps[i], start })
+  }
+
+  prove mushrooms.map(it => it.drips) == caps
+  prove every member, it in mushrooms {
+    rehearsal.holds_its_share(hollows, thickness, member, it.drips)
   }
 
   Family { motif: site.motif, patch: site.patch, origin: site.origin, mushrooms }
@@ -39,7 +49,12 @@ pub fn Family.letter(self) -> Placed? {
 }
 
 pub fn Family.postpone(edit self, wait: Int) {
-  claim @is_retimed(old self)
+  claim @stands_as(old self)
+  claim every thickness: Thickness {
+    if is_measured(old self, thickness) { is_measured(self, thickness) }
+  }
+
+  claim if keeps_its_delays(old self) { keeps_its_delays(self) }
   claim every length: Size {
     if melts_within(old self, 0, length) { melts_within(self, wait, wait + length) }
   }
@@ -111,15 +126,8 @@ pub spec fn Family.stands_on(self, site: Site) -> Bool {
   identical(@motif, site.motif) and @patch == site.patch and identical(@origin, site.origin)
 }
 
-// It stands where it did, and is still measured and still keeps its delays if it did before.
-pub spec fn Family.is_retimed(self, before: Family) -> Bool {
-  identical(@motif, before.motif)
-    and @patch == before.patch
-    and identical(@origin, before.origin)
-    and (if keeps_its_delays(before) { keeps_its_delays(self) })
-    and every thickness: Thickness {
-      if is_measured(before, thickness) { is_measured(self, thickness) }
-    }
+pub spec fn Family.stands_as(self, other: Family) -> Bool {
+  identical(@motif, other.motif) and @patch == other.patch and identical(@origin, other.origin)
 }
 
 // The family has a mushroom for each of its motif's hollows, which holds that hollow's share.

@@ -110,7 +110,17 @@ fn schedule(edit families: List<Family>, chosen: Order) -> List<Turn> {
   }
 
   claim families.size == old families.size
-  claim every i, family in families { family.is_retimed((old families)[i]) }
+  claim every i, family in families { family.stands_as((old families)[i]) }
+  claim every i, family in families {
+    every thickness: Thickness {
+      if is_measured((old families)[i], thickness) { is_measured(family, thickness) }
+    }
+  }
+
+  claim every i, family in families {
+    if keeps_its_delays((old families)[i]) { keeps_its_delays(family) }
+  }
+
   claim result.map(turn => turn.beat) == chosen.beats and are_in_sequence(result)
   claim result.is_empty() or result[0].start == stillness_ms
   claim every turn in result { turn.end <= result[result.size - 1].end }
@@ -121,12 +131,26 @@ fn schedule(edit families: List<Family>, chosen: Order) -> List<Turn> {
   }
 
   var durations = List.filled(chosen.patches.size, Size(0))
-  for family in families {
+  for done, family in families {
+    invariant durations.size == chosen.patches.size
+    invariant every earlier in families[..done] {
+      0 <= earlier.patch < durations.size and melts_within(earlier, 0, durations[earlier.patch])
+    }
+
     durations[family.patch] = max(durations[family.patch], family.melted_at())
   }
 
   turns = chosen.turns(durations, stillness_ms, bowing_ms)
-  for edit family in families {
+  prove every turn in turns { turn.start <= turn.end }
+  prove are_in_sequence(turns)
+  for done, edit family in families {
+    invariant families.size == old families.size
+    invariant every i in 0..done {
+      any turn in turns {
+        turn.beat.patches.has(families[i].patch) and melts_within(families[i], turn.start, turn.end)
+      }
+    }
+
     turn = turns.first_where(it => it.beat.patches.has(family.patch))
       else panic("every patch has a turn")
     family.postpone(turn.start)

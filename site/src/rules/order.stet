@@ -177,6 +177,7 @@ pub fn Order.group(edit self, cues: [Cue]) {
   var beats = List<Beat>()
   spec row = @patches.map(patch => cues[patch])
   for rank, patch in @patches {
+    // Two patches so far share a beat just when their cues join.
     invariant if cue.is_unbroken(row) { is_grouped(beats, cues) }
 
     spec before = beats

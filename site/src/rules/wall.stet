@@ -132,7 +132,6 @@ fn schedule(edit families: List<Family>, chosen: Order) -> List<Turn> {
 
   var durations = List.filled(chosen.patches.size, Size(0))
   for done, family in families {
-    invariant durations.size == chosen.patches.size
     invariant every earlier in families[..done] {
       0 <= earlier.patch < durations.size and melts_within(earlier, 0, durations[earlier.patch])
     }
@@ -144,7 +143,6 @@ fn schedule(edit families: List<Family>, chosen: Order) -> List<Turn> {
   prove every turn in turns { turn.start <= turn.end }
   prove are_in_sequence(turns)
   for done, edit family in families {
-    invariant families.size == old families.size
     invariant every i in 0..done {
       any turn in turns {
         turn.beat.patches.has(families[i].patch) and melts_within(families[i], turn.start, turn.end)

@@ -2,7 +2,7 @@
 import browser
 import router
 import ./rules/design { Design }
-import ./rules/field { Overflow }
+import ./rules/field { Entry }
 import ./rules/hollow { Thickness }
 import ./rules/layout { Format }
 import ./rules/order { Hold }
@@ -10,9 +10,6 @@ import ./rules/samples
 import ./rules/tempo { Pace }
 
 const widest_phone = 600
-
-// All that an address asks for, and whether its phrase had to be cut.
-pub data Link { design: Design, pace: Pace, overflow: Overflow? }
 
 pub fn put_in_address(design: Design, pace: Pace) { router.replace(address_of(design, pace)) }
 
@@ -39,24 +36,27 @@ fn address_of(design: Design, pace: Pace) -> Href {
 
 fn listed(numbers: [Int]) -> Text { numbers.map(number => "{number}").join("-") }
 
-// An address may have been edited by hand, so each part that makes no sense is ignored.
-pub fn in_address() -> Link {
-  said = router.query("say").map(text => field.enter_link(text))
-  var design = if said is some(entry) { staged_by_address(entry.text()) } else { samples.after("") }
-  design.thickness = thickness_in_address() else design.thickness
-  design.format = Format.from_name(router.query("wall") else "") else format_for_screen()
-  Link { design, pace: pace_in_address(), overflow: said?.overflow }
-}
+// The address's phrase as the field takes it, which says whether it had to be cut.
+pub fn phrase_in_address() -> Entry? { field.enter_link(try router.query("say")) }
 
-fn staged_by_address(text: Str) -> Design {
+// The rest of the design for that phrase. An address may have been edited by hand, so each part
+// that makes no sense is ignored.
+pub fn design_in_address(said: Entry?) -> Design {
   order = router.query("order") else ""
   patches = order.split('-').list().filter_map(patch => patch.to_int())
   beats = numbers_in_address("beats") else []
   holds = holds_in_address() else []
-  Design(text, patches: patches, beats: beats, holds: holds)
+  var design = match said {
+    some(entry) => Design(entry.text(), patches: patches, beats: beats, holds: holds)
+    none => samples.after("")
+  }
+
+  design.thickness = thickness_in_address() else design.thickness
+  design.format = Format.from_name(router.query("wall") else "") else format_for_screen()
+  design
 }
 
-fn pace_in_address() -> Pace {
+pub fn pace_in_address() -> Pace {
   Pace.all.first_where(pace => router.query("pace") == pace.number) else :usual
 }
 

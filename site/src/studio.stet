@@ -12,15 +12,16 @@ import ./rules/samples
 import ./rules/tempo { Pace, Tempo, ticks_per_ms }
 import ./rules/wall { grow }
 
-var first_link = link.in_address()
+// Only the phrase is kept here. A second var that held the design would slow every redraw.
+var first_phrase = link.phrase_in_address()
 
-pub var chosen = @first_link.design
-pub var pace = @first_link.pace
+pub var chosen = link.design_in_address(@first_phrase)
+pub var pace = link.pace_in_address()
 pub var picked: Pick? = none
 pub var is_playing = is_motion_welcome()
 
 // What the limit on a phrase's length did to the latest edit, or to the link that was opened.
-pub var overflow: Overflow? = @first_link.overflow
+pub var overflow: Overflow? = @first_phrase?.overflow
 
 // How far the melt has got, in real time. `time` is the wall's own.
 pub var ticks = 0
@@ -54,9 +55,8 @@ task follow_history {
   restart on router.url
 
   if router.arrival == :back_forward {
-    opened = link.in_address()
-    @pace = opened.pace
-    begin(opened.design)
+    @pace = link.pace_in_address()
+    begin(link.design_in_address(link.phrase_in_address()))
   }
 }
 

@@ -1,5 +1,5 @@
-import test_tabs { css }
-import ./visits { loop_seconds, open_held, open_with, scrub, scrub_to_end }
+import test_tabs { css, open_tab }
+import ./visits { loop_seconds, open_held, open_with, script, scrub, scrub_to_end }
 
 with test_tabs
 
@@ -29,4 +29,18 @@ test "the poster's loop has the beats, holds and pace, and four real seconds of 
   tab.click(pace)
   tab.click("Save the poster")
   expect loop_seconds(tab.downloads()[0].text()) == seconds
+}
+
+test "README.md's steps save the same poster as its link does" {
+  set_time_limit(3m)
+  tab = open_with("Happy birthday _Mum_")
+  tab.click("Join Happy and birthday")
+  tab.type("Hold “Happy birthday”", "Hold 2 s")
+  tab.click("Melt")
+  tab.click("Save the poster")
+  linked = open_tab("/?say=Happy+birthday+_Mum_&beats=2-1&holds=2-0")
+  linked.click("Save the poster")
+  expect script(linked) == ["Happy birthday (2)", "Happy birthday Mum"]
+  is_the_same = tab.downloads() == linked.downloads()
+  expect is_the_same and tab.downloads()[0].name == "ink-caps-happy-birthday-mum.svg"
 }
